@@ -1,0 +1,13 @@
+// Who may do what. Everyone who signs in works for the one records office and may read everything.
+// A handler's first parameter says whether it's for clerks or only for archivists.
+import server/http
+
+// A role includes those of a lower rank. The head archivist comes from the server's settings.
+pub table Role | rank: Int {
+  clerk        | 0
+  archivist    | 1
+  head         | 2
+}
+
+pub type Clerk = http.SignedIn<Text>
+pub type Archivist = http.Staff<Text>
