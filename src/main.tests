@@ -23,6 +23,19 @@ fn hire(name: Str, role: Str) -> TestClient {
 
 fn id_of(name: Str) -> Text { try_login(name, "{name} password").text_at("id") }
 
+fn description(shelf_mark: Str, layout: Str) -> Text {
+  `{"title":"生产台账","shelf_mark":` + json.quote(shelf_mark) + `,"layout":` + layout + `}`
+}
+
+fn one_run(last: Int) -> Text { `{"runs":[{"name":"a","first":1,"last":` + "{last}" + `}]}` }
+
+// Returns the volume's path.
+fn register(archivist: TestClient, shelf_mark: Str, layout: Str) -> Text {
+  reply = archivist.post("/volumes", description(shelf_mark, layout))
+  expect reply.status() == 201
+  "/volumes/{reply.text_at("id")}"
+}
+
 // ## Accounts
 
 test "only an archivist adds people, and not above their own role" with scenarios {
@@ -63,7 +76,7 @@ test "a clerk replaces the password that they were given" with scenarios {
 test "an archivist registers a volume once for each idempotency key, even across a crash"
     with scenarios {
   with_server(() => {
-    body = `{"shelf_mark":"1964-3","title":"生产台账"}`
+    body = description("1964-3", one_run(9))
     expect anonymous().post("/volumes", body).status() == 401
     expect hire("bo", "clerk").post("/volumes", body).status() == 403
 
@@ -74,5 +87,20 @@ test "an archivist registers a volume once for each idempotency key, even across
     kill()
     start([])
     expect head.post("/volumes", body).body == first.body
+  })
+}
+
+test "a volume's layout gives its expected pages" with scenarios {
+  with_server(() => {
+    head = log_in("head")
+    layout = `{"runs":[{"name":"a","first":1,"last":9}],"gaps":[{"run":"a","first":2,"last":4}],`
+      + `"inserts":[{"name":"x","after":{"part":"a","number":5},"pages":2}]}`
+    shown = head.get(register(head, "1964-3", layout))
+    expect shown.int_at("pages") == 8 and shown.json_at("layout") == layout
+
+    refused = head.post("/volumes", description("1964-4", one_run(0)))
+    expect refused.status() == 400 and refused.text_at("error") == "bad_layout"
+    expect refused.text_at("message") == "a run can't end before it begins"
+    expect head.get("/volumes/nothing").status() == 404
   })
 }

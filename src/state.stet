@@ -1,4 +1,5 @@
 // The stored data, and the rules that every change to it has to follow.
+import error
 import server/saved_state { Tx }
 import server/store
 import ./access { Role }
@@ -9,6 +10,8 @@ pub type State { volumes: store.Table<Text, Volume, store.OnDisk> = store.Table(
 pub State is store.Tables
 
 pub const database = saved_state.Database<State>.new()
+
+pub fn State.volume(self, id: Str) -> Volume { error.found(@volumes.get(id)) }
 
 pub fn State.add_volume(edit self, id: Str, take volume: Volume) { @volumes.insert(id, volume) }
 

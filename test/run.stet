@@ -35,7 +35,8 @@ fn main() {
   server = start()
   token = api.post_json<Session>("/login", `{"name":"head","password":"a long password"}`).token
   api.auth = web.bearer_from_secret(copy token, url)
-  _ = api.post_json<Volume>("/volumes", `{"shelf_mark":"1964-3","title":"Ledger"}`)
+  volume = `{"shelf_mark":"1","title":"Ledger","layout":{"runs":[{"name":"a","first":1,"last":9}]}}`
+  _ = api.post_json<Volume>("/volumes", volume)
 
   // On Windows, :term is a kill.
   stopped = exec.stop(server, :term, 10s)
