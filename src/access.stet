@@ -1,6 +1,7 @@
 // Who may do what. Everyone who signs in works for the one records office and may read everything.
 // A handler's first parameter says whether it's for clerks or only for archivists.
 import server/http
+import server/saved_state
 
 // A role includes those of a lower rank. The head archivist comes from the server's settings.
 pub table Role | rank: Int {
@@ -11,3 +12,5 @@ pub table Role | rank: Int {
 
 pub type Clerk = http.SignedIn<Text>
 pub type Archivist = http.Staff<Text>
+
+pub fn is_archivist(tx: saved_state.Tx) -> Bool { tx.role >= Role.archivist.rank }

@@ -1,35 +1,90 @@
-// The routes that register volumes and show them.
+// The routes that register volumes, list them and lend them to clerks.
+import error
+import format
 import json { Json }
 import server/http { Created, Reply, Request, Response }
+import server/saved_state { Tx }
 import server/verbs { Verbs }
 import ./access { Archivist, Clerk }
 import ./layout { Layout }
-import ./state { database }
-import ./volume { Description, Volume }
+import ./state { database, State }
+import ./volume { Card, Description, Volume }
 
 pub fn add_routes(edit router: http.Router<Text>) {
+  router.read("GET /volumes", list)
   router.read("GET /volumes/:id", show)
+  router.write("POST /claims", claim_next)
+  router.write("POST /volumes/:id/claim", claim_volume)
+  router.write("DELETE /volumes/:id/claim", return_volume)
   router.with(http.Options { max_body: 2 << 20 }, group => {
     group.write("POST /volumes", register)
   })
 }
 
-data VolumeView is Json { id: Text, shelf_mark: Text, title: Text, layout: Layout, pages: Int }
+data VolumeView is Json { id: Text, card: format.Flat<Card>, layout: Layout? = none }
 
 fn view(id: Str, volume: Volume) -> VolumeView {
-  Description { shelf_mark, title, layout } = volume.description
-  VolumeView { id, shelf_mark, title, layout, pages: volume.pages.size }
+  VolumeView { id, card: format.Flat { value: volume.card() }, layout: volume.description.layout }
 }
 
 fn register(caller: Archivist, request: Request, description: Description) -> Response {
-  volume = Volume(description)
   database.write(request, caller, (state, tx) => {
-    id = tx.new_id()
-    state.add_volume(id, volume)
+    (id, volume) = (tx.new_id(), Volume(description, tx.now))
+    state.save(id, volume)
     Created(view(id, volume)).respond()
   })
 }
 
 fn show(_: Clerk, request: Request, id: Str) -> VolumeView {
   database.read(request, state => view(id, state.volume(id)))
+}
+
+type PageSize = Int where 1 <= it <= 200
+data Wanted is http.Query { holder: Text?, from: Text = "", limit: PageSize = 50 }
+data Volumes is Json { volumes: List<VolumeView>, next: Text? }
+
+fn list(_: Clerk, request: Request, wanted: Wanted) -> Volumes {
+  database.read(request, state => {
+    page = if wanted.holder is some(holder) {
+      state.cards.all_with_key(it => it.holder, holder).page(wanted.from, wanted.limit, summary)
+    } else {
+      state.cards.all().page(wanted.from, wanted.limit, summary)
+    }
+
+    Volumes { volumes: page.items, next: page.next }
+  })
+}
+
+fn summary(id: Text, card: Card) -> VolumeView {
+  VolumeView { id, card: format.Flat { value: card } }
+}
+
+fn claim_next(caller: Clerk, request: Request) -> Response {
+  database.write(request, caller, (state, tx) => {
+    id = state.longest_waiting()
+      else fail error.conflict("no volume is waiting for a clerk", code: "none_waiting")
+    lend(edit state, tx, id)
+  })
+}
+
+fn claim_volume(caller: Clerk, request: Request, id: Str) -> Response {
+  database.write(request, caller, (state, tx) => lend(edit state, tx, id))
+}
+
+fn lend(edit state: State, tx: Tx, id: Str) -> Response {
+  var volume = state.volume(id)
+  volume.lend(tx.user_id, tx.now)
+  state.save(id, volume)
+  http.json_of(200, view(id, volume))
+}
+
+// An archivist may take a volume back from any clerk, such as one who has left.
+fn return_volume(caller: Clerk, request: Request, id: Str) -> Response {
+  database.write(request, caller, (state, tx) => {
+    var volume = state.volume(id)
+    if not access.is_archivist(tx) { volume.check_holder(tx.user_id) }
+    volume.shelve(tx.now)
+    state.save(id, volume)
+    http.empty(204)
+  })
 }

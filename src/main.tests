@@ -1,6 +1,7 @@
 // These tests run the real server on a simulated network, disk and clock.
 import json
-import server/scenarios { Reply, TestClient, anonymous, as_user, kill, start }
+import tasks
+import server/scenarios { Reply, TestClient, anonymous, as_user, kill, start, wait }
 
 fn with_server(scene: fn()) {
   scenarios.run(main, settings: ["HEAD_NAME=head", "HEAD_PASSWORD=head password"], scene)
@@ -102,5 +103,62 @@ test "a volume's layout gives its expected pages" with scenarios {
     expect refused.status() == 400 and refused.text_at("error") == "bad_layout"
     expect refused.text_at("message") == "a run can't end before it begins"
     expect head.get("/volumes/nothing").status() == 404
+  })
+}
+
+test "a shelf mark is registered once, however it's typed" with scenarios {
+  with_server(() => {
+    head = log_in("head")
+    _ = register(head, "A-3", one_run(9))
+    again = head.post("/volumes", description(each("A-3", "a-3", " A-3", "Ａ－３"), one_run(9)))
+    expect again.status() == 409 and again.text_at("error") == "shelf_mark_taken"
+  })
+}
+
+// ## Claiming
+
+test "a volume stays with its clerk until they or an archivist return it" with scenarios {
+  with_server(() => {
+    (head, bo, cy) = (log_in("head"), hire("bo", "clerk"), hire("cy", "clerk"))
+    path = register(head, "1", one_run(9))
+    for _ in 0..2 {
+      expect bo.post("{path}/claim", "").text_at("holder") == id_of("bo")
+    }
+
+    expect cy.post("{path}/claim", "").text_at("error") == "claimed"
+    expect cy.delete("{path}/claim").status() == 403
+    expect cy.get("/volumes?holder={id_of("bo")}").int_at("volumes.size") == 1
+    expect cy.get("/volumes?holder={id_of("cy")}").int_at("volumes.size") == 0
+
+    expect (if each(true, false) { bo } else { head }).delete("{path}/claim").status() == 204
+    expect cy.post("{path}/claim", "").status() == 200
+  })
+}
+
+test "a clerk is given the volume that has waited longest" with scenarios {
+  with_server(() => {
+    (head, bo) = (log_in("head"), hire("bo", "clerk"))
+    first = register(head, "1", one_run(9))
+    _ = register(head, "2", one_run(9))
+    expect bo.post("/claims", "").text_at("shelf_mark") == "1"
+    wait(1m)
+    expect bo.delete("{first}/claim").status() == 204
+    expect bo.post("/claims", "").text_at("shelf_mark") == "2"
+    expect bo.post("/claims", "").text_at("shelf_mark") == "1"
+    expect bo.post("/claims", "").text_at("error") == "none_waiting"
+
+    next = bo.get("/volumes?limit=1").text_at("next")
+    expect bo.get("/volumes?from={next}").text_at("volumes.0.shelf_mark") == "2"
+  })
+}
+
+test "clerks who claim at the same time never get the same volume" with scenarios {
+  with_server(() => {
+    clerks = [hire("bo", "clerk"), hire("cy", "clerk"), hire("di", "clerk")]
+    for shelf_mark in ["1", "2"] { _ = register(log_in("head"), shelf_mark, one_run(9)) }
+
+    replies = simulate(only: [], () => tasks.map_index(3, i => clerks[i].post("/claims", "")))
+    given = replies.filter(reply => reply.status() == 200).map(reply => reply.text_at("shelf_mark"))
+    expect given.sorted() == ["1", "2"]
   })
 }

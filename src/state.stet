@@ -1,29 +1,83 @@
 // The stored data, and the rules that every change to it has to follow.
 import error
+import unicode
 import server/saved_state { Tx }
 import server/store
-import ./access { Role }
-import ./volume { Volume }
+import ./access
+import ./volume { Card, Volume }
 
-// Volumes are large and are never removed, so they're kept on disk.
-pub type State { volumes: store.Table<Text, Volume, store.OnDisk> = store.Table() }
+pub data CardIndexes {
+  shelf_mark: store.Index<Text>,
+  holder: store.Index<Text>,
+  waiting_since: store.Index<Moment>,  // only the volumes that a clerk could claim
+}
+
+pub CardIndexes is store.Indexes<Text, Card> {
+  fn add_keys(edit self, _id: Text, card: Card) {
+    // A Chinese keyboard may type full-width letters and digits, which NFKC makes ordinary.
+    @shelf_mark.add_unique(unicode.name_key(unicode.nfkc(card.shelf_mark)))
+    if card.holder is some(holder) {
+      @holder.add(holder)
+    } else {
+      @waiting_since.add(card.moved_at)
+    }
+  }
+}
+
+// Volumes are large and are never removed, so they're kept on disk. Both tables are by volume id.
+pub type State {
+  volumes: store.Table<Text, Volume, store.OnDisk> = store.Table(),
+  pub readonly cards: store.Table<Text, Card, store.InMemory, CardIndexes> = store.Table(),
+}
+
 pub State is store.Tables
 
 pub const database = saved_state.Database<State>.new()
 
 pub fn State.volume(self, id: Str) -> Volume { error.found(@volumes.get(id)) }
 
-pub fn State.add_volume(edit self, id: Str, take volume: Volume) { @volumes.insert(id, volume) }
+pub fn State.save(edit self, id: Str, volume: Volume) {
+  card = volume.card()
+  if @cards.has_conflict(id, card) {
+    fail error.conflict("another volume has that shelf mark", code: "shelf_mark_taken")
+  }
+
+  @cards.put(id, card)
+  @volumes.put(id, volume)
+}
+
+pub fn State.longest_waiting(self) -> Text? {
+  @cards.all_by(it => it.waiting_since).limit(1).keys().first()
+}
 
 pub State is saved_state.Stored {
   keeps_members = true
 
   fn rules(before: State, after: State, edit tx: Tx) {
-    State { volumes } = after
-    is_archivist = tx.role >= Role.archivist.rank
+    State { volumes, cards } = after
 
-    by_archivist =
-      volumes.all_changes(before.volumes, (_, was, _) => was is not none or is_archivist)
-    tx.guard_rule("only an archivist registers a volume", by_archivist)
+    is_allowed = volumes.all_changes(before.volumes, (_, was, now) => {
+      now is some(volume) and may_change(tx, was, volume)
+    })
+
+    tx.guard_rule("a volume is never removed, and changes only as its rules allow", is_allowed)
+
+    cards_match = volumes.all_changes(before.volumes, (id, _, now) => cards.get(id) == now?.card())
+    tx.guard_rule("a volume's card is up to date", cards_match)
   }
+}
+
+// The routes refuse all of these themselves. This is for the day that one of them has a bug.
+fn may_change(tx: Tx, earlier: Volume?, now: Volume) -> Bool {
+  is_archivist = access.is_archivist(tx)
+  was = earlier else return is_archivist
+
+  is_fair_move = match (was.holder, now.holder) {
+    (none, none) => true
+    (none, some(taker)) => taker == tx.user_id
+    (some(holder), none) => holder == tx.user_id or is_archivist
+    (some(holder), some(taker)) => holder == taker
+  }
+
+  is_fair_move and (is_archivist or was.description == now.description)
 }
