@@ -1,0 +1,76 @@
+// Reads a list such as "1 2 - 4", where a dash is none.
+fn numbers(text: Str) -> List<Int?> { text.words().map(word => word.to_int()) }
+
+// Shows each image's page, counting the pages from 1.
+fn placed(printed: Str, seen: Str) -> Text {
+  places = place_numbered(numbers(printed), numbers(seen))
+  places.map(place => if place is some(page) { "{page + 1}" } else { "-" }).join(" ")
+}
+
+test "missed, repeated and swapped pages are placed by their numbers" {
+  expect placed("1 2 3 4 5", "1 2 5") == "1 2 5"
+  expect placed("1 2 3 4 5", "1 2 2 2 3") == "1 2 2 2 3"
+  expect placed("1 2 3 4 5", "1 2 3 4 2 3 4 5") == "1 2 3 4 2 3 4 5"
+  expect placed("1 2 3 4 5", "1 3 2 4 5") == "1 3 2 4 5"
+}
+
+test "a number that doesn't fit where it was seen isn't believed" {
+  expect placed("1 2 3 4 5 6 7", "1 7 3 4 5 6 7") == "1 - 3 4 5 6 7"
+  expect placed("1 2 3 4 5 6 7", "1 2 3 4 5 1 7") == "1 2 3 4 5 - 7"
+  expect placed("1 2 5", "1 2 3 5") == "1 2 - 3"
+}
+
+test "runs that use the same numbers are told apart by their order" {
+  expect placed("1 2 3 1 2 3", "1 3 1 2 2 3") == "1 3 4 5 5 6"
+  expect placed("1 2 2 3", "1 2 2 3") == "1 2 3 4"
+}
+
+test "a number that could be in either run isn't placed" {
+  expect placed("1 2 3 1 2 3", "1 2 3") == "- - -"
+  expect placed("1 2 2 3", "1 2 3") == "1 - 4"
+}
+
+test "an empty scan or an empty stretch of pages places nothing" {
+  expect placed("1 2", "") == "" and placed("", "1 2") == "- -"
+}
+
+// ## A slow model
+
+type Digit = Int where 1 <= it <= 4
+type Few = List<Digit?> where it.size <= 7
+
+fn widened(few: Few) -> List<Int?> { few.map(shown => shown.map(digit => Int(digit))) }
+
+// Every way to match some of the images from `image` on, in order, with pages from `page` on.
+fn readings(printed: [Int?], seen: [Int?], image: Int, page: Int) -> List<List<(Int, Int)>> {
+  if image == seen.size { return [[]] }
+
+  var found = readings(printed, seen, image + 1, page)
+  for at in page..printed.size {
+    if seen[image] is none or printed[at] != seen[image] { continue }
+    for rest in readings(printed, seen, image + 1, at + 1) { found.push(rest + [(image, at)]) }
+  }
+
+  found
+}
+
+test "numbered images are placed as trying every reading would place them" (
+  pages: Few,
+  images: Few,
+) {
+  (printed, seen) = (widened(pages), widened(images))
+  all = readings(printed, seen, 0, 0)
+  longest = all.map(reading => reading.size).max() else panic("the empty reading is always there")
+  best = all.filter(reading => reading.size == longest)
+  agreed = best[0].filter(pair => best.all(reading => reading.has(pair)))
+
+  for image, place in place_numbered(printed, seen) {
+    var possible = List<Int>()
+    for page, number in printed {
+      is_in_order = agreed.all(((i, p)) => (i > image or p <= page) and (i < image or p >= page))
+      if number is not none and number == seen[image] and is_in_order { possible.push(page) }
+    }
+
+    expect place == if possible is [only] { Size.of(only) } else { none }
+  }
+}
