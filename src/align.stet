@@ -4,11 +4,122 @@
 // the clerk saw on each image, in the order of scanning. Either is none where there's no number.
 
 // Returns each image's page, as an index into `printed`, or none if that can't be told.
+pub fn align(printed: [Int?], seen: [Int?]) -> List<Size?> {
+  claim result.size == seen.size
+  claim every image in 0..seen.size {
+    if result[image] is some(page) {
+      page < printed.size and (seen[image] is none or printed[page] == seen[image])
+    }
+  }
+
+  // An unnumbered image is placed exactly when its neighbors leave it one position.
+  claim every image in 0..seen.size {
+    if seen[image] is none { result[image] == only_position(printed, seen, image) }
+  }
+
+  // So it's never a guess: the images on both sides of it are on the pages on both sides of its
+  // own, or else it's at that end of both the scan and the pages.
+  claim every image in 0..seen.size {
+    if seen[image] is none and result[image] is some(page) {
+      (if image == 0 { page == 0 } else { result[image - 1] is some(left) and left == page - 1 })
+        and if image == seen.size - 1 {
+          page == printed.size - 1
+        } else {
+          result[image + 1] is some(right) and right == page + 1
+        }
+    }
+  }
+
+  numbered = place_numbered(printed, seen)
+  earliest = count_forward(seen, numbered)
+  latest = count_backward(seen, numbered, printed.size)
+
+  var places = List<Size?>()
+  for image in 0..seen.size {
+    places.push(
+      if earliest[image] is some(page) and latest[image] == page { Size(page) } else { none }
+    )
+  }
+
+  places
+}
+
+// ## Unnumbered images
 //
+// The unnumbered images between two numbered ones show different pages between those two, in order.
+// So each has an earliest and a latest position, unless one of the two couldn't be placed.
+
+spec fn only_position(printed: [Int?], seen: [Int?], image: Int) -> Int? {
+  numbered = place_numbered(printed, seen)
+  first = earliest_position(seen, numbered, image)
+  if first == latest_position(seen, numbered, printed.size, image) { first } else { none }
+}
+
+spec fn earliest_position(seen: [Int?], numbered: [Size?], image: Int) -> Int? {
+  claim if result is some(page) {
+    page >= if image < 0 { -1 } else { 0 }
+  }
+
+  if image < 0 { return -1 }
+  if image >= seen.size or image >= numbered.size { return none }
+  if seen[image] is not none { return try numbered[image] }
+  (try earliest_position(seen, numbered, image - 1)) + 1
+}
+
+spec fn latest_position(seen: [Int?], numbered: [Size?], pages: Int, image: Int) -> Int? {
+  decreases seen.size - image
+
+  if image >= seen.size { return pages }
+  if image < 0 or image >= numbered.size { return none }
+  if seen[image] is not none { return try numbered[image] }
+  (try latest_position(seen, numbered, pages, image + 1)) - 1
+}
+
+fn count_forward(seen: [Int?], numbered: [Size?]) -> List<Int?> {
+  require numbered.size == seen.size
+  claim result.size == seen.size
+  claim every image in 0..seen.size { result[image] == earliest_position(seen, numbered, image) }
+
+  var positions = List<Int?>(), position: Int? = -1
+  for image, number in seen {
+    invariant positions.size == image and position == earliest_position(seen, numbered, image - 1)
+    invariant every done in 0..image { positions[done] == earliest_position(seen, numbered, done) }
+
+    position = if number is none { position.map(page => page + 1) } else { numbered[image] }
+    positions.push(position)
+  }
+
+  positions
+}
+
+fn count_backward(seen: [Int?], numbered: [Size?], pages: Size) -> List<Int?> {
+  require numbered.size == seen.size
+  claim result.size == seen.size
+  claim every image in 0..seen.size {
+    result[image] == latest_position(seen, numbered, pages, image)
+  }
+
+  var positions: List<Int?> = List.filled(seen.size, none), position: Int? = pages
+  for image, number in reverse seen {
+    invariant positions.size == seen.size
+      and position == latest_position(seen, numbered, pages, image)
+    invariant every done in image..seen.size {
+      positions[done] == latest_position(seen, numbered, pages, done)
+    }
+
+    position = if number is none { position.map(page => page - 1) } else { numbered[image] }
+    positions[image] = position
+  }
+
+  positions
+}
+
+// ## Numbered images
+
 // A numbered image is placed if just one page has its number, from the anchor before it through
 // the anchor after it. That allows for pages that were missed, repeated or swapped, and leaves out
 // a number that was misread, or that could belong to either of two runs.
-pub fn place_numbered(printed: [Int?], seen: [Int?]) -> List<Size?> {
+fn place_numbered(printed: [Int?], seen: [Int?]) -> List<Size?> {
   claim result.size == seen.size
   claim every image in 0..seen.size { shows_its_number(printed, seen[image], result[image]) }
 

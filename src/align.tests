@@ -3,7 +3,7 @@ fn numbers(text: Str) -> List<Int?> { text.words().map(word => word.to_int()) }
 
 // Shows each image's page, counting the pages from 1.
 fn placed(printed: Str, seen: Str) -> Text {
-  places = place_numbered(numbers(printed), numbers(seen))
+  places = align(numbers(printed), numbers(seen))
   places.map(place => if place is some(page) { "{page + 1}" } else { "-" }).join(" ")
 }
 
@@ -34,7 +34,29 @@ test "an empty scan or an empty stretch of pages places nothing" {
   expect placed("1 2", "") == "" and placed("", "1 2") == "- -"
 }
 
-// ## A slow model
+test "unnumbered images are placed when they exactly fill the space between their neighbors" {
+  expect placed("1 2 3", "1 - 3") == "1 2 3"
+  expect placed("1 - - 2", "1 - - 2") == "1 2 3 4"
+  expect placed("- 1 2 3", "- 1 - -") == "1 2 3 4"
+  expect placed("1 2 3", "1 1 - 3 3") == "1 1 2 3 3"
+  expect placed("7", "-") == "1"
+}
+
+test "an unnumbered image with two positions, or with none, isn't placed" {
+  expect placed("1 2 3 4", "1 - 4") == "1 - 4"
+  expect placed("1 - 2 3", "1 - 3") == "1 - 4"
+  expect placed("1 2 3", "1 - - 3") == "1 - - 3"
+  expect placed("1 2 3", "1 - 2 3") == "1 - 2 3"
+  expect placed("1 2 3", "3 - 1") == "3 - 1"
+  expect placed("1 2 3", "- 3") == "- 3"
+  expect placed("", "-") == "-"
+}
+
+test "an unnumbered image isn't placed by a neighbor that couldn't be placed" {
+  expect placed("1 2 3 4", "1 - 9 4") == "1 - - 4"
+}
+
+// ## Slow models
 
 type Digit = Int where 1 <= it <= 4
 type Few = List<Digit?> where it.size <= 7
@@ -73,4 +95,42 @@ test "numbered images are placed as trying every reading would place them" (
 
     expect place == if possible is [only] { Size.of(only) } else { none }
   }
+}
+
+// Every way to give `count` images different pages, in order, from `first` up to `end`.
+fn seatings(count: Int, first: Int, end: Int) -> List<List<Int>> {
+  if count == 0 { return [[]] }
+
+  var found = List<List<Int>>()
+  for page in first..end {
+    for rest in seatings(count - 1, page + 1, end) { found.push([page] + rest) }
+  }
+
+  found
+}
+
+test "an unnumbered image is placed just when every seating agrees" (pages: Few, images: Few) {
+  (printed, seen) = (widened(pages), widened(images))
+  places = align(printed, seen)
+  for image, number in seen {
+    if number is not none { continue }
+
+    var start = image, end = image
+    while start > 0 and seen[start - 1] is none { start -= 1 }
+    while end < seen.size and seen[end] is none { end += 1 }
+    first: Int? = if start == 0 { 0 } else { places[start - 1].map(page => page + 1) }
+    limit: Int? = if end == seen.size { printed.size } else { places[end] }
+
+    var possible = Set<Int>()
+    if (first, limit) is (some(low), some(high)) {
+      for seating in seatings(end - start, low, high) { possible.add(seating[image - start]) }
+    }
+
+    expect places[image] == if possible.keys() is [only] { Size.of(only) } else { none }
+  }
+}
+
+test "a faultless scan places every image on its own page" (pages: List<Digit?>) {
+  printed = pages.map(shown => shown.map(digit => Int(digit)))
+  for image, place in align(printed, printed) { expect place == image }
 }
