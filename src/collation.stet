@@ -1,0 +1,143 @@
+// A volume's expected pages set beside its images: which page each image shows, and which image
+// stands for each page.
+import json { Json }
+import server/store
+import ./align { align }
+import ./layout { Page, PageNumber }
+
+// The service keeps each image's name, and the picture itself stays wherever the scanner put it.
+pub type FileName = Text where not it.is_blank() and it.size <= 255
+
+// What a clerk reports of one image.
+pub data Image is Json { file: FileName, number: PageNumber?, legible: Bool }
+
+pub data Place { page: Size }
+
+// Why a page has no chosen image.
+pub type Lack = missed | illegible
+
+pub type Outcome = wanted(Lack) | chosen(Size)
+
+pub type Collation {
+  pub readonly pages: List<Page>,
+  pub readonly outcomes: List<Outcome>,  // one for each page
+  pub readonly images: List<Image> = [],
+  pub readonly places: List<Place?> = [],  // one for each image
+}
+  claim @outcomes.size == @pages.size and @places.size == @images.size
+
+  // An image is only ever placed on a page that has the number that it shows, if it shows one.
+  claim every image in 0..@images.size {
+    if @places[image] is some(place) {
+      place.page < @pages.size
+        and (@images[image].number is none
+          or @images[image].number == @pages[place.page].printed_number())
+    }
+  }
+
+  // A page's chosen image is legible and is placed on that page, so it can't stand for another.
+  claim every page in 0..@pages.size {
+    if @outcomes[page] is :chosen(image) {
+      image < @images.size
+        and @places[image] is some(place)
+        and place.page == page
+        and @images[image].legible
+    }
+  }
+
+  // No image is ever deleted or altered.
+  claim every method { keeps_images(old self, self) }
+
+pub Collation is store.Row
+
+pub fn keeps_images(was: Collation, now: Collation) -> Bool {
+  now.images.size >= was.images.size and now.images[..was.images.size] == was.images
+}
+
+pub fn Collation.new(take pages: List<Page>) -> Collation {
+  Collation { outcomes: List.filled(pages.size, Outcome.wanted(:missed)), pages }
+}
+
+// Adds the images from a scan of the pages `first..end`, and chooses among them for those pages
+// that still want one.
+pub fn Collation.splice(edit self, scanned: [Image], first: Size, end: Size) {
+  require first <= end <= @pages.size
+  claim @images == old @images + scanned and @pages == old @pages
+
+  // Only the pages in that range that wanted an image are affected.
+  claim every page in 0..@pages.size {
+    if not (first <= page < end and (old @outcomes)[page] is :wanted(_)) {
+      @outcomes[page] == (old @outcomes)[page]
+    }
+  }
+
+  // An unnumbered image is only placed on the one page that the images beside it leave for it.
+  claim every image in (old @images).size..@images.size {
+    if @images[image].number is none and @places[image] is some(place) {
+      (if image == (old @images).size {
+        place.page == first
+      } else {
+        @places[image - 1] is some(left) and left.page == place.page - 1
+      })
+        and if image == @images.size - 1 {
+          place.page == end - 1
+        } else {
+          @places[image + 1] is some(right) and right.page == place.page + 1
+        }
+    }
+  }
+
+  // No page is left wanting once a legible image has been placed on it.
+  claim every image in (old @images).size..@images.size { @is_served(image) }
+
+  start = @images.size
+  printed = @pages[first..end].map(page => page.printed_number())
+  found = align(printed, scanned.map(image => image.seen_number()))
+  @images.extend(scanned)
+  @places.append(found.map(at => at.map(page => Place { page: first + page })))
+
+  // A clerk who repeats a page usually didn't like the earlier try, so the last goes first. But an
+  // image that shows its number is surer than one that was placed by its neighbors.
+  @offer_all(start, true)
+  @offer_all(start, false)
+}
+
+fn Image.seen_number(self) -> Int? { try @number }
+
+// Offers their pages the images from `start` on that are numbered, or those that aren't.
+fn Collation.offer_all(edit self, start: Size, is_numbered: Bool) {
+  require start <= @images.size
+  claim every image in start..@images.size {
+    if (@images[image].number is not none) == is_numbered or (old self).is_served(image) {
+      @is_served(image)
+    }
+  }
+
+  for image in reverse start..@images.size {
+    invariant every done in image..@images.size {
+      if (@images[done].number is not none) == is_numbered { @is_served(done) }
+    }
+
+    invariant every other in start..@images.size {
+      if (old self).is_served(other) { @is_served(other) }
+    }
+
+    if (@images[image].number is not none) == is_numbered { @offer(image) }
+  }
+}
+
+spec fn Collation.is_served(self, image: Int) -> Bool {
+  if @images[image].legible and @places[image] is some(place) {
+    @outcomes[place.page] is not :wanted(_)
+  } else {
+    true
+  }
+}
+
+fn Collation.offer(edit self, image: Size) {
+  place = @places[image] else return
+  if @outcomes[place.page] is not :wanted(_) { return }
+  @outcomes[place.page] = if @images[image].legible { :chosen(image) } else { :wanted(:illegible) }
+}
+
+pub fn Collation.wanted_count(self) -> Int { @outcomes.count(outcome => outcome is :wanted(_)) }
