@@ -8,7 +8,7 @@ import server/verbs { Verbs }
 import ./access { Archivist, Clerk }
 import ./layout { Layout }
 import ./state { database, State }
-import ./volume { Card, Description, Volume }
+import ./volume { Card, Description, Status, Volume }
 
 pub fn add_routes(edit router: http.Router<Text>) {
   router.read("GET /volumes", list)
@@ -40,15 +40,18 @@ fn show(_: Clerk, request: Request, id: Str) -> VolumeView {
 }
 
 type PageSize = Int where 1 <= it <= 200
-data Wanted is http.Query { holder: Text?, from: Text = "", limit: PageSize = 50 }
+data Wanted is http.Query { status: Status?, holder: Text?, from: Text = "", limit: PageSize = 50 }
 data Volumes is Json { volumes: List<VolumeView>, next: Text? }
 
 fn list(_: Clerk, request: Request, wanted: Wanted) -> Volumes {
   database.read(request, state => {
-    page = if wanted.holder is some(holder) {
-      state.cards.all_with_key(it => it.holder, holder).page(wanted.from, wanted.limit, summary)
-    } else {
-      state.cards.all().page(wanted.from, wanted.limit, summary)
+    (cards, from, limit) = (state.cards, wanted.from, wanted.limit)
+    page = match (wanted.status, wanted.holder) {
+      (none, none) => cards.all().page(from, limit, summary)
+      (some(status), none) =>
+        cards.all_with_key(it => it.status, status.name).page(from, limit, summary)
+      (none, some(holder)) => cards.all_with_key(it => it.holder, holder).page(from, limit, summary)
+      (some(_), some(_)) => fail error.bad_request("ask by status or by holder, and not by both")
     }
 
     Volumes { volumes: page.items, next: page.next }

@@ -12,11 +12,13 @@ import server/saved_state_disk
 import ./access { Role }
 import ./accounts
 import ./catalog
+import ./scanning
 import ./state { database }
 
 fn add_routes(edit router: http.Router<Text>) {
   accounts.add_routes(edit router)
   catalog.add_routes(edit router)
+  scanning.add_routes(edit router)
   router.health("/healthz", () => true)
 }
 

@@ -2,6 +2,8 @@
 import json
 import tasks
 import server/scenarios { Reply, TestClient, anonymous, as_user, kill, start, wait }
+import ./samples
+import ./volume
 
 fn with_server(scene: fn()) {
   scenarios.run(main, settings: ["HEAD_NAME=head", "HEAD_PASSWORD=head password"], scene)
@@ -35,6 +37,24 @@ fn register(archivist: TestClient, shelf_mark: Str, layout: Str) -> Text {
   reply = archivist.post("/volumes", description(shelf_mark, layout))
   expect reply.status() == 201
   "/volumes/{reply.text_at("id")}"
+}
+
+// The body of a report, from a scan that's written as `samples.scan` reads it.
+fn report(batch: Str, scan: Str) -> Text {
+  json.encode(volume.Report { images: samples.scan(batch, scan) })
+}
+
+// Registers a volume of one run, and has the clerk claim it and report its first scan.
+fn scanned(clerk: TestClient, shelf_mark: Str, pages: Int, scan: Str) -> Text {
+  path = register(log_in("head"), shelf_mark, one_run(pages))
+  expect clerk.post("{path}/claim", "").status() == 200
+  expect clerk.post("{path}/scan", report("s", scan)).status() == 200
+  path
+}
+
+// A page of the run "a", in JSON.
+fn page(number: Int) -> Text {
+  json.object().put("part", "a").put("number", number).finish()
 }
 
 // ## Accounts
@@ -160,5 +180,49 @@ test "clerks who claim at the same time never get the same volume" with scenario
     replies = simulate(only: [], () => tasks.map_index(3, i => clerks[i].post("/claims", "")))
     given = replies.filter(reply => reply.status() == 200).map(reply => reply.text_at("shelf_mark"))
     expect given.sorted() == ["1", "2"]
+  })
+}
+
+// ## Scanning
+
+test "a scan shows which pages were missed, repeated or illegible" with scenarios {
+  with_server(() => {
+    bo = hire("bo", "clerk")
+    path = scanned(bo, "1", 7, "1 - 3 3 5? 6 99")
+    found = bo.get("{path}/findings")
+    expect found.text_at("status") == "needs_rescans"
+    expect found.json_at("missed") == "[{page(4)},{page(7)}]"
+    expect found.json_at("repeated") == "[{page(3)}]"
+    expect found.json_at("illegible") == "[{page(5)}]"
+    expect found.json_at("unplaced") == `["s7"]`
+
+    images = bo.get("{path}/images")
+    expect images.json_at("images.1.page") == page(2)
+    expect images.text_at("images.1.placed_by") == "neighbors"
+    expect images.json_at("images.2.chosen") == "false"
+    expect images.json_at("images.3.chosen") == "true"
+    expect bo.get("{path}/history").text_at("history.0.by") == id_of("bo")
+    expect bo.get("/volumes?status=needs_rescans").int_at("volumes.0.pages_wanted") == 3
+    expect bo.get("/volumes?status=needs_scan").int_at("volumes.size") == 0
+  })
+}
+
+test "only a volume's clerk reports its first scan, once, with a new name for each file"
+    with scenarios {
+  with_server(() => {
+    (head, bo) = (log_in("head"), hire("bo", "clerk"))
+    path = register(head, "1", one_run(2))
+    expect bo.post("{path}/scan", report("s", "1 2")).text_at("error") == "not_yours"
+    expect bo.post("{path}/claim", "").status() == 200
+    expect head.post("{path}/scan", report("s", "1 2")).text_at("error") == "not_yours"
+
+    twice = report("s", "1 2").replace("s2", "s1")
+    expect bo.post("{path}/scan", twice).text_at("error") == "file_reused"
+    expect bo.post("{path}/scan", report("s", "1 2")).text_at("status") == "complete"
+    expect bo.post("{path}/scan", report("t", "1 2")).text_at("error") == "already_scanned"
+
+    expect bo.delete("{path}/claim").status() == 204
+    expect bo.post("{path}/claim", "").text_at("error") == "nothing_to_scan"
+    expect bo.post("/claims", "").text_at("error") == "none_waiting"
   })
 }

@@ -13,7 +13,11 @@ pub fn scan(batch: Str, text: Str) -> List<Image> {
   var images = List<Image>()
   for word in text.words() {
     number = word.trim_suffix("?").to_int().map(seen => PageNumber(seen))
-    images.push(Image { file: "{batch}{images.size + 1}", number, legible: not word.ends_with("?") })
+    images.push(Image {
+      file: "{batch}{images.size + 1}",
+      number,
+      legible: not word.ends_with("?"),
+    })
   }
 
   images

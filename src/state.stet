@@ -4,10 +4,12 @@ import unicode
 import server/saved_state { Tx }
 import server/store
 import ./access
+import ./collation { keeps_images }
 import ./volume { Card, Volume }
 
 pub data CardIndexes {
   shelf_mark: store.Index<Text>,
+  status: store.Index<Text>,
   holder: store.Index<Text>,
   waiting_since: store.Index<Moment>,  // only the volumes that a clerk could claim
 }
@@ -16,9 +18,10 @@ pub CardIndexes is store.Indexes<Text, Card> {
   fn add_keys(edit self, _id: Text, card: Card) {
     // A Chinese keyboard may type full-width letters and digits, which NFKC makes ordinary.
     @shelf_mark.add_unique(unicode.name_key(unicode.nfkc(card.shelf_mark)))
+    @status.add(card.status.name)
     if card.holder is some(holder) {
       @holder.add(holder)
-    } else {
+    } else if card.status.needs_clerk() {
       @waiting_since.add(card.moved_at)
     }
   }
@@ -79,5 +82,9 @@ fn may_change(tx: Tx, earlier: Volume?, now: Volume) -> Bool {
     (some(holder), some(taker)) => holder == taker
   }
 
-  is_fair_move and (is_archivist or was.description == now.description)
+  is_fair_move
+    and (is_archivist or was.description == now.description)
+    and keeps_images(was.collation, now.collation)
+    and (was.holder == tx.user_id or was.collation.images.size == now.collation.images.size)
+    and now.history.first_items(was.history.size) == was.history
 }

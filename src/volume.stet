@@ -2,7 +2,13 @@
 import error
 import json { Json }
 import server/store
-import ./layout { Layout, Page }
+import ./collation { Collation, Image, keeps_images }
+import ./history { Entry, Scan }
+import ./layout { Layout, Note, max_pages }
+
+// A volume is saved as one row, so its size is limited.
+const max_images = 4 * max_pages
+const max_history = 2 * max_pages
 
 pub type ShelfMark = Text where not it.is_blank() and it.char_count() <= 60
 pub type Title = Text where not it.is_blank() and it.char_count() <= 200
@@ -10,19 +16,36 @@ pub type Title = Text where not it.is_blank() and it.char_count() <= 200
 // What an archivist registers.
 pub data Description is Json { shelf_mark: ShelfMark, title: Title, layout: Layout }
 
+pub type Stage = registered | scanned
+
 pub type Volume {
   pub readonly description: Description,
-  pub readonly pages: List<Page>,
+  pub readonly collation: Collation,
+  pub readonly history: List<Entry> = [],
+  pub readonly stage: Stage = :registered,
 
   // A volume is one physical book, so one claim covers its first scan and its rescans.
   pub readonly holder: Text? = none,
   pub readonly moved_at: Moment,  // when it was last registered, claimed or returned
 }
+  // No image is ever deleted or altered.
+  claim every method { keeps_images((old self).collation, @collation) }
 
 pub Volume is store.Row
 
 pub fn Volume.new(description: Description, now: Moment) -> Volume {
-  Volume { description, pages: description.layout.pages(), moved_at: now }
+  Volume { description, collation: Collation(description.layout.pages()), moved_at: now }
+}
+
+pub type Status = needs_scan | needs_rescans | complete
+
+pub fn Status.needs_clerk(self) -> Bool { self is :needs_scan | :needs_rescans }
+
+pub fn Volume.status(self) -> Status {
+  match @stage {
+    :registered => :needs_scan
+    :scanned => if @collation.wanted_count() > 0 { :needs_rescans } else { :complete }
+  }
 }
 
 // ## Claiming
@@ -34,6 +57,10 @@ pub fn Volume.lend(edit self, clerk: Str, now: Moment) {
   if @holder == clerk { return }
   if @holder is not none {
     fail error.conflict("another clerk has this volume", code: "claimed")
+  }
+
+  if not @status().needs_clerk() {
+    fail error.conflict("this volume has nothing left to scan", code: "nothing_to_scan")
   }
 
   @holder = clerk
@@ -52,10 +79,60 @@ pub fn Volume.check_holder(self, clerk: Str) {
   }
 }
 
+// ## Scanning
+
+type Images = List<Image> where it.size <= 2 * max_pages
+
+// The images are in the order that they were scanned.
+pub data Report is Json { images: Images, remark: Note? = none }
+
+pub fn Volume.report_scan(edit self, report: Report, clerk: Str, now: Moment) {
+  claim if succeeds {
+    old @holder == clerk and @collation.images == old @collation.images + report.images
+  }
+
+  @check_report(report, clerk)
+  if @stage is not :registered {
+    fail error.conflict("this volume has had its first scan", code: "already_scanned")
+  }
+
+  @collation.splice(report.images, 0, @collation.pages.size)
+  @history.push(Entry {
+    by: clerk,
+    at: now,
+    event: :scan(Scan { images: report.images.size, remark: report.remark }),
+  })
+
+  @stage = :scanned
+}
+
+fn Volume.check_report(self, report: Report, clerk: Str) {
+  @check_holder(clerk)
+  if @collation.images.size + report.images.size > max_images or @history.size >= max_history {
+    fail error.conflict("this volume has no room for more reports", code: "volume_full")
+  }
+
+  // A scanner that saves under an earlier image's name would overwrite that image.
+  var files = Set.of(@collation.images.map(image => image.file))
+  for at, image in report.images {
+    if not files.add(image.file) {
+      fail error.conflict("images[{at}] has the file name of an earlier image", code: "file_reused")
+    }
+  }
+}
+
 // ## The catalog card
 
 // What lists show of a volume, so that they needn't read its pages.
-pub data Card { shelf_mark: Text, title: Text, holder: Text?, moved_at: Moment, pages: Int }
+pub data Card {
+  shelf_mark: Text,
+  title: Text,
+  status: Status,
+  holder: Text?,
+  moved_at: Moment,
+  pages: Int,
+  pages_wanted: Int,
+}
 
 pub Card is Json { writes_null = true }
 
@@ -63,8 +140,10 @@ pub fn Volume.card(self) -> Card {
   Card {
     shelf_mark: @description.shelf_mark,
     title: @description.title,
+    status: @status(),
     holder: @holder,
     moved_at: @moved_at,
-    pages: @pages.size,
+    pages: @collation.pages.size,
+    pages_wanted: @collation.wanted_count(),
   }
 }
