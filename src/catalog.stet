@@ -75,19 +75,17 @@ fn claim_volume(caller: Clerk, request: Request, id: Str) -> Response {
 }
 
 fn lend(edit state: State, tx: Tx, id: Str) -> Response {
-  var volume = state.volume(id)
-  volume.lend(tx.user_id, tx.now)
-  state.save(id, volume)
-  http.json_of(200, view(id, volume))
+  http.json_of(200, view(id, state.change(id, volume => volume.lend(tx.user_id, tx.now))))
 }
 
 // An archivist may take a volume back from any clerk, such as one who has left.
 fn return_volume(caller: Clerk, request: Request, id: Str) -> Response {
   database.write(request, caller, (state, tx) => {
-    var volume = state.volume(id)
-    if not access.is_archivist(tx) { volume.check_holder(tx.user_id) }
-    volume.shelve(tx.now)
-    state.save(id, volume)
+    _ = state.change(id, volume => {
+      if not access.is_archivist(tx) { volume.check_holder(tx.user_id) }
+      volume.shelve(tx.now)
+    })
+
     http.empty(204)
   })
 }

@@ -3,7 +3,7 @@
 import json { Json }
 import server/store
 import ./align { align }
-import ./layout { Page, PageNumber }
+import ./layout { Page, PageName, PageNumber }
 
 // The service keeps each image's name, and the picture itself stays wherever the scanner put it.
 pub type FileName = Text where not it.is_blank() and it.size <= 255
@@ -138,6 +138,13 @@ fn Collation.offer(edit self, image: Size) {
   place = @places[image] else return
   if @outcomes[place.page] is not :wanted(_) { return }
   @outcomes[place.page] = if @images[image].legible { :chosen(image) } else { :wanted(:illegible) }
+}
+
+// Returns none past either end of the volume.
+pub fn Collation.name_at(self, page: Int) -> PageName? { @pages.get(page)?.name }
+
+pub fn Collation.chosen_file(self, page: Size) -> Text? {
+  if @outcomes[page] is :chosen(image) { @images[image].file } else { none }
 }
 
 pub fn Collation.wanted_count(self) -> Int { @outcomes.count(outcome => outcome is :wanted(_)) }

@@ -2,6 +2,7 @@
 import json { Json }
 import ./collation { Collation, Lack }
 import ./layout { PageName }
+import ./rescans { Job }
 import ./volume { Status, Volume }
 
 // What the scans so far have shown to be wrong.
@@ -11,6 +12,7 @@ pub data Findings is Json {
   illegible: List<PageName>,
   repeated: List<PageName>,  // the pages that have more than one legible image
   unplaced: List<Text>,      // the files that aren't on any page
+  rescans: List<JobView>,
 }
 
 pub fn findings(volume: Volume) -> Findings {
@@ -21,6 +23,7 @@ pub fn findings(volume: Volume) -> Findings {
     illegible: lacking(collation, :illegible),
     repeated: repeated(collation),
     unplaced: unplaced(collation),
+    rescans: volume.rescans.open.map(job => job_view(collation, job)),
   }
 }
 
@@ -53,6 +56,31 @@ fn unplaced(collation: Collation) -> List<Text> {
   }
 
   files
+}
+
+// A clerk finds the place by the neighbors, and can compare it with their images, if they have any.
+data Neighbor { page: PageName, file: Text? }
+data PageToScan { page: PageName, inserted: Bool, reason: Lack }
+data JobView { job: Int, after: Neighbor?, pages: List<PageToScan>, before: Neighbor? }
+
+fn job_view(collation: Collation, job: Job) -> JobView {
+  var pages = List<PageToScan>()
+  for at in job.first..job.end {
+    :wanted(reason) = collation.outcomes[at] else panic("a job has only wanted pages")
+    page = collation.pages[at]
+    pages.push(PageToScan { page: page.name, inserted: page.is_inserted, reason })
+  }
+
+  JobView {
+    job: job.number,
+    after: neighbor(collation, job.first - 1),
+    pages,
+    before: neighbor(collation, job.end),
+  }
+}
+
+fn neighbor(collation: Collation, at: Int) -> Neighbor? {
+  Neighbor { page: try collation.name_at(at), file: collation.chosen_file(at) }
 }
 
 type PlacedBy = number | neighbors

@@ -226,3 +226,52 @@ test "only a volume's clerk reports its first scan, once, with a new name for ea
     expect bo.post("/claims", "").text_at("error") == "none_waiting"
   })
 }
+
+// ## Rescans
+
+test "a rescan job is described by its neighbors, and its images are spliced in" with scenarios {
+  with_server(() => {
+    bo = hire("bo", "clerk")
+    path = scanned(bo, "1", 5, "1 2? 4")
+    found = bo.get("{path}/findings")
+    expect found.json_at("rescans.0.after") == `{"page":{"part":"a","number":1},"file":"s1"}`
+    expect found.json_at("rescans.0.before") == `{"page":{"part":"a","number":4},"file":"s3"}`
+    expect found.text_at("rescans.0.pages.0.reason") == "illegible"
+    expect found.json_at("rescans.0.pages.1.page") == page(3)
+    expect not found.json_at("rescans.1").contains("before")
+
+    expect bo.post("{path}/rescans/1", report("r", "- 3")).int_at("rescans.size") == 1
+    expect bo.post("{path}/rescans/2", report("t", "-")).text_at("status") == "complete"
+    images = bo.get("{path}/images")
+    expect images.int_at("images.size") == 6
+    expect images.json_at("images.1.page") == page(2)
+    expect images.json_at("images.1.chosen") == "false"
+  })
+}
+
+test "the pages that a rescan doesn't supply get a new job" with scenarios {
+  with_server(() => {
+    bo = hire("bo", "clerk")
+    path = scanned(bo, "1", 4, "1 4")
+    found = bo.post("{path}/rescans/1", report("r", "2 3?"))
+    expect found.int_at("rescans.0.job") == 2 and found.int_at("rescans.0.pages.size") == 1
+    expect bo.post("{path}/rescans/1", report("t", "3")).text_at("error") == "job_not_open"
+
+    found_nothing = bo.post("{path}/rescans/2", `{"images":[],"remark":"已撕毁"}`)
+    expect found_nothing.int_at("rescans.0.job") == 3
+    expect bo.get("{path}/history").text_at("history.2.event.remark") == "已撕毁"
+  })
+}
+
+test "a rescan can't reuse a file name, or come from a clerk without the volume" with scenarios {
+  with_server(() => {
+    (bo, cy) = (hire("bo", "clerk"), hire("cy", "clerk"))
+    path = scanned(bo, "1", 1, "1?")
+    expect bo.post("{path}/rescans/1", report("s", "1")).text_at("error") == "file_reused"
+    expect cy.post("{path}/rescans/1", report("r", "1")).text_at("error") == "not_yours"
+
+    expect bo.delete("{path}/claim").status() == 204
+    expect cy.post("/claims", "").text_at("status") == "needs_rescans"
+    expect cy.post("{path}/rescans/1", report("r", "1")).text_at("status") == "complete"
+  })
+}

@@ -14,14 +14,20 @@ pub fn add_routes(edit router: http.Router<Text>) {
   router.read("GET /volumes/:id/history", list_history)
   router.with(http.Options { max_body: 8 << 20 }, group => {
     group.write("POST /volumes/:id/scan", report_scan)
+    group.write("POST /volumes/:id/rescans/:job", report_rescan)
   })
 }
 
 fn report_scan(caller: Clerk, request: Request, id: Str, report: Report) -> Response {
   database.write(request, caller, (state, tx) => {
-    var volume = state.volume(id)
-    volume.report_scan(report, tx.user_id, tx.now)
-    state.save(id, volume)
+    volume = state.change(id, it => it.report_scan(report, tx.user_id, tx.now))
+    http.json_of(200, findings.findings(volume))
+  })
+}
+
+fn report_rescan(caller: Clerk, request: Request, id: Str, job: Int, report: Report) -> Response {
+  database.write(request, caller, (state, tx) => {
+    volume = state.change(id, it => it.report_rescan(job, report, tx.user_id, tx.now))
     http.json_of(200, findings.findings(volume))
   })
 }

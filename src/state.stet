@@ -49,6 +49,14 @@ pub fn State.save(edit self, id: Str, volume: Volume) {
   @volumes.put(id, volume)
 }
 
+// Edits a volume, and returns it as it was saved.
+pub fn State.change<E>(edit self, id: Str, make_edit: fn(edit Volume) fails E) -> Volume {
+  var volume = @volume(id)
+  make_edit(edit volume)
+  @save(id, volume)
+  volume
+}
+
 pub fn State.longest_waiting(self) -> Text? {
   @cards.all_by(it => it.waiting_since).limit(1).keys().first()
 }

@@ -5,6 +5,7 @@ import server/store
 import ./collation { Collation, Image, keeps_images }
 import ./history { Entry, Scan }
 import ./layout { Layout, Note, max_pages }
+import ./rescans { Rescans, is_plan }
 
 // A volume is saved as one row, so its size is limited.
 const max_images = 4 * max_pages
@@ -21,6 +22,7 @@ pub type Stage = registered | scanned
 pub type Volume {
   pub readonly description: Description,
   pub readonly collation: Collation,
+  pub readonly rescans: Rescans = Rescans(),
   pub readonly history: List<Entry> = [],
   pub readonly stage: Stage = :registered,
 
@@ -31,9 +33,24 @@ pub type Volume {
   // No image is ever deleted or altered.
   claim every method { keeps_images((old self).collation, @collation) }
 
+  // No page is forgotten, or given out twice.
+  claim every pub method {
+    if (old self).has_right_jobs() { @has_right_jobs() }
+  }
+
 pub Volume is store.Row
 
+spec fn Volume.has_right_jobs(self) -> Bool {
+  if @stage is :registered {
+    @rescans.open.is_empty()
+  } else {
+    is_plan(@rescans.open, @collation.outcomes)
+  }
+}
+
 pub fn Volume.new(description: Description, now: Moment) -> Volume {
+  claim if succeeds { result.has_right_jobs() }
+
   Volume { description, collation: Collation(description.layout.pages()), moved_at: now }
 }
 
@@ -96,13 +113,41 @@ pub fn Volume.report_scan(edit self, report: Report, clerk: Str, now: Moment) {
     fail error.conflict("this volume has had its first scan", code: "already_scanned")
   }
 
-  @collation.splice(report.images, 0, @collation.pages.size)
-  @history.push(Entry {
-    by: clerk,
-    at: now,
-    event: :scan(Scan { images: report.images.size, remark: report.remark }),
-  })
+  @splice(report, none, 0, @collation.pages.size, clerk, now)
+}
 
+// Any of the job's pages that still want an image afterward get a new job.
+pub fn Volume.report_rescan(edit self, number: Int, report: Report, clerk: Str, now: Moment) {
+  claim if succeeds {
+    old @holder == clerk and @collation.images == old @collation.images + report.images
+  }
+
+  @check_report(report, clerk)
+  job = @rescans.finish(number)
+    else fail error.conflict("this volume has no open job with that number", code: "job_not_open")
+  @splice(report, number, job.first, job.end, clerk, now)
+}
+
+fn Volume.splice(
+  edit self,
+  report: Report,
+  job: Int?,
+  first: Size,
+  end: Size,
+  clerk: Str,
+  now: Moment,
+) {
+  scan = Scan {
+    job,
+    after: @collation.name_at(first - 1),
+    before: @collation.name_at(end),
+    images: report.images.size,
+    remark: report.remark,
+  }
+
+  @collation.splice(report.images, first, end)
+  @history.push(Entry { by: clerk, at: now, event: :scan(scan) })
+  @rescans.update(@collation.outcomes)
   @stage = :scanned
 }
 
