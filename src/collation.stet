@@ -3,7 +3,7 @@
 import json { Json }
 import server/store
 import ./align { align }
-import ./layout { Page, PageName, PageNumber }
+import ./layout { Note, Page, PageName, PageNumber }
 
 // The service keeps each image's name, and the picture itself stays wherever the scanner put it.
 pub type FileName = Text where not it.is_blank() and it.size <= 255
@@ -11,12 +11,12 @@ pub type FileName = Text where not it.is_blank() and it.size <= 255
 // What a clerk reports of one image.
 pub data Image is Json { file: FileName, number: PageNumber?, legible: Bool }
 
-pub data Place { page: Size }
+pub data Place { page: Size, by_archivist: Bool = false }
 
-// Why a page has no chosen image.
-pub type Lack = missed | illegible
+// Why a page wants an image. It's `ordered` if an archivist asked for a new one.
+pub type Lack = missed | illegible | ordered
 
-pub type Outcome = wanted(Lack) | chosen(Size)
+pub type Outcome = wanted(Lack) | chosen(Size) | lost(Note)
 
 pub type Collation {
   pub readonly pages: List<Page>,
@@ -26,22 +26,24 @@ pub type Collation {
 }
   claim @outcomes.size == @pages.size and @places.size == @images.size
 
-  // An image is only ever placed on a page that has the number that it shows, if it shows one.
+  // Only an archivist can place an image that shows a number on a page that doesn't have it.
   claim every image in 0..@images.size {
     if @places[image] is some(place) {
       place.page < @pages.size
-        and (@images[image].number is none
+        and (place.by_archivist
+          or @images[image].number is none
           or @images[image].number == @pages[place.page].printed_number())
     }
   }
 
-  // A page's chosen image is legible and is placed on that page, so it can't stand for another.
+  // A page's chosen image is placed on that page, so it can't stand for another. It's legible,
+  // unless an archivist chose it.
   claim every page in 0..@pages.size {
     if @outcomes[page] is :chosen(image) {
       image < @images.size
         and @places[image] is some(place)
         and place.page == page
-        and @images[image].legible
+        and (@images[image].legible or place.by_archivist)
     }
   }
 
@@ -85,6 +87,12 @@ pub fn Collation.splice(edit self, scanned: [Image], first: Size, end: Size) {
           @places[image + 1] is some(right) and right.page == place.page + 1
         }
     }
+  }
+
+  // A scan never passes for an archivist's decision.
+  claim every image in (old @images).size..@images.size { @places[image]?.by_archivist != true }
+  claim every page in 0..@pages.size {
+    if @outcomes[page] is :lost(_) { @outcomes[page] == (old @outcomes)[page] }
   }
 
   // No page is left wanting once a legible image has been placed on it.
@@ -138,6 +146,37 @@ fn Collation.offer(edit self, image: Size) {
   place = @places[image] else return
   if @outcomes[place.page] is not :wanted(_) { return }
   @outcomes[place.page] = if @images[image].legible { :chosen(image) } else { :wanted(:illegible) }
+}
+
+// ## An archivist's decisions
+
+// If the image stood for another page, that page wants an image again.
+pub fn Collation.choose(edit self, page: Size, image: Size) {
+  require page < @pages.size and image < @images.size
+  claim @outcomes[page] == :chosen(image)
+
+  if @page_that_chose(image) is some(other) { @outcomes[other] = :wanted(:missed) }
+  @places[image] = Place { page, by_archivist: true }
+  @outcomes[page] = :chosen(image)
+}
+
+pub fn Collation.note_loss(edit self, page: Size, note: Note) { @outcomes[page] = :lost(note) }
+
+pub fn Collation.order_rescan(edit self, page: Size) { @outcomes[page] = :wanted(:ordered) }
+
+// ## Looking things up
+
+pub fn Collation.page_that_chose(self, image: Size) -> Size? {
+  place = try @places[image]
+  if @outcomes[place.page] == :chosen(image) { place.page } else { none }
+}
+
+pub fn Collation.find_page(self, name: PageName) -> Size? {
+  @pages.find_where(page => page.name == name)
+}
+
+pub fn Collation.find_image(self, file: Str) -> Size? {
+  @images.find_where(image => image.file == file)
 }
 
 // Returns none past either end of the volume.

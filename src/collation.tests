@@ -10,6 +10,7 @@ fn Collation.summary(self) -> Text {
   words = @outcomes.map(outcome => match outcome {
     :wanted(lack) => "{lack.name}"
     :chosen(image) => "{@images[image].file}"
+    :lost(_) => "lost"
   })
 
   words.join(" ")
@@ -40,4 +41,10 @@ test "a rescan doesn't replace a chosen image, or reach outside its pages" {
   var collation = scanned(4, "1")
   collation.splice(scan("r", "1 2 3"), 0, 2)
   expect collation.summary() == "s1 r2 missed missed"
+}
+
+test "an image that an archivist moves no longer stands for its old page" {
+  var collation = scanned(2, "1")
+  collation.choose(1, 0)
+  expect collation.summary() == "missed s1"
 }

@@ -83,7 +83,7 @@ fn neighbor(collation: Collation, at: Int) -> Neighbor? {
   Neighbor { page: try collation.name_at(at), file: collation.chosen_file(at) }
 }
 
-type PlacedBy = number | neighbors
+type PlacedBy = number | neighbors | archivist
 
 pub data ImageView is Json {
   file: Text,
@@ -101,7 +101,14 @@ pub fn images(collation: Collation) -> List<ImageView> {
     var view = ImageView { file: image.file, number: image.number, legible: image.legible }
     if collation.places[at] is some(place) {
       view.page = collation.pages[place.page].name
-      view.placed_by = if image.number is none { :neighbors } else { :number }
+      view.placed_by = if place.by_archivist {
+        :archivist
+      } else if image.number is none {
+        :neighbors
+      } else {
+        :number
+      }
+
       view.chosen = collation.outcomes[place.page] == :chosen(at)
     }
 

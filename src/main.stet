@@ -12,6 +12,7 @@ import server/saved_state_disk
 import ./access { Role }
 import ./accounts
 import ./catalog
+import ./deciding
 import ./scanning
 import ./state { database }
 
@@ -19,6 +20,7 @@ fn add_routes(edit router: http.Router<Text>) {
   accounts.add_routes(edit router)
   catalog.add_routes(edit router)
   scanning.add_routes(edit router)
+  deciding.add_routes(edit router)
   router.health("/healthz", () => true)
 }
 

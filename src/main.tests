@@ -2,6 +2,8 @@
 import json
 import tasks
 import server/scenarios { Reply, TestClient, anonymous, as_user, kill, start, wait }
+import ./history
+import ./layout { PageName }
 import ./samples
 import ./volume
 
@@ -273,5 +275,64 @@ test "a rescan can't reuse a file name, or come from a clerk without the volume"
     expect bo.delete("{path}/claim").status() == 204
     expect cy.post("/claims", "").text_at("status") == "needs_rescans"
     expect cy.post("{path}/rescans/1", report("r", "1")).text_at("status") == "complete"
+  })
+}
+
+// ## An archivist's decisions
+
+fn choice(number: Int, file: Str) -> Text {
+  json.encode(history.Choice { page: PageName { part: "a", number }, file })
+}
+
+fn note_on(number: Int) -> Text {
+  json.encode(history.PageNote { page: PageName { part: "a", number }, note: "水渍" })
+}
+
+test "an archivist places an image that the service wouldn't, and notes a loss" with scenarios {
+  with_server(() => {
+    (head, bo) = (log_in("head"), hire("bo", "clerk"))
+    path = scanned(bo, "1", 4, "1 -? 4")
+    expect bo.post("{path}/choices", choice(3, "s2")).status() == 403
+    expect bo.post("{path}/losses", note_on(2)).status() == 403
+
+    found = head.post("{path}/choices", choice(3, "s2"))
+    expect found.json_at("missed") == "[{page(2)}]" and found.int_at("unplaced.size") == 0
+    expect found.int_at("rescans.0.job") == 2
+    expect head.get("{path}/images").text_at("images.1.placed_by") == "archivist"
+
+    expect head.post("{path}/losses", note_on(2)).text_at("status") == "complete"
+    expect bo.post("{path}/rescans/2", report("r", "2")).text_at("error") == "job_not_open"
+    expect head.get("{path}/history").text_at("history.2.by") == id_of("head")
+  })
+}
+
+test "an archivist orders a rescan, and may go back to the earlier image" with scenarios {
+  with_server(() => {
+    (head, bo) = (log_in("head"), hire("bo", "clerk"))
+    path = scanned(bo, "1", 1, "1")
+    expect bo.post("{path}/rescans", note_on(1)).status() == 403
+    expect head.post("{path}/rescans", note_on(1)).text_at("rescans.0.pages.0.reason") == "ordered"
+    expect bo.post("{path}/rescans/1", report("r", "1")).text_at("status") == "complete"
+    expect head.get("{path}/images").json_at("images.1.chosen") == "true"
+
+    expect head.post("{path}/choices", choice(1, "s1")).status() == 200
+    images = head.get("{path}/images")
+    expect images.json_at("images.0.chosen") == "true"
+    expect images.json_at("images.1.chosen") == "false"
+  })
+}
+
+test "a decision that looks like a slip is refused" with scenarios {
+  with_server(() => {
+    head = log_in("head")
+    path = scanned(head, "1", 2, "1")
+    expect head.post("{path}/choices", choice(2, "s1")).text_at("error") == "image_in_use"
+    expect head.post("{path}/choices", choice(2, "s9")).text_at("error") == "unknown_image"
+    expect head.post("{path}/losses", note_on(3)).text_at("error") == "unknown_page"
+    expect head.post("{path}/losses", note_on(1)).text_at("error") == "page_has_image"
+    expect head.post("{path}/rescans", note_on(2)).text_at("error") == "already_wanted"
+
+    unscanned = register(head, "2", one_run(2))
+    expect head.post("{unscanned}/losses", note_on(1)).text_at("error") == "not_scanned"
   })
 }

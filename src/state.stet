@@ -91,8 +91,20 @@ fn may_change(tx: Tx, earlier: Volume?, now: Volume) -> Bool {
   }
 
   is_fair_move
-    and (is_archivist or was.description == now.description)
+    and (is_archivist or is_clerks_work(was, now))
     and keeps_images(was.collation, now.collation)
     and (was.holder == tx.user_id or was.collation.images.size == now.collation.images.size)
     and now.history.first_items(was.history.size) == was.history
+}
+
+// A clerk only supplies images for pages that want one.
+fn is_clerks_work(was: Volume, now: Volume) -> Bool {
+  (before, after) = (was.collation, now.collation)
+  was.description == now.description
+    and before.pages == after.pages
+    and after.places.first_items(before.places.size) == before.places
+    and every page in 0..before.pages.size {
+      before.outcomes[page] == after.outcomes[page]
+        or (before.outcomes[page] is :wanted(_) and after.outcomes[page] is not :lost(_))
+    }
 }

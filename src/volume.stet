@@ -3,8 +3,8 @@ import error
 import json { Json }
 import server/store
 import ./collation { Collation, Image, keeps_images }
-import ./history { Entry, Scan }
-import ./layout { Layout, Note, max_pages }
+import ./history { Choice, Entry, Event, PageNote, Scan }
+import ./layout { Layout, Note, PageName, max_pages }
 import ./rescans { Rescans, is_plan }
 
 // A volume is saved as one row, so its size is limited.
@@ -146,16 +146,13 @@ fn Volume.splice(
   }
 
   @collation.splice(report.images, first, end)
-  @history.push(Entry { by: clerk, at: now, event: :scan(scan) })
-  @rescans.update(@collation.outcomes)
   @stage = :scanned
+  @record(:scan(scan), clerk, now)
 }
 
 fn Volume.check_report(self, report: Report, clerk: Str) {
   @check_holder(clerk)
-  if @collation.images.size + report.images.size > max_images or @history.size >= max_history {
-    fail error.conflict("this volume has no room for more reports", code: "volume_full")
-  }
+  if @collation.images.size + report.images.size > max_images or @is_full() { fail volume_full() }
 
   // A scanner that saves under an earlier image's name would overwrite that image.
   var files = Set.of(@collation.images.map(image => image.file))
@@ -164,6 +161,69 @@ fn Volume.check_report(self, report: Report, clerk: Str) {
       fail error.conflict("images[{at}] has the file name of an earlier image", code: "file_reused")
     }
   }
+}
+
+// ## An archivist's decisions
+
+// Any of the volume's images may be chosen, even an illegible one that's the best there can be.
+pub fn Volume.choose(edit self, choice: Choice, archivist: Str, now: Moment) {
+  page = @page_to_decide(choice.page)
+  image = @collation.find_image(choice.file)
+    else fail error.bad_request("this volume has no such image", code: "unknown_image")
+  if @collation.page_that_chose(image) is some(other) and other != page {
+    fail error.conflict("that image is the chosen one for another page", code: "image_in_use")
+  }
+
+  @collation.choose(page, image)
+  @record(:choice(choice), archivist, now)
+}
+
+pub fn Volume.note_loss(edit self, loss: PageNote, archivist: Str, now: Moment) {
+  page = @page_to_decide(loss.page)
+  if @collation.outcomes[page] is :chosen(_) {
+    fail error.conflict("that page has a chosen image", code: "page_has_image")
+  }
+
+  @collation.note_loss(page, loss.note)
+  @record(:loss(loss), archivist, now)
+}
+
+// Sets aside a page's chosen image or its note of loss, so that it gets a rescan job.
+pub fn Volume.order_rescan(edit self, order: PageNote, archivist: Str, now: Moment) {
+  page = @page_to_decide(order.page)
+  if @collation.outcomes[page] is :wanted(_) {
+    fail error.conflict("that page already has a rescan job", code: "already_wanted")
+  }
+
+  @collation.order_rescan(page)
+  @record(:rescan_order(order), archivist, now)
+}
+
+fn Volume.page_to_decide(self, name: PageName) -> Size {
+  if @stage is :registered {
+    fail error.conflict("this volume hasn't been scanned", code: "not_scanned")
+  }
+
+  page = @collation.find_page(name)
+    else fail error.bad_request("this volume has no such page", code: "unknown_page")
+
+  // A page that wants an image can always be settled, so that a full volume can still be closed.
+  if @is_full() and @collation.outcomes[page] is not :wanted(_) { fail volume_full() }
+  page
+}
+
+// ## Keeping the record
+
+// Call this after changing the collation.
+fn Volume.record(edit self, take event: Event, by: Str, at: Moment) {
+  @history.push(Entry { by, at, event })
+  @rescans.update(@collation.outcomes)
+}
+
+fn Volume.is_full(self) -> Bool { @history.size >= max_history }
+
+fn volume_full() -> error.Error {
+  error.conflict("this volume's record has no room for that", code: "volume_full")
 }
 
 // ## The catalog card
