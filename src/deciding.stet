@@ -1,15 +1,19 @@
-// The routes by which an archivist settles what the scans couldn't.
+// The routes by which an archivist settles what the scans couldn't, and closes a volume.
 import server/http { Request, Response }
 import server/verbs { Verbs }
-import ./access { Archivist }
+import ./access { Archivist, Clerk }
 import ./findings
 import ./history { Choice, PageNote }
+import ./page_list { PageList }
 import ./state { database }
 
 pub fn add_routes(edit router: http.Router<Text>) {
   router.write("POST /volumes/:id/choices", choose)
   router.write("POST /volumes/:id/losses", note_loss)
   router.write("POST /volumes/:id/rescans", order_rescan)
+  router.write("POST /volumes/:id/close", close)
+  router.read("GET /volumes/:id/pages", show_pages)
+  router.read("GET /volumes/:id/final", show_final)
 }
 
 fn choose(caller: Archivist, request: Request, id: Str, choice: Choice) -> Response {
@@ -31,4 +35,19 @@ fn order_rescan(caller: Archivist, request: Request, id: Str, order: PageNote) -
     volume = state.change(id, it => it.order_rescan(order, tx.user_id, tx.now))
     http.json_of(200, findings.findings(volume))
   })
+}
+
+fn close(caller: Archivist, request: Request, id: Str) -> Response {
+  database.write(request, caller, (state, tx) => {
+    volume = state.change(id, it => it.close(tx.user_id, tx.now))
+    http.json_of(200, page_list.final(volume))
+  })
+}
+
+fn show_pages(_: Clerk, request: Request, id: Str) -> PageList {
+  database.read(request, state => page_list.so_far(state.volume(id)))
+}
+
+fn show_final(_: Clerk, request: Request, id: Str) -> PageList {
+  database.read(request, state => page_list.final(state.volume(id)))
 }

@@ -49,7 +49,7 @@ fn repeated(collation: Collation) -> List<PageName> {
   names
 }
 
-fn unplaced(collation: Collation) -> List<Text> {
+pub fn unplaced(collation: Collation) -> List<Text> {
   var files = List<Text>()
   for at, image in collation.images {
     if collation.places[at] is none { files.push(image.file) }

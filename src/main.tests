@@ -336,3 +336,78 @@ test "a decision that looks like a slip is refused" with scenarios {
     expect head.post("{unscanned}/losses", note_on(1)).text_at("error") == "not_scanned"
   })
 }
+
+// ## Closing
+
+test "a volume closes once every page is accounted for, and gives its images in order"
+    with scenarios {
+  with_server(() => {
+    (head, bo) = (log_in("head"), hire("bo", "clerk"))
+    path = scanned(bo, "1", 4, "1 2? 4 77")
+    expect head.post("{path}/close", "").text_at("error") == "pages_wanted"
+    expect bo.post("{path}/rescans/1", report("r", "2")).status() == 200
+    expect head.post("{path}/close", "").text_at("error") == "pages_wanted"
+    expect head.get("{path}/pages").text_at("pages.2.wanted") == "missed"
+    expect head.post("{path}/losses", note_on(3)).status() == 200
+    expect head.get("{path}/final").text_at("error") == "not_closed"
+    expect bo.post("{path}/close", "").status() == 403
+
+    closed = head.post("{path}/close", "")
+    expect closed.json_at("pages")
+      == `[{"page":{"part":"a","number":1},"file":"s1"},`
+        + `{"page":{"part":"a","number":2},"file":"r1"},`
+        + `{"page":{"part":"a","number":3},"lost":"水渍"},`
+        + `{"page":{"part":"a","number":4},"file":"s3"}]`
+    expect closed.json_at("unplaced") == `["s4"]`
+    expect bo.get("{path}/final").body == closed.body
+    expect bo.get("{path}/images").int_at("images.size") == 5
+    expect bo.get(path).json_at("holder") == "null"
+  })
+}
+
+test "a volume that was never scanned doesn't close" with scenarios {
+  with_server(() => {
+    head = log_in("head")
+    expect head.post("{register(head, "1", one_run(1))}/close", "").status() == 409
+  })
+}
+
+test "a closed volume refuses every change" with scenarios {
+  with_server(() => {
+    head = log_in("head")
+    path = scanned(head, "1", 1, "1 1")
+    expect head.post("{path}/close", "").status() == 200
+
+    replies = [
+      head.post("{path}/claim", ""),
+      head.delete("{path}/claim"),
+      head.post("{path}/scan", report("t", "1")),
+      head.post("{path}/rescans/1", report("t", "1")),
+      head.post("{path}/choices", choice(1, "s1")),
+      head.post("{path}/losses", note_on(1)),
+      head.post("{path}/rescans", note_on(1)),
+      head.post("{path}/close", ""),
+    ]
+    for reply in replies {
+      expect reply.status() == 409 and reply.text_at("error") == "closed"
+    }
+  })
+}
+
+test "when one archivist closes as another orders a rescan, only one succeeds" with scenarios {
+  with_server(() => {
+    (head, ann) = (log_in("head"), hire("ann", "archivist"))
+    path = scanned(ann, "1", 1, "1")
+    statuses = simulate(only: [], () => tasks.map_index(2, i => {
+      if i == 0 {
+        head.post("{path}/close", "").status()
+      } else {
+        ann.post("{path}/rescans", note_on(1)).status()
+      }
+    }))
+
+    expect statuses.sorted() == [200, 409]
+    expect ann.get(path).text_at("status")
+      == if statuses[0] == 200 { "closed" } else { "needs_rescans" }
+  })
+}

@@ -91,6 +91,8 @@ fn may_change(tx: Tx, earlier: Volume?, now: Volume) -> Bool {
   }
 
   is_fair_move
+    and was.stage is not :closed
+    and (now.stage is not :closed or is_archivist)
     and (is_archivist or is_clerks_work(was, now))
     and keeps_images(was.collation, now.collation)
     and (was.holder == tx.user_id or was.collation.images.size == now.collation.images.size)

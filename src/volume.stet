@@ -17,7 +17,7 @@ pub type Title = Text where not it.is_blank() and it.char_count() <= 200
 // What an archivist registers.
 pub data Description is Json { shelf_mark: ShelfMark, title: Title, layout: Layout }
 
-pub type Stage = registered | scanned
+pub type Stage = registered | scanned | closed
 
 pub type Volume {
   pub readonly description: Description,
@@ -30,6 +30,13 @@ pub type Volume {
   pub readonly holder: Text? = none,
   pub readonly moved_at: Moment,  // when it was last registered, claimed or returned
 }
+  claim if @stage is :closed { @is_accounted_for() }
+
+  // A closed volume never changes.
+  claim every pub method {
+    if old @stage is :closed { identical(self, old self) }
+  }
+
   // No image is ever deleted or altered.
   claim every method { keeps_images((old self).collation, @collation) }
 
@@ -39,6 +46,11 @@ pub type Volume {
   }
 
 pub Volume is store.Row
+
+// Every expected page has its one chosen image, or a note of loss.
+spec fn Volume.is_accounted_for(self) -> Bool {
+  every outcome in @collation.outcomes { outcome is :chosen(_) | :lost(_) }
+}
 
 spec fn Volume.has_right_jobs(self) -> Bool {
   if @stage is :registered {
@@ -54,7 +66,7 @@ pub fn Volume.new(description: Description, now: Moment) -> Volume {
   Volume { description, collation: Collation(description.layout.pages()), moved_at: now }
 }
 
-pub type Status = needs_scan | needs_rescans | complete
+pub type Status = needs_scan | needs_rescans | complete | closed
 
 pub fn Status.needs_clerk(self) -> Bool { self is :needs_scan | :needs_rescans }
 
@@ -62,6 +74,7 @@ pub fn Volume.status(self) -> Status {
   match @stage {
     :registered => :needs_scan
     :scanned => if @collation.wanted_count() > 0 { :needs_rescans } else { :complete }
+    :closed => :closed
   }
 }
 
@@ -71,6 +84,7 @@ pub fn Volume.lend(edit self, clerk: Str, now: Moment) {
   claim if succeeds { @holder == clerk }
   claim if old @holder is some(holder) { @holder == holder }
 
+  @check_open()
   if @holder == clerk { return }
   if @holder is not none {
     fail error.conflict("another clerk has this volume", code: "claimed")
@@ -85,6 +99,7 @@ pub fn Volume.lend(edit self, clerk: Str, now: Moment) {
 }
 
 pub fn Volume.shelve(edit self, now: Moment) {
+  @check_open()
   if @holder is none { return }
   @holder = none
   @moved_at = now
@@ -151,6 +166,7 @@ fn Volume.splice(
 }
 
 fn Volume.check_report(self, report: Report, clerk: Str) {
+  @check_open()
   @check_holder(clerk)
   if @collation.images.size + report.images.size > max_images or @is_full() { fail volume_full() }
 
@@ -200,6 +216,7 @@ pub fn Volume.order_rescan(edit self, order: PageNote, archivist: Str, now: Mome
 }
 
 fn Volume.page_to_decide(self, name: PageName) -> Size {
+  @check_open()
   if @stage is :registered {
     fail error.conflict("this volume hasn't been scanned", code: "not_scanned")
   }
@@ -210,6 +227,30 @@ fn Volume.page_to_decide(self, name: PageName) -> Size {
   // A page that wants an image can always be settled, so that a full volume can still be closed.
   if @is_full() and @collation.outcomes[page] is not :wanted(_) { fail volume_full() }
   page
+}
+
+// ## Closing
+
+pub fn Volume.close(edit self, archivist: Str, now: Moment) {
+  claim succeeds == (old @stage is not :closed and (old self).is_accounted_for())
+  claim if succeeds { @stage is :closed and @collation == old @collation }
+
+  @check_open()
+  wanted = @collation.wanted_count()
+  if wanted > 0 {
+    fail error.conflict(
+      "pages with neither an image nor a note of loss: {wanted}",
+      code: "pages_wanted",
+    )
+  }
+
+  @shelve(now)
+  @record(:closing, archivist, now)
+  @stage = :closed
+}
+
+fn Volume.check_open(self) {
+  if @stage is :closed { fail error.conflict("this volume is closed", code: "closed") }
 }
 
 // ## Keeping the record
