@@ -1,4 +1,4 @@
-// The routes that register volumes, list them and lend them to clerks.
+// The routes that register and correct volumes, list them and lend them to clerks.
 import error
 import format
 import json { Json }
@@ -18,6 +18,7 @@ pub fn add_routes(edit router: http.Router<Text>) {
   router.write("DELETE /volumes/:id/claim", return_volume)
   router.with(http.Options { max_body: 2 << 20 }, group => {
     group.write("POST /volumes", register)
+    group.write("PUT /volumes/:id", correct)
   })
 }
 
@@ -32,6 +33,13 @@ fn register(caller: Archivist, request: Request, description: Description) -> Re
     (id, volume) = (tx.new_id(), Volume(description, tx.now))
     state.save(id, volume)
     Created(view(id, volume)).respond()
+  })
+}
+
+fn correct(caller: Archivist, request: Request, id: Str, description: Description) -> Response {
+  database.write(request, caller, (state, tx) => {
+    volume = state.change(id, it => it.correct(description, tx.user_id, tx.now))
+    http.json_of(200, view(id, volume))
   })
 }
 

@@ -5,7 +5,14 @@ import ./layout { Note, PageName }
 
 pub data Entry is Json { by: Text, at: Moment, event: Event }
 
-pub type Event = scan(Scan) | choice(Choice) | loss(PageNote) | rescan_order(PageNote) | closing
+pub type Event =
+  | scan(Scan)
+  | choice(Choice)
+  | loss(PageNote)
+  | rescan_order(PageNote)
+  | correction
+  | closing
+
 pub Event is Json { tag = :member("type") }
 
 // A clerk's report, which added `images` images to the end of the volume's. A rescan has its job's

@@ -337,6 +337,55 @@ test "a decision that looks like a slip is refused" with scenarios {
   })
 }
 
+// ## Correcting a layout
+
+// Four pages, with an insert after the second.
+const with_insert = `{"runs":[{"name":"a","first":1,"last":4}],`
+  + `"inserts":[{"name":"x","after":{"part":"a","number":2}}]}`
+
+test "an insert that turns up in scanning gets its image, and earlier work stands" with scenarios {
+  with_server(() => {
+    (head, bo) = (log_in("head"), hire("bo", "clerk"))
+    path = scanned(bo, "1", 4, "1? 2 - 3")
+    expect bo.post("{path}/rescans/1", report("r", "-")).json_at("unplaced") == `["s3"]`
+    expect head.post("{path}/losses", note_on(4)).status() == 200
+
+    expect bo.put(path, description("1", with_insert)).status() == 403
+    expect head.put(path, description("1", with_insert)).text_at("status") == "complete"
+    list = head.post("{path}/close", "")
+    expect list.text_at("pages.0.file") == "r1" and list.text_at("pages.2.file") == "s3"
+    expect list.text_at("pages.4.lost") == "水渍" and list.int_at("unplaced.size") == 0
+  })
+}
+
+test "a correction that gives an unnumbered image two positions takes it off its page"
+    with scenarios {
+  with_server(() => {
+    head = log_in("head")
+    path = scanned(head, "1", 4, "1 2 - 4")
+    expect head.put(path, description("1", with_insert)).int_at("pages_wanted") == 2
+    expect head.get("{path}/findings").json_at("unplaced") == `["s3"]`
+    expect head.put(path, description("1", one_run(4))).text_at("status") == "complete"
+  })
+}
+
+test "correcting the pages withdraws the open jobs, and correcting a shelf mark doesn't"
+    with scenarios {
+  with_server(() => {
+    head = log_in("head")
+    path = scanned(head, "1", 3, "2 3")
+    expect head.put(path, description("2", one_run(3))).text_at("shelf_mark") == "2"
+    expect head.get("{path}/findings").int_at("rescans.0.job") == 1
+    expect head.put(path, description("2", one_run(4))).status() == 200
+    expect head.post("{path}/rescans/1", report("r", "1")).text_at("error") == "job_not_open"
+
+    unscanned = register(head, "1", one_run(3))
+    expect head.put(unscanned, description("2", one_run(4))).text_at("error") == "shelf_mark_taken"
+    expect head.put(unscanned, description("1", one_run(4))).text_at("status") == "needs_scan"
+    expect head.get("{unscanned}/findings").int_at("rescans.size") == 0
+  })
+}
+
 // ## Closing
 
 test "a volume closes once every page is accounted for, and gives its images in order"
@@ -386,6 +435,7 @@ test "a closed volume refuses every change" with scenarios {
       head.post("{path}/choices", choice(1, "s1")),
       head.post("{path}/losses", note_on(1)),
       head.post("{path}/rescans", note_on(1)),
+      head.put(path, description("1", one_run(2))),
       head.post("{path}/close", ""),
     ]
     for reply in replies {

@@ -84,3 +84,5 @@ fn next_start(earlier: Map<Size, Job>, first: Size, end: Size) -> Size {
 pub fn Rescans.finish(edit self, number: Int) -> Job? {
   @open.remove(try @open.find_where(job => job.number == number))
 }
+
+pub fn Rescans.withdraw_all(edit self) { @open.clear() }

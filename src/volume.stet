@@ -5,6 +5,7 @@ import server/store
 import ./collation { Collation, Image, keeps_images }
 import ./history { Choice, Entry, Event, PageNote, Scan }
 import ./layout { Layout, Note, PageName, max_pages }
+import ./replay { replay }
 import ./rescans { Rescans, is_plan }
 
 // A volume is saved as one row, so its size is limited.
@@ -229,6 +230,22 @@ fn Volume.page_to_decide(self, name: PageName) -> Size {
   page
 }
 
+// Scanning often shows that the layout was wrong, as when a clerk finds an insert that nobody knew
+// of. The scans are then aligned again, so that none has to be repeated.
+pub fn Volume.correct(edit self, description: Description, archivist: Str, now: Moment) {
+  @check_open()
+  if @is_full() { fail volume_full() }
+
+  pages = description.layout.pages()
+  if pages != @collation.pages {
+    @collation = replay(pages, @history, @collation.images)
+    @rescans.withdraw_all()
+  }
+
+  @description = description
+  @record(:correction, archivist, now)
+}
+
 // ## Closing
 
 pub fn Volume.close(edit self, archivist: Str, now: Moment) {
@@ -258,7 +275,7 @@ fn Volume.check_open(self) {
 // Call this after changing the collation.
 fn Volume.record(edit self, take event: Event, by: Str, at: Moment) {
   @history.push(Entry { by, at, event })
-  @rescans.update(@collation.outcomes)
+  if @stage is not :registered { @rescans.update(@collation.outcomes) }
 }
 
 fn Volume.is_full(self) -> Bool { @history.size >= max_history }
