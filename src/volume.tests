@@ -1,0 +1,140 @@
+import ./layout { Gap, Insert, Page, PageNumber, Run }
+import ./samples { plain_layout, scan }
+
+const today = Moment.epoch()
+
+fn claimed(layout: Layout) -> Volume {
+  var volume = Volume(Description { shelf_mark: "1", title: "Ledger", layout }, today)
+  volume.lend("bo", today)
+  volume
+}
+
+// ## A careless clerk, who is honest about the numbers
+
+type Slip = fine | missed | repeated | blurred | number_hidden
+
+// Fourteen pages. With `restarts`, the second run uses the first one's numbers.
+fn book(restarts: Bool) -> Layout {
+  first: PageNumber = if restarts { 1 } else { 9 }
+  Layout {
+    runs: [Run { name: "a", first: 1, last: 8 }, Run { name: "b", first, last: first + 4 }],
+    gaps: [Gap { run: "a", first: 6, last: 6, note: none }],
+    inserts: [Insert { name: "x", after: PageName { part: "a", number: 3 }, pages: 2 }],
+  }
+}
+
+// The file's name begins with the page that it really shows.
+fn picture(page: Page, attempt: Str) -> Image {
+  number: PageNumber? = if page.is_inserted { none } else { page.name.number }
+  Image { file: "{page.name.part}{page.name.number}/{attempt}", number, legible: true }
+}
+
+// Leaves out the two repeats that numbers can't reveal: of an unnumbered page, and of a number that
+// another run has too. Either looks just like a different page, if that page was missed.
+fn careless_scan(pages: [Page], slips: [Slip], restarts: Bool) -> List<Image> {
+  var images = List<Image>()
+  for at, page in pages {
+    image = picture(page, "first")
+    match slips[at] {
+      :fine => images.push(image)
+      :missed => {}
+      :repeated => {
+        images.push(image)
+        if not page.is_inserted and not restarts { images.push(picture(page, "again")) }
+      }
+      :blurred => images.push(Image { ..image, file: "blur {at}", legible: false })
+      :number_hidden => images.push(Image { ..image, number: none })
+    }
+  }
+
+  images
+}
+
+test "after one round of good rescans, every page has a legible image that really shows it" (
+  slips: [Slip; 14],
+  restarts: Bool,
+) {
+  var volume = claimed(book(restarts))
+  pages = copy volume.collation.pages
+  volume.report_scan(Report { images: careless_scan(pages, slips, restarts) }, "bo", today)
+  for job in copy volume.rescans.open {
+    images = pages[job.first..job.end].map(page => picture(page, "rescan"))
+    volume.report_rescan(job.number, Report { images }, "bo", today)
+  }
+
+  volume.close("ann", today)
+  for at, page in pages {
+    file = volume.collation.chosen_file(at) else panic("nothing was noted as lost")
+    expect file.starts_with("{page.name.part}{page.name.number}/")
+  }
+}
+
+// ## Any series of steps
+
+type Number = Int where 1 <= it <= 5
+type Shots = List<(Number?, Bool)> where it.size <= 6
+type Step = report(Shots) | choose(Number, u8) | lose(Number) | order(Number) | resize(Number)
+
+fn Volume.take_step(edit self, step: Step) {
+  match step {
+    :report(shots) => {
+      images = List.filled_by(shots.size, at => Image {
+        file: "{@collation.images.size + at}",
+        number: shots[at].0,
+        legible: shots[at].1,
+      })
+
+      if @rescans.open.last() is some(job) {
+        @report_rescan(job.number, Report { images }, "bo", today)
+      } else {
+        @report_scan(Report { images }, "bo", today)
+      }
+    }
+    :choose(number, image) =>
+      @choose(Choice { page: name(number), file: "{image % 8}" }, "ann", today)
+    :lose(number) => @note_loss(note_on(number), "ann", today)
+    :order(number) => @order_rescan(note_on(number), "ann", today)
+    :resize(last) =>
+      @correct(Description { ..@description, layout: plain_layout(last) }, "ann", today)
+  }
+}
+
+fn name(number: PageNumber) -> PageName { PageName { part: "a", number } }
+fn note_on(number: PageNumber) -> PageNote { PageNote { page: name(number), note: "torn" } }
+
+test "a mistaken correction can always be taken back" (steps: List<Step>, wrong: Number) {
+  var volume = claimed(plain_layout(5))
+
+  // Many steps are refused.
+  for step in steps {
+    volume.take_step(step) catch _ {}
+  }
+
+  before = copy volume
+  volume.take_step(:resize(wrong))
+  volume.correct(before.description, "ann", today)
+  expect volume.collation == before.collation
+}
+
+// ## Limits
+
+test "a volume whose history is full can still be settled and closed" {
+  var volume = claimed(plain_layout(2))
+  volume.report_scan(Report { images: scan("s", "1") }, "bo", today)
+  while volume.history.size < 10_000 { volume.take_step(:report([])) }
+
+  for step in [Step.report([]), :order(1), :resize(3)] {
+    expect volume.take_step(step) fails error.Error { status: 409, .. }
+  }
+
+  volume.take_step(:lose(2))
+  volume.close("ann", today)
+}
+
+test "a volume holds 20,000 images" {
+  var volume = claimed(plain_layout(1))
+  volume.report_scan(Report { images: scan("s", "1? ".repeat(10_000)) }, "bo", today)
+  volume.report_rescan(1, Report { images: scan("r", "1? ".repeat(10_000)) }, "bo", today)
+  one_more = Report { images: scan("t", "1") }
+  expect volume.report_rescan(2, one_more, "bo", today) fails error.Error { status: 409, .. }
+}
