@@ -1,0 +1,84 @@
+// These tests break `State.rules` on purpose. The routes never do, so nothing else would notice if
+// a rule were weakened or removed.
+import ./access { Role }
+import ./history { Choice, PageNote }
+import ./layout { PageName, PageNumber }
+import ./samples { plain_layout, scan }
+import ./volume { Description, Report }
+
+const today = Moment.epoch()
+
+fn description(pages: PageNumber) -> Description {
+  Description { shelf_mark: "1", title: "Ledger", layout: plain_layout(pages) }
+}
+
+// A volume of two pages, which Bo has claimed and scanned.
+fn scanned(text: Str) -> Volume {
+  var volume = Volume(description(2), today)
+  volume.lend("bo", today)
+  volume.report_scan(Report { images: scan("s", text) }, "bo", today)
+  volume
+}
+
+// Whether the rules let this person make this edit, to a State that has the volume under "v". Ann
+// is an archivist, and the others are clerks.
+fn is_allowed(user_id: Str, volume: Volume, make_edit: fn(edit State) fails error.Error) -> Bool {
+  var before = State {}
+  before.save("v", volume)
+  role: Role = if user_id == "ann" { :archivist } else { :clerk }
+  var after = copy before, tx = saved_state.fake_tx(user_id, today, role.rank)
+  make_edit(edit after)
+  saved_state.run_rules(before, after, edit tx)
+  tx.broken_rule is none
+}
+
+fn who_may(volume: Volume, make_edit: fn(edit Volume) fails error.Error) -> Text {
+  var names = List<Str>()
+  for name in ["ann", "bo", "cy"] {
+    if is_allowed(name, volume, state => _ = state.change("v", make_edit)) { names.push(name) }
+  }
+
+  names.join(" ")
+}
+
+test "only an archivist registers, decides, corrects or closes" {
+  page = PageName { part: "a", number: 2 }
+  note = PageNote { page, note: "torn" }
+  expect who_may(scanned("1"), it => it.note_loss(note, "", today)) == "ann"
+  expect who_may(scanned("1 2"), it => it.order_rescan(note, "", today)) == "ann"
+  expect who_may(scanned("1 2?"), it => it.choose(Choice { page, file: "s2" }, "", today)) == "ann"
+  expect who_may(scanned("1"), it => it.correct(description(1), "", today)) == "ann"
+  expect who_may(scanned("1 2"), it => it.close("", today)) == "ann"
+
+  another = Volume(Description { ..description(1), shelf_mark: "2" }, today)
+  expect is_allowed("ann", scanned("1"), state => state.save("w", another))
+  expect not is_allowed("bo", scanned("1"), state => state.save("w", another))
+}
+
+test "only a volume's clerk adds images, and no other clerk takes it from them" {
+  report = Report { images: scan("r", "2") }
+  expect who_may(scanned("1"), it => it.report_rescan(1, report, "bo", today)) == "bo"
+  expect who_may(scanned("1"), it => it.shelve(today)) == "ann bo"
+  expect who_may(scanned("1"), it => {
+    it.shelve(today)
+    it.lend("cy", today)
+  }) == ""
+}
+
+test "nobody deletes an image or a volume, or changes a closed one" {
+  expect not is_allowed("ann", scanned("1 2"), state => state.save("v", scanned("1 1")))
+  expect not is_allowed("ann", scanned("1"), state => {
+    state.volumes.remove("v")
+    state.cards.remove("v")
+  })
+
+  var closed = scanned("1 2"), reopened = scanned("1 2")
+  closed.close("ann", today)
+  expect not is_allowed("ann", closed, state => state.save("v", reopened))
+}
+
+test "a volume isn't saved without its card" {
+  var volume = scanned("1")
+  volume.shelve(today)
+  expect not is_allowed("ann", scanned("1"), state => state.volumes.put("v", volume))
+}
