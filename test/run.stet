@@ -1,4 +1,5 @@
-// Tries the built server, on real sockets and files.
+// Takes the largest volume that the limits allow through the built server, on real sockets and
+// files, and kills the server on the way.
 //
 // It runs in an empty folder, with the program's path in PROGRAM, a free port in PORT, and its
 // address in URL.
@@ -9,7 +10,18 @@ import unix
 import web
 
 data Session is Json { token: Text }
-data Volume is Json { id: Text }
+data Run is Json { name: Text, first: Int, last: Int }
+data Layout is Json { runs: List<Run> }
+data Description is Json { shelf_mark: Text, title: Text, layout: Layout }
+data Volume is Json { id: Text, pages_wanted: Int }
+data Image is Json { file: Text, number: Int, legible: Bool }
+data Images is Json { images: List<Image> }
+data Job is Json { job: Int }
+data Findings is Json { status: Text, rescans: List<Job> }
+data PageName is Json { part: Text, number: Int }
+data PageNote is Json { page: PageName, note: Text }
+data Line is Json { file: Text? }
+data PageList is Json { pages: List<Line> }
 
 // Starts the server, and waits until it says that it's ready.
 fn start() -> exec.Child {
@@ -29,14 +41,67 @@ fn start() -> exec.Child {
   server
 }
 
+fn run_name(run: Int) -> Text { "册".repeat(38) + run.zero_pad(2) }
+fn file_name(batch: Str, at: Int) -> Text { "{batch}{at}".pad_start(255, '0') }
+
+// Fifty runs that all use the numbers 1 to 100, which is the most work for the alignment.
+fn description(last_page: Int) -> Text {
+  runs = List.filled_by(50, run => Run {
+    name: run_name(run),
+    first: 1,
+    last: if run == 49 { last_page } else { 100 },
+  })
+
+  json.encode(Description { shelf_mark: "1", title: "账".repeat(200), layout: Layout { runs } })
+}
+
+// Every page once, with the first page illegible, and then the last page 5,000 more times.
+fn first_scan() -> List<Image> {
+  List.filled_by(10_000, at => Image {
+    file: file_name("scan", at),
+    number: min(at, 4_999) % 100 + 1,
+    legible: at > 0,
+  })
+}
+
+fn rescan() -> List<Image> {
+  List.filled_by(10_000, at => Image { file: file_name("rescan", at), number: 1, legible: true })
+}
+
 fn main() {
   url = settings.url("URL") else panic("URL isn't set")
-  var api = web.Client { site: web.site(url) }
-  server = start()
+  var api = web.Client { site: web.site(url) }, server = start()
   token = api.post_json<Session>("/login", `{"name":"head","password":"a long password"}`).token
   api.auth = web.bearer_from_secret(copy token, url)
-  volume = `{"shelf_mark":"1","title":"Ledger","layout":{"runs":[{"name":"a","first":1,"last":9}]}}`
-  _ = api.post_json<Volume>("/volumes", volume)
+
+  _ = api.post_json<Volume>("/volumes", description(99))
+  id = api.post_json<Volume>("/claims", "\{}").id
+  found =
+    api.post_json<Findings>("/volumes/{id}/scan", json.encode(Images { images: first_scan() }))
+  [job] = found.rescans else panic("only the first page should need a rescan")
+  _ = api.post_json<Findings>("/volumes/{id}/rescans/{job.job}", json.encode(Images {
+    images: rescan(),
+  }))
+
+  // The last run turns out to have one more page, whose images have all been unplaced till now.
+  correction = web.Request { method: "PUT", body: :json(description(100)) }
+  _ = api.request("/volumes/{id}", correction)
+  loss = PageNote { page: PageName { part: run_name(0), number: 2 }, note: "损".repeat(200) }
+  _ = api.post_json<Findings>("/volumes/{id}/rescans", json.encode(loss))
+  _ = api.post_json<Findings>("/volumes/{id}/losses", json.encode(loss))
+  _ = api.post_json<PageList>("/volumes/{id}/close", "\{}")
+
+  _ = exec.stop(server, :kill, 0s)
+  server = start()
+  if api.get_json<Images>("/volumes/{id}/images").images != first_scan() + rescan() {
+    panic("an image is lost")
+  }
+
+  var expected = List.filled_by(5_000, page => Line { file: file_name("scan", page) })
+  expected[0].file = file_name("rescan", 9_999)
+  expected[1].file = none
+  expected[4_999].file = file_name("scan", 9_999)
+  if api.get_json<PageList>("/volumes/{id}/final").pages != expected { panic("the list is wrong") }
 
   // On Windows, :term is a kill.
   stopped = exec.stop(server, :term, 10s)
