@@ -13,3 +13,31 @@
 5. Once a volume is scanned, each page that still needs an image is in exactly one small rescan job.
 6. One clerk has a volume at a time, and only that clerk reports its images. Only archivists register, decide and close.
 7. A closed volume's list never changes.
+
+## Other rules
+Aligning
+- A number is believed if just one page has it, between the nearest images that every longest in-order reading of the scan agrees on. Otherwise its image is unplaced.
+- An unnumbered image isn't placed if the nearest numbered image on either side is unplaced. The ends of the volume, or a rescan job's neighbors, count as placed.
+- Of one report's legible images of a page, the last is chosen, and one that shows its number is preferred.
+- A page is `repeated` if it has more than one legible image. That doesn't hold up closing.
+- A gap's pages aren't expected, so they need no note of loss and aren't in the final list.
+
+Claims and rescans
+- One claim covers a volume's first scan and its rescans. It lasts until the volume is returned or closed, even if its clerk is dismissed. A clerk may have several volumes, and an archivist may act as a clerk.
+- A volume with nothing left to scan can't be claimed.
+- The first scan is one report. A file name can be used once in a volume, since a second use would overwrite the picture.
+- A rescan's image of a page outside its job, even of a neighbor, is kept but unplaced.
+- Whatever a rescan doesn't supply gets a new job. A clerk who can't find a page reports no images, with a remark.
+- A job is withdrawn when an archivist settles one of its pages, and its other pages get new jobs. A report on it then gets 409.
+
+Archivists
+- Decisions wait for the first scan. An archivist may choose any image that no other page has chosen, even an illegible one. That doesn't move its neighbors.
+- A page with a chosen image can't be noted as lost until a rescan has been ordered for it.
+- A correction that changes the expected pages withdraws the open jobs, aligns each report again, and repeats each decision whose page is still expected. Pages are known by name, so renaming a run sets aside its rescans and decisions until the name is put back.
+- A shelf mark is registered once, ignoring case, outer spaces and full-width forms.
+- Nobody signs up by themselves, and nobody can give a role above their own. A forgotten password takes a new account.
+
+Limits
+- A volume has up to 5,000 pages, 50 runs, 500 gaps, 500 inserts and 20,000 images, and a report up to 10,000 images. Page numbers go from 0 to 1,000,000.
+- A shelf mark has up to 60 characters, a part's name 40, and a title or a note 200. A file name has up to 255 bytes.
+- After 10,000 entries in its history, a volume's wanted pages can still be settled and it can be closed, but nothing else can be added.

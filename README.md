@@ -1,3 +1,85 @@
 # Scanning the Old Ledgers
 
-An HTTP service that gives archive volumes to scanning clerks, infers missed or repeated pages from their numbering, and splices rescans into place.
+An HTTP service that gives archive volumes to scanning clerks, infers missed or repeated pages from their numbering, and splices rescans into place. It keeps each image's file name. The pictures stay wherever the scanner put them.
+
+## Running it
+
+    stet build
+    HEAD_NAME=head HEAD_PASSWORD='a long password' tmp/main
+
+Those two settings make the first account, the head archivist's. The server listens on `HOST` and `PORT` (127.0.0.1:8080), and keeps its data in the folder `DATA` (data/).
+
+This takes one volume from registration to its final list. Page 3 is a known gap, a receipt is pasted in after page 4, and the clerk repeats page 2 and misses page 6.
+
+    field() { python3 -c "import json, sys; print(json.load(sys.stdin)['$1'])"; }
+    token=$(curl -s 127.0.0.1:8080/login --json '{"name": "head", "password": "a long password"}' | field token)
+    post() { curl -s -H "Authorization: Bearer $token" "127.0.0.1:8080$1" --json "$2"; echo; }
+
+    id=$(post /volumes '{"shelf_mark": "1964-3", "title": "生产台账", "layout": {
+      "runs": [{"name": "main", "first": 1, "last": 7}],
+      "gaps": [{"run": "main", "first": 3, "last": 3, "note": "skipped in numbering"}],
+      "inserts": [{"name": "receipt", "after": {"part": "main", "number": 4}, "pages": 1}]}}' | field id)
+    post /claims '{}'
+    post /volumes/$id/scan '{"images": [
+      {"file": "01.tif", "number": 1, "legible": true},
+      {"file": "02.tif", "number": 2, "legible": false},
+      {"file": "03.tif", "number": 2, "legible": true},
+      {"file": "04.tif", "number": 4, "legible": true},
+      {"file": "05.tif", "legible": true},
+      {"file": "06.tif", "number": 5, "legible": true},
+      {"file": "07.tif", "number": 7, "legible": true}]}'
+    post /volumes/$id/rescans/1 '{"images": [{"file": "r1.tif", "number": 6, "legible": true}]}'
+    post /volumes/$id/close '{}'
+
+## The API
+
+A page is named as `{"part": "main", "number": 6}`, where the part is a run or an insert. An insert's pages are counted from 1. Runs are listed in the order that they're bound, and may use the same numbers again. An insert with no `after` comes at the front.
+
+| Route | Who | What it does |
+|-|-|-|
+| `POST /volumes` | archivist | Registers `{shelf_mark, title, layout}` |
+| `PUT /volumes/:id` | archivist | Corrects those, and aligns any scans again |
+| `GET /volumes` | any | Lists volumes, by `?status=` or `?holder=` if you like |
+| `GET /volumes/:id` | any | Shows one. Its status is `needs_scan`, `needs_rescans`, `complete` or `closed` |
+| `POST /claims` | any | Claims the volume that has waited longest |
+| `POST /volumes/:id/claim` | any | Claims this one |
+| `DELETE /volumes/:id/claim` | its clerk, or an archivist | Returns it |
+| `POST /volumes/:id/scan` | its clerk | Reports the first scan, as `{images, remark?}`, in the order of scanning |
+| `GET /volumes/:id/findings` | any | Shows the `missed`, `illegible` and `repeated` pages, the `unplaced` files, and the open `rescans`. A job has its `pages`, and the neighbors that they come `after` and `before` |
+| `POST /volumes/:id/rescans/:job` | its clerk | Reports a scan of just that job's pages, in the same form |
+| `POST /volumes/:id/choices` | archivist | Chooses an image for a page, as `{page, file}` |
+| `POST /volumes/:id/losses` | archivist | Notes a page as lost, as `{page, note}` |
+| `POST /volumes/:id/rescans` | archivist | Sets aside a page's image or note of loss and orders a rescan, as `{page, note}` |
+| `GET /volumes/:id/pages` | any | Shows the ordered list so far |
+| `POST /volumes/:id/close` | archivist | Closes the volume, and returns the final list |
+| `GET /volumes/:id/final` | any | Shows a closed volume's final list |
+| `GET /volumes/:id/images` | any | Lists every image ever reported, and how it was placed |
+| `GET /volumes/:id/history` | any | Lists the reports and decisions, with who made them and when |
+| `POST /login`, `POST /logout` | | Logging in takes `{name, password}`, and returns a bearer `token` |
+| `POST /password` | any | Takes `{old_password, new_password}`, and returns a new token |
+| `POST /people` | archivist | Adds `{name, password, role}`, where the role is `clerk`, `archivist` or `head` |
+| `GET /people` | any | Lists people, with those roles as 0, 1 and 2 |
+| `DELETE /people/:id` | archivist | Disables the account of someone in a lower role |
+
+"Any" is anyone who has logged in. Reports and decisions return the findings. A list of volumes or people that has more to show has a `next`, which you pass back as `?from=`. An error is `{error, message}`. Send an `idempotency-key` header to make a write safe to retry.
+
+## What's proved
+
+- A volume closes exactly when it's open and every expected page has one chosen image or a note of loss, and a closed volume never changes.
+- The final list has one line for each expected page, in order, with either the file of an image that's placed on that page or the note of loss. No image stands for two pages.
+- A scan places an unnumbered image exactly when its earliest and latest positions between its numbered neighbors are the same. The images on either side of it are then on the pages on either side, or it's at that end of the scan and of the pages.
+- No report or decision deletes or alters an image, and a rescan changes only those of its pages that wanted one.
+- Unless an archivist chose it, a chosen image is legible and doesn't show a number that its page lacks.
+- Once a volume is scanned, each page that wants an image is in exactly one open job, of at most ten pages, and no other page is in any.
+- A claim never takes a volume from another clerk, and a report is accepted only from the clerk who has it.
+
+## What's checked as it runs
+
+Every change to the store is checked, so that only archivists register, decide, correct and close, only a volume's clerk adds images, and nobody removes a volume, an image or a line of history. Each correction of a layout checks that it has kept every image.
+
+## What's only tested
+
+- Working out the expected pages from a layout.
+- Which page a numbered image goes to, when numbers repeat or come out of order. That's compared with a model that tries every reading.
+- That a correction keeps the earlier rescans and decisions.
+- The routes, their JSON and logging in, with simultaneous callers, crashes and a failing disk, and the largest volume on the built server.
