@@ -9,7 +9,7 @@ An HTTP service that gives archive volumes to scanning clerks, infers missed or 
 
 Those two settings make the first account, the head archivist's. The server listens on `HOST` and `PORT` (127.0.0.1:8080), and keeps its data in the folder `DATA` (data/).
 
-This takes one volume from registration to its final list. Page 3 is a known gap, a receipt is pasted in after page 4, and the clerk repeats page 2 and misses page 6.
+This takes one volume from registration to its final list. Page 3 is a known gap, a receipt is pasted in after page 4, and the clerk retakes a blurred page 2 and misses page 6.
 
     field() { python3 -c "import json, sys; print(json.load(sys.stdin)['$1'])"; }
     token=$(curl -s 127.0.0.1:8080/login --json '{"name": "head", "password": "a long password"}' | field token)
@@ -67,19 +67,20 @@ A page is named as `{"part": "main", "number": 6}`, where the part is a run or a
 
 - A volume closes exactly when it's open and every expected page has one chosen image or a note of loss, and a closed volume never changes.
 - The final list has one line for each expected page, in order, with either the file of an image that's placed on that page or the note of loss. No image stands for two pages.
-- A scan places an unnumbered image exactly when its earliest and latest positions between its numbered neighbors are the same. The images on either side of it are then on the pages on either side, or it's at that end of the scan and of the pages.
-- No report or decision deletes or alters an image, and a rescan changes only those of its pages that wanted one.
+- A scan places an unnumbered image only when it has one position: the images on either side of it are placed on the pages on either side, or it's at that end of both the scan and the pages being scanned.
+- No report or decision deletes or alters an image, and a rescan changes only those of its job's pages that wanted one.
 - Unless an archivist chose it, a chosen image is legible and doesn't show a number that its page lacks.
 - Once a volume is scanned, each page that wants an image is in exactly one open job, of at most ten pages, and no other page is in any.
 - A claim never takes a volume from another clerk, and a report is accepted only from the clerk who has it.
 
 ## What's checked as it runs
 
-Every change to the store is checked, so that only archivists register, decide, correct and close, only a volume's clerk adds images, and nobody removes a volume, an image or a line of history. Each correction of a layout checks that it has kept every image.
+Every change to the store is checked, so that only archivists register, decide, correct and close, only a volume's clerk adds images, and nobody changes a closed volume or removes a volume, an image or a line of history. Each correction of a layout checks that it has kept every image.
 
 ## What's only tested
 
 - Working out the expected pages from a layout.
 - Which page a numbered image goes to, when numbers repeat or come out of order. That's compared with a model that tries every reading.
+- Which of a page's images is chosen, and that no file name is used twice.
 - That a correction keeps the earlier rescans and decisions.
 - The routes, their JSON and logging in, with simultaneous callers, crashes and a failing disk, and the largest volume on the built server.

@@ -138,6 +138,14 @@ pub fn Volume.report_rescan(edit self, number: Int, report: Report, clerk: Str, 
     old @holder == clerk and @collation.images == old @collation.images + report.images
   }
 
+  // A rescan affects no page outside its own job.
+  claim @collation.pages == old @collation.pages
+  claim every page in 0..@collation.pages.size {
+    @collation.outcomes[page] == (old @collation.outcomes)[page]
+      or (old @collation.outcomes)[page] is :wanted(_)
+        and (old @rescans.open).any(job => job.number == number and job.first <= page < job.end)
+  }
+
   @check_report(report, clerk)
   job = @rescans.finish(number)
     else fail error.conflict("this volume has no open job with that number", code: "job_not_open")
