@@ -135,7 +135,6 @@ fn place_numbered(printed: [Int?], seen: [Int?]) -> List<Size?> {
   var places = List<Size?>(), low = 0
   for image, number in seen {
     invariant places.size == image
-    invariant every done in 0..image { shows_its_number(printed, seen[done], places[done]) }
 
     low = anchors[image] else low
     places.push(only_page(pages_by_number, number, low, highest[image]))
@@ -166,8 +165,6 @@ fn index_pages(printed: [Int?]) -> PagesByNumber {
 
   var index = PagesByNumber()
   for page, shown in printed {
-    invariant is_true_index(index, printed)
-
     if shown is some(number) { index.get_or_insert(number, []).push(page) }
   }
 

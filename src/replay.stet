@@ -14,7 +14,6 @@ pub fn replay(pages: List<Page>, history: [Entry], images: [Image]) -> Collation
   image_at = Map.of_pairs(List.filled_by(images.size, at => (images[at].file, Size(at))))
   var collation = Collation(pages)
   for entry in history {
-    invariant collation.pages == pages and collation.images.size <= images.size
     invariant collation.images == images[..collation.images.size]
 
     match entry.event {

@@ -33,6 +33,7 @@ pub fn Rescans.update(edit self, outcomes: [Outcome]) {
   earlier = Map.of(@open, job => (job.first, job))
   var jobs = List<Job>(), first: Size = 0
   while first < outcomes.size {
+    // The jobs so far are right for the pages before `first`, and reach no further.
     invariant first <= outcomes.size and is_plan_up_to(jobs, outcomes, first)
 
     if outcomes[first] is not :wanted(_) {
