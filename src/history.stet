@@ -1,5 +1,6 @@
 // The record of what was done to a volume, by whom and when.
 import json { Json }
+import server/store
 import ./collation { FileName }
 import ./layout { Note, PageName }
 
@@ -17,7 +18,21 @@ pub Event is Json { tag = :member("type") }
 
 // A clerk's report, which added `images` images to the end of the volume's. A rescan has its job's
 // number, and the pages that it lay between, of which it has none at an end of the volume.
-pub data Scan { job: Int?, after: PageName?, before: PageName?, images: Size, remark: Note? }
+pub data Scan {
+  job: Int?,
+  after: PageName?,
+  before: PageName?,
+  images: Size,
+  remark: Note?,
+  landmarks: Landmarks? = none,  // none for a first scan, or a rescan saved by an early release
+}
+
+pub Scan is Json { skip landmarks }
+pub Scan is store.Row
+
+// A rescan job's pages, and the nearest numbered page on each side of them. Unlike an
+// insert, a numbered page can't be moved within its run, so these outlast most corrections.
+pub data Landmarks { after: PageName?, pages: List<PageName>, before: PageName? }
 
 pub data Choice is Json { page: PageName, file: FileName }
 pub data PageNote is Json { page: PageName, note: Note }

@@ -360,6 +360,24 @@ test "an insert that turns up in scanning gets its image, and earlier work stand
   })
 }
 
+test "a rescan stays on its page when its lost neighbor turns out to be a gap" with scenarios {
+  with_server(() => {
+    head = log_in("head")
+    path = scanned(head, "1", 6, "1 2 5 6")
+    expect head.post("{path}/losses", note_on(4)).int_at("rescans.0.job") == 2
+    found = head.post("{path}/rescans/2", report("r", each("3", "-")))
+    expect found.text_at("status") == "complete"
+    expect not head.get("{path}/history").contains("landmarks")
+
+    kill()
+    start([])
+    layout = `{"runs":[{"name":"a","first":1,"last":6}],"gaps":[{"run":"a","first":4,"last":4}]}`
+    expect head.put(path, description("1", layout)).text_at("status") == "complete"
+    list = head.post("{path}/close", "")
+    expect list.text_at("pages.2.file") == "r1" and list.int_at("unplaced.size") == 0
+  })
+}
+
 test "a correction that gives an unnumbered image two positions takes it off its page"
     with scenarios {
   with_server(() => {

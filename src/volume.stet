@@ -7,6 +7,7 @@ import ./history { Choice, Entry, Event, PageNote, Scan }
 import ./layout { Layout, Note, PageName, max_pages }
 import ./replay { replay }
 import ./rescans { Rescans, is_plan }
+import ./stretch { landmarks }
 
 // A volume is saved as one row, so its size is limited.
 const max_images = 4 * max_pages
@@ -167,6 +168,7 @@ fn Volume.splice(
     before: @collation.name_at(end),
     images: report.images.size,
     remark: report.remark,
+    landmarks: if job is none { none } else { landmarks(@collation.pages, first, end) },
   }
 
   @collation.splice(report.images, first, end)

@@ -1,0 +1,225 @@
+// Corrections of a layout, made through a volume so that its history is the real one.
+import ./history { PageNote }
+import ./layout { Gap, Insert, Layout, PageName, PageNumber, Run }
+import ./samples { Sketch, plain_layout, scan }
+import ./volume { Description, Report, Volume }
+
+const today = Moment.epoch()
+
+fn scanned(layout: Layout, images: List<Image>) -> Volume {
+  var volume = Volume(Description { shelf_mark: "1", title: "Ledger", layout }, today)
+  volume.lend("bo", today)
+  volume.report_scan(Report { images }, "bo", today)
+  volume
+}
+
+fn rescan(edit volume: Volume, images: List<Image>) {
+  volume.report_rescan(volume.rescans.open[0].number, Report { images }, "bo", today)
+}
+
+fn lose(edit volume: Volume, page: PageName) {
+  volume.note_loss(PageNote { page, note: "torn" }, "ann", today)
+}
+
+fn corrected(take volume: Volume, layout: Layout) -> Volume {
+  volume.correct(Description { ..volume.description, layout }, "ann", today)
+  volume
+}
+
+// Each page's chosen file, or a dash.
+fn files(collation: Collation) -> Text {
+  List.filled_by(collation.pages.size, at => collation.chosen_file(at) else "-").join(" ")
+}
+
+fn files_under(volume: Volume, layout: Layout) -> Text {
+  files(corrected(volume, layout).collation)
+}
+
+fn a(number: PageNumber) -> PageName { PageName { part: "a", number } }
+
+fn with_gap(layout: Layout, first: PageNumber, last: PageNumber) -> Layout {
+  Layout { ..layout, gaps: layout.gaps + [Gap { run: "a", first, last, note: none }] }
+}
+
+fn with_insert(layout: Layout, after: PageNumber, pages: PageNumber = 1) -> Layout {
+  Layout { ..layout, inserts: layout.inserts + [Insert { name: "x", after: a(after), pages }] }
+}
+
+// ## A neighbor that's gone
+
+// Pages 1 to 6, of which 4 is lost, and 3 was rescanned between 2 and 4.
+fn with_3_rescanned(text: Str) -> Volume {
+  var volume = scanned(plain_layout(6), scan("s", "1 2 5 6"))
+  lose(edit volume, a(4))
+  rescan(edit volume, scan("r", text))
+  volume
+}
+
+test "a rescan is kept when a neighbor becomes a gap, or its run is cut short" {
+  volume = with_3_rescanned(each("3", "-"))
+  six = plain_layout(6)
+  expect files_under(volume, with_gap(six, 4, 4)) == "s1 s2 r1 s3 s4"
+  expect files_under(volume, with_gap(six, 2, 2)) == "s1 r1 - s3 s4"
+  expect files_under(volume, with_gap(with_gap(six, 1, 2), 4, 5)) == "r1 s4"
+  expect files_under(volume, plain_layout(3)) == "s1 s2 r1"
+}
+
+test "so is one that was saved without landmarks" {
+  volume = with_3_rescanned(each("3", "-"))
+  var history = copy volume.history
+  for edit entry in history {
+    if edit entry.event is :scan(saved) { saved.landmarks = none }
+  }
+
+  pages = with_gap(plain_layout(6), 4, 4).pages()
+  expect files(replay(pages, history, volume.collation.images)) == "s1 s2 r1 s3 s4"
+}
+
+test "a page that appears where a neighbor was gives an unnumbered image two positions" {
+  layout = with_insert(with_gap(plain_layout(6), 4, 4), 3)
+  expect files_under(with_3_rescanned("-"), layout) == "s1 s2 - - s3 s4"
+  expect files_under(with_3_rescanned("3 -"), layout) == "s1 s2 r1 r2 s3 s4"
+
+  var volume = scanned(with_gap(plain_layout(6), 3, 4), scan("s", "1 5 6"))
+  rescan(edit volume, scan("r", "-"))
+  expect files_under(volume, with_gap(plain_layout(6), 4, 5)) == "s1 - - s3"
+}
+
+test "a rescan is kept when the insert beside it is dropped, shortened or moved" {
+  four = plain_layout(4)
+  var volume = scanned(with_insert(four, 2, 2), scan("s", "1 2 - - 3? 4"))
+  rescan(edit volume, scan("r", each("3", "-")))
+  expect files_under(volume, four) == "s1 s2 r1 s6"
+  expect files_under(volume, with_insert(four, 2, 1)) == "s1 s2 - r1 s6"
+  expect files_under(volume, with_insert(four, 1, 2)) == "s1 - - s2 r1 s6"
+  expect files_under(volume, with_insert(four, 4, 2)) == "s1 s2 r1 s6 - -"
+}
+
+test "an insert that's moved into a job doesn't settle where an unnumbered image goes" {
+  var volume = scanned(with_insert(plain_layout(4), 1), scan("s", "1 4"))
+  lose(edit volume, PageName { part: "x", number: 1 })
+  rescan(edit volume, scan("r", "-"))
+  expect files_under(volume, with_insert(plain_layout(4), 2)) == "s1 - - - s2"
+}
+
+test "a neighbor that's moved past an inserted page doesn't take its image along" {
+  front: List<Insert> = [Insert { name: "x", after: none }, Insert { name: "y", after: none }]
+  var volume = scanned(Layout { ..with_gap(plain_layout(2), 1, 1), inserts: front }, scan("s", "2"))
+  lose(edit volume, PageName { part: "x", number: 1 })
+  rescan(edit volume, scan("r", "-"))
+  moved = with_insert(Layout { ..plain_layout(2), inserts: [front[1]] }, 1, 2)
+  expect files_under(volume, moved) == "- - - - s1"
+}
+
+test "nor does one that's moved as the runs change places" {
+  (first, second) = (Run { name: "a", first: 1, last: 1 }, Run { name: "b", first: 2, last: 3 })
+  (x, y) = (Insert { name: "x", after: a(1) }, Insert { name: "y", after: a(1) })
+  var volume = scanned(Layout { runs: [first, second], inserts: [x, y] }, scan("s", "1 3"))
+  lose(edit volume, PageName { part: "x", number: 1 })
+  rescan(edit volume, scan("r", "- 2"))
+  swapped = Layout { runs: [second, first], inserts: [Insert { ..x, after: none, pages: 2 }, y] }
+  expect files_under(volume, swapped) == "- - - s2 s1 -"
+}
+
+test "when a neighbor's whole run is gone, only a number keeps the image beside it" {
+  (first, second) = (Run { name: "a", first: 1, last: 2 }, Run { name: "b", first: 3, last: 3 })
+  var volume = scanned(Layout { runs: [first, second] }, scan("s", "1 3"))
+  text = each("2", "-")
+  rescan(edit volume, scan("r", text))
+  renamed = Layout { runs: [first, Run { ..second, name: "c" }] }
+  expect files_under(volume, renamed) == if text == "2" { "s1 r1 s2" } else { "s1 - s2" }
+}
+
+// ## Any correction
+
+// The file is named for the page that it shows.
+fn picture(page: Page) -> Image {
+  number: PageNumber? = if page.is_inserted { none } else { page.name.number }
+  Image { file: "{page.name.part}/{page.name.number}", number, legible: true }
+}
+
+// A volume whose first scan had no images. Each page has been rescanned, or else noted as lost.
+fn rescanned(layout: Layout, is_lost: [Bool], is_number_hidden: [Bool]) -> Volume {
+  var volume = scanned(layout, [])
+  pages = copy volume.collation.pages
+  for at, page in pages {
+    if is_lost[at] { lose(edit volume, page.name) }
+  }
+
+  for job in copy volume.rescans.open {
+    var images = List<Image>()
+    for at in job.first..job.end {
+      image = picture(pages[at])
+      images.push(if is_number_hidden[at] { Image { ..image, number: none } } else { image })
+    }
+
+    volume.report_rescan(job.number, Report { images }, "bo", today)
+  }
+
+  volume
+}
+
+// The second run goes from 6 to 10, so that a number always says which page it is.
+fn numbered_through(take layout: Layout) -> Layout {
+  for edit run in layout.runs {
+    if run.name == "b" { (run.first, run.last) = (6, 10) }
+  }
+
+  for edit gap in layout.gaps {
+    if gap.run == "b" { (gap.first, gap.last) = (gap.first + 5, gap.last + 5) }
+  }
+
+  for edit insert in layout.inserts {
+    if edit insert.after is some(name) and name.part == "b" { name.number += 5 }
+  }
+
+  layout
+}
+
+test "whatever becomes of the gaps and inserts, numbered rescans and notes of loss are kept" (
+  was: Sketch,
+  now: Sketch,
+  is_lost: [Bool; 16],
+) {
+  // Each run keeps a page, and its turn.
+  var before = copy was, after = Sketch { ..now, is_b_first: was.is_b_first }
+  for run in 0..2 {
+    (before.is_gap[run][2], after.is_gap[run][2]) = (false, false)
+  }
+
+  volume = rescanned(numbered_through(before.layout()), is_lost, [false; 16])
+  collation = corrected(volume, numbered_through(after.layout())).collation
+  for at, page in volume.collation.pages {
+    now_at = collation.find_page(page.name) else continue
+    if is_lost[at] {
+      expect collation.outcomes[now_at] == :lost("torn")
+    } else if not page.is_inserted {
+      expect collation.chosen_file(now_at) == picture(page).file
+    }
+  }
+}
+
+// The correction is the truth about the book. So a page that it drops or moves was never found.
+test "no correction puts a rescan on a page that it doesn't show" (
+  was: Sketch,
+  now: Sketch,
+  is_torn_out: [Bool; 16],
+  is_number_hidden: [Bool; 16],
+) {
+  (before, after) = (was.layout(), now.layout())
+  (registered, real) = (before.pages(), after.pages())
+  is_lost = List.filled_by(registered.size, at => {
+    page = registered[at]
+    is_torn_out[at] or not real.has(page) or spot(before, page) != spot(after, page)
+  })
+
+  collation = corrected(rescanned(before, is_lost, is_number_hidden), after).collation
+  for at, image in collation.images {
+    if collation.places[at] is some(place) { expect image.file == picture(real[place.page]).file }
+  }
+}
+
+// The page that an inserted page's insert follows.
+fn spot(layout: Layout, page: Page) -> PageName? {
+  layout.inserts.first_where(insert => insert.name == page.name.part)?.after
+}
