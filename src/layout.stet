@@ -1,4 +1,6 @@
 // What an archivist says about a volume's numbering, and the pages that follow from it.
+part proofs/layout
+
 import error
 import json { Json }
 
@@ -39,10 +41,17 @@ pub fn Page.printed_number(self) -> Int? {
 
 // Returns the expected pages in the order that they're bound, or fails with 400.
 pub fn Layout.pages(self) -> List<Page> {
+  claim if succeeds { result == @expected_pages() }
+
+  // No page is forgotten, so no volume can close without it.
+  claim if succeeds { @leaves_out_nothing(result) }
+
   @check_names()
   var numbered = List<Page>(), pages = List<Page>()
-  for run in @runs {
-    add_run(edit numbered, run, @gaps.filter(gap => gap.run == run.name))
+  for at, run in @runs {
+    invariant numbered == numbered_pages(@runs[..at], @gaps)
+
+    add_run(edit numbered, run, @gaps)
   }
 
   inserts = @inserts.group_by(insert => insert.after)
@@ -53,12 +62,15 @@ pub fn Layout.pages(self) -> List<Page> {
   }
 
   if inserts.get(none) is some(leading) { add_inserts(edit pages, leading) }
-  for page in numbered {
+  for at, page in numbered {
+    invariant pages == inserted_after(none, @inserts) + with_inserts(numbered[..at], @inserts)
+
     add_page(edit pages, page)
     if inserts.get(page.name) is some(following) { add_inserts(edit pages, following) }
   }
 
   if pages.is_empty() { fail invalid("a volume needs at least one page") }
+  proof nothing_is_left_out(self)
   pages
 }
 
@@ -71,28 +83,55 @@ fn Layout.check_names(self) {
 }
 
 fn add_run(edit pages: List<Page>, run: Run, gaps: [Gap]) {
+  claim if succeeds { pages == old pages + run_pages(run, gaps, run.last + 1) }
+
   if run.first > run.last { fail invalid("a run can't end before it begins") }
 
+  own = gaps.filter(gap => gap.run == run.name).sorted_by(gap => gap.first)
+  prove every gap in gaps { gap.run != run.name or own.has(gap) }
+  prove every gap in own { gap.run == run.name and gaps.has(gap) }
   var next: Int = run.first
-  for gap in gaps.sorted_by(gap => gap.first) {
+  for at, gap in own {
+    invariant run.first <= next <= run.last + 1 and pages == old pages + run_pages(run, gaps, next)
+    invariant every done in 0..at { own[done].last < next }
+
     if not (next <= gap.first <= gap.last <= run.last) {
       fail invalid("a gap has to be inside its run, and apart from the other gaps")
     }
 
-    for number in next..gap.first { add_page(edit pages, numbered_page(run, number)) }
+    prove every later in at..own.size { own[later].first >= gap.first }
+    prove every number in next..gap.first { not is_in_gap(gaps, run, number) }
+    add_numbers(edit pages, run, next, gap.first)
+    proof without_gap(run, gaps, next, gap.first)
+    proof across_gap(run, gaps, gap, gap.last + 1)
     next = gap.last + 1
   }
 
-  for number in next..=run.last { add_page(edit pages, numbered_page(run, number)) }
+  add_numbers(edit pages, run, next, run.last + 1)
+  proof without_gap(run, gaps, next, run.last + 1)
 }
 
-fn numbered_page(run: Run, number: PageNumber) -> Page {
-  Page { name: PageName { part: run.name, number }, is_inserted: false }
+fn add_numbers(edit pages: List<Page>, run: Run, first: Int, end: Int) {
+  require 0 <= first and end <= 1_000_001
+  claim if succeeds { pages == old pages + counted(run.name, false, first, end) }
+
+  for number in first..end {
+    invariant pages == old pages + counted(run.name, false, first, number)
+
+    add_page(edit pages, Page { name: PageName { part: run.name, number }, is_inserted: false })
+  }
 }
 
 fn add_inserts(edit pages: List<Page>, inserts: [Insert]) {
-  for insert in inserts {
-    for number in 1..=insert.pages {
+  claim if succeeds { pages == old pages + inserted_pages(inserts) }
+
+  for at, insert in inserts {
+    invariant pages == old pages + inserted_pages(inserts[..at])
+
+    spec before = pages
+    for number in 1..insert.pages + 1 {
+      invariant pages == before + counted(insert.name, true, 1, number)
+
       add_page(edit pages, Page { name: PageName { part: insert.name, number }, is_inserted: true })
     }
   }
@@ -105,4 +144,67 @@ fn add_page(edit pages: List<Page>, page: Page) {
 
 fn invalid(take reason: error.Sentence) -> error.Error {
   error.bad_request(reason, code: "bad_layout")
+}
+
+// ## What the pages have to be
+
+// The front inserts come first. Then each run has its numbers in order, apart from those in a gap,
+// and each of those pages is followed by its inserts, in the order that they're listed.
+pub spec fn Layout.expected_pages(self) -> [Page] {
+  inserted_after(none, @inserts) + with_inserts(numbered_pages(@runs, @gaps), @inserts)
+}
+
+spec fn numbered_pages(runs: [Run], gaps: [Gap]) -> [Page] {
+  runs.flat_map(run => run_pages(run, gaps, run.last + 1))
+}
+
+// A run's pages that have a number below `end`.
+spec fn run_pages(run: Run, gaps: [Gap], end: Int) -> [Page] {
+  if not (run.first < end <= run.last + 1) { return [] }
+  last = if is_in_gap(gaps, run, end - 1) { [] } else { counted(run.name, false, end - 1, end) }
+  run_pages(run, gaps, end - 1) + last
+}
+
+spec fn is_in_gap(gaps: [Gap], run: Run, number: Int) -> Bool {
+  any gap in gaps { gap.run == run.name and gap.first <= number <= gap.last }
+}
+
+spec fn with_inserts(numbered: [Page], inserts: [Insert]) -> [Page] {
+  numbered.flat_map(page => [page] + inserted_after(page.name, inserts))
+}
+
+spec fn inserted_after(spot: PageName?, inserts: [Insert]) -> [Page] {
+  inserted_pages(inserts.filter(insert => insert.after == spot))
+}
+
+spec fn inserted_pages(inserts: [Insert]) -> [Page] {
+  inserts.flat_map(insert => counted(insert.name, true, 1, insert.pages + 1))
+}
+
+// A part's pages with the numbers `first..end`.
+spec fn counted(part: PartName, is_inserted: Bool, first: Int, end: Int) -> [Page] {
+  claim result.size == if 0 <= first < end <= 1_000_001 { end - first } else { 0 }
+  claim every at, page in result {
+    page.name.part == part and page.name.number == first + at and page.is_inserted == is_inserted
+  }
+
+  if not (0 <= first < end <= 1_000_001) { return [] }
+  counted(part, is_inserted, first, end - 1)
+    + [Page { name: PageName { part, number: end - 1 }, is_inserted }]
+}
+
+// Every number of every run has a page unless it's in a gap, and so has every page of every insert.
+pub spec fn Layout.leaves_out_nothing(self, pages: [Page]) -> Bool {
+  (every run in @runs {
+    every number in run.first..=run.last {
+      is_in_gap(@gaps, run, number) or has_page(pages, run.name, number)
+    }
+  })
+    and every insert in @inserts {
+      every number in 1..=insert.pages { has_page(pages, insert.name, number) }
+    }
+}
+
+spec fn has_page(pages: [Page], part: PartName, number: Int) -> Bool {
+  any page in pages { page.name.part == part and page.name.number == number }
 }
