@@ -46,6 +46,9 @@ pub fn Layout.pages(self) -> List<Page> {
   // No page is forgotten, so no volume can close without it.
   claim if succeeds { @leaves_out_nothing(result) }
 
+  // Decisions and rescans find their pages by name.
+  claim if succeeds { result.all_distinct(page => page.name) }
+
   @check_names()
   var numbered = List<Page>(), pages = List<Page>()
   for at, run in @runs {
@@ -71,12 +74,17 @@ pub fn Layout.pages(self) -> List<Page> {
 
   if pages.is_empty() { fail invalid("a volume needs at least one page") }
   proof nothing_is_left_out(self)
+  proof names_differ(self)
   pages
 }
 
 fn Layout.check_names(self) {
+  claim if succeeds { parts_differ(@runs, @inserts) }
+
   names = @runs.map(run => run.name) + @inserts.map(insert => insert.name)
   if Set.of(names).size < names.size { fail invalid("each run and insert needs its own name") }
+  prove every at, run in @runs { names[at] == run.name }
+  prove every at, insert in @inserts { names[@runs.size + at] == insert.name }
   if not @gaps.all(gap => @runs.any(run => run.name == gap.run)) {
     fail invalid("a gap has to name one of the runs")
   }

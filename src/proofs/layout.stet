@@ -103,3 +103,115 @@ proof fn piece_is_kept<T: Exact>(items: [T], piece: fn(T) -> [Page], item: T, pa
     piece_is_kept(items[..items.size - 1], piece, item, page)
   }
 }
+
+// ## No two pages have the same name
+
+spec fn parts_differ(runs: [Run], inserts: [Insert]) -> Bool {
+  runs.all_distinct(run => run.name)
+    and inserts.all_distinct(insert => insert.name)
+    and every run in runs {
+      every insert in inserts { run.name != insert.name }
+    }
+}
+
+spec fn are_apart(some_pages: [Page], others: [Page]) -> Bool {
+  every page in some_pages {
+    every other in others { page.name != other.name }
+  }
+}
+
+proof fn names_differ(layout: Layout) {
+  require parts_differ(layout.runs, layout.inserts)
+  claim layout.expected_pages().all_distinct(page => page.name)
+
+  (numbered, inserts) = (numbered_pages(layout.runs, layout.gaps), layout.inserts)
+  numbered_differ(layout.runs, layout.gaps)
+  all_differ(numbered, inserts)
+}
+
+// Each page is one of `numbered`, or belongs to an insert that's at the front or follows one.
+proof fn all_differ(numbered: [Page], inserts: [Insert]) {
+  require numbered.all_distinct(page => page.name) and inserts.all_distinct(insert => insert.name)
+  require every page in numbered {
+    every insert in inserts { page.name.part != insert.name }
+  }
+
+  claim (inserted_after(none, inserts) + with_inserts(numbered, inserts)).all_distinct(
+    page => page.name
+  )
+  claim every page in inserted_after(none, inserts) + with_inserts(numbered, inserts) {
+    numbered.has(page) or any insert in inserts {
+      insert.name == page.name.part
+        and (insert.after is none or numbered.any(it => it.name == insert.after))
+    }
+  }
+
+  if numbered.last() is some(last) {
+    earlier = numbered[..numbered.size - 1]
+    all_differ(earlier, inserts)
+    inserted_differ(last.name, inserts)
+    done = inserted_after(none, inserts) + with_inserts(earlier, inserts)
+    following = inserted_after(last.name, inserts)
+    prove inserted_after(none, inserts) + with_inserts(numbered, inserts)
+      == done + [last] + following
+    prove every it in earlier { it.name != last.name }
+    prove every one in inserts {
+      every other in inserts { one.name != other.name or one == other }
+    }
+
+    prove are_apart(done, [last])
+    prove are_apart(done, following)
+    prove are_apart([last], following)
+    join_differs(done, [last])
+    join_differs(done + [last], following)
+  } else {
+    inserted_differ(none, inserts)
+  }
+}
+
+proof fn numbered_differ(runs: [Run], gaps: [Gap]) {
+  require runs.all_distinct(run => run.name)
+  claim numbered_pages(runs, gaps).all_distinct(page => page.name)
+  claim every page in numbered_pages(runs, gaps) {
+    any run in runs { run.name == page.name.part }
+  }
+
+  if runs.last() is some(last) {
+    earlier = runs[..runs.size - 1]
+    numbered_differ(earlier, gaps)
+    run_differs(last, gaps, last.last + 1)
+    join_differs(numbered_pages(earlier, gaps), run_pages(last, gaps, last.last + 1))
+  }
+}
+
+proof fn run_differs(run: Run, gaps: [Gap], end: Int) {
+  claim run_pages(run, gaps, end).all_distinct(page => page.name)
+  claim every page in run_pages(run, gaps, end) {
+    page.name.part == run.name and page.name.number < end
+  }
+
+  if run.first < end <= run.last + 1 { run_differs(run, gaps, end - 1) }
+}
+
+proof fn inserted_differ(spot: PageName?, inserts: [Insert]) {
+  require inserts.all_distinct(insert => insert.name)
+  claim inserted_after(spot, inserts).all_distinct(page => page.name)
+  claim every page in inserted_after(spot, inserts) {
+    any insert in inserts { insert.name == page.name.part and insert.after == spot }
+  }
+
+  if inserts.last() is some(last) {
+    earlier = inserts[..inserts.size - 1]
+    inserted_differ(spot, earlier)
+    own = counted(last.name, true, 1, last.pages + 1)
+    prove inserted_after(spot, inserts)
+      == inserted_after(spot, earlier) + if last.after == spot { own } else { [] }
+    join_differs(inserted_after(spot, earlier), own)
+  }
+}
+
+proof fn join_differs(front: [Page], back: [Page]) {
+  require front.all_distinct(page => page.name) and back.all_distinct(page => page.name)
+  require are_apart(front, back)
+  claim (front + back).all_distinct(page => page.name)
+}
