@@ -360,6 +360,18 @@ test "an insert that turns up in scanning gets its image, and earlier work stand
   })
 }
 
+test "an insert that's moved has its new place in the final list" with scenarios {
+  with_server(() => {
+    head = log_in("head")
+    path = scanned(head, "1", 4, "1 2 3 - 4")
+    expect head.put(path, description("1", with_insert)).text_at("status") == "needs_rescans"
+    moved = with_insert.replace(`"number":2`, `"number":3`)
+    expect head.put(path, description("1", moved)).text_at("status") == "complete"
+    list = head.post("{path}/close", "")
+    expect list.json_at("pages.3") == `{"page":{"part":"x","number":1},"file":"s4"}`
+  })
+}
+
 test "a rescan stays on its page when its lost neighbor turns out to be a gap" with scenarios {
   with_server(() => {
     head = log_in("head")

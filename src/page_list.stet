@@ -18,6 +18,12 @@ pub fn final(volume: Volume) -> PageList {
     every line in result.pages { (line.file is none) != (line.lost is none) }
   }
 
+  // It has the pages of the registered layout, in order.
+  claim if succeeds and volume.has_registered_pages() {
+    result.pages.map(line => line.page)
+      == volume.description.layout.expected_pages().map(page => page.name)
+  }
+
   if volume.stage is not :closed {
     fail error.conflict("this volume isn't closed", code: "not_closed")
   }

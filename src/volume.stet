@@ -47,6 +47,11 @@ pub type Volume {
     if (old self).has_right_jobs() { @has_right_jobs() }
   }
 
+  // Its pages are always those of the layout that it shows.
+  claim every pub method {
+    if (old self).has_registered_pages() { @has_registered_pages() }
+  }
+
 pub Volume is store.Row
 
 // Every expected page has its one chosen image, or a note of loss.
@@ -62,7 +67,17 @@ spec fn Volume.has_right_jobs(self) -> Bool {
   }
 }
 
+pub spec fn Volume.has_registered_pages(self) -> Bool {
+  @collation.pages == @description.layout.expected_pages()
+    and @description.layout.leaves_out_nothing(@collation.pages)
+    and @collation.pages.all_distinct(page => page.name)
+}
+
 pub fn Volume.new(description: Description, now: Moment) -> Volume {
+  claim if succeeds {
+    result.description == description and result.has_registered_pages()
+  }
+
   claim if succeeds { result.has_right_jobs() }
 
   Volume { description, collation: Collation(description.layout.pages()), moved_at: now }
@@ -243,6 +258,8 @@ fn Volume.page_to_decide(self, name: PageName) -> Size {
 // Scanning often shows that the layout was wrong, as when a clerk finds an insert that nobody knew
 // of. The scans are then aligned again, so that none has to be repeated.
 pub fn Volume.correct(edit self, description: Description, archivist: Str, now: Moment) {
+  claim if succeeds { @description == description and @has_registered_pages() }
+
   @check_open()
   if @is_full() { fail volume_full() }
 
