@@ -24,6 +24,13 @@ pub fn final(volume: Volume) -> PageList {
       == volume.description.layout.expected_pages().map(page => page.name)
   }
 
+  // No file stands for two pages.
+  claim if succeeds and volume.has_distinct_files() {
+    every at, line in result.pages {
+      every earlier in 0..at { line.file is none or line.file != result.pages[earlier].file }
+    }
+  }
+
   if volume.stage is not :closed {
     fail error.conflict("this volume isn't closed", code: "not_closed")
   }

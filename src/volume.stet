@@ -52,6 +52,11 @@ pub type Volume {
     if (old self).has_registered_pages() { @has_registered_pages() }
   }
 
+  // No file name is used twice.
+  claim every pub method {
+    if (old self).has_distinct_files() { @has_distinct_files() }
+  }
+
 pub Volume is store.Row
 
 // Every expected page has its one chosen image, or a note of loss.
@@ -73,12 +78,16 @@ pub spec fn Volume.has_registered_pages(self) -> Bool {
     and @collation.pages.all_distinct(page => page.name)
 }
 
+pub spec fn Volume.has_distinct_files(self) -> Bool {
+  @collation.images.all_distinct(image => image.file)
+}
+
 pub fn Volume.new(description: Description, now: Moment) -> Volume {
   claim if succeeds {
     result.description == description and result.has_registered_pages()
   }
 
-  claim if succeeds { result.has_right_jobs() }
+  claim if succeeds { result.has_right_jobs() and result.has_distinct_files() }
 
   Volume { description, collation: Collation(description.layout.pages()), moved_at: now }
 }
@@ -192,6 +201,10 @@ fn Volume.splice(
 }
 
 fn Volume.check_report(self, report: Report, clerk: Str) {
+  claim if succeeds and @has_distinct_files() {
+    (@collation.images + report.images).all_distinct(image => image.file)
+  }
+
   @check_open()
   @check_holder(clerk)
   if @collation.images.size + report.images.size > max_images or @is_full() { fail volume_full() }
@@ -199,6 +212,12 @@ fn Volume.check_report(self, report: Report, clerk: Str) {
   // A scanner that saves under an earlier image's name would overwrite that image.
   var files = Set.of(@collation.images.map(image => image.file))
   for at, image in report.images {
+    invariant every earlier in @collation.images { files.has(earlier.file) }
+    invariant every done in 0..at { files.has(report.images[done].file) }
+    invariant if @has_distinct_files() {
+      (@collation.images + report.images[..at]).all_distinct(it => it.file)
+    }
+
     if not files.add(image.file) {
       fail error.conflict("images[{at}] has the file name of an earlier image", code: "file_reused")
     }
