@@ -16,6 +16,12 @@ pub data Findings is Json {
 }
 
 pub fn findings(volume: Volume) -> Findings {
+  // Each open job is shown, with its own pages and the pages on either side of them.
+  claim result.rescans.size == volume.rescans.open.size
+  claim every at, job in volume.rescans.open {
+    describes(result.rescans[at], job, volume.collation)
+  }
+
   collation = volume.collation
   Findings {
     status: volume.status(),
@@ -64,6 +70,8 @@ data PageToScan { page: PageName, inserted: Bool, reason: Lack }
 data JobView { job: Int, after: Neighbor?, pages: List<PageToScan>, before: Neighbor? }
 
 fn job_view(collation: Collation, job: Job) -> JobView {
+  claim describes(result, job, collation)
+
   var pages = List<PageToScan>()
   for at in job.first..job.end {
     :wanted(reason) = collation.outcomes[at] else panic("a job has only wanted pages")
@@ -81,6 +89,29 @@ fn job_view(collation: Collation, job: Job) -> JobView {
 
 fn neighbor(collation: Collation, at: Int) -> Neighbor? {
   Neighbor { page: try collation.name_at(at), file: collation.chosen_file(at) }
+}
+
+spec fn describes(view: JobView, job: Job, collation: Collation) -> Bool {
+  view.job == job.number
+    and is_neighbor(view.after, collation, job.first - 1)
+    and is_neighbor(view.before, collation, job.end)
+    and view.pages.size == max(job.end - job.first, 0)
+    and every at, shown in view.pages {
+      collation.pages.get(job.first + at) is some(page)
+        and shown.page == page.name
+        and shown.inserted == page.is_inserted
+        and collation.outcomes[job.first + at] == :wanted(shown.reason)
+    }
+}
+
+// It's none just past an end of the volume, and has a file just if that page has a chosen image.
+spec fn is_neighbor(shown: Neighbor?, collation: Collation, at: Int) -> Bool {
+  if not (0 <= at < collation.pages.size) { return shown is none }
+  shown is some(it) and it.page == collation.pages[at].name and match collation.outcomes[at] {
+    :chosen(image) =>
+      it.file == collation.images[image].file and collation.places[image]?.page == at
+    :wanted(_) | :lost(_) => it.file is none
+  }
 }
 
 type PlacedBy = number | neighbors | archivist

@@ -253,6 +253,24 @@ test "a rescan job is described by its neighbors, and its images are spliced in"
   })
 }
 
+test "a job's neighbor may be an insert, a lost page or another job's page" with scenarios {
+  with_server(() => {
+    head = log_in("head")
+    path = scanned(head, "1", 14, "2 - 3")
+    layout = with_insert.replace(`"last":4`, `"last":14`)
+    expect head.put(path, description("1", layout)).status() == 200
+    expect head.post("{path}/rescans", note_on(2)).status() == 200
+    expect head.post("{path}/losses", note_on(2)).status() == 200
+
+    found = head.post("{path}/rescans", note_on(3))
+    expect not found.json_at("rescans.0").contains("after")
+    expect found.json_at("rescans.0.before") == `{"page":{"part":"a","number":2}}`
+    expect found.json_at("rescans.1.after") == `{"page":{"part":"x","number":1},"file":"s2"}`
+    expect found.json_at("rescans.1.before") == `{"page":{"part":"a","number":4}}`
+    expect found.json_at("rescans.3.after") == `{"page":{"part":"a","number":13}}`
+  })
+}
+
 test "the pages that a rescan doesn't supply get a new job" with scenarios {
   with_server(() => {
     bo = hire("bo", "clerk")
