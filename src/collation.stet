@@ -65,6 +65,10 @@ pub fn Collation.new(take pages: List<Page>) -> Collation {
 pub fn Collation.splice(edit self, scanned: [Image], first: Size, end: Size) {
   require first <= end <= @pages.size
   claim @images == old @images + scanned and @pages == old @pages
+  claim every image in 0..(old @images).size { @places[image] == (old @places)[image] }
+  claim every image in (old @images).size..@images.size {
+    if @places[image] is some(place) { first <= place.page < end }
+  }
 
   // Only the pages in that range that wanted an image are affected.
   claim every page in 0..@pages.size {
@@ -154,6 +158,9 @@ fn Collation.offer(edit self, image: Size) {
 pub fn Collation.choose(edit self, page: Size, image: Size) {
   require page < @pages.size and image < @images.size
   claim @outcomes[page] == :chosen(image)
+  claim @pages == old @pages and @images == old @images
+  claim @places[image] == Place { page, by_archivist: true }
+  claim every other in 0..@images.size { other == image or @places[other] == (old @places)[other] }
 
   if @page_that_chose(image) is some(other) { @outcomes[other] = :wanted(:missed) }
   @places[image] = Place { page, by_archivist: true }

@@ -3,6 +3,7 @@
 // Carrying the old places over wouldn't do: with one more page between its neighbors, an unnumbered
 // image no longer has just one position.
 import ./collation { Collation, Image }
+import ./guesses { has_no_guesses, only_adds_to, report_is_sure, stays_sure }
 import ./history { Entry }
 import ./layout { Page }
 import ./stretch { PageIndex }
@@ -10,22 +11,30 @@ import ./stretch { PageIndex }
 // An archivist's decision stands if its page is still expected.
 pub fn replay(pages: List<Page>, history: [Entry], images: [Image]) -> Collation {
   claim result.images == images and result.pages == pages
+  claim has_no_guesses(result, history)
 
   index = PageIndex(pages)
   image_at = Map.of_pairs(List.filled_by(images.size, at => (images[at].file, Size(at))))
   var collation = Collation(pages)
-  for entry in history {
+  for at, entry in history {
     invariant collation.images == images[..collation.images.size]
+    invariant collation.pages == pages and has_no_guesses(collation, history[..at])
 
+    spec was = collation
     match entry.event {
       :scan(scan) => {
         done = collation.images.size
         scanned = images[done..done + scan.images]
         (first, end) = index.stretch(scan, scanned) else (0, 0)
         collation.splice(scanned, first, end)
+        prove only_adds_to(was, collation)
+        prove report_is_sure(
+          pages, collation.images, collation.places, scan, done, collation.images.size,
+        )
       }
       :choice(choice) => if index.find(choice.page) is some(page) {
         collation.choose(page, image_at.get(choice.file) else panic("images are never deleted"))
+        prove only_adds_to(was, collation)
       }
       :loss(loss) => if index.find(loss.page) is some(page) { collation.note_loss(page, loss.note) }
       :rescan_order(order) => if index.find(order.page) is some(page) {
@@ -33,6 +42,8 @@ pub fn replay(pages: List<Page>, history: [Entry], images: [Image]) -> Collation
       }
       :correction | :closing => {}
     }
+
+    proof stays_sure(was, collation, history[..at], was.images.size)
   }
 
   if collation.images.size != images.size { panic("every image came with a scan") }

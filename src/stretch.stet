@@ -3,11 +3,27 @@
 // It's the pages between the scan's neighbors. But a correction may drop a neighbor, or move one
 // that's an insert, and the scan is no less right for that. So a rescan also has landmarks.
 import ./collation { Image }
+import ./guesses { are_inserted, begins_at, ends_at, is_just_after, is_just_before }
 import ./history { Landmarks, Scan }
 import ./layout { Page, PageName, PartName }
 
 // The landmarks of a rescan of the pages `first..end`.
 pub fn landmarks(pages: [Page], first: Size, end: Size) -> Landmarks {
+  require first <= end <= pages.size
+  claim match result.after {
+    none => are_inserted(pages, 0, first)
+    some(name) => any at in 0..first {
+      pages[at].name == name and not pages[at].is_inserted and are_inserted(pages, at + 1, first)
+    }
+  }
+
+  claim match result.before {
+    none => are_inserted(pages, end, pages.size)
+    some(name) => any at in end..pages.size {
+      pages[at].name == name and not pages[at].is_inserted and are_inserted(pages, end, at)
+    }
+  }
+
   Landmarks {
     after: pages[..first].last_where(page => not page.is_inserted)?.name,
     pages: pages[first..end].map(page => page.name),
@@ -21,23 +37,56 @@ pub type PageIndex {
   by_name: Map<PageName, Size>,
   by_part: Map<PartName, List<Size>>,
 }
+  claim every name, at in @by_name { at < @pages.size and @pages[at].name == name }
+  claim every page in @pages { @by_name.has(page.name) }
+  claim every part, positions in @by_part { lists_part(positions, @pages, part) }
 
-pub fn PageIndex.new(pages: List<Page>) -> PageIndex {
-  positions = List.filled_by(pages.size, at => Size(at))
-  PageIndex {
-    by_name: Map.of_pairs(positions.map(at => (pages[at].name, at))),
-    by_part: positions.group_by(at => pages[at].name.part),
-    pages,
-  }
+spec fn lists_part(positions: [Size], pages: [Page], part: PartName) -> Bool {
+  positions.size > 0
+    and (every at in positions { at < pages.size and pages[at].name.part == part })
+    and (every at in 0..pages.size { pages[at].name.part != part or positions.has(at) })
+    and every j in 0..positions.size {
+      every i in 0..j { positions[i] < positions[j] }
+    }
 }
 
-pub fn PageIndex.find(self, name: PageName) -> Size? { try @by_name.get(name) }
+pub fn PageIndex.new(pages: List<Page>) -> PageIndex {
+  claim result.pages == pages
+
+  var by_name = Map<PageName, Size>(), by_part = Map<PartName, List<Size>>()
+  for at, page in pages {
+    invariant every name, found in by_name { found < at and pages[found].name == name }
+    invariant every done in 0..at {
+      by_name.has(pages[done].name) and by_part.has(pages[done].name.part)
+    }
+
+    invariant every part, positions in by_part { lists_part(positions, pages[..at], part) }
+
+    by_name[page.name] = at
+    by_part.get_or_insert(page.name.part, []).push(at)
+  }
+
+  PageIndex { pages, by_name, by_part }
+}
+
+pub fn PageIndex.find(self, name: PageName) -> Size? {
+  claim if result is some(at) { at < @pages.size and @pages[at].name == name }
+  claim (result is not none) == @pages.any(page => page.name == name)
+
+  try @by_name.get(name)
+}
 
 // Returns the scan's pages as `first..end`, or none if they can't be found.
 //
 // If nothing is left to mark a side, the job's own pages have to. Other pages may have come beyond
 // them, so that's only good enough if the scan's image at that end shows a number.
 pub fn PageIndex.stretch(self, scan: Scan, images: [Image]) -> (Size, Size)? {
+  // An unnumbered image at either end is never measured from anything but a neighbor or a landmark.
+  claim if result is some((first, end)) {
+    (images.first()?.number is not none or begins_at(@pages, scan, first))
+      and (images.last()?.number is not none or ends_at(@pages, scan, end))
+  }
+
   marks = scan.landmarks else Landmarks { after: scan.after, pages: [], before: scan.before }
   numbered = marks.pages.filter_map(name => @find(name)).filter(at => not @pages[at].is_inserted)
   if not numbered.is_sorted() { return none }
@@ -53,6 +102,14 @@ pub fn PageIndex.stretch(self, scan: Scan, images: [Image]) -> (Size, Size)? {
 // Each side is marked by the neighbor or the landmark, whichever is nearer, but never by one that
 // would cut off a page of the job.
 fn PageIndex.marked_ends(self, scan: Scan, marks: Landmarks) -> (Size?, Size?) {
+  claim if result.0 is some(first) {
+    is_just_after(@pages, scan.after, first) or is_just_after(@pages, marks.after, first)
+  }
+
+  claim if result.1 is some(end) {
+    is_just_before(@pages, scan.before, end) or is_just_before(@pages, marks.before, end)
+  }
+
   (outer_first, outer_end) = (@just_after(marks.after), @just_before(marks.before))
   (low, high) = (outer_first else 0, outer_end else @pages.size)
 
@@ -75,6 +132,8 @@ fn PageIndex.marked_ends(self, scan: Scan, marks: Landmarks) -> (Size?, Size?) {
 // Where the pages after this one begin. If it's no longer expected, its number says where it would
 // be in its part, and any insert that's beside that spot may have come after it.
 fn PageIndex.just_after(self, neighbor: PageName?) -> Size? {
+  claim if result is some(first) { is_just_after(@pages, neighbor, first) }
+
   name = neighbor else return 0
   if @find(name) is some(at) { return at + 1 }
 
@@ -86,6 +145,8 @@ fn PageIndex.just_after(self, neighbor: PageName?) -> Size? {
 
 // Where the pages before this one end, in the same way.
 fn PageIndex.just_before(self, neighbor: PageName?) -> Size? {
+  claim if result is some(end) { is_just_before(@pages, neighbor, end) }
+
   name = neighbor else return @pages.size
   if @find(name) is some(at) { return at }
 

@@ -3,6 +3,7 @@ import error
 import json { Json }
 import server/store
 import ./collation { Collation, Image, keeps_images }
+import ./guesses { has_no_guesses, stays_sure }
 import ./history { Choice, Entry, Event, PageNote, Scan }
 import ./layout { Layout, Note, PageName, max_pages }
 import ./replay { replay }
@@ -57,6 +58,13 @@ pub type Volume {
     if (old self).has_distinct_files() { @has_distinct_files() }
   }
 
+  // No unnumbered image is on a page that was guessed, whatever has been rescanned or corrected.
+  claim every pub method {
+    if has_no_guesses((old self).collation, (old self).history) {
+      has_no_guesses(@collation, @history)
+    }
+  }
+
 pub Volume is store.Row
 
 // Every expected page has its one chosen image, or a note of loss.
@@ -88,6 +96,7 @@ pub fn Volume.new(description: Description, now: Moment) -> Volume {
   }
 
   claim if succeeds { result.has_right_jobs() and result.has_distinct_files() }
+  claim if succeeds { has_no_guesses(result.collation, result.history) }
 
   Volume { description, collation: Collation(description.layout.pages()), moved_at: now }
 }
@@ -186,6 +195,10 @@ fn Volume.splice(
   clerk: Str,
   now: Moment,
 ) {
+  claim if has_no_guesses((old self).collation, (old self).history) {
+    has_no_guesses(@collation, @history)
+  }
+
   scan = Scan {
     job,
     after: @collation.name_at(first - 1),
@@ -195,7 +208,9 @@ fn Volume.splice(
     landmarks: if job is none { none } else { landmarks(@collation.pages, first, end) },
   }
 
+  spec was = @collation
   @collation.splice(report.images, first, end)
+  proof stays_sure(was, @collation, @history, was.images.size)
   @stage = :scanned
   @record(:scan(scan), clerk, now)
 }
@@ -235,7 +250,9 @@ pub fn Volume.choose(edit self, choice: Choice, archivist: Str, now: Moment) {
     fail error.conflict("that image is the chosen one for another page", code: "image_in_use")
   }
 
+  spec was = @collation
   @collation.choose(page, image)
+  proof stays_sure(was, @collation, @history, was.images.size)
   @record(:choice(choice), archivist, now)
 }
 
