@@ -10,25 +10,34 @@ import ./layout { Page, PageName, PartName }
 // The landmarks of a rescan of the pages `first..end`.
 pub fn landmarks(pages: [Page], first: Size, end: Size) -> Landmarks {
   require first <= end <= pages.size
-  claim match result.after {
-    none => are_inserted(pages, 0, first)
-    some(name) => any at in 0..first {
-      pages[at].name == name and not pages[at].is_inserted and are_inserted(pages, at + 1, first)
-    }
-  }
-
-  claim match result.before {
-    none => are_inserted(pages, end, pages.size)
-    some(name) => any at in end..pages.size {
-      pages[at].name == name and not pages[at].is_inserted and are_inserted(pages, end, at)
-    }
-  }
+  claim are_landmarks(result, pages, first, end)
 
   Landmarks {
     after: pages[..first].last_where(page => not page.is_inserted)?.name,
     pages: pages[first..end].map(page => page.name),
     before: pages[end..].first_where(page => not page.is_inserted)?.name,
   }
+}
+
+pub spec fn are_landmarks(marks: Landmarks, pages: [Page], first: Int, end: Int) -> Bool {
+  opaque
+  if not (0 <= first <= end <= pages.size) { return false }
+
+  is_nearest_after = match marks.after {
+    none => are_inserted(pages, 0, first)
+    some(name) => any at in 0..first {
+      pages[at].name == name and not pages[at].is_inserted and are_inserted(pages, at + 1, first)
+    }
+  }
+
+  is_nearest_before = match marks.before {
+    none => are_inserted(pages, end, pages.size)
+    some(name) => any at in end..pages.size {
+      pages[at].name == name and not pages[at].is_inserted and are_inserted(pages, end, at)
+    }
+  }
+
+  is_nearest_after and is_nearest_before and marks.pages == pages[first..end].map(page => page.name)
 }
 
 // Where a volume's pages are.
@@ -87,6 +96,13 @@ pub fn PageIndex.stretch(self, scan: Scan, images: [Image]) -> (Size, Size)? {
       and (images.last()?.number is not none or ends_at(@pages, scan, end))
   }
 
+  // No numbered page of the job is cut off, whatever has become of its neighbors.
+  claim if result is some((first, end)) and scan.landmarks is some(marks) {
+    every name in marks.pages {
+      if @find(name) is some(at) and not @pages[at].is_inserted { first <= at < end }
+    }
+  }
+
   marks = scan.landmarks else Landmarks { after: scan.after, pages: [], before: scan.before }
   numbered = marks.pages.filter_map(name => @find(name)).filter(at => not @pages[at].is_inserted)
   if not numbered.is_sorted() { return none }
@@ -108,6 +124,12 @@ fn PageIndex.marked_ends(self, scan: Scan, marks: Landmarks) -> (Size?, Size?) {
 
   claim if result.1 is some(end) {
     is_just_before(@pages, scan.before, end) or is_just_before(@pages, marks.before, end)
+  }
+
+  claim every name in marks.pages {
+    if @find(name) is some(at) and not @pages[at].is_inserted {
+      (result.0 else 0) <= at < (result.1 else @pages.size)
+    }
   }
 
   (outer_first, outer_end) = (@just_after(marks.after), @just_before(marks.before))

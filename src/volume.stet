@@ -8,7 +8,7 @@ import ./history { Choice, Entry, Event, PageNote, Scan }
 import ./layout { Layout, Note, PageName, max_pages }
 import ./replay { replay }
 import ./rescans { Rescans, is_plan }
-import ./stretch { landmarks }
+import ./stretch { are_landmarks, landmarks }
 
 // A volume is saved as one row, so its size is limited.
 const max_images = 4 * max_pages
@@ -199,6 +199,13 @@ fn Volume.splice(
     has_no_guesses(@collation, @history)
   }
 
+  // The history has the neighbors and the landmarks by which a correction finds these pages again.
+  claim @history.last()?.event is some(:scan(saved))
+    and saved.after == @collation.pages.get(first - 1)?.name
+    and saved.before == @collation.pages.get(end)?.name
+    and (job is none
+      or (saved.landmarks is some(marks) and are_landmarks(marks, @collation.pages, first, end)))
+
   scan = Scan {
     job,
     after: @collation.name_at(first - 1),
@@ -216,6 +223,7 @@ fn Volume.splice(
 }
 
 fn Volume.check_report(self, report: Report, clerk: Str) {
+  claim if succeeds { @stage is not :closed and @holder == clerk }
   claim if succeeds and @has_distinct_files() {
     (@collation.images + report.images).all_distinct(image => image.file)
   }
