@@ -162,6 +162,16 @@ pub fn Collation.choose(edit self, page: Size, image: Size) {
   claim @places[image] == Place { page, by_archivist: true }
   claim every other in 0..@images.size { other == image or @places[other] == (old @places)[other] }
 
+  claim every other in 0..@pages.size {
+    other == page
+      or @outcomes[other]
+        == if (old @outcomes)[other] == :chosen(image) {
+          Outcome.wanted(:missed)
+        } else {
+          (old @outcomes)[other]
+        }
+  }
+
   if @page_that_chose(image) is some(other) { @outcomes[other] = :wanted(:missed) }
   @places[image] = Place { page, by_archivist: true }
   @outcomes[page] = :chosen(image)

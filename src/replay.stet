@@ -3,6 +3,7 @@
 // Carrying the old places over wouldn't do: with one more page between its neighbors, an unnumbered
 // image no longer has just one position.
 import ./collation { Collation, Image }
+import ./decisions { decisions_are_recorded }
 import ./guesses { has_no_guesses, only_adds_to, report_is_sure, stays_sure }
 import ./history { Entry }
 import ./layout { Page }
@@ -11,7 +12,7 @@ import ./stretch { PageIndex }
 // An archivist's decision stands if its page is still expected.
 pub fn replay(pages: List<Page>, history: [Entry], images: [Image]) -> Collation {
   claim result.images == images and result.pages == pages
-  claim has_no_guesses(result, history)
+  claim has_no_guesses(result, history) and decisions_are_recorded(result, history)
 
   index = PageIndex(pages)
   image_at = Map.of_pairs(List.filled_by(images.size, at => (images[at].file, Size(at))))
@@ -19,6 +20,7 @@ pub fn replay(pages: List<Page>, history: [Entry], images: [Image]) -> Collation
   for at, entry in history {
     invariant collation.images == images[..collation.images.size]
     invariant collation.pages == pages and has_no_guesses(collation, history[..at])
+    invariant decisions_are_recorded(collation, history[..at])
 
     spec was = collation
     match entry.event {

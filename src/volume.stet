@@ -3,6 +3,7 @@ import error
 import json { Json }
 import server/store
 import ./collation { Collation, Image, keeps_images }
+import ./decisions { changes_only, decisions_are_recorded, outcome_of }
 import ./guesses { has_no_guesses, stays_sure }
 import ./history { Choice, Entry, Event, PageNote, Scan }
 import ./layout { Layout, Note, PageName, max_pages }
@@ -65,6 +66,13 @@ pub type Volume {
     }
   }
 
+  // Each note of loss, and each image that an archivist placed, has its entry in the history.
+  claim every pub method {
+    if decisions_are_recorded((old self).collation, (old self).history) {
+      decisions_are_recorded(@collation, @history)
+    }
+  }
+
 pub Volume is store.Row
 
 // Every expected page has its one chosen image, or a note of loss.
@@ -97,6 +105,7 @@ pub fn Volume.new(description: Description, now: Moment) -> Volume {
 
   claim if succeeds { result.has_right_jobs() and result.has_distinct_files() }
   claim if succeeds { has_no_guesses(result.collation, result.history) }
+  claim if succeeds { decisions_are_recorded(result.collation, result.history) }
 
   Volume { description, collation: Collation(description.layout.pages()), moved_at: now }
 }
@@ -199,6 +208,10 @@ fn Volume.splice(
     has_no_guesses(@collation, @history)
   }
 
+  claim if decisions_are_recorded((old self).collation, (old self).history) {
+    decisions_are_recorded(@collation, @history)
+  }
+
   // The history has the neighbors and the landmarks by which a correction finds these pages again.
   claim @history.last()?.event is some(:scan(saved))
     and saved.after == @collation.pages.get(first - 1)?.name
@@ -251,6 +264,12 @@ fn Volume.check_report(self, report: Report, clerk: Str) {
 
 // Any of the volume's images may be chosen, even an illegible one that's the best there can be.
 pub fn Volume.choose(edit self, choice: Choice, archivist: Str, now: Moment) {
+  claim if succeeds {
+    changes_only(old @collation, @collation, choice.page)
+      and outcome_of(@collation, choice.page) is some(:chosen(chosen))
+      and @collation.images[chosen].file == choice.file
+  }
+
   page = @page_to_decide(choice.page)
   image = @collation.find_image(choice.file)
     else fail error.bad_request("this volume has no such image", code: "unknown_image")
@@ -265,6 +284,11 @@ pub fn Volume.choose(edit self, choice: Choice, archivist: Str, now: Moment) {
 }
 
 pub fn Volume.note_loss(edit self, loss: PageNote, archivist: Str, now: Moment) {
+  claim if succeeds {
+    changes_only(old @collation, @collation, loss.page)
+      and outcome_of(@collation, loss.page) == :lost(loss.note)
+  }
+
   page = @page_to_decide(loss.page)
   if @collation.outcomes[page] is :chosen(_) {
     fail error.conflict("that page has a chosen image", code: "page_has_image")
@@ -276,6 +300,11 @@ pub fn Volume.note_loss(edit self, loss: PageNote, archivist: Str, now: Moment) 
 
 // Sets aside a page's chosen image or its note of loss, so that it gets a rescan job.
 pub fn Volume.order_rescan(edit self, order: PageNote, archivist: Str, now: Moment) {
+  claim if succeeds {
+    changes_only(old @collation, @collation, order.page)
+      and outcome_of(@collation, order.page) == :wanted(:ordered)
+  }
+
   page = @page_to_decide(order.page)
   if @collation.outcomes[page] is :wanted(_) {
     fail error.conflict("that page already has a rescan job", code: "already_wanted")

@@ -1,0 +1,40 @@
+// What ties an archivist's decisions in a volume's history to its pages.
+import ./collation { Collation, Outcome }
+import ./history { Entry }
+import ./layout { Note, PageName }
+
+// A page counts as lost, or an image as placed by an archivist, only if the history has that very
+// decision. So neither a scan nor a correction can invent one, or move one to another page.
+pub spec fn decisions_are_recorded(collation: Collation, history: [Entry]) -> Bool {
+  (every page, outcome in collation.outcomes {
+    if outcome is :lost(note) { has_loss(history, collation.pages[page].name, note) }
+  })
+    and every image, place in collation.places {
+      if place is some(it) and it.by_archivist {
+        has_choice(history, collation.pages[it.page].name, collation.images[image].file)
+      }
+    }
+}
+
+spec fn has_loss(history: [Entry], page: PageName, note: Note) -> Bool {
+  last = history.last() else return false
+  (last.event is :loss(loss) and loss.page == page and loss.note == note)
+    or has_loss(history[..history.size - 1], page, note)
+}
+
+spec fn has_choice(history: [Entry], page: PageName, file: Str) -> Bool {
+  last = history.last() else return false
+  (last.event is :choice(choice) and choice.page == page and choice.file == file)
+    or has_choice(history[..history.size - 1], page, file)
+}
+
+// No page but the one with this name has another outcome than it had.
+pub spec fn changes_only(was: Collation, now: Collation, name: PageName) -> Bool {
+  now.pages == was.pages and every page in 0..was.pages.size {
+    was.pages[page].name == name or now.outcomes[page] == was.outcomes[page]
+  }
+}
+
+pub spec fn outcome_of(collation: Collation, name: PageName) -> Outcome? {
+  collation.outcomes[try collation.pages.find_where(page => page.name == name)]
+}
