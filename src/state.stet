@@ -75,8 +75,21 @@ pub State is saved_state.Stored {
 
     cards_match = volumes.all_changes(before.volumes, (id, _, now) => cards.get(id) == now?.card())
     tx.guard_rule("a volume's card is up to date", cards_match)
+
+    // No route can save a volume that isn't sound, however it came by it.
+    if not tx.skips_proof {
+      proved require if before.has_sound_volumes() { after.has_sound_volumes() }
+    }
   }
 }
+
+spec fn State.has_sound_volumes(self) -> Bool {
+  every id: Text {
+    if @volumes.row(id) is some(volume) { volume.is_sound() }
+  }
+}
+
+pub proof fn new_state_is_sound() { claim State {}.has_sound_volumes() }
 
 // The routes refuse all of these themselves. This is for the day that one of them has a bug.
 fn may_change(tx: Tx, earlier: Volume?, now: Volume) -> Bool {

@@ -98,14 +98,17 @@ pub spec fn Volume.has_distinct_files(self) -> Bool {
   @collation.images.all_distinct(image => image.file)
 }
 
-pub fn Volume.new(description: Description, now: Moment) -> Volume {
-  claim if succeeds {
-    result.description == description and result.has_registered_pages()
-  }
+// All that a new volume has and every method keeps. `State.rules` claims it of each stored volume.
+pub spec fn Volume.is_sound(self) -> Bool {
+  @has_registered_pages()
+    and @has_distinct_files()
+    and @has_right_jobs()
+    and has_no_guesses(@collation, @history)
+    and decisions_are_recorded(@collation, @history)
+}
 
-  claim if succeeds { result.has_right_jobs() and result.has_distinct_files() }
-  claim if succeeds { has_no_guesses(result.collation, result.history) }
-  claim if succeeds { decisions_are_recorded(result.collation, result.history) }
+pub fn Volume.new(description: Description, now: Moment) -> Volume {
+  claim if succeeds { result.description == description and result.is_sound() }
 
   Volume { description, collation: Collation(description.layout.pages()), moved_at: now }
 }
