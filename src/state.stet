@@ -74,6 +74,7 @@ pub State is saved_state.Stored {
     tx.guard_rule("a volume is never removed, and changes only as its rules allow", is_allowed)
 
     cards_match = volumes.all_changes(before.volumes, (id, _, now) => cards.get(id) == now?.card())
+      and cards.all_changes(before.cards, (id, _, now) => now == volumes.get(id)?.card())
     tx.guard_rule("a volume's card is up to date", cards_match)
 
     // No route can save a volume that isn't sound, however it came by it.
@@ -112,11 +113,13 @@ fn may_change(tx: Tx, earlier: Volume?, now: Volume) -> Bool {
     and now.history.first_items(was.history.size) == was.history
 }
 
-// A clerk only supplies images for pages that want one.
+// A clerk only supplies images for pages that want one. Nor may they add a decision to the history,
+// which the next correction would carry out.
 fn is_clerks_work(was: Volume, now: Volume) -> Bool {
   (before, after) = (was.collation, now.collation)
   was.description == now.description
     and before.pages == after.pages
+    and (every at in was.history.size..now.history.size { now.history[at].event is :scan(_) })
     and after.places.first_items(before.places.size) == before.places
     and every page in 0..before.pages.size {
       before.outcomes[page] == after.outcomes[page]

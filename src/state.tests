@@ -48,6 +48,7 @@ test "only an archivist registers, decides, corrects or closes" {
   expect who_may(scanned("1 2"), it => it.order_rescan(note, "", today)) == "ann"
   expect who_may(scanned("1 2?"), it => it.choose(Choice { page, file: "s2" }, "", today)) == "ann"
   expect who_may(scanned("1"), it => it.correct(description(1), "", today)) == "ann"
+  expect who_may(scanned("1"), it => it.correct(description(2), "", today)) == "ann"
   expect who_may(scanned("1 2"), it => it.close("", today)) == "ann"
 
   another = Volume(Description { ..description(1), shelf_mark: "2" }, today)
@@ -81,4 +82,10 @@ test "a volume isn't saved without its card" {
   var volume = scanned("1")
   volume.shelve(today)
   expect not is_allowed("ann", scanned("1"), state => state.volumes.put("v", volume))
+}
+
+test "a card isn't changed or removed without its volume" {
+  card = scanned("1 2").card()
+  expect not is_allowed("ann", scanned("1"), state => state.cards.put("v", card))
+  expect not is_allowed("ann", scanned("1"), state => state.cards.remove("v"))
 }
