@@ -16,6 +16,10 @@ pub data Findings is Json {
 }
 
 pub fn findings(volume: Volume) -> Findings {
+  claim result.missed == names_lacking(volume.collation, :missed)
+  claim result.illegible == names_lacking(volume.collation, :illegible)
+  claim result.unplaced == unplaced_files(volume.collation)
+
   // Each open job is shown, with its own pages and the pages on either side of them.
   claim result.rescans.size == volume.rescans.open.size
   claim every at, job in volume.rescans.open {
@@ -34,12 +38,20 @@ pub fn findings(volume: Volume) -> Findings {
 }
 
 fn lacking(collation: Collation, lack: Lack) -> List<PageName> {
+  claim result == names_lacking(collation, lack)
+
   var names = List<PageName>()
   for page, outcome in collation.outcomes {
     if outcome == :wanted(lack) { names.push(collation.pages[page].name) }
   }
 
   names
+}
+
+spec fn names_lacking(collation: Collation, lack: Lack) -> [PageName] {
+  range_list(0, collation.pages.size)
+    .filter(at => collation.outcomes[at] == :wanted(lack))
+    .map(at => collation.pages[at].name)
 }
 
 fn repeated(collation: Collation) -> List<PageName> {
@@ -56,12 +68,20 @@ fn repeated(collation: Collation) -> List<PageName> {
 }
 
 pub fn unplaced(collation: Collation) -> List<Text> {
+  claim result == unplaced_files(collation)
+
   var files = List<Text>()
   for at, image in collation.images {
     if collation.places[at] is none { files.push(image.file) }
   }
 
   files
+}
+
+pub spec fn unplaced_files(collation: Collation) -> [Text] {
+  range_list(0, collation.images.size)
+    .filter(at => collation.places[at] is none)
+    .map(at => collation.images[at].file)
 }
 
 // A clerk finds the place by the neighbors, and can compare it with their images, if they have any.

@@ -31,6 +31,8 @@ pub fn final(volume: Volume) -> PageList {
     }
   }
 
+  claim if succeeds { result.unplaced == findings.unplaced_files(volume.collation) }
+
   if volume.stage is not :closed {
     fail error.conflict("this volume isn't closed", code: "not_closed")
   }
