@@ -1,5 +1,5 @@
 // Corrections of a layout, made through a volume so that its history is the real one.
-import ./history { PageNote }
+import ./history { Choice, PageNote }
 import ./layout { Gap, Insert, Layout, PageName, PageNumber, Run }
 import ./samples { Sketch, plain_layout, scan }
 import ./volume { Description, Report, Volume }
@@ -128,6 +128,16 @@ test "when a neighbor's whole run is gone, only a number keeps the image beside 
   rescan(edit volume, scan("r", text))
   renamed = Layout { runs: [first, Run { ..second, name: "c" }] }
   expect files_under(volume, renamed) == if text == "2" { "s1 r1 s2" } else { "s1 - s2" }
+}
+
+// ## Decisions
+
+test "a choice and an order for a rescan follow their pages to new positions" {
+  var volume = scanned(plain_layout(4), scan("s", "1 2 2 3 4"))
+  volume.choose(Choice { page: a(2), file: "s2" }, "ann", today)
+  volume.order_rescan(PageNote { page: a(3), note: "skewed" }, "ann", today)
+  collation = corrected(volume, with_insert(plain_layout(4), 1, 2)).collation
+  expect files(collation) == "s1 - - s2 - s5" and collation.outcomes[4] == :wanted(:ordered)
 }
 
 // ## Any correction

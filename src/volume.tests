@@ -1,5 +1,5 @@
 import ./layout { Gap, Insert, Page, PageNumber, Run }
-import ./samples { plain_layout, scan }
+import ./samples { Sketch, plain_layout, scan }
 
 const today = Moment.epoch()
 
@@ -112,6 +112,23 @@ test "a mistaken correction can always be taken back" (steps: List<Step>, wrong:
 
   before = copy volume
   volume.take_step(:resize(wrong))
+  volume.correct(before.description, "ann", today)
+  expect volume.collation == before.collation
+}
+
+test "so can one that changes the runs, gaps and inserts" (
+  right: Sketch,
+  wrong: Sketch,
+  steps: List<Step>,
+) {
+  var volume = claimed(right.layout())
+  for step in steps {
+    volume.take_step(step) catch _ {}
+  }
+
+  before = copy volume
+  volume.correct(Description { ..before.description, layout: wrong.layout() }, "ann", today)
+  expect volume.collation.pages == wrong.layout().pages()
   volume.correct(before.description, "ann", today)
   expect volume.collation == before.collation
 }
