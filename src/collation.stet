@@ -126,14 +126,6 @@ fn Collation.offer_all(edit self, start: Size, is_numbered: Bool) {
   }
 
   for image in reverse start..@images.size {
-    invariant every done in image..@images.size {
-      if (@images[done].number is not none) == is_numbered { @is_served(done) }
-    }
-
-    invariant every other in start..@images.size {
-      if (old self).is_served(other) { @is_served(other) }
-    }
-
     if (@images[image].number is not none) == is_numbered { @offer(image) }
   }
 }

@@ -27,7 +27,7 @@ spec fn reports_are_sure(
 
 // An unnumbered image that the service placed has one possible position. On each side of it, the
 // report's next image is on the next page, or else the report and its stretch of pages both end.
-pub spec fn report_is_sure(
+spec fn report_is_sure(
   pages: [Page],
   images: [Image],
   places: [Place?],
@@ -92,7 +92,7 @@ pub spec fn is_just_before(pages: [Page], neighbor: PageName?, end: Int) -> Bool
       }))
 }
 
-pub spec fn is_later(name: PageName, other: PageName) -> Bool {
+spec fn is_later(name: PageName, other: PageName) -> Bool {
   name.part == other.part and name.number > other.number
 }
 
@@ -100,7 +100,7 @@ pub spec fn are_inserted(pages: [Page], first: Int, end: Int) -> Bool {
   every at in max(first, 0)..min(end, pages.size) { pages[at].is_inserted }
 }
 
-pub spec fn only_adds_to(was: Collation, now: Collation) -> Bool {
+spec fn only_adds_to(was: Collation, now: Collation) -> Bool {
   now.pages == was.pages
     and now.images.size >= was.images.size
     and every image in 0..was.images.size {

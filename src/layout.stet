@@ -83,8 +83,6 @@ fn Layout.check_names(self) {
 
   names = @runs.map(run => run.name) + @inserts.map(insert => insert.name)
   if Set.of(names).size < names.size { fail invalid("each run and insert needs its own name") }
-  prove every at, run in @runs { names[at] == run.name }
-  prove every at, insert in @inserts { names[@runs.size + at] == insert.name }
   if not @gaps.all(gap => @runs.any(run => run.name == gap.run)) {
     fail invalid("a gap has to name one of the runs")
   }
@@ -96,8 +94,6 @@ fn add_run(edit pages: List<Page>, run: Run, gaps: [Gap]) {
   if run.first > run.last { fail invalid("a run can't end before it begins") }
 
   own = gaps.filter(gap => gap.run == run.name).sorted_by(gap => gap.first)
-  prove every gap in gaps { gap.run != run.name or own.has(gap) }
-  prove every gap in own { gap.run == run.name and gaps.has(gap) }
   var next: Int = run.first
   for at, gap in own {
     invariant run.first <= next <= run.last + 1 and pages == old pages + run_pages(run, gaps, next)
@@ -107,8 +103,6 @@ fn add_run(edit pages: List<Page>, run: Run, gaps: [Gap]) {
       fail invalid("a gap has to be inside its run, and apart from the other gaps")
     }
 
-    prove every later in at..own.size { own[later].first >= gap.first }
-    prove every number in next..gap.first { not is_in_gap(gaps, run, number) }
     add_numbers(edit pages, run, next, gap.first)
     proof without_gap(run, gaps, next, gap.first)
     proof across_gap(run, gaps, gap, gap.last + 1)
@@ -124,8 +118,6 @@ fn add_numbers(edit pages: List<Page>, run: Run, first: Int, end: Int) {
   claim if succeeds { pages == old pages + counted(run.name, false, first, end) }
 
   for number in first..end {
-    invariant pages == old pages + counted(run.name, false, first, number)
-
     add_page(edit pages, Page { name: PageName { part: run.name, number }, is_inserted: false })
   }
 }
@@ -133,9 +125,7 @@ fn add_numbers(edit pages: List<Page>, run: Run, first: Int, end: Int) {
 fn add_inserts(edit pages: List<Page>, inserts: [Insert]) {
   claim if succeeds { pages == old pages + inserted_pages(inserts) }
 
-  for at, insert in inserts {
-    invariant pages == old pages + inserted_pages(inserts[..at])
-
+  for insert in inserts {
     spec before = pages
     for number in 1..insert.pages + 1 {
       invariant pages == before + counted(insert.name, true, 1, number)

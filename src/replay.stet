@@ -4,7 +4,7 @@
 // image no longer has just one position.
 import ./collation { Collation, Image }
 import ./decisions { decisions_are_recorded }
-import ./guesses { has_no_guesses, only_adds_to, report_is_sure, stays_sure }
+import ./guesses { has_no_guesses, stays_sure }
 import ./history { Entry }
 import ./layout { Page }
 import ./stretch { PageIndex }
@@ -19,8 +19,10 @@ pub fn replay(pages: List<Page>, history: [Entry], images: [Image]) -> Collation
   var collation = Collation(pages)
   for at, entry in history {
     invariant collation.images == images[..collation.images.size]
-    invariant collation.pages == pages and has_no_guesses(collation, history[..at])
-    invariant decisions_are_recorded(collation, history[..at])
+
+    // The collation so far is that of a volume whose history ended here.
+    invariant has_no_guesses(collation, history[..at])
+      and decisions_are_recorded(collation, history[..at])
 
     spec was = collation
     match entry.event {
@@ -29,14 +31,9 @@ pub fn replay(pages: List<Page>, history: [Entry], images: [Image]) -> Collation
         scanned = images[done..done + scan.images]
         (first, end) = index.stretch(scan, scanned) else (0, 0)
         collation.splice(scanned, first, end)
-        prove only_adds_to(was, collation)
-        prove report_is_sure(
-          pages, collation.images, collation.places, scan, done, collation.images.size,
-        )
       }
       :choice(choice) => if index.find(choice.page) is some(page) {
         collation.choose(page, image_at.get(choice.file) else panic("images are never deleted"))
-        prove only_adds_to(was, collation)
       }
       :loss(loss) => if index.find(loss.page) is some(page) { collation.note_loss(page, loss.note) }
       :rescan_order(order) => if index.find(order.page) is some(page) {

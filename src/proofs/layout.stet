@@ -1,4 +1,7 @@
+// Lemmas for the claims on `Layout.pages`.
 part of layout
+
+// ## A run, a stretch at a time
 
 proof fn without_gap(run: Run, gaps: [Gap], first: Int, end: Int) {
   require run.first <= first <= end <= run.last + 1
@@ -52,14 +55,12 @@ proof fn has_numbered_page(layout: Layout, run: Run, number: PageNumber) {
   (runs, gaps, inserts) = (layout.runs, layout.gaps, layout.inserts)
   wanted = Page { name: PageName { part: run.name, number }, is_inserted: false }
   run_has(run, gaps, run.last + 1, number)
-  piece_is_kept(runs, it => run_pages(it, gaps, it.last + 1), run, wanted)
   piece_is_kept(
     numbered_pages(runs, gaps),
     page => [page] + inserted_after(page.name, inserts),
     wanted,
     wanted,
   )
-  prove layout.expected_pages().has(wanted)
 }
 
 proof fn has_inserted_page(layout: Layout, insert: Insert, number: PageNumber) {
@@ -79,12 +80,9 @@ proof fn has_inserted_page(layout: Layout, insert: Insert, number: PageNumber) {
     insert,
     wanted,
   )
-  prove inserted_after(insert.after, inserts).has(wanted)
   if numbered.first_where(page => page.name == insert.after) is some(anchor) {
     piece_is_kept(numbered, page => [page] + inserted_after(page.name, inserts), anchor, wanted)
   }
-
-  prove layout.expected_pages().has(wanted)
 }
 
 proof fn run_has(run: Run, gaps: [Gap], end: Int, number: PageNumber) {
@@ -129,7 +127,8 @@ proof fn names_differ(layout: Layout) {
   all_differ(numbered, inserts)
 }
 
-// Each page is one of `numbered`, or belongs to an insert that's at the front or follows one.
+// For the induction, it also says that each page is one of `numbered`, or belongs to an insert
+// that's at the front or follows one.
 proof fn all_differ(numbered: [Page], inserts: [Insert]) {
   require numbered.all_distinct(page => page.name) and inserts.all_distinct(insert => insert.name)
   require every page in numbered {
@@ -152,18 +151,7 @@ proof fn all_differ(numbered: [Page], inserts: [Insert]) {
     inserted_differ(last.name, inserts)
     done = inserted_after(none, inserts) + with_inserts(earlier, inserts)
     following = inserted_after(last.name, inserts)
-    prove inserted_after(none, inserts) + with_inserts(numbered, inserts)
-      == done + [last] + following
-    prove every it in earlier { it.name != last.name }
-    prove every one in inserts {
-      every other in inserts { one.name != other.name or one == other }
-    }
-
-    prove are_apart(done, [last])
     prove are_apart(done, following)
-    prove are_apart([last], following)
-    join_differs(done, [last])
-    join_differs(done + [last], following)
   } else {
     inserted_differ(none, inserts)
   }
@@ -180,7 +168,6 @@ proof fn numbered_differ(runs: [Run], gaps: [Gap]) {
     earlier = runs[..runs.size - 1]
     numbered_differ(earlier, gaps)
     run_differs(last, gaps, last.last + 1)
-    join_differs(numbered_pages(earlier, gaps), run_pages(last, gaps, last.last + 1))
   }
 }
 
@@ -203,15 +190,5 @@ proof fn inserted_differ(spot: PageName?, inserts: [Insert]) {
   if inserts.last() is some(last) {
     earlier = inserts[..inserts.size - 1]
     inserted_differ(spot, earlier)
-    own = counted(last.name, true, 1, last.pages + 1)
-    prove inserted_after(spot, inserts)
-      == inserted_after(spot, earlier) + if last.after == spot { own } else { [] }
-    join_differs(inserted_after(spot, earlier), own)
   }
-}
-
-proof fn join_differs(front: [Page], back: [Page]) {
-  require front.all_distinct(page => page.name) and back.all_distinct(page => page.name)
-  require are_apart(front, back)
-  claim (front + back).all_distinct(page => page.name)
 }
