@@ -4,15 +4,19 @@
 - **Several unnumbered images in a row.** We take it that their neighbors leave one position for each when there are exactly as many pages between the neighbors as images. A clerk who repeats one unnumbered page and misses the next one isn't noticed. The stricter reading would place only a lone image, and send every two-sided insert to an archivist.
 - **Is a number that fits its place to be believed?** We believe it. If a clerk types 13, 13, 15 for pages 13, 14, 15, that's a repeat of 13 and a missed 14, and the later "13" is chosen. Only an archivist who looks at the images can tell.
 - **Should an image that was never placed stop a volume from closing?** It doesn't, since the spec's condition is about pages. The final list names such images.
+- **When an insert is moved, does its rescan go with it?** It doesn't. The clerk was sent to the old place, so the image may be of something else. It's left unplaced for an archivist to choose, and the insert gets a new job.
 
 ## What must always hold
 1. A volume closes only when every expected page has exactly one chosen image or an archivist's note of loss.
 2. An unnumbered image is placed automatically only when its neighbors leave one possible position.
 3. A rescan never deletes the earlier image, and nor does anything else.
-4. The service never chooses an illegible image, or one that shows another page's number, and no image stands for two pages.
+4. The service never chooses an illegible image, or one that shows another page's number, and no image or file name stands for two pages.
 5. Once a volume is scanned, each page that still needs an image is in exactly one small rescan job.
 6. One clerk has a volume at a time, and only that clerk reports its images. Only archivists register, decide and close.
 7. A closed volume's list never changes.
+8. A volume's expected pages are those of its registered layout.
+9. A job's neighbors are the pages just before and after it, and their files are those pages' chosen images.
+10. A correction keeps the earlier rescans and decisions that are still right, within the limits below.
 
 ## Other rules
 Aligning
@@ -34,7 +38,7 @@ Archivists
 - Decisions wait for the first scan. An archivist may choose any image that no other page has chosen, even an illegible one. That doesn't move its neighbors.
 - A page with a chosen image can't be noted as lost until a rescan has been ordered for it.
 - A correction that changes the expected pages withdraws the open jobs, aligns each report again, and repeats each decision whose page is still expected. Pages are known by name, so renaming a run sets aside its rescans and decisions until the name is put back.
-- A rescan is aligned again with whatever now lies between its job's neighbors. If a neighbor is gone, or is an insert that has moved past a page of the job, the stretch ends where that neighbor would have been. If the neighbor's whole run is gone or has changed places, the rescan is set aside unless its image at that end shows a number.
+- A rescan is aligned again with whatever now lies between its job's neighbors. If a neighbor is gone, or is an insert that has moved past a page of the job, the stretch ends where that neighbor would have been. If the neighbor's whole run is gone or has changed places, the rescan is set aside unless its image at that end shows a number and the job's numbered pages are still there, in order.
 - A rescan that was saved before the service recorded its job's pages outlasts a neighbor that becomes a gap, but not one that was a dropped or moved insert. Its images are then unplaced, and an archivist can choose them.
 - A shelf mark is registered once, ignoring case, outer spaces and full-width forms.
 - Nobody signs up by themselves, and nobody can give a role above their own. A forgotten password takes a new account.

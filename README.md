@@ -65,22 +65,41 @@ A page is named as `{"part": "main", "number": 6}`, where the part is a run or a
 
 ## What's proved
 
+The pages
+- A layout that's accepted has exactly these pages: the front inserts, and then each run's numbers in order, without its gaps, each followed by its inserts. No page of a run or an insert is left out, and no two have the same name.
+- A volume's pages are always those of the layout that it shows, before and after any correction.
+
+Closing
 - A volume closes exactly when it's open and every expected page has one chosen image or a note of loss, and a closed volume never changes.
-- The final list has one line for each expected page, in order, with either the file of an image that's placed on that page or the note of loss. No image stands for two pages.
-- A scan places an unnumbered image only when it has one position: the images on either side of it are placed on the pages on either side, or it's at that end of both the scan and the pages being scanned.
-- No report or decision deletes or alters an image, and a rescan changes only those of its job's pages that wanted one.
+- The final list has one line for each page of the layout, in order, with either the file of an image that's placed on that page or the note of loss. No image or file name is on two lines, and the list names every unplaced file.
+- A decision settles the page that it names, and no other. Every note of loss, and every image that an archivist placed, has that very decision in the history, so no scan or correction can invent one or move it to another page.
+
+Images
+- An unnumbered image that the service placed has one position, however the volume has been rescanned or corrected since. On each side of it, its report's next image is on the next page, or has since been chosen by an archivist. If it's at an end of its report, it's beside an end of the volume, the job's neighbor, the nearest numbered page outside the job, or the spot where such a page was dropped.
+- No report or decision deletes or alters an image, and no file name is used twice in a volume.
 - Unless an archivist chose it, a chosen image is legible and doesn't show a number that its page lacks.
+
+Rescans
 - Once a volume is scanned, each page that wants an image is in exactly one open job, of at most ten pages, and no other page is in any.
+- The findings show each open job with its own pages, the pages just before and after them, and those two pages' chosen files, if they have any. Their lists of missed pages, illegible pages and unplaced files match the volume.
+- A rescan changes only those of its job's pages that wanted an image.
 - A claim never takes a volume from another clerk, and a report is accepted only from the clerk who has it.
+
+### Where the proofs stop
+
+- The rules on a volume's pages, file names, jobs, unnumbered images and decisions are proved of whatever any route saves, starting from an empty store. Volumes that an earlier release saved aren't checked against them.
+- The proofs end at the values that a route is given and returns. Reading a request, picking its volume and writing the reply's JSON are only tested.
+- They're about calls that return, and take Stet's store on trust. Closing and the final list are proved to succeed when they should. That any other valid request is accepted is only tested.
+- They believe the clerk. Nothing looks at the pictures.
 
 ## What's checked as it runs
 
-Every change to the store is checked, so that only archivists register, decide, correct and close, only a volume's clerk adds images, and nobody changes a closed volume or removes a volume, an image or a line of history. Each correction of a layout checks that it has kept every image.
+Every change to the store is checked, so that only archivists register, decide, correct and close, only a volume's clerk adds images, a volume's line in the lists matches it, and nobody changes a closed volume or removes a volume, an image or a line of history. Each correction of a layout checks that it has kept every image.
 
 ## What's only tested
 
-- Working out the expected pages from a layout.
+- Which layouts are refused. That's compared with a slow model.
 - Which page a numbered image goes to, when numbers repeat or come out of order. That's compared with a model that tries every reading.
-- Which of a page's images is chosen, and that no file name is used twice.
-- That a correction keeps the earlier rescans and decisions.
+- Which of a page's images is chosen, and which pages are listed as repeated.
+- That a correction keeps the earlier rescans and decisions, never puts a truthful rescan on the wrong page, and can be taken back. These are tried on generated pairs of layouts. A rescan's image is still unplaced if the correction leaves it more than one position, or none, and NOTES.md says when a whole rescan is set aside.
 - The routes, their JSON and logging in, with simultaneous callers, crashes and a failing disk, and the largest volume on the built server.

@@ -95,6 +95,13 @@ test "a rescan is kept when the insert beside it is dropped, shortened or moved"
   expect files_under(volume, with_insert(four, 4, 2)) == "s1 s2 r1 s6 - -"
 }
 
+test "an insert that's moved leaves its own rescan unplaced" {
+  var volume = scanned(with_insert(plain_layout(3), 1), scan("s", "1 2 3"))
+  rescan(edit volume, scan("r", "-"))
+  expect files(volume.collation) == "s1 r1 s2 s3"
+  expect files_under(volume, with_insert(plain_layout(3), 2)) == "s1 s2 - s3"
+}
+
 test "an insert that's moved into a job doesn't settle where an unnumbered image goes" {
   var volume = scanned(with_insert(plain_layout(4), 1), scan("s", "1 4"))
   lose(edit volume, PageName { part: "x", number: 1 })
