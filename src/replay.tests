@@ -147,6 +147,31 @@ test "a choice and an order for a rescan follow their pages to new positions" {
   expect files(collation) == "s1 - - s2 - s5" and collation.outcomes[4] == :wanted(:ordered)
 }
 
+// The insert was registered after page 1, but is really after page 3.
+test "a note of loss gives way to an image that a correction puts on its page" {
+  (wrong, right) = (with_insert(plain_layout(4), 1), with_insert(plain_layout(4), 3))
+  var early = scanned(wrong, scan("s", "1 2 3 - 4")), late = scanned(wrong, scan("s", "1 2"))
+  lose(edit early, PageName { part: "x", number: 1 })
+  expect files_under(early, right) == "s1 s2 s3 s4 s5"
+
+  lose(edit late, PageName { part: "x", number: 1 })
+  rescan(edit late, scan("r", "3 - 4"))
+  expect files_under(late, right) == "s1 s2 r1 r2 r3"
+}
+
+test "but not to one that the archivist had set aside" {
+  var volume = scanned(plain_layout(2), scan("s", "1 2"))
+  volume.order_rescan(PageNote { page: a(2), note: "from another book" }, "ann", today)
+  lose(edit volume, a(2))
+  expect corrected(volume, plain_layout(3)).collation.outcomes[1] == :lost("torn")
+}
+
+test "a page keeps its other image when a choice takes one away" {
+  var volume = scanned(with_gap(plain_layout(4), 2, 2), scan("s", "1 2 2 4"))
+  volume.choose(Choice { page: a(3), file: "s3" }, "ann", today)
+  expect files_under(volume, plain_layout(4)) == "s1 s2 s3 s4"
+}
+
 // ## Any correction
 
 // The file is named for the page that it shows.
