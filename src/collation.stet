@@ -169,7 +169,11 @@ pub fn Collation.choose(edit self, page: Size, image: Size) {
   @outcomes[page] = :chosen(image)
 }
 
-pub fn Collation.note_loss(edit self, page: Size, note: Note) { @outcomes[page] = :lost(note) }
+pub fn Collation.note_loss(edit self, page: Size, note: Note) {
+  proved require page < @pages.size and @outcomes[page] is not :chosen(_)
+
+  @outcomes[page] = :lost(note)
+}
 
 pub fn Collation.order_rescan(edit self, page: Size) { @outcomes[page] = :wanted(:ordered) }
 

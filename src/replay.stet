@@ -3,7 +3,7 @@
 // Carrying the old places over wouldn't do: with one more page between its neighbors, an unnumbered
 // image no longer has just one position.
 import ./collation { Collation, Image }
-import ./decisions { decisions_are_recorded }
+import ./decisions { decisions_are_recorded, hides_no_image }
 import ./guesses { has_no_guesses, stays_sure }
 import ./history { Entry }
 import ./layout { Page }
@@ -13,6 +13,7 @@ import ./stretch { PageIndex }
 pub fn replay(pages: List<Page>, history: [Entry], images: [Image]) -> Collation {
   claim result.images == images and result.pages == pages
   claim has_no_guesses(result, history) and decisions_are_recorded(result, history)
+  claim hides_no_image(result, history)
 
   index = PageIndex(pages)
   image_at = Map.of_pairs(List.filled_by(images.size, at => (images[at].file, Size(at))))
@@ -23,6 +24,7 @@ pub fn replay(pages: List<Page>, history: [Entry], images: [Image]) -> Collation
     // The collation so far is that of a volume whose history ended here.
     invariant has_no_guesses(collation, history[..at])
       and decisions_are_recorded(collation, history[..at])
+    invariant hides_no_image(collation, history[..at])
 
     spec was = collation
     match entry.event {

@@ -3,7 +3,7 @@ import error
 import json { Json }
 import server/store
 import ./collation { Collation, Image, keeps_images }
-import ./decisions { changes_only, decisions_are_recorded, outcome_of }
+import ./decisions { changes_only, decisions_are_recorded, hides_no_image, outcome_of }
 import ./guesses { has_no_guesses, stays_sure }
 import ./history { Choice, Entry, Event, PageNote, Scan }
 import ./layout { Layout, Note, PageName, max_pages }
@@ -73,6 +73,13 @@ pub type Volume {
     }
   }
 
+  // No page goes without its legible image, unless an archivist has ordered a rescan of it.
+  claim every pub method {
+    if hides_no_image((old self).collation, (old self).history) {
+      hides_no_image(@collation, @history)
+    }
+  }
+
 pub Volume is store.Row
 
 // Every expected page has its one chosen image, or a note of loss.
@@ -105,6 +112,7 @@ pub spec fn Volume.is_sound(self) -> Bool {
     and @has_right_jobs()
     and has_no_guesses(@collation, @history)
     and decisions_are_recorded(@collation, @history)
+    and hides_no_image(@collation, @history)
 }
 
 pub fn Volume.new(description: Description, now: Moment) -> Volume {
