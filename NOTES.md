@@ -17,6 +17,7 @@
 8. A volume's expected pages are those of its registered layout.
 9. A job's neighbors are the pages just before and after it, and their files are those pages' chosen images.
 10. A correction keeps the earlier rescans and decisions that are still right, within the limits below.
+11. A page that has a legible image isn't lost or wanting, unless an archivist has ordered a rescan of it.
 
 ## Other rules
 Aligning
@@ -38,6 +39,7 @@ Archivists
 - Decisions wait for the first scan. An archivist may choose any image that no other page has chosen, even an illegible one. That doesn't move its neighbors.
 - A page with a chosen image can't be noted as lost until a rescan has been ordered for it.
 - A correction that changes the expected pages withdraws the open jobs, aligns each report again, and repeats each decision whose page is still expected. Pages are known by name, so renaming a run sets aside its rescans and decisions until the name is put back.
+- A note of loss gives way if a correction puts a legible image on its page, unless an order for a rescan came after that image. The note stays in the history, and holds again if the correction is taken back.
 - A rescan is aligned again with whatever now lies between its job's neighbors. If a neighbor is gone, or is an insert that has moved past a page of the job, the stretch ends where that neighbor would have been. If the neighbor's whole run is gone or has changed places, the rescan is set aside unless its image at that end shows a number and the job's numbered pages are still there, in order.
 - A rescan that was saved before the service recorded its job's pages outlasts a neighbor that becomes a gap, but not one that was a dropped or moved insert. Its images are then unplaced, and an archivist can choose them.
 - A shelf mark is registered once, ignoring case, outer spaces and full-width forms.

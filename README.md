@@ -77,6 +77,7 @@ Closing
 Images
 - An unnumbered image that the service placed has one position, however the volume has been rescanned or corrected since. On each side of it, its report's next image is on the next page, or has since been chosen by an archivist. If it's at an end of its report, it's beside an end of the volume, the job's neighbor, the nearest numbered page outside the job, or the spot where such a page was dropped.
 - No report or decision deletes or alters an image, and no file name is used twice in a volume.
+- A page that has a legible image is never lost or wanting, even after a correction, unless an archivist has at some time ordered a rescan of it.
 - Unless an archivist chose it, a chosen image is legible and doesn't show a number that its page lacks.
 
 Rescans
@@ -87,7 +88,7 @@ Rescans
 
 ### Where the proofs stop
 
-- The rules on a volume's pages, file names, jobs, unnumbered images and decisions are proved of whatever any route saves, starting from an empty store. Volumes that an earlier release saved aren't checked against them.
+- The rules on a volume's pages, file names, jobs, images and decisions are proved of whatever any route saves, starting from an empty store. Volumes that an earlier release saved aren't checked against them.
 - The proofs end at the values that a route is given and returns. Reading a request, picking its volume and writing the reply's JSON are only tested.
 - They're about calls that return, and take Stet's store on trust. Closing and the final list are proved to succeed when they should. That any other valid request is accepted is only tested.
 - They believe the clerk. Nothing looks at the pictures.

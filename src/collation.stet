@@ -61,7 +61,7 @@ pub fn Collation.new(take pages: List<Page>) -> Collation {
 }
 
 // Adds the images from a scan of the pages `first..end`, and chooses among them for those pages
-// that still want one.
+// that have none. After a correction, that may be a page that had been noted as lost.
 pub fn Collation.splice(edit self, scanned: [Image], first: Size, end: Size) {
   require first <= end <= @pages.size
   claim @images == old @images + scanned and @pages == old @pages
@@ -70,9 +70,9 @@ pub fn Collation.splice(edit self, scanned: [Image], first: Size, end: Size) {
     if @places[image] is some(place) { first <= place.page < end }
   }
 
-  // Only the pages in that range that wanted an image are affected.
+  // Only the pages in that range that had no chosen image are affected.
   claim every page in 0..@pages.size {
-    if not (first <= page < end and (old @outcomes)[page] is :wanted(_)) {
+    if not (first <= page < end) or (old @outcomes)[page] is :chosen(_) {
       @outcomes[page] == (old @outcomes)[page]
     }
   }
@@ -99,7 +99,7 @@ pub fn Collation.splice(edit self, scanned: [Image], first: Size, end: Size) {
     if @outcomes[page] is :lost(_) { @outcomes[page] == (old @outcomes)[page] }
   }
 
-  // No page is left wanting once a legible image has been placed on it.
+  // No page is left lost or wanting once a legible image has been placed on it.
   claim every image in (old @images).size..@images.size { @is_served(image) }
 
   start = @images.size
@@ -132,7 +132,7 @@ fn Collation.offer_all(edit self, start: Size, is_numbered: Bool) {
 
 spec fn Collation.is_served(self, image: Int) -> Bool {
   if @images[image].legible and @places[image] is some(place) {
-    @outcomes[place.page] is not :wanted(_)
+    @outcomes[place.page] is :chosen(_)
   } else {
     true
   }
@@ -140,8 +140,19 @@ spec fn Collation.is_served(self, image: Int) -> Bool {
 
 fn Collation.offer(edit self, image: Size) {
   place = @places[image] else return
-  if @outcomes[place.page] is not :wanted(_) { return }
-  @outcomes[place.page] = if @images[image].legible { :chosen(image) } else { :wanted(:illegible) }
+  if @outcomes[place.page] is :chosen(_) { return }
+  if @images[image].legible {
+    @outcomes[place.page] = :chosen(image)
+  } else if @outcomes[place.page] is :wanted(_) {
+    @outcomes[place.page] = :wanted(:illegible)
+  }
+}
+
+// Offers a page the last legible image that's on it, if there is one.
+pub fn Collation.offer_another(edit self, page: Size) {
+  for image in reverse 0..@images.size {
+    if @images[image].legible and @places[image]?.page == page { return @offer(image) }
+  }
 }
 
 // ## An archivist's decisions
@@ -182,6 +193,10 @@ pub fn Collation.order_rescan(edit self, page: Size) { @outcomes[page] = :wanted
 pub fn Collation.page_that_chose(self, image: Size) -> Size? {
   place = try @places[image]
   if @outcomes[place.page] == :chosen(image) { place.page } else { none }
+}
+
+pub spec fn Collation.has_image_on(self, page: Int, legible: Bool) -> Bool {
+  any image, place in @places { place?.page == page and @images[image].legible == legible }
 }
 
 pub fn Collation.find_page(self, name: PageName) -> Size? {

@@ -16,7 +16,7 @@ pub spec fn decisions_are_recorded(collation: Collation, history: [Entry]) -> Bo
     }
 }
 
-spec fn has_loss(history: [Entry], page: PageName, note: Note) -> Bool {
+pub spec fn has_loss(history: [Entry], page: PageName, note: Note) -> Bool {
   last = history.last() else return false
   (last.event is :loss(loss) and loss.page == page and loss.note == note)
     or has_loss(history[..history.size - 1], page, note)
@@ -38,7 +38,7 @@ pub spec fn hides_no_image(collation: Collation, history: [Entry]) -> Bool {
   }
 }
 
-spec fn has_order(history: [Entry], page: PageName) -> Bool {
+pub spec fn has_order(history: [Entry], page: PageName) -> Bool {
   any entry in history { entry.event is :rescan_order(order) and order.page == page }
 }
 

@@ -3,13 +3,14 @@
 // Carrying the old places over wouldn't do: with one more page between its neighbors, an unnumbered
 // image no longer has just one position.
 import ./collation { Collation, Image }
-import ./decisions { decisions_are_recorded, hides_no_image }
+import ./decisions { decisions_are_recorded, has_loss, has_order, hides_no_image }
 import ./guesses { has_no_guesses, stays_sure }
 import ./history { Entry }
 import ./layout { Page }
 import ./stretch { PageIndex }
 
-// An archivist's decision stands if its page is still expected.
+// An archivist's decision stands if its page is still expected, but a page that turns out to have
+// an image isn't lost.
 pub fn replay(pages: List<Page>, history: [Entry], images: [Image]) -> Collation {
   claim result.images == images and result.pages == pages
   claim has_no_guesses(result, history) and decisions_are_recorded(result, history)
@@ -35,9 +36,16 @@ pub fn replay(pages: List<Page>, history: [Entry], images: [Image]) -> Collation
         collation.splice(scanned, first, end)
       }
       :choice(choice) => if index.find(choice.page) is some(page) {
-        collation.choose(page, image_at.get(choice.file) else panic("images are never deleted"))
+        image = image_at.get(choice.file) else panic("images are never deleted")
+        robbed = collation.page_that_chose(image)
+        collation.choose(page, image)
+        if robbed is some(other) and other != page {
+          settle_again(edit collation, other, history[..at])
+        }
       }
-      :loss(loss) => if index.find(loss.page) is some(page) { collation.note_loss(page, loss.note) }
+      :loss(loss) => if index.find(loss.page) is some(page) {
+        if collation.outcomes[page] is not :chosen(_) { collation.note_loss(page, loss.note) }
+      }
       :rescan_order(order) => if index.find(order.page) is some(page) {
         collation.order_rescan(page)
       }
@@ -49,4 +57,42 @@ pub fn replay(pages: List<Page>, history: [Entry], images: [Image]) -> Collation
 
   if collation.images.size != images.size { panic("every image came with a scan") }
   collation
+}
+
+// A choice has taken the image that the corrected pages gave to this one. So any note of loss holds
+// after all, unless the page has another image that no order for a rescan may have set aside.
+fn settle_again(edit collation: Collation, page: Size, history: [Entry]) {
+  proved require page < collation.pages.size and collation.outcomes[page] is :wanted(_)
+  claim collation.pages == old collation.pages and collation.images == old collation.images
+  claim collation.places == old collation.places
+  claim every other in 0..collation.pages.size {
+    other == page or collation.outcomes[other] == (old collation.outcomes)[other]
+  }
+
+  claim if collation.outcomes[page] is :lost(note) {
+    has_loss(history, collation.pages[page].name, note)
+  }
+
+  claim collation.outcomes[page] is :chosen(_)
+    or has_order(history, collation.pages[page].name)
+    or not collation.has_image_on(page, legible: true)
+
+  name = collation.pages[page].name
+  var is_ordered = false
+  for at, entry in history {
+    invariant collation.outcomes[page] is not :chosen(_)
+    invariant if is_ordered { has_order(history, name) }
+    invariant if collation.outcomes[page] is :lost(note) { has_loss(history[..at], name, note) }
+
+    match entry.event {
+      :loss(loss) if loss.page == name => collation.note_loss(page, loss.note)
+      :rescan_order(order) if order.page == name => {
+        collation.order_rescan(page)
+        is_ordered = true
+      }
+      else => {}
+    }
+  }
+
+  if not is_ordered { collation.offer_another(page) }
 }

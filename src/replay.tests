@@ -166,10 +166,26 @@ test "but not to one that the archivist had set aside" {
   expect corrected(volume, plain_layout(3)).collation.outcomes[1] == :lost("torn")
 }
 
+test "nor to one that the archivist went on to choose for another page" {
+  var volume = scanned(with_insert(plain_layout(4), 2), scan("s", "1 2 - 4"))
+  lose(edit volume, a(3))
+  volume.choose(Choice { page: PageName { part: "x", number: 1 }, file: "s3" }, "ann", today)
+  expect corrected(volume, with_insert(plain_layout(4), 1)).collation.outcomes[3] == :lost("torn")
+}
+
 test "a page keeps its other image when a choice takes one away" {
   var volume = scanned(with_gap(plain_layout(4), 2, 2), scan("s", "1 2 2 4"))
   volume.choose(Choice { page: a(3), file: "s3" }, "ann", today)
   expect files_under(volume, plain_layout(4)) == "s1 s2 s3 s4"
+}
+
+test "unless the archivist had set that one aside" {
+  var volume = scanned(plain_layout(3), scan("s", "1 2"))
+  volume.order_rescan(PageNote { page: a(2), note: "from another book" }, "ann", today)
+  rescan(edit volume, scan("r", "2 -"))
+  volume = corrected(volume, with_gap(plain_layout(3), 2, 2))
+  volume.choose(Choice { page: a(3), file: "r1" }, "ann", today)
+  expect files_under(volume, plain_layout(3)) == "s1 - r1"
 }
 
 // ## Any correction
@@ -234,7 +250,9 @@ test "whatever becomes of the gaps and inserts, numbered rescans and notes of lo
   for at, page in volume.collation.pages {
     now_at = collation.find_page(page.name) else continue
     if is_lost[at] {
-      expect collation.outcomes[now_at] == :lost("torn")
+      // The picture of an insert that's dropped or moved may now fit only the lost page.
+      has_image = collation.places.any(place => place?.page == now_at)
+      expect has_image or collation.outcomes[now_at] == :lost("torn")
     } else if not page.is_inserted {
       expect collation.chosen_file(now_at) == picture(page).file
     }
@@ -242,7 +260,7 @@ test "whatever becomes of the gaps and inserts, numbered rescans and notes of lo
 }
 
 // The correction is the truth about the book. So a page that it drops or moves was never found.
-test "no correction puts a rescan on a page that it doesn't show" (
+test "no correction puts a rescan on a page that it doesn't show, or drops a true note of loss" (
   was: Sketch,
   now: Sketch,
   is_torn_out: [Bool; 16],
@@ -258,6 +276,12 @@ test "no correction puts a rescan on a page that it doesn't show" (
   collation = corrected(rescanned(before, is_lost, is_number_hidden), after).collation
   for at, image in collation.images {
     if collation.places[at] is some(place) { expect image.file == picture(real[place.page]).file }
+  }
+
+  for at, page in registered {
+    if is_lost[at] and collation.find_page(page.name) is some(now_at) {
+      expect collation.outcomes[now_at] == :lost("torn")
+    }
   }
 }
 

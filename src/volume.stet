@@ -196,8 +196,15 @@ pub fn Volume.report_rescan(edit self, number: Int, report: Report, clerk: Str, 
   claim @collation.pages == old @collation.pages
   claim every page in 0..@collation.pages.size {
     @collation.outcomes[page] == (old @collation.outcomes)[page]
-      or (old @collation.outcomes)[page] is :wanted(_)
-        and (old @rescans.open).any(job => job.number == number and job.first <= page < job.end)
+      or (old @rescans.open).any(job => job.number == number and job.first <= page < job.end)
+  }
+
+  // So it replaces no chosen image and no note of loss.
+  claim if (old self).has_right_jobs() {
+    every page in 0..@collation.pages.size {
+      @collation.outcomes[page] == (old @collation.outcomes)[page]
+        or (old @collation.outcomes)[page] is :wanted(_)
+    }
   }
 
   @check_report(report, clerk)
@@ -221,6 +228,10 @@ fn Volume.splice(
 
   claim if decisions_are_recorded((old self).collation, (old self).history) {
     decisions_are_recorded(@collation, @history)
+  }
+
+  claim if hides_no_image((old self).collation, (old self).history) {
+    hides_no_image(@collation, @history)
   }
 
   // The history has the neighbors and the landmarks by which a correction finds these pages again.
