@@ -137,6 +137,22 @@ test "when a neighbor's whole run is gone, only a number keeps the image beside 
   expect files_under(volume, renamed) == if text == "2" { "s1 r1 s2" } else { "s1 - s2" }
 }
 
+// ## An earlier image that a correction places
+
+test "a rescan isn't displaced by an image that was unplaced when it was made" {
+  var volume = scanned(with_insert(plain_layout(4), 2), scan("s", "1 2 - 4"))
+  rescan(edit volume, scan("r", "3"))
+  expect files(volume.collation) == "s1 s2 - r1 s4"
+  expect files_under(volume, plain_layout(4)) == "s1 s2 r1 s4"
+}
+
+test "but it doesn't displace an archivist's choice" {
+  var volume = scanned(with_insert(plain_layout(3), 1), scan("s", "1 -? 9"))
+  volume.choose(Choice { page: PageName { part: "x", number: 1 }, file: "s2" }, "ann", today)
+  rescan(edit volume, scan("r", "2 - 3"))
+  expect files_under(volume, with_insert(plain_layout(3), 2)) == "s1 r1 s2 r3"
+}
+
 // ## Decisions
 
 test "a choice and an order for a rescan follow their pages to new positions" {
