@@ -99,8 +99,8 @@ pub fn Collation.splice(edit self, scanned: [Image], first: Size, end: Size) {
     if @outcomes[page] is :lost(_) { @outcomes[page] == (old @outcomes)[page] }
   }
 
-  // No page is left lost or wanting once a legible image has been placed on it.
-  claim every image in (old @images).size..@images.size { @is_served(image) }
+  // A page that gets a legible image is left with one of this scan's, or an archivist's choice.
+  claim every image in (old @images).size..@images.size { @is_served(image, (old @images).size) }
 
   start = @images.size
   printed = @pages[first..end].map(page => page.printed_number())
@@ -120,8 +120,8 @@ fn Image.seen_number(self) -> Int? { try @number }
 fn Collation.offer_all(edit self, start: Size, is_numbered: Bool) {
   require start <= @images.size
   claim every image in start..@images.size {
-    if (@images[image].number is not none) == is_numbered or (old self).is_served(image) {
-      @is_served(image)
+    if (@images[image].number is not none) == is_numbered or (old self).is_served(image, start) {
+      @is_served(image, start)
     }
   }
 
@@ -130,9 +130,10 @@ fn Collation.offer_all(edit self, start: Size, is_numbered: Bool) {
   }
 }
 
-spec fn Collation.is_served(self, image: Int) -> Bool {
+spec fn Collation.is_served(self, image: Int, start: Int) -> Bool {
   if @images[image].legible and @places[image] is some(place) {
-    @outcomes[place.page] is :chosen(_)
+    @outcomes[place.page] is :chosen(chosen)
+      and (chosen >= start or @places[chosen]?.by_archivist == true)
   } else {
     true
   }
