@@ -60,8 +60,8 @@ pub fn Collation.new(take pages: List<Page>) -> Collation {
   Collation { outcomes: List.filled(pages.size, Outcome.wanted(:missed)), pages }
 }
 
-// Adds the images from a scan of the pages `first..end`, and chooses among them for those pages
-// that have none. After a correction, that may be a page that had been noted as lost.
+// Adds the images from a scan of the pages `first..end`, and chooses among them for those pages.
+// They all want an image, unless a correction has since given one an older image or a note of loss.
 pub fn Collation.splice(edit self, scanned: [Image], first: Size, end: Size) {
   require first <= end <= @pages.size
   claim @images == old @images + scanned and @pages == old @pages
@@ -70,11 +70,16 @@ pub fn Collation.splice(edit self, scanned: [Image], first: Size, end: Size) {
     if @places[image] is some(place) { first <= place.page < end }
   }
 
-  // Only the pages in that range that had no chosen image are affected.
+  // Only the pages in that range are affected, and none whose image an archivist chose.
   claim every page in 0..@pages.size {
-    if not (first <= page < end) or (old @outcomes)[page] is :chosen(_) {
+    if not (first <= page < end) or (old self).is_archivists_choice(page) {
       @outcomes[page] == (old @outcomes)[page]
     }
+  }
+
+  // No page that has an image is left without one.
+  claim every page in 0..@pages.size {
+    if (old @outcomes)[page] is :chosen(_) { @outcomes[page] is :chosen(_) }
   }
 
   // An unnumbered image is only placed on the one page that the images beside it leave for it.
@@ -108,10 +113,10 @@ pub fn Collation.splice(edit self, scanned: [Image], first: Size, end: Size) {
   @images.extend(scanned)
   @places.append(found.map(at => at.map(page => Place { page: first + page })))
 
-  // A clerk who repeats a page usually didn't like the earlier try, so the last goes first. But an
+  // A clerk who repeats a page usually didn't like the earlier try, so the last offer wins. But an
   // image that shows its number is surer than one that was placed by its neighbors.
-  @offer_all(start, true)
   @offer_all(start, false)
+  @offer_all(start, true)
 }
 
 fn Image.seen_number(self) -> Int? { try @number }
@@ -125,7 +130,7 @@ fn Collation.offer_all(edit self, start: Size, is_numbered: Bool) {
     }
   }
 
-  for image in reverse start..@images.size {
+  for image in start..@images.size {
     if (@images[image].number is not none) == is_numbered { @offer(image) }
   }
 }
@@ -141,12 +146,16 @@ spec fn Collation.is_served(self, image: Int, start: Int) -> Bool {
 
 fn Collation.offer(edit self, image: Size) {
   place = @places[image] else return
-  if @outcomes[place.page] is :chosen(_) { return }
+  if @is_archivists_choice(place.page) { return }
   if @images[image].legible {
     @outcomes[place.page] = :chosen(image)
   } else if @outcomes[place.page] is :wanted(_) {
     @outcomes[place.page] = :wanted(:illegible)
   }
+}
+
+fn Collation.is_archivists_choice(self, page: Size) -> Bool {
+  @outcomes[page] is :chosen(image) and @places[image]?.by_archivist == true
 }
 
 // Offers a page the last legible image that's on it, if there is one.

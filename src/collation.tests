@@ -37,8 +37,9 @@ test "a rescan fills its own pages, and the earlier images stay" {
   expect collation.places[1] == Place { page: 1 }
 }
 
-test "a rescan doesn't replace a chosen image, or reach outside its pages" {
+test "a rescan doesn't replace an archivist's choice, or reach outside its pages" {
   var collation = scanned(4, "1")
+  collation.choose(0, 0)
   collation.splice(scan("r", "1 2 3"), 0, 2)
   expect collation.summary() == "s1 r2 missed missed"
 }
