@@ -326,6 +326,16 @@ test "an archivist places an image that the service wouldn't, and notes a loss" 
   })
 }
 
+test "a page whose only image turns out to be another page's is missed" with scenarios {
+  with_server(() => {
+    head = log_in("head")
+    path = scanned(head, "1", 4, "1 3? 4")
+    found = head.post("{path}/choices", choice(2, "s2"))
+    expect found.json_at("missed") == "[{page(3)}]" and found.int_at("illegible.size") == 0
+    expect found.text_at("rescans.0.pages.0.reason") == "missed"
+  })
+}
+
 test "an archivist orders a rescan, and may go back to the earlier image" with scenarios {
   with_server(() => {
     (head, bo) = (log_in("head"), hire("bo", "clerk"))
