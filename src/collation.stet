@@ -50,7 +50,22 @@ pub type Collation {
   // No image is ever deleted or altered.
   claim every method { keeps_images(old self, self) }
 
+  // The reason why a page wants an image is always true.
+  claim every pub method {
+    if (old self).has_true_lacks() { @has_true_lacks() }
+  }
+
 pub Collation is store.Row
+
+// A missed page has no image at all, and an illegible page has an illegible one.
+pub spec fn Collation.has_true_lacks(self) -> Bool {
+  (every place in @places {
+    if place is some(it) { @outcomes[it.page] != :wanted(:missed) }
+  })
+    and every page, outcome in @outcomes {
+      if outcome == :wanted(:illegible) { @has_image_on(page, legible: false) }
+    }
+}
 
 pub fn keeps_images(was: Collation, now: Collation) -> Bool {
   now.images.size >= was.images.size and now.images[..was.images.size] == was.images

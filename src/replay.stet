@@ -14,7 +14,7 @@ import ./stretch { PageIndex }
 pub fn replay(pages: List<Page>, history: [Entry], images: [Image]) -> Collation {
   claim result.images == images and result.pages == pages
   claim has_no_guesses(result, history) and decisions_are_recorded(result, history)
-  claim hides_no_image(result, history)
+  claim hides_no_image(result, history) and result.has_true_lacks()
 
   index = PageIndex(pages)
   image_at = Map.of_pairs(List.filled_by(images.size, at => (images[at].file, Size(at))))
@@ -25,7 +25,7 @@ pub fn replay(pages: List<Page>, history: [Entry], images: [Image]) -> Collation
     // The collation so far is that of a volume whose history ended here.
     invariant has_no_guesses(collation, history[..at])
       and decisions_are_recorded(collation, history[..at])
-    invariant hides_no_image(collation, history[..at])
+    invariant hides_no_image(collation, history[..at]) and collation.has_true_lacks()
 
     spec was = collation
     match entry.event {

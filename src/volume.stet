@@ -80,6 +80,11 @@ pub type Volume {
     }
   }
 
+  // No page is called missed or illegible unless its images say so.
+  claim every pub method {
+    if (old self).collation.has_true_lacks() { @collation.has_true_lacks() }
+  }
+
 pub Volume is store.Row
 
 // Every expected page has its one chosen image, or a note of loss.
@@ -113,6 +118,7 @@ pub spec fn Volume.is_sound(self) -> Bool {
     and has_no_guesses(@collation, @history)
     and decisions_are_recorded(@collation, @history)
     and hides_no_image(@collation, @history)
+    and @collation.has_true_lacks()
 }
 
 pub fn Volume.new(description: Description, now: Moment) -> Volume {
