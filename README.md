@@ -82,7 +82,7 @@ Images
 
 Rescans
 - Once a volume is scanned, each page that wants an image is in exactly one open job, of at most ten pages, and no other page is in any.
-- The findings show each open job with its own pages, the pages just before and after them, and those two pages' chosen files, if they have any. Their lists of missed pages, illegible pages and unplaced files match the volume.
+- The findings show each open job with its own pages, the pages just before and after them, and those two pages' chosen files, if they have any. They list every unplaced file, and every page that wants an image as missed or illegible unless a rescan of it was ordered. A missed page has no image, and an illegible page has an illegible one.
 - A rescan changes only those of its job's pages that wanted an image.
 - A claim never takes a volume from another clerk, and a report is accepted only from the clerk who has it.
 

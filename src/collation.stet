@@ -145,6 +145,18 @@ fn Collation.offer_all(edit self, start: Size, is_numbered: Bool) {
     }
   }
 
+  claim every image in start..@images.size {
+    if (@images[image].number is not none) == is_numbered and @places[image] is some(place) {
+      @outcomes[place.page] != :wanted(:missed)
+    }
+  }
+
+  claim every page, outcome in @outcomes {
+    outcome == (old @outcomes)[page]
+      or outcome is :chosen(_)
+      or (outcome == :wanted(:illegible) and @has_image_on(page, legible: false))
+  }
+
   for image in start..@images.size {
     if (@images[image].number is not none) == is_numbered { @offer(image) }
   }
@@ -182,7 +194,8 @@ pub fn Collation.offer_another(edit self, page: Size) {
 
 // ## An archivist's decisions
 
-// If the image stood for another page, that page wants an image again.
+// If the image stood for another page, that page wants an image again. And if it was why another
+// page is illegible, that one may now want an image for another reason.
 pub fn Collation.choose(edit self, page: Size, image: Size) {
   require page < @pages.size and image < @images.size
   claim @outcomes[page] == :chosen(image)
@@ -190,19 +203,50 @@ pub fn Collation.choose(edit self, page: Size, image: Size) {
   claim @places[image] == Place { page, by_archivist: true }
   claim every other in 0..@images.size { other == image or @places[other] == (old @places)[other] }
 
-  claim every other in 0..@pages.size {
+  claim every other, was in old @outcomes {
     other == page
-      or @outcomes[other]
-        == if (old @outcomes)[other] == :chosen(image) {
-          Outcome.wanted(:missed)
-        } else {
-          (old @outcomes)[other]
-        }
+      or if (old self).rests_on(other, image) {
+        @outcomes[other] is :wanted(_)
+      } else {
+        @outcomes[other] == was
+      }
   }
 
-  if @page_that_chose(image) is some(other) { @outcomes[other] = :wanted(:missed) }
+  left = @places[image]?.page
   @places[image] = Place { page, by_archivist: true }
+  if left is some(other) {
+    if @outcomes[other] == :chosen(image) or @outcomes[other] == :wanted(:illegible) {
+      @outcomes[other] = :wanted(lack_of(other, @images, @places))
+    }
+  }
+
   @outcomes[page] = :chosen(image)
+}
+
+spec fn Collation.rests_on(self, page: Int, image: Size) -> Bool {
+  @outcomes[page] == :chosen(image)
+    or (@outcomes[page] == :wanted(:illegible) and @places[image]?.page == page)
+}
+
+// A page that wants an image can only have a legible one if that was set aside.
+fn lack_of(page: Size, images: [Image], places: [Place?]) -> Lack {
+  require images.size == places.size
+  claim if result is :missed {
+    every place in places { place?.page != page }
+  }
+
+  claim if result is :illegible {
+    any image, place in places { place?.page == page and not images[image].legible }
+  }
+
+  var lack = Lack.missed
+  for image, place in places {
+    if place?.page != page { continue }
+    if not images[image].legible { return :illegible }
+    lack = :ordered
+  }
+
+  lack
 }
 
 pub fn Collation.note_loss(edit self, page: Size, note: Note) {

@@ -49,3 +49,13 @@ test "an image that an archivist moves no longer stands for its old page" {
   collation.choose(1, 0)
   expect collation.summary() == "missed s1"
 }
+
+test "a page that an illegible image is moved from wants one for the reason that's left" {
+  var collation = scanned(2, "1")
+  collation.order_rescan(0)
+  collation.splice(scan("r", "1? 1?"), 0, 1)
+  collation.choose(1, 1)
+  expect collation.summary() == "illegible r1"
+  collation.choose(1, 2)
+  expect collation.summary() == "ordered r2"
+}

@@ -49,6 +49,15 @@ pub spec fn changes_only(was: Collation, now: Collation, name: PageName) -> Bool
   }
 }
 
+// The same, except that a page which wanted an image may still want one for another reason.
+pub spec fn settles_only(was: Collation, now: Collation, name: PageName) -> Bool {
+  now.pages == was.pages and every page in 0..was.pages.size {
+    was.pages[page].name == name
+      or now.outcomes[page] == was.outcomes[page]
+      or (was.outcomes[page] is :wanted(_) and now.outcomes[page] is :wanted(_))
+  }
+}
+
 pub spec fn outcome_of(collation: Collation, name: PageName) -> Outcome? {
   collation.outcomes[try collation.pages.find_where(page => page.name == name)]
 }

@@ -65,6 +65,7 @@ fn settle_again(edit collation: Collation, page: Size, history: [Entry]) {
   proved require page < collation.pages.size and collation.outcomes[page] is :wanted(_)
   claim collation.pages == old collation.pages and collation.images == old collation.images
   claim collation.places == old collation.places
+  claim if (old collation).has_true_lacks() { collation.has_true_lacks() }
   claim every other in 0..collation.pages.size {
     other == page or collation.outcomes[other] == (old collation.outcomes)[other]
   }

@@ -3,7 +3,9 @@ import error
 import json { Json }
 import server/store
 import ./collation { Collation, Image, keeps_images }
-import ./decisions { changes_only, decisions_are_recorded, hides_no_image, outcome_of }
+import ./decisions {
+  changes_only, decisions_are_recorded, hides_no_image, outcome_of, settles_only,
+}
 import ./guesses { has_no_guesses, stays_sure }
 import ./history { Choice, Entry, Event, PageNote, Scan }
 import ./layout { Layout, Note, PageName, max_pages }
@@ -240,6 +242,8 @@ fn Volume.splice(
     hides_no_image(@collation, @history)
   }
 
+  claim if (old self).collation.has_true_lacks() { @collation.has_true_lacks() }
+
   // The history has the neighbors and the landmarks by which a correction finds these pages again.
   claim @history.last()?.event is some(:scan(saved))
     and saved.after == @collation.pages.get(first - 1)?.name
@@ -293,7 +297,7 @@ fn Volume.check_report(self, report: Report, clerk: Str) {
 // Any of the volume's images may be chosen, even an illegible one that's the best there can be.
 pub fn Volume.choose(edit self, choice: Choice, archivist: Str, now: Moment) {
   claim if succeeds {
-    changes_only(old @collation, @collation, choice.page)
+    settles_only(old @collation, @collation, choice.page)
       and outcome_of(@collation, choice.page) is some(:chosen(chosen))
       and @collation.images[chosen].file == choice.file
   }
