@@ -30,6 +30,11 @@ test "a number that could be in either run isn't placed" {
   expect placed("1 2 2 3", "1 2 3") == "1 - 4"
 }
 
+// The clerk skips the first run, and takes page 3 of the second twice.
+test "a retake isn't read as a jump to the same number in another run" {
+  expect placed("1 2 3 4 1 2 3 4 5 6", "1 2 3 3 4 5 6") == "- - - - - 9 10"
+}
+
 test "an empty scan or an empty stretch of pages places nothing" {
   expect placed("1 2", "") == "" and placed("", "1 2") == "- -"
 }
