@@ -61,6 +61,33 @@ test "an unnumbered image isn't placed by a neighbor that couldn't be placed" {
   expect placed("1 2 3 4", "1 - 9 4") == "1 - - 4"
 }
 
+// ## A clerk who goes forward and is honest about the numbers
+
+// With a run of two pages, the retakes "1 - 1" would be the same report as a faultless scan.
+type RunLength = Int where 3 <= it <= 4
+type Shots = List<Bool> where it.size <= 3  // whether each image of a page shows its number
+
+test "whatever is missed or retaken, no numbered image is put on another page" (
+  runs: [RunLength; 3],
+  shots: [Shots; 12],
+) {
+  var printed = List<Int?>(), seen = List<Int?>(), true_pages = List<Int>()
+  for last in runs {
+    for number in 1..=last {
+      for shows_number in shots[printed.size] {
+        seen.push(if shows_number { number } else { none })
+        true_pages.push(printed.size)
+      }
+
+      printed.push(number)
+    }
+  }
+
+  for image, place in align(printed, seen) {
+    if seen[image] is not none and place is some(page) { expect page == true_pages[image] }
+  }
+}
+
 // ## Slow models
 
 type Digit = Int where 1 <= it <= 4

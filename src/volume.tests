@@ -29,9 +29,8 @@ fn picture(page: Page, attempt: Str) -> Image {
   Image { file: "{page.name.part}{page.name.number}/{attempt}", number, legible: true }
 }
 
-// Leaves out the two repeats that numbers can't reveal: of an unnumbered page, and of a number that
-// another run has too. Either looks just like a different page, if that page was missed.
-fn careless_scan(pages: [Page], slips: [Slip], restarts: Bool) -> List<Image> {
+// Leaves out the repeat of an unnumbered page, which looks just like the next if that was missed.
+fn careless_scan(pages: [Page], slips: [Slip]) -> List<Image> {
   var images = List<Image>()
   for at, page in pages {
     image = picture(page, "first")
@@ -40,7 +39,7 @@ fn careless_scan(pages: [Page], slips: [Slip], restarts: Bool) -> List<Image> {
       :missed => {}
       :repeated => {
         images.push(image)
-        if not page.is_inserted and not restarts { images.push(picture(page, "again")) }
+        if not page.is_inserted { images.push(picture(page, "again")) }
       }
       :blurred => images.push(Image { ..image, file: "blur {at}", legible: false })
       :number_hidden => images.push(Image { ..image, number: none })
@@ -56,7 +55,7 @@ test "after one round of good rescans, every page has a legible image that reall
 ) {
   var volume = claimed(book(restarts))
   pages = copy volume.collation.pages
-  volume.report_scan(Report { images: careless_scan(pages, slips, restarts) }, "bo", today)
+  volume.report_scan(Report { images: careless_scan(pages, slips) }, "bo", today)
   for job in copy volume.rescans.open {
     images = pages[job.first..job.end].map(page => picture(page, "rescan"))
     volume.report_rescan(job.number, Report { images }, "bo", today)
