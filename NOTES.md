@@ -22,6 +22,7 @@
 ## Other rules
 Aligning
 - A number is believed if just one page has it, between the nearest images that every longest in-order reading of the scan agrees on. Otherwise its image is unplaced.
+- Those readings leave out a retake, which is an image with the same number as the last numbered one. It's no retake if two pages have that number and are as far apart as the two images.
 - An unnumbered image isn't placed if the nearest numbered image on either side is unplaced. The ends of the volume, or a rescan job's neighbors, count as placed.
 - Of one report's legible images of a page, the last is chosen, and one that shows its number is preferred. If a correction gives a page legible images from several reports, the latest report's is chosen, unless an archivist chose another.
 - A page is `repeated` if it has more than one legible image. That doesn't hold up closing.

@@ -100,7 +100,7 @@ Every change to the store is checked, so that only archivists register, decide, 
 ## What's only tested
 
 - Which layouts are refused. That's compared with a slow model.
-- Which page a numbered image goes to, when numbers repeat or come out of order. That's compared with a model that tries every reading.
+- Which page a numbered image goes to, when numbers repeat or come out of order. That's compared with a model that tries every reading, and tried on honest scans that go forward with any misses and retakes. A clerk who turns back can still be misread where runs share their numbers, as NOTES.md says.
 - Which of a page's images is chosen, and which pages are listed as repeated.
 - That a correction keeps the earlier rescans and decisions, never puts a truthful rescan on the wrong page, and can be taken back. These are tried on generated pairs of layouts. A rescan's image is still unplaced if the correction leaves it more than one position, or none, and NOTES.md says when a whole rescan is set aside.
 - The routes, their JSON and logging in, with simultaneous callers, crashes and a failing disk, and the largest volume on the built server.

@@ -124,7 +124,7 @@ fn place_numbered(printed: [Int?], seen: [Int?]) -> List<Size?> {
   claim every image in 0..seen.size { shows_its_number(printed, seen[image], result[image]) }
 
   pages_by_number = index_pages(printed)
-  anchors = find_anchors(pages_by_number, seen)
+  anchors = find_anchors(pages_by_number, without_retakes(printed, pages_by_number, seen))
 
   var highest = List.filled(seen.size, 0), high = printed.size - 1
   for image in reverse 0..seen.size {
@@ -175,6 +175,24 @@ fn only_page(pages_by_number: PagesByNumber, number: Int?, low: Int, high: Int) 
   pages = try pages_by_number.get(try number)
   fitting = pages.filter(page => low <= page <= high)
   if fitting.size == 1 { fitting[0] } else { none }
+}
+
+// Blanks each number that only repeats the last one seen. Otherwise a reading would gain by taking
+// a retake for the same number in a later run. The number stays if two pages have it at just that
+// distance, as when one run begins with the number on which another ends.
+fn without_retakes(printed: [Int?], pages_by_number: PagesByNumber, seen: [Int?]) -> List<Int?> {
+  var kept = copy seen, previous: Size? = none
+  for image, shown in seen {
+    pages = pages_by_number.get(shown else continue) else []
+    if previous is some(earlier) and seen[earlier] == shown {
+      fits = pages.any(page => printed.get(page + image - earlier) == some(shown))
+      if not fits { kept[image] = none }
+    }
+
+    previous = image
+  }
+
+  kept
 }
 
 data Match { image: Size, page: Size }

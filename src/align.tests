@@ -33,6 +33,17 @@ test "a number that could be in either run isn't placed" {
 // The clerk skips the first run, and takes page 3 of the second twice.
 test "a retake isn't read as a jump to the same number in another run" {
   expect placed("1 2 3 4 1 2 3 4 5 6", "1 2 3 3 4 5 6") == "- - - - - 9 10"
+  expect placed("1 2 1 2 1 2", "2 2 1") == "- - -"
+  expect placed("1 2 3 1 2 3 1 2 3", "1 1 1") == "- - -"
+}
+
+test "nor does it keep a page from being placed" {
+  expect placed("1 2 1 2", "1 1 2 2 1 1 2 2") == "1 1 2 2 3 3 4 4"
+}
+
+test "a number that comes again is a new page if the pages fit it exactly" {
+  expect placed("1 2 - 2 3", "1 2 - 2 3") == "1 2 3 4 5"
+  expect placed("1 2 1 2 3", "1 - 1 2 3") == "1 2 3 4 5"
 }
 
 test "an empty scan or an empty stretch of pages places nothing" {
@@ -95,11 +106,24 @@ type Few = List<Digit?> where it.size <= 7
 
 fn widened(few: Few) -> List<Int?> { few.map(shown => shown.map(digit => Int(digit))) }
 
+// Whether the last number before this image is its own, and no two pages that far apart share it.
+fn is_retake(printed: [Int?], seen: [Int?], image: Int) -> Bool {
+  earlier = seen[..image].find_last_where(number => number is not none) else return false
+  for page, number in printed {
+    if number == seen[image] and printed.get(page + image - earlier) == some(number) {
+      return false
+    }
+  }
+
+  seen[earlier] == seen[image]
+}
+
 // Every way to match some of the images from `image` on, in order, with pages from `page` on.
 fn readings(printed: [Int?], seen: [Int?], image: Int, page: Int) -> List<List<(Int, Int)>> {
   if image == seen.size { return [[]] }
 
   var found = readings(printed, seen, image + 1, page)
+  if is_retake(printed, seen, image) { return found }
   for at in page..printed.size {
     if seen[image] is none or printed[at] != seen[image] { continue }
     for rest in readings(printed, seen, image + 1, at + 1) { found.push(rest + [(image, at)]) }
