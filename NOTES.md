@@ -4,7 +4,14 @@
 - **Several unnumbered images in a row.** We take it that their neighbors leave one position for each when there are exactly as many pages between the neighbors as images. A clerk who repeats one unnumbered page and misses the next one isn't noticed. The stricter reading would place only a lone image, and send every two-sided insert to an archivist.
 - **Is a number that fits its place to be believed?** We believe it. If a clerk types 13, 13, 15 for pages 13, 14, 15, that's a repeat of 13 and a missed 14, and the later "13" is chosen. Only an archivist who looks at the images can tell.
 - **Should an image that was never placed stop a volume from closing?** It doesn't, since the spec's condition is about pages. The final list names such images.
-- **When an insert is moved, does its rescan go with it?** It doesn't. The clerk was sent to the old place, so the image may be of something else. It's left unplaced for an archivist to choose, and the insert gets a new job.
+- **When an insert is moved, does its rescan go with it?** It doesn't. The clerk was sent to the old place, so the image may be of something else. It's left unplaced for an archivist to choose, and the insert gets a new job. A note of loss does go with it, though nobody was sent to look in the new place.
+- **Where runs share their numbers, is turning back to be read as a new run?** It is, if that fits. A clerk who skips the index, pages 1 to 5, and scans the ledger as 1, 2, 3, 2, 3, 4 gets three ledger pictures on the index's pages, with no warning. So may a rescan, once a correction adds such a run beside it. And if one run begins with the number on which another ends, a retake of that page passes for the next, if that was missed. The cure would be for clerks to report the run too.
+- **Should adding a run undo the scans of another that has the same numbers?** It does, if the new run wasn't scanned: those images could now be of either run, so they're unplaced and their pages get jobs. That may be the whole volume. Reporting the run would cure this too.
+- **Should a note of loss give way to an image that a correction finds?** It does, without asking. But an order for a rescan sets aside every earlier image of its page, even one that a correction puts there later. So a page that was ordered and then noted as lost stays lost until an archivist chooses that image, which only the list of images shows.
+- **Should moving an image unsettle the unnumbered ones beside it?** It doesn't, though they were placed by where it was.
+- **Are `a.tif`, `A.TIF` and `./a.tif` one file?** We take them for three, and let two volumes use the same name. On a scanner that takes them for one, a rescan could overwrite a picture unnoticed.
+- **Should a first scan be undoable?** It isn't. If it's reported for the wrong volume, an archivist has to order a rescan of each page.
+- **Should the history keep earlier layouts?** It records only who corrected a volume, and when. Taking a correction back needs a copy of the old layout, and of two archivists who correct at once, the later wins.
 
 ## What must always hold
 1. A volume closes only when every expected page has exactly one chosen image or an archivist's note of loss.
@@ -25,6 +32,7 @@ Aligning
 - Those readings leave out a retake, which is an image with the same number as the last numbered one. It's no retake if two pages have that number and are as far apart as the two images.
 - An unnumbered image isn't placed if the nearest numbered image on either side is unplaced. The ends of the volume, or a rescan job's neighbors, count as placed.
 - Of one report's legible images of a page, the last is chosen, and one that shows its number is preferred. If a correction gives a page legible images from several reports, the latest report's is chosen, unless an archivist chose another.
+- Until the first scan, the findings list every page as missed.
 - A page is `repeated` if it has more than one legible image. That doesn't hold up closing.
 - A gap's pages aren't expected, so they need no note of loss and aren't in the final list.
 
@@ -50,3 +58,4 @@ Limits
 - A volume has up to 5,000 pages, 50 runs, 500 gaps, 500 inserts and 20,000 images, and a report up to 10,000 images. Page numbers go from 0 to 1,000,000.
 - A shelf mark has up to 60 characters, a part's name 40, and a title or a note 200. A file name has up to 255 bytes.
 - After 10,000 entries in its history, a volume's wanted pages can still be settled and it can be closed, but nothing else can be added.
+- A correction is refused with 422 if aligning again takes about a second, as when thousands of rescans each come to lie across thousands of new pages.

@@ -61,7 +61,7 @@ A page is named as `{"part": "main", "number": 6}`, where the part is a run or a
 | `GET /people` | any | Lists people, with those roles as 0, 1 and 2 |
 | `DELETE /people/:id` | archivist | Disables the account of someone in a lower role |
 
-"Any" is anyone who has logged in. Reports and decisions return the findings. A list of volumes or people that has more to show has a `next`, which you pass back as `?from=`. An error is `{error, message}`. Send an `idempotency-key` header to make a write safe to retry.
+"Any" is anyone who has logged in. Reports and decisions return the findings. A list of volumes or people that has more to show has a `next`, which you pass back as `?from=`. An error is `{error, message}`. Send an `idempotency-key` header to make a write safe to retry. If the first reply was very large, the retry gets 409 `already_done` in its place.
 
 ## What's proved
 
@@ -78,12 +78,13 @@ Images
 - An unnumbered image that the service placed has one position, however the volume has been rescanned or corrected since. On each side of it, its report's next image is on the next page, or has since been chosen by an archivist. If it's at an end of its report, it's beside an end of the volume, the job's neighbor, the nearest numbered page outside the job, or the spot where such a page was dropped.
 - No report or decision deletes or alters an image, and no file name is used twice in a volume.
 - A page that has a legible image is never lost or wanting, even after a correction, unless an archivist has at some time ordered a rescan of it.
+- When a report is aligned, a page that gets a legible image from it takes one of that report's over any older one, unless an archivist chose the older one.
 - Unless an archivist chose it, a chosen image is legible and doesn't show a number that its page lacks.
 
 Rescans
 - Once a volume is scanned, each page that wants an image is in exactly one open job, of at most ten pages, and no other page is in any.
 - The findings show each open job with its own pages, the pages just before and after them, and those two pages' chosen files, if they have any. They list every unplaced file, and every page that wants an image as missed or illegible unless a rescan of it was ordered. A missed page has no image, and an illegible page has an illegible one.
-- A rescan changes only those of its job's pages that wanted an image.
+- When it's reported, a rescan changes only those of its job's pages that wanted an image.
 - A claim never takes a volume from another clerk, and a report is accepted only from the clerk who has it.
 
 ### Where the proofs stop
@@ -101,6 +102,6 @@ Every change to the store is checked, so that only archivists register, decide, 
 
 - Which layouts are refused. That's compared with a slow model.
 - Which page a numbered image goes to, when numbers repeat or come out of order. That's compared with a model that tries every reading, and tried on honest scans that go forward with any misses and retakes. A clerk who turns back can still be misread where runs share their numbers, as NOTES.md says.
-- Which of a page's images is chosen, and which pages are listed as repeated.
-- That a correction keeps the earlier rescans and decisions, never puts a truthful rescan on the wrong page, and can be taken back. These are tried on generated pairs of layouts. A rescan's image is still unplaced if the correction leaves it more than one position, or none, and NOTES.md says when a whole rescan is set aside.
+- Which of one report's images of a page is chosen, and which pages are listed as repeated.
+- That a correction keeps the earlier rescans and decisions, never puts a truthful rescan that was made in order on the wrong page, and can be taken back. These are tried on generated pairs of layouts. A rescan's image is still unplaced if the correction leaves it more than one position, or none, and NOTES.md says when a whole rescan is set aside.
 - The routes, their JSON and logging in, with simultaneous callers, crashes and a failing disk, and the largest volume on the built server.
