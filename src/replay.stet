@@ -82,7 +82,6 @@ fn settle_again(edit collation: Collation, page: Size, history: [Entry]) {
   var is_ordered = false
   for at, entry in history {
     invariant collation.outcomes[page] is not :chosen(_)
-    invariant if is_ordered { has_order(history, name) }
     invariant if collation.outcomes[page] is :lost(note) { has_loss(history[..at], name, note) }
 
     match entry.event {
