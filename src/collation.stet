@@ -87,9 +87,10 @@ pub fn Collation.splice(edit self, scanned: [Image], first: Size, end: Size) {
 
   // Only the pages in that range are affected, and none whose image an archivist chose.
   claim every page in 0..@pages.size {
-    if not (first <= page < end) or (old self).is_archivists_choice(page) {
-      @outcomes[page] == (old @outcomes)[page]
-    }
+    @outcomes[page] == (old @outcomes)[page]
+      or (first <= page < end
+        and not ((old @outcomes)[page] is :chosen(image)
+          and (old @places)[image]?.by_archivist == true))
   }
 
   // No page that has an image is left without one.
