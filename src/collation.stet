@@ -3,13 +3,13 @@
 import json { Json }
 import server/store
 import ./align { align }
-import ./layout { Note, Page, PageName, PageNumber }
+import ./layout { Note, Page, PageName, PageNumber, PartName }
 
 // The service keeps each image's name, and the picture itself stays wherever the scanner put it.
 pub type FileName = Text where not it.is_blank() and it.size <= 255
 
 // What a clerk reports of one image.
-pub data Image is Json { file: FileName, number: PageNumber?, legible: Bool }
+pub data Image is Json { file: FileName, number: PageNumber?, run: PartName? = none, legible: Bool }
 
 pub data Place { page: Size, by_archivist: Bool = false }
 

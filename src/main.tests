@@ -4,8 +4,10 @@ import tasks
 import server/access_test { Customer }
 import server/request_search
 import server/scenarios { Reply, TestClient, anonymous, as_user, kill, start, wait }
+import ./collation { Image }
 import ./history
-import ./layout { PageName }
+import ./layout { Insert, Layout, PageName, PageNumber, Run }
+import ./page_list { PageList }
 import ./samples
 import ./volume
 
@@ -443,6 +445,110 @@ test "correcting the pages withdraws the open jobs, and correcting a shelf mark 
     expect head.put(unscanned, description("2", one_run(4))).text_at("error") == "shelf_mark_taken"
     expect head.put(unscanned, description("1", one_run(4))).text_at("status") == "needs_scan"
     expect head.get("{unscanned}/findings").int_at("rescans.size") == 0
+  })
+}
+
+// ## Images that name their run
+
+fn runs(spans: [(Str, PageNumber, PageNumber)]) -> Text {
+  json.encode(Layout { runs: spans.map(((name, first, last)) => Run { name, first, last }) })
+}
+
+// The run "main" has four pages, and a receipt follows one of them.
+fn receipt_after(number: PageNumber) -> Text {
+  json.encode(Layout {
+    runs: [Run { name: "main", first: 1, last: 4 }],
+    inserts: [Insert { name: "receipt", after: PageName { part: "main", number } }],
+  })
+}
+
+// Like `report`, but the files are called "{batch}1.tif", "{batch}2.tif" and so on.
+fn tifs(batch: Str, scan: Str) -> Text {
+  images = samples.scan(batch, scan).map(image => Image { ..image, file: "{image.file}.tif" })
+  json.encode(volume.Report { images })
+}
+
+// Has the head archivist register a volume, claim it and report its first scan.
+fn begun(layout: Str, first_scan: Str) -> (TestClient, Text) {
+  head = log_in("head")
+  path = register(head, "1", layout)
+  expect head.post("{path}/claim", "").status() == 200
+  expect head.post("{path}/scan", first_scan).status() == 200
+  (head, path)
+}
+
+// Each page's file, or why it has none.
+fn listed(list: Reply) -> Text {
+  words = json.decode<PageList>(list.body).pages.map(line => {
+    line.file else line.wanted.map(lack => "{lack.name}") else "lost"
+  })
+
+  words.join(" ")
+}
+
+// Each open job's pages, as in "a1 a2, a5".
+fn jobs(found: Reply) -> Text {
+  var shown = List<Text>()
+  for job in 0..found.int_at("rescans.size") {
+    names = List.filled_by(found.int_at("rescans.{job}.pages.size"), at => {
+      name = json.decode<PageName>(found.json_at("rescans.{job}.pages.{at}.page"))
+      "{name.part}{name.number}"
+    })
+
+    shown.push(names.join(" "))
+  }
+
+  shown.join(", ")
+}
+
+test "a clerk who skips a run and turns back puts no image on that run" with scenarios {
+  with_server(() => {
+    scan = "main:1 main:2 main:3 main:2 main:3 main:4 main:5 main:6 main:7 main:8"
+    (head, path) = begun(runs([("index", 1, 5), ("main", 1, 8)]), tifs("", scan))
+    expect listed(head.get("{path}/pages"))
+      == "missed ".repeat(5) + "1.tif 4.tif 5.tif 6.tif 7.tif 8.tif 9.tif 10.tif"
+
+    found = head.get("{path}/findings")
+    expect found.json_at("repeated") == `[{"part":"main","number":2},{"part":"main","number":3}]`
+    expect found.int_at("unplaced.size") == 0
+    expect jobs(found) == "index1 index2 index3 index4 index5"
+  })
+}
+
+test "a run keeps its images when another is added, and for as long as it has its name"
+    with scenarios {
+  with_server(() => {
+    (head, path) = begun(runs([("jan", 1, 6)]), tifs("", "jan:1 jan:2 jan:3 jan:4 jan:5 jan:6"))
+    both = description("1", runs([("jan", 1, 6), ("feb", 1, 6)]))
+    jan_alone = "1.tif 2.tif 3.tif 4.tif 5.tif 6.tif" + " missed".repeat(6)
+    expect head.put(path, both).status() == 200
+    expect listed(head.get("{path}/pages")) == jan_alone
+    expect jobs(head.get("{path}/findings")) == "feb1 feb2 feb3 feb4 feb5 feb6"
+
+    expect head.put(path, both.replace("jan", "january")).status() == 200
+    expect head.get("{path}/findings").int_at("unplaced.size") == 6
+
+    kill()
+    start([])
+    expect head.put(path, both).status() == 200
+    expect listed(head.get("{path}/pages")) == jan_alone
+  })
+}
+
+test "a retake doesn't pass for the next run's page, unless an archivist chooses it"
+    with scenarios {
+  with_server(() => {
+    scan = tifs("", "jan:1 jan:2 jan:3 jan:3 feb:4 feb:5")
+    (head, path) = begun(runs([("jan", 1, 3), ("feb", 3, 5)]), scan)
+    expect listed(head.get("{path}/pages")) == "1.tif 2.tif 4.tif missed 5.tif 6.tif"
+    expect head.get("{path}/findings").json_at("repeated") == `[{"part":"jan","number":3}]`
+
+    found = head.post("{path}/rescans/1", tifs("r", "jan:3"))
+    expect found.json_at("unplaced") == `["r1.tif"]`
+    expect jobs(found) == "feb3" and found.int_at("rescans.0.job") == 2
+
+    chosen = head.post("{path}/choices", `{"page":{"part":"feb","number":3},"file":"r1.tif"}`)
+    expect chosen.text_at("status") == "complete"
   })
 }
 

@@ -1,21 +1,23 @@
 // Short ways to write pages and images in tests.
 import ./collation { Image }
-import ./layout { Gap, Insert, Layout, PageName, PageNumber, Run }
+import ./layout { Gap, Insert, Layout, PageName, PageNumber, PartName, Run }
 
 // One run, called "a", with the pages from 1 through `last`.
 pub fn plain_layout(last: PageNumber) -> Layout {
   Layout { runs: [Run { name: "a", first: 1, last }] }
 }
 
-// Reads a scan such as "1 2? - 4", where a dash has no number and a question mark is illegible. The
-// files are called "{batch}1", "{batch}2" and so on.
+// Reads a scan such as "1 2? - jan:4", where a dash has no number, a question mark is illegible and
+// "jan" is the run that the clerk gave. The files are called "{batch}1", "{batch}2" and so on.
 pub fn scan(batch: Str, text: Str) -> List<Image> {
   var images = List<Image>()
   for word in text.words() {
-    number = word.trim_suffix("?").to_int().map(seen => PageNumber(seen))
+    (before, after) = word.trim_suffix("?").cut(':')
+    number = (after else before).to_int().map(seen => PageNumber(seen))
     images.push(Image {
       file: "{batch}{images.size + 1}",
       number,
+      run: if after is none { none } else { PartName(before) },
       legible: not word.ends_with("?"),
     })
   }
