@@ -8,8 +8,9 @@ import ./layout { Note, Page, PageName, PageNumber, PartName }
 // The service keeps each image's name, and the picture itself stays wherever the scanner put it.
 pub type FileName = Text where not it.is_blank() and it.size <= 255
 
-// What a clerk reports of one image.
+// What a clerk reports of one image. They may say which run its number is in.
 pub data Image is Json { file: FileName, number: PageNumber?, run: PartName? = none, legible: Bool }
+  where run is none or number is not none, "a run has to come with a number"
 
 pub data Place { page: Size, by_archivist: Bool = false }
 
@@ -33,6 +34,14 @@ pub type Collation {
         and (place.by_archivist
           or @images[image].number is none
           or @images[image].number == @pages[place.page].printed_number())
+    }
+  }
+
+  // Nor can anyone else put an image that names its run on another run's page, or on an insert.
+  claim every image in 0..@images.size {
+    if @places[image] is some(place) and @images[image].run is some(run) {
+      place.by_archivist
+        or (@pages[place.page].name.part == run and not @pages[place.page].is_inserted)
     }
   }
 
