@@ -5,8 +5,6 @@
 - **Is a number that fits its place to be believed?** We believe it. If a clerk types 13, 13, 15 for pages 13, 14, 15, that's a repeat of 13 and a missed 14, and the later "13" is chosen. Only an archivist who looks at the images can tell.
 - **Should an image that was never placed stop a volume from closing?** It doesn't, since the spec's condition is about pages. The final list names such images.
 - **When an insert is moved, does its rescan go with it?** It doesn't. The clerk was sent to the old place, so the image may be of something else. It's left unplaced for an archivist to choose, and the insert gets a new job. A note of loss does go with it, though nobody was sent to look in the new place.
-- **Where runs share their numbers, is turning back to be read as a new run?** It is, if that fits. A clerk who skips the index, pages 1 to 5, and scans the ledger as 1, 2, 3, 2, 3, 4 gets three ledger pictures on the index's pages, with no warning. So may a rescan, once a correction adds such a run beside it. And if one run begins with the number on which another ends, a retake of that page passes for the next, if that was missed. The cure would be for clerks to report the run too.
-- **Should adding a run undo the scans of another that has the same numbers?** It does, if the new run wasn't scanned: those images could now be of either run, so they're unplaced and their pages get jobs. That may be the whole volume. Reporting the run would cure this too.
 - **Should a note of loss give way to an image that a correction finds?** It does, without asking. But an order for a rescan sets aside every earlier image of its page, even one that a correction puts there later. So a page that was ordered and then noted as lost stays lost until an archivist chooses that image, which only the list of images shows.
 - **Should moving an image unsettle the unnumbered ones beside it?** It doesn't, though they were placed by where it was.
 - **Are `a.tif`, `A.TIF` and `./a.tif` one file?** We take them for three, and let two volumes use the same name. On a scanner that takes them for one, a rescan could overwrite a picture unnoticed.
@@ -25,11 +23,12 @@
 9. A job's neighbors are the pages just before and after it, and their files are those pages' chosen images.
 10. A correction keeps the earlier rescans and decisions that are still right, within the limits below.
 11. A page that has a legible image isn't lost or wanting, unless an archivist has ordered a rescan of it.
+12. The service never puts an image that names its run on any other run's page, or on an insert.
 
 ## Other rules
 Aligning
-- A number is believed if just one page has it, between the nearest images that every longest in-order reading of the scan agrees on. Otherwise its image is unplaced.
-- Those readings leave out a retake, which is an image with the same number as the last numbered one. It's no retake if two pages have that number and are as far apart as the two images.
+- A number is believed if just one page has it, between the nearest images that every longest in-order reading of the scan agrees on. Otherwise its image is unplaced, even if it names its run.
+- Those readings leave out a retake, which is an image with the same number as the last numbered one. It's no retake if the two name different runs, or if two pages that fit them are as far apart as the two images.
 - An unnumbered image isn't placed if the nearest numbered image on either side is unplaced. The ends of the volume, or a rescan job's neighbors, count as placed.
 - Of one report's legible images of a page, the last is chosen, and one that shows its number is preferred. If a correction gives a page legible images from several reports, the latest report's is chosen, unless an archivist chose another.
 - Until the first scan, the findings list every page as missed.

@@ -35,6 +35,10 @@ This takes one volume from registration to its final list. Page 3 is a known gap
 
 A page is named as `{"part": "main", "number": 6}`, where the part is a run or an insert. An insert's pages are counted from 1. Runs are listed in the order that they're bound, and may use the same numbers again. An insert with no `after` comes at the front.
 
+An image is reported as `{file, number?, run?, legible}`. With a `run`, it's aligned as if no other run had its number, and it's kept but unplaced if that run has no such page, or a correction has left no run of that name. A `run` speaks for its own image alone, and an archivist may still choose the image for any page. A report gets 400 if a `run` has no `number`, or isn't one of the volume's.
+
+**Where runs share their numbers, give `run` with every number.** Without it the service goes by order alone, and can put pictures on another run's pages with no warning. That happens if a clerk skips a run and then turns back, as in 1, 2, 3, 2, 3, 4, or retakes a run's last page and misses the next run's first, which has the same number. A correction that adds a run with the same numbers can also unplace such images, perhaps the whole volume's, or move a rescan that was made out of order onto the new run.
+
 | Route | Who | What it does |
 |-|-|-|
 | `POST /volumes` | archivist | Registers `{shelf_mark, title, layout}` |
@@ -53,7 +57,7 @@ A page is named as `{"part": "main", "number": 6}`, where the part is a run or a
 | `GET /volumes/:id/pages` | any | Shows the ordered list so far |
 | `POST /volumes/:id/close` | archivist | Closes the volume, and returns the final list |
 | `GET /volumes/:id/final` | any | Shows a closed volume's final list |
-| `GET /volumes/:id/images` | any | Lists every image ever reported, and how it was placed |
+| `GET /volumes/:id/images` | any | Lists every image ever reported, with its `run` if it gave one, and how it was placed |
 | `GET /volumes/:id/history` | any | Lists the reports and decisions, with who made them and when |
 | `POST /login`, `POST /logout` | | Logging in takes `{name, password}`, and returns a bearer `token` |
 | `POST /password` | any | Takes `{old_password, new_password}`, and returns a new token |
@@ -80,6 +84,7 @@ Images
 - A page that has a legible image is never lost or wanting, even after a correction, unless an archivist has at some time ordered a rescan of it.
 - When a report is aligned, a page that gets a legible image from it takes one of that report's over any older one, unless an archivist chose the older one.
 - Unless an archivist chose it, a chosen image is legible and doesn't show a number that its page lacks.
+- Unless an archivist put it there, an image that names its run is never on another run's page, or on an insert.
 
 Rescans
 - Once a volume is scanned, each page that wants an image is in exactly one open job, of at most ten pages, and no other page is in any.
@@ -101,7 +106,7 @@ Every change to the store is checked, so that only archivists register, decide, 
 ## What's only tested
 
 - Which layouts are refused. That's compared with a slow model.
-- Which page a numbered image goes to, when numbers repeat or come out of order. That's compared with a model that tries every reading, and tried on honest scans that go forward with any misses and retakes. A clerk who turns back can still be misread where runs share their numbers, as NOTES.md says.
+- Which page a numbered image goes to, when numbers repeat or come out of order. That's compared with a model that tries every reading, and tried on honest scans that go forward with any misses and retakes. A scan that names every run is compared with the same scan of runs that share no numbers.
 - Which of one report's images of a page is chosen, and which pages are listed as repeated.
 - That a correction keeps the earlier rescans and decisions, never puts a truthful rescan that was made in order on the wrong page, and can be taken back. These are tried on generated pairs of layouts. A rescan's image is still unplaced if the correction leaves it more than one position, or none, and NOTES.md says when a whole rescan is set aside.
 - The routes, their JSON and logging in, with simultaneous callers, crashes and a failing disk, and the largest volume on the built server.

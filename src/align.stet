@@ -1,14 +1,23 @@
-// Works out which page each image shows, from the numbers alone.
+// Works out which page each image shows, from what the clerk saw on it.
 //
 // `printed` has the number on each expected page, in bound order, and `seen` has the number that
 // the clerk saw on each image, in the order of scanning. Either is none where there's no number.
 
+// A number and its run, which a clerk needn't give.
+pub data Label { number: Int, run: Str? }
+
+// Whether the two could be the same page's.
+fn agree(one: Label?, other: Label?) -> Bool {
+  (some(a), some(b)) = (one, other) else return false
+  a.number == b.number and (a.run is none or b.run is none or a.run == b.run)
+}
+
 // Returns each image's page, as an index into `printed`, or none if that can't be told.
-pub fn align(printed: [Int?], seen: [Int?]) -> List<Size?> {
+pub fn align(printed: [Label?], seen: [Label?]) -> List<Size?> {
   claim result.size == seen.size
   claim every image in 0..seen.size {
     if result[image] is some(page) {
-      page < printed.size and (seen[image] is none or printed[page] == seen[image])
+      page < printed.size and (seen[image] is none or agree(printed[page], seen[image]))
     }
   }
 
@@ -49,13 +58,13 @@ pub fn align(printed: [Int?], seen: [Int?]) -> List<Size?> {
 // The unnumbered images between two numbered ones show different pages between those two, in order.
 // So each has an earliest and a latest position, unless one of the two couldn't be placed.
 
-spec fn only_position(printed: [Int?], seen: [Int?], image: Int) -> Int? {
+spec fn only_position(printed: [Label?], seen: [Label?], image: Int) -> Int? {
   numbered = place_numbered(printed, seen)
   first = earliest_position(seen, numbered, image)
   if first == latest_position(seen, numbered, printed.size, image) { first } else { none }
 }
 
-spec fn earliest_position(seen: [Int?], numbered: [Size?], image: Int) -> Int? {
+spec fn earliest_position(seen: [Label?], numbered: [Size?], image: Int) -> Int? {
   claim if result is some(page) {
     page >= if image < 0 { -1 } else { 0 }
   }
@@ -66,7 +75,7 @@ spec fn earliest_position(seen: [Int?], numbered: [Size?], image: Int) -> Int? {
   (try earliest_position(seen, numbered, image - 1)) + 1
 }
 
-spec fn latest_position(seen: [Int?], numbered: [Size?], pages: Int, image: Int) -> Int? {
+spec fn latest_position(seen: [Label?], numbered: [Size?], pages: Int, image: Int) -> Int? {
   decreases seen.size - image
 
   if image >= seen.size { return pages }
@@ -75,7 +84,7 @@ spec fn latest_position(seen: [Int?], numbered: [Size?], pages: Int, image: Int)
   (try latest_position(seen, numbered, pages, image + 1)) - 1
 }
 
-fn count_forward(seen: [Int?], numbered: [Size?]) -> List<Int?> {
+fn count_forward(seen: [Label?], numbered: [Size?]) -> List<Int?> {
   require numbered.size == seen.size
   claim result.size == seen.size
   claim every image in 0..seen.size { result[image] == earliest_position(seen, numbered, image) }
@@ -92,7 +101,7 @@ fn count_forward(seen: [Int?], numbered: [Size?]) -> List<Int?> {
   positions
 }
 
-fn count_backward(seen: [Int?], numbered: [Size?], pages: Size) -> List<Int?> {
+fn count_backward(seen: [Label?], numbered: [Size?], pages: Size) -> List<Int?> {
   require numbered.size == seen.size
   claim result.size == seen.size
   claim every image in 0..seen.size {
@@ -118,13 +127,15 @@ fn count_backward(seen: [Int?], numbered: [Size?], pages: Size) -> List<Int?> {
 
 // A numbered image is placed if just one page has its number, from the anchor before it through
 // the anchor after it. That allows for pages that were missed, repeated or swapped, and leaves out
-// a number that was misread, or that could belong to either of two runs.
-fn place_numbered(printed: [Int?], seen: [Int?]) -> List<Size?> {
+// a number that was misread, or that could belong to either of two runs. If an image names its run,
+// the other runs' pages don't count as having its number.
+fn place_numbered(printed: [Label?], seen: [Label?]) -> List<Size?> {
   claim result.size == seen.size
   claim every image in 0..seen.size { shows_its_number(printed, seen[image], result[image]) }
 
   pages_by_number = index_pages(printed)
-  anchors = find_anchors(pages_by_number, without_retakes(printed, pages_by_number, seen))
+  candidates = seen.map(label => pages_with(label, printed, pages_by_number))
+  anchors = find_anchors(without_retakes(printed, seen, candidates))
 
   var highest = List.filled(seen.size, 0), high = printed.size - 1
   for image in reverse 0..seen.size {
@@ -133,60 +144,63 @@ fn place_numbered(printed: [Int?], seen: [Int?]) -> List<Size?> {
   }
 
   var places = List<Size?>(), low = 0
-  for image, number in seen {
+  for image, pages in candidates {
     invariant places.size == image
 
     low = anchors[image] else low
-    places.push(only_page(pages_by_number, number, low, highest[image]))
+    places.push(only_page(pages, low, highest[image]))
   }
 
   places
 }
 
-spec fn shows_its_number(printed: [Int?], number: Int?, place: Size?) -> Bool {
-  if place is some(page) {
-    page < printed.size and number is not none and printed[page] == number
-  } else {
-    true
-  }
+spec fn shows_its_number(printed: [Label?], label: Label?, place: Size?) -> Bool {
+  if place is some(page) { page < printed.size and agree(printed[page], label) } else { true }
 }
 
 // The pages that have each number, in order. A number comes at most once in each run.
 type PagesByNumber = Map<Int, List<Size>>
 
-spec fn is_true_index(index: PagesByNumber, printed: [Int?]) -> Bool {
-  every number, pages in index {
-    every page in pages { page < printed.size and printed[page] == number }
-  }
-}
-
-fn index_pages(printed: [Int?]) -> PagesByNumber {
-  claim is_true_index(result, printed)
-
+fn index_pages(printed: [Label?]) -> PagesByNumber {
   var index = PagesByNumber()
   for page, shown in printed {
-    if shown is some(number) { index.get_or_insert(number, []).push(page) }
+    if shown is some(label) { index.get_or_insert(label.number, []).push(page) }
   }
 
   index
 }
 
-fn only_page(pages_by_number: PagesByNumber, number: Int?, low: Int, high: Int) -> Size? {
-  pages = try pages_by_number.get(try number)
+// The pages that an image with this label could show, in order.
+fn pages_with(label: Label?, printed: [Label?], pages_by_number: PagesByNumber) -> List<Size> {
+  claim every page in result { shows_its_number(printed, label, page) }
+
+  pages = pages_by_number.get(label?.number else return []) else return []
+  pages.filter(page => agree(printed[page], label))
+}
+
+fn only_page(pages: [Size], low: Int, high: Int) -> Size? {
   fitting = pages.filter(page => low <= page <= high)
   if fitting.size == 1 { fitting[0] } else { none }
 }
 
-// Blanks each number that only repeats the last one seen. Otherwise a reading would gain by taking
-// a retake for the same number in a later run. The number stays if two pages have it at just that
-// distance, as when one run begins with the number on which another ends.
-fn without_retakes(printed: [Int?], pages_by_number: PagesByNumber, seen: [Int?]) -> List<Int?> {
-  var kept = copy seen, previous: Size? = none
+// Takes away the candidates of each image that only repeats the last number seen. Otherwise a
+// reading would gain by taking a retake for the same number in a later run. They stay if two pages
+// fit the two images at just that distance, as when one run begins with the number on which another
+// ends.
+fn without_retakes(
+  printed: [Label?],
+  seen: [Label?],
+  candidates: [List<Size>],
+) -> List<List<Size>> {
+  var kept = copy candidates, previous: Size? = none
   for image, shown in seen {
-    pages = pages_by_number.get(shown else continue) else []
-    if previous is some(earlier) and seen[earlier] == shown {
-      fits = pages.any(page => printed.get(page + image - earlier) == some(shown))
-      if not fits { kept[image] = none }
+    if shown is none { continue }
+    if previous is some(earlier) and agree(seen[earlier], shown) {
+      fits = candidates[earlier].any(page => {
+        printed.get(page + image - earlier) is some(later) and agree(later, shown)
+      })
+
+      if not fits { kept[image].clear() }
     }
 
     previous = image
@@ -200,11 +214,10 @@ data Match { image: Size, page: Size }
 // A chain is a series of matches in which both the images and the pages go forward. The longest
 // chains are the best readings of the scan, and an anchor is a match that all of them share.
 // Returns the page for each image that is an anchor.
-fn find_anchors(pages_by_number: PagesByNumber, seen: [Int?]) -> List<Size?> {
+fn find_anchors(candidates: [List<Size>]) -> List<Size?> {
   // One image's pages are listed backward, so that a rising series can't use the image twice.
   var matches = List<Match>()
-  for image, number in seen {
-    pages = pages_by_number.get(number else continue) else continue
+  for image, pages in candidates {
     for page in reverse pages { matches.push(Match { image, page }) }
   }
 
@@ -220,7 +233,7 @@ fn find_anchors(pages_by_number: PagesByNumber, seen: [Int?]) -> List<Size?> {
     }
   }
 
-  var anchors: List<Size?> = List.filled(seen.size, none)
+  var anchors: List<Size?> = List.filled(candidates.size, none)
   for choice in choices {
     if choice is [only] { anchors[only.image] = only.page }
   }

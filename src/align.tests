@@ -1,5 +1,10 @@
-// Reads a list such as "1 2 - 4", where a dash is none.
-fn numbers(text: Str) -> List<Int?> { text.words().map(word => word.to_int()) }
+// Reads a list such as "1 2 - a:4", where a dash is none and "a" is a run.
+fn numbers(text: Str) -> List<Label?> {
+  text.words().map(word => match word.cut(':') {
+    (run, some(number)) => Label { number: try number.to_int(), run }
+    (number, none) => Label { number: try number.to_int(), run: none }
+  })
+}
 
 // Shows each image's page, counting the pages from 1.
 fn placed(printed: Str, seen: Str) -> Text {
@@ -72,25 +77,79 @@ test "an unnumbered image isn't placed by a neighbor that couldn't be placed" {
   expect placed("1 2 3 4", "1 - 9 4") == "1 - - 4"
 }
 
+// ## Images that name their run
+
+const two_runs = "a:1 a:2 a:3 b:1 b:2 b:3"
+
+test "an image that names its run is aligned as if no other run had its number" {
+  expect placed(two_runs, "b:1 b:2 b:1 b:2 b:3") == "4 5 4 5 6"
+  expect placed(two_runs, "a:2 b:2") == "2 5"
+  expect placed(two_runs, "a:1 b:2 a:2 a:3") == "1 - 2 3"
+  expect placed("a:1 a:2 b:3", "a:1 a:2 a:3") == "1 2 -"
+}
+
+test "a run speaks for its own image, which is a neighbor like any other" {
+  expect placed(two_runs, "a:1 2 3") == "1 - -"
+  expect placed(two_runs, "b:1 2 -") == "4 5 6"
+}
+
+test "a number that comes again is a retake unless the runs that were given allow a new page" {
+  expect placed("a:1 a:2 b:2 b:3", "1 a:2 a:2 3") == "1 2 2 4"
+  expect placed("a:1 a:2 b:2 b:3", "1 b:2 2 3") == "1 3 3 4"
+  expect placed("a:1 a:2 b:2 b:3", "1 a:2 2 3") == "1 2 3 4"
+  expect placed(two_runs, "3 b:3") == "- 6"
+}
+
+type RunIndex = Int where 0 <= it <= 2
+
+const run_names: [Str; 3] = ["a", "b", "c"]
+
+test "a scan that names every run is placed as if the runs shared no numbers" (
+  runs: [RunLength; 3],
+  shots: List<(RunIndex, Digit)?>,
+) {
+  var pages = List<(RunIndex, Digit)?>()
+  for run, last in runs {
+    for number in 1..=last { pages.push((RunIndex(run), Digit(number))) }
+  }
+
+  expect align(named(pages), named(shots)) == align(renumbered(pages), renumbered(shots))
+}
+
+fn named(list: [(RunIndex, Digit)?]) -> List<Label?> {
+  list.map(shown => shown.map(((run, number)) => Label { number, run: run_names[run] }))
+}
+
+fn renumbered(list: [(RunIndex, Digit)?]) -> List<Label?> {
+  list.map(shown => shown.map(((run, number)) => Label { number: 10 * run + number, run: none }))
+}
+
 // ## A clerk who goes forward and is honest about the numbers
 
 // With a run of two pages, the retakes "1 - 1" would be the same report as a faultless scan.
 type RunLength = Int where 3 <= it <= 4
-type Shots = List<Bool> where it.size <= 3  // whether each image of a page shows its number
+type Shot = bare | numbered | with_run
+type Shots = List<Shot> where it.size <= 3  // what's reported of each image of a page
 
 test "whatever is missed or retaken, no numbered image is put on another page" (
   runs: [RunLength; 3],
   shots: [Shots; 12],
 ) {
-  var printed = List<Int?>(), seen = List<Int?>(), true_pages = List<Int>()
-  for last in runs {
+  var printed = List<Label?>(), seen = List<Label?>(), true_pages = List<Int>()
+  for run, last in runs {
     for number in 1..=last {
-      for shows_number in shots[printed.size] {
-        seen.push(if shows_number { number } else { none })
+      label = Label { number, run: run_names[run] }
+      for shot in shots[printed.size] {
+        seen.push(match shot {
+          :bare => none
+          :numbered => Label { number, run: none }
+          :with_run => label
+        })
+
         true_pages.push(printed.size)
       }
 
-      printed.push(number)
+      printed.push(label)
     }
   }
 
@@ -102,30 +161,40 @@ test "whatever is missed or retaken, no numbered image is put on another page" (
 // ## Slow models
 
 type Digit = Int where 1 <= it <= 4
-type Few = List<Digit?> where it.size <= 7
+type Few = List<(RunIndex?, Digit)?> where it.size <= 7
 
-fn widened(few: Few) -> List<Int?> { few.map(shown => shown.map(digit => Int(digit))) }
+fn widened(few: [(RunIndex?, Digit)?]) -> List<Label?> {
+  few.map(shown => shown.map(((run, number)) => Label {
+    number,
+    run: run.map(at => run_names[at]),
+  }))
+}
 
-// Whether the last number before this image is its own, and no two pages that far apart share it.
-fn is_retake(printed: [Int?], seen: [Int?], image: Int) -> Bool {
+// Whether both have the same number, and aren't said to be of two different runs.
+fn may_match(one: Label?, other: Label?) -> Bool {
+  runs = [one?.run, other?.run].filter_map(it => it)
+  one is not none and one?.number == other?.number and runs.all(run => run == runs[0])
+}
+
+// Whether the last number before this image is its own, and no two pages that far apart fit them.
+fn is_retake(printed: [Label?], seen: [Label?], image: Int) -> Bool {
   earlier = seen[..image].find_last_where(number => number is not none) else return false
-  for page, number in printed {
-    if number == seen[image] and printed.get(page + image - earlier) == some(number) {
-      return false
-    }
+  for page in image - earlier..printed.size {
+    is_first = may_match(printed[page - (image - earlier)], seen[earlier])
+    if is_first and may_match(printed[page], seen[image]) { return false }
   }
 
-  seen[earlier] == seen[image]
+  may_match(seen[earlier], seen[image])
 }
 
 // Every way to match some of the images from `image` on, in order, with pages from `page` on.
-fn readings(printed: [Int?], seen: [Int?], image: Int, page: Int) -> List<List<(Int, Int)>> {
+fn readings(printed: [Label?], seen: [Label?], image: Int, page: Int) -> List<List<(Int, Int)>> {
   if image == seen.size { return [[]] }
 
   var found = readings(printed, seen, image + 1, page)
   if is_retake(printed, seen, image) { return found }
   for at in page..printed.size {
-    if seen[image] is none or printed[at] != seen[image] { continue }
+    if not may_match(printed[at], seen[image]) { continue }
     for rest in readings(printed, seen, image + 1, at + 1) { found.push(rest + [(image, at)]) }
   }
 
@@ -146,7 +215,7 @@ test "numbered images are placed as trying every reading would place them" (
     var possible = List<Int>()
     for page, number in printed {
       is_in_order = agreed.all(((i, p)) => (i > image or p <= page) and (i < image or p >= page))
-      if number is not none and number == seen[image] and is_in_order { possible.push(page) }
+      if may_match(number, seen[image]) and is_in_order { possible.push(page) }
     }
 
     expect place == if possible is [only] { Size.of(only) } else { none }
@@ -186,7 +255,7 @@ test "an unnumbered image is placed just when every seating agrees" (pages: Few,
   }
 }
 
-test "a faultless scan places every image on its own page" (pages: List<Digit?>) {
-  printed = pages.map(shown => shown.map(digit => Int(digit)))
+test "a faultless scan places every image on its own page" (pages: List<(RunIndex?, Digit)?>) {
+  printed = widened(pages)
   for image, place in align(printed, printed) { expect place == image }
 }

@@ -2,7 +2,7 @@
 // stands for each page.
 import json { Json }
 import server/store
-import ./align { align }
+import ./align { Label, align }
 import ./layout { Note, Page, PageName, PageNumber, PartName }
 
 // The service keeps each image's name, and the picture itself stays wherever the scanner put it.
@@ -133,8 +133,8 @@ pub fn Collation.splice(edit self, scanned: [Image], first: Size, end: Size) {
   claim every image in (old @images).size..@images.size { @is_served(image, (old @images).size) }
 
   start = @images.size
-  printed = @pages[first..end].map(page => page.printed_number())
-  found = align(printed, scanned.map(image => image.seen_number()))
+  printed = @pages[first..end].map(page => printed_label(page))
+  found = align(printed, scanned.map(image => seen_label(image)))
   @images.extend(scanned)
   @places.append(found.map(at => at.map(page => Place { page: first + page })))
 
@@ -144,7 +144,11 @@ pub fn Collation.splice(edit self, scanned: [Image], first: Size, end: Size) {
   @offer_all(start, true)
 }
 
-fn Image.seen_number(self) -> Int? { try @number }
+fn printed_label(page: Page) -> Label? {
+  Label { number: try page.printed_number(), run: page.name.part }
+}
+
+fn seen_label(image: Image) -> Label? { Label { number: try image.number, run: image.run } }
 
 // Offers their pages the images from `start` on that are numbered, or those that aren't.
 fn Collation.offer_all(edit self, start: Size, is_numbered: Bool) {

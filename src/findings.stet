@@ -1,6 +1,6 @@
 // What clients are shown of a volume's pages and images.
 import json { Json }
-import ./collation { Collation, Lack }
+import ./collation { Collation, Image, Lack }
 import ./layout { PageName }
 import ./rescans { Job }
 import ./volume { Status, Volume }
@@ -139,6 +139,7 @@ type PlacedBy = number | neighbors | archivist
 pub data ImageView is Json {
   file: Text,
   number: Int?,
+  run: Text?,
   legible: Bool,
   page: PageName? = none,
   placed_by: PlacedBy? = none,
@@ -149,7 +150,8 @@ pub data ImageView is Json {
 pub fn images(collation: Collation) -> List<ImageView> {
   var views = List<ImageView>()
   for at, image in collation.images {
-    var view = ImageView { file: image.file, number: image.number, legible: image.legible }
+    Image { file, number, run, legible } = image
+    var view = ImageView { file, number, run, legible }
     if collation.places[at] is some(place) {
       view.page = collation.pages[place.page].name
       view.placed_by = if place.by_archivist {

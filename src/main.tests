@@ -552,6 +552,33 @@ test "a retake doesn't pass for the next run's page, unless an archivist chooses
   })
 }
 
+test "a report is refused whole if a run has no number, or isn't the volume's" with scenarios {
+  with_server(() => {
+    head = log_in("head")
+    path = register(head, "1", receipt_after(1))
+    expect head.post("{path}/claim", "").status() == 200
+    fault = each(`"number":1,"run":"mar"`, `"number":1,"run":"receipt"`, `"run":"main"`)
+    scan = tifs("", "2 1").replace(`"number":1`, fault)
+    expect head.post("{path}/scan", scan).status() == 400
+    expect head.get(path).text_at("status") == "needs_scan"
+    expect head.get("{path}/images").int_at("images.size") == 0
+
+    expect head.post("{path}/scan", tifs("", "1")).status() == 200
+    expect head.post("{path}/rescans/1", scan.replace(".tif", "r.tif")).status() == 400
+    expect head.get("{path}/images").int_at("images.size") == 1
+  })
+}
+
+test "the list of images shows a run just where one was given" with scenarios {
+  with_server(() => {
+    (head, path) = begun(receipt_after(1), tifs("", "1 main:9"))
+    images = head.get("{path}/images")
+    expect not images.json_at("images.0").contains("run")
+    expect images.json_at("images.1")
+      == `{"file":"2.tif","number":9,"run":"main","legible":true,"chosen":false}`
+  })
+}
+
 // ## Closing
 
 test "a volume closes once every page is accounted for, and gives its images in order"

@@ -137,6 +137,22 @@ test "when a neighbor's whole run is gone, only a number keeps the image beside 
   expect files_under(volume, renamed) == if text == "2" { "s1 r1 s2" } else { "s1 - s2" }
 }
 
+// ## Images that name their run
+
+test "a rescan that names its run stays on it when a run with the same numbers is added" {
+  var volume = scanned(plain_layout(3), scan("s", "a:1"))
+  rescan(edit volume, scan("r", "a:3 a:2"))
+  both = Layout { runs: plain_layout(3).runs + [Run { name: "b", first: 1, last: 3 }] }
+  expect files_under(volume, both) == "s1 r2 r1 - - -"
+}
+
+test "an insert that takes a run's name doesn't get its images, unless they were chosen" {
+  var volume = scanned(plain_layout(2), scan("s", "a:1 a:2"))
+  volume.choose(Choice { page: a(2), file: "s2" }, "ann", today)
+  layout = Layout { runs: [], inserts: [Insert { name: "a", after: none, pages: 2 }] }
+  expect files_under(volume, layout) == "- s2"
+}
+
 // ## An earlier image that a correction places
 
 test "a rescan isn't displaced by an image that was unplaced when it was made" {

@@ -276,6 +276,7 @@ fn Volume.check_report(self, report: Report, clerk: Str) {
   @check_open()
   @check_holder(clerk)
   if @collation.images.size + report.images.size > max_images or @is_full() { fail volume_full() }
+  @check_runs(report)
 
   // A scanner that saves under an earlier image's name would overwrite that image.
   var files = Set.of(@collation.images.map(image => image.file))
@@ -288,6 +289,14 @@ fn Volume.check_report(self, report: Report, clerk: Str) {
 
     if not files.add(image.file) {
       fail error.conflict("images[{at}] has the file name of an earlier image", code: "file_reused")
+    }
+  }
+}
+
+fn Volume.check_runs(self, report: Report) {
+  for at, image in report.images {
+    if image.run is some(name) and not @description.layout.runs.any(run => run.name == name) {
+      fail error.bad_request("images[{at}] names no run of this volume", code: "unknown_run")
     }
   }
 }
