@@ -579,6 +579,40 @@ test "the list of images shows a run just where one was given" with scenarios {
   })
 }
 
+// ## Orders and notes of loss, through a correction
+
+const receipt_note = `{"page":{"part":"receipt","number":1},"note":"not in the book"}`
+
+test "an order doesn't set aside an image that a correction puts on its page later" with scenarios {
+  with_server(() => {
+    (head, path) = begun(receipt_after(1), tifs("", "1 2 3 - 4"))
+    for decision in ["losses", "rescans", "losses"] {
+      expect head.post("{path}/{decision}", receipt_note).json_at("unplaced") == `["4.tif"]`
+    }
+
+    kill()
+    start([])
+    expect head.put(path, description("1", receipt_after(3))).status() == 200
+    list = head.post("{path}/close", "")
+    expect listed(list) == "1.tif 2.tif 3.tif 4.tif 5.tif" and list.int_at("unplaced.size") == 0
+  })
+}
+
+test "an image that an order set aside stays so through a correction" with scenarios {
+  with_server(() => {
+    (head, path) = begun(runs([("main", 1, 4)]), tifs("", "1 2 3 4"))
+    order = `{"page":{"part":"main","number":2},"note":"skewed"}`
+    expect head.post("{path}/rescans", order).status() == 200
+    expect head.get("{path}/history").json_at("history.1.event")
+      == `{"type":"rescan_order",` + order[1..]
+
+    kill()
+    start([])
+    expect head.put(path, description("1", runs([("main", 1, 5)]))).status() == 200
+    expect listed(head.get("{path}/pages")) == "1.tif ordered 3.tif 4.tif missed"
+  })
+}
+
 // ## Closing
 
 test "a volume closes once every page is accounted for, and gives its images in order"
