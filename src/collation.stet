@@ -107,6 +107,11 @@ pub fn Collation.splice(edit self, scanned: [Image], first: Size, end: Size) {
     if (old @outcomes)[page] is :chosen(_) { @outcomes[page] is :chosen(_) }
   }
 
+  // No older image is newly chosen.
+  claim every page, outcome in @outcomes {
+    if outcome is :chosen(image) { image >= (old @images).size or outcome == (old @outcomes)[page] }
+  }
+
   // An unnumbered image is only placed on the one page that the images beside it leave for it.
   claim every image in (old @images).size..@images.size {
     if @images[image].number is none and @places[image] is some(place) {
@@ -167,7 +172,7 @@ fn Collation.offer_all(edit self, start: Size, is_numbered: Bool) {
 
   claim every page, outcome in @outcomes {
     outcome == (old @outcomes)[page]
-      or outcome is :chosen(_)
+      or (outcome is :chosen(image) and image >= start)
       or (outcome == :wanted(:illegible) and @has_image_on(page, legible: false))
   }
 

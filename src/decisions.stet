@@ -28,20 +28,6 @@ spec fn has_choice(history: [Entry], page: PageName, file: Str) -> Bool {
     or has_choice(history[..history.size - 1], page, file)
 }
 
-// A page that has a legible image is never lost or wanting, unless an archivist has ordered a
-// rescan of it. Such an image would be in neither the list of pages nor that of unplaced files.
-pub spec fn hides_no_image(collation: Collation, history: [Entry]) -> Bool {
-  every image, place in collation.places {
-    if place is some(it) and collation.images[image].legible {
-      collation.outcomes[it.page] is :chosen(_) or has_order(history, collation.pages[it.page].name)
-    }
-  }
-}
-
-pub spec fn has_order(history: [Entry], page: PageName) -> Bool {
-  any entry in history { entry.event is :rescan_order(order) and order.page == page }
-}
-
 // No page but the one with this name has another outcome than it had.
 pub spec fn changes_only(was: Collation, now: Collation, name: PageName) -> Bool {
   now.pages == was.pages and every page in 0..was.pages.size {

@@ -10,7 +10,7 @@ pub type Event =
   | scan(Scan)
   | choice(Choice)
   | loss(PageNote)
-  | rescan_order(PageNote)
+  | rescan_order(Order)
   | correction
   | closing
 
@@ -36,3 +36,14 @@ pub data Landmarks { after: PageName?, pages: List<PageName>, before: PageName? 
 
 pub data Choice is Json { page: PageName, file: FileName }
 pub data PageNote is Json { page: PageName, note: Note }
+
+// An order for a rescan sets aside the images that are on its page. It doesn't list again those
+// that an earlier order set aside for that page, so ordering a page many times takes little room.
+pub data Order {
+  page: PageName,
+  note: Note,
+  set_aside: List<Size>? = none,  // none if it was saved by an early release
+}
+
+pub Order is Json { skip set_aside }
+pub Order is store.Row

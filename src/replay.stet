@@ -3,10 +3,11 @@
 // Carrying the old places over wouldn't do: with one more page between its neighbors, an unnumbered
 // image no longer has just one position.
 import ./collation { Collation, Image }
-import ./decisions { decisions_are_recorded, has_loss, has_order, hides_no_image }
+import ./decisions { decisions_are_recorded, has_loss }
 import ./guesses { has_no_guesses, stays_sure }
 import ./history { Entry }
 import ./layout { Page }
+import ./orders { follows_orders, has_order }
 import ./stretch { PageIndex }
 
 // An archivist's decision stands if its page is still expected, but a page that turns out to have
@@ -14,7 +15,7 @@ import ./stretch { PageIndex }
 pub fn replay(pages: List<Page>, history: [Entry], images: [Image]) -> Collation {
   claim result.images == images and result.pages == pages
   claim has_no_guesses(result, history) and decisions_are_recorded(result, history)
-  claim hides_no_image(result, history) and result.has_true_lacks()
+  claim follows_orders(result, history) and result.has_true_lacks()
 
   index = PageIndex(pages)
   image_at = Map.of_pairs(List.filled_by(images.size, at => (images[at].file, Size(at))))
@@ -25,7 +26,7 @@ pub fn replay(pages: List<Page>, history: [Entry], images: [Image]) -> Collation
     // The collation so far is that of a volume whose history ended here.
     invariant has_no_guesses(collation, history[..at])
       and decisions_are_recorded(collation, history[..at])
-    invariant hides_no_image(collation, history[..at]) and collation.has_true_lacks()
+    invariant follows_orders(collation, history[..at]) and collation.has_true_lacks()
 
     spec was = collation
     match entry.event {

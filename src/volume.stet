@@ -3,12 +3,11 @@ import error
 import json { Json }
 import server/store
 import ./collation { Collation, Image, keeps_images }
-import ./decisions {
-  changes_only, decisions_are_recorded, hides_no_image, outcome_of, settles_only,
-}
+import ./decisions { changes_only, decisions_are_recorded, outcome_of, settles_only }
 import ./guesses { has_no_guesses, stays_sure }
-import ./history { Choice, Entry, Event, PageNote, Scan }
+import ./history { Choice, Entry, Event, Order, PageNote, Scan }
 import ./layout { Layout, Note, PageName, max_pages }
+import ./orders { follows_orders, is_set_aside, still_standing }
 import ./replay { replay }
 import ./rescans { Rescans, is_plan }
 import ./stretch { are_landmarks, landmarks }
@@ -75,10 +74,11 @@ pub type Volume {
     }
   }
 
-  // No page goes without its legible image, unless an archivist has ordered a rescan of it.
+  // No page goes without its legible image, unless an order set that image aside. And no scan or
+  // correction brings back one that was set aside.
   claim every pub method {
-    if hides_no_image((old self).collation, (old self).history) {
-      hides_no_image(@collation, @history)
+    if follows_orders((old self).collation, (old self).history) {
+      follows_orders(@collation, @history)
     }
   }
 
@@ -119,7 +119,7 @@ pub spec fn Volume.is_sound(self) -> Bool {
     and @has_right_jobs()
     and has_no_guesses(@collation, @history)
     and decisions_are_recorded(@collation, @history)
-    and hides_no_image(@collation, @history)
+    and follows_orders(@collation, @history)
     and @collation.has_true_lacks()
 }
 
@@ -238,8 +238,8 @@ fn Volume.splice(
     decisions_are_recorded(@collation, @history)
   }
 
-  claim if hides_no_image((old self).collation, (old self).history) {
-    hides_no_image(@collation, @history)
+  claim if follows_orders((old self).collation, (old self).history) {
+    follows_orders(@collation, @history)
   }
 
   claim if (old self).collation.has_true_lacks() { @collation.has_true_lacks() }
@@ -346,13 +346,27 @@ pub fn Volume.order_rescan(edit self, order: PageNote, archivist: Str, now: Mome
       and outcome_of(@collation, order.page) == :wanted(:ordered)
   }
 
+  // It sets aside the images that are on that page now, and no others.
+  claim if succeeds and (old self).is_sound() {
+    every name: PageName {
+      every image, place in @collation.places {
+        is_set_aside(@history, name, image)
+          == (is_set_aside(old @history, name, image)
+            or (name == order.page
+              and place is some(it)
+              and @collation.pages[it.page].name == name))
+      }
+    }
+  }
+
   page = @page_to_decide(order.page)
   if @collation.outcomes[page] is :wanted(_) {
     fail error.conflict("that page already has a rescan job", code: "already_wanted")
   }
 
+  set_aside = still_standing(@collation, page, @history)
   @collation.order_rescan(page)
-  @record(:rescan_order(order), archivist, now)
+  @record(:rescan_order(Order { page: order.page, note: order.note, set_aside }), archivist, now)
 }
 
 fn Volume.page_to_decide(self, name: PageName) -> Size {
