@@ -5,7 +5,6 @@
 - **Is a number that fits its place to be believed?** We believe it. If a clerk types 13, 13, 15 for pages 13, 14, 15, that's a repeat of 13 and a missed 14, and the later "13" is chosen. Only an archivist who looks at the images can tell.
 - **Should an image that was never placed stop a volume from closing?** It doesn't, since the spec's condition is about pages. The final list names such images.
 - **When an insert is moved, does its rescan go with it?** It doesn't. The clerk was sent to the old place, so the image may be of something else. It's left unplaced for an archivist to choose, and the insert gets a new job. A note of loss does go with it, though nobody was sent to look in the new place.
-- **Should a note of loss give way to an image that a correction finds?** It does, without asking. But an order for a rescan sets aside every earlier image of its page, even one that a correction puts there later. So a page that was ordered and then noted as lost stays lost until an archivist chooses that image, which only the list of images shows.
 - **Should moving an image unsettle the unnumbered ones beside it?** It doesn't, though they were placed by where it was.
 - **Are `a.tif`, `A.TIF` and `./a.tif` one file?** We take them for three, and let two volumes use the same name. On a scanner that takes them for one, a rescan could overwrite a picture unnoticed.
 - **Should a first scan be undoable?** It isn't. If it's reported for the wrong volume, an archivist has to order a rescan of each page.
@@ -22,7 +21,7 @@
 8. A volume's expected pages are those of its registered layout.
 9. A job's neighbors are the pages just before and after it, and their files are those pages' chosen images.
 10. A correction keeps the earlier rescans and decisions that are still right, within the limits below.
-11. A page that has a legible image isn't lost or wanting, unless an archivist has ordered a rescan of it.
+11. A page with a legible image is never lost or wanting, unless an order set aside that very image.
 12. The service never puts an image that names its run on any other run's page, or on an insert.
 
 ## Other rules
@@ -47,7 +46,8 @@ Archivists
 - Decisions wait for the first scan. An archivist may choose any image that no other page has chosen, even an illegible one. That doesn't move its neighbors.
 - A page with a chosen image can't be noted as lost until a rescan has been ordered for it.
 - A correction that changes the expected pages withdraws the open jobs, aligns each report again, and repeats each decision whose page is still expected. Pages are known by name, so renaming a run sets aside its rescans and decisions until the name is put back.
-- A note of loss gives way if a correction puts a legible image on its page, unless an order for a rescan came after that image. The note stays in the history, and holds again if the correction is taken back.
+- The images that an order set aside stay so for that page through any correction, until an archivist chooses one again. Any other legible image that a correction puts there settles the page if it's still wanted or lost. An order that was saved before the service recorded its images sets aside every earlier one.
+- A note of loss gives way, without asking, to such an image. The note stays in the history, and holds again if the correction is taken back.
 - A rescan is aligned again with whatever now lies between its job's neighbors. If a neighbor is gone, or is an insert that has moved past a page of the job, the stretch ends where that neighbor would have been. If the neighbor's whole run is gone or has changed places, the rescan is set aside unless its image at that end shows a number and the job's numbered pages are still there, in order.
 - A rescan that was saved before the service recorded its job's pages outlasts a neighbor that becomes a gap, but not one that was a dropped or moved insert. Its images are then unplaced, and an archivist can choose them.
 - A shelf mark is registered once, ignoring case, outer spaces and full-width forms.

@@ -53,7 +53,7 @@ An image is reported as `{file, number?, run?, legible}`. With a `run`, it's ali
 | `POST /volumes/:id/rescans/:job` | its clerk | Reports a scan of just that job's pages, in the same form |
 | `POST /volumes/:id/choices` | archivist | Chooses an image for a page, as `{page, file}` |
 | `POST /volumes/:id/losses` | archivist | Notes a page as lost, as `{page, note}` |
-| `POST /volumes/:id/rescans` | archivist | Sets aside a page's image or note of loss and orders a rescan, as `{page, note}` |
+| `POST /volumes/:id/rescans` | archivist | Sets aside the images that are now on a page, and any note of loss, and orders a rescan, as `{page, note}` |
 | `GET /volumes/:id/pages` | any | Shows the ordered list so far |
 | `POST /volumes/:id/close` | archivist | Closes the volume, and returns the final list |
 | `GET /volumes/:id/final` | any | Shows a closed volume's final list |
@@ -81,7 +81,8 @@ Closing
 Images
 - An unnumbered image that the service placed has one position, however the volume has been rescanned or corrected since. On each side of it, its report's next image is on the next page, or has since been chosen by an archivist. If it's at an end of its report, it's beside an end of the volume, the job's neighbor, the nearest numbered page outside the job, or the spot where such a page was dropped.
 - No report or decision deletes or alters an image, and no file name is used twice in a volume.
-- A page that has a legible image is never lost or wanting, even after a correction, unless an archivist has at some time ordered a rescan of it.
+- A page that has a legible image is never lost or wanting, even after a correction, unless an order set aside that very image.
+- An order for a rescan sets aside just the images that are on its page when it's given. No scan or correction brings one back for that page, unless it's an image that an archivist has at some time chosen for it.
 - When a report is aligned, a page that gets a legible image from it takes one of that report's over any older one, unless an archivist chose the older one.
 - Unless an archivist chose it, a chosen image is legible and doesn't show a number that its page lacks.
 - Unless an archivist put it there, an image that names its run is never on another run's page, or on an insert.
@@ -107,6 +108,7 @@ Every change to the store is checked, so that only archivists register, decide, 
 
 - Which layouts are refused. That's compared with a slow model.
 - Which page a numbered image goes to, when numbers repeat or come out of order. That's compared with a model that tries every reading, and tried on honest scans that go forward with any misses and retakes. A scan that names every run is compared with the same scan of runs that share no numbers.
-- Which of one report's images of a page is chosen, and which pages are listed as repeated.
+- Which of one report's images of a page is chosen, which one settles an ordered page after a correction, and which pages are listed as repeated.
+- That an image which an archivist chose, and then set aside, stays aside until it's chosen again.
 - That a correction keeps the earlier rescans and decisions, never puts a truthful rescan that was made in order on the wrong page, and can be taken back. These are tried on generated pairs of layouts. A rescan's image is still unplaced if the correction leaves it more than one position, or none, and NOTES.md says when a whole rescan is set aside.
 - The routes, their JSON and logging in, with simultaneous callers, crashes and a failing disk, and the largest volume on the built server.

@@ -109,7 +109,9 @@ pub fn Collation.splice(edit self, scanned: [Image], first: Size, end: Size) {
 
   // No older image is newly chosen.
   claim every page, outcome in @outcomes {
-    if outcome is :chosen(image) { image >= (old @images).size or outcome == (old @outcomes)[page] }
+    if outcome is :chosen(image) {
+      image >= (old @images).size or outcome == (old @outcomes)[page]
+    }
   }
 
   // An unnumbered image is only placed on the one page that the images beside it leave for it.
@@ -208,6 +210,14 @@ fn Collation.is_archivists_choice(self, page: Size) -> Bool {
 pub fn Collation.offer_another(edit self, page: Size) {
   for image in reverse 0..@images.size {
     if @images[image].legible and @places[image]?.page == page { return @offer(image) }
+  }
+}
+
+// Chooses a legible image for the page that it's on, unless that page has one.
+pub fn Collation.fall_back_on(edit self, image: Size) {
+  place = @places[image] else return
+  if @images[image].legible and @outcomes[place.page] is not :chosen(_) {
+    @outcomes[place.page] = :chosen(image)
   }
 }
 

@@ -27,11 +27,15 @@ pub spec fn has_order(history: [Entry], page: PageName) -> Bool {
 // A page that has a legible image is never lost or wanting, unless an order set aside that very
 // image. Such an image would be in neither the list of pages nor that of unplaced files.
 pub spec fn hides_no_image(collation: Collation, history: [Entry]) -> Bool {
-  every image, place in collation.places {
-    if place is some(it) and collation.images[image].legible {
-      collation.outcomes[it.page] is :chosen(_)
-        or is_set_aside(history, collation.pages[it.page].name, image)
-    }
+  every image in 0..collation.images.size { is_not_hidden(collation, history, image) }
+}
+
+pub spec fn is_not_hidden(collation: Collation, history: [Entry], image: Size) -> Bool {
+  if collation.places.get(image) is some(some(place)) and collation.images[image].legible {
+    collation.outcomes[place.page] is :chosen(_)
+      or is_set_aside(history, collation.pages[place.page].name, image)
+  } else {
+    true
   }
 }
 

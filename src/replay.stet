@@ -7,12 +7,16 @@ import ./decisions { decisions_are_recorded, has_loss }
 import ./guesses { has_no_guesses, stays_sure }
 import ./history { Entry }
 import ./layout { Page }
-import ./orders { follows_orders, has_order }
+import ./orders {
+  SetAside, follows_orders, has_order, hides_no_image, image_count, is_set_aside, is_not_hidden,
+  revives_no_image,
+}
 import ./stretch { PageIndex }
 
 // An archivist's decision stands if its page is still expected, but a page that turns out to have
 // an image isn't lost.
 pub fn replay(pages: List<Page>, history: [Entry], images: [Image]) -> Collation {
+  proved require pages.all_distinct(page => page.name)
   claim result.images == images and result.pages == pages
   claim has_no_guesses(result, history) and decisions_are_recorded(result, history)
   claim follows_orders(result, history) and result.has_true_lacks()
@@ -22,11 +26,12 @@ pub fn replay(pages: List<Page>, history: [Entry], images: [Image]) -> Collation
   var collation = Collation(pages)
   for at, entry in history {
     invariant collation.images == images[..collation.images.size]
+    invariant collation.images.size == image_count(history[..at])
 
     // The collation so far is that of a volume whose history ended here.
     invariant has_no_guesses(collation, history[..at])
       and decisions_are_recorded(collation, history[..at])
-    invariant follows_orders(collation, history[..at]) and collation.has_true_lacks()
+    invariant revives_no_image(collation, history[..at]) and collation.has_true_lacks()
 
     spec was = collation
     match entry.event {
@@ -57,7 +62,46 @@ pub fn replay(pages: List<Page>, history: [Entry], images: [Image]) -> Collation
   }
 
   if collation.images.size != images.size { panic("every image came with a scan") }
+  settle_the_rest(edit collation, history)
   collation
+}
+
+// Gives each page that's still wanted or lost its best legible image that no order set aside. This
+// comes last, so that such an image never stands in the way of the rescan that was ordered.
+fn settle_the_rest(edit collation: Collation, history: [Entry]) {
+  claim collation.pages == old collation.pages and collation.images == old collation.images
+  claim collation.places == old collation.places
+  claim if (old collation).has_true_lacks() { collation.has_true_lacks() }
+  claim hides_no_image(collation, history)
+  claim every page, outcome in collation.outcomes {
+    outcome == (old collation.outcomes)[page]
+      or ((old collation.outcomes)[page] is not :chosen(_)
+        and outcome is :chosen(image)
+        and not is_set_aside(history, collation.pages[page].name, image))
+  }
+
+  set_aside = SetAside(history)
+  ranked = best_first(collation.images, history)
+  for at, image in ranked {
+    invariant every done in ranked[..at] { is_not_hidden(collation, history, done) }
+
+    place = collation.places[image] else continue
+    if not set_aside.has(collation.pages[place.page].name, image) { collation.fall_back_on(image) }
+  }
+}
+
+// The latest report's images come first. Of those, the ones that show a number do, from the last.
+fn best_first(images: [Image], history: [Entry]) -> List<Size> {
+  claim every image in 0..images.size { result.has(image) }
+
+  var reports = List<Int>()  // one for each image
+  for at, entry in history {
+    if entry.event is :scan(scan) { reports.grow_by(scan.images, at) }
+  }
+
+  List
+    .filled_by(images.size, image => Size(image))
+    .sorted_by(image => (-reports[image], images[image].number is none, -image))
 }
 
 // A choice has taken the image that the corrected pages gave to this one. So any note of loss holds
@@ -75,9 +119,9 @@ fn settle_again(edit collation: Collation, page: Size, history: [Entry]) {
     has_loss(history, collation.pages[page].name, note)
   }
 
-  claim collation.outcomes[page] is :chosen(_)
-    or has_order(history, collation.pages[page].name)
-    or not collation.has_image_on(page, legible: true)
+  claim if collation.outcomes[page] is :chosen(_) {
+    not has_order(history, collation.pages[page].name)
+  }
 
   name = collation.pages[page].name
   var is_ordered = false

@@ -220,6 +220,75 @@ test "unless the archivist had set that one aside" {
   expect files_under(volume, plain_layout(3)) == "s1 - r1"
 }
 
+// ## Orders
+
+fn order(edit volume: Volume, page: PageName) {
+  volume.order_rescan(PageNote { page, note: "look again" }, "ann", today)
+}
+
+// Page 2 is noted as lost and then ordered, while a wrong insert leaves its image unplaced.
+fn ordered_in_vain(text: Str) -> Volume {
+  var volume = scanned(with_insert(plain_layout(3), 1), scan("s", text))
+  lose(edit volume, PageName { part: "x", number: 1 })
+  lose(edit volume, a(2))
+  order(edit volume, a(2))
+  volume
+}
+
+test "an ordered page that's still wanted takes a legible image that the order didn't set aside" {
+  expect files_under(ordered_in_vain("1 - 3"), plain_layout(3)) == "s1 s2 s3"
+  expect files_under(ordered_in_vain("1 -? 3"), plain_layout(3)) == "s1 - s3"
+}
+
+test "but it keeps a legible rescan that answered the order" {
+  var volume = ordered_in_vain("1 - 3")
+  is_legible = each(true, false)
+  rescan(edit volume, scan("r", if is_legible { "2" } else { "2?" }))
+  expect files_under(volume, plain_layout(3)) == if is_legible { "s1 r1 s3" } else { "s1 s2 s3" }
+}
+
+test "an image stays set aside after it has been off its page, and only for that page" {
+  var volume = scanned(plain_layout(3), scan("s", "1 - 3"))
+  order(edit volume, a(2))
+  volume = corrected(volume, with_insert(with_gap(plain_layout(3), 2, 2), 1))
+  expect files(volume.collation) == "s1 s2 s3"
+  expect files_under(volume, plain_layout(3)) == "s1 - s3"
+}
+
+test "an image that's chosen again is set aside again by the next order, but isn't listed twice" {
+  var volume = scanned(plain_layout(1), scan("s", "1"))
+  order(edit volume, a(1))
+  volume.choose(Choice { page: a(1), file: "s1" }, "ann", today)
+  expect files_under(volume, plain_layout(2)) == "s1 -"
+  order(edit volume, a(1))
+  expect files_under(volume, plain_layout(2)) == "- -"
+  expect volume.history.last()?.event is some(:rescan_order(last)) and last.set_aside == []
+}
+
+test "of the images that weren't set aside, the usual one is chosen" {
+  // Until the other run is dropped, no "1" can be placed.
+  both = Layout { runs: plain_layout(1).runs + [Run { name: "b", first: 1, last: 1 }] }
+  var volume = scanned(both, scan("s", "1"))
+  rescan(edit volume, scan("r", "1 1 1"))
+  volume.choose(Choice { page: a(1), file: "r3" }, "ann", today)
+  order(edit volume, a(1))
+  expect files_under(volume, plain_layout(1)) == "r2"
+
+  images = scan("s", "1 - 1 1 -")
+  reports = scanned(plain_layout(1), images[..2]).history + scanned(both, images[2..]).history
+  expect best_first(images, reports) == [3, 2, 4, 0, 1]
+}
+
+test "an order that was saved without its images sets aside all the earlier ones" {
+  volume = ordered_in_vain("1 - 3")
+  var history = copy volume.history
+  for edit entry in history {
+    if edit entry.event is :rescan_order(saved) { saved.set_aside = none }
+  }
+
+  expect files(replay(plain_layout(3).pages(), history, volume.collation.images)) == "s1 - s3"
+}
+
 // ## Any correction
 
 // The file is named for the page that it shows.

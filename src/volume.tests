@@ -132,6 +132,91 @@ test "so can one that changes the runs, gaps and inserts" (
   expect volume.collation == before.collation
 }
 
+// ## Decisions among corrections
+
+// Up to three numbered pages, and perhaps an insert, which is at the front if its spot is 0.
+type Few = Int where 0 <= it <= 3
+data Booklet { last: Few, spot: Few? }
+
+fn Booklet.layout(self) -> Layout {
+  last = max(@last, 1)
+  spot = @spot else return plain_layout(last)
+  after: PageName? = if spot == 0 { none } else { name(min(spot, last)) }
+  Layout { ..plain_layout(last), inserts: [Insert { name: "x", after }] }
+}
+
+type Act = report(Shots) | choose(Few, u8) | lose(Few) | order(Few) | correct(Booklet)
+
+// Page 0 is the insert's.
+fn booklet_page(number: Few) -> PageName {
+  if number == 0 { PageName { part: "x", number: 1 } } else { name(number) }
+}
+
+fn Volume.act(edit self, act: Act) {
+  note = Note("note {@history.size}")
+  match act {
+    :report(shots) => @take_step(:report(shots))
+    :choose(page, image) =>
+      @choose(Choice { page: booklet_page(page), file: "{image % 8}" }, "ann", today)
+    :lose(page) => @note_loss(PageNote { page: booklet_page(page), note }, "ann", today)
+    :order(page) => @order_rescan(PageNote { page: booklet_page(page), note }, "ann", today)
+    :correct(booklet) =>
+      @correct(Description { ..@description, layout: booklet.layout() }, "ann", today)
+  }
+}
+
+fn begun(booklet: Booklet) -> Volume {
+  var volume = claimed(booklet.layout())
+  volume.take_step(:report([(1, true), (none, true), (3, true)]))
+  volume
+}
+
+test "an order sets aside just the images on its page, until an archivist chooses one again" (
+  booklet: Booklet,
+  acts: List<Act>,
+) {
+  var volume = begun(booklet), set_aside = Set<(PageName, Int)>(), restored = Set<(PageName, Int)>()
+  for act in acts {
+    volume.act(act) catch _ { continue }
+    collation = volume.collation
+    for image, place in collation.places {
+      page = place?.page else continue
+      key = (collation.pages[page].name, Int(image))
+      is_chosen = collation.outcomes[page] == :chosen(image)
+      if act is :order(number) and booklet_page(number) == key.0 {
+        set_aside.add(key)
+        _ = restored.swap_remove(key)
+      }
+
+      if act is :choose(number, _) and booklet_page(number) == key.0 and is_chosen {
+        restored.add(key)
+      }
+
+      if set_aside.has(key) {
+        expect restored.has(key) or not is_chosen
+      } else if collation.images[image].legible {
+        expect collation.outcomes[page] is :chosen(_)
+      }
+    }
+  }
+}
+
+test "after any decisions and corrections, one more correction can be taken back" (
+  booklet: Booklet,
+  acts: List<Act>,
+  wrong: Booklet,
+) {
+  var volume = begun(booklet)
+  for act in acts {
+    volume.act(act) catch _ {}
+  }
+
+  before = copy volume
+  volume.act(:correct(wrong))
+  volume.correct(before.description, "ann", today)
+  expect volume.collation == before.collation
+}
+
 // ## Limits
 
 test "a volume whose history is full can still be settled and closed" {
