@@ -613,6 +613,28 @@ test "an image that an order set aside stays so through a correction" with scena
   })
 }
 
+test "a note of loss holds only while its insert is where it was looked for" with scenarios {
+  with_server(() => {
+    (head, path) = begun(receipt_after(1), tifs("", "1 2 3 4"))
+    expect head.post("{path}/losses", receipt_note).text_at("status") == "complete"
+    expect head.put(path, description("1", receipt_after(3))).status() == 200
+    expect listed(head.get("{path}/pages")) == "1.tif 2.tif 3.tif missed 4.tif"
+    expect head.post("{path}/close", "").status() == 409
+
+    found = head.get("{path}/findings")
+    expect jobs(found) == "receipt1"
+    expect found.json_at("rescans.0.after.page") == `{"part":"main","number":3}`
+    expect found.json_at("rescans.0.before.page") == `{"part":"main","number":4}`
+    expect head.get("{path}/history").json_at("history.1.event")
+      == `{"type":"loss",` + receipt_note[1..]
+
+    kill()
+    start([])
+    expect head.put(path, description("1", receipt_after(1))).status() == 200
+    expect head.post("{path}/close", "").text_at("pages.1.lost") == "not in the book"
+  })
+}
+
 // ## Closing
 
 test "a volume closes once every page is accounted for, and gives its images in order"
