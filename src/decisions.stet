@@ -1,13 +1,34 @@
 // What ties an archivist's decisions in a volume's history to its pages.
 import ./collation { Collation, Outcome }
-import ./history { Entry }
-import ./layout { Note, PageName }
+import ./guesses { are_inserted }
+import ./history { Entry, Spot }
+import ./layout { Note, Page, PageName }
+
+// Where a page is. For an insert's page, that's the insert's `after`.
+pub fn spot_of(pages: [Page], at: Size) -> Spot {
+  require at < pages.size
+  claim match result {
+    :in_run => not pages[at].is_inserted
+    :after(none) => are_inserted(pages, 0, at + 1)
+    :after(some(name)) => any numbered in 0..at {
+      pages[numbered].name == name
+        and not pages[numbered].is_inserted
+        and are_inserted(pages, numbered + 1, at + 1)
+    }
+  }
+
+  if not pages[at].is_inserted { return :in_run }
+  :after(pages[..at].last_where(page => not page.is_inserted)?.name)
+}
 
 // A page counts as lost, or an image as placed by an archivist, only if the history has that very
 // decision. So neither a scan nor a correction can invent one, or move one to another page.
+// Nor does a note of loss follow an insert to where nobody looked for it.
 pub spec fn decisions_are_recorded(collation: Collation, history: [Entry]) -> Bool {
   (every page, outcome in collation.outcomes {
-    if outcome is :lost(note) { has_loss(history, collation.pages[page].name, note) }
+    if outcome is :lost(note) {
+      has_loss(history, collation.pages[page].name, spot_of(collation.pages, page), note)
+    }
   })
     and every image, place in collation.places {
       if place is some(it) and it.by_archivist {
@@ -16,10 +37,13 @@ pub spec fn decisions_are_recorded(collation: Collation, history: [Entry]) -> Bo
     }
 }
 
-pub spec fn has_loss(history: [Entry], page: PageName, note: Note) -> Bool {
+pub spec fn has_loss(history: [Entry], page: PageName, spot: Spot, note: Note) -> Bool {
   last = history.last() else return false
-  (last.event is :loss(loss) and loss.page == page and loss.note == note)
-    or has_loss(history[..history.size - 1], page, note)
+  (last.event is :loss(loss)
+      and loss.page == page
+      and loss.note == note
+      and (loss.spot is none or loss.spot == spot))
+    or has_loss(history[..history.size - 1], page, spot, note)
 }
 
 spec fn has_choice(history: [Entry], page: PageName, file: Str) -> Bool {

@@ -9,7 +9,7 @@ pub data Entry is Json { by: Text, at: Moment, event: Event }
 pub type Event =
   | scan(Scan)
   | choice(Choice)
-  | loss(PageNote)
+  | loss(Loss)
   | rescan_order(Order)
   | correction
   | closing
@@ -36,6 +36,19 @@ pub data Landmarks { after: PageName?, pages: List<PageName>, before: PageName? 
 
 pub data Choice is Json { page: PageName, file: FileName }
 pub data PageNote is Json { page: PageName, note: Note }
+
+// Where a page is looked for. An insert's page is after a numbered page, or with none, at the
+// front.
+pub type Spot = in_run | after(PageName?)
+
+pub data Loss {
+  page: PageName,
+  note: Note,
+  spot: Spot? = none,  // none if it was saved by an early release
+}
+
+pub Loss is Json { skip spot }
+pub Loss is store.Row
 
 // An order for a rescan sets aside the images that are on its page. It doesn't list again those
 // that an earlier order set aside for that page, so ordering a page many times takes little room.

@@ -3,7 +3,7 @@
 // Carrying the old places over wouldn't do: with one more page between its neighbors, an unnumbered
 // image no longer has just one position.
 import ./collation { Collation, Image }
-import ./decisions { decisions_are_recorded, has_loss }
+import ./decisions { decisions_are_recorded, has_loss, spot_of }
 import ./guesses { has_no_guesses, stays_sure }
 import ./history { Entry }
 import ./layout { Page }
@@ -116,7 +116,7 @@ fn settle_again(edit collation: Collation, page: Size, history: [Entry]) {
   }
 
   claim if collation.outcomes[page] is :lost(note) {
-    has_loss(history, collation.pages[page].name, note)
+    has_loss(history, collation.pages[page].name, spot_of(collation.pages, page), note)
   }
 
   claim if collation.outcomes[page] is :chosen(_) {
@@ -124,10 +124,13 @@ fn settle_again(edit collation: Collation, page: Size, history: [Entry]) {
   }
 
   name = collation.pages[page].name
+  spec spot = spot_of(collation.pages, page)
   var is_ordered = false
   for at, entry in history {
     invariant collation.outcomes[page] is not :chosen(_)
-    invariant if collation.outcomes[page] is :lost(note) { has_loss(history[..at], name, note) }
+    invariant if collation.outcomes[page] is :lost(note) {
+      has_loss(history[..at], name, spot, note)
+    }
 
     match entry.event {
       :loss(loss) if loss.page == name => collation.note_loss(page, loss.note)

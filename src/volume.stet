@@ -3,9 +3,9 @@ import error
 import json { Json }
 import server/store
 import ./collation { Collation, Image, keeps_images }
-import ./decisions { changes_only, decisions_are_recorded, outcome_of, settles_only }
+import ./decisions { changes_only, decisions_are_recorded, outcome_of, settles_only, spot_of }
 import ./guesses { has_no_guesses, stays_sure }
-import ./history { Choice, Entry, Event, Order, PageNote, Scan }
+import ./history { Choice, Entry, Event, Loss, Order, PageNote, Scan }
 import ./layout { Layout, Note, PageName, max_pages }
 import ./orders { follows_orders, is_set_aside, still_standing }
 import ./replay { replay }
@@ -330,13 +330,19 @@ pub fn Volume.note_loss(edit self, loss: PageNote, archivist: Str, now: Moment) 
       and outcome_of(@collation, loss.page) == :lost(loss.note)
   }
 
+  // Only a note from an early release holds wherever its page is.
+  claim if succeeds {
+    @history.last()?.event is some(:loss(saved)) and saved.spot is not none
+  }
+
   page = @page_to_decide(loss.page)
   if @collation.outcomes[page] is :chosen(_) {
     fail error.conflict("that page has a chosen image", code: "page_has_image")
   }
 
   @collation.note_loss(page, loss.note)
-  @record(:loss(loss), archivist, now)
+  spot = spot_of(@collation.pages, page)
+  @record(:loss(Loss { page: loss.page, note: loss.note, spot }), archivist, now)
 }
 
 // Sets aside a page's chosen image or its note of loss, so that it gets a rescan job.
