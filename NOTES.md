@@ -4,7 +4,7 @@
 - **Several unnumbered images in a row.** We take it that their neighbors leave one position for each when there are exactly as many pages between the neighbors as images. A clerk who repeats one unnumbered page and misses the next one isn't noticed. The stricter reading would place only a lone image, and send every two-sided insert to an archivist.
 - **Is a number that fits its place to be believed?** We believe it. If a clerk types 13, 13, 15 for pages 13, 14, 15, that's a repeat of 13 and a missed 14, and the later "13" is chosen. Only an archivist who looks at the images can tell.
 - **Should an image that was never placed stop a volume from closing?** It doesn't, since the spec's condition is about pages. The final list names such images.
-- **When an insert is moved, does its rescan go with it?** It doesn't. The clerk was sent to the old place, so the image may be of something else. It's left unplaced for an archivist to choose, and the insert gets a new job. A note of loss does go with it, though nobody was sent to look in the new place.
+- **When an insert is moved, does its rescan go with it?** It doesn't. The clerk was sent to the old place, so the image may be of something else. It's left unplaced for an archivist to choose, and the insert gets a new job.
 - **Should moving an image unsettle the unnumbered ones beside it?** It doesn't, though they were placed by where it was.
 - **Are `a.tif`, `A.TIF` and `./a.tif` one file?** We take them for three, and let two volumes use the same name. On a scanner that takes them for one, a rescan could overwrite a picture unnoticed.
 - **Should a first scan be undoable?** It isn't. If it's reported for the wrong volume, an archivist has to order a rescan of each page.
@@ -48,6 +48,7 @@ Archivists
 - A correction that changes the expected pages withdraws the open jobs, aligns each report again, and repeats each decision whose page is still expected. Pages are known by name, so renaming a run sets aside its rescans and decisions until the name is put back.
 - The images that an order set aside stay so for that page through any correction, until an archivist chooses one again. Any other legible image that a correction puts there settles the page if it's still wanted or lost. An order that was saved before the service recorded its images sets aside every earlier one.
 - A note of loss gives way, without asking, to such an image. The note stays in the history, and holds again if the correction is taken back.
+- A note of loss on an insert's page holds only while the insert's `after` is what it was when the note was made. It holds again if the insert is moved back, unless a rescan of that page has been ordered since, wherever it was then. A note that was saved before the service recorded its spot holds anywhere.
 - A rescan is aligned again with whatever now lies between its job's neighbors. If a neighbor is gone, or is an insert that has moved past a page of the job, the stretch ends where that neighbor would have been. If the neighbor's whole run is gone or has changed places, the rescan is set aside unless its image at that end shows a number and the job's numbered pages are still there, in order.
 - A rescan that was saved before the service recorded its job's pages outlasts a neighbor that becomes a gap, but not one that was a dropped or moved insert. Its images are then unplaced, and an archivist can choose them.
 - A shelf mark is registered once, ignoring case, outer spaces and full-width forms.

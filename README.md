@@ -77,6 +77,7 @@ Closing
 - A volume closes exactly when it's open and every expected page has one chosen image or a note of loss, and a closed volume never changes.
 - The final list has one line for each page of the layout, in order, with either the file of an image that's placed on that page or the note of loss. No image or file name is on two lines, and the list names every unplaced file.
 - A decision settles the page that it names, and no other. Every note of loss, and every image that an archivist placed, has that very decision in the history, so no scan or correction can invent one or move it to another page.
+- An insert's page is lost only while it follows the numbered page that it followed when the note was made, or is still at the front.
 
 Images
 - An unnumbered image that the service placed has one position, however the volume has been rescanned or corrected since. On each side of it, its report's next image is on the next page, or has since been chosen by an archivist. If it's at an end of its report, it's beside an end of the volume, the job's neighbor, the nearest numbered page outside the job, or the spot where such a page was dropped.
@@ -95,7 +96,7 @@ Rescans
 
 ### Where the proofs stop
 
-- The rules on a volume's pages, file names, jobs, images and decisions are proved of whatever any route saves, starting from an empty store. Volumes that an earlier release saved aren't checked against them.
+- The rules on a volume's pages, file names, jobs, images and decisions are proved of whatever any route saves, starting from an empty store. Volumes that an earlier release saved aren't checked against them. Its orders are taken to set aside every earlier image, and its notes of loss to hold wherever their insert is.
 - The proofs end at the values that a route is given and returns. Reading a request, picking its volume and writing the reply's JSON are only tested.
 - They're about calls that return, and take Stet's store on trust. Closing and the final list are proved to succeed when they should. That any other valid request is accepted is only tested.
 - They believe the clerk. Nothing looks at the pictures.
@@ -111,4 +112,5 @@ Every change to the store is checked, so that only archivists register, decide, 
 - Which of one report's images of a page is chosen, which one settles an ordered page after a correction, and which pages are listed as repeated.
 - That an image which an archivist chose, and then set aside, stays aside until it's chosen again.
 - That a correction keeps the earlier rescans and decisions, never puts a truthful rescan that was made in order on the wrong page, and can be taken back. These are tried on generated pairs of layouts. A rescan's image is still unplaced if the correction leaves it more than one position, or none, and NOTES.md says when a whole rescan is set aside.
+- That a note of loss holds again when its insert is moved back.
 - The routes, their JSON and logging in, with simultaneous callers, crashes and a failing disk, and the largest volume on the built server.

@@ -50,6 +50,8 @@ pub data Loss {
 pub Loss is Json { skip spot }
 pub Loss is store.Row
 
+pub fn Loss.holds_at(self, spot: Spot) -> Bool { @spot is none or @spot == spot }
+
 // An order for a rescan sets aside the images that are on its page. It doesn't list again those
 // that an earlier order set aside for that page, so ordering a page many times takes little room.
 pub data Order {

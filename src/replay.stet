@@ -14,7 +14,7 @@ import ./orders {
 import ./stretch { PageIndex }
 
 // An archivist's decision stands if its page is still expected, but a page that turns out to have
-// an image isn't lost.
+// an image isn't lost, and nor is an insert that has been moved.
 pub fn replay(pages: List<Page>, history: [Entry], images: [Image]) -> Collation {
   proved require pages.all_distinct(page => page.name)
   claim result.images == images and result.pages == pages
@@ -50,7 +50,9 @@ pub fn replay(pages: List<Page>, history: [Entry], images: [Image]) -> Collation
         }
       }
       :loss(loss) => if index.find(loss.page) is some(page) {
-        if collation.outcomes[page] is not :chosen(_) { collation.note_loss(page, loss.note) }
+        if collation.outcomes[page] is not :chosen(_) and loss.holds_at(spot_of(pages, page)) {
+          collation.note_loss(page, loss.note)
+        }
       }
       :rescan_order(order) => if index.find(order.page) is some(page) {
         collation.order_rescan(page)
@@ -124,7 +126,7 @@ fn settle_again(edit collation: Collation, page: Size, history: [Entry]) {
   }
 
   name = collation.pages[page].name
-  spec spot = spot_of(collation.pages, page)
+  spot = spot_of(collation.pages, page)
   var is_ordered = false
   for at, entry in history {
     invariant collation.outcomes[page] is not :chosen(_)
@@ -133,7 +135,8 @@ fn settle_again(edit collation: Collation, page: Size, history: [Entry]) {
     }
 
     match entry.event {
-      :loss(loss) if loss.page == name => collation.note_loss(page, loss.note)
+      :loss(loss) if loss.page == name and loss.holds_at(spot) =>
+        collation.note_loss(page, loss.note)
       :rescan_order(order) if order.page == name => {
         collation.order_rescan(page)
         is_ordered = true

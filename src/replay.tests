@@ -1,6 +1,7 @@
 // Corrections of a layout, made through a volume so that its history is the real one.
+import ./collation { Outcome }
 import ./history { Choice, PageNote }
-import ./layout { Gap, Insert, Layout, PageName, PageNumber, Run }
+import ./layout { Gap, Insert, Layout, Note, PageName, PageNumber, Run }
 import ./samples { Sketch, plain_layout, scan }
 import ./volume { Description, Report, Volume }
 
@@ -220,6 +221,65 @@ test "unless the archivist had set that one aside" {
   expect files_under(volume, plain_layout(3)) == "s1 - r1"
 }
 
+// ## Notes of loss on an insert
+
+const x1 = PageName { part: "x", number: 1 }
+
+fn outcome_under(volume: Volume, layout: Layout) -> Outcome {
+  collation = corrected(volume, layout).collation
+  collation.outcomes[collation.find_page(x1) else panic("the layout has that page")]
+}
+
+test "a note of loss doesn't follow an insert from the front, or to a run of its name" {
+  front = Layout { ..plain_layout(2), inserts: [Insert { name: "x", after: none }] }
+  var volume = scanned(front, scan("s", "2"))
+  lose(edit volume, x1)
+  expect outcome_under(volume, Layout { ..front, runs: plain_layout(3).runs }) == :lost("torn")
+  expect outcome_under(volume, with_insert(plain_layout(2), 1)) == :wanted(:missed)
+
+  as_run = Layout { runs: [Run { name: "x", first: 1, last: 1 }] }
+  expect outcome_under(volume, as_run) == :wanted(:missed)
+}
+
+test "nor does it when a choice takes the image that the moved insert got" {
+  var volume = scanned(with_insert(plain_layout(3), 1), scan("s", "1 2 - 3"))
+  lose(edit volume, x1)
+  volume.choose(Choice { page: a(3), file: "s3" }, "ann", today)
+  expect outcome_under(volume, with_insert(plain_layout(3), 2)) == :wanted(:missed)
+}
+
+test "a note of loss that was saved without its spot holds anywhere" {
+  var volume = scanned(with_insert(plain_layout(2), 1), scan("s", "1 2"))
+  lose(edit volume, x1)
+  var history = copy volume.history
+  for edit entry in history {
+    if edit entry.event is :loss(saved) { saved.spot = none }
+  }
+
+  pages = with_insert(plain_layout(2), 2).pages()
+  expect replay(pages, history, volume.collation.images).outcomes[2] == :lost("torn")
+}
+
+test "each page has the last note that was made with its insert's present `after`" (
+  rounds: List<(Sketch, [Bool; 16])>,
+) {
+  var volume = scanned(plain_layout(1), []), notes = Map<(Page, PageName?), Note>()
+  for (sketch, is_lost) in rounds.first_items(6) {
+    layout = sketch.layout()
+    volume = corrected(volume, layout)
+    for at, page in layout.pages() {
+      key = (page, spot(layout, page))
+      expected = notes.get(key).map(note => Outcome.lost(note)) else :wanted(:missed)
+      expect volume.collation.outcomes[at] == expected
+      if is_lost[at] {
+        note = Note("note {volume.history.size}")
+        volume.note_loss(PageNote { page: page.name, note }, "ann", today)
+        notes[key] = note
+      }
+    }
+  }
+}
+
 // ## Orders
 
 fn order(edit volume: Volume, page: PageName) {
@@ -335,7 +395,7 @@ fn numbered_through(take layout: Layout) -> Layout {
   layout
 }
 
-test "whatever becomes of the gaps and inserts, numbered rescans and notes of loss are kept" (
+test "whatever becomes of the gaps and inserts, numbered rescans and true notes of loss are kept" (
   was: Sketch,
   now: Sketch,
   is_lost: [Bool; 16],
@@ -346,14 +406,15 @@ test "whatever becomes of the gaps and inserts, numbered rescans and notes of lo
     (before.is_gap[run][2], after.is_gap[run][2]) = (false, false)
   }
 
-  volume = rescanned(numbered_through(before.layout()), is_lost, [false; 16])
-  collation = corrected(volume, numbered_through(after.layout())).collation
+  (registered, real) = (numbered_through(before.layout()), numbered_through(after.layout()))
+  volume = rescanned(registered, is_lost, [false; 16])
+  collation = corrected(volume, real).collation
   for at, page in volume.collation.pages {
     now_at = collation.find_page(page.name) else continue
     if is_lost[at] {
       // The picture of an insert that's dropped or moved may now fit only the lost page.
       has_image = collation.places.any(place => place?.page == now_at)
-      expect has_image or collation.outcomes[now_at] == :lost("torn")
+      expect has_image or collation.outcomes[now_at] == after_loss(page, registered, real)
     } else if not page.is_inserted {
       expect collation.chosen_file(now_at) == picture(page).file
     }
@@ -381,9 +442,14 @@ test "no correction puts a rescan on a page that it doesn't show, or drops a tru
 
   for at, page in registered {
     if is_lost[at] and collation.find_page(page.name) is some(now_at) {
-      expect collation.outcomes[now_at] == :lost("torn")
+      expect collation.outcomes[now_at] == after_loss(page, before, after)
     }
   }
+}
+
+// What a correction leaves of a page that was lost, if it finds no image of it.
+fn after_loss(page: Page, was: Layout, now: Layout) -> Outcome {
+  if spot(was, page) == spot(now, page) { :lost("torn") } else { :wanted(:missed) }
 }
 
 // The page that an inserted page's insert follows.
