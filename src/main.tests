@@ -635,6 +635,22 @@ test "a note of loss holds only while its insert is where it was looked for" wit
   })
 }
 
+// ## File names
+
+test "a rescan can't overwrite a picture by a difference of case" with scenarios {
+  with_server(() => {
+    (head, path) = begun(runs([("main", 1, 2)]), tifs("", "1").replace("1.tif", "a.tif"))
+    rescan = tifs("", "2")
+    refused = head.post("{path}/rescans/1", rescan.replace("1.tif", "A.TIF"))
+    expect refused.status() == 409 and refused.text_at("error") == "file_reused"
+    expect head.post("{path}/rescans/1", rescan.replace("1.tif", "B.TIF")).status() == 200
+
+    misspelled = `{"page":{"part":"main","number":2},"file":"b.tif"}`
+    expect head.post("{path}/choices", misspelled).text_at("error") == "unknown_image"
+    expect listed(head.post("{path}/close", "")) == "a.tif B.TIF"
+  })
+}
+
 // ## Closing
 
 test "a volume closes once every page is accounted for, and gives its images in order"
