@@ -1,6 +1,7 @@
 // A bound volume, from its registration until it's closed.
 import error
 import json { Json }
+import unicode
 import server/store
 import ./collation { Collation, Image, keeps_images }
 import ./decisions { changes_only, decisions_are_recorded, outcome_of, settles_only, spot_of }
@@ -60,6 +61,11 @@ pub type Volume {
     if (old self).has_distinct_files() { @has_distinct_files() }
   }
 
+  // No new file could overwrite another, even if an early release let the old ones clash.
+  claim every pub method {
+    overwrites_nothing(@collation.images, (old self).collation.images.size)
+  }
+
   // No unnumbered image is on a page that was guessed, whatever has been rescanned or corrected.
   claim every pub method {
     if has_no_guesses((old self).collation, (old self).history) {
@@ -112,10 +118,20 @@ pub spec fn Volume.has_distinct_files(self) -> Bool {
   @collation.images.all_distinct(image => image.file)
 }
 
+// Each image from `start` on has a name that differs from every earlier one by more than its case.
+spec fn overwrites_nothing(images: [Image], start: Int) -> Bool {
+  every at in max(start, 0)..images.size {
+    every earlier in 0..at {
+      not unicode.equals_no_case(images[earlier].file, images[at].file)
+    }
+  }
+}
+
 // All that a new volume has and every method keeps. `State.rules` claims it of each stored volume.
 pub spec fn Volume.is_sound(self) -> Bool {
   @has_registered_pages()
     and @has_distinct_files()
+    and overwrites_nothing(@collation.images, 0)
     and @has_right_jobs()
     and has_no_guesses(@collation, @history)
     and decisions_are_recorded(@collation, @history)
@@ -269,6 +285,10 @@ fn Volume.splice(
 
 fn Volume.check_report(self, report: Report, clerk: Str) {
   claim if succeeds { @stage is not :closed and @holder == clerk }
+  claim if succeeds {
+    overwrites_nothing(@collation.images + report.images, @collation.images.size)
+  }
+
   claim if succeeds and @has_distinct_files() {
     (@collation.images + report.images).all_distinct(image => image.file)
   }
