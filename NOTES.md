@@ -6,7 +6,6 @@
 - **Should an image that was never placed stop a volume from closing?** It doesn't, since the spec's condition is about pages. The final list names such images.
 - **When an insert is moved, does its rescan go with it?** It doesn't. The clerk was sent to the old place, so the image may be of something else. It's left unplaced for an archivist to choose, and the insert gets a new job.
 - **Should moving an image unsettle the unnumbered ones beside it?** It doesn't, though they were placed by where it was.
-- **Are `a.tif`, `A.TIF` and `./a.tif` one file?** We take them for three, and let two volumes use the same name. On a scanner that takes them for one, a rescan could overwrite a picture unnoticed.
 - **Should a first scan be undoable?** It isn't. If it's reported for the wrong volume, an archivist has to order a rescan of each page.
 - **Should the history keep earlier layouts?** It records only who corrected a volume, and when. Taking a correction back needs a copy of the old layout, and of two archivists who correct at once, the later wins.
 
@@ -23,6 +22,7 @@
 10. A correction keeps the earlier rescans and decisions that are still right, within the limits below.
 11. A page with a legible image is never lost or wanting, unless an order set aside that very image.
 12. The service never puts an image that names its run on any other run's page, or on an insert.
+13. No report is accepted whose file could overwrite another of the volume's by a difference of case.
 
 ## Other rules
 Aligning
@@ -37,7 +37,7 @@ Aligning
 Claims and rescans
 - One claim covers a volume's first scan and its rescans. It lasts until the volume is returned or closed, even if its clerk is dismissed. A clerk may have several volumes, and an archivist may act as a clerk.
 - A volume with nothing left to scan can't be claimed.
-- The first scan is one report. A file name can be used once in a volume, since a second use would overwrite the picture.
+- The first scan is one report. A volume that was saved with file names that differ only in case keeps them, and can be finished.
 - A rescan's image of a page outside its job, even of a neighbor, is kept but unplaced.
 - Whatever a rescan doesn't supply gets a new job. A clerk who can't find a page reports no images, with a remark.
 - A job is withdrawn when an archivist settles one of its pages, and its other pages get new jobs. A report on it then gets 409.

@@ -39,6 +39,8 @@ An image is reported as `{file, number?, run?, legible}`. With a `run`, it's ali
 
 **Where runs share their numbers, give `run` with every number.** Without it the service goes by order alone, and can put pictures on another run's pages with no warning. That happens if a clerk skips a run and then turns back, as in 1, 2, 3, 2, 3, 4, or retakes a run's last page and misses the next run's first, which has the same number. A correction that adds a run with the same numbers can also unplace such images, perhaps the whole volume's, or move a rescan that was made out of order onto the new run.
 
+Within a volume, a report gets 409 `file_reused` if a file's name is another's, or differs from it only in upper and lower case, letter for letter and in any alphabet. Names are kept, shown and chosen as typed. Nothing else makes two names the same: `a.tif`, `./a.tif` and the full-width `ａ.tif` are three files, ß isn't ss, and two volumes may use the same name.
+
 | Route | Who | What it does |
 |-|-|-|
 | `POST /volumes` | archivist | Registers `{shelf_mark, title, layout}` |
@@ -81,7 +83,7 @@ Closing
 
 Images
 - An unnumbered image that the service placed has one position, however the volume has been rescanned or corrected since. On each side of it, its report's next image is on the next page, or has since been chosen by an archivist. If it's at an end of its report, it's beside an end of the volume, the job's neighbor, the nearest numbered page outside the job, or the spot where such a page was dropped.
-- No report or decision deletes or alters an image, and no file name is used twice in a volume.
+- No report or decision deletes or alters an image, and no file name is used twice in a volume. No report is accepted with a name that differs from another of the volume's only in case.
 - A page that has a legible image is never lost or wanting, even after a correction, unless an order set aside that very image.
 - An order for a rescan sets aside just the images that are on its page when it's given. No scan or correction brings one back for that page, unless it's an image that an archivist has at some time chosen for it.
 - When a report is aligned, a page that gets a legible image from it takes one of that report's over any older one, unless an archivist chose the older one.

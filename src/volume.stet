@@ -122,7 +122,7 @@ pub spec fn Volume.has_distinct_files(self) -> Bool {
 spec fn overwrites_nothing(images: [Image], start: Int) -> Bool {
   every at in max(start, 0)..images.size {
     every earlier in 0..at {
-      not unicode.equals_no_case(images[earlier].file, images[at].file)
+      unicode.folded(images[earlier].file) != unicode.folded(images[at].file)
     }
   }
 }
@@ -298,16 +298,15 @@ fn Volume.check_report(self, report: Report, clerk: Str) {
   if @collation.images.size + report.images.size > max_images or @is_full() { fail volume_full() }
   @check_runs(report)
 
-  // A scanner that saves under an earlier image's name would overwrite that image.
-  var files = Set.of(@collation.images.map(image => image.file))
+  // A scanner that saves under an earlier image's name would overwrite that image, and many disks
+  // ignore case.
+  var files = Set.of(@collation.images.map(image => unicode.fold_simple(image.file)))
   for at, image in report.images {
-    invariant every earlier in @collation.images { files.has(earlier.file) }
-    invariant every done in 0..at { files.has(report.images[done].file) }
-    invariant if @has_distinct_files() {
-      (@collation.images + report.images[..at]).all_distinct(it => it.file)
-    }
+    invariant every earlier in @collation.images { files.has(unicode.folded(earlier.file)) }
+    invariant every done in 0..at { files.has(unicode.folded(report.images[done].file)) }
+    invariant overwrites_nothing(@collation.images + report.images[..at], @collation.images.size)
 
-    if not files.add(image.file) {
+    if not files.add(unicode.fold_simple(image.file)) {
       fail error.conflict("images[{at}] has the file name of an earlier image", code: "file_reused")
     }
   }

@@ -217,6 +217,47 @@ test "after any decisions and corrections, one more correction can be taken back
   expect volume.collation == before.collation
 }
 
+// ## File names
+
+fn report_of(files: [Str]) -> Report {
+  Report { images: files.map(file => Image { file, number: none, legible: true }) }
+}
+
+test "names that differ only in case are refused, in any alphabet" {
+  (one, other) = each(("a.tif", "a.TIF"), ("é", "É"), ("ж", "Ж"), ("ς", "Σ"), ("账ａ", "账Ａ"))
+  var volume = claimed(plain_layout(5))
+  expect volume.report_scan(report_of([one, other]), "bo", today) fails error.Error {
+    status: 409,
+    ..,
+  }
+
+  volume.report_scan(report_of([other]), "bo", today)
+  expect volume.report_rescan(1, report_of([one]), "bo", today) fails error.Error {
+    status: 409,
+    ..,
+  }
+}
+
+test "nothing else makes two names the same" {
+  files: List<Str> = ["a", "./a", "a ", "a.", "ａ", "á", "a\u{301}", "ss", "ß"]
+  var volume = claimed(plain_layout(5))
+  volume.report_scan(report_of(files), "bo", today)
+  expect volume.collation.images == report_of(files).images
+}
+
+test "a volume that was saved with clashing names can be finished" {
+  var volume = claimed(plain_layout(3))
+  volume.report_scan(report_of(["a", "b"]), "bo", today)
+  volume.collation = replay(volume.collation.pages, volume.history, report_of(["a", "A"]).images)
+
+  volume.choose(Choice { page: name(1), file: "A" }, "ann", today)
+  volume.choose(Choice { page: name(2), file: "a" }, "ann", today)
+  volume.take_step(:report([(3, true)]))
+  volume.take_step(:resize(2))
+  volume.close("ann", today)
+  expect volume.collation.chosen_file(0) == "A" and volume.collation.chosen_file(1) == "a"
+}
+
 // ## Limits
 
 test "a volume whose history is full can still be settled and closed" {
