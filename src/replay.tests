@@ -248,6 +248,16 @@ test "nor does it when a choice takes the image that the moved insert got" {
   expect outcome_under(volume, with_insert(plain_layout(3), 2)) == :wanted(:missed)
 }
 
+test "a note holds again when its insert is back, whatever was ordered elsewhere meanwhile" {
+  (here, there) = (with_insert(plain_layout(2), 1), with_insert(plain_layout(2), 2))
+  var volume = scanned(here, scan("s", "1 2"))
+  lose(edit volume, x1)
+  volume = corrected(volume, there)
+  rescan(edit volume, scan("r", "-"))
+  order(edit volume, x1)
+  expect outcome_under(volume, here) == :lost("torn")
+}
+
 test "a note of loss that was saved without its spot holds anywhere" {
   var volume = scanned(with_insert(plain_layout(2), 1), scan("s", "1 2"))
   lose(edit volume, x1)
