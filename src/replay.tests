@@ -1,5 +1,5 @@
 // Corrections of a layout, made through a volume so that its history is the real one.
-import ./collation { Outcome }
+import ./collation { Lack, Outcome }
 import ./history { Choice, PageNote }
 import ./layout { Gap, Insert, Layout, Note, PageName, PageNumber, Run }
 import ./samples { Sketch, plain_layout, scan }
@@ -270,21 +270,30 @@ test "a note of loss that was saved without its spot holds anywhere" {
   expect replay(pages, history, volume.collation.images).outcomes[2] == :lost("torn")
 }
 
-test "each page has the last note that was made with its insert's present `after`" (
-  rounds: List<(Sketch, [Bool; 16])>,
+test "each page has the last note that was made with its insert's present `after`, until an order" (
+  rounds: List<(Sketch, [(Bool, Bool); 16])>,
 ) {
-  var volume = scanned(plain_layout(1), []), notes = Map<(Page, PageName?), Note>()
-  for (sketch, is_lost) in rounds.first_items(6) {
+  var volume = scanned(plain_layout(1), [])
+  var notes = Map<(PageName, PageName?), Note>(), ordered = Set<PageName>()
+  for (sketch, decisions) in rounds.first_items(6) {
     layout = sketch.layout()
     volume = corrected(volume, layout)
     for at, page in layout.pages() {
-      key = (page, spot(layout, page))
-      expected = notes.get(key).map(note => Outcome.lost(note)) else :wanted(:missed)
+      key = (page.name, spot(layout, page))
+      lack: Lack = if ordered.has(page.name) { :ordered } else { :missed }
+      expected = notes.get(key).map(note => Outcome.lost(note)) else :wanted(lack)
       expect volume.collation.outcomes[at] == expected
-      if is_lost[at] {
+
+      (is_lost, is_ordered) = decisions[at]
+      if is_lost {
         note = Note("note {volume.history.size}")
         volume.note_loss(PageNote { page: page.name, note }, "ann", today)
         notes[key] = note
+      }
+
+      if is_ordered and notes.swap_remove(key) is not none {
+        order(edit volume, page.name)
+        ordered.add(page.name)
       }
     }
   }
