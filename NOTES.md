@@ -48,7 +48,7 @@ Archivists
 - A correction that changes the expected pages withdraws the open jobs, aligns each report again, and repeats each decision whose page is still expected. Pages are known by name, so renaming a run sets aside its rescans and decisions until the name is put back.
 - The images that an order set aside stay so for that page through any correction, until an archivist chooses one again. Any other legible image that a correction puts there settles the page if it's still wanted or lost. An order that was saved before the service recorded its images sets aside every earlier one.
 - A note of loss gives way, without asking, to such an image. The note stays in the history, and holds again if the correction is taken back.
-- A note of loss on an insert's page holds only while the insert's `after` is what it was when the note was made. It holds again if the insert is moved back, unless a rescan of that page has been ordered since, wherever it was then. A note that was saved before the service recorded its spot holds anywhere.
+- A note of loss on an insert's page holds only while the insert's `after` is what it was when the note was made. It holds again if the insert is moved back. An order for a rescan sets aside only a note that held when it was given. A note that was saved before the service recorded its spot holds anywhere.
 - A rescan is aligned again with whatever now lies between its job's neighbors. If a neighbor is gone, or is an insert that has moved past a page of the job, the stretch ends where that neighbor would have been. If the neighbor's whole run is gone or has changed places, the rescan is set aside unless its image at that end shows a number and the job's numbered pages are still there, in order.
 - A rescan that was saved before the service recorded its job's pages outlasts a neighbor that becomes a gap, but not one that was a dropped or moved insert. Its images are then unplaced, and an archivist can choose them.
 - A shelf mark is registered once, ignoring case, outer spaces and full-width forms.

@@ -57,8 +57,20 @@ pub fn Loss.holds_at(self, spot: Spot) -> Bool { @spot is none or @spot == spot 
 pub data Order {
   page: PageName,
   note: Note,
-  set_aside: List<Size>? = none,  // none if it was saved by an early release
+
+  // These are none if it was saved by an early release.
+  set_aside: List<Size>? = none,
+  spot: Spot? = none,
 }
 
-pub Order is Json { skip set_aside }
+pub Order is Json {
+  skip set_aside
+  skip spot
+}
+
 pub Order is store.Row
+
+// An order doesn't set aside a note of loss that was made at another spot, and so didn't hold then.
+pub fn Order.spares(self, noted_at: Spot?) -> Bool {
+  @spot is not none and noted_at is not none and @spot != noted_at
+}

@@ -5,7 +5,7 @@
 import ./collation { Collation, Image }
 import ./decisions { decisions_are_recorded, has_loss, spot_of }
 import ./guesses { has_no_guesses, stays_sure }
-import ./history { Entry }
+import ./history { Entry, Order, Spot }
 import ./layout { Page }
 import ./orders {
   SetAside, follows_orders, has_order, hides_no_image, image_count, is_set_aside, is_not_hidden,
@@ -24,6 +24,7 @@ pub fn replay(pages: List<Page>, history: [Entry], images: [Image]) -> Collation
   index = PageIndex(pages)
   image_at = Map.of_pairs(List.filled_by(images.size, at => (images[at].file, Size(at))))
   var collation = Collation(pages)
+  var noted_at: List<Spot?> = List.filled(pages.size, none)  // of each page's last note that holds
   for at, entry in history {
     invariant collation.images == images[..collation.images.size]
     invariant collation.images.size == image_count(history[..at])
@@ -49,13 +50,13 @@ pub fn replay(pages: List<Page>, history: [Entry], images: [Image]) -> Collation
           settle_again(edit collation, other, history[..at])
         }
       }
-      :loss(loss) => if index.find(loss.page) is some(page) {
-        if collation.outcomes[page] is not :chosen(_) and loss.holds_at(spot_of(pages, page)) {
-          collation.note_loss(page, loss.note)
-        }
+      :loss(loss) => if index.find(loss.page) is some(page)
+          and loss.holds_at(spot_of(pages, page)) {
+        if collation.outcomes[page] is not :chosen(_) { collation.note_loss(page, loss.note) }
+        noted_at[page] = loss.spot
       }
       :rescan_order(order) => if index.find(order.page) is some(page) {
-        collation.order_rescan(page)
+        repeat_order(edit collation, page, order, noted_at[page])
       }
       :correction | :closing => {}
     }
@@ -66,6 +67,11 @@ pub fn replay(pages: List<Page>, history: [Entry], images: [Image]) -> Collation
   if collation.images.size != images.size { panic("every image came with a scan") }
   settle_the_rest(edit collation, history)
   collation
+}
+
+fn repeat_order(edit collation: Collation, page: Size, order: Order, noted_at: Spot?) {
+  if collation.outcomes[page] is :lost(_) and order.spares(noted_at) { return }
+  collation.order_rescan(page)
 }
 
 // Gives each page that's still wanted or lost its best legible image that no order set aside. This
@@ -107,7 +113,8 @@ fn best_first(images: [Image], history: [Entry]) -> List<Size> {
 }
 
 // A choice has taken the image that the corrected pages gave to this one. So any note of loss holds
-// after all, unless the page has another image that no order for a rescan may have set aside.
+// after all, unless the page has another image. If a rescan of it was ordered, `settle_the_rest`
+// looks for one that wasn't set aside.
 fn settle_again(edit collation: Collation, page: Size, history: [Entry]) {
   proved require page < collation.pages.size and collation.outcomes[page] is :wanted(_)
   claim collation.pages == old collation.pages and collation.images == old collation.images
@@ -127,7 +134,7 @@ fn settle_again(edit collation: Collation, page: Size, history: [Entry]) {
 
   name = collation.pages[page].name
   spot = spot_of(collation.pages, page)
-  var is_ordered = false
+  var is_ordered = false, noted_at: Spot? = none
   for at, entry in history {
     invariant collation.outcomes[page] is not :chosen(_)
     invariant if collation.outcomes[page] is :lost(note) {
@@ -135,10 +142,12 @@ fn settle_again(edit collation: Collation, page: Size, history: [Entry]) {
     }
 
     match entry.event {
-      :loss(loss) if loss.page == name and loss.holds_at(spot) =>
+      :loss(loss) if loss.page == name and loss.holds_at(spot) => {
         collation.note_loss(page, loss.note)
+        noted_at = loss.spot
+      }
       :rescan_order(order) if order.page == name => {
-        collation.order_rescan(page)
+        repeat_order(edit collation, page, order, noted_at)
         is_ordered = true
       }
       else => {}

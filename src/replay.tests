@@ -258,16 +258,19 @@ test "a note holds again when its insert is back, whatever was ordered elsewhere
   expect outcome_under(volume, here) == :lost("torn")
 }
 
-test "a note of loss that was saved without its spot holds anywhere" {
+test "a note of loss that was saved without its spot holds anywhere, until an order" {
   var volume = scanned(with_insert(plain_layout(2), 1), scan("s", "1 2"))
   lose(edit volume, x1)
+  is_ordered = each(false, true)
+  if is_ordered { order(edit volume, x1) }
   var history = copy volume.history
   for edit entry in history {
     if edit entry.event is :loss(saved) { saved.spot = none }
   }
 
   pages = with_insert(plain_layout(2), 2).pages()
-  expect replay(pages, history, volume.collation.images).outcomes[2] == :lost("torn")
+  expect replay(pages, history, volume.collation.images).outcomes[2]
+    == if is_ordered { Outcome.wanted(:ordered) } else { :lost("torn") }
 }
 
 test "each page has the last note that was made with its insert's present `after`, until an order" (

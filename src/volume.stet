@@ -390,8 +390,13 @@ pub fn Volume.order_rescan(edit self, order: PageNote, archivist: Str, now: Mome
   }
 
   set_aside = still_standing(@collation, page, @history)
+  spot = spot_of(@collation.pages, page)
   @collation.order_rescan(page)
-  @record(:rescan_order(Order { page: order.page, note: order.note, set_aside }), archivist, now)
+  @record(
+    :rescan_order(Order { page: order.page, note: order.note, set_aside, spot }),
+    archivist,
+    now,
+  )
 }
 
 fn Volume.page_to_decide(self, name: PageName) -> Size {
