@@ -14,7 +14,7 @@ data Run is Json { name: Text, first: Int, last: Int }
 data Layout is Json { runs: List<Run> }
 data Description is Json { shelf_mark: Text, title: Text, layout: Layout }
 data Volume is Json { id: Text, pages_wanted: Int }
-data Image is Json { file: Text, number: Int, legible: Bool }
+data Image is Json { file: Text, number: Int, run: Text? = none, legible: Bool }
 data Images is Json { images: List<Image> }
 data Job is Json { job: Int }
 data Findings is Json { status: Text, rescans: List<Job> }
@@ -65,7 +65,12 @@ fn first_scan() -> List<Image> {
 }
 
 fn rescan() -> List<Image> {
-  List.filled_by(10_000, at => Image { file: file_name("rescan", at), number: 1, legible: true })
+  List.filled_by(10_000, at => Image {
+    file: file_name("rescan", at),
+    number: 1,
+    run: run_name(0),
+    legible: true,
+  })
 }
 
 fn main() {
