@@ -1,13 +1,7 @@
 # Notes
 
 ## Open questions
-- **Several unnumbered images in a row.** We take it that their neighbors leave one position for each when there are exactly as many pages between the neighbors as images. A clerk who repeats one unnumbered page and misses the next one isn't noticed. The stricter reading would place only a lone image, and send every two-sided insert to an archivist.
-- **Is a number that fits its place to be believed?** We believe it. If a clerk types 13, 13, 15 for pages 13, 14, 15, that's a repeat of 13 and a missed 14, and the later "13" is chosen. Only an archivist who looks at the images can tell.
-- **Should an image that was never placed stop a volume from closing?** It doesn't, since the spec's condition is about pages. The final list names such images.
-- **When an insert is moved, does its rescan go with it?** It doesn't. The clerk was sent to the old place, so the image may be of something else. It's left unplaced for an archivist to choose, and the insert gets a new job.
-- **Should moving an image unsettle the unnumbered ones beside it?** It doesn't, though they were placed by where it was.
-- **Should a first scan be undoable?** It isn't. If it's reported for the wrong volume, an archivist has to order a rescan of each page.
-- **Should the history keep earlier layouts?** It records only who corrected a volume, and when. Taking a correction back needs a copy of the old layout, and of two archivists who correct at once, the later wins.
+None.
 
 ## What must always hold
 1. A volume closes only when every expected page has exactly one chosen image or an archivist's note of loss.
@@ -28,6 +22,7 @@
 Aligning
 - A number is believed if just one page has it, between the nearest images that every longest in-order reading of the scan agrees on. Otherwise its image is unplaced, even if it names its run.
 - Those readings leave out a retake, which is an image with the same number as the last numbered one. It's no retake if the two name different runs, or if two pages that fit them are as far apart as the two images.
+- Several unnumbered images in a row are placed when there are exactly as many pages between their neighbors as images. So a clerk who repeats one unnumbered page and misses the next isn't noticed.
 - An unnumbered image isn't placed if the nearest numbered image on either side is unplaced. The ends of the volume, or a rescan job's neighbors, count as placed.
 - Of one report's legible images of a page, the last is chosen, and one that shows its number is preferred. If a correction gives a page legible images from several reports, the latest report's is chosen, unless an archivist chose another.
 - Until the first scan, the findings list every page as missed.
@@ -37,20 +32,24 @@ Aligning
 Claims and rescans
 - One claim covers a volume's first scan and its rescans. It lasts until the volume is returned or closed, even if its clerk is dismissed. A clerk may have several volumes, and an archivist may act as a clerk.
 - A volume with nothing left to scan can't be claimed.
-- The first scan is one report. A volume that was saved with file names that differ only in case keeps them, and can be finished.
+- The first scan is one report, and can't be undone. If it's reported for the wrong volume, an archivist has to order a rescan of each page.
+- A volume that was saved with file names that differ only in case keeps them, and can be finished.
 - A rescan's image of a page outside its job, even of a neighbor, is kept but unplaced.
 - Whatever a rescan doesn't supply gets a new job. A clerk who can't find a page reports no images, with a remark.
 - A job is withdrawn when an archivist settles one of its pages, and its other pages get new jobs. A report on it then gets 409.
 
 Archivists
-- Decisions wait for the first scan. An archivist may choose any image that no other page has chosen, even an illegible one. That doesn't move its neighbors.
+- Decisions wait for the first scan. An archivist may choose any image that no other page has chosen, even an illegible one. That doesn't move or unsettle its neighbors, even unnumbered ones that were placed by where it was.
+- An unplaced image doesn't stop a volume from closing.
 - A page with a chosen image can't be noted as lost until a rescan has been ordered for it.
 - A correction that changes the expected pages withdraws the open jobs, aligns each report again, and repeats each decision whose page is still expected. Pages are known by name, so renaming a run sets aside its rescans and decisions until the name is put back.
 - The images that an order set aside stay so for that page through any correction, until an archivist chooses one again. Any other legible image that a correction puts there settles the page if it's still wanted or lost. An order that was saved before the service recorded its images sets aside every earlier one.
 - A note of loss gives way, without asking, to such an image. The note stays in the history, and holds again if the correction is taken back.
 - A note of loss on an insert's page holds only while the insert's `after` is what it was when the note was made. It holds again if the insert is moved back. An order for a rescan sets aside only a note that held when it was given. A note that was saved before the service recorded its spot holds anywhere.
+- A moved insert's rescan doesn't go with it, since the clerk was sent to the old place. It's left unplaced for an archivist to choose, and the insert gets a new job.
 - A rescan is aligned again with whatever now lies between its job's neighbors. If a neighbor is gone, or is an insert that has moved past a page of the job, the stretch ends where that neighbor would have been. If the neighbor's whole run is gone or has changed places, the rescan is set aside unless its image at that end shows a number and the job's numbered pages are still there, in order.
 - A rescan that was saved before the service recorded its job's pages outlasts a neighbor that becomes a gap, but not one that was a dropped or moved insert. Its images are then unplaced, and an archivist can choose them.
+- The history records who corrected a volume and when, but not the earlier layout, so taking a correction back needs a copy of it. Of two archivists who correct at once, the later wins.
 - A shelf mark is registered once, ignoring case, outer spaces and full-width forms.
 - Nobody signs up by themselves, and nobody can give a role above their own. A forgotten password takes a new account.
 

@@ -39,6 +39,8 @@ An image is reported as `{file, number?, run?, legible}`. With a `run`, it's ali
 
 **Where runs share their numbers, give `run` with every number.** Without it the service goes by order alone, and can put pictures on another run's pages with no warning. That happens if a clerk skips a run and then turns back, as in 1, 2, 3, 2, 3, 4, or retakes a run's last page and misses the next run's first, which has the same number. A correction that adds a run with the same numbers can also unplace such images, perhaps the whole volume's, or move a rescan that was made out of order onto the new run.
 
+**A mistyped number that fits its place is believed.** If a clerk types 13, 13, 15 for pages 13, 14, 15, that's a repeat of 13 and a missed 14, and the later "13" is chosen. Only an archivist who looks at the images can tell.
+
 Within a volume, a report gets 409 `file_reused` if a file's name is another's, or differs from it only in upper and lower case, letter for letter and in any alphabet. Names are kept, shown and chosen as typed. Nothing else makes two names the same: `a.tif`, `./a.tif` and the full-width `ａ.tif` are three files, ß isn't ss, and two volumes may use the same name.
 
 | Route | Who | What it does |
@@ -98,7 +100,7 @@ Rescans
 
 ### Where the proofs stop
 
-- The rules on a volume's pages, file names, jobs, images and decisions are proved of whatever any route saves, starting from an empty store. Volumes that an earlier release saved aren't checked against them. Its orders are taken to set aside every earlier image, and its notes of loss to hold wherever their insert is.
+- The rules on a volume's pages, file names, jobs, images and decisions are proved of whatever any route saves, starting from an empty store. Volumes that an earlier release saved aren't checked against them. An order that such a release saved sets aside every earlier image, and a note of loss holds wherever its insert is.
 - The proofs end at the values that a route is given and returns. Reading a request, picking its volume and writing the reply's JSON are only tested.
 - They're about calls that return, and take Stet's store on trust. Closing and the final list are proved to succeed when they should. That any other valid request is accepted is only tested.
 - They believe the clerk. Nothing looks at the pictures.
@@ -114,5 +116,6 @@ Every change to the store is checked, so that only archivists register, decide, 
 - Which of one report's images of a page is chosen, which one settles an ordered page after a correction, and which pages are listed as repeated.
 - That an image which an archivist chose, and then set aside, stays aside until it's chosen again.
 - That a correction keeps the earlier rescans and decisions, never puts a truthful rescan that was made in order on the wrong page, and can be taken back. These are tried on generated pairs of layouts. A rescan's image is still unplaced if the correction leaves it more than one position, or none, and NOTES.md says when a whole rescan is set aside.
-- That a note of loss holds again when its insert is moved back.
+- That a note of loss holds again when its insert is moved back. That's compared with a model, through generated moves and orders.
+- That a report is refused if it names a run that the volume lacks, and that names which differ by more than case are accepted.
 - The routes, their JSON and logging in, with simultaneous callers, crashes and a failing disk, and the largest volume on the built server.
