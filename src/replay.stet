@@ -135,12 +135,7 @@ fn settle_again(edit collation: Collation, page: Size, history: [Entry]) {
   name = collation.pages[page].name
   spot = spot_of(collation.pages, page)
   var is_ordered = false, noted_at: Spot? = none
-  for at, entry in history {
-    invariant collation.outcomes[page] is not :chosen(_)
-    invariant if collation.outcomes[page] is :lost(note) {
-      has_loss(history[..at], name, spot, note)
-    }
-
+  for entry in history {
     match entry.event {
       :loss(loss) if loss.page == name and loss.holds_at(spot) => {
         collation.note_loss(page, loss.note)

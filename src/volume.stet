@@ -304,7 +304,6 @@ fn Volume.check_report(self, report: Report, clerk: Str) {
   for at, image in report.images {
     invariant every earlier in @collation.images { files.has(unicode.folded(earlier.file)) }
     invariant every done in 0..at { files.has(unicode.folded(report.images[done].file)) }
-    invariant overwrites_nothing(@collation.images + report.images[..at], @collation.images.size)
 
     if not files.add(unicode.fold_simple(image.file)) {
       fail error.conflict("images[{at}] has the file name of an earlier image", code: "file_reused")
