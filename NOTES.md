@@ -1,7 +1,8 @@
 # Notes
 
 ## Open questions
-None.
+- An insert isn't found, is moved, and is later moved back. Should what happened at the other spot end its `not_found` doubt? For now, another empty rescan there doesn't, but anything else that's reported, decided or cleared for that page does, since that's then the last thing. So a clerk may be sent to look a second time.
+- Should a clearing be accepted if it gives a `remark` that isn't the open doubt's? For now it gets 409 `no_such_doubt`, since the archivist hasn't read what the clerk last said.
 
 ## What must always hold
 1. A volume closes only when every expected page has exactly one chosen image or an archivist's note of loss.
@@ -17,6 +18,9 @@ None.
 11. A page with a legible image is never lost or wanting, unless an order set aside that very image.
 12. The service never puts an image that names its run on any other run's page, or on an insert.
 13. No report is accepted whose file could overwrite another of the volume's by a difference of case.
+14. No volume closes while it has a doubt.
+15. Only an archivist clears doubts. A clearing ends just those that it names, and changes no page, image or job.
+16. Nothing that a clerk does ends a `number` or an `unplaced` doubt.
 
 ## Other rules
 Aligning
@@ -31,7 +35,7 @@ Aligning
 
 Claims and rescans
 - One claim covers a volume's first scan and its rescans. It lasts until the volume is returned or closed, even if its clerk is dismissed. A clerk may have several volumes, and an archivist may act as a clerk.
-- A volume with nothing left to scan can't be claimed.
+- A volume that's `complete` or `needs_archivist` can't be claimed, but a clerk who has it keeps it and may still answer its jobs.
 - The first scan is one report, and can't be undone. If it's reported for the wrong volume, an archivist has to order a rescan of each page.
 - A volume that was saved with file names that differ only in case keeps them, and can be finished.
 - A rescan's image of a page outside its job, even of a neighbor, is kept but unplaced.
@@ -40,7 +44,6 @@ Claims and rescans
 
 Archivists
 - Decisions wait for the first scan. An archivist may choose any image that no other page has chosen, even an illegible one. That doesn't move or unsettle its neighbors, even unnumbered ones that were placed by where it was.
-- An unplaced image doesn't stop a volume from closing.
 - A page with a chosen image can't be noted as lost until a rescan has been ordered for it.
 - A correction that changes the expected pages withdraws the open jobs, aligns each report again, and repeats each decision whose page is still expected. Pages are known by name, so renaming a run sets aside its rescans and decisions until the name is put back.
 - The images that an order set aside stay so for that page through any correction, until an archivist chooses one again. Any other legible image that a correction puts there settles the page if it's still wanted or lost. An order that was saved before the service recorded its images sets aside every earlier one.
@@ -53,8 +56,18 @@ Archivists
 - A shelf mark is registered once, ignoring case, outer spaces and full-width forms.
 - Nobody signs up by themselves, and nobody can give a role above their own. A forgotten password takes a new account.
 
+Doubts
+- The page just before or after an image's is the next expected one, so a gap is passed over and an insert isn't. A neighbor bears an image out even if it's illegible, isn't chosen, or was put there by an archivist.
+- After a correction, a rescan's first and last pages are those of the stretch that it's aligned with.
+- A rescan is reported for every page of its job. So one with any image ends all of their `not_found` doubts, and an empty one raises none for a page that a correction adds later. An empty first scan raises none.
+- An insert's page is `not_found` only while the insert's `after` is what it was when the clerk looked. The job's pages in a run that has since been dropped are passed over in judging that.
+- A rescan that was saved before the service recorded its job's pages counts for whatever now lies between its neighbors.
+- Clearing a `number` doubt doesn't count as the last thing cleared for a page that's `not_found`.
+- A clearing may name a doubt twice. On a closed volume it gets 409 `closed`.
+- A volume that was saved before there were doubts may keep its old status in lists until it next changes. `POST /claims` passes over one that now needs an archivist.
+
 Limits
 - A volume has up to 5,000 pages, 50 runs, 500 gaps, 500 inserts and 20,000 images, and a report up to 10,000 images. Page numbers go from 0 to 1,000,000.
 - A shelf mark has up to 60 characters, a part's name 40, and a title or a note 200. A file name has up to 255 bytes.
-- After 10,000 entries in its history, a volume's wanted pages can still be settled and it can be closed, but nothing else can be added.
+- After 10,000 entries in its history, a volume's wanted pages can still be settled, its doubts cleared and the volume closed, but nothing else can be added.
 - A correction is refused with 422 if aligning again takes about a second, as when thousands of rescans each come to lie across thousands of new pages.
