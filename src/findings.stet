@@ -1,6 +1,7 @@
 // What clients are shown of a volume's pages and images.
 import json { Json }
 import ./collation { Collation, Image, Lack }
+import ./history { Doubt }
 import ./layout { PageName }
 import ./rescans { Job }
 import ./volume { Status, Volume }
@@ -13,6 +14,7 @@ pub data Findings is Json {
   repeated: List<PageName>,  // the pages that have more than one legible image
   unplaced: List<Text>,      // the files that aren't on any page
   rescans: List<JobView>,
+  doubts: List<Doubt>,
 }
 
 pub fn findings(volume: Volume) -> Findings {
@@ -34,6 +36,7 @@ pub fn findings(volume: Volume) -> Findings {
     repeated: repeated(collation),
     unplaced: unplaced(collation),
     rescans: volume.rescans.open.map(job => job_view(collation, job)),
+    doubts: volume.doubts(),
   }
 }
 

@@ -74,3 +74,10 @@ pub Order is store.Row
 pub fn Order.spares(self, noted_at: Spot?) -> Bool {
   @spot is not none and noted_at is not none and @spot != noted_at
 }
+
+// Something that an archivist has to look at before the volume closes.
+pub type Doubt = number(NumberDoubt) | unplaced(UnplacedDoubt)
+pub Doubt is Json { tag = :member("kind") }
+
+pub data NumberDoubt { page: PageName, file: FileName }
+pub data UnplacedDoubt { file: FileName }

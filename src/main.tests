@@ -651,6 +651,88 @@ test "a rescan can't overwrite a picture by a difference of case" with scenarios
   })
 }
 
+// ## Doubts
+
+fn main_run(last: PageNumber) -> Text { runs([("main", 1, last)]) }
+
+fn main_page(number: Int) -> Text {
+  json.object().put("part", "main").put("number", number).finish()
+}
+
+fn main_choice(number: PageNumber, file: Str) -> Text {
+  json.encode(history.Choice { page: PageName { part: "main", number }, file })
+}
+
+fn number_doubt(number: Int, file: Str) -> Text {
+  `{"kind":"number","page":` + main_page(number) + `,"file":` + json.quote(file) + `}`
+}
+
+fn unplaced_doubt(file: Str) -> Text { `{"kind":"unplaced","file":` + json.quote(file) + `}` }
+
+fn expect_doubts(found: Reply, doubts: [Text]) {
+  expect found.json_at("doubts") == "[{doubts.join(",")}]"
+}
+
+test "a mistyped number is doubted until an archivist chooses the page's image" with scenarios {
+  with_server(() => {
+    (head, path) = begun(main_run(4), tifs("", "1 2 2 4"))
+    found = head.get("{path}/findings")
+    expect found.text_at("status") == "needs_rescans"
+    expect found.json_at("doubts")
+      == `[{"kind":"number","page":{"part":"main","number":2},"file":"3.tif"}]`
+
+    expect_doubts(head.post("{path}/rescans/1", tifs("r", "3")), [number_doubt(2, "3.tif")])
+
+    chosen = head.post("{path}/choices", main_choice(2, "2.tif"))
+    expect chosen.text_at("status") == "complete"
+    expect listed(head.post("{path}/close", "")) == "1.tif 2.tif r1.tif 4.tif"
+  })
+}
+
+test "a retake that a neighbor bears out isn't doubted" with scenarios {
+  with_server(() => {
+    (scan, status) = each(("1 2 2 3 4", "complete"), ("1 3 3 4", "needs_rescans"))
+    (head, path) = begun(main_run(4), tifs("", scan))
+    found = head.get("{path}/findings")
+    expect_doubts(found, [])
+    expect found.text_at("status") == status
+  })
+}
+
+test "doubts come and go as the gaps are corrected" with scenarios {
+  with_server(() => {
+    gaps = `"gaps":[{"run":"main","first":2,"last":2},{"run":"main","first":4,"last":4}]`
+    with_gaps = main_run(5).replace(`"gaps":[]`, gaps)
+    (head, path) = begun(with_gaps, tifs("", "1 3 5"))
+    expect head.get(path).text_at("status") == "complete"
+    expect head.put(path, description("1", main_run(5))).status() == 200
+    expect_doubts(head.get("{path}/findings"), [number_doubt(3, "2.tif")])
+    expect head.put(path, description("1", with_gaps)).text_at("status") == "complete"
+  })
+}
+
+test "an end of its job bears out a rescan's image" with scenarios {
+  with_server(() => {
+    (head, path) = begun(main_run(5), tifs("", "1 5"))
+    expect_doubts(head.post("{path}/rescans/1", tifs("r", each("2", "4"))), [])
+  })
+}
+
+test "a lone image in the middle of its job is doubted, until it's chosen" with scenarios {
+  with_server(() => {
+    (head, path) = begun(main_run(5), tifs("", "1 5"))
+    expect_doubts(head.post("{path}/rescans/1", tifs("r", "3")), [number_doubt(3, "r1.tif")])
+    expect_doubts(head.post("{path}/choices", main_choice(3, "r1.tif")), [])
+  })
+}
+
+test "an unplaced image is doubted, legible or not" with scenarios {
+  with_server(() => {
+    (head, path) = begun(main_run(1), tifs("", "1 9? 8"))
+    expect_doubts(head.get("{path}/findings"), [unplaced_doubt("2.tif"), unplaced_doubt("3.tif")])
+  })
+}
+
 // ## Closing
 
 test "a volume closes once every page is accounted for, and gives its images in order"

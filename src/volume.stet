@@ -5,8 +5,9 @@ import unicode
 import server/store
 import ./collation { Collation, Image, keeps_images }
 import ./decisions { changes_only, decisions_are_recorded, outcome_of, settles_only, spot_of }
+import ./doubts { open_doubts }
 import ./guesses { has_no_guesses, stays_sure }
-import ./history { Choice, Entry, Event, Loss, Order, PageNote, Scan }
+import ./history { Choice, Doubt, Entry, Event, Loss, Order, PageNote, Scan }
 import ./layout { Layout, Note, PageName, max_pages }
 import ./orders { follows_orders, is_set_aside, still_standing }
 import ./replay { replay }
@@ -143,6 +144,11 @@ pub fn Volume.new(description: Description, now: Moment) -> Volume {
   claim if succeeds { result.description == description and result.is_sound() }
 
   Volume { description, collation: Collation(description.layout.pages()), moved_at: now }
+}
+
+// A volume that closed before there were doubts has none either.
+pub fn Volume.doubts(self) -> List<Doubt> {
+  if @stage is :closed { [] } else { open_doubts(@collation, @history) }
 }
 
 pub type Status = needs_scan | needs_rescans | complete | closed
