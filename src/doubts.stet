@@ -3,12 +3,15 @@
 // Doubts aren't stored. They're worked out from the pages and the history, so they follow every
 // decision and correction, and a volume that an early release saved has them too.
 import ./collation { Collation }
-import ./history { Doubt, Entry, NumberDoubt, Scan, UnplacedDoubt }
+import ./history { Doubt, Entry, NotFoundDoubt, NumberDoubt, Scan, UnplacedDoubt }
+import ./layout { Layout, PageName, PartName }
 import ./stretch { PageIndex }
 
-pub fn open_doubts(collation: Collation, history: [Entry]) -> List<Doubt> {
+pub fn open_doubts(layout: Layout, collation: Collation, history: [Entry]) -> List<Doubt> {
   index = PageIndex(collation.pages)
-  number_doubts(index, collation, history) + unplaced_doubts(collation)
+  number_doubts(index, collation, history)
+    + unplaced_doubts(collation)
+    + not_found_doubts(layout, index, collation, history)
 }
 
 // ## Numbers that nothing bears out
@@ -80,4 +83,86 @@ fn unplaced_doubts(collation: Collation) -> List<Doubt> {
   }
 
   doubts
+}
+
+// ## Pages that a clerk couldn't find
+
+fn not_found_doubts(
+  layout: Layout,
+  index: PageIndex,
+  collation: Collation,
+  history: [Entry],
+) -> List<Doubt> {
+  searches = vain_searches(layout, index, history)
+  var doubts = List<Doubt>()
+  for at, page in collation.pages {
+    if collation.outcomes[at] is :wanted(_) and searches.get(page.name) is some(search) {
+      doubts.push(:not_found(search))
+    }
+  }
+
+  doubts
+}
+
+// The pages that a clerk has looked for where they are now, with nothing found or decided since.
+fn vain_searches(
+  layout: Layout,
+  index: PageIndex,
+  history: [Entry],
+) -> Map<PageName, NotFoundDoubt> {
+  parts = Parts(layout)
+  var searches = Map<PageName, NotFoundDoubt>()
+  for entry in history {
+    match entry.event {
+      :scan(scan) => if scan.images > 0 {
+        for page in job_pages(index, scan) { _ = searches.swap_remove(page) }
+      } else {
+        for page in still_in_place(parts, index, scan) {
+          searches[page] = NotFoundDoubt { page, remark: scan.remark }
+        }
+      }
+      :choice(choice) => _ = searches.swap_remove(choice.page)
+      :loss(loss) => _ = searches.swap_remove(loss.page)
+      :rescan_order(order) => _ = searches.swap_remove(order.page)
+      :correction | :closing => {}
+    }
+  }
+
+  searches
+}
+
+// A first scan has no job. An early release didn't record a job's pages, so they're taken to be
+// those that now lie between its neighbors.
+fn job_pages(index: PageIndex, scan: Scan) -> List<PageName> {
+  if scan.job is none { return [] }
+  if scan.landmarks is some(marks) { return marks.pages }
+  (first, end) = index.stretch(scan, []) else return []
+  index.pages[first..end].map(page => page.name)
+}
+
+// A layout's runs, and each insert's `after`.
+type Parts { runs: Set<PartName>, inserts: Map<PartName, PageName?> }
+
+fn Parts.new(layout: Layout) -> Parts {
+  Parts {
+    runs: Set.of(layout.runs.map(run => run.name)),
+    inserts: Map.of(layout.inserts, insert => (insert.name, insert.after)),
+  }
+}
+
+// A job's pages, without those of an insert that has been moved since. The clerk looked for an
+// insert after the last numbered page that came before it, in the job or else outside it.
+fn still_in_place(parts: Parts, index: PageIndex, scan: Scan) -> List<PageName> {
+  marks = scan.landmarks else return job_pages(index, scan)
+  var pages = List<PageName>(), last_numbered = marks.after
+  for page in marks.pages {
+    if parts.runs.has(page.part) {
+      pages.push(page)
+      last_numbered = page
+    } else if parts.inserts.get(page.part) is some(after) and after == last_numbered {
+      pages.push(page)
+    }
+  }
+
+  pages
 }

@@ -1,7 +1,7 @@
 // Doubts are raised through a volume, so that its history is the real one.
 import ./collation { Image }
-import ./history { Choice }
-import ./layout { Gap, Insert, Layout, PageName, PageNumber }
+import ./history { Choice, PageNote }
+import ./layout { Gap, Insert, Layout, Note, PageName, PageNumber }
 import ./samples { plain_layout, scan }
 import ./volume { Description, Report, Volume }
 
@@ -33,11 +33,12 @@ fn with_insert(layout: Layout, name: Str, after: PageNumber) -> Layout {
   Layout { ..layout, inserts: layout.inserts + [Insert { name, after: a(after) }] }
 }
 
-// A volume's doubts, as in "a2=s3 s7".
+// A volume's doubts, as in "a2=s3 s7 a4?torn".
 fn shown(volume: Volume) -> Text {
   words = volume.doubts().map(doubt => match doubt {
     :number(it) => "{it.page.part}{it.page.number}={it.file}"
     :unplaced(it) => "{it.file}"
+    :not_found(it) => "{it.page.part}{it.page.number}?{it.remark else ""}"
   })
 
   words.join(" ")
@@ -59,7 +60,6 @@ test "the end of the pages only bears out the image at that end of the report" {
 
 test "an image in another report is no neighbor" {
   var volume = scanned(plain_layout(5), scan("s", "5 2"))
-  rescan(edit volume, [])
   volume.report_rescan(2, Report { images: scan("r", "3") }, "bo", today)
   expect shown(volume) == "a2=s2 a5=s1"
 }
@@ -79,4 +79,68 @@ test "a rescan's ends are where its job's neighbors are now" {
   expect shown(volume) == ""
   expect shown(corrected(volume, plain_layout(6))) == "a3=r1"
   expect shown(corrected(volume, with_gap(plain_layout(6), 4))) == ""
+}
+
+// ## Pages that weren't found
+
+fn find_nothing(edit volume: Volume, remark: Note) {
+  volume.report_rescan(volume.rescans.open[0].number, Report { images: [], remark }, "bo", today)
+}
+
+test "the kinds come in order, and only an empty rescan leaves a page not found" {
+  expect shown(scanned(plain_layout(2), [])) == ""
+
+  var volume = scanned(plain_layout(5), scan("s", "9 3 8"))
+  find_nothing(edit volume, "torn")
+  expect shown(volume) == "a3=s2 s1 s3 a1?torn a2?torn"
+  rescan(edit volume, scan("r", "7"))
+  expect shown(volume) == "a3=s2 s1 s3 r1"
+}
+
+test "a page that a correction adds to a job's stretch hasn't been looked for" {
+  var volume = scanned(with_gap(plain_layout(5), 3), scan("s", "1 5"))
+  find_nothing(edit volume, "torn")
+  expect shown(corrected(volume, plain_layout(5))) == "a2?torn a4?torn"
+}
+
+test "a page is only not found while it's wanted" {
+  var volume = scanned(with_insert(plain_layout(3), "x", 1), scan("s", "1 - 3"))
+  find_nothing(edit volume, "torn")
+  expect shown(volume) == "s2 x1?torn a2?torn"
+  expect shown(corrected(volume, plain_layout(3))) == ""
+}
+
+test "an insert is not found only after the page that it followed, even within one job" {
+  four = plain_layout(4)
+  var volume = scanned(with_insert(with_insert(four, "w", 2), "x", 2), scan("s", "1 4"))
+  find_nothing(edit volume, "torn")
+  expect shown(corrected(volume, with_insert(four, "x", 2))) == "a2?torn x1?torn a3?torn"
+  expect shown(corrected(volume, with_insert(four, "x", each(1, 3)))) == "a2?torn a3?torn"
+  expect shown(corrected(volume, with_insert(with_gap(four, 2), "x", 1))) == "a3?torn"
+}
+
+test "an insert that's moved back is not found again, unless something was decided meanwhile" {
+  (here, there) = (with_insert(plain_layout(2), "x", 1), with_insert(plain_layout(2), "x", 2))
+  var volume = scanned(here, scan("s", "1 2"))
+  find_nothing(edit volume, "here")
+  volume = corrected(volume, there)
+  find_nothing(edit volume, "there")
+  expect shown(volume) == "x1?there" and shown(corrected(volume, here)) == "x1?here"
+
+  volume.note_loss(PageNote { page: PageName { part: "x", number: 1 }, note: "torn" }, "ann", today)
+  expect shown(corrected(volume, here)) == ""
+}
+
+test "a rescan that was saved without its job's pages counts for those between its neighbors" {
+  var volume = scanned(plain_layout(4), scan("s", "1 4"))
+  find_nothing(edit volume, "torn")
+  is_rescanned = each(false, true)
+  if is_rescanned { rescan(edit volume, scan("r", "2")) }
+  var history = copy volume.history
+  for edit entry in history {
+    if edit entry.event is :scan(saved) { saved.landmarks = none }
+  }
+
+  doubts = open_doubts(volume.description.layout, volume.collation, history)
+  expect doubts == volume.doubts() and doubts.size == if is_rescanned { 0 } else { 2 }
 }

@@ -733,6 +733,25 @@ test "an unplaced image is doubted, legible or not" with scenarios {
   })
 }
 
+const receipt_not_found = `{"kind":"not_found","page":{"part":"receipt","number":1}}`
+
+test "an insert is not found only where the clerk looked" with scenarios {
+  with_server(() => {
+    (head, path) = begun(receipt_after(1), tifs("", "1 2 3 4"))
+    expect_doubts(head.post("{path}/rescans/1", `{"images":[]}`), [receipt_not_found])
+
+    expect head.put(path, description("1", receipt_after(3))).text_at("status") == "needs_rescans"
+    expect_doubts(head.get("{path}/findings"), [])
+    expect head.put(path, description("1", receipt_after(1))).status() == 200
+    expect_doubts(head.get("{path}/findings"), [receipt_not_found])
+
+    expect head.post("{path}/losses", receipt_note).status() == 200
+    found = head.post("{path}/rescans", receipt_note)
+    expect_doubts(found, [])
+    expect found.text_at("status") == "needs_rescans"
+  })
+}
+
 // ## Closing
 
 test "a volume closes once every page is accounted for, and gives its images in order"

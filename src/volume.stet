@@ -148,7 +148,7 @@ pub fn Volume.new(description: Description, now: Moment) -> Volume {
 
 // A volume that closed before there were doubts has none either.
 pub fn Volume.doubts(self) -> List<Doubt> {
-  if @stage is :closed { [] } else { open_doubts(@collation, @history) }
+  if @stage is :closed { [] } else { open_doubts(@description.layout, @collation, @history) }
 }
 
 pub type Status = needs_scan | needs_rescans | complete | closed
