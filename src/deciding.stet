@@ -3,7 +3,7 @@ import server/http { Request, Response }
 import server/verbs { Verbs }
 import ./access { Archivist, Clerk }
 import ./findings
-import ./history { Choice, PageNote }
+import ./history { Choice, Clearing, PageNote }
 import ./page_list { PageList }
 import ./state { database }
 
@@ -14,6 +14,9 @@ pub fn add_routes(edit router: http.Router<Text>) {
   router.write("POST /volumes/:id/close", close)
   router.read("GET /volumes/:id/pages", show_pages)
   router.read("GET /volumes/:id/final", show_final)
+  router.with(http.Options { max_body: 4 << 20 }, group => {
+    group.write("POST /volumes/:id/clearings", clear)
+  })
 }
 
 fn choose(caller: Archivist, request: Request, id: Str, choice: Choice) -> Response {
@@ -33,6 +36,13 @@ fn note_loss(caller: Archivist, request: Request, id: Str, loss: PageNote) -> Re
 fn order_rescan(caller: Archivist, request: Request, id: Str, order: PageNote) -> Response {
   database.write(request, caller, (state, tx) => {
     volume = state.change(id, it => it.order_rescan(order, tx.user_id, tx.now))
+    http.json_of(200, findings.findings(volume))
+  })
+}
+
+fn clear(caller: Archivist, request: Request, id: Str, clearing: Clearing) -> Response {
+  database.write(request, caller, (state, tx) => {
+    volume = state.change(id, it => it.clear(clearing, tx.user_id, tx.now))
     http.json_of(200, findings.findings(volume))
   })
 }

@@ -9,9 +9,20 @@ import ./stretch { PageIndex }
 
 pub fn open_doubts(layout: Layout, collation: Collation, history: [Entry]) -> List<Doubt> {
   index = PageIndex(collation.pages)
-  number_doubts(index, collation, history)
-    + unplaced_doubts(collation)
+  cleared = cleared_doubts(history)
+  of_images = number_doubts(index, collation, history) + unplaced_doubts(collation)
+  of_images.filter(doubt => not cleared.has(doubt))
     + not_found_doubts(layout, index, collation, history)
+}
+
+// A doubt about an image stays cleared for good, but a page may fail to be found again.
+fn cleared_doubts(history: [Entry]) -> Set<Doubt> {
+  var cleared = Set<Doubt>()
+  for entry in history {
+    if entry.event is :clearing(clearing) { cleared.extend(clearing.doubts) }
+  }
+
+  cleared
 }
 
 // ## Numbers that nothing bears out
@@ -104,7 +115,8 @@ fn not_found_doubts(
   doubts
 }
 
-// The pages that a clerk has looked for where they are now, with nothing found or decided since.
+// The pages that a clerk has looked for where they are now, with nothing reported, decided or
+// cleared for them since.
 fn vain_searches(
   layout: Layout,
   index: PageIndex,
@@ -124,6 +136,9 @@ fn vain_searches(
       :choice(choice) => _ = searches.swap_remove(choice.page)
       :loss(loss) => _ = searches.swap_remove(loss.page)
       :rescan_order(order) => _ = searches.swap_remove(order.page)
+      :clearing(clearing) => for doubt in clearing.doubts {
+        if doubt is :not_found(it) { _ = searches.swap_remove(it.page) }
+      }
       :correction | :closing => {}
     }
   }

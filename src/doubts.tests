@@ -1,7 +1,8 @@
 // Doubts are raised through a volume, so that its history is the real one.
+import error
 import ./collation { Image }
-import ./history { Choice, PageNote }
-import ./layout { Gap, Insert, Layout, Note, PageName, PageNumber }
+import ./history { Choice, Clearing, PageNote }
+import ./layout { Gap, Insert, Layout, Note, PageName, PageNumber, Run }
 import ./samples { plain_layout, scan }
 import ./volume { Description, Report, Volume }
 
@@ -143,4 +144,38 @@ test "a rescan that was saved without its job's pages counts for those between i
 
   doubts = open_doubts(volume.description.layout, volume.collation, history)
   expect doubts == volume.doubts() and doubts.size == if is_rescanned { 0 } else { 2 }
+}
+
+// ## Clearing
+
+fn clear_all(edit volume: Volume) {
+  volume.clear(Clearing { doubts: volume.doubts(), note: "looked" }, "ann", today)
+}
+
+test "a number stays cleared for its file on its page, and on no other" {
+  var volume = scanned(plain_layout(3), scan("s", "2"))
+  clear_all(edit volume)
+  renamed = corrected(volume, Layout { runs: [Run { name: "b", first: 1, last: 3 }] })
+  expect shown(renamed) == "b2=s1" and shown(corrected(renamed, plain_layout(3))) == ""
+}
+
+test "an unplaced file stays cleared, but counts as usual while a correction places it" {
+  var volume = scanned(plain_layout(1), scan("s", "1 3"))
+  clear_all(edit volume)
+  longer = corrected(volume, plain_layout(4))
+  expect shown(longer) == "a3=s2" and shown(corrected(longer, plain_layout(1))) == ""
+}
+
+test "a doubt is named with its own remark or with none" {
+  var volume = scanned(plain_layout(1), [])
+  find_nothing(edit volume, "torn")
+  remark: Note? = each(none, some("torn"), some("burnt"))
+  doubt = Doubt.not_found(NotFoundDoubt { page: a(1), remark })
+  clearing = Clearing { doubts: [doubt, doubt], note: "look again" }
+  if remark == "burnt" {
+    expect volume.clear(clearing, "ann", today) fails error.Error { status: 409, .. }
+  } else {
+    volume.clear(clearing, "ann", today)
+    expect shown(volume) == ""
+  }
 }

@@ -13,6 +13,7 @@ pub type Event =
   | rescan_order(Order)
   | correction
   | closing
+  | clearing(Clearing)
 
 pub Event is Json { tag = :member("type") }
 
@@ -82,3 +83,12 @@ pub Doubt is Json { tag = :member("kind") }
 pub data NumberDoubt { page: PageName, file: FileName }
 pub data UnplacedDoubt { file: FileName }
 pub data NotFoundDoubt { page: PageName, remark: Note? = none }
+
+pub fn Doubt.without_remark(self) -> Doubt {
+  if self is :not_found(it) { :not_found(NotFoundDoubt { page: it.page }) } else { self }
+}
+
+type Doubts = List<Doubt> where 1 <= it.size <= 1_000
+
+// An archivist has looked at these doubts, and wants nothing changed.
+pub data Clearing is Json { doubts: Doubts, note: Note }

@@ -752,6 +752,94 @@ test "an insert is not found only where the clerk looked" with scenarios {
   })
 }
 
+// ## Clearing doubts
+
+fn clearing(doubts: [Text], note: Str = "looked") -> Text {
+  `{"doubts":[` + doubts.join(",") + `],"note":` + json.quote(note) + `}`
+}
+
+test "one clearing ends both doubts about swapped pages, and changes no image" with scenarios {
+  with_server(() => {
+    (head, path) = begun(main_run(4), tifs("", "1 3 2 4"))
+    doubts = [number_doubt(2, "3.tif"), number_doubt(3, "2.tif")]
+    expect_doubts(head.get("{path}/findings"), doubts)
+
+    found = head.post("{path}/clearings", clearing(doubts))
+    expect_doubts(found, [])
+    expect found.text_at("status") == "complete"
+    expect listed(head.get("{path}/pages")) == "1.tif 3.tif 2.tif 4.tif"
+  })
+}
+
+test "an archivist clears an unplaced image, which the final list still names" with scenarios {
+  with_server(() => {
+    (head, path) = begun(main_run(6), tifs("", "1 2 3 4 5 6 7 8"))
+    (seventh, eighth) = (unplaced_doubt("7.tif"), unplaced_doubt("8.tif"))
+    expect_doubts(head.get("{path}/findings"), [seventh, eighth])
+
+    expect hire("bo", "clerk").post("{path}/clearings", clearing([eighth])).status() == 403
+    for malformed in [clearing([]), `{"note":"looked"}`, `{"doubts":[` + eighth + `]}`] {
+      expect head.post("{path}/clearings", malformed).status() == 400
+    }
+
+    refused = head.post("{path}/clearings", clearing([seventh, unplaced_doubt("6.tif")]))
+    expect refused.status() == 409 and refused.text_at("error") == "no_such_doubt"
+    expect_doubts(head.get("{path}/findings"), [seventh, eighth])
+
+    expect head.put(path, description("1", main_run(7))).status() == 200
+    expect_doubts(head.get("{path}/findings"), [eighth])
+    body = clearing([eighth], "the next book's cover")
+    expect_doubts(head.post("{path}/clearings", body), [])
+    expect head.get("{path}/history").json_at("history.2.event")
+      == `{"type":"clearing",` + body[1..]
+
+    kill()
+    start([])
+    expect head.post("{path}/close", "").json_at("unplaced") == `["8.tif"]`
+  })
+}
+
+test "a clearing outlasts a correction, but doesn't cover a page's next image" with scenarios {
+  with_server(() => {
+    (head, path) = begun(main_run(5), tifs("", "1 2 2 4 5"))
+    expect_doubts(head.post("{path}/clearings", clearing([number_doubt(2, "3.tif")])), [])
+    expect head.put(path, description("1", main_run(6))).status() == 200
+    expect_doubts(head.get("{path}/findings"), [])
+
+    order = `{"page":` + main_page(2) + `,"note":"skewed"}`
+    job = head.post("{path}/rescans", order).int_at("rescans.0.job")
+    expect_doubts(head.post("{path}/rescans/{job}", tifs("r", "- 2 -")), [
+      number_doubt(2, "r2.tif"),
+      unplaced_doubt("r1.tif"),
+      unplaced_doubt("r3.tif"),
+    ])
+  })
+}
+
+test "a clearing names at most 1,000 doubts" with scenarios {
+  with_server(() => {
+    (head, path) = begun(main_run(1), tifs("", "9 ".repeat(1_001)))
+    doubts = List.filled_by(1_001, at => unplaced_doubt("{at + 1}.tif"))
+    expect head.post("{path}/clearings", clearing(doubts)).status() == 400
+    expect_doubts(head.post("{path}/clearings", clearing(doubts[1..])), doubts[..1])
+  })
+}
+
+test "when two archivists clear one doubt at once, only one of their clearings is made"
+    with scenarios {
+  with_server(() => {
+    (head, path) = begun(main_run(1), tifs("", "1 7 8 9"))
+    archivists = [head, hire("ann", "archivist")]
+    (both, own) = (unplaced_doubt("2.tif"), [unplaced_doubt("3.tif"), unplaced_doubt("4.tif")])
+    statuses = simulate(only: [], () => tasks.map_index(2, i => {
+      archivists[i].post("{path}/clearings", clearing([own[i], both])).status()
+    }))
+
+    expect statuses.sorted() == [200, 409]
+    expect_doubts(head.get("{path}/findings"), [own[if statuses[0] == 200 { 1 } else { 0 }]])
+  })
+}
+
 // ## Closing
 
 test "a volume closes once every page is accounted for, and gives its images in order"
@@ -801,6 +889,7 @@ test "a closed volume refuses every change" with scenarios {
       head.post("{path}/choices", choice(1, "s1")),
       head.post("{path}/losses", note_on(1)),
       head.post("{path}/rescans", note_on(1)),
+      head.post("{path}/clearings", clearing([unplaced_doubt("s1")])),
       head.put(path, description("1", one_run(2))),
       head.post("{path}/close", ""),
     ]
@@ -860,6 +949,7 @@ const archivists_routes: List<Text> = [
   "POST /volumes/:id/choices",
   "POST /volumes/:id/losses",
   "POST /volumes/:id/rescans",
+  "POST /volumes/:id/clearings",
   "POST /volumes/:id/close",
   "POST /people",
   "DELETE /people/:id",
@@ -869,6 +959,7 @@ const archivists_routes: List<Text> = [
 fn set_up_office(name: Str) -> Customer {
   (archivist, clerk) = (hire("{name}-archivist", "archivist"), hire("{name}-clerk", "clerk"))
   path = scanned(clerk, "{name}-1", 4, "1 -? 4")
+  expect archivist.post("{path}/clearings", clearing([unplaced_doubt("s2")])).status() == 200
   _ = archivist.put(path, description("{name}-1", one_run(4)))
   _ = clerk.post("{path}/rescans/1", report("r", "2"))
   _ = archivist.post("{path}/choices", choice(3, "s2"))

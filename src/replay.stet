@@ -58,7 +58,7 @@ pub fn replay(pages: List<Page>, history: [Entry], images: [Image]) -> Collation
       :rescan_order(order) => if index.find(order.page) is some(page) {
         repeat_order(edit collation, page, order, noted_at[page])
       }
-      :correction | :closing => {}
+      :correction | :closing | :clearing(_) => {}
     }
 
     proof stays_sure(was, collation, history[..at], was.images.size)

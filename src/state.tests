@@ -1,7 +1,7 @@
 // These tests break `State.rules` on purpose. The routes never do, so nothing else would notice if
 // a rule were weakened or removed.
 import ./access { Role }
-import ./history { Choice, PageNote }
+import ./history { Choice, Clearing, PageNote }
 import ./layout { PageName, PageNumber }
 import ./samples { plain_layout, scan }
 import ./volume { Description, Report }
@@ -54,6 +54,12 @@ test "only an archivist registers, decides, corrects or closes" {
   another = Volume(Description { ..description(1), shelf_mark: "2" }, today)
   expect is_allowed("ann", scanned("1"), state => state.save("w", another))
   expect not is_allowed("bo", scanned("1"), state => state.save("w", another))
+}
+
+test "only an archivist clears a doubt" {
+  volume = scanned("1 2 9")
+  clearing = Clearing { doubts: volume.doubts(), note: "a cover" }
+  expect who_may(volume, it => it.clear(clearing, "", today)) == "ann"
 }
 
 test "only a volume's clerk adds images, and no other clerk takes it from them" {

@@ -7,7 +7,7 @@ import ./collation { Collation, Image, keeps_images }
 import ./decisions { changes_only, decisions_are_recorded, outcome_of, settles_only, spot_of }
 import ./doubts { open_doubts }
 import ./guesses { has_no_guesses, stays_sure }
-import ./history { Choice, Doubt, Entry, Event, Loss, Order, PageNote, Scan }
+import ./history { Choice, Clearing, Doubt, Entry, Event, Loss, Order, PageNote, Scan }
 import ./layout { Layout, Note, PageName, max_pages }
 import ./orders { follows_orders, is_set_aside, still_standing }
 import ./replay { replay }
@@ -416,6 +416,18 @@ fn Volume.page_to_decide(self, name: PageName) -> Size {
   // A page that wants an image can always be settled, so that a full volume can still be closed.
   if @is_full() and @collation.outcomes[page] is not :wanted(_) { fail volume_full() }
   page
+}
+
+// This is allowed even when the history is full, so that a full volume can still be closed.
+pub fn Volume.clear(edit self, clearing: Clearing, archivist: Str, now: Moment) {
+  @check_open()
+  doubts = @doubts()
+  open = Set.of(doubts + doubts.map(doubt => doubt.without_remark()))
+  if clearing.doubts.find_where(doubt => not open.has(doubt)) is some(at) {
+    fail error.conflict("doubts[{at}] isn't an open doubt of this volume", code: "no_such_doubt")
+  }
+
+  @history.push(Entry { by: archivist, at: now, event: :clearing(clearing) })
 }
 
 // Scanning often shows that the layout was wrong, as when a clerk finds an insert that nobody knew
