@@ -247,7 +247,8 @@ test "a rescan job is described by its neighbors, and its images are spliced in"
     expect not found.json_at("rescans.1").contains("before")
 
     expect bo.post("{path}/rescans/1", report("r", "- 3")).int_at("rescans.size") == 1
-    expect bo.post("{path}/rescans/2", report("t", "-")).text_at("status") == "complete"
+    expect bo.post("{path}/rescans/2", report("t", "-")).text_at("status") == "needs_archivist"
+    expect clear_the_doubt(path, "s3").text_at("status") == "complete"
     images = bo.get("{path}/images")
     expect images.int_at("images.size") == 6
     expect images.json_at("images.1.page") == page(2)
@@ -548,7 +549,8 @@ test "a retake doesn't pass for the next run's page, unless an archivist chooses
     expect jobs(found) == "feb3" and found.int_at("rescans.0.job") == 2
 
     chosen = head.post("{path}/choices", `{"page":{"part":"feb","number":3},"file":"r1.tif"}`)
-    expect chosen.text_at("status") == "complete"
+    expect chosen.text_at("status") == "needs_archivist"
+    expect clear_the_doubt(path, "4.tif").text_at("status") == "complete"
   })
 }
 
@@ -682,6 +684,9 @@ test "a mistyped number is doubted until an archivist chooses the page's image" 
       == `[{"kind":"number","page":{"part":"main","number":2},"file":"3.tif"}]`
 
     expect_doubts(head.post("{path}/rescans/1", tifs("r", "3")), [number_doubt(2, "3.tif")])
+    expect head.get("/volumes?status=needs_archivist").int_at("volumes.size") == 1
+    refused = head.post("{path}/close", "")
+    expect refused.status() == 409 and refused.text_at("error") == "doubts_open"
 
     chosen = head.post("{path}/choices", main_choice(2, "2.tif"))
     expect chosen.text_at("status") == "complete"
@@ -758,6 +763,14 @@ fn clearing(doubts: [Text], note: Str = "looked") -> Text {
   `{"doubts":[` + doubts.join(",") + `],"note":` + json.quote(note) + `}`
 }
 
+// Clears a volume's only doubt, which has to be about this file.
+fn clear_the_doubt(path: Str, file: Str) -> Reply {
+  head = log_in("head")
+  found = head.get("{path}/findings")
+  expect found.int_at("doubts.size") == 1 and found.text_at("doubts.0.file") == file
+  head.post("{path}/clearings", clearing([found.json_at("doubts.0")]))
+}
+
 test "one clearing ends both doubts about swapped pages, and changes no image" with scenarios {
   with_server(() => {
     (head, path) = begun(main_run(4), tifs("", "1 3 2 4"))
@@ -816,6 +829,41 @@ test "a clearing outlasts a correction, but doesn't cover a page's next image" w
   })
 }
 
+fn not_found_doubt(number: Int, remark: Str? = none) -> Text {
+  rest = remark.map(text => `,"remark":` + json.quote(text)) else ""
+  `{"kind":"not_found","page":` + main_page(number) + rest + `}`
+}
+
+test "a page that wasn't found waits for an archivist, who may have it looked for again"
+    with scenarios {
+  with_server(() => {
+    (head, bo) = (log_in("head"), hire("bo", "clerk"))
+    path = register(head, "1", main_run(4))
+    expect bo.post("/claims", "").status() == 200
+    expect bo.post("{path}/scan", tifs("", "1 4")).status() == 200
+    found = bo.post("{path}/rescans/1", `{"images":[],"remark":"torn out"}`)
+    expect_doubts(found, [not_found_doubt(2, "torn out"), not_found_doubt(3, "torn out")])
+    expect jobs(found) == "main2 main3" and found.int_at("rescans.0.job") == 2
+    expect found.text_at("status") == "needs_archivist"
+
+    expect bo.post("{path}/claim", "").status() == 200
+    expect bo.delete("{path}/claim").status() == 204
+    expect bo.post("/claims", "").text_at("error") == "none_waiting"
+    expect bo.post("{path}/claim", "").text_at("error") == "nothing_to_scan"
+    expect head.post("{path}/close", "").text_at("error") == "pages_wanted"
+
+    expect head.post("{path}/losses", `{"page":` + main_page(2) + `,"note":"torn"}`).status() == 200
+    doubt = not_found_doubt(3, each(none, some("torn out")))
+    cleared = head.post("{path}/clearings", clearing([doubt]))
+    expect_doubts(cleared, [])
+    expect cleared.text_at("status") == "needs_rescans"
+    expect bo.post("/claims", "").status() == 200
+
+    expect_doubts(bo.post("{path}/rescans/3", `{"images":[]}`), [not_found_doubt(3)])
+    expect bo.post("{path}/rescans/4", tifs("r", "3")).text_at("status") == "complete"
+  })
+}
+
 test "a clearing names at most 1,000 doubts" with scenarios {
   with_server(() => {
     (head, path) = begun(main_run(1), tifs("", "9 ".repeat(1_001)))
@@ -854,6 +902,12 @@ test "a volume closes once every page is accounted for, and gives its images in 
     expect head.post("{path}/losses", note_on(3)).status() == 200
     expect head.get("{path}/final").text_at("error") == "not_closed"
     expect bo.post("{path}/close", "").status() == 403
+
+    lone_number = `{"kind":"number","page":` + page(4) + `,"file":"s3"}`
+    for doubt in [lone_number, unplaced_doubt("s4")] {
+      expect head.post("{path}/close", "").text_at("error") == "doubts_open"
+      expect head.post("{path}/clearings", clearing([doubt])).status() == 200
+    }
 
     closed = head.post("{path}/close", "")
     expect closed.json_at("pages")
@@ -934,7 +988,8 @@ test "whatever fails, an acknowledged rescan is kept, and a retry doesn't add it
 
     for job in [1, 2] { expect send_rescan(bo, path, job).status() == 200 }
     expect bo.get("{path}/images").int_at("images.size") == 3
-    expect bo.get("/volumes").text_at("volumes.0.status") == "complete"
+    expect bo.get("/volumes").text_at("volumes.0.status") == "needs_archivist"
+    expect clear_the_doubt(path, "s1").text_at("status") == "complete"
   })
 }
 

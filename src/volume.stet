@@ -151,14 +151,23 @@ pub fn Volume.doubts(self) -> List<Doubt> {
   if @stage is :closed { [] } else { open_doubts(@description.layout, @collation, @history) }
 }
 
-pub type Status = needs_scan | needs_rescans | complete | closed
+pub type Status = needs_scan | needs_rescans | complete | closed | needs_archivist
 
 pub fn Status.needs_clerk(self) -> Bool { self is :needs_scan | :needs_rescans }
 
 pub fn Volume.status(self) -> Status {
   match @stage {
     :registered => :needs_scan
-    :scanned => if @collation.wanted_count() > 0 { :needs_rescans } else { :complete }
+    :scanned => {
+      doubts = @doubts()
+      if @collation.wanted_count() > doubts.count(doubt => doubt is :not_found(_)) {
+        :needs_rescans
+      } else if doubts.is_empty() {
+        :complete
+      } else {
+        :needs_archivist
+      }
+    }
     :closed => :closed
   }
 }
@@ -451,7 +460,10 @@ pub fn Volume.correct(edit self, description: Description, archivist: Str, now: 
 // ## Closing
 
 pub fn Volume.close(edit self, archivist: Str, now: Moment) {
-  claim succeeds == (old @stage is not :closed and (old self).is_accounted_for())
+  claim succeeds
+    == (old @stage is not :closed
+      and (old self).is_accounted_for()
+      and (old self).doubts().is_empty())
   claim if succeeds { @stage is :closed and @collation == old @collation }
 
   @check_open()
@@ -461,6 +473,11 @@ pub fn Volume.close(edit self, archivist: Str, now: Moment) {
       "pages with neither an image nor a note of loss: {wanted}",
       code: "pages_wanted",
     )
+  }
+
+  doubts = @doubts().size
+  if doubts > 0 {
+    fail error.conflict("doubts that an archivist has yet to settle: {doubts}", code: "doubts_open")
   }
 
   @shelve(now)

@@ -9,6 +9,11 @@ fn claimed(layout: Layout) -> Volume {
   volume
 }
 
+fn Volume.clear_doubts(edit self) {
+  doubts = @doubts()
+  if not doubts.is_empty() { @clear(Clearing { doubts, note: "looked" }, "ann", today) }
+}
+
 // ## A careless clerk, who is honest about the numbers
 
 type Slip = fine | missed | repeated | blurred | number_hidden
@@ -61,6 +66,7 @@ test "after one round of good rescans, every page has a legible image that reall
     volume.report_rescan(job.number, Report { images }, "bo", today)
   }
 
+  volume.clear_doubts()
   volume.close("ann", today)
   for at, page in pages {
     file = volume.collation.chosen_file(at) else panic("nothing was noted as lost")
@@ -254,15 +260,25 @@ test "a volume that was saved with clashing names can be finished" {
   volume.choose(Choice { page: name(2), file: "a" }, "ann", today)
   volume.take_step(:report([(3, true)]))
   volume.take_step(:resize(2))
+  volume.clear_doubts()
   volume.close("ann", today)
   expect volume.collation.chosen_file(0) == "A" and volume.collation.chosen_file(1) == "a"
 }
 
+// ## Old volumes
+
+test "a volume that closed before there were doubts has none" {
+  var volume = claimed(plain_layout(1))
+  volume.report_scan(Report { images: scan("s", "1 9") }, "bo", today)
+  volume.stage = :closed
+  expect volume.doubts() == [] and volume.status() is :closed
+}
+
 // ## Limits
 
-test "a volume whose history is full can still be settled and closed" {
+test "a volume whose history is full can still be settled, cleared and closed" {
   var volume = claimed(plain_layout(2))
-  volume.report_scan(Report { images: scan("s", "1") }, "bo", today)
+  volume.report_scan(Report { images: scan("s", "1 9") }, "bo", today)
   while volume.history.size < 10_000 { volume.take_step(:report([])) }
 
   for step in [Step.report([]), :order(1), :resize(3)] {
@@ -270,6 +286,8 @@ test "a volume whose history is full can still be settled and closed" {
   }
 
   volume.take_step(:lose(2))
+  expect volume.status() is :needs_archivist
+  volume.clear_doubts()
   volume.close("ann", today)
 }
 
