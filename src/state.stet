@@ -57,8 +57,15 @@ pub fn State.change<E>(edit self, id: Str, make_edit: fn(edit Volume) fails E) -
   volume
 }
 
-pub fn State.longest_waiting(self) -> Text? {
-  @cards.all_by(it => it.waiting_since).limit(1).keys().first()
+// A card that was saved before there were doubts may show a volume as waiting for a clerk when it
+// needs an archivist. This brings such cards up to date, so that they don't hold up the queue.
+pub fn State.longest_waiting(edit self) -> Text? {
+  loop {
+    id = try @cards.all_by(it => it.waiting_since).limit(1).keys().first()
+    card = @volume(id).card()
+    if card.status.needs_clerk() { return id }
+    @cards.put(id, card)
+  }
 }
 
 pub State is saved_state.Stored {

@@ -95,3 +95,24 @@ test "a card isn't changed or removed without its volume" {
   expect not is_allowed("ann", scanned("1"), state => state.cards.put("v", card))
   expect not is_allowed("ann", scanned("1"), state => state.cards.remove("v"))
 }
+
+// ## Cards from an earlier release
+
+test "a volume that now needs an archivist doesn't hold up those that wait for a clerk" {
+  var stuck = scanned("1")
+  stuck.report_rescan(1, Report { images: [] }, "bo", today)
+  stuck.shelve(today)
+
+  var before = State {}
+  before.save("v", stuck)
+  before.cards.put("v", Card { ..stuck.card(), status: :needs_rescans })
+  var alone = copy before
+  expect alone.longest_waiting() is none
+
+  before.save("w", Volume(Description { ..description(1), shelf_mark: "2" }, today + 1h))
+  var after = copy before, tx = saved_state.fake_tx("cy", today, Role.clerk.rank)
+  expect after.longest_waiting() == "w"
+  expect after.cards.get("v")?.status == :needs_archivist
+  saved_state.run_rules(before, after, edit tx)
+  expect tx.broken_rule is none
+}
