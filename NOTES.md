@@ -60,7 +60,7 @@ Doubts
 - The page just before or after an image's is the next expected one, so a gap is passed over and an insert isn't. A neighbor bears an image out even if it's illegible, isn't chosen, or was put there by an archivist.
 - After a correction, a rescan's first and last pages are those of the stretch that it's aligned with.
 - A rescan is reported for every page of its job. So one with any image ends all of their `not_found` doubts, and an empty one raises none for a page that a correction adds later. An empty first scan raises none.
-- An insert's page is `not_found` only while the insert's `after` is what it was when the clerk looked. The job's pages in a run that has since been dropped are passed over in judging that.
+- An insert's page is `not_found` only while the insert's `after` is what it was when the clerk looked. For a rescan that was saved before there were doubts, a job's page in a run that has since been dropped is taken for an insert's.
 - A rescan that was saved before the service recorded its job's pages counts for whatever now lies between its neighbors.
 - Clearing a `number` doubt doesn't count as the last thing cleared for a page that's `not_found`.
 - A clearing may name a doubt twice. On a closed volume it gets 409 `closed`.

@@ -3,7 +3,7 @@
 // Doubts aren't stored. They're worked out from the pages and the history, so they follow every
 // decision and correction, and a volume that an early release saved has them too.
 import ./collation { Collation }
-import ./history { Doubt, Entry, NotFoundDoubt, NumberDoubt, Scan, UnplacedDoubt }
+import ./history { Doubt, Entry, NotFoundDoubt, NumberDoubt, Scan, Spot, UnplacedDoubt }
 import ./layout { Layout, PageName, PartName }
 import ./stretch { PageIndex }
 
@@ -165,18 +165,21 @@ fn Parts.new(layout: Layout) -> Parts {
   }
 }
 
+fn Parts.spot(self, part: PartName) -> Spot {
+  if @inserts.get(part) is some(after) { :after(after) } else { :in_run }
+}
+
 // A job's pages, without those of an insert that has been moved since. The clerk looked for an
-// insert after the last numbered page that came before it, in the job or else outside it.
+// insert after the last numbered page that came before it, in the job or else outside it. If
+// the job doesn't say which of its pages were numbered, the present runs have to.
 fn still_in_place(parts: Parts, index: PageIndex, scan: Scan) -> List<PageName> {
   marks = scan.landmarks else return job_pages(index, scan)
   var pages = List<PageName>(), last_numbered = marks.after
-  for page in marks.pages {
-    if parts.runs.has(page.part) {
-      pages.push(page)
-      last_numbered = page
-    } else if parts.inserts.get(page.part) is some(after) and after == last_numbered {
-      pages.push(page)
-    }
+  for at, page in marks.pages {
+    was_inserted = marks.are_inserted.map(all => all[at]) else (not parts.runs.has(page.part))
+    looked_at: Spot = if was_inserted { :after(last_numbered) } else { :in_run }
+    if looked_at == parts.spot(page.part) { pages.push(page) }
+    if not was_inserted { last_numbered = page }
   }
 
   pages

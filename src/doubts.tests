@@ -1,10 +1,12 @@
 // Doubts are raised through a volume, so that its history is the real one.
 import error
 import ./collation { Image }
+import ./findings
 import ./history { Choice, Clearing, PageNote }
-import ./layout { Gap, Insert, Layout, Note, PageName, PageNumber, Run }
-import ./samples { plain_layout, scan }
-import ./volume { Description, Report, Volume }
+import ./layout { Gap, Insert, Layout, Note, Page, PageName, PageNumber, Run }
+import ./rescans { Job }
+import ./samples { Sketch, plain_layout, scan }
+import ./volume { Description, Report, Status, Volume }
 
 const today = Moment.epoch()
 
@@ -120,6 +122,31 @@ test "an insert is not found only after the page that it followed, even within o
   expect shown(corrected(volume, with_insert(with_gap(four, 2), "x", 1))) == "a3?torn"
 }
 
+test "an insert that's moved from a run that's dropped has to be looked for again" {
+  run_b = Run { name: "b", first: 1, last: 1 }
+  var volume = scanned(with_insert(plain_layout(1), "x", 1), [])
+  find_nothing(edit volume, "torn")
+  front = Layout { runs: [run_b], inserts: [Insert { name: "x", after: none }] }
+  expect shown(corrected(volume, front)) == ""
+}
+
+test "a rescan that was saved without saying which pages are inserts still has its spot" {
+  four = plain_layout(4)
+  var volume = scanned(with_insert(with_insert(four, "w", 2), "x", 2), scan("s", "1 4"))
+  find_nothing(edit volume, "torn")
+  after = each(1, 2, 3)
+  volume = corrected(volume, with_insert(four, "x", after))
+  var history = copy volume.history
+  for edit entry in history {
+    if edit entry.event is :scan(saved) {
+      if edit saved.landmarks is some(marks) { marks.are_inserted = none }
+    }
+  }
+
+  doubts = open_doubts(volume.description.layout, volume.collation, history)
+  expect doubts == volume.doubts() and doubts.size == if after == 2 { 3 } else { 2 }
+}
+
 test "an insert that's moved back is not found again, unless something was decided meanwhile" {
   (here, there) = (with_insert(plain_layout(2), "x", 1), with_insert(plain_layout(2), "x", 2))
   var volume = scanned(here, scan("s", "1 2"))
@@ -177,5 +204,175 @@ test "a doubt is named with its own remark or with none" {
   } else {
     volume.clear(clearing, "ann", today)
     expect shown(volume) == ""
+  }
+}
+
+// ## Against a slow model, which takes its own notes as the work is done
+
+type Number = Int where 1 <= it <= 5
+type Shots = List<(Number?, Bool)> where it.size <= 5
+
+type Step =
+  | rescan(u8, Shots)
+  | find_nothing(u8)
+  | choose(u8, u8)
+  | lose(u8)
+  | order(u8)
+  | clear(u8)
+  | switch_layout
+
+// A report's images are `start..end`, and were of `first_page..end_page` among `pages`.
+data Batch { start: Int, end: Int, pages: List<Page>, first_page: Int, end_page: Int, scan: Scan }
+data Search { page: PageName, after: PageName?, remark: Note }
+
+type Model {
+  volume: Volume,
+  other_layout: Layout,
+  batches: List<Batch> = [],
+  searches: List<Search> = [],
+  cleared: List<Doubt> = [],
+}
+
+fn pick<T: Copy>(items: [T], which: u8) -> T? {
+  if items.is_empty() { none } else { items[which % items.size] }
+}
+
+fn Model.after_of(self, page: PageName) -> PageName? {
+  @volume.description.layout.inserts.first_where(insert => insert.name == page.part)?.after
+}
+
+fn Model.report(edit self, job: Job?, shots: Shots) {
+  start = @volume.collation.images.size
+  images = List.filled_by(shots.size, at => Image {
+    file: "{start + at}",
+    number: shots[at].0,
+    legible: shots[at].1,
+  })
+
+  pages = copy @volume.collation.pages
+  remark = Note("remark {@volume.history.size}")
+  if job is some(it) {
+    @volume.report_rescan(it.number, Report { images, remark }, "bo", today)
+    for page in pages[it.first..it.end] {
+      if shots.is_empty() {
+        @searches.push(Search { page: page.name, after: @after_of(page.name), remark })
+      } else {
+        @forget(page.name)
+      }
+    }
+  } else {
+    @volume.report_scan(Report { images, remark }, "bo", today)
+  }
+
+  some(:scan(saved)) = @volume.history.last()?.event else panic("a report is recorded")
+  (first_page, end_page) = (job?.first else 0, job?.end else pages.size)
+  @batches.push(Batch { start, end: start + shots.size, pages, first_page, end_page, scan: saved })
+}
+
+fn Model.forget(edit self, page: PageName) { @searches.retain(search => search.page != page) }
+
+fn Model.take_step(edit self, step: Step) {
+  names = @volume.collation.pages.map(page => page.name)
+  match step {
+    :rescan(job, shots) => @report(pick(@volume.rescans.open, job) else return, shots)
+    :find_nothing(job) => @report(pick(@volume.rescans.open, job) else return, [])
+    :choose(which, image) => {
+      page = pick(names, which) else return
+      file = pick(@volume.collation.images, image)?.file else return
+      @volume.choose(Choice { page, file }, "ann", today)
+      @forget(page)
+    }
+    :lose(which) => {
+      page = pick(names, which) else return
+      @volume.note_loss(PageNote { page, note: "torn" }, "ann", today)
+      @forget(page)
+    }
+    :order(which) => {
+      page = pick(names, which) else return
+      @volume.order_rescan(PageNote { page, note: "skewed" }, "ann", today)
+      @forget(page)
+    }
+    :clear(which) => {
+      doubt = pick(@doubts(), which) else return
+      @volume.clear(Clearing { doubts: [doubt], note: "looked" }, "ann", today) catch _ {
+        panic("an open doubt can be cleared")
+      }
+
+      if doubt is :not_found(it) { @forget(it.page) } else { @cleared.push(doubt) }
+    }
+    :switch_layout => {
+      layout = replace(edit @other_layout, copy @volume.description.layout)
+      @volume.correct(Description { ..@volume.description, layout }, "ann", today)
+    }
+  }
+}
+
+// The pages of an image's report are put around its images, as if they'd been scanned too.
+fn Model.is_borne_out(self, image: Int, page: Int) -> Bool {
+  collation = @volume.collation
+  batch = @batches.first_where(it => it.start <= image < it.end) else panic("it was reported")
+  ends: (Int, Int)? = if batch.pages == collation.pages {
+    (batch.first_page, batch.end_page)
+  } else {
+    stretch =
+      PageIndex(collation.pages).stretch(batch.scan, collation.images[batch.start..batch.end])
+    stretch.map(((first, end)) => (Int(first), Int(end)))
+  }
+
+  var row: List<Int?> = [ends.map(it => it.0 - 1)]
+  for place in collation.places[batch.start..batch.end] { row.push(place.map(it => Int(it.page))) }
+  row.push(ends.map(it => it.1))
+  row[image - batch.start] == page - 1 or row[image - batch.start + 2] == page + 1
+}
+
+fn Model.doubts(self) -> List<Doubt> {
+  collation = @volume.collation
+  var doubts = List<Doubt>()
+  for at, page in collation.pages {
+    :chosen(image) = collation.outcomes[at] else continue
+    Image { file, number, .. } = collation.images[image]
+    is_ours = collation.places[image]?.by_archivist == false
+    if is_ours and number is not none and not @is_borne_out(image, at) {
+      doubts.push(:number(NumberDoubt { page: page.name, file }))
+    }
+  }
+
+  for file in findings.unplaced(collation) { doubts.push(:unplaced(UnplacedDoubt { file })) }
+  doubts.retain(doubt => not @cleared.has(doubt))
+  for at, page in collation.pages {
+    if collation.outcomes[at] is not :wanted(_) { continue }
+    search = @searches.last_where(it => it.page == page.name and it.after == @after_of(page.name))
+    if search is some(it) {
+      doubts.push(:not_found(NotFoundDoubt { page: page.name, remark: it.remark }))
+    }
+  }
+
+  doubts
+}
+
+fn Model.status(self) -> Status {
+  doubts = @doubts()
+  for at, page in @volume.collation.pages {
+    is_not_found = doubts.any(doubt => doubt is :not_found(it) and it.page == page.name)
+    if @volume.collation.outcomes[at] is :wanted(_) and not is_not_found { return :needs_rescans }
+  }
+
+  if doubts.is_empty() { :complete } else { :needs_archivist }
+}
+
+test "the doubts and the status are the model's, after every step" (
+  one: Sketch,
+  other: Sketch,
+  first_scan: Shots,
+  steps: List<Step>,
+) {
+  var volume = Volume(Description { shelf_mark: "1", title: "Ledger", layout: one.layout() }, today)
+  volume.lend("bo", today)
+  var model = Model { volume, other_layout: other.layout() }
+  model.report(none, first_scan)
+  for step in steps {
+    model.take_step(step) catch _ {}  // Some decisions are refused.
+    expect model.volume.doubts() == model.doubts()
+    expect model.volume.status() == model.status()
   }
 }

@@ -33,7 +33,12 @@ pub Scan is store.Row
 
 // A rescan job's pages, and the nearest numbered page on each side of them. Unlike an
 // insert, a numbered page can't be moved within its run, so these outlast most corrections.
-pub data Landmarks { after: PageName?, pages: List<PageName>, before: PageName? }
+pub data Landmarks {
+  after: PageName?,
+  pages: List<PageName>,
+  before: PageName?,
+  are_inserted: List<Bool>? = none,  // one for each page, or none if an early release saved it
+}
 
 pub data Choice is Json { page: PageName, file: FileName }
 pub data PageNote is Json { page: PageName, note: Note }

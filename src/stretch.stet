@@ -16,6 +16,7 @@ pub fn landmarks(pages: [Page], first: Size, end: Size) -> Landmarks {
     after: pages[..first].last_where(page => not page.is_inserted)?.name,
     pages: pages[first..end].map(page => page.name),
     before: pages[end..].first_where(page => not page.is_inserted)?.name,
+    are_inserted: pages[first..end].map(page => page.is_inserted),
   }
 }
 
