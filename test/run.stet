@@ -1,4 +1,4 @@
-// Takes the largest volume that the limits allow through the built server, on real sockets and
+// Takes the largest volumes that the limits allow through the built server, on real sockets and
 // files, and kills the server on the way.
 //
 // It runs in an empty folder, with the program's path in PROGRAM, a free port in PORT, and its
@@ -17,9 +17,11 @@ data Volume is Json { id: Text, pages_wanted: Int }
 data Image is Json { file: Text, number: Int, run: Text? = none, legible: Bool }
 data Images is Json { images: List<Image> }
 data Job is Json { job: Int }
-data Findings is Json { status: Text, rescans: List<Job> }
+data Findings is Json { status: Text, rescans: List<Job>, doubts: List<Doubt> }
 data PageName is Json { part: Text, number: Int }
 data PageNote is Json { page: PageName, note: Text }
+data Doubt is Json { kind: Text, page: PageName?, file: Text? }
+data Clearing is Json { doubts: List<Doubt>, note: Text }
 data Line is Json { file: Text? }
 data PageList is Json { pages: List<Line> }
 
@@ -73,6 +75,40 @@ fn rescan() -> List<Image> {
   })
 }
 
+// Every page but the first is scanned backward, so nothing bears out its number. The other 15,001
+// images show a number that no page has.
+fn clear_the_most_doubts(api: web.Client) {
+  layout = Layout { runs: [Run { name: run_name(0), first: 1, last: 5_000 }] }
+  _ = api.post_json<Volume>("/volumes", json.encode(Description {
+    shelf_mark: "2",
+    title: "账",
+    layout,
+  }))
+
+  id = api.post_json<Volume>("/claims", "\{}").id
+  backward = List.filled_by(10_000, at => Image {
+    file: file_name("scan", at),
+    number: if at < 4_999 { 5_000 - at } else { 0 },
+    legible: true,
+  })
+
+  strays = rescan().map(image => Image { ..image, number: 0 })
+  _ = api.post_json<Findings>("/volumes/{id}/scan", json.encode(Images { images: backward }))
+  var found =
+    api.post_json<Findings>("/volumes/{id}/rescans/1", json.encode(Images { images: strays }))
+  if found.doubts.size != 20_000 { panic("every image should be doubted") }
+
+  loss = PageNote { page: PageName { part: run_name(0), number: 1 }, note: "损" }
+  found = api.post_json<Findings>("/volumes/{id}/losses", json.encode(loss))
+  for _ in 0..20 {
+    if found.status != "needs_archivist" { panic("doubts are left") }
+    clearing = Clearing { doubts: copy found.doubts[..1_000], note: "阅".repeat(200) }
+    found = api.post_json<Findings>("/volumes/{id}/clearings", json.encode(clearing))
+  }
+
+  _ = api.post_json<PageList>("/volumes/{id}/close", "\{}")
+}
+
 fn main() {
   url = settings.url("URL") else panic("URL isn't set")
   var api = web.Client { site: web.site(url) }, server = start()
@@ -107,6 +143,8 @@ fn main() {
   expected[1].file = none
   expected[4_999].file = file_name("scan", 9_999)
   if api.get_json<PageList>("/volumes/{id}/final").pages != expected { panic("the list is wrong") }
+
+  clear_the_most_doubts(api)
 
   // On Windows, :term is a kill.
   stopped = exec.stop(server, :term, 10s)
