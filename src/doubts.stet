@@ -2,12 +2,21 @@
 //
 // Doubts aren't stored. They're worked out from the pages and the history, so they follow every
 // decision and correction, and a volume that an early release saved has them too.
+part proofs/doubts
+
 import ./collation { Collation }
-import ./history { Doubt, Entry, NotFoundDoubt, NumberDoubt, Scan, Spot, UnplacedDoubt }
+import ./history { Clearing, Doubt, Entry, NotFoundDoubt, NumberDoubt, Scan, Spot, UnplacedDoubt }
 import ./layout { Layout, PageName, PartName }
+import ./orders { image_count }
 import ./stretch { PageIndex }
 
 pub fn open_doubts(layout: Layout, collation: Collation, history: [Entry]) -> List<Doubt> {
+  claim Parts.new(layout) returns _ and PageIndex.new(collation.pages) returns _
+  claim every doubt: Doubt {
+    result.has(doubt)
+      == is_open(Parts(layout), PageIndex(collation.pages), collation, history, doubt)
+  }
+
   index = PageIndex(collation.pages)
   cleared = cleared_doubts(history)
   of_images = number_doubts(index, collation, history) + unplaced_doubts(collation)
@@ -17,8 +26,12 @@ pub fn open_doubts(layout: Layout, collation: Collation, history: [Entry]) -> Li
 
 // A doubt about an image stays cleared for good, but a page may fail to be found again.
 fn cleared_doubts(history: [Entry]) -> Set<Doubt> {
+  claim every doubt: Doubt { result.has(doubt) == is_cleared(history, doubt) }
+
   var cleared = Set<Doubt>()
-  for entry in history {
+  for at, entry in history {
+    invariant every doubt: Doubt { cleared.has(doubt) == is_cleared(history[..at], doubt) }
+
     if entry.event is :clearing(clearing) { cleared.extend(clearing.doubts) }
   }
 
@@ -28,6 +41,10 @@ fn cleared_doubts(history: [Entry]) -> Set<Doubt> {
 // ## Numbers that nothing bears out
 
 fn number_doubts(index: PageIndex, collation: Collation, history: [Entry]) -> List<Doubt> {
+  claim every doubt: Doubt {
+    result.has(doubt) == (doubt is :number(it) and is_lone_number(index, collation, history, it))
+  }
+
   is_doubted = doubted_images(index, collation, history)
   var doubts = List<Doubt>()
   for at, outcome in collation.outcomes {
@@ -42,11 +59,26 @@ fn number_doubts(index: PageIndex, collation: Collation, history: [Entry]) -> Li
 
 // For each image, whether the service chose it by a number that nothing bears out.
 fn doubted_images(index: PageIndex, collation: Collation, history: [Entry]) -> List<Bool> {
+  claim result.size == image_count(history)
+  claim every image in 0..result.size {
+    result[image] == is_lone_image(index, collation, history, image)
+  }
+
   var is_doubted = List<Bool>()
-  for entry in history {
+  for at, entry in history {
+    invariant is_doubted.size == image_count(history[..at])
+    invariant every image in 0..is_doubted.size {
+      is_doubted[image] == is_lone_image(index, collation, history[..at], image)
+    }
+
     :scan(scan) = entry.event else continue
     start = is_doubted.size
     for image in start..start + scan.images {
+      invariant is_doubted.size == image
+      invariant every done in 0..image {
+        is_doubted[done] == is_lone_image(index, collation, history[..at + 1], done)
+      }
+
       is_doubted.push(
         chosen_by_number(collation, image) is some(page)
           and not is_borne_out(index, collation, scan, start, image, page)
@@ -88,6 +120,10 @@ fn is_borne_out(
 // ## Images that are on no page
 
 fn unplaced_doubts(collation: Collation) -> List<Doubt> {
+  claim every doubt: Doubt {
+    result.has(doubt) == (doubt is :unplaced(it) and is_unplaced(collation, it))
+  }
+
   var doubts = List<Doubt>()
   for at, image in collation.images {
     if collation.places[at] is none { doubts.push(:unplaced(UnplacedDoubt { file: image.file })) }
@@ -104,6 +140,11 @@ fn not_found_doubts(
   collation: Collation,
   history: [Entry],
 ) -> List<Doubt> {
+  claim every doubt: Doubt {
+    result.has(doubt)
+      == (doubt is :not_found(it) and is_not_found(Parts(layout), index, collation, history, it))
+  }
+
   searches = vain_searches(layout, index, history)
   var doubts = List<Doubt>()
   for at, page in collation.pages {
@@ -122,21 +163,51 @@ fn vain_searches(
   index: PageIndex,
   history: [Entry],
 ) -> Map<PageName, NotFoundDoubt> {
+  claim every page: PageName {
+    result.get(page) == vain_search(Parts(layout), index, history, page)
+  }
+
   parts = Parts(layout)
   var searches = Map<PageName, NotFoundDoubt>()
-  for entry in history {
+  for at, entry in history {
+    invariant every page: PageName {
+      searches.get(page) == vain_search(parts, index, history[..at], page)
+    }
+
+    spec was = searches
     match entry.event {
       :scan(scan) => if scan.images > 0 {
-        for page in job_pages(index, scan) { _ = searches.swap_remove(page) }
+        pages = job_pages(index, scan)
+        for done, page in pages {
+          invariant every name: PageName {
+            searches.get(name) == if pages[..done].has(name) { none } else { was.get(name) }
+          }
+
+          _ = searches.swap_remove(page)
+        }
       } else {
-        for page in still_in_place(parts, index, scan) {
+        pages = still_in_place(parts, index, scan)
+        for done, page in pages {
+          invariant every name: PageName {
+            if pages[..done].has(name) {
+              searches.get(name) == NotFoundDoubt { page: name, remark: scan.remark }
+            } else {
+              searches.get(name) == was.get(name)
+            }
+          }
+
           searches[page] = NotFoundDoubt { page, remark: scan.remark }
         }
       }
       :choice(choice) => _ = searches.swap_remove(choice.page)
       :loss(loss) => _ = searches.swap_remove(loss.page)
       :rescan_order(order) => _ = searches.swap_remove(order.page)
-      :clearing(clearing) => for doubt in clearing.doubts {
+      :clearing(clearing) => for done, doubt in clearing.doubts {
+        invariant every name: PageName {
+          searches.get(name)
+            == if names_page(clearing.doubts[..done], name) { none } else { was.get(name) }
+        }
+
         if doubt is :not_found(it) { _ = searches.swap_remove(it.page) }
       }
       :correction | :closing => {}
@@ -183,4 +254,129 @@ fn still_in_place(parts: Parts, index: PageIndex, scan: Scan) -> List<PageName> 
   }
 
   pages
+}
+
+// ## What the doubts have to be
+
+spec fn is_open(
+  parts: Parts,
+  index: PageIndex,
+  collation: Collation,
+  history: [Entry],
+  doubt: Doubt,
+) -> Bool {
+  match doubt {
+    :number(it) => is_lone_number(index, collation, history, it) and not is_cleared(history, doubt)
+    :unplaced(it) => is_unplaced(collation, it) and not is_cleared(history, doubt)
+    :not_found(it) => is_not_found(parts, index, collation, history, it)
+  }
+}
+
+pub spec fn is_cleared(history: [Entry], doubt: Doubt) -> Bool {
+  last = history.last() else return false
+  (last.event is :clearing(clearing) and clearing.doubts.has(doubt))
+    or is_cleared(history[..history.size - 1], doubt)
+}
+
+spec fn is_unplaced(collation: Collation, doubt: UnplacedDoubt) -> Bool {
+  any at, image in collation.images { image.file == doubt.file and collation.places[at] is none }
+}
+
+spec fn is_lone_number(
+  index: PageIndex,
+  collation: Collation,
+  history: [Entry],
+  doubt: NumberDoubt,
+) -> Bool {
+  any at, page in collation.pages {
+    page.name == doubt.page
+      and collation.outcomes[at] is :chosen(image)
+      and collation.images[image].file == doubt.file
+      and is_lone_image(index, collation, history, image)
+  }
+}
+
+// The service chose this numbered image, and nothing on either side of it in its report bears it
+// out.
+spec fn is_lone_image(
+  index: PageIndex,
+  collation: Collation,
+  history: [Entry],
+  image: Int,
+) -> Bool {
+  last = history.last() else return false
+  earlier = history[..history.size - 1]
+  (start, end) = (image_count(earlier), image_count(history))
+  if image < start { return is_lone_image(index, collation, earlier, image) }
+
+  :scan(scan) = last.event else return false
+  if not (0 <= start <= image < end and image < collation.images.size) { return false }
+  place = collation.places[image] else return false
+  pages = if end <= collation.images.size {
+    index.stretch(scan, collation.images[start..end])
+  } else {
+    none
+  }
+
+  follows = if image == start {
+    pages is some((first, _)) and first == place.page
+  } else {
+    collation.places[image - 1] is some(left) and left.page == place.page - 1
+  }
+
+  precedes = if image == end - 1 {
+    pages is some((_, last_end)) and last_end == place.page + 1
+  } else {
+    collation.places.get(image + 1) is some(some(right)) and right.page == place.page + 1
+  }
+
+  collation.images[image].number is not none
+    and collation.outcomes[place.page] is :chosen(chosen)
+    and chosen == image
+    and not (place.by_archivist or follows or precedes)
+}
+
+spec fn is_not_found(
+  parts: Parts,
+  index: PageIndex,
+  collation: Collation,
+  history: [Entry],
+  doubt: NotFoundDoubt,
+) -> Bool {
+  vain_search(parts, index, history, doubt.page) == doubt and any at, page in collation.pages {
+    page.name == doubt.page and collation.outcomes[at] is :wanted(_)
+  }
+}
+
+// The last empty rescan that looked for this page where it is now, unless something else has been
+// reported, decided or cleared for it since.
+spec fn vain_search(
+  parts: Parts,
+  index: PageIndex,
+  history: [Entry],
+  page: PageName,
+) -> NotFoundDoubt? {
+  claim if result is some(it) { it.page == page }
+
+  last = try history.last()
+  is_ended = match last.event {
+    :scan(scan) => {
+      if scan.images == 0 and still_in_place(parts, index, scan).has(page) {
+        return NotFoundDoubt { page, remark: scan.remark }
+      }
+
+      scan.images > 0 and job_pages(index, scan).has(page)
+    }
+    :choice(choice) => choice.page == page
+    :loss(loss) => loss.page == page
+    :rescan_order(order) => order.page == page
+    :clearing(clearing) => names_page(clearing.doubts, page)
+    :correction | :closing => false
+  }
+
+  if is_ended { none } else { vain_search(parts, index, history[..history.size - 1], page) }
+}
+
+spec fn names_page(doubts: [Doubt], page: PageName) -> Bool {
+  any doubt in doubts { doubt is :not_found(it) and it.page == page }
 }

@@ -5,11 +5,16 @@ import unicode
 import server/store
 import ./collation { Collation, Image, keeps_images }
 import ./decisions { changes_only, decisions_are_recorded, outcome_of, settles_only, spot_of }
-import ./doubts { open_doubts }
+import ./doubts {
+  after_clearing, after_report, are_all_open, ends_just, is_cleared, keeps_image_doubts,
+  open_doubts,
+}
 import ./guesses { has_no_guesses, stays_sure }
-import ./history { Choice, Clearing, Doubt, Entry, Event, Loss, Order, PageNote, Scan }
+import ./history {
+  Choice, Clearing, Doubt, Entry, Event, Loss, Order, PageNote, Scan, UnplacedDoubt,
+}
 import ./layout { Layout, Note, PageName, max_pages }
-import ./orders { follows_orders, is_set_aside, still_standing }
+import ./orders { follows_orders, image_count, is_set_aside, still_standing }
 import ./replay { replay }
 import ./rescans { Rescans, is_plan }
 import ./stretch { are_landmarks, landmarks }
@@ -44,6 +49,12 @@ pub type Volume {
     if old @stage is :closed { identical(self, old self) }
   }
 
+  // No volume closes while it has a doubt. This isn't claimed of every closed volume, since some
+  // closed before there were doubts.
+  claim every pub method {
+    if @stage is :closed { (old self).doubts().is_empty() }
+  }
+
   // No image is ever deleted or altered.
   claim every method { keeps_images((old self).collation, @collation) }
 
@@ -55,6 +66,11 @@ pub type Volume {
   // Its pages are always those of the layout that it shows.
   claim every pub method {
     if (old self).has_registered_pages() { @has_registered_pages() }
+  }
+
+  // It has no image until its first scan.
+  claim every pub method {
+    if (old self).has_right_stage() { @has_right_stage() }
   }
 
   // No file name is used twice.
@@ -101,6 +117,10 @@ spec fn Volume.is_accounted_for(self) -> Bool {
   every outcome in @collation.outcomes { outcome is :chosen(_) | :lost(_) }
 }
 
+spec fn Volume.has_right_stage(self) -> Bool {
+  @stage is not :registered or @collation.images.is_empty()
+}
+
 spec fn Volume.has_right_jobs(self) -> Bool {
   if @stage is :registered {
     @rescans.open.is_empty()
@@ -133,6 +153,7 @@ pub spec fn Volume.is_sound(self) -> Bool {
   @has_registered_pages()
     and @has_distinct_files()
     and overwrites_nothing(@collation.images, 0)
+    and @has_right_stage()
     and @has_right_jobs()
     and has_no_guesses(@collation, @history)
     and decisions_are_recorded(@collation, @history)
@@ -156,6 +177,9 @@ pub type Status = needs_scan | needs_rescans | complete | closed | needs_archivi
 pub fn Status.needs_clerk(self) -> Bool { self is :needs_scan | :needs_rescans }
 
 pub fn Volume.status(self) -> Status {
+  claim (result is :complete)
+    == (@stage is :scanned and @is_accounted_for() and @doubts().is_empty())
+
   match @stage {
     :registered => :needs_scan
     :scanned => {
@@ -177,6 +201,7 @@ pub fn Volume.status(self) -> Status {
 pub fn Volume.lend(edit self, clerk: Str, now: Moment) {
   claim if succeeds { @holder == clerk }
   claim if old @holder is some(holder) { @holder == holder }
+  claim @doubts() == (old self).doubts()
 
   @check_open()
   if @holder == clerk { return }
@@ -193,6 +218,8 @@ pub fn Volume.lend(edit self, clerk: Str, now: Moment) {
 }
 
 pub fn Volume.shelve(edit self, now: Moment) {
+  claim @doubts() == (old self).doubts()
+
   @check_open()
   if @holder is none { return }
   @holder = none
@@ -215,6 +242,13 @@ pub data Report is Json { images: Images, remark: Note? = none }
 pub fn Volume.report_scan(edit self, report: Report, clerk: Str, now: Moment) {
   claim if succeeds {
     old @holder == clerk and @collation.images == old @collation.images + report.images
+  }
+
+  // It ends no doubt about a number or an unplaced image.
+  claim if (old self).is_sound()
+      and (old self).doubts() returns before
+      and @doubts() returns after {
+    keeps_image_doubts(before, after)
   }
 
   @check_report(report, clerk)
@@ -246,6 +280,13 @@ pub fn Volume.report_rescan(edit self, number: Int, report: Report, clerk: Str, 
     }
   }
 
+  // It ends no doubt about a number or an unplaced image.
+  claim if (old self).is_sound()
+      and (old self).doubts() returns before
+      and @doubts() returns after {
+    keeps_image_doubts(before, after)
+  }
+
   @check_report(report, clerk)
   job = @rescans.finish(number)
     else fail error.conflict("this volume has no open job with that number", code: "job_not_open")
@@ -275,6 +316,15 @@ fn Volume.splice(
 
   claim if (old self).collation.has_true_lacks() { @collation.has_true_lacks() }
 
+  claim if image_count(old @history) == (old @collation.images).size
+      and every page in first..min(end, (old @collation.outcomes).size) {
+        (old @collation.outcomes)[page] is not :chosen(_)
+      } {
+    if (old self).doubts() returns before and @doubts() returns after {
+      keeps_image_doubts(before, after)
+    }
+  }
+
   // The history has the neighbors and the landmarks by which a correction finds these pages again.
   claim @history.last()?.event is some(:scan(saved))
     and saved.after == @collation.pages.get(first - 1)?.name
@@ -296,6 +346,7 @@ fn Volume.splice(
   proof stays_sure(was, @collation, @history, was.images.size)
   @stage = :scanned
   @record(:scan(scan), clerk, now)
+  proof after_report(@description.layout, was, @collation, old @history, @history)
 }
 
 fn Volume.check_report(self, report: Report, clerk: Str) {
@@ -429,6 +480,22 @@ fn Volume.page_to_decide(self, name: PageName) -> Size {
 
 // This is allowed even when the history is full, so that a full volume can still be closed.
 pub fn Volume.clear(edit self, clearing: Clearing, archivist: Str, now: Moment) {
+  claim succeeds
+    == (old @stage is not :closed and are_all_open(clearing.doubts, (old self).doubts()))
+
+  // It ends just the doubts that it names, and raises none.
+  claim if succeeds and @doubts() returns after {
+    ends_just(clearing.doubts, (old self).doubts(), after)
+  }
+
+  // It changes no page, image or job.
+  claim identical(self, Volume { ..old self, history: @history })
+  claim if succeeds {
+    @history == old @history + [Entry { by: archivist, at: now, event: :clearing(clearing) }]
+  } else {
+    @history == old @history
+  }
+
   @check_open()
   doubts = @doubts()
   open = Set.of(doubts + doubts.map(doubt => doubt.without_remark()))
@@ -437,6 +504,7 @@ pub fn Volume.clear(edit self, clearing: Clearing, archivist: Str, now: Moment) 
   }
 
   @history.push(Entry { by: archivist, at: now, event: :clearing(clearing) })
+  proof after_clearing(@description.layout, @collation, old @history, @history, clearing)
 }
 
 // Scanning often shows that the layout was wrong, as when a clerk finds an insert that nobody knew
@@ -465,6 +533,14 @@ pub fn Volume.close(edit self, archivist: Str, now: Moment) {
       and (old self).is_accounted_for()
       and (old self).doubts().is_empty())
   claim if succeeds { @stage is :closed and @collation == old @collation }
+
+  // No picture is left off every page unless a clearing names it.
+  claim if succeeds {
+    every at, image in @collation.images {
+      @collation.places[at] is not none
+        or is_cleared(@history, :unplaced(UnplacedDoubt { file: image.file }))
+    }
+  }
 
   @check_open()
   wanted = @collation.wanted_count()

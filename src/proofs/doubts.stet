@@ -1,0 +1,128 @@
+// Shows what a clearing and a report do to a volume's doubts.
+part of doubts
+
+// ## Clearings
+
+pub spec fn ends_just(names: [Doubt], was: [Doubt], now: [Doubt]) -> Bool {
+  every doubt: Doubt {
+    now.has(doubt) == (was.has(doubt) and not any named in names { is_name_of(named, doubt) })
+  }
+}
+
+pub spec fn are_all_open(names: [Doubt], open: [Doubt]) -> Bool {
+  every named in names {
+    any doubt in open { is_name_of(named, doubt) }
+  }
+}
+
+spec fn is_name_of(named: Doubt, doubt: Doubt) -> Bool {
+  named == doubt
+    or (named is :not_found(short)
+      and doubt is :not_found(full)
+      and short.page == full.page
+      and short.remark is none)
+}
+
+pub proof fn after_clearing(
+  layout: Layout,
+  collation: Collation,
+  was: [Entry],
+  now: [Entry],
+  clearing: Clearing,
+) {
+  require now.size == was.size + 1 and now[..was.size] == was
+  require now[was.size].event == :clearing(clearing)
+
+  claim if open_doubts(layout, collation, was) returns before
+      and open_doubts(layout, collation, now) returns after
+      and are_all_open(clearing.doubts, before) {
+    ends_just(clearing.doubts, before, after)
+  }
+
+  if not (Parts.new(layout) returns _ and PageIndex.new(collation.pages) returns _) { return }
+  (parts, index) = (Parts(layout), PageIndex(collation.pages))
+  prove image_count(now) == image_count(was)
+  prove every image: Int {
+    is_lone_image(index, collation, now, image) == is_lone_image(index, collation, was, image)
+  }
+
+  prove every doubt: Doubt {
+    is_open(parts, index, collation, now, doubt)
+      == (is_open(parts, index, collation, was, doubt)
+        and not if doubt is :not_found(it) {
+          names_page(clearing.doubts, it.page)
+        } else {
+          clearing.doubts.has(doubt)
+        })
+  }
+}
+
+// ## Reports
+
+pub spec fn keeps_image_doubts(was: [Doubt], now: [Doubt]) -> Bool {
+  every doubt in was { doubt is :not_found(_) or now.has(doubt) }
+}
+
+// Images have been added, and the earlier ones are placed and chosen as they were.
+spec fn only_fills_in(was: Collation, now: Collation) -> Bool {
+  now.pages == was.pages
+    and now.images.size >= was.images.size
+    and (every image in 0..was.images.size {
+      now.images[image] == was.images[image] and now.places[image] == was.places[image]
+    })
+    and every page, outcome in was.outcomes {
+      outcome is not :chosen(_) or now.outcomes[page] == outcome
+    }
+}
+
+proof fn stays_lone(
+  index: PageIndex,
+  was: Collation,
+  now: Collation,
+  history: [Entry],
+  image: Int,
+) {
+  require only_fills_in(was, now) and image_count(history) <= was.images.size
+
+  claim if is_lone_image(index, was, history, image) { is_lone_image(index, now, history, image) }
+
+  if history.size > 0 {
+    earlier = history[..history.size - 1]
+    stays_lone(index, was, now, earlier, image)
+    prove now.images[image_count(earlier)..image_count(history)]
+      == was.images[image_count(earlier)..image_count(history)]
+  }
+}
+
+pub proof fn after_report(
+  layout: Layout,
+  was: Collation,
+  now: Collation,
+  earlier: [Entry],
+  history: [Entry],
+) {
+  require history.size == earlier.size + 1 and history[..earlier.size] == earlier
+  require history[earlier.size].event is :scan(_)
+
+  claim if only_fills_in(was, now)
+      and image_count(earlier) == was.images.size
+      and open_doubts(layout, was, earlier) returns before
+      and open_doubts(layout, now, history) returns after {
+    keeps_image_doubts(before, after)
+  }
+
+  if not (only_fills_in(was, now) and image_count(earlier) == was.images.size) { return }
+  if not (Parts.new(layout) returns _ and PageIndex.new(was.pages) returns _) { return }
+  (parts, index) = (Parts(layout), PageIndex(was.pages))
+  prove every image in 0..was.images.size {
+    if is_lone_image(index, was, earlier, image) { is_lone_image(index, now, history, image) }
+  } by {
+    stays_lone(index, was, now, earlier, image)
+  }
+
+  prove every doubt: Doubt {
+    if doubt is not :not_found(_) and is_open(parts, index, was, earlier, doubt) {
+      is_open(parts, index, now, history, doubt)
+    }
+  }
+}
