@@ -29,9 +29,7 @@ fn cleared_doubts(history: [Entry]) -> Set<Doubt> {
   claim every doubt: Doubt { result.has(doubt) == is_cleared(history, doubt) }
 
   var cleared = Set<Doubt>()
-  for at, entry in history {
-    invariant every doubt: Doubt { cleared.has(doubt) == is_cleared(history[..at], doubt) }
-
+  for entry in history {
     if entry.event is :clearing(clearing) { cleared.extend(clearing.doubts) }
   }
 
@@ -75,9 +73,6 @@ fn doubted_images(index: PageIndex, collation: Collation, history: [Entry]) -> L
     start = is_doubted.size
     for image in start..start + scan.images {
       invariant is_doubted.size == image
-      invariant every done in 0..image {
-        is_doubted[done] == is_lone_image(index, collation, history[..at + 1], done)
-      }
 
       is_doubted.push(
         chosen_by_number(collation, image) is some(page)

@@ -41,10 +41,6 @@ pub proof fn after_clearing(
 
   if not (Parts.new(layout) returns _ and PageIndex.new(collation.pages) returns _) { return }
   (parts, index) = (Parts(layout), PageIndex(collation.pages))
-  prove image_count(now) == image_count(was)
-  prove every image: Int {
-    is_lone_image(index, collation, now, image) == is_lone_image(index, collation, was, image)
-  }
 
   prove every doubt: Doubt {
     is_open(parts, index, collation, now, doubt)
@@ -89,8 +85,6 @@ proof fn stays_lone(
   if history.size > 0 {
     earlier = history[..history.size - 1]
     stays_lone(index, was, now, earlier, image)
-    prove now.images[image_count(earlier)..image_count(history)]
-      == was.images[image_count(earlier)..image_count(history)]
   }
 }
 
