@@ -31,6 +31,42 @@ This takes one volume from registration to its final list. Page 3 is a known gap
     post /volumes/$id/rescans/1 '{"images": [{"file": "r1.tif", "number": 6, "legible": true}]}'
     post /volumes/$id/close '{}'
 
+### The archivist's round
+
+A volume waits for an archivist when it has doubts and nothing else is left to scan. In this one, the clerk types 1, 2, 2, 4 for pages 1 to 4, rescans "missed" page 3, and has also scanned the cover.
+
+    id=$(post /volumes '{"shelf_mark": "1964-4", "title": "生产台账",
+      "layout": {"runs": [{"name": "main", "first": 1, "last": 4}]}}' | field id)
+    post /claims '{}'
+    post /volumes/$id/scan '{"images": [
+      {"file": "0.tif", "legible": true},
+      {"file": "1.tif", "number": 1, "legible": true},
+      {"file": "2.tif", "number": 2, "legible": true},
+      {"file": "3.tif", "number": 2, "legible": true},
+      {"file": "4.tif", "number": 4, "legible": true}]}'
+    post /volumes/$id/rescans/1 '{"images": [{"file": "r1.tif", "number": 3, "legible": true}]}'
+
+The archivist takes it from their queue, and looks at the pictures that its `doubts` name. They choose the right one for page 2, clear the cover, and close the volume.
+
+    get() { curl -s -H "Authorization: Bearer $token" "127.0.0.1:8080$1"; echo; }
+    get '/volumes?status=needs_archivist'
+    get /volumes/$id/findings
+    post /volumes/$id/choices '{"page": {"part": "main", "number": 2}, "file": "2.tif"}'
+    post /volumes/$id/clearings '{"doubts": [{"kind": "unplaced", "file": "0.tif"}], "note": "a cover"}'
+    post /volumes/$id/close '{}'
+
+Doubts are listed in the order of this table, and then by page, or for `unplaced` as reported. They follow the volume as it stands, so a choice, an order or a correction may end some and raise others.
+
+| `kind` | It has | It means | Clearing it means |
+|-|-|-|-|
+| `number` | `page`, `file` | The service chose this numbered image, and neither neighbor in its report bears it out | This file is right for this page, through any correction |
+| `unplaced` | `file` | The image is on no page, legible or not | It needs no page, through any correction. It's still listed as unplaced, and counts as usual if a correction places it |
+| `not_found` | `page`, and any `remark` | The page is wanted, and the last thing reported, decided or cleared for it was a rescan with no images. For an insert, that holds only where the clerk looked | Look again. The page still has its job, and another empty rescan raises the doubt anew |
+
+The previous image bears a number out if it's now on the page just before, and the next if it's on the page just after. So does being first in the report and on the first page, or last and on the last, where a rescan's pages are those between its job's neighbors.
+
+A volume with a doubt, and no wanted page except those not found, is `needs_archivist`. It can't be claimed, but a clerk who has it keeps it and may still answer its jobs. With any other wanted page it's `needs_rescans`, and with no wanted page and no doubt it's `complete`. A closed volume has no doubts. One that was open before there were doubts has them now, but lists may show its old status until it next changes.
+
 ## The API
 
 A page is named as `{"part": "main", "number": 6}`, where the part is a run or an insert. An insert's pages are counted from 1. Runs are listed in the order that they're bound, and may use the same numbers again. An insert with no `after` comes at the front.
@@ -39,7 +75,7 @@ An image is reported as `{file, number?, run?, legible}`. With a `run`, it's ali
 
 **Where runs share their numbers, give `run` with every number.** Without it the service goes by order alone, and can put pictures on another run's pages with no warning. That happens if a clerk skips a run and then turns back, as in 1, 2, 3, 2, 3, 4, or retakes a run's last page and misses the next run's first, which has the same number. A correction that adds a run with the same numbers can also unplace such images, perhaps the whole volume's, or move a rescan that was made out of order onto the new run.
 
-**A mistyped number that fits its place is believed.** If a clerk types 13, 13, 15 for pages 13, 14, 15, that's a repeat of 13 and a missed 14, and the later "13" is chosen. Only an archivist who looks at the images can tell.
+**A mistyped number that a neighbor bears out is still believed.** If a clerk types 12, 13, 13, 15 for pages 12 to 15, the later "13" is chosen but doubted. But if they miss page 13 and type 12, 13, 15 for pages 12, 14, 15, page 14's picture is taken for page 13, and nothing is doubted. Only an archivist who looks at the images can tell.
 
 Within a volume, a report gets 409 `file_reused` if a file's name is another's, or differs from it only in upper and lower case, letter for letter and in any alphabet. Names are kept, shown and chosen as typed. Nothing else makes two names the same: `a.tif`, `./a.tif` and the full-width `ａ.tif` are three files, ß isn't ss, and two volumes may use the same name.
 
@@ -48,28 +84,29 @@ Within a volume, a report gets 409 `file_reused` if a file's name is another's, 
 | `POST /volumes` | archivist | Registers `{shelf_mark, title, layout}` |
 | `PUT /volumes/:id` | archivist | Corrects those, and aligns any scans again |
 | `GET /volumes` | any | Lists volumes, by `?status=` or `?holder=` if you like |
-| `GET /volumes/:id` | any | Shows one. Its status is `needs_scan`, `needs_rescans`, `complete` or `closed` |
+| `GET /volumes/:id` | any | Shows one. Its status is `needs_scan`, `needs_rescans`, `needs_archivist`, `complete` or `closed` |
 | `POST /claims` | any | Claims the volume that has waited longest |
 | `POST /volumes/:id/claim` | any | Claims this one |
 | `DELETE /volumes/:id/claim` | its clerk, or an archivist | Returns it |
 | `POST /volumes/:id/scan` | its clerk | Reports the first scan, as `{images, remark?}`, in the order of scanning |
-| `GET /volumes/:id/findings` | any | Shows the `missed`, `illegible` and `repeated` pages, the `unplaced` files, and the open `rescans`. A job has its `pages`, and the neighbors that they come `after` and `before` |
+| `GET /volumes/:id/findings` | any | Shows the `missed`, `illegible` and `repeated` pages, the `unplaced` files, the open `rescans` and the `doubts`. A job has its `pages`, and the neighbors that they come `after` and `before` |
 | `POST /volumes/:id/rescans/:job` | its clerk | Reports a scan of just that job's pages, in the same form |
 | `POST /volumes/:id/choices` | archivist | Chooses an image for a page, as `{page, file}` |
 | `POST /volumes/:id/losses` | archivist | Notes a page as lost, as `{page, note}` |
 | `POST /volumes/:id/rescans` | archivist | Sets aside the images that are now on a page, and any note of loss, and orders a rescan, as `{page, note}` |
+| `POST /volumes/:id/clearings` | archivist | Clears 1 to 1,000 doubts, as `{doubts, note}`. Each is named as it's listed, with or without its `remark`. If any isn't open, it gets 409 `no_such_doubt` and clears none |
 | `GET /volumes/:id/pages` | any | Shows the ordered list so far |
-| `POST /volumes/:id/close` | archivist | Closes the volume, and returns the final list |
+| `POST /volumes/:id/close` | archivist | Closes the volume, and returns the final list. It gets 409 `pages_wanted` if a page is wanted, or else 409 `doubts_open` if there's a doubt |
 | `GET /volumes/:id/final` | any | Shows a closed volume's final list |
 | `GET /volumes/:id/images` | any | Lists every image ever reported, with its `run` if it gave one, and how it was placed |
-| `GET /volumes/:id/history` | any | Lists the reports and decisions, with who made them and when |
+| `GET /volumes/:id/history` | any | Lists the reports, decisions and clearings, with who made them and when |
 | `POST /login`, `POST /logout` | | Logging in takes `{name, password}`, and returns a bearer `token` |
 | `POST /password` | any | Takes `{old_password, new_password}`, and returns a new token |
 | `POST /people` | archivist | Adds `{name, password, role}`, where the role is `clerk`, `archivist` or `head` |
 | `GET /people` | any | Lists people, with those roles as 0, 1 and 2 |
 | `DELETE /people/:id` | archivist | Disables the account of someone in a lower role |
 
-"Any" is anyone who has logged in. Reports and decisions return the findings. A list of volumes or people that has more to show has a `next`, which you pass back as `?from=`. An error is `{error, message}`. Send an `idempotency-key` header to make a write safe to retry. If the first reply was very large, the retry gets 409 `already_done` in its place.
+"Any" is anyone who has logged in. Reports, decisions and clearings return the findings. A list of volumes or people that has more to show has a `next`, which you pass back as `?from=`. An error is `{error, message}`. Send an `idempotency-key` header to make a write safe to retry. If the first reply was very large, the retry gets 409 `already_done` in its place.
 
 ## What's proved
 
@@ -78,7 +115,7 @@ The pages
 - A volume's pages are always those of the layout that it shows, before and after any correction.
 
 Closing
-- A volume closes exactly when it's open and every expected page has one chosen image or a note of loss, and a closed volume never changes.
+- A volume closes exactly when it's open, it has no doubt, and every expected page has one chosen image or a note of loss. A closed volume never changes.
 - The final list has one line for each page of the layout, in order, with either the file of an image that's placed on that page or the note of loss. No image or file name is on two lines, and the list names every unplaced file.
 - A decision settles the page that it names, and no other. Every note of loss, and every image that an archivist placed, has that very decision in the history, so no scan or correction can invent one or move it to another page.
 - An insert's page is lost only while it follows the numbered page that it followed when the note was made, or is still at the front.
@@ -98,16 +135,23 @@ Rescans
 - When it's reported, a rescan changes only those of its job's pages that wanted an image.
 - A claim never takes a volume from another clerk, and a report is accepted only from the clerk who has it.
 
+Doubts
+- An open volume's findings have just the `number` and `unplaced` doubts that the rules above give, less those that a clearing has named. So no volume closes with a file on no page unless a clearing names that file. Which pages a corrected rescan begins and ends on is partly only tested.
+- A page of an open volume is `not_found` exactly when it's wanted, and an empty rescan looked for it with no image reported for its job, no decision on it and no clearing of that doubt since. Which pages a rescan looked for, and where, is only tested.
+- A clearing is accepted exactly when the volume is open and so is every doubt that it names. It ends just those, raises none, and changes nothing but the history, which records it.
+- No report, claim or return ends a `number` or an `unplaced` doubt.
+- A volume is `complete` exactly when it's scanned and open, with no wanted page and no doubt.
+
 ### Where the proofs stop
 
 - The rules on a volume's pages, file names, jobs, images and decisions are proved of whatever any route saves, starting from an empty store. Volumes that an earlier release saved aren't checked against them. An order that such a release saved sets aside every earlier image, and a note of loss holds wherever its insert is.
 - The proofs end at the values that a route is given and returns. Reading a request, picking its volume and writing the reply's JSON are only tested.
-- They're about calls that return, and take Stet's store on trust. Closing and the final list are proved to succeed when they should. That any other valid request is accepted is only tested.
+- They're about calls that return, and take Stet's store on trust. Closing, clearing and the final list are proved to succeed when they should. That any other valid request is accepted is only tested.
 - They believe the clerk. Nothing looks at the pictures.
 
 ## What's checked as it runs
 
-Every change to the store is checked, so that only archivists register, decide, correct and close, only a volume's clerk adds images, a volume's line in the lists matches it, and nobody changes a closed volume or removes a volume, an image or a line of history. Each correction of a layout checks that it has kept every image.
+Every change to the store is checked, so that only archivists register, decide, clear doubts, correct and close, only a volume's clerk adds images, a volume's line in the lists matches it, and nobody changes a closed volume or removes a volume, an image or a line of history. Each correction of a layout checks that it has kept every image.
 
 ## What's only tested
 
@@ -117,5 +161,7 @@ Every change to the store is checked, so that only archivists register, decide, 
 - That an image which an archivist chose, and then set aside, stays aside until it's chosen again.
 - That a correction keeps the earlier rescans and decisions, never puts a truthful rescan that was made in order on the wrong page, and can be taken back. These are tried on generated pairs of layouts. A rescan's image is still unplaced if the correction leaves it more than one position, or none, and NOTES.md says when a whole rescan is set aside.
 - That a note of loss holds again when its insert is moved back. That's compared with a model, through generated moves and orders.
+- The order of doubts, where an insert is `not_found`, and whether a volume is `needs_rescans` or `needs_archivist`. These are compared with a model, through generated reports, decisions, clearings and corrections.
+- That volumes which were saved before there were doubts get theirs, and don't hold up the clerks' queue.
 - That a report is refused if it names a run that the volume lacks, and that names which differ by more than case are accepted.
-- The routes, their JSON and logging in, with simultaneous callers, crashes and a failing disk, and the largest volume on the built server.
+- The routes, their JSON and logging in, with simultaneous callers, crashes and a failing disk, and the largest volumes on the built server.

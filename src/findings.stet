@@ -21,6 +21,7 @@ pub fn findings(volume: Volume) -> Findings {
   claim result.missed == names_lacking(volume.collation, :missed)
   claim result.illegible == names_lacking(volume.collation, :illegible)
   claim result.unplaced == unplaced_files(volume.collation)
+  claim result.doubts == volume.doubts() and result.status == volume.status()
 
   // Each open job is shown, with its own pages and the pages on either side of them.
   claim result.rescans.size == volume.rescans.open.size
