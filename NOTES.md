@@ -1,8 +1,7 @@
 # Notes
 
 ## Open questions
-- An insert isn't found, is moved, and is later moved back. Should what happened at the other spot end its `not_found` doubt? For now, another empty rescan there doesn't, but anything else that's reported, decided or cleared for that page does, since that's then the last thing. So a clerk may be sent to look a second time.
-- Should a clearing be accepted if it gives a `remark` that isn't the open doubt's? For now it gets 409 `no_such_doubt`, since the archivist hasn't read what the clerk last said.
+- May a clerk reject a picture that has an open `number` doubt? The ticket doesn't refuse it, but setting the picture aside would end the doubt, against rule 16. For now it gets 409 `doubts_open`, until an archivist clears the doubt or orders the rescan.
 
 ## What must always hold
 1. A volume closes only when every expected page has exactly one chosen image or an archivist's note of loss.
@@ -15,12 +14,14 @@
 8. A volume's expected pages are those of its registered layout.
 9. A job's neighbors are the pages just before and after it, and their files are those pages' chosen images.
 10. A correction keeps the earlier rescans and decisions that are still right, within the limits below.
-11. A page with a legible image is never lost or wanting, unless an order set aside that very image.
+11. A page with a legible image is never lost or wanting, unless an order or a rejection set aside that very image.
 12. The service never puts an image that names its run on any other run's page, or on an insert.
 13. No report is accepted whose file could overwrite another of the volume's by a difference of case.
 14. No volume closes while it has a doubt.
 15. Only an archivist clears doubts. A clearing ends just those that it names, and changes no page, image or job.
 16. Nothing that a clerk does ends a `number` or an `unplaced` doubt.
+17. Only the clerk who has a volume rejects its pictures, and never one that an archivist chose.
+18. A rejection deletes no image, and changes no other page's image or note of loss.
 
 ## Other rules
 Aligning
@@ -42,11 +43,18 @@ Claims and rescans
 - Whatever a rescan doesn't supply gets a new job. A clerk who can't find a page reports no images, with a remark.
 - A job is withdrawn when an archivist settles one of its pages, and its other pages get new jobs. A report on it then gets 409.
 
+Rejections
+- A body that's malformed gets 400 before the volume is looked at, as on every route. After `closed` and `not_yours` come an order's errors, then `archivist_decided`, and last `doubts_open`.
+- An archivist who has the volume rejects as any clerk does.
+- A picture whose `number` doubt was cleared may be rejected, and so may the rescan of a page whose chosen image or note of loss an archivist has since set aside.
+- If a correction leaves a page with the service's choice and also an image that an archivist chose for it and never set aside, rejecting it gets `archivist_decided`.
+- A correction repeats a rejection as it does an order, except over an archivist's choice or note of loss that it brings back. Such a note holds again, unless a legible picture that was rejected is still on its page.
+
 Archivists
 - Decisions wait for the first scan. An archivist may choose any image that no other page has chosen, even an illegible one. That doesn't move or unsettle its neighbors, even unnumbered ones that were placed by where it was.
 - A page with a chosen image can't be noted as lost until a rescan has been ordered for it.
 - A correction that changes the expected pages withdraws the open jobs, aligns each report again, and repeats each decision whose page is still expected. Pages are known by name, so renaming a run sets aside its rescans and decisions until the name is put back.
-- The images that an order set aside stay so for that page through any correction, until an archivist chooses one again. Any other legible image that a correction puts there settles the page if it's still wanted or lost. An order that was saved before the service recorded its images sets aside every earlier one.
+- The images that an order or a rejection set aside stay so for that page through any correction, until an archivist chooses one again. Any other legible image that a correction puts there settles the page if it's still wanted or lost. An order that was saved before the service recorded its images sets aside every earlier one.
 - A note of loss gives way, without asking, to such an image. The note stays in the history, and holds again if the correction is taken back.
 - A note of loss on an insert's page holds only while the insert's `after` is what it was when the note was made. It holds again if the insert is moved back. An order for a rescan sets aside only a note that held when it was given. A note that was saved before the service recorded its spot holds anywhere.
 - A moved insert's rescan doesn't go with it, since the clerk was sent to the old place. It's left unplaced for an archivist to choose, and the insert gets a new job.
@@ -61,8 +69,11 @@ Doubts
 - After a correction, a rescan's first and last pages are those of the stretch that it's aligned with.
 - A rescan is reported for every page of its job. So one with any image ends all of their `not_found` doubts, and an empty one raises none for a page that a correction adds later. An empty first scan raises none.
 - An insert's page is `not_found` only while the insert's `after` is what it was when the clerk looked. For a rescan that was saved before there were doubts, a job's page in a run that has since been dropped is taken for an insert's.
+- If that insert is moved and later moved back, its doubt returns, unless something was reported, decided or cleared for the page meanwhile. Another empty rescan at the other spot doesn't count. So a clerk may be sent to look a second time.
+- A rejection counts as the last thing reported for its page, so an earlier empty rescan doesn't make that page `not_found`.
 - A rescan that was saved before the service recorded its job's pages counts for whatever now lies between its neighbors.
 - Clearing a `number` doubt doesn't count as the last thing cleared for a page that's `not_found`.
+- A clearing that gives a `remark` other than the open doubt's gets 409 `no_such_doubt`, since the archivist hasn't read what the clerk last said.
 - A clearing may name a doubt twice. On a closed volume it gets 409 `closed`.
 - A volume that was saved before there were doubts may keep its old status in lists until it next changes. `POST /claims` passes over one that now needs an archivist.
 
