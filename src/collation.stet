@@ -14,7 +14,7 @@ pub data Image is Json { file: FileName, number: PageNumber?, run: PartName? = n
 
 pub data Place { page: Size, by_archivist: Bool = false }
 
-// Why a page wants an image. It's `ordered` if an archivist asked for a new one.
+// Why a page wants an image. It's `ordered` if an archivist or its clerk asked for a new one.
 pub type Lack = missed | illegible | ordered
 
 pub type Outcome = wanted(Lack) | chosen(Size) | lost(Note)
@@ -291,6 +291,11 @@ pub fn Collation.order_rescan(edit self, page: Size) { @outcomes[page] = :wanted
 pub fn Collation.page_that_chose(self, image: Size) -> Size? {
   place = try @places[image]
   if @outcomes[place.page] == :chosen(image) { place.page } else { none }
+}
+
+// Whether an archivist chose the page's image, or noted it as lost.
+pub fn Collation.is_decided(self, page: Size) -> Bool {
+  @outcomes[page] is :lost(_) or @is_archivists_choice(page)
 }
 
 pub spec fn Collation.has_image_on(self, page: Int, legible: Bool) -> Bool {

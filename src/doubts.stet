@@ -196,7 +196,7 @@ fn vain_searches(
       }
       :choice(choice) => _ = searches.swap_remove(choice.page)
       :loss(loss) => _ = searches.swap_remove(loss.page)
-      :rescan_order(order) => _ = searches.swap_remove(order.page)
+      :rescan_order(order) | :rejection(order) => _ = searches.swap_remove(order.page)
       :clearing(clearing) => for done, doubt in clearing.doubts {
         invariant every name: PageName {
           searches.get(name)
@@ -364,7 +364,7 @@ spec fn vain_search(
     }
     :choice(choice) => choice.page == page
     :loss(loss) => loss.page == page
-    :rescan_order(order) => order.page == page
+    :rescan_order(order) | :rejection(order) => order.page == page
     :clearing(clearing) => names_page(clearing.doubts, page)
     :correction | :closing => false
   }

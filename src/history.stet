@@ -14,6 +14,7 @@ pub type Event =
   | correction
   | closing
   | clearing(Clearing)
+  | rejection(Order)
 
 pub Event is Json { tag = :member("type") }
 
@@ -60,6 +61,7 @@ pub fn Loss.holds_at(self, spot: Spot) -> Bool { @spot is none or @spot == spot 
 
 // An order for a rescan sets aside the images that are on its page. It doesn't list again those
 // that an earlier order set aside for that page, so ordering a page many times takes little room.
+// A rejection is an order that the volume's clerk gives.
 pub data Order {
   page: PageName,
   note: Note,

@@ -888,6 +888,117 @@ test "when two archivists clear one doubt at once, only one of their clearings i
   })
 }
 
+// ## Rejections
+
+// Registers a volume, and has the clerk Bo claim it.
+fn lent(layout: Str) -> (TestClient, TestClient, Text) {
+  (head, bo) = (log_in("head"), hire("bo", "clerk"))
+  path = register(head, "1", layout)
+  expect bo.post("{path}/claim", "").status() == 200
+  (head, bo, path)
+}
+
+fn thumb_on(number: Int) -> Text {
+  `{"page":` + main_page(number) + `,"note":"thumb on the total"}`
+}
+
+fn refusal(reply: Reply) -> Text { "{reply.status()} {reply.text_at("error")}" }
+
+test "a clerk rejects a spoiled picture, which is kept, and scans its page again" with scenarios {
+  with_server(() => {
+    (head, bo, path) = lent(main_run(4))
+    expect bo.post("{path}/scan", tifs("", "1 2 3 4")).status() == 200
+    found = bo.post("{path}/rejections", thumb_on(3))
+    expect found.status() == 200 and found.text_at("status") == "needs_rescans"
+    expect jobs(found) == "main3" and found.text_at("rescans.0.pages.0.reason") == "ordered"
+    expect found.json_at("rescans.0.after") == `{"page":` + main_page(2) + `,"file":"2.tif"}`
+    expect found.json_at("rescans.0.before") == `{"page":` + main_page(4) + `,"file":"4.tif"}`
+    expect refusal(head.post("{path}/close", "")) == "409 pages_wanted"
+
+    expect bo.post("{path}/rescans/1", tifs("r", "3")).status() == 200
+    expect listed(head.post("{path}/close", "")) == "1.tif 2.tif r1.tif 4.tif"
+    images = bo.get("{path}/images")
+    expect images.text_at("images.2.file") == "3.tif"
+    expect images.json_at("images.2.page") == main_page(3)
+    expect images.json_at("images.2.chosen") == "false"
+
+    entries = bo.get("{path}/history")
+    expect entries.text_at("history.1.by") == id_of("bo")
+    expect entries.json_at("history.1.event") == `{"type":"rejection",` + thumb_on(3)[1..]
+  })
+}
+
+test "only a volume's clerk rejects its pictures, and a refusal changes nothing" with scenarios {
+  with_server(() => {
+    (head, bo, path) = lent(main_run(4))
+    expect bo.post("{path}/scan", tifs("", "1 2 3 4")).status() == 200
+    for other in [hire("cy", "clerk"), head] {
+      for number in [3, 9] {
+        expect refusal(other.post("{path}/rejections", thumb_on(number))) == "403 not_yours"
+      }
+    }
+
+    expect refusal(bo.post("{path}/rejections", thumb_on(9))) == "400 unknown_page"
+    expect bo.post("{path}/rejections", `{"page":` + main_page(3) + `}`).status() == 400
+    expect bo.post("{path}/rescans", thumb_on(3)).status() == 403
+    expect bo.get(path).text_at("status") == "complete"
+
+    expect bo.delete("{path}/claim").status() == 204
+    expect refusal(bo.post("{path}/rejections", thumb_on(3))) == "403 not_yours"
+    expect bo.get(path).text_at("status") == "complete"
+    expect bo.get("{path}/history").int_at("history.size") == 1
+  })
+}
+
+test "a clerk can't reject a page that has no picture, or that an archivist has settled"
+    with scenarios {
+  with_server(() => {
+    (head, bo, path) = lent(main_run(4))
+    expect refusal(bo.post("{path}/rejections", thumb_on(1))) == "409 not_scanned"
+    expect bo.post("{path}/scan", tifs("", "1 2 4")).status() == 200
+    expect refusal(bo.post("{path}/rejections", thumb_on(3))) == "409 already_wanted"
+
+    expect head.post("{path}/losses", `{"page":` + main_page(3) + `,"note":"torn"}`).status() == 200
+    expect head.post("{path}/choices", main_choice(2, "2.tif")).status() == 200
+    for number in [2, 3] {
+      expect refusal(bo.post("{path}/rejections", thumb_on(number))) == "409 archivist_decided"
+    }
+
+    expect listed(head.post("{path}/close", "")) == "1.tif 2.tif lost 3.tif"
+    expect refusal(bo.post("{path}/rejections", thumb_on(1))) == "409 closed"
+  })
+}
+
+test "rejected pictures stay aside through a correction, until an archivist chooses one"
+    with scenarios {
+  with_server(() => {
+    (head, bo, path) = lent(main_run(4))
+    expect bo.post("{path}/scan", tifs("", "1 2 2 3 4")).status() == 200
+    expect jobs(bo.post("{path}/rejections", thumb_on(2))) == "main2"
+
+    kill()
+    start([])
+    expect head.put(path, description("1", main_run(5))).status() == 200
+    expect listed(head.get("{path}/pages")) == "1.tif ordered 4.tif 5.tif missed"
+    expect jobs(head.post("{path}/choices", main_choice(2, "2.tif"))) == "main5"
+  })
+}
+
+test "an insert's picture is rejected, and so is its rescan" with scenarios {
+  with_server(() => {
+    (_, bo, path) = lent(receipt_after(2))
+    expect bo.post("{path}/scan", tifs("", "1 2 - 3 4")).status() == 200
+    expect jobs(bo.post("{path}/rejections", receipt_note)) == "receipt1"
+    expect bo.post("{path}/rescans/1", tifs("r", "-")).text_at("status") == "complete"
+    expect listed(bo.get("{path}/pages")) == "1.tif 2.tif r1.tif 4.tif 5.tif"
+
+    expect jobs(bo.post("{path}/rejections", receipt_note)) == "receipt1"
+    found = bo.post("{path}/rescans/2", `{"images":[]}`)
+    expect_doubts(found, [receipt_not_found])
+    expect found.text_at("status") == "needs_archivist"
+  })
+}
+
 // ## Closing
 
 test "a volume closes once every page is accounted for, and gives its images in order"
@@ -943,6 +1054,7 @@ test "a closed volume refuses every change" with scenarios {
       head.post("{path}/choices", choice(1, "s1")),
       head.post("{path}/losses", note_on(1)),
       head.post("{path}/rescans", note_on(1)),
+      head.post("{path}/rejections", note_on(1)),
       head.post("{path}/clearings", clearing([unplaced_doubt("s1")])),
       head.put(path, description("1", one_run(2))),
       head.post("{path}/close", ""),
@@ -1018,6 +1130,8 @@ fn set_up_office(name: Str) -> Customer {
   _ = archivist.put(path, description("{name}-1", one_run(4)))
   _ = clerk.post("{path}/rescans/1", report("r", "2"))
   _ = archivist.post("{path}/choices", choice(3, "s2"))
+  expect clerk.post("{path}/rejections", note_on(2)).status() == 200
+  expect archivist.post("{path}/choices", choice(2, "r1")).status() == 200
   _ = archivist.post("{path}/rescans", note_on(3))
   _ = archivist.post("{path}/losses", note_on(3))
   expect archivist.post("{path}/close", "").status() == 200

@@ -1,4 +1,4 @@
-// Which images an archivist's orders for rescans have set aside.
+// Which images the orders for rescans have set aside. A clerk's rejection counts as an order here.
 import ./collation { Collation }
 import ./history { Entry }
 import ./layout { PageName }
@@ -10,7 +10,7 @@ pub spec fn is_set_aside(history: [Entry], page: PageName, image: Size) -> Bool 
   last = history.last() else return false
   earlier = history[..history.size - 1]
   is_set_aside(earlier, page, image)
-    or (last.event is :rescan_order(order)
+    or (last.event is :rescan_order(order) | :rejection(order)
       and order.page == page
       and image < image_count(earlier)
       and order.set_aside?.has(image) != false)
@@ -21,7 +21,9 @@ pub spec fn image_count(history: [Entry]) -> Int {
 }
 
 pub spec fn has_order(history: [Entry], page: PageName) -> Bool {
-  any entry in history { entry.event is :rescan_order(order) and order.page == page }
+  any entry in history {
+    entry.event is :rescan_order(order) | :rejection(order) and order.page == page
+  }
 }
 
 // A page that has a legible image is never lost or wanting, unless an order set aside that very
@@ -77,7 +79,7 @@ pub fn SetAside.new(history: [Entry]) -> SetAside {
     }
 
     if entry.event is :scan(scan) { reported += scan.images }
-    :rescan_order(order) = entry.event else continue
+    :rescan_order(order) | :rejection(order) = entry.event else continue
     if order.set_aside is some(images) {
       found.listed.get_or_insert(order.page, Set()).extend(images.filter(image => image < reported))
     } else {

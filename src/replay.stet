@@ -55,7 +55,7 @@ pub fn replay(pages: List<Page>, history: [Entry], images: [Image]) -> Collation
         if collation.outcomes[page] is not :chosen(_) { collation.note_loss(page, loss.note) }
         noted_at[page] = loss.spot
       }
-      :rescan_order(order) => if index.find(order.page) is some(page) {
+      :rescan_order(order) | :rejection(order) => if index.find(order.page) is some(page) {
         repeat_order(edit collation, page, order, noted_at[page])
       }
       :correction | :closing | :clearing(_) => {}
@@ -141,7 +141,7 @@ fn settle_again(edit collation: Collation, page: Size, history: [Entry]) {
         collation.note_loss(page, loss.note)
         noted_at = loss.spot
       }
-      :rescan_order(order) if order.page == name => {
+      :rescan_order(order) | :rejection(order) if order.page == name => {
         repeat_order(edit collation, page, order, noted_at)
         is_ordered = true
       }

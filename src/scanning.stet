@@ -1,10 +1,10 @@
-// The routes by which clerks report their scans, and anyone sees what came of them.
+// The routes by which clerks report scans and reject pictures, and anyone sees what came of them.
 import json { Json }
 import server/http { Request, Response }
 import server/verbs { Verbs }
 import ./access { Clerk }
 import ./findings { Findings, ImageView }
-import ./history { Entry }
+import ./history { Entry, PageNote }
 import ./state { database }
 import ./volume { Report }
 
@@ -12,6 +12,7 @@ pub fn add_routes(edit router: http.Router<Text>) {
   router.read("GET /volumes/:id/findings", show_findings)
   router.read("GET /volumes/:id/images", list_images)
   router.read("GET /volumes/:id/history", list_history)
+  router.write("POST /volumes/:id/rejections", reject)
   router.with(http.Options { max_body: 8 << 20 }, group => {
     group.write("POST /volumes/:id/scan", report_scan)
     group.write("POST /volumes/:id/rescans/:job", report_rescan)
@@ -28,6 +29,13 @@ fn report_scan(caller: Clerk, request: Request, id: Str, report: Report) -> Resp
 fn report_rescan(caller: Clerk, request: Request, id: Str, job: Int, report: Report) -> Response {
   database.write(request, caller, (state, tx) => {
     volume = state.change(id, it => it.report_rescan(job, report, tx.user_id, tx.now))
+    http.json_of(200, findings.findings(volume))
+  })
+}
+
+fn reject(caller: Clerk, request: Request, id: Str, rejection: PageNote) -> Response {
+  database.write(request, caller, (state, tx) => {
+    volume = state.change(id, it => it.reject(rejection, tx.user_id, tx.now))
     http.json_of(200, findings.findings(volume))
   })
 }

@@ -5,6 +5,7 @@ import server/saved_state { Tx }
 import server/store
 import ./access
 import ./collation { keeps_images }
+import ./layout { PageName }
 import ./volume { Card, Volume }
 
 pub data CardIndexes {
@@ -118,18 +119,35 @@ fn may_change(tx: Tx, earlier: Volume?, now: Volume) -> Bool {
     and keeps_images(was.collation, now.collation)
     and (was.holder == tx.user_id or was.collation.images.size == now.collation.images.size)
     and now.history.first_items(was.history.size) == was.history
+    and (was.holder == tx.user_id or rejected_pages(was, now).is_empty())
 }
 
-// A clerk only supplies images for pages that want one. Nor may they add a decision to the history,
-// which the next correction would carry out.
+fn rejected_pages(was: Volume, now: Volume) -> List<PageName> {
+  var pages = List<PageName>()
+  for at in was.history.size..now.history.size {
+    if now.history[at].event is :rejection(order) { pages.push(order.page) }
+  }
+
+  pages
+}
+
+// A clerk only supplies images for pages that want one, and rejects those that the service chose.
+// Nor may they add a decision to the history, which the next correction would carry out.
 fn is_clerks_work(was: Volume, now: Volume) -> Bool {
   (before, after) = (was.collation, now.collation)
+  rejected = rejected_pages(was, now)
   was.description == now.description
     and before.pages == after.pages
-    and (every at in was.history.size..now.history.size { now.history[at].event is :scan(_) })
+    and (every at in was.history.size..now.history.size {
+      now.history[at].event is :scan(_) | :rejection(_)
+    })
     and after.places.first_items(before.places.size) == before.places
     and every page in 0..before.pages.size {
-      before.outcomes[page] == after.outcomes[page]
-        or (before.outcomes[page] is :wanted(_) and after.outcomes[page] is not :lost(_))
+      if rejected.has(before.pages[page].name) {
+        not before.is_decided(page) and after.outcomes[page] == :wanted(:ordered)
+      } else {
+        before.outcomes[page] == after.outcomes[page]
+          or (before.outcomes[page] is :wanted(_) and after.outcomes[page] is not :lost(_))
+      }
     }
 }

@@ -72,6 +72,33 @@ test "only a volume's clerk adds images, and no other clerk takes it from them" 
   }) == ""
 }
 
+test "only a volume's clerk rejects a picture" {
+  note = PageNote { page: PageName { part: "a", number: 2 }, note: "thumb" }
+  expect who_may(scanned("1 2"), it => it.reject(note, "bo", today)) == "bo"
+}
+
+test "a rejection doesn't undo an archivist's choice or note of loss" {
+  page = PageName { part: "a", number: 2 }
+  note = PageNote { page, note: "thumb" }
+  var decided = scanned("1 2?")
+  if each(true, false) {
+    decided.choose(Choice { page, file: "s2" }, "ann", today)
+  } else {
+    decided.note_loss(note, "ann", today)
+  }
+
+  var rejected = copy decided
+  rejected.order_rescan(note, "ann", today)
+  ordered = copy rejected
+  rejected.report_rescan(2, Report { images: scan("r", "2") }, "bo", today)
+  rejected.reject(note, "bo", today)
+  expect is_clerks_work(ordered, rejected)
+
+  // With an entry in place of the order, the clerk's part of the history is the same.
+  decided.correct(decided.description, "ann", today)
+  expect not is_clerks_work(decided, rejected)
+}
+
 test "nobody deletes an image or a volume, or changes a closed one" {
   expect not is_allowed("ann", scanned("1 2"), state => state.save("v", scanned("1 1")))
   expect not is_allowed("ann", scanned("1"), state => {

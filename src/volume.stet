@@ -385,6 +385,25 @@ fn Volume.check_runs(self, report: Report) {
   }
 }
 
+// The volume's clerk may order a rescan too, unless an archivist has settled the page.
+pub fn Volume.reject(edit self, rejection: PageNote, clerk: Str, now: Moment) {
+  @check_open()
+  @check_holder(clerk)
+  page = @page_to_rescan(rejection.page)
+  if @collation.is_decided(page) {
+    fail error.conflict("an archivist has settled that page", code: "archivist_decided")
+  }
+
+  set_aside = still_standing(@collation, page, @history)
+  spot = spot_of(@collation.pages, page)
+  @collation.order_rescan(page)
+  @record(
+    :rejection(Order { page: rejection.page, note: rejection.note, set_aside, spot }),
+    clerk,
+    now,
+  )
+}
+
 // ## An archivist's decisions
 
 // Any of the volume's images may be chosen, even an illegible one that's the best there can be.
@@ -449,11 +468,7 @@ pub fn Volume.order_rescan(edit self, order: PageNote, archivist: Str, now: Mome
     }
   }
 
-  page = @page_to_decide(order.page)
-  if @collation.outcomes[page] is :wanted(_) {
-    fail error.conflict("that page already has a rescan job", code: "already_wanted")
-  }
-
+  page = @page_to_rescan(order.page)
   set_aside = still_standing(@collation, page, @history)
   spot = spot_of(@collation.pages, page)
   @collation.order_rescan(page)
@@ -462,6 +477,15 @@ pub fn Volume.order_rescan(edit self, order: PageNote, archivist: Str, now: Mome
     archivist,
     now,
   )
+}
+
+fn Volume.page_to_rescan(self, name: PageName) -> Size {
+  page = @page_to_decide(name)
+  if @collation.outcomes[page] is :wanted(_) {
+    fail error.conflict("that page already has a rescan job", code: "already_wanted")
+  }
+
+  page
 }
 
 fn Volume.page_to_decide(self, name: PageName) -> Size {
