@@ -113,6 +113,14 @@ test "a page is only not found while it's wanted" {
   expect shown(corrected(volume, plain_layout(3))) == ""
 }
 
+test "a rejected page hasn't been looked for, whatever came before its picture" {
+  var volume = scanned(with_insert(plain_layout(3), "x", 1), scan("s", "1 - 3"))
+  find_nothing(edit volume, "torn")
+  volume = corrected(volume, plain_layout(3))
+  volume.reject(PageNote { page: a(2), note: "thumb" }, "bo", today)
+  expect shown(volume) == "" and volume.status() is :needs_rescans
+}
+
 test "an insert is not found only after the page that it followed, even within one job" {
   four = plain_layout(4)
   var volume = scanned(with_insert(with_insert(four, "w", 2), "x", 2), scan("s", "1 4"))
@@ -218,6 +226,7 @@ type Step =
   | choose(u8, u8)
   | lose(u8)
   | order(u8)
+  | reject(u8)
   | clear(u8)
   | switch_layout
 
@@ -291,6 +300,13 @@ fn Model.take_step(edit self, step: Step) {
       page = pick(names, which) else return
       @volume.order_rescan(PageNote { page, note: "skewed" }, "ann", today)
       @forget(page)
+    }
+    :reject(which) => {
+      page = pick(names, which) else return
+      of_images = @doubts().filter(doubt => doubt is not :not_found(_))
+      @volume.reject(PageNote { page, note: "thumb" }, "bo", today)
+      @forget(page)
+      expect of_images.all(doubt => @doubts().has(doubt))
     }
     :clear(which) => {
       doubt = pick(@doubts(), which) else return

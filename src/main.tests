@@ -999,6 +999,20 @@ test "an insert's picture is rejected, and so is its rescan" with scenarios {
   })
 }
 
+test "a picture whose number is doubted can't be rejected until the doubt is cleared"
+    with scenarios {
+  with_server(() => {
+    (head, bo, path) = lent(main_run(4))
+    doubts = [number_doubt(2, "4.tif"), unplaced_doubt("1.tif")]
+    expect_doubts(bo.post("{path}/scan", tifs("", "9 1 2 2 4")), doubts)
+    expect refusal(bo.post("{path}/rejections", thumb_on(2))) == "409 doubts_open"
+    expect_doubts(bo.post("{path}/rejections", thumb_on(1)), doubts)
+
+    expect head.post("{path}/clearings", clearing(doubts[..1])).status() == 200
+    expect jobs(bo.post("{path}/rejections", thumb_on(2))) == "main1, main2, main3"
+  })
+}
+
 // ## Closing
 
 test "a volume closes once every page is accounted for, and gives its images in order"

@@ -394,6 +394,11 @@ pub fn Volume.reject(edit self, rejection: PageNote, clerk: Str, now: Moment) {
     fail error.conflict("an archivist has settled that page", code: "archivist_decided")
   }
 
+  // Setting a picture aside would end a doubt about its number, which is for an archivist to do.
+  if @doubts().any(doubt => doubt is :number(it) and it.page == rejection.page) {
+    fail error.conflict("an archivist has yet to check that picture's number", code: "doubts_open")
+  }
+
   set_aside = still_standing(@collation, page, @history)
   spot = spot_of(@collation.pages, page)
   @collation.order_rescan(page)
