@@ -55,8 +55,11 @@ pub fn replay(pages: List<Page>, history: [Entry], images: [Image]) -> Collation
         if collation.outcomes[page] is not :chosen(_) { collation.note_loss(page, loss.note) }
         noted_at[page] = loss.spot
       }
-      :rescan_order(order) | :rejection(order) => if index.find(order.page) is some(page) {
+      :rescan_order(order) => if index.find(order.page) is some(page) {
         repeat_order(edit collation, page, order, noted_at[page])
+      }
+      :rejection(order) => if index.find(order.page) is some(page) {
+        repeat_rejection(edit collation, page, order, noted_at[page])
       }
       :correction | :closing | :clearing(_) => {}
     }
@@ -72,6 +75,19 @@ pub fn replay(pages: List<Page>, history: [Entry], images: [Image]) -> Collation
 fn repeat_order(edit collation: Collation, page: Size, order: Order, noted_at: Spot?) {
   if collation.outcomes[page] is :lost(_) and order.spares(noted_at) { return }
   collation.order_rescan(page)
+}
+
+// The corrected pages may bring back a choice or a note of loss, which a clerk can't overrule. But
+// a note gave way to any legible picture that the clerk went on to reject.
+fn repeat_rejection(edit collation: Collation, page: Size, rejection: Order, noted_at: Spot?) {
+  gave_way = collation.outcomes[page] is :lost(_)
+    and rejection.set_aside is some(images)
+    and images.any(
+      image => collation.images[image].legible and collation.places[image]?.page == page
+    )
+  if gave_way or not collation.is_decided(page) {
+    repeat_order(edit collation, page, rejection, noted_at)
+  }
 }
 
 // Gives each page that's still wanted or lost its best legible image that no order set aside. This
@@ -141,8 +157,12 @@ fn settle_again(edit collation: Collation, page: Size, history: [Entry]) {
         collation.note_loss(page, loss.note)
         noted_at = loss.spot
       }
-      :rescan_order(order) | :rejection(order) if order.page == name => {
+      :rescan_order(order) if order.page == name => {
         repeat_order(edit collation, page, order, noted_at)
+        is_ordered = true
+      }
+      :rejection(order) if order.page == name => {
+        repeat_rejection(edit collation, page, order, noted_at)
         is_ordered = true
       }
       else => {}

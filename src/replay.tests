@@ -1,4 +1,5 @@
 // Corrections of a layout, made through a volume so that its history is the real one.
+import error
 import ./collation { Lack, Outcome }
 import ./history { Choice, PageNote }
 import ./layout { Gap, Insert, Layout, Note, PageName, PageNumber, Run }
@@ -369,6 +370,85 @@ test "an order that was saved without its images sets aside all the earlier ones
   }
 
   expect files(replay(plain_layout(3).pages(), history, volume.collation.images)) == "s1 - s3"
+}
+
+// ## Rejections
+
+fn reject(edit volume: Volume, page: PageName) {
+  volume.reject(PageNote { page, note: "thumb" }, "bo", today)
+}
+
+test "a note of loss that gave way to a rejected picture holds again when that's off its page" {
+  // The picture is placed by moving the insert, or by dropping it.
+  wrong = with_insert(plain_layout(3), 1)
+  (text, page, right) =
+    each(("1 2 - 3", x1, with_insert(plain_layout(3), 2)), ("1 - 3", a(2), plain_layout(3)))
+  var volume = scanned(wrong, scan("s", text))
+  lose(edit volume, page)
+  before = copy volume.collation
+  volume = corrected(volume, right)
+  reject(edit volume, page)
+  expect corrected(volume, wrong).collation == before
+  expect corrected(corrected(volume, wrong), right).collation == volume.collation
+}
+
+test "but while it's on its page, that page keeps its job" {
+  var volume = ordered_in_vain("1 - 3")
+  lose(edit volume, a(2))
+  volume = corrected(volume, plain_layout(3))
+  reject(edit volume, a(2))
+  expect corrected(volume, plain_layout(4)).collation.outcomes[1] == :wanted(:ordered)
+}
+
+test "an illegible picture that was rejected with it doesn't keep the note from holding" {
+  wrong = with_insert(plain_layout(3), 2)
+  var volume = scanned(wrong, scan("s", "2? 1 - 3"))
+  lose(edit volume, a(2))
+  volume = corrected(volume, plain_layout(3))
+  reject(edit volume, a(2))
+  expect corrected(volume, wrong).collation.outcomes[1] == :lost("torn")
+}
+
+// Each of these files is chosen for page 1. While that page is a gap, the last is chosen for
+// page 2. So when page 1 is back, the service gives it s3.
+fn robbed_of_a_choice(chosen: [Text]) -> Volume {
+  var volume = scanned(plain_layout(2), scan("s", "1 1 1 2"))
+  for file in chosen { volume.choose(Choice { page: a(1), file }, "ann", today) }
+  volume = corrected(volume, with_gap(plain_layout(2), 1, 1))
+  volume.choose(Choice { page: a(2), file: chosen[chosen.size - 1] }, "ann", today)
+  corrected(volume, plain_layout(2))
+}
+
+test "a rejection doesn't set aside an archivist's choice that a correction brings back" {
+  var volume = robbed_of_a_choice(["s1"])
+  reject(edit volume, a(1))
+  rescan(edit volume, scan("r", "1"))
+  expect files(volume.collation) == "r1 s1"
+  expect files_under(volume, plain_layout(1)) == "s1"
+}
+
+test "nor one that's still on its page, beside the service's choice" {
+  var volume = robbed_of_a_choice(["s1", "s2"])
+  expect files(volume.collation) == "s3 s2"
+  expect reject(edit volume, a(1)) fails error.Error { status: 409, .. }
+}
+
+test "a rescan may be rejected after an archivist has set aside their own choice" {
+  var volume = scanned(plain_layout(1), scan("s", "1"))
+  volume.choose(Choice { page: a(1), file: "s1" }, "ann", today)
+  order(edit volume, a(1))
+  rescan(edit volume, scan("r", "1"))
+  reject(edit volume, a(1))
+  expect files_under(volume, plain_layout(2)) == "- -"
+}
+
+test "a rejected picture doesn't stand in when a choice takes the page's rescan" {
+  var volume = scanned(plain_layout(2), scan("s", "1 2"))
+  reject(edit volume, a(1))
+  rescan(edit volume, scan("r", "1"))
+  volume = corrected(volume, with_gap(plain_layout(2), 1, 1))
+  volume.choose(Choice { page: a(2), file: "r1" }, "ann", today)
+  expect files_under(volume, plain_layout(2)) == "- r1"
 }
 
 // ## Any correction

@@ -390,7 +390,11 @@ pub fn Volume.reject(edit self, rejection: PageNote, clerk: Str, now: Moment) {
   @check_open()
   @check_holder(clerk)
   page = @page_to_rescan(rejection.page)
-  if @collation.is_decided(page) {
+  set_aside = still_standing(@collation, page, @history)
+
+  // A correction can leave an archivist's earlier choice on the page, beside the service's.
+  has_choice = set_aside.any(image => @collation.places[image]?.by_archivist == true)
+  if has_choice or @collation.is_decided(page) {
     fail error.conflict("an archivist has settled that page", code: "archivist_decided")
   }
 
@@ -399,7 +403,6 @@ pub fn Volume.reject(edit self, rejection: PageNote, clerk: Str, now: Moment) {
     fail error.conflict("an archivist has yet to check that picture's number", code: "doubts_open")
   }
 
-  set_aside = still_standing(@collation, page, @history)
   spot = spot_of(@collation.pages, page)
   @collation.order_rescan(page)
   @record(

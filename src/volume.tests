@@ -78,7 +78,14 @@ test "after one round of good rescans, every page has a legible image that reall
 
 type Number = Int where 1 <= it <= 5
 type Shots = List<(Number?, Bool)> where it.size <= 6
-type Step = report(Shots) | choose(Number, u8) | lose(Number) | order(Number) | resize(Number)
+
+type Step =
+  | report(Shots)
+  | choose(Number, u8)
+  | lose(Number)
+  | order(Number)
+  | reject(Number)
+  | resize(Number)
 
 fn Volume.take_step(edit self, step: Step) {
   match step {
@@ -99,6 +106,7 @@ fn Volume.take_step(edit self, step: Step) {
       @choose(Choice { page: name(number), file: "{image % 8}" }, "ann", today)
     :lose(number) => @note_loss(note_on(number), "ann", today)
     :order(number) => @order_rescan(note_on(number), "ann", today)
+    :reject(number) => @reject(note_on(number), "bo", today)
     :resize(last) =>
       @correct(Description { ..@description, layout: plain_layout(last) }, "ann", today)
   }
@@ -151,7 +159,7 @@ fn Booklet.layout(self) -> Layout {
   Layout { ..plain_layout(last), inserts: [Insert { name: "x", after }] }
 }
 
-type Act = report(Shots) | choose(Few, u8) | lose(Few) | order(Few) | correct(Booklet)
+type Act = report(Shots) | choose(Few, u8) | lose(Few) | order(Few) | reject(Few) | correct(Booklet)
 
 // Page 0 is the insert's.
 fn booklet_page(number: Few) -> PageName {
@@ -166,6 +174,7 @@ fn Volume.act(edit self, act: Act) {
       @choose(Choice { page: booklet_page(page), file: "{image % 8}" }, "ann", today)
     :lose(page) => @note_loss(PageNote { page: booklet_page(page), note }, "ann", today)
     :order(page) => @order_rescan(PageNote { page: booklet_page(page), note }, "ann", today)
+    :reject(page) => @reject(PageNote { page: booklet_page(page), note }, "bo", today)
     :correct(booklet) =>
       @correct(Description { ..@description, layout: booklet.layout() }, "ann", today)
   }
@@ -177,7 +186,7 @@ fn begun(booklet: Booklet) -> Volume {
   volume
 }
 
-test "an order sets aside just the images on its page, until an archivist chooses one again" (
+test "an order or a rejection sets aside just its page's images, until one is chosen again" (
   booklet: Booklet,
   acts: List<Act>,
 ) {
@@ -189,7 +198,7 @@ test "an order sets aside just the images on its page, until an archivist choose
       page = place?.page else continue
       key = (collation.pages[page].name, Int(image))
       is_chosen = collation.outcomes[page] == :chosen(image)
-      if act is :order(number) and booklet_page(number) == key.0 {
+      if act is :order(number) | :reject(number) and booklet_page(number) == key.0 {
         set_aside.add(key)
         _ = restored.swap_remove(key)
       }
@@ -221,6 +230,26 @@ test "after any decisions and corrections, one more correction can be taken back
   volume.act(:correct(wrong))
   volume.correct(before.description, "ann", today)
   expect volume.collation == before.collation
+}
+
+test "under any layout, a rejection changes no other page, nor one that an archivist settled" (
+  booklet: Booklet,
+  acts: List<Act>,
+  other: Booklet,
+) {
+  var volume = begun(booklet)
+  for act in acts {
+    volume.act(act) catch _ { continue }
+    :reject(number) = act else continue
+    (history, images) = (volume.history, volume.collation.images)
+    before = replay(other.layout().pages(), history[..history.size - 1], images)
+    after = replay(other.layout().pages(), history, images)
+    for at, page in before.pages {
+      if page.name != booklet_page(number) or before.is_decided(at) {
+        expect after.outcomes[at] == before.outcomes[at]
+      }
+    }
+  }
 }
 
 // ## File names
@@ -281,7 +310,7 @@ test "a volume whose history is full can still be settled, cleared and closed" {
   volume.report_scan(Report { images: scan("s", "1 9") }, "bo", today)
   while volume.history.size < 10_000 { volume.take_step(:report([])) }
 
-  for step in [Step.report([]), :order(1), :resize(3)] {
+  for step in [Step.report([]), :order(1), :reject(1), :resize(3)] {
     expect volume.take_step(step) fails error.Error { status: 409, .. }
   }
 
