@@ -1013,6 +1013,30 @@ test "a picture whose number is doubted can't be rejected until the doubt is cle
   })
 }
 
+test "when a clerk rejects a picture as an archivist chooses it, the choice stands" with scenarios {
+  with_server(() => {
+    (head, bo, path) = lent(main_run(1))
+    expect bo.post("{path}/scan", tifs("", "1")).status() == 200
+    replies = simulate(only: [], () => tasks.map_index(2, i => {
+      if i == 0 {
+        bo.post("{path}/rejections", thumb_on(1))
+      } else {
+        head.post("{path}/choices", main_choice(1, "1.tif"))
+      }
+    }))
+
+    entries = head.get("{path}/history")
+    if entries.text_at("history.1.event.type") == "rejection" {
+      expect replies[0].status() == 200
+    } else {
+      expect refusal(replies[0]) == "409 archivist_decided"
+      expect entries.int_at("history.size") == 2
+    }
+
+    expect replies[1].status() == 200 and listed(head.post("{path}/close", "")) == "1.tif"
+  })
+}
+
 // ## Closing
 
 test "a volume closes once every page is accounted for, and gives its images in order"

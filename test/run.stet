@@ -20,6 +20,7 @@ data Job is Json { job: Int }
 data Findings is Json { status: Text, rescans: List<Job>, doubts: List<Doubt> }
 data PageName is Json { part: Text, number: Int }
 data PageNote is Json { page: PageName, note: Text }
+data Choice is Json { page: PageName, file: Text }
 data Doubt is Json { kind: Text, page: PageName?, file: Text? }
 data Clearing is Json { doubts: List<Doubt>, note: Text }
 data Line is Json { file: Text? }
@@ -109,6 +110,21 @@ fn clear_the_most_doubts(api: web.Client) {
   _ = api.post_json<PageList>("/volumes/{id}/close", "\{}")
 }
 
+// The first page has 10,001 images, which stay aside through a correction until one is chosen.
+fn reject_the_most_images(api: web.Client, id: Str) {
+  page = PageName { part: run_name(0), number: 1 }
+  rejection = PageNote { page, note: "指".repeat(200) }
+  _ = api.post_json<Findings>("/volumes/{id}/rejections", json.encode(rejection))
+  for last_page in [99, 100] {
+    correction = web.Request { method: "PUT", body: :json(description(last_page)) }
+    _ = api.request("/volumes/{id}", correction)
+  }
+
+  if api.get_json<Volume>("/volumes/{id}").pages_wanted != 1 { panic("one page should be wanted") }
+  choice = Choice { page, file: file_name("rescan", 9_999) }
+  _ = api.post_json<Findings>("/volumes/{id}/choices", json.encode(choice))
+}
+
 fn main() {
   url = settings.url("URL") else panic("URL isn't set")
   var api = web.Client { site: web.site(url) }, server = start()
@@ -130,6 +146,7 @@ fn main() {
   loss = PageNote { page: PageName { part: run_name(0), number: 2 }, note: "损".repeat(200) }
   _ = api.post_json<Findings>("/volumes/{id}/rescans", json.encode(loss))
   _ = api.post_json<Findings>("/volumes/{id}/losses", json.encode(loss))
+  reject_the_most_images(api, id)
   _ = api.post_json<PageList>("/volumes/{id}/close", "\{}")
 
   _ = exec.stop(server, :kill, 0s)
