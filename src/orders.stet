@@ -16,6 +16,22 @@ pub spec fn is_set_aside(history: [Entry], page: PageName, image: Size) -> Bool 
       and order.set_aside?.has(image) != false)
 }
 
+// Going from `was` to `now` sets aside the images that are on this page, and no others.
+pub spec fn sets_aside_just(
+  page: PageName,
+  collation: Collation,
+  was: [Entry],
+  now: [Entry],
+) -> Bool {
+  every name: PageName {
+    every image, place in collation.places {
+      is_set_aside(now, name, image)
+        == (is_set_aside(was, name, image)
+          or (name == page and place is some(it) and collation.pages[it.page].name == name))
+    }
+  }
+}
+
 pub spec fn image_count(history: [Entry]) -> Int {
   history.sum(entry => if entry.event is :scan(scan) { scan.images } else { 0 })
 }

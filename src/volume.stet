@@ -6,15 +6,15 @@ import server/store
 import ./collation { Collation, Image, keeps_images }
 import ./decisions { changes_only, decisions_are_recorded, outcome_of, settles_only, spot_of }
 import ./doubts {
-  after_clearing, after_report, are_all_open, ends_just, is_cleared, keeps_image_doubts,
-  open_doubts,
+  after_clearing, after_rejection, after_report, are_all_open, ends_just, is_cleared,
+  keeps_image_doubts, open_doubts,
 }
 import ./guesses { has_no_guesses, stays_sure }
 import ./history {
   Choice, Clearing, Doubt, Entry, Event, Loss, Order, PageNote, Scan, UnplacedDoubt,
 }
 import ./layout { Layout, Note, PageName, max_pages }
-import ./orders { follows_orders, image_count, is_set_aside, still_standing }
+import ./orders { follows_orders, image_count, is_set_aside, sets_aside_just, still_standing }
 import ./replay { replay }
 import ./rescans { Rescans, is_plan }
 import ./stretch { are_landmarks, landmarks }
@@ -387,6 +387,38 @@ fn Volume.check_runs(self, report: Report) {
 
 // The volume's clerk may order a rescan too, unless an archivist has settled the page.
 pub fn Volume.reject(edit self, rejection: PageNote, clerk: Str, now: Moment) {
+  claim if fails { identical(self, old self) }
+  claim if succeeds {
+    old @holder == clerk
+      and outcome_of(old @collation, rejection.page) is some(:chosen(image))
+      and (old @collation.places)[image]?.by_archivist == false
+  }
+
+  // It deletes and moves no image, and changes no other page.
+  claim @collation.images == old @collation.images and @collation.places == old @collation.places
+  claim if succeeds {
+    changes_only(old @collation, @collation, rejection.page)
+      and outcome_of(@collation, rejection.page) == :wanted(:ordered)
+  }
+
+  claim if succeeds and (old self).is_sound() {
+    sets_aside_just(rejection.page, @collation, old @history, @history)
+  }
+
+  // Nor does it set aside an image that an archivist put on the page earlier.
+  claim every image, place in @collation.places {
+    if place?.by_archivist == true and is_set_aside(@history, rejection.page, image) {
+      is_set_aside(old @history, rejection.page, image)
+    }
+  }
+
+  // It ends no doubt about a number or an unplaced image.
+  claim if (old self).is_sound()
+      and (old self).doubts() returns before
+      and @doubts() returns after {
+    keeps_image_doubts(before, after)
+  }
+
   @check_open()
   @check_holder(clerk)
   page = @page_to_rescan(rejection.page)
@@ -409,6 +441,15 @@ pub fn Volume.reject(edit self, rejection: PageNote, clerk: Str, now: Moment) {
     :rejection(Order { page: rejection.page, note: rejection.note, set_aside, spot }),
     clerk,
     now,
+  )
+
+  proof after_rejection(
+    @description.layout,
+    old @collation,
+    @collation,
+    old @history,
+    @history,
+    page,
   )
 }
 
@@ -463,17 +504,8 @@ pub fn Volume.order_rescan(edit self, order: PageNote, archivist: Str, now: Mome
       and outcome_of(@collation, order.page) == :wanted(:ordered)
   }
 
-  // It sets aside the images that are on that page now, and no others.
   claim if succeeds and (old self).is_sound() {
-    every name: PageName {
-      every image, place in @collation.places {
-        is_set_aside(@history, name, image)
-          == (is_set_aside(old @history, name, image)
-            or (name == order.page
-              and place is some(it)
-              and @collation.pages[it.page].name == name))
-      }
-    }
+    sets_aside_just(order.page, @collation, old @history, @history)
   }
 
   page = @page_to_rescan(order.page)

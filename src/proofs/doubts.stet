@@ -1,4 +1,4 @@
-// Shows what a clearing and a report do to a volume's doubts.
+// Shows what a clearing, a report and a rejection do to a volume's doubts.
 part of doubts
 
 // ## Clearings
@@ -59,16 +59,19 @@ pub spec fn keeps_image_doubts(was: [Doubt], now: [Doubt]) -> Bool {
   every doubt in was { doubt is :not_found(_) or now.has(doubt) }
 }
 
-// Images have been added, and the earlier ones are placed and chosen as they were.
-spec fn only_fills_in(was: Collation, now: Collation) -> Bool {
+spec fn keeps_places(was: Collation, now: Collation) -> Bool {
   now.pages == was.pages
     and now.images.size >= was.images.size
-    and (every image in 0..was.images.size {
+    and every image in 0..was.images.size {
       now.images[image] == was.images[image] and now.places[image] == was.places[image]
-    })
-    and every page, outcome in was.outcomes {
-      outcome is not :chosen(_) or now.outcomes[page] == outcome
     }
+}
+
+// Images have been added, and the earlier ones are placed and chosen as they were.
+spec fn only_fills_in(was: Collation, now: Collation) -> Bool {
+  keeps_places(was, now) and every page, outcome in was.outcomes {
+    outcome is not :chosen(_) or now.outcomes[page] == outcome
+  }
 }
 
 proof fn stays_lone(
@@ -78,9 +81,14 @@ proof fn stays_lone(
   history: [Entry],
   image: Int,
 ) {
-  require only_fills_in(was, now) and image_count(history) <= was.images.size
+  require keeps_places(was, now) and image_count(history) <= was.images.size
 
-  claim if is_lone_image(index, was, history, image) { is_lone_image(index, now, history, image) }
+  claim if is_lone_image(index, was, history, image) {
+    was.places.get(image) is some(some(place))
+      and was.outcomes[place.page] is :chosen(_)
+      and (now.outcomes[place.page] != was.outcomes[place.page]
+        or is_lone_image(index, now, history, image))
+  }
 
   if history.size > 0 {
     earlier = history[..history.size - 1]
@@ -116,6 +124,49 @@ pub proof fn after_report(
 
   prove every doubt: Doubt {
     if doubt is not :not_found(_) and is_open(parts, index, was, earlier, doubt) {
+      is_open(parts, index, now, history, doubt)
+    }
+  }
+}
+
+// ## Rejections
+
+pub proof fn after_rejection(
+  layout: Layout,
+  was: Collation,
+  now: Collation,
+  earlier: [Entry],
+  history: [Entry],
+  page: Size,
+) {
+  require history.size == earlier.size + 1 and history[..earlier.size] == earlier
+  require history[earlier.size].event is :rejection(_)
+  require keeps_places(was, now) and page < was.pages.size
+  require every other in 0..was.pages.size {
+    other == page or now.outcomes[other] == was.outcomes[other]
+  }
+
+  claim if image_count(earlier) == was.images.size
+      and open_doubts(layout, was, earlier) returns before
+      and open_doubts(layout, now, history) returns after
+      and not before.any(doubt => doubt is :number(it) and it.page == was.pages[page].name) {
+    keeps_image_doubts(before, after)
+  }
+
+  if image_count(earlier) != was.images.size { return }
+  if not (Parts.new(layout) returns _ and PageIndex.new(was.pages) returns _) { return }
+  (parts, index) = (Parts(layout), PageIndex(was.pages))
+  prove every image in 0..was.images.size {
+    if is_lone_image(index, was, earlier, image) and was.places[image]?.page != page {
+      is_lone_image(index, now, history, image)
+    }
+  } by {
+    stays_lone(index, was, now, earlier, image)
+  }
+
+  prove every doubt: Doubt {
+    if (doubt is :unplaced(_) or (doubt is :number(it) and it.page != was.pages[page].name))
+        and is_open(parts, index, was, earlier, doubt) {
       is_open(parts, index, now, history, doubt)
     }
   }
