@@ -44,7 +44,7 @@ Claims and rescans
 - A job is withdrawn when an archivist settles one of its pages, and its other pages get new jobs. A report on it then gets 409.
 
 Rejections
-- A body that's malformed gets 400 before the volume is looked at, as on every route. After `closed` and `not_yours` come an order's errors, then `archivist_decided`, and last `doubts_open`.
+- A body that's malformed gets 400 before the volume is looked at, as on every route. The other errors come in the order of README.md's table.
 - An archivist who has the volume rejects as any clerk does.
 - A picture whose `number` doubt was cleared may be rejected, and so may the rescan of a page whose chosen image or note of loss an archivist has since set aside.
 - If a correction leaves a page with the service's choice and also an image that an archivist chose for it and never set aside, rejecting it gets `archivist_decided`.
@@ -69,8 +69,7 @@ Doubts
 - After a correction, a rescan's first and last pages are those of the stretch that it's aligned with.
 - A rescan is reported for every page of its job. So one with any image ends all of their `not_found` doubts, and an empty one raises none for a page that a correction adds later. An empty first scan raises none.
 - An insert's page is `not_found` only while the insert's `after` is what it was when the clerk looked. For a rescan that was saved before there were doubts, a job's page in a run that has since been dropped is taken for an insert's.
-- If that insert is moved and later moved back, its doubt returns, unless something was reported, decided or cleared for the page meanwhile. Another empty rescan at the other spot doesn't count. So a clerk may be sent to look a second time.
-- A rejection counts as the last thing reported for its page, so an earlier empty rescan doesn't make that page `not_found`.
+- If that insert is moved and later moved back, its doubt returns, unless something was reported, rejected, decided or cleared for the page meanwhile. Another empty rescan at the other spot doesn't count. So a clerk may be sent to look a second time.
 - A rescan that was saved before the service recorded its job's pages counts for whatever now lies between its neighbors.
 - Clearing a `number` doubt doesn't count as the last thing cleared for a page that's `not_found`.
 - A clearing that gives a `remark` other than the open doubt's gets 409 `no_such_doubt`, since the archivist hasn't read what the clerk last said.

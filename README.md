@@ -31,6 +31,25 @@ This takes one volume from registration to its final list. Page 3 is a known gap
     post /volumes/$id/rescans/1 '{"images": [{"file": "r1.tif", "number": 6, "legible": true}]}'
     post /volumes/$id/close '{}'
 
+### A spoiled picture
+
+The clerk who has a volume may reject a page's picture, as when they see a thumb on it. The images that are on the page are set aside, as by an archivist's order, and it gets a job with the reason `ordered`. They're kept, and an archivist may still choose one.
+
+    id=$(post /volumes '{"shelf_mark": "1964-5", "title": "生产台账",
+      "layout": {"runs": [{"name": "main", "first": 1, "last": 1}]}}' | field id)
+    post /claims '{}'
+    post /volumes/$id/scan '{"images": [{"file": "1.tif", "number": 1, "legible": true}]}'
+    post /volumes/$id/rejections '{"page": {"part": "main", "number": 1}, "note": "thumb on the total"}'
+    post /volumes/$id/rescans/1 '{"images": [{"file": "r1.tif", "number": 1, "legible": true}]}'
+
+| A rejection gets | If |
+|-|-|
+| 409 `closed` | The volume is closed |
+| 403 `not_yours` | The caller doesn't have the volume, even if they're an archivist |
+| 409 `not_scanned`, 400 `unknown_page`, 409 `volume_full` or 409 `already_wanted` | An order would |
+| 409 `archivist_decided` | The page is noted as lost, or an archivist chose its image |
+| 409 `doubts_open` | Its image has an open `number` doubt, which only an archivist may end |
+
 ### The archivist's round
 
 A volume waits for an archivist when it has doubts and nothing else is left to scan. In this one, the clerk types 1, 2, 2, 4 for pages 1 to 4, rescans "missed" page 3, and has also scanned the cover.
@@ -61,7 +80,7 @@ Doubts are listed in the order of this table, and then by page, or for `unplaced
 |-|-|-|-|
 | `number` | `page`, `file` | The service chose this numbered image, and neither neighbor in its report bears it out | This file is right for this page, through any correction |
 | `unplaced` | `file` | The image is on no page, legible or not | It needs no page, through any correction. It's still listed as unplaced, and counts as usual if a correction places it |
-| `not_found` | `page`, and any `remark` | The page is wanted, and the last thing reported, decided or cleared for it was a rescan with no images. For an insert, that holds only where the clerk looked | Look again. The page still has its job, and another empty rescan raises the doubt anew |
+| `not_found` | `page`, and any `remark` | The page is wanted, and the last thing reported, rejected, decided or cleared for it was a rescan with no images. For an insert, that holds only where the clerk looked | Look again. The page still has its job, and another empty rescan raises the doubt anew |
 
 The previous image bears a number out if it's now on the page just before, and the next if it's on the page just after. So does being first in the report and on the first page, or last and on the last, where a rescan's pages are those between its job's neighbors.
 
@@ -91,6 +110,7 @@ Within a volume, a report gets 409 `file_reused` if a file's name is another's, 
 | `POST /volumes/:id/scan` | its clerk | Reports the first scan, as `{images, remark?}`, in the order of scanning |
 | `GET /volumes/:id/findings` | any | Shows the `missed`, `illegible` and `repeated` pages, the `unplaced` files, the open `rescans` and the `doubts`. A job has its `pages`, and the neighbors that they come `after` and `before` |
 | `POST /volumes/:id/rescans/:job` | its clerk | Reports a scan of just that job's pages, in the same form |
+| `POST /volumes/:id/rejections` | its clerk | Sets aside the images that are now on a page, and asks for a rescan, as `{page, note}` |
 | `POST /volumes/:id/choices` | archivist | Chooses an image for a page, as `{page, file}` |
 | `POST /volumes/:id/losses` | archivist | Notes a page as lost, as `{page, note}` |
 | `POST /volumes/:id/rescans` | archivist | Sets aside the images that are now on a page, and any note of loss, and orders a rescan, as `{page, note}` |
@@ -99,14 +119,14 @@ Within a volume, a report gets 409 `file_reused` if a file's name is another's, 
 | `POST /volumes/:id/close` | archivist | Closes the volume, and returns the final list. It gets 409 `pages_wanted` if a page is wanted, or else 409 `doubts_open` if there's a doubt |
 | `GET /volumes/:id/final` | any | Shows a closed volume's final list |
 | `GET /volumes/:id/images` | any | Lists every image ever reported, with its `run` if it gave one, and how it was placed |
-| `GET /volumes/:id/history` | any | Lists the reports, decisions and clearings, with who made them and when |
+| `GET /volumes/:id/history` | any | Lists the reports, rejections, decisions and clearings, with who made them and when |
 | `POST /login`, `POST /logout` | | Logging in takes `{name, password}`, and returns a bearer `token` |
 | `POST /password` | any | Takes `{old_password, new_password}`, and returns a new token |
 | `POST /people` | archivist | Adds `{name, password, role}`, where the role is `clerk`, `archivist` or `head` |
 | `GET /people` | any | Lists people, with those roles as 0, 1 and 2 |
 | `DELETE /people/:id` | archivist | Disables the account of someone in a lower role |
 
-"Any" is anyone who has logged in. Reports, decisions and clearings return the findings. A list of volumes or people that has more to show has a `next`, which you pass back as `?from=`. An error is `{error, message}`. Send an `idempotency-key` header to make a write safe to retry. If the first reply was very large, the retry gets 409 `already_done` in its place.
+"Any" is anyone who has logged in. Reports, rejections, decisions and clearings return the findings. A list of volumes or people that has more to show has a `next`, which you pass back as `?from=`. An error is `{error, message}`. Send an `idempotency-key` header to make a write safe to retry. If the first reply was very large, the retry gets 409 `already_done` in its place.
 
 ## What's proved
 
@@ -123,8 +143,8 @@ Closing
 Images
 - An unnumbered image that the service placed has one position, however the volume has been rescanned or corrected since. On each side of it, its report's next image is on the next page, or has since been chosen by an archivist. If it's at an end of its report, it's beside an end of the volume, the job's neighbor, the nearest numbered page outside the job, or the spot where such a page was dropped.
 - No report or decision deletes or alters an image, and no file name is used twice in a volume. No report is accepted with a name that differs from another of the volume's only in case.
-- A page that has a legible image is never lost or wanting, even after a correction, unless an order set aside that very image.
-- An order for a rescan sets aside just the images that are on its page when it's given. No scan or correction brings one back for that page, unless it's an image that an archivist has at some time chosen for it.
+- A page that has a legible image is never lost or wanting, even after a correction, unless an order or a rejection set aside that very image.
+- An order for a rescan, or a rejection, sets aside just the images that are on its page when it's given. No scan or correction brings one back for that page, unless it's an image that an archivist has at some time chosen for it.
 - When a report is aligned, a page that gets a legible image from it takes one of that report's over any older one, unless an archivist chose the older one.
 - Unless an archivist chose it, a chosen image is legible and doesn't show a number that its page lacks.
 - Unless an archivist put it there, an image that names its run is never on another run's page, or on an insert.
@@ -135,11 +155,15 @@ Rescans
 - When it's reported, a rescan changes only those of its job's pages that wanted an image.
 - A claim never takes a volume from another clerk, and a report is accepted only from the clerk who has it.
 
+Rejections
+- A rejection is accepted only from the clerk who has the volume, and only for a page whose image the service chose. It sets aside no image that an archivist has put on that page. One that's refused changes nothing.
+- When it's made, it leaves its page wanted, deletes and moves no image, and changes no other page's image or note of loss.
+
 Doubts
 - An open volume's findings have just the `number` and `unplaced` doubts that the rules above give, less those that a clearing has named. So no volume closes with a file on no page unless a clearing names that file. Which pages a corrected rescan begins and ends on is partly only tested.
-- A page of an open volume is `not_found` exactly when it's wanted, and an empty rescan looked for it with no image reported for its job, no decision on it and no clearing of that doubt since. Which pages a rescan looked for, and where, is only tested.
+- A page of an open volume is `not_found` exactly when it's wanted, and an empty rescan looked for it with no image reported for its job, no rejection of it, no decision on it and no clearing of that doubt since. Which pages a rescan looked for, and where, is only tested.
 - A clearing is accepted exactly when the volume is open and so is every doubt that it names. It ends just those, raises none, and changes nothing but the history, which records it.
-- No report, claim or return ends a `number` or an `unplaced` doubt.
+- No report, rejection, claim or return ends a `number` or an `unplaced` doubt.
 - A volume is `complete` exactly when it's scanned and open, with no wanted page and no doubt.
 
 ### Where the proofs stop
@@ -151,7 +175,7 @@ Doubts
 
 ## What's checked as it runs
 
-Every change to the store is checked, so that only archivists register, decide, clear doubts, correct and close, only a volume's clerk adds images, a volume's line in the lists matches it, and nobody changes a closed volume or removes a volume, an image or a line of history. Each correction of a layout checks that it has kept every image.
+Every change to the store is checked, so that only archivists register, decide, clear doubts, correct and close, only a volume's clerk adds or rejects images, no clerk's rejection undoes a choice or a note of loss, a volume's line in the lists matches it, and nobody changes a closed volume or removes a volume, an image or a line of history. Each correction of a layout checks that it has kept every image.
 
 ## What's only tested
 
@@ -160,8 +184,9 @@ Every change to the store is checked, so that only archivists register, decide, 
 - Which of one report's images of a page is chosen, which one settles an ordered page after a correction, and which pages are listed as repeated.
 - That an image which an archivist chose, and then set aside, stays aside until it's chosen again.
 - That a correction keeps the earlier rescans and decisions, never puts a truthful rescan that was made in order on the wrong page, and can be taken back. These are tried on generated pairs of layouts. A rescan's image is still unplaced if the correction leaves it more than one position, or none, and NOTES.md says when a whole rescan is set aside.
+- That a rejection changes no other page after a correction, and doesn't overrule a choice or a note of loss that the correction brings back. That's tried on generated work and layouts. Which error a rejection gets is tried on examples.
 - That a note of loss holds again when its insert is moved back. That's compared with a model, through generated moves and orders.
-- The order of doubts, where an insert is `not_found`, and whether a volume is `needs_rescans` or `needs_archivist`. These are compared with a model, through generated reports, decisions, clearings and corrections.
+- The order of doubts, where an insert is `not_found`, and whether a volume is `needs_rescans` or `needs_archivist`. These are compared with a model, through generated reports, rejections, decisions, clearings and corrections.
 - That volumes which were saved before there were doubts get theirs, and don't hold up the clerks' queue.
 - That a report is refused if it names a run that the volume lacks, and that names which differ by more than case are accepted.
 - The routes, their JSON and logging in, with simultaneous callers, crashes and a failing disk, and the largest volumes on the built server.
