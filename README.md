@@ -137,21 +137,24 @@ The pages
 Closing
 - A volume closes exactly when it's open, it has no doubt, and every expected page has one chosen image or a note of loss. A closed volume never changes.
 - The final list has one line for each page of the layout, in order, with either the file of an image that's placed on that page or the note of loss. No image or file name is on two lines, and the list names every unplaced file.
-- A decision settles the page that it names, and no other. Every note of loss, and every image that an archivist placed, has that very decision in the history, so no scan or correction can invent one or move it to another page.
+- When it's made, a decision settles the page that it names, and no other.
+- No scan or correction invents a note of loss or an archivist's choice, or moves one to another page. Each is in the history.
 - An insert's page is lost only while it follows the numbered page that it followed when the note was made, or is still at the front.
 
 Images
-- An unnumbered image that the service placed has one position, however the volume has been rescanned or corrected since. On each side of it, its report's next image is on the next page, or has since been chosen by an archivist. If it's at an end of its report, it's beside an end of the volume, the job's neighbor, the nearest numbered page outside the job, or the spot where such a page was dropped.
+- The service places an unnumbered image only where it has one position, even after a rescan or a correction. The images just before and after it in its report are on the pages just before and after its own. If it begins or ends its report, it's at that end of the volume or of the rescanned stretch, which reaches to the job's neighbor, to the nearest numbered page outside the job, or to where such a page was dropped.
+- The exception is when an archivist chooses one of those two images for another page. The unnumbered image then stays where it was, though it may now fit more than one page.
 - No report or decision deletes or alters an image, and no file name is used twice in a volume. No report is accepted with a name that differs from another of the volume's only in case.
-- A page that has a legible image is never lost or wanting, even after a correction, unless an order or a rejection set aside that very image.
-- An order for a rescan, or a rejection, sets aside just the images that are on its page when it's given. No scan or correction brings one back for that page, unless it's an image that an archivist has at some time chosen for it.
+- A page with a legible image placed on it is never lost or wanted, even after a correction, unless an order or a rejection set aside that very image.
+- An order for a rescan, or a rejection, sets aside just the images that are on its page when it's given. No scan or correction brings one back for that page, unless an archivist has at some time chosen it for that page. A correction may still use it for another page (see below).
 - When a report is aligned, a page that gets a legible image from it takes one of that report's over any older one, unless an archivist chose the older one.
 - Unless an archivist chose it, a chosen image is legible and doesn't show a number that its page lacks.
 - Unless an archivist put it there, an image that names its run is never on another run's page, or on an insert.
 
 Rescans
 - Once a volume is scanned, each page that wants an image is in exactly one open job, of at most ten pages, and no other page is in any.
-- The findings show each open job with its own pages, the pages just before and after them, and those two pages' chosen files, if they have any. They list every unplaced file, and every page that wants an image as missed or illegible unless a rescan of it was ordered. A missed page has no image, and an illegible page has an illegible one.
+- The findings show each open job with its own pages, the pages just before and after them, and those two pages' chosen files, if they have any. They list every unplaced file.
+- They list each wanted page as missed or illegible, unless its job gives the reason `ordered`. A missed page has no image, and an illegible page has an illegible one. That `ordered` is given only after an order or a rejection is only tested.
 - When it's reported, a rescan changes only those of its job's pages that wanted an image.
 - A claim never takes a volume from another clerk, and a report is accepted only from the clerk who has it.
 
@@ -160,17 +163,19 @@ Rejections
 - When it's made, it leaves its page wanted, deletes and moves no image, and changes no other page's image or note of loss.
 
 Doubts
-- An open volume's findings have just the `number` and `unplaced` doubts that the rules above give, less those that a clearing has named. So no volume closes with a file on no page unless a clearing names that file. Which pages a corrected rescan begins and ends on is partly only tested.
-- A page of an open volume is `not_found` exactly when it's wanted, and an empty rescan looked for it with no image reported for its job, no rejection of it, no decision on it and no clearing of that doubt since. Which pages a rescan looked for, and where, is only tested.
+- An open volume's findings have just the `number` and `unplaced` doubts that "The archivist's round" describes, less those that were cleared. Finding the first and last page of a scan or a rescan, which may bear out a number, is only tested.
+- No volume closes with a file on no page, unless a clearing names that file.
+- A page of an open volume is `not_found` exactly when it's wanted, an empty rescan looked for it, and nothing has been done about it since. That means no image reported for its job, no rejection or decision, and no clearing of that doubt. Which pages a rescan looked for, and where, is only tested.
 - A clearing is accepted exactly when the volume is open and so is every doubt that it names. It ends just those, raises none, and changes nothing but the history, which records it.
 - No report, rejection, claim or return ends a `number` or an `unplaced` doubt.
 - A volume is `complete` exactly when it's scanned and open, with no wanted page and no doubt.
 
 ### Where the proofs stop
 
+- **Rejections, orders and decisions hold for a page's name, and don't follow the picture.** If a correction renames a run or an insert, or moves a picture to another page, a rejected picture can be chosen there and reach the final list with no doubt. Nor does an archivist's choice apply to a renamed page. So after a correction, check the list of pages against the history.
 - The rules on a volume's pages, file names, jobs, images and decisions are proved of whatever any route saves, starting from an empty store. Volumes that an earlier release saved aren't checked against them. An order that such a release saved sets aside every earlier image, and a note of loss holds wherever its insert is.
-- The proofs end at the values that a route is given and returns. Reading a request, picking its volume and writing the reply's JSON are only tested.
-- They're about calls that return, and take Stet's store on trust. Closing, clearing and the final list are proved to succeed when they should. That any other valid request is accepted is only tested.
+- The rules on what one action does, such as closing or rejecting, are proved of the function that does it. That a route reads its request, calls that function for the right caller and volume, saves the result and writes the right JSON is only tested.
+- The proofs are about calls that return, and take Stet's store on trust. Closing, clearing and the final list are proved to succeed when they should. That any other valid request is accepted is only tested.
 - They believe the clerk. Nothing looks at the pictures.
 
 ## What's checked as it runs
@@ -180,7 +185,7 @@ Every change to the store is checked, so that only archivists register, decide, 
 ## What's only tested
 
 - Which layouts are refused. That's compared with a slow model.
-- Which page a numbered image goes to, when numbers repeat or come out of order. That's compared with a model that tries every reading, and tried on honest scans that go forward with any misses and retakes. A scan that names every run is compared with the same scan of runs that share no numbers.
+- Whether a numbered image is placed at all, and on which of the pages that have its number. That's compared with a model that tries every reading, and tried on honest scans that go forward with any misses and retakes. A scan that names every run is compared with the same scan of runs that share no numbers.
 - Which of one report's images of a page is chosen, which one settles an ordered page after a correction, and which pages are listed as repeated.
 - That an image which an archivist chose, and then set aside, stays aside until it's chosen again.
 - That a correction keeps the earlier rescans and decisions, never puts a truthful rescan that was made in order on the wrong page, and can be taken back. These are tried on generated pairs of layouts. A rescan's image is still unplaced if the correction leaves it more than one position, or none, and NOTES.md says when a whole rescan is set aside.
