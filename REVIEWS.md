@@ -1,5 +1,44 @@
 # Reviews
 
+## 2027-01-07, second review, of the same code (2a44a8f)
+
+One bug that gives a wrong final list, a very small one, and more gaps for the owner to decide. All were seen on the built server. The findings of the review below still stand, and aren't repeated here.
+
+### What was tried
+- About 24,000 small books with known contents, scanned by an honest clerk who misses and retakes pages, often under a wrong layout that was then corrected. With `run` given, no picture was on a wrong page. Without it, nine volumes had one. Three of those were `complete`, each after a miss and a retake where two runs meet (item 5).
+- Corrections that hand a page's name to another sheet, after a rescan. That found the first bug.
+- 400 volumes saved by each of three earlier releases (559caf0, c8c60a1 and fee60bd). All opened unchanged, and the open ones could be corrected and closed. A correction aligns the oldest release's volumes by today's rules, which changed 41 of them. The last of them refuses to start on today's data.
+- Accounts: Chinese names, each role against the others, changing a password, logging out, a new head, 406 people in the list, and one idempotency key used by two people.
+- A queue of 5,000 volumes, which was claimed in order, and a data folder reached through a link.
+- 5,000-page volumes with 500 gaps and 500 inserts, with 5,000 choices, with 2,500 rescans, and with every page not found five times over. No request took 0.4 s. A history padded with 80 huge clearings refused the next with 413, and the volume still closed.
+
+### Bugs
+
+Images are legible unless it says otherwise, and a first scan's are named 1.tif, 2.tif and so on.
+
+**1. A correction can put a truthful rescan on the wrong page, in place of the right picture, with no doubt.** The final list then has one sheet twice, and lacks another.
+- Input: the run is main 1–2, and inserts `a` and `b`, of two pages each, follow page 1. The scan is 1, none, none, none, none, 2, and 3.tif is illegible. Its job lies between 2.tif and 4.tif, and is answered by r1.tif, with no number. An archivist sees that `b` is bound first, and corrects the inserts' order.
+- Right answer: r1.tif shows the sheet between 2.tif and 4.tif, which is now `b` 2. It should be there, or unplaced, and `a` 2 should have 5.tif. NOTES.md says that a moved insert's rescan doesn't go with it. README.md says that a correction never puts a truthful rescan that was made in order on the wrong page.
+- The program put r1.tif on `a` 2, and issued a job for `b` 2. Once s1.tif answered that, the volume closed with 1.tif, 2.tif, s1.tif, 4.tif, **r1.tif** and 6.tif. The only picture of `a` 2, 5.tif, was neither in the list nor unplaced.
+- Correcting the inserts' sizes does it too. Take the same scan, with 4.tif as the illegible one and r1.tif as its rescan, and correct `a` to one page and `b` to three. Then r1.tif displaces 3.tif on `b` 1, though it shows `b` 2.
+- So does relabeling runs that share their numbers. The runs are jan and feb, both 1–4, the scan is 1, 2, 3, 4, 1, 2, 4, and r1.tif answers the job between 6.tif and 7.tif. A correction renames them feb and mar, or swaps them. Then r1.tif displaces 3.tif in the first run, and the volume closes that way after one more rescan. README.md advises giving `run` here, but an insert's image can't give one.
+
+**2. `KAPI` is accepted beside `kapı` as a file name, and `i` beside `İ`.** It's very minor, and may only need other words in README.md.
+- Input: one scan with both names.
+- Right answer: 409 `file_reused`. README.md refuses names that differ only in case "in any alphabet", and these are the Turkish pairs.
+- The program gave 200.
+
+### For the owner to decide
+README.md or NOTES.md allows each of these, but each could hurt a user. The worst is first.
+
+1. **A run that nobody registered can push a whole run out of the final list, with no doubt.** The layout is main 1–4, but the book has two months that are each numbered 1–4. The scan is 1, 2, 3, 4, 1, 2, 3, 4. The volume is `complete`, and closes with 5.tif to 8.tif and nothing unplaced. It's `complete` with 30 pages too. Only `repeated` in the findings shows it. Should a long stretch of repeats be doubted?
+2. **Retaking one page of an insert and missing the next isn't noticed, even when the first try is illegible.** A two-page insert follows page 1, and the scan is 1, none (illegible), none (its retake), 2. The retake goes on the insert's second page. After the first is rescanned, the volume is `complete` with no picture of the second.
+3. **A mistaken choice can't be fully taken back.** The run is 1–4 and the scan is 1, 2, none, 3, 4, so 3.tif is unplaced and doubted. An archivist chooses it for page 3 by a slip, and then chooses 4.tif again. The doubt is gone, and the volume closes with 3.tif neither in the list nor unplaced. If a correction registers that sheet as an insert before closing, it's called `missed`.
+4. **A picture that was cleared as another book's can still reach the final list.** The run is 1–2, and the wrong book is scanned as 1, 2, 3. Both pages are ordered and rescanned, as NOTES.md says, and 3.tif is cleared with the note "wrong book". After a correction to 1–3, the volume closes with 3.tif for page 3, and no doubt.
+5. **A retake at the end of a run can pass for the next run's first page.** The runs are jan 1–3 and feb 3–5, and the clerk retakes jan 3 and misses feb 3, with no `run`. The volume is `complete`. README.md warns of this.
+6. **A correction from a stale copy silently undoes another's.** The run is 1–2, scanned in full. One archivist corrects it to 1–4, and another then sends the old layout, as they would to mend the title. The volume is `complete` again, and the history doesn't show that pages 3 and 4 were ever expected.
+7. **A head archivist's account can never be disabled.** Another head gets 403 `outranked`. So if a head leaves, or their password is stolen, that account keeps every right.
+
 ## 2027-01-07, after rejections were added (1111428)
 
 One small bug, and some gaps for the owner to decide. All were seen on the built server.
