@@ -1037,6 +1037,53 @@ test "when a clerk rejects a picture as an archivist chooses it, the choice stan
   })
 }
 
+// ## Corrections that hand a page's name to another sheet
+
+// The run "main", with these inserts after one of its pages.
+fn inserts_after(number: PageNumber, last: PageNumber, sizes: [(Str, PageNumber)]) -> Text {
+  after = PageName { part: "main", number }
+  json.encode(Layout {
+    runs: [Run { name: "main", first: 1, last }],
+    inserts: sizes.map(((name, pages)) => Insert { name, after, pages }),
+  })
+}
+
+// Corrects a volume's layout, and returns its list of pages and then its unplaced files.
+fn listed_under(archivist: TestClient, path: Str, layout: Str) -> Text {
+  expect archivist.put(path, description("1", layout)).status() == 200
+  list = archivist.get("{path}/pages")
+  ([listed(list)] + json.decode<PageList>(list.body).unplaced).join(", ")
+}
+
+test "a rescan doesn't go to another sheet when inserts are swapped or resized" with scenarios {
+  with_server(() => {
+    (scan, sizes, expected) = each(
+      ("1 - -? - - 2", [("b", 2), ("a", 2)], "1.tif 2.tif illegible 4.tif 5.tif 6.tif, r1.tif"),
+      ("1 - - -? - 2", [("a", 1), ("b", 3)], "1.tif 2.tif 3.tif illegible 5.tif 6.tif, r1.tif"),
+    )
+
+    (head, path) = begun(inserts_after(1, 2, [("a", 2), ("b", 2)]), tifs("", scan))
+    expect head.post("{path}/rescans/1", tifs("r", "-")).text_at("status") == "complete"
+    corrected = inserts_after(1, 2, sizes.map(((name, pages)) => (name, PageNumber(pages))))
+    expect listed_under(head, path, corrected) == expected
+  })
+}
+
+test "a rescan doesn't go to another month when runs are relabeled" with scenarios {
+  with_server(() => {
+    (head, path) = begun(runs([("jan", 1, 4), ("feb", 1, 4)]), tifs("", "1 2 3 4 1 2 4"))
+    expect head.post("{path}/rescans/1", tifs("r", "3")).status() == 200
+    expect not head.get("{path}/history").contains("_image")
+
+    kill()
+    start([])
+    expect listed_under(head, path, runs([("feb", 1, 4), ("mar", 1, 4)]))
+      == "1.tif 2.tif 3.tif 4.tif 5.tif 6.tif missed 7.tif, r1.tif"
+    expect listed_under(head, path, runs([("jan", 1, 4), ("feb", 1, 5)]))
+      == "1.tif 2.tif 3.tif 4.tif 5.tif 6.tif r1.tif 7.tif missed"
+  })
+}
+
 // ## Closing
 
 test "a volume closes once every page is accounted for, and gives its images in order"
