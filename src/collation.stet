@@ -313,6 +313,10 @@ pub fn Collation.find_image(self, file: Str) -> Size? {
 // Returns none past either end of the volume.
 pub fn Collation.name_at(self, page: Int) -> PageName? { @pages.get(page)?.name }
 
+pub fn Collation.chosen_image(self, page: Int) -> Size? {
+  if @outcomes.get(page) is some(:chosen(image)) { image } else { none }
+}
+
 pub fn Collation.chosen_file(self, page: Size) -> Text? {
   if @outcomes[page] is :chosen(image) { @images[image].file } else { none }
 }

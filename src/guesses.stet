@@ -1,9 +1,10 @@
-// The rule on unnumbered images, stated of a whole volume and its history.
+// The rules on unnumbered images and rescans, stated of a whole volume and its history.
 import ./collation { Collation, Image, Place }
 import ./history { Entry, Scan }
 import ./layout { Page, PageName }
 
 // Every image came with a report, and no report has an unnumbered image on a page that was guessed.
+// Nor is a rescan outside the pictures that its job lay between, if either is now on another page.
 pub spec fn has_no_guesses(collation: Collation, history: [Entry]) -> Bool {
   reports_are_sure(
     collation.pages, collation.images, collation.places, history, collation.images.size,
@@ -22,6 +23,7 @@ spec fn reports_are_sure(
   earlier = history[..history.size - 1]
   :scan(scan) = last.event else return reports_are_sure(pages, images, places, earlier, end)
   report_is_sure(pages, images, places, scan, end - scan.images, end)
+    and lies_between(pages, places, scan, end - scan.images, end)
     and reports_are_sure(pages, images, places, earlier, end - scan.images)
 }
 
@@ -54,6 +56,32 @@ spec fn report_is_sure(
 // An archivist who chooses an image may move it, which leaves its neighbors where they were.
 spec fn is_on(place: Place?, page: Int) -> Bool {
   place is some(it) and (it.page == page or it.by_archivist)
+}
+
+// This leaves out any picture that an archivist placed, since that moves no other.
+pub spec fn lies_between(
+  pages: [Page],
+  places: [Place?],
+  scan: Scan,
+  start: Int,
+  end: Int,
+) -> Bool {
+  after = aligned_page(places, scan.after_image, start)
+  before = aligned_page(places, scan.before_image, start)
+  is_moved = (after is some(page) and pages.get(page)?.name != scan.after)
+    or (before is some(other) and pages.get(other)?.name != scan.before)
+  not is_moved or every image in start..end {
+    if aligned_page(places, image, end) is some(page) {
+      (after else -1) < page and (before is none or before is some(next) and page < next)
+    }
+  }
+}
+
+// The page on which the service put an image, if that's one of those before `end`.
+spec fn aligned_page(places: [Place?], image: Int?, end: Int) -> Int? {
+  at = try image
+  place = try try places.get(at)
+  if at < end and not place.by_archivist { place.page } else { none }
 }
 
 pub spec fn begins_at(pages: [Page], scan: Scan, first: Int) -> Bool {

@@ -27,9 +27,18 @@ pub data Scan {
   images: Size,
   remark: Note?,
   landmarks: Landmarks? = none,  // none for a first scan, or a rescan saved by an early release
+
+  // The chosen images of `after` and `before`, if they had any. An early release saved neither.
+  after_image: Size? = none,
+  before_image: Size? = none,
 }
 
-pub Scan is Json { skip landmarks }
+pub Scan is Json {
+  skip landmarks
+  skip after_image
+  skip before_image
+}
+
 pub Scan is store.Row
 
 // A rescan job's pages, and the nearest numbered page on each side of them. Unlike an

@@ -2,7 +2,7 @@
 import error
 import ./collation { Lack, Outcome }
 import ./history { Choice, PageNote }
-import ./layout { Gap, Insert, Layout, Note, PageName, PageNumber, Run }
+import ./layout { Gap, Insert, Layout, Note, PageName, PageNumber, PartName, Run }
 import ./samples { Sketch, plain_layout, scan }
 import ./volume { Description, Report, Volume }
 
@@ -557,4 +557,65 @@ fn after_loss(page: Page, was: Layout, now: Layout) -> Outcome {
 // The page that an inserted page's insert follows.
 fn spot(layout: Layout, page: Page) -> PageName? {
   layout.inserts.first_where(insert => insert.name == page.name.part)?.after
+}
+
+// ## Corrections that give the same sheets other names
+
+type Third = Int where 0 <= it <= 2
+type Sheet = Int where 0 <= it <= 9
+
+// A way to register one book of ten sheets. It has two runs that both go from 1 to 3, and four
+// inserted sheets in a row, which are taken for two inserts.
+data Naming { runs: (Third, Bool), inserts: (Third, Bool), first_insert: Third }
+
+fn two_of(names: [Str], which: (Third, Bool)) -> (PartName, PartName) {
+  (PartName(names[which.0]), PartName(names[(which.0 + if which.1 { 2 } else { 1 }) % 3]))
+}
+
+fn Naming.layout(self, inserted_after: Third) -> Layout {
+  (first, second) = two_of(["jan", "feb", "mar"], @runs)
+  (one, other) = two_of(["x", "y", "z"], @inserts)
+  after = PageName { part: first, number: inserted_after + 1 }
+  Layout {
+    runs: [Run { name: first, first: 1, last: 3 }, Run { name: second, first: 1, last: 3 }],
+    inserts: [
+      Insert { name: one, after, pages: 1 + @first_insert },
+      Insert { name: other, after, pages: 3 - @first_insert },
+    ],
+  }
+}
+
+// The file's name begins with the sheet that it really shows.
+fn shot(pages: [Page], sheet: Int, attempt: Int) -> Image {
+  Image { ..picture(pages[sheet]), file: "{sheet}/{attempt}" }
+}
+
+fn answer_jobs(edit volume: Volume) {
+  for job in copy volume.rescans.open {
+    images = List.filled_by(job.end - job.first, at => {
+      shot(volume.collation.pages, job.first + at, volume.history.size)
+    })
+
+    volume.report_rescan(job.number, Report { images }, "bo", today)
+  }
+}
+
+test "whatever its sheets are called, no picture is put on another sheet's page" (
+  was: Naming,
+  spot: Third,
+  is_blurred: [Bool; 10],
+  rounds: List<(Sheet, Naming)>,
+) {
+  pages = was.layout(spot).pages()
+  images = List.filled_by(10, at => Image { ..shot(pages, at, 0), legible: not is_blurred[at] })
+  var volume = scanned(was.layout(spot), images)
+  answer_jobs(edit volume)
+  for (sheet, naming) in rounds.first_items(8) {
+    order(edit volume, pages[sheet].name)
+    answer_jobs(edit volume)
+    collation = corrected(volume, naming.layout(spot)).collation
+    for at, image in collation.images {
+      if collation.places[at] is some(place) { expect image.file.starts_with("{place.page}/") }
+    }
+  }
 }

@@ -84,6 +84,7 @@ pub type Volume {
   }
 
   // No unnumbered image is on a page that was guessed, whatever has been rescanned or corrected.
+  // Nor has a rescan been left behind by the pictures that its job lay between.
   claim every pub method {
     if has_no_guesses((old self).collation, (old self).history) {
       has_no_guesses(@collation, @history)
@@ -329,6 +330,8 @@ fn Volume.splice(
   claim @history.last()?.event is some(:scan(saved))
     and saved.after == @collation.pages.get(first - 1)?.name
     and saved.before == @collation.pages.get(end)?.name
+    and saved.after_image == (old @collation).chosen_image(first - 1)
+    and saved.before_image == (old @collation).chosen_image(end)
     and (job is none
       or (saved.landmarks is some(marks) and are_landmarks(marks, @collation.pages, first, end)))
 
@@ -339,6 +342,8 @@ fn Volume.splice(
     images: report.images.size,
     remark: report.remark,
     landmarks: if job is none { none } else { landmarks(@collation.pages, first, end) },
+    after_image: @collation.chosen_image(first - 1),
+    before_image: @collation.chosen_image(end),
   }
 
   spec was = @collation
