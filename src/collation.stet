@@ -90,6 +90,7 @@ pub fn Collation.splice(edit self, scanned: [Image], first: Size, end: Size) {
   require first <= end <= @pages.size
   claim @images == old @images + scanned and @pages == old @pages
   claim every image in 0..(old @images).size { @places[image] == (old @places)[image] }
+  claim @places[(old @images).size..] == places_among(@pages, scanned, first, end)
   claim every image in (old @images).size..@images.size {
     if @places[image] is some(place) { first <= place.page < end }
   }
@@ -140,15 +141,22 @@ pub fn Collation.splice(edit self, scanned: [Image], first: Size, end: Size) {
   claim every image in (old @images).size..@images.size { @is_served(image, (old @images).size) }
 
   start = @images.size
-  printed = @pages[first..end].map(page => printed_label(page))
-  found = align(printed, scanned.map(image => seen_label(image)))
   @images.extend(scanned)
-  @places.append(found.map(at => at.map(page => Place { page: first + page })))
+  @places.append(places_among(@pages, scanned, first, end))
 
   // A clerk who repeats a page usually didn't like the earlier try, so the last offer wins. But an
   // image that shows its number is surer than one that was placed by its neighbors.
   @offer_all(start, false)
   @offer_all(start, true)
+}
+
+// Where the images from a scan of the pages `first..end` go.
+pub fn places_among(pages: [Page], scanned: [Image], first: Size, end: Size) -> List<Place?> {
+  require first <= end <= pages.size
+
+  printed = pages[first..end].map(page => printed_label(page))
+  found = align(printed, scanned.map(image => seen_label(image)))
+  found.map(at => at.map(page => Place { page: first + page }))
 }
 
 fn printed_label(page: Page) -> Label? {

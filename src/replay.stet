@@ -7,6 +7,7 @@ import ./decisions { decisions_are_recorded, has_loss, spot_of }
 import ./guesses { has_no_guesses, stays_sure }
 import ./history { Entry, Order, Spot }
 import ./layout { Page }
+import ./neighbors { Neighbors, fits_between, neighbors_of }
 import ./orders {
   SetAside, follows_orders, has_order, hides_no_image, image_count, is_set_aside, is_not_hidden,
   revives_no_image,
@@ -25,6 +26,7 @@ pub fn replay(pages: List<Page>, history: [Entry], images: [Image]) -> Collation
   image_at = Map.of_pairs(List.filled_by(images.size, at => (images[at].file, Size(at))))
   var collation = Collation(pages)
   var noted_at: List<Spot?> = List.filled(pages.size, none)  // of each page's last note that holds
+  var neighbors = List<Neighbors>()                          // of each image's report
   for at, entry in history {
     invariant collation.images == images[..collation.images.size]
     invariant collation.images.size == image_count(history[..at])
@@ -39,8 +41,12 @@ pub fn replay(pages: List<Page>, history: [Entry], images: [Image]) -> Collation
       :scan(scan) => {
         done = collation.images.size
         scanned = images[done..done + scan.images]
+        found = neighbors_of(collation, scan, neighbors)
         (first, end) = index.stretch(scan, scanned) else (0, 0)
-        collation.splice(scanned, first, end)
+        is_kept = found is :steady
+          or (found is :moved and fits_between(collation, scan, scanned, first, end))
+        collation.splice(scanned, first, if is_kept { end } else { first })
+        neighbors.grow_by(scan.images, found)
       }
       :choice(choice) => if index.find(choice.page) is some(page) {
         image = image_at.get(choice.file) else panic("images are never deleted")

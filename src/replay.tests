@@ -139,6 +139,63 @@ test "when a neighbor's whole run is gone, only a number keeps the image beside 
   expect files_under(volume, renamed) == if text == "2" { "s1 r1 s2" } else { "s1 - s2" }
 }
 
+// ## A neighbor's picture that's on another page
+
+test "a rescan is kept if its job's pictures leave it the same page as the names do" {
+  four = plain_layout(4)
+  var volume = scanned(with_insert(four, 2), scan("s", "1 2 - 3? 4"))
+  rescan(edit volume, scan("r", "3"))
+  renamed = Layout { ..four, inserts: [Insert { name: "y", after: a(2) }] }
+  expect files_under(volume, renamed) == "s1 s2 s3 r1 s5"
+}
+
+// Two runs that both go from 1 to 4.
+fn months(first: PartName, second: PartName) -> Layout {
+  Layout { runs: [Run { name: first, first: 1, last: 4 }, Run { name: second, first: 1, last: 4 }] }
+}
+
+test "one picture is enough to show that a rescan's page is another sheet now" {
+  (text, lost, expected) =
+    each(("1 2 3 4 1 2", 4, "s1 s2 s3 s4 s5 s6 - -"), ("1 2 3 4 1 4", 2, "s1 s2 s3 s4 s5 - - s6"))
+
+  var volume = scanned(months("b", "a"), scan("s", text))
+  lose(edit volume, a(lost))
+  rescan(edit volume, scan("r", "3"))
+  expect files_under(volume, months("a", "c")) == expected
+}
+
+test "so is a picture on an insert that keeps its name as the runs are relabeled" {
+  var volume = scanned(with_insert(months("a", "b"), 2), scan("s", "1 2 - 3? 4? 1? 2? 3? 4?"))
+  rescan(edit volume, scan("r", "3 4 1 2 3 4"))
+  inserts: List<Insert> = [Insert { name: "x", after: PageName { part: "c", number: 2 } }]
+  expect files_under(volume, Layout { ..months("c", "a"), inserts }) == "s1 s2 s3 - - - - - -"
+}
+
+test "a rescan that lay between two others is unplaced with them" {
+  var volume = scanned(months("b", "a"), scan("s", "1 2 3 4 1 2? 3? 4?"))
+  rescan(edit volume, scan("r", "2 3? 4"))
+  rescan(edit volume, scan("t", "3"))
+  expect files_under(volume, months("a", "c")) == "s1 s2 s3 s4 s5 - - -"
+}
+
+test "and so is one that lay between those" {
+  sized = [(1, 3), (2, 2)].map(((x, y)) => Layout {
+    ..plain_layout(2),
+    inserts: [
+      Insert { name: "x", after: a(1), pages: x },
+      Insert { name: "y", after: a(1), pages: y },
+    ],
+  })
+
+  var volume = scanned(sized[0], scan("s", "1 - - - - 2"))
+  for at, number in [2, 3, 1, 2] {
+    order(edit volume, PageName { part: "y", number })
+    rescan(edit volume, scan("r{at}", "-"))
+  }
+
+  expect corrected(volume, sized[1]).collation.places[6..].all(place => place is none)
+}
+
 // ## Images that name their run
 
 test "a rescan that names its run stays on it when a run with the same numbers is added" {
@@ -518,9 +575,30 @@ test "whatever becomes of the gaps and inserts, numbered rescans and true notes 
       has_image = collation.places.any(place => place?.page == now_at)
       expect has_image or collation.outcomes[now_at] == after_loss(page, registered, real)
     } else if not page.is_inserted {
-      expect collation.chosen_file(now_at) == picture(page).file
+      file = collation.chosen_file(now_at)
+      expect file == picture(page).file or (file is none and lost_its_place(volume, real, at))
     }
   }
+}
+
+// Whether this correction puts the picture that a page's job came after on another page, or on an
+// insert that has been moved.
+fn lost_its_place(volume: Volume, layout: Layout, page: Size) -> Bool {
+  (was, now) = (volume.collation, corrected(volume, layout).collation)
+  image = was.chosen_image(page) else panic("the page was rescanned")
+  var end = 0
+  for entry in volume.history {
+    :scan(saved) = entry.event else continue
+    end += saved.images
+    if end <= image { continue }
+
+    neighbor = saved.after_image else return false
+    is_on = now.pages[now.places[neighbor]?.page else return false]
+    return is_on.name != saved.after
+      or spot(layout, is_on) != spot(volume.description.layout, is_on)
+  }
+
+  false
 }
 
 // The correction is the truth about the book. So a page that it drops or moves was never found.
@@ -606,6 +684,9 @@ test "whatever its sheets are called, no picture is put on another sheet's page"
   is_blurred: [Bool; 10],
   rounds: List<(Sheet, Naming)>,
 ) {
+  // A job that had no picture beside it can only go by its pages' names.
+  if is_blurred.all(it => it) { return }
+
   pages = was.layout(spot).pages()
   images = List.filled_by(10, at => Image { ..shot(pages, at, 0), legible: not is_blurred[at] })
   var volume = scanned(was.layout(spot), images)

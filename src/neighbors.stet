@@ -1,0 +1,62 @@
+// Checks a rescan against the pictures that its job lay between, after a correction.
+//
+// A rescan finds its pages again by their names. But a correction may hand those names to other
+// sheets, as when it swaps two inserts, and then the pictures beside the job have moved.
+import ./collation { Collation, Image, places_among }
+import ./history { Landmarks, Scan }
+import ./layout { PageName }
+import ./stretch { landmarks }
+
+// What a correction has done to the pictures that a job lay between. A picture also counts as moved
+// if it's unplaced now, and came with a rescan whose own had moved. They're `adrift` if that leaves
+// none to go by.
+pub type Neighbors = steady | moved | adrift
+
+// `earlier` has what was found for each earlier image's report.
+pub fn neighbors_of(collation: Collation, scan: Scan, earlier: [Neighbors]) -> Neighbors {
+  pictures = [scan.after_image, scan.before_image].filter_map(it => it)
+  unplaced = pictures.filter(image => collation.places[image] is none)
+  is_moved = has_moved(collation, scan.after_image, scan.after)
+    or has_moved(collation, scan.before_image, scan.before)
+    or has_other_landmarks(collation, scan)
+    or unplaced.any(image => earlier[image] is not :steady)
+  if not is_moved { :steady } else if unplaced == pictures { :adrift } else { :moved }
+}
+
+fn has_moved(collation: Collation, picture: Size?, was_on: PageName?) -> Bool {
+  page_of(collation, picture) is some(page) and collation.name_at(page) != was_on
+}
+
+// An insert's page is another page, too, if a run's page of another name now lies beyond it.
+fn has_other_landmarks(collation: Collation, scan: Scan) -> Bool {
+  marks = scan.landmarks else return false
+  (around_insert(collation, scan.after_image) is some(left) and left.after != marks.after)
+    or (around_insert(collation, scan.before_image) is some(right) and right.before != marks.before)
+}
+
+// The landmarks of a picture's page, if the service put it on an insert.
+fn around_insert(collation: Collation, picture: Size?) -> Landmarks? {
+  place = try collation.places[try picture]
+  if place.by_archivist or not collation.pages[place.page].is_inserted { return none }
+  landmarks(collation.pages, place.page, place.page + 1)
+}
+
+fn page_of(collation: Collation, picture: Size?) -> Size? { collation.places[try picture]?.page }
+
+// Whether each image that gets a page among `first..end` gets the same one between the job's
+// pictures. A side whose picture is on no page is left as it is.
+pub fn fits_between(
+  collation: Collation,
+  scan: Scan,
+  scanned: [Image],
+  first: Size,
+  end: Size,
+) -> Bool {
+  low = page_of(collation, scan.after_image).map(page => page + 1) else first
+  high = page_of(collation, scan.before_image) else end
+  if low > high { return false }
+
+  by_name = places_among(collation.pages, scanned, first, end)
+  by_picture = places_among(collation.pages, scanned, low, high)
+  every at, place in by_name { place is none or place == by_picture[at] }
+}
