@@ -1084,6 +1084,63 @@ test "a rescan doesn't go to another month when runs are relabeled" with scenari
   })
 }
 
+test "a picture that's set aside stays so when its run is renamed or split" with scenarios {
+  with_server(() => {
+    (head, path) = begun(main_run(4), tifs("", "1 2 3 4"))
+    expect head.post("{path}/{each("rejections", "rescans")}", thumb_on(3)).status() == 200
+    for part, layout in Map.of_pairs([
+      ("正文", runs([("正文", 1, 4)])),
+      ("feb", runs([("main", 1, 2), ("feb", 3, 4)])),
+    ]) {
+      expect listed_under(head, path, layout) == "1.tif 2.tif ordered 4.tif"
+      found = head.get("{path}/findings")
+      expect jobs(found) == "{part}3" and found.text_at("rescans.0.pages.0.reason") == "ordered"
+      expect refusal(head.post("{path}/close", "")) == "409 pages_wanted"
+      kill()
+      start([])
+    }
+
+    chosen = head.post("{path}/choices", `{"page":{"part":"feb","number":3},"file":"3.tif"}`)
+    expect chosen.text_at("status") == "complete"
+    expect listed_under(head, path, main_run(4)) == "1.tif 2.tif 3.tif 4.tif"
+  })
+}
+
+test "nor does it stand in for a rescan that a rename leaves unplaced" with scenarios {
+  with_server(() => {
+    (head, path) = begun(main_run(4), tifs("", "1 2 3 4"))
+    expect head.post("{path}/{each("rejections", "rescans")}", thumb_on(3)).status() == 200
+    expect head.post("{path}/rescans/1", tifs("r", "3")).status() == 200
+    expect listed_under(head, path, runs([("正文", 1, 4)])) == "1.tif 2.tif ordered 4.tif, r1.tif"
+    expect listed_under(head, path, main_run(4)) == "1.tif 2.tif r1.tif 4.tif"
+    expect head.get(path).text_at("status") == "complete"
+  })
+}
+
+test "a rejected picture stays aside when two inserts are swapped" with scenarios {
+  with_server(() => {
+    (head, path) = begun(inserts_after(2, 4, [("a", 1), ("b", 1)]), tifs("", "1 2 - - 3 4"))
+    expect head.post("{path}/rejections", note_on(1)).status() == 200
+    expect listed_under(head, path, inserts_after(2, 4, [("b", 1), ("a", 1)]))
+      == "1.tif 2.tif ordered 4.tif 5.tif 6.tif"
+  })
+}
+
+test "an archivist's choice between a page's pictures outlasts a rename" with scenarios {
+  with_server(() => {
+    (head, path) = begun(main_run(4), tifs("", "1 2 2 3 4"))
+    choice = main_choice(2, "2.tif")
+    expect head.post("{path}/choices", choice).status() == 200
+    expect head.get("{path}/history").json_at("history.1.event")
+      == `{"type":"choice",` + choice[1..]
+
+    kill()
+    start([])
+    expect listed_under(head, path, runs([("正文", 1, 4)])) == "1.tif 2.tif 4.tif 5.tif"
+    expect head.get(path).text_at("status") == "complete"
+  })
+}
+
 // ## Closing
 
 test "a volume closes once every page is accounted for, and gives its images in order"
