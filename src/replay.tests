@@ -700,3 +700,69 @@ test "whatever its sheets are called, no picture is put on another sheet's page"
     }
   }
 }
+
+type Work = order(Sheet) | reject(Sheet) | choose(Sheet, u8) | answer | rename(Naming)
+
+fn pictures_on(collation: Collation, page: Int) -> List<Int> {
+  List
+    .filled_by(collation.images.size, at => Int(at))
+    .filter(image => collation.places[image]?.page == page)
+}
+
+test "whatever its sheets are called, a picture stays aside or chosen as it was last left" (
+  naming: Naming,
+  spot: Third,
+  is_retaken: [Bool; 10],
+  steps: List<Work>,
+) {
+  pages = naming.layout(spot).pages()
+  var images = List<Image>()
+  for at, page in pages {
+    images.push(shot(pages, at, 0))
+    if is_retaken[at] and not page.is_inserted { images.push(shot(pages, at, -1)) }
+  }
+
+  var volume = scanned(naming.layout(spot), images)
+  var set_aside = Set<Int>(), chosen = Map<Int, List<Int>>()  // a sheet's winner, and its rivals
+  for step in steps.first_items(30) {
+    was = copy volume.collation
+    match step {
+      :order(sheet) | :reject(sheet) => {
+        page = was.pages[sheet].name
+        (if step is :order(_) {
+          order(edit volume, page)
+        } else {
+          reject(edit volume, page)
+        }) catch _ {
+          continue
+        }
+
+        set_aside.extend(pictures_on(was, sheet))
+      }
+      :choose(sheet, which) => {
+        pictures = pictures_on(was, sheet)
+        if pictures.size < 2 { continue }
+        image = pictures[which % pictures.size]
+        choice = Choice { page: was.pages[sheet].name, file: was.images[image].file }
+        volume.choose(choice, "ann", today)
+        _ = set_aside.swap_remove(image)
+        chosen[sheet] = [image] + pictures
+      }
+      :answer => answer_jobs(edit volume)
+      :rename(other) => volume = corrected(volume, other.layout(spot))
+    }
+
+    for sheet, outcome in volume.collation.outcomes {
+      pictures = pictures_on(volume.collation, sheet)
+      if outcome is :chosen(image) {
+        expect not set_aside.has(image)
+      } else if not pictures.is_empty() {
+        expect outcome == :wanted(:ordered) and pictures.all(image => set_aside.has(image))
+      }
+
+      if chosen.get(sheet) is some(rivals) and rivals.all(image => pictures.has(image)) {
+        expect outcome == :chosen(rivals[0]) or set_aside.has(rivals[0])
+      }
+    }
+  }
+}
