@@ -23,6 +23,7 @@ None.
 17. Only the clerk who has a volume rejects its pictures, and never one that an archivist chose.
 18. A rejection deletes no image, and changes no other page's image or note of loss.
 19. When a correction moves the pictures that a job lay between, its rescan stays between them or is unplaced.
+20. A picture that was set aside never reaches the final list, unless an archivist has since chosen it.
 
 ## Other rules
 Aligning
@@ -48,15 +49,15 @@ Rejections
 - A body that's malformed gets 400 before the volume is looked at, as on every route. The other errors come in the order of README.md's table.
 - An archivist who has the volume rejects as any clerk does.
 - A picture whose `number` doubt was cleared may be rejected, and so may the rescan of a page whose chosen image or note of loss an archivist has since set aside.
-- If a correction leaves a page with the service's choice and also an image that an archivist chose for it and never set aside, rejecting it gets `archivist_decided`.
+- If a correction leaves a page with the service's choice and also an image that an archivist chose, for whatever page, and that hasn't been set aside since, rejecting it gets `archivist_decided`.
 - A correction repeats a rejection as it does an order, except over an archivist's choice or note of loss that it brings back. Such a note holds again, unless a legible picture that was rejected is still on its page.
 
 Archivists
 - Decisions wait for the first scan. An archivist may choose any image that no other page has chosen, even an illegible one. That doesn't move or unsettle its neighbors, even unnumbered ones that were placed by where it was.
 - A page with a chosen image can't be noted as lost until a rescan has been ordered for it.
 - A correction that changes the expected pages withdraws the open jobs, aligns each report again, and repeats each decision whose page is still expected. Pages are known by name, so renaming a run sets aside its rescans and decisions until the name is put back.
-- The images that an order or a rejection set aside stay so for that page through any correction, until an archivist chooses one again. Any other legible image that a correction puts there settles the page if it's still wanted or lost. An order that was saved before the service recorded its images sets aside every earlier one.
-- A note of loss gives way, without asking, to such an image. The note stays in the history, and holds again if the correction is taken back.
+- An image that an order or a rejection set aside stays so on whatever page a correction puts it, until an archivist chooses it for any page. A page that's left wanting by this has the reason `ordered`, and one with a note of loss keeps that. An order that was saved before the service recorded its images sets aside every earlier one, but only for its own page.
+- Any other legible image that a correction puts on a page settles it if it's still wanted or lost. A note of loss gives way, without asking, to such an image. The note stays in the history, and holds again if the correction is taken back.
 - A note of loss on an insert's page holds only while the insert's `after` is what it was when the note was made. It holds again if the insert is moved back. An order for a rescan sets aside only a note that held when it was given. A note that was saved before the service recorded its spot holds anywhere.
 - A moved insert's rescan doesn't go with it, since the clerk was sent to the old place. It's left unplaced for an archivist to choose, and the insert gets a new job.
 - A rescan is aligned again with whatever now lies between its job's neighbors. If a neighbor is gone, or is an insert that has moved past a page of the job, the stretch ends where that neighbor would have been. If the neighbor's whole run is gone or has changed places, the rescan is set aside unless its image at that end shows a number and the job's numbered pages are still there, in order.

@@ -210,7 +210,7 @@ fn Collation.offer(edit self, image: Size) {
   }
 }
 
-fn Collation.is_archivists_choice(self, page: Size) -> Bool {
+pub fn Collation.is_archivists_choice(self, page: Size) -> Bool {
   @outcomes[page] is :chosen(image) and @places[image]?.by_archivist == true
 }
 
@@ -308,6 +308,19 @@ pub fn Collation.is_decided(self, page: Size) -> Bool {
 
 pub spec fn Collation.has_image_on(self, page: Int, legible: Bool) -> Bool {
   any image, place in @places { place?.page == page and @images[image].legible == legible }
+}
+
+pub fn Collation.images_on(self, page: Size) -> List<Size> {
+  claim every image: Size {
+    result.has(image) == (image < @images.size and @places[image]?.page == page)
+  }
+
+  var images = List<Size>()
+  for image, place in @places {
+    if place?.page == page { images.push(image) }
+  }
+
+  images
 }
 
 pub fn Collation.find_page(self, name: PageName) -> Size? {

@@ -69,7 +69,7 @@ pub Loss is store.Row
 pub fn Loss.holds_at(self, spot: Spot) -> Bool { @spot is none or @spot == spot }
 
 // An order for a rescan sets aside the images that are on its page. It doesn't list again those
-// that an earlier order set aside for that page, so ordering a page many times takes little room.
+// that are still set aside, so ordering a page many times takes little room.
 // A rejection is an order that the volume's clerk gives.
 pub data Order {
   page: PageName,

@@ -3,20 +3,28 @@ import ./collation { Collation }
 import ./history { Entry }
 import ./layout { PageName }
 
-// An order that has no list of its images sets aside all that were reported before it.
-pub spec fn is_set_aside(history: [Entry], page: PageName, image: Size) -> Bool {
-  claim if result { image < image_count(history) and has_order(history, page) }
+// An image that an order lists is set aside on every page, until an archivist chooses its file. An
+// order that has no list sets aside all that were reported before it, but only for its own `page`.
+pub spec fn is_set_aside(history: [Entry], page: PageName?, image: Size, file: Str) -> Bool {
+  claim if result { image < image_count(history) }
 
   last = history.last() else return false
   earlier = history[..history.size - 1]
-  is_set_aside(earlier, page, image)
+  if last.event is :choice(choice) and choice.file == file { return false }
+  is_set_aside(earlier, page, image, file)
     or (last.event is :rescan_order(order) | :rejection(order)
-      and order.page == page
       and image < image_count(earlier)
-      and order.set_aside?.has(image) != false)
+      and (order.set_aside?.has(image) else (order.page == page)))
 }
 
-// Going from `was` to `now` sets aside the images that are on this page, and no others.
+// It's set aside for the page that it's on.
+pub spec fn lies_aside(collation: Collation, history: [Entry], image: Size) -> Bool {
+  collation.places.get(image) is some(some(place))
+    and is_set_aside(history, collation.pages[place.page].name, image, collation.images[image].file)
+}
+
+// Going from `was` to `now` sets aside the images that are on this page, for every page that they
+// may come to be on, and no others.
 pub spec fn sets_aside_just(
   page: PageName,
   collation: Collation,
@@ -25,21 +33,15 @@ pub spec fn sets_aside_just(
 ) -> Bool {
   every name: PageName {
     every image, place in collation.places {
-      is_set_aside(now, name, image)
-        == (is_set_aside(was, name, image)
-          or (name == page and place is some(it) and collation.pages[it.page].name == name))
+      is_set_aside(now, name, image, collation.images[image].file)
+        == (is_set_aside(was, name, image, collation.images[image].file)
+          or (place is some(it) and collation.pages[it.page].name == page))
     }
   }
 }
 
 pub spec fn image_count(history: [Entry]) -> Int {
   history.sum(entry => if entry.event is :scan(scan) { scan.images } else { 0 })
-}
-
-pub spec fn has_order(history: [Entry], page: PageName) -> Bool {
-  any entry in history {
-    entry.event is :rescan_order(order) | :rejection(order) and order.page == page
-  }
 }
 
 // A page that has a legible image is never lost or wanting, unless an order set aside that very
@@ -50,19 +52,16 @@ pub spec fn hides_no_image(collation: Collation, history: [Entry]) -> Bool {
 
 pub spec fn is_not_hidden(collation: Collation, history: [Entry], image: Size) -> Bool {
   if collation.places.get(image) is some(some(place)) and collation.images[image].legible {
-    collation.outcomes[place.page] is :chosen(_)
-      or is_set_aside(history, collation.pages[place.page].name, image)
+    collation.outcomes[place.page] is :chosen(_) or lies_aside(collation, history, image)
   } else {
     true
   }
 }
 
-// Only an archivist can choose an image for a page that it was set aside for.
+// No page has an image that's set aside.
 pub spec fn revives_no_image(collation: Collation, history: [Entry]) -> Bool {
-  every page, outcome in collation.outcomes {
-    if outcome is :chosen(image) and is_set_aside(history, collation.pages[page].name, image) {
-      collation.places[image]?.by_archivist == true
-    }
+  every outcome in collation.outcomes {
+    if outcome is :chosen(image) { not lies_aside(collation, history, image) }
   }
 }
 
@@ -72,61 +71,91 @@ pub spec fn follows_orders(collation: Collation, history: [Entry]) -> Bool {
     and revives_no_image(collation, history)
 }
 
-// What a history's orders have set aside for each page.
+// What a history's orders have set aside. This has the position in it of the last entry that listed
+// each image, chose each file, or ordered each page with no list.
 pub type SetAside {
-  listed: Map<PageName, Set<Size>> = Map(),
-  all_before: Map<PageName, Int> = Map(),  // for the orders that have no list
+  listed_at: Map<Size, Int> = Map(),
+  chosen_at: Map<Text, Int> = Map(),
+  unlisted: Map<PageName, Unlisted> = Map(),
 }
 
+data Unlisted { at: Int, reported: Int }
+
 pub fn SetAside.new(history: [Entry]) -> SetAside {
-  claim every page: PageName {
-    every image: Size {
-      result.has(page, image) == is_set_aside(history, page, image)
-    }
-  }
+  claim result.is_of(history)
 
   var found = SetAside {}, reported = 0
   for at, entry in history {
-    invariant reported == image_count(history[..at])
-    invariant every page: PageName {
-      every image: Size {
-        found.has(page, image) == is_set_aside(history[..at], page, image)
-      }
-    }
+    invariant reported == image_count(history[..at]) and found.is_of(history[..at])
 
-    if entry.event is :scan(scan) { reported += scan.images }
-    :rescan_order(order) | :rejection(order) = entry.event else continue
-    if order.set_aside is some(images) {
-      found.listed.get_or_insert(order.page, Set()).extend(images.filter(image => image < reported))
-    } else {
-      found.all_before[order.page] = reported
+    match entry.event {
+      :scan(scan) => reported += scan.images
+      :choice(choice) => found.chosen_at[choice.file] = at
+      :rescan_order(order) | :rejection(order) => if order.set_aside is some(images) {
+        for image in images {
+          if image < reported { found.listed_at[image] = at }
+        }
+      } else {
+        found.unlisted[order.page] = Unlisted { at, reported }
+      }
+      else => {}
     }
   }
 
   found
 }
 
-pub fn SetAside.has(self, page: PageName, image: Size) -> Bool {
-  @listed.get(page)?.has(image) == true or (@all_before.get(page) is some(end) and image < end)
+spec fn SetAside.is_of(self, history: [Entry]) -> Bool {
+  (every file: Text { @chosen_at.has(file) == is_ever_chosen(history, file) })
+    and every page: PageName? {
+      every image: Size {
+        every file: Text { @has(page, image, file) == is_set_aside(history, page, image, file) }
+      }
+    }
 }
 
-// The images on a page that haven't been set aside for it yet.
+fn SetAside.has(self, page: PageName?, image: Size, file: Str) -> Bool {
+  chosen_at = @chosen_at.get(file) else -1
+  if @listed_at.get(image) is some(at) and at > chosen_at { return true }
+  order = @unlisted.get(page else return false) else return false
+  order.at > chosen_at and image < order.reported
+}
+
+// Whether an image is set aside for the page that it's on.
+pub fn SetAside.holds(self, collation: Collation, image: Size) -> Bool {
+  collation.places[image] is some(place)
+    and @has(collation.pages[place.page].name, image, collation.images[image].file)
+}
+
+// The images on a page that aren't yet set aside for every page.
 pub fn still_standing(collation: Collation, page: Size, history: [Entry]) -> List<Size> {
-  require page < collation.pages.size
   claim every image: Size {
     result.has(image)
       == (image < collation.images.size
         and collation.places[image]?.page == page
-        and not is_set_aside(history, collation.pages[page].name, image))
+        and not is_set_aside(history, none, image, collation.images[image].file))
   }
 
   set_aside = SetAside(history)
-  var images = List<Size>()
-  for image, place in collation.places {
-    if place?.page == page and not set_aside.has(collation.pages[page].name, image) {
-      images.push(image)
-    }
+  collation.images_on(page).filter(image => {
+    not set_aside.has(none, image, collation.images[image].file)
+  })
+}
+
+// Whether a page has an image that an archivist chose, for whatever page, and that isn't set aside.
+pub fn has_standing_choice(collation: Collation, page: Size, history: [Entry]) -> Bool {
+  claim result == any image, place in collation.places {
+    place?.page == page
+      and is_ever_chosen(history, collation.images[image].file)
+      and not lies_aside(collation, history, image)
   }
 
-  images
+  set_aside = SetAside(history)
+  collation.images_on(page).any(image => {
+    set_aside.chosen_at.has(collation.images[image].file) and not set_aside.holds(collation, image)
+  })
+}
+
+pub spec fn is_ever_chosen(history: [Entry], file: Str) -> Bool {
+  any entry in history { entry.event is :choice(choice) and choice.file == file }
 }

@@ -9,7 +9,7 @@ import ./history { Entry, Order, Spot }
 import ./layout { Page }
 import ./neighbors { Neighbors, fits_between, neighbors_of }
 import ./orders {
-  SetAside, follows_orders, has_order, hides_no_image, image_count, is_set_aside, is_not_hidden,
+  SetAside, follows_orders, hides_no_image, image_count, is_not_hidden, lies_aside,
   revives_no_image,
 }
 import ./stretch { PageIndex }
@@ -53,7 +53,7 @@ pub fn replay(pages: List<Page>, history: [Entry], images: [Image]) -> Collation
         robbed = collation.page_that_chose(image)
         collation.choose(page, image)
         if robbed is some(other) and other != page {
-          settle_again(edit collation, other, history[..at])
+          settle_again(edit collation, other, history[..at + 1])
         }
       }
       :loss(loss) => if index.find(loss.page) is some(page)
@@ -61,11 +61,19 @@ pub fn replay(pages: List<Page>, history: [Entry], images: [Image]) -> Collation
         if collation.outcomes[page] is not :chosen(_) { collation.note_loss(page, loss.note) }
         noted_at[page] = loss.spot
       }
-      :rescan_order(order) => if index.find(order.page) is some(page) {
-        repeat_order(edit collation, page, order, noted_at[page])
+      :rescan_order(order) => {
+        if index.find(order.page) is some(page) {
+          repeat_order(edit collation, page, order, noted_at[page])
+        }
+
+        take_off_pages(edit collation, order, noted_at, history[..at + 1])
       }
-      :rejection(order) => if index.find(order.page) is some(page) {
-        repeat_rejection(edit collation, page, order, noted_at[page])
+      :rejection(order) => {
+        if index.find(order.page) is some(page) {
+          repeat_rejection(edit collation, page, order, noted_at[page])
+        }
+
+        take_off_pages(edit collation, order, noted_at, history[..at + 1])
       }
       :correction | :closing | :clearing(_) => {}
     }
@@ -96,6 +104,17 @@ fn repeat_rejection(edit collation: Collation, page: Size, rejection: Order, not
   }
 }
 
+// An order's images are set aside on whatever pages they're now on. A note of loss that gave way to
+// one of them holds again.
+fn take_off_pages(edit collation: Collation, order: Order, noted_at: [Spot?], history: [Entry]) {
+  images = order.set_aside else return
+  for image in images {
+    page = collation.page_that_chose(image) else continue
+    collation.order_rescan(page)
+    if noted_at[page] is not none { settle_again(edit collation, page, history) }
+  }
+}
+
 // Gives each page that's still wanted or lost its best legible image that no order set aside. This
 // comes last, so that such an image never stands in the way of the rescan that was ordered.
 fn settle_the_rest(edit collation: Collation, history: [Entry]) {
@@ -107,7 +126,7 @@ fn settle_the_rest(edit collation: Collation, history: [Entry]) {
     outcome == (old collation.outcomes)[page]
       or ((old collation.outcomes)[page] is not :chosen(_)
         and outcome is :chosen(image)
-        and not is_set_aside(history, collation.pages[page].name, image))
+        and not lies_aside(collation, history, image))
   }
 
   set_aside = SetAside(history)
@@ -115,8 +134,7 @@ fn settle_the_rest(edit collation: Collation, history: [Entry]) {
   for at, image in ranked {
     invariant every done in ranked[..at] { is_not_hidden(collation, history, done) }
 
-    place = collation.places[image] else continue
-    if not set_aside.has(collation.pages[place.page].name, image) { collation.fall_back_on(image) }
+    if not set_aside.holds(collation, image) { collation.fall_back_on(image) }
   }
 }
 
@@ -134,9 +152,9 @@ fn best_first(images: [Image], history: [Entry]) -> List<Size> {
     .sorted_by(image => (-reports[image], images[image].number is none, -image))
 }
 
-// A choice has taken the image that the corrected pages gave to this one. So any note of loss holds
-// after all, unless the page has another image. If a rescan of it was ordered, `settle_the_rest`
-// looks for one that wasn't set aside.
+// A decision has taken the image that the corrected pages gave to this one. So any note of loss
+// holds after all, unless the page has another image. If a rescan of it was ordered, or it has an
+// image that's set aside, `settle_the_rest` looks for one that isn't.
 fn settle_again(edit collation: Collation, page: Size, history: [Entry]) {
   proved require page < collation.pages.size and collation.outcomes[page] is :wanted(_)
   claim collation.pages == old collation.pages and collation.images == old collation.images
@@ -150,13 +168,16 @@ fn settle_again(edit collation: Collation, page: Size, history: [Entry]) {
     has_loss(history, collation.pages[page].name, spot_of(collation.pages, page), note)
   }
 
-  claim if collation.outcomes[page] is :chosen(_) {
-    not has_order(history, collation.pages[page].name)
-  }
+  claim if collation.outcomes[page] is :chosen(image) { not lies_aside(collation, history, image) }
 
   name = collation.pages[page].name
   spot = spot_of(collation.pages, page)
-  var is_ordered = false, noted_at: Spot? = none
+  set_aside = SetAside(history)
+  var is_ordered = collation.images_on(page)
+    .any(image => collation.images[image].legible and set_aside.holds(collation, image))
+  if is_ordered { collation.order_rescan(page) }
+
+  var noted_at: Spot? = none
   for entry in history {
     match entry.event {
       :loss(loss) if loss.page == name and loss.holds_at(spot) => {

@@ -387,22 +387,26 @@ test "but it keeps a legible rescan that answered the order" {
   expect files_under(volume, plain_layout(3)) == if is_legible { "s1 r1 s3" } else { "s1 s2 s3" }
 }
 
-test "an image stays set aside after it has been off its page, and only for that page" {
+test "an image stays set aside on another page, and when it's back on its own" {
   var volume = scanned(plain_layout(3), scan("s", "1 - 3"))
   order(edit volume, a(2))
   volume = corrected(volume, with_insert(with_gap(plain_layout(3), 2, 2), 1))
-  expect files(volume.collation) == "s1 s2 s3"
+  expect files(volume.collation) == "s1 - s3" and volume.collation.outcomes[1] == :wanted(:ordered)
   expect files_under(volume, plain_layout(3)) == "s1 - s3"
 }
 
-test "an image that's chosen again is set aside again by the next order, but isn't listed twice" {
+test "an image that's chosen again is set aside again by the next order, and listed just by that one" {
   var volume = scanned(plain_layout(1), scan("s", "1"))
   order(edit volume, a(1))
   volume.choose(Choice { page: a(1), file: "s1" }, "ann", today)
   expect files_under(volume, plain_layout(2)) == "s1 -"
   order(edit volume, a(1))
   expect files_under(volume, plain_layout(2)) == "- -"
-  expect volume.history.last()?.event is some(:rescan_order(last)) and last.set_aside == []
+  expect volume.history.last()?.event is some(:rescan_order(second)) and second.set_aside == [0]
+
+  rescan(edit volume, scan("r", "1"))
+  order(edit volume, a(1))
+  expect volume.history.last()?.event is some(:rescan_order(third)) and third.set_aside == [1]
 }
 
 test "of the images that weren't set aside, the usual one is chosen" {
@@ -490,6 +494,16 @@ test "nor one that's still on its page, beside the service's choice" {
   expect reject(edit volume, a(1)) fails error.Error { status: 409, .. }
 }
 
+test "nor one that an archivist chose under another name" {
+  var volume = scanned(plain_layout(1), scan("s", "1"))
+  volume.choose(Choice { page: a(1), file: "s1" }, "ann", today)
+  volume = corrected(volume, Layout { runs: [Run { name: "b", first: 1, last: 1 }] })
+  expect reject(edit volume, PageName { part: "b", number: 1 }) fails error.Error {
+    status: 409,
+    ..,
+  }
+}
+
 test "a rescan may be rejected after an archivist has set aside their own choice" {
   var volume = scanned(plain_layout(1), scan("s", "1"))
   volume.choose(Choice { page: a(1), file: "s1" }, "ann", today)
@@ -497,6 +511,28 @@ test "a rescan may be rejected after an archivist has set aside their own choice
   rescan(edit volume, scan("r", "1"))
   reject(edit volume, a(1))
   expect files_under(volume, plain_layout(2)) == "- -"
+}
+
+test "a note of loss holds on a page that gets a picture which was rejected on another" {
+  var volume = scanned(months("b", "a"), scan("s", "1 2 3 4 1 2 4"))
+  is_noted_first = each(true, false)
+  if is_noted_first { lose(edit volume, a(3)) }
+  reject(edit volume, PageName { part: "b", number: 3 })
+  if not is_noted_first { lose(edit volume, a(3)) }
+  expect corrected(volume, months("a", "c")).collation.outcomes[2] == :lost("torn")
+}
+
+test "a picture that was rejected under another name doesn't stand in for one that's moved" {
+  renamed = Layout { runs: [Run { name: "b", first: 1, last: 2 }] }
+  var volume = scanned(plain_layout(2), scan("s", "1? 1 1 2"))
+  reject(edit volume, a(1))
+  volume = corrected(volume, renamed)
+  volume.choose(Choice { page: PageName { part: "b", number: 1 }, file: "s3" }, "ann", today)
+  moved = Layout { ..renamed, inserts: [Insert { name: "x", after: none }] }
+  volume = corrected(volume, with_gap(Layout { ..moved, runs: plain_layout(2).runs }, 1, 1))
+  volume.choose(Choice { page: x1, file: "s3" }, "ann", today)
+  collation = corrected(volume, moved).collation
+  expect files(collation) == "s3 - s4" and collation.outcomes[1] == :wanted(:ordered)
 }
 
 test "a rejected picture doesn't stand in when a choice takes the page's rescan" {

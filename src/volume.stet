@@ -14,7 +14,10 @@ import ./history {
   Choice, Clearing, Doubt, Entry, Event, Loss, Order, PageNote, Scan, UnplacedDoubt,
 }
 import ./layout { Layout, Note, PageName, max_pages }
-import ./orders { follows_orders, image_count, is_set_aside, sets_aside_just, still_standing }
+import ./orders {
+  follows_orders, has_standing_choice, image_count, is_ever_chosen, lies_aside, sets_aside_just,
+  still_standing,
+}
 import ./replay { replay }
 import ./rescans { Rescans, is_plan }
 import ./stretch { are_landmarks, landmarks }
@@ -98,10 +101,11 @@ pub type Volume {
     }
   }
 
-  // No page goes without its legible image, unless an order set that image aside. And no scan or
-  // correction brings back one that was set aside.
+  // No page goes without its legible image, unless an order set that image aside. And one that's
+  // set aside is no page's image, until an archivist chooses it.
   claim every pub method {
-    if follows_orders((old self).collation, (old self).history) {
+    if follows_orders((old self).collation, (old self).history)
+        and (old self).has_distinct_files() {
       follows_orders(@collation, @history)
     }
   }
@@ -410,10 +414,10 @@ pub fn Volume.reject(edit self, rejection: PageNote, clerk: Str, now: Moment) {
     sets_aside_just(rejection.page, @collation, old @history, @history)
   }
 
-  // Nor does it set aside an image that an archivist put on the page earlier.
-  claim every image, place in @collation.places {
-    if place?.by_archivist == true and is_set_aside(@history, rejection.page, image) {
-      is_set_aside(old @history, rejection.page, image)
+  // Nor does it set aside an image that an archivist chose earlier, for any page.
+  claim every image, picture in @collation.images {
+    if is_ever_chosen(old @history, picture.file) and lies_aside(@collation, @history, image) {
+      lies_aside(@collation, old @history, image)
     }
   }
 
@@ -427,11 +431,9 @@ pub fn Volume.reject(edit self, rejection: PageNote, clerk: Str, now: Moment) {
   @check_open()
   @check_holder(clerk)
   page = @page_to_rescan(rejection.page)
-  set_aside = still_standing(@collation, page, @history)
 
-  // A correction can leave an archivist's earlier choice on the page, beside the service's.
-  has_choice = set_aside.any(image => @collation.places[image]?.by_archivist == true)
-  if has_choice or @collation.is_decided(page) {
+  // A correction can leave a picture here that an archivist chose, perhaps under another name.
+  if has_standing_choice(@collation, page, @history) or @collation.is_decided(page) {
     fail error.conflict("an archivist has settled that page", code: "archivist_decided")
   }
 
@@ -440,6 +442,7 @@ pub fn Volume.reject(edit self, rejection: PageNote, clerk: Str, now: Moment) {
     fail error.conflict("an archivist has yet to check that picture's number", code: "doubts_open")
   }
 
+  set_aside = still_standing(@collation, page, @history)
   spot = spot_of(@collation.pages, page)
   @collation.order_rescan(page)
   @record(

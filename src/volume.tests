@@ -190,25 +190,24 @@ test "an order or a rejection sets aside just its page's images, until one is ch
   booklet: Booklet,
   acts: List<Act>,
 ) {
-  var volume = begun(booklet), set_aside = Set<(PageName, Int)>(), restored = Set<(PageName, Int)>()
+  var volume = begun(booklet), set_aside = Set<Int>()
   for act in acts {
     volume.act(act) catch _ { continue }
     collation = volume.collation
     for image, place in collation.places {
       page = place?.page else continue
-      key = (collation.pages[page].name, Int(image))
+      on = collation.pages[page].name
       is_chosen = collation.outcomes[page] == :chosen(image)
-      if act is :order(number) | :reject(number) and booklet_page(number) == key.0 {
-        set_aside.add(key)
-        _ = restored.swap_remove(key)
+      if act is :order(number) | :reject(number) and booklet_page(number) == on {
+        set_aside.add(image)
       }
 
-      if act is :choose(number, _) and booklet_page(number) == key.0 and is_chosen {
-        restored.add(key)
+      if act is :choose(number, _) and booklet_page(number) == on and is_chosen {
+        _ = set_aside.swap_remove(image)
       }
 
-      if set_aside.has(key) {
-        expect restored.has(key) or not is_chosen
+      if set_aside.has(image) {
+        expect not is_chosen
       } else if collation.images[image].legible {
         expect collation.outcomes[page] is :chosen(_)
       }
@@ -232,7 +231,7 @@ test "after any decisions and corrections, one more correction can be taken back
   expect volume.collation == before.collation
 }
 
-test "under any layout, a rejection changes no other page, nor one that an archivist settled" (
+test "under any layout, a rejection spares other pictures' pages, and those an archivist settled" (
   booklet: Booklet,
   acts: List<Act>,
   other: Booklet,
@@ -244,8 +243,12 @@ test "under any layout, a rejection changes no other page, nor one that an archi
     (history, images) = (volume.history, volume.collation.images)
     before = replay(other.layout().pages(), history[..history.size - 1], images)
     after = replay(other.layout().pages(), history, images)
+    rejected = volume.collation.images_on(
+      volume.collation.find_page(booklet_page(number)) else panic("it was rejected")
+    )
     for at, page in before.pages {
-      if page.name != booklet_page(number) or before.is_decided(at) {
+      has_picture = before.chosen_image(at) is some(image) and rejected.has(image)
+      if (page.name != booklet_page(number) and not has_picture) or before.is_decided(at) {
         expect after.outcomes[at] == before.outcomes[at]
       }
     }
