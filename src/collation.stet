@@ -338,6 +338,11 @@ pub fn Collation.chosen_image(self, page: Int) -> Size? {
   if @outcomes.get(page) is some(:chosen(image)) { image } else { none }
 }
 
+// A page's chosen image, or else the first that's on it.
+pub fn Collation.picture_of(self, page: Int) -> Size? {
+  @chosen_image(page) else @places.find_where(place => place?.page == page)
+}
+
 pub fn Collation.chosen_file(self, page: Size) -> Text? {
   if @outcomes[page] is :chosen(image) { @images[image].file } else { none }
 }

@@ -28,7 +28,7 @@ pub data Scan {
   remark: Note?,
   landmarks: Landmarks? = none,  // none for a first scan, or a rescan saved by an early release
 
-  // The chosen images of `after` and `before`, if they had any. An early release saved neither.
+  // The pictures of `after` and `before`, if they had any. An early release saved neither.
   after_image: Size? = none,
   before_image: Size? = none,
 }

@@ -164,6 +164,13 @@ test "one picture is enough to show that a rescan's page is another sheet now" {
   expect files_under(volume, months("a", "c")) == expected
 }
 
+test "so is one that's set aside, when both neighbors have jobs of their own" {
+  var volume = scanned(months("b", "a"), scan("s", "1 2 3 4 1 2 3 4"))
+  for number in [4, 3, 2] { order(edit volume, a(number)) }
+  volume.report_rescan(2, Report { images: scan("r", "3") }, "bo", today)
+  expect files_under(volume, months("a", "c")) == "s1 s2 s3 s4 s5 - - -"
+}
+
 test "so is a picture on an insert that keeps its name as the runs are relabeled" {
   var volume = scanned(with_insert(months("a", "b"), 2), scan("s", "1 2 - 3? 4? 1? 2? 3? 4?"))
   rescan(edit volume, scan("r", "3 4 1 2 3 4"))

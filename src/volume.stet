@@ -334,8 +334,8 @@ fn Volume.splice(
   claim @history.last()?.event is some(:scan(saved))
     and saved.after == @collation.pages.get(first - 1)?.name
     and saved.before == @collation.pages.get(end)?.name
-    and saved.after_image == (old @collation).chosen_image(first - 1)
-    and saved.before_image == (old @collation).chosen_image(end)
+    and saved.after_image == (old @collation).picture_of(first - 1)
+    and saved.before_image == (old @collation).picture_of(end)
     and (job is none
       or (saved.landmarks is some(marks) and are_landmarks(marks, @collation.pages, first, end)))
 
@@ -346,8 +346,8 @@ fn Volume.splice(
     images: report.images.size,
     remark: report.remark,
     landmarks: if job is none { none } else { landmarks(@collation.pages, first, end) },
-    after_image: @collation.chosen_image(first - 1),
-    before_image: @collation.chosen_image(end),
+    after_image: @collation.picture_of(first - 1),
+    before_image: @collation.picture_of(end),
   }
 
   spec was = @collation
