@@ -1,7 +1,7 @@
 # Notes
 
 ## Open questions
-None.
+- Should a note of loss, or a choice that wasn't between a page's pictures, lapse when a correction hands its page's name to another sheet? It still goes by the name. So if an archivist confirms feb 3's only picture, and then relabels jan and feb as feb and mar, that picture goes to the new feb 3, in place of the right one, with no doubt.
 
 ## What must always hold
 1. A volume closes only when every expected page has exactly one chosen image or an archivist's note of loss.
@@ -55,7 +55,8 @@ Rejections
 Archivists
 - Decisions wait for the first scan. An archivist may choose any image that no other page has chosen, even an illegible one. That doesn't move or unsettle its neighbors, even unnumbered ones that were placed by where it was.
 - A page with a chosen image can't be noted as lost until a rescan has been ordered for it.
-- A correction that changes the expected pages withdraws the open jobs, aligns each report again, and repeats each decision whose page is still expected. Pages are known by name, so renaming a run sets aside its rescans and decisions until the name is put back.
+- A correction that changes the expected pages withdraws the open jobs, aligns each report again, and repeats each decision whose page is still expected. Pages are known by name, so renaming a run sets aside its rescans, its notes of loss and most choices until the name is put back.
+- A choice between one page's pictures goes with them, if a correction puts the chosen one on a page with another of them. If the page that it named is still expected, it goes along only if the picture was already on that page, and then also if the others were rescans that have lost their place. A choice of such a rescan for the page that it was on lapses.
 - An image that an order or a rejection set aside stays so on whatever page a correction puts it, until an archivist chooses it for any page. A page that's left wanting by this has the reason `ordered`, and one with a note of loss keeps that. An order that was saved before the service recorded its images sets aside every earlier one, but only for its own page.
 - Any other legible image that a correction puts on a page settles it if it's still wanted or lost. A note of loss gives way, without asking, to such an image. The note stays in the history, and holds again if the correction is taken back.
 - A note of loss on an insert's page holds only while the insert's `after` is what it was when the note was made. It holds again if the insert is moved back. An order for a rescan sets aside only a note that held when it was given. A note that was saved before the service recorded its spot holds anywhere.

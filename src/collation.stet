@@ -210,7 +210,7 @@ fn Collation.offer(edit self, image: Size) {
   }
 }
 
-pub fn Collation.is_archivists_choice(self, page: Size) -> Bool {
+fn Collation.is_archivists_choice(self, page: Size) -> Bool {
   @outcomes[page] is :chosen(image) and @places[image]?.by_archivist == true
 }
 

@@ -22,8 +22,9 @@ pub fn spot_of(pages: [Page], at: Size) -> Spot {
 }
 
 // A page counts as lost, or an image as placed by an archivist, only if the history has that very
-// decision. So neither a scan nor a correction can invent one, or move one to another page.
-// Nor does a note of loss follow an insert to where nobody looked for it.
+// decision. So neither a scan nor a correction can invent one, or move one to another page, unless
+// it's a choice that was made over another image. Nor does a note of loss follow an insert to where
+// nobody looked for it.
 pub spec fn decisions_are_recorded(collation: Collation, history: [Entry]) -> Bool {
   (every page, outcome in collation.outcomes {
     if outcome is :lost(note) {
@@ -32,7 +33,7 @@ pub spec fn decisions_are_recorded(collation: Collation, history: [Entry]) -> Bo
   })
     and every image, place in collation.places {
       if place is some(it) and it.by_archivist {
-        has_choice(history, collation.pages[it.page].name, collation.images[image].file)
+        has_choice(history, collation.pages[it.page].name, image, collation.images[image].file)
       }
     }
 }
@@ -46,10 +47,10 @@ pub spec fn has_loss(history: [Entry], page: PageName, spot: Spot, note: Note) -
     or has_loss(history[..history.size - 1], page, spot, note)
 }
 
-spec fn has_choice(history: [Entry], page: PageName, file: Str) -> Bool {
+spec fn has_choice(history: [Entry], page: PageName, image: Size, file: Str) -> Bool {
   last = history.last() else return false
-  (last.event is :choice(choice) and choice.page == page and choice.file == file)
-    or has_choice(history[..history.size - 1], page, file)
+  (last.event is :choice(choice) and choice.file == file and (choice.page == page or (choice.among is some(among) and any other in among { other != image })))
+    or has_choice(history[..history.size - 1], page, image, file)
 }
 
 // No page but the one with this name has another outcome than it had.

@@ -50,7 +50,24 @@ pub data Landmarks {
   are_inserted: List<Bool>? = none,  // one for each page, or none if an early release saved it
 }
 
-pub data Choice is Json { page: PageName, file: FileName }
+pub data Choice {
+  page: PageName,
+  file: FileName,
+
+  // The images that were on the page, with the chosen one if it was there already. It's none in a
+  // request, or if an early release saved it.
+  among: List<Size>? = none,
+}
+
+pub Choice is Json { skip among }
+pub Choice is store.Row
+
+// A page may have thousands of images, so a choice records those that were reported nearest its own.
+pub fn nearest(images: [Size], chosen: Size) -> List<Size> {
+  at = images.partition_point(image => image < chosen)
+  images[..at].last_items(5) + images[at..].first_items(6)
+}
+
 pub data PageNote is Json { page: PageName, note: Note }
 
 // Where a page is looked for. An insert's page is after a numbered page, or with none, at the

@@ -1130,6 +1130,7 @@ test "an archivist's choice between a page's pictures outlasts a rename" with sc
   with_server(() => {
     (head, path) = begun(main_run(4), tifs("", "1 2 2 3 4"))
     choice = main_choice(2, "2.tif")
+    expect head.post("{path}/choices", `{"among":[9],` + choice[1..]).status() == 400
     expect head.post("{path}/choices", choice).status() == 200
     expect head.get("{path}/history").json_at("history.1.event")
       == `{"type":"choice",` + choice[1..]

@@ -7,20 +7,24 @@ import ./history { Landmarks, Scan }
 import ./layout { PageName }
 import ./stretch { landmarks }
 
-// What a correction has done to the pictures that a job lay between. A picture also counts as moved
-// if it's unplaced now, and came with a rescan whose own had moved. They're `adrift` if that leaves
-// none to go by.
+// What a correction has done to the pictures that a job lay between. A stray one counts as moved
+// too. They're `adrift` if they've moved, and neither is on a page.
 pub type Neighbors = steady | moved | adrift
 
 // `earlier` has what was found for each earlier image's report.
 pub fn neighbors_of(collation: Collation, scan: Scan, earlier: [Neighbors]) -> Neighbors {
   pictures = [scan.after_image, scan.before_image].filter_map(it => it)
-  unplaced = pictures.filter(image => collation.places[image] is none)
   is_moved = has_moved(collation, scan.after_image, scan.after)
     or has_moved(collation, scan.before_image, scan.before)
     or has_other_landmarks(collation, scan)
-    or unplaced.any(image => earlier[image] is not :steady)
-  if not is_moved { :steady } else if unplaced == pictures { :adrift } else { :moved }
+    or pictures.any(image => is_stray(collation, image, earlier))
+  if not is_moved { return :steady }
+  if pictures.all(image => collation.places[image] is none) { :adrift } else { :moved }
+}
+
+// It's unplaced, and came with a rescan whose pictures have moved.
+pub fn is_stray(collation: Collation, image: Size, neighbors: [Neighbors]) -> Bool {
+  collation.places[image] is none and neighbors[image] is not :steady
 }
 
 fn has_moved(collation: Collation, picture: Size?, was_on: PageName?) -> Bool {

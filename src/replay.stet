@@ -5,9 +5,9 @@
 import ./collation { Collation, Image }
 import ./decisions { decisions_are_recorded, has_loss, spot_of }
 import ./guesses { has_no_guesses, stays_sure }
-import ./history { Entry, Order, Spot }
+import ./history { Choice, Entry, Order, Spot }
 import ./layout { Page }
-import ./neighbors { Neighbors, fits_between, neighbors_of }
+import ./neighbors { Neighbors, fits_between, is_stray, neighbors_of }
 import ./orders {
   SetAside, follows_orders, hides_no_image, image_count, is_not_hidden, lies_aside,
   revives_no_image,
@@ -48,12 +48,15 @@ pub fn replay(pages: List<Page>, history: [Entry], images: [Image]) -> Collation
         collation.splice(scanned, first, if is_kept { end } else { first })
         neighbors.grow_by(scan.images, found)
       }
-      :choice(choice) => if index.find(choice.page) is some(page) {
+      :choice(choice) => {
         image = image_at.get(choice.file) else panic("images are never deleted")
-        robbed = collation.page_that_chose(image)
-        collation.choose(page, image)
-        if robbed is some(other) and other != page {
-          settle_again(edit collation, other, history[..at + 1])
+        named = index.find(choice.page)
+        if page_of_choice(collation, choice, image, named, neighbors) is some(page) {
+          robbed = collation.page_that_chose(image)
+          collation.choose(page, image)
+          if robbed is some(other) and other != page {
+            settle_again(edit collation, other, history[..at + 1])
+          }
         }
       }
       :loss(loss) => if index.find(loss.page) is some(page)
@@ -86,8 +89,41 @@ pub fn replay(pages: List<Page>, history: [Entry], images: [Image]) -> Collation
   collation
 }
 
+// A choice is for the page that it `named`. But one between a page's images goes with them, since
+// that name may be gone, or be another sheet's. Nor does it bring a rescan that has lost its place
+// back to the name that it had.
+fn page_of_choice(
+  collation: Collation,
+  choice: Choice,
+  image: Size,
+  named: Size?,
+  neighbors: [Neighbors],
+) -> Size? {
+  among = choice.among else return named
+  was_there = among.has(image)
+  if was_there and is_stray(collation, image, neighbors) { return none }
+
+  page = collation.places[image]?.page else return named
+  rivals = among.filter(other => other != image)
+  are_together = rivals.any(rival => collation.places[rival]?.page == page)
+  goes_along = if named is none {
+    are_together
+  } else {
+    was_there and (are_together or rivals.any(rival => is_stray(collation, rival, neighbors)))
+  }
+
+  if goes_along { page } else { named }
+}
+
+// It doesn't undo a note of loss or a choice that wasn't on its page when it was given.
 fn repeat_order(edit collation: Collation, page: Size, order: Order, noted_at: Spot?) {
   if collation.outcomes[page] is :lost(_) and order.spares(noted_at) { return }
+  if collation.chosen_image(page) is some(image)
+      and collation.is_decided(page)
+      and order.set_aside?.has(image) == false {
+    return
+  }
+
   collation.order_rescan(page)
 }
 

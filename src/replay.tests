@@ -245,6 +245,42 @@ test "a choice and an order for a rescan follow their pages to new positions" {
   expect files(collation) == "s1 - - s2 - s5" and collation.outcomes[4] == :wanted(:ordered)
 }
 
+const renamed_run = Layout { runs: [Run { name: "b", first: 1, last: 3 }] }
+
+test "the last choice between a page's pictures wins under any name, even if it's illegible" {
+  var volume = scanned(plain_layout(3), scan("s", "1 2? 2 2 3"))
+  volume.choose(Choice { page: a(2), file: "s3" }, "ann", today)
+  volume = corrected(volume, renamed_run)
+  expect files(volume.collation) == "s1 s3 s5"
+  volume.choose(Choice { page: PageName { part: "b", number: 2 }, file: "s2" }, "ann", today)
+  volume = corrected(volume, plain_layout(3))
+  expect files(volume.collation) == "s1 s2 s5"
+
+  order(edit volume, a(2))
+  expect files_under(volume, renamed_run) == "s1 - s5"
+}
+
+test "it wins among more pictures than a choice records" {
+  var volume = scanned(plain_layout(3), scan("s", "1 " + "2 ".repeat(30) + "3"))
+  file = each("s2", "s15", "s30")
+  volume.choose(Choice { page: a(2), file }, "ann", today)
+  expect files_under(volume, renamed_run) == "s1 {file} s32"
+}
+
+test "a choice that moved a picture doesn't make it win on the page that it came from" {
+  var volume = scanned(plain_layout(3), scan("s", "1 2 2 3"))
+  volume.choose(Choice { page: a(3), file: "s2" }, "ann", today)
+  expect files_under(volume, renamed_run) == "s1 s3 s4"
+}
+
+test "a choice doesn't take a rescan, or the picture that was preferred to it, to another sheet" {
+  var volume = scanned(months("b", "a"), scan("s", "1 2 3 4 1 2 3? 4"))
+  rescan(edit volume, scan("r", "3"))
+  (file, expected) = each(("r1", "-"), ("s7", "s7"))
+  volume.choose(Choice { page: a(3), file }, "ann", today)
+  expect files_under(volume, months("a", "c")) == "s1 s2 s3 s4 s5 s6 {expected} s8"
+}
+
 // The insert was registered after page 1, but is really after page 3.
 test "a note of loss gives way to an image that a correction puts on its page" {
   (wrong, right) = (with_insert(plain_layout(4), 1), with_insert(plain_layout(4), 3))
@@ -799,6 +835,7 @@ test "whatever its sheets are called, a picture stays aside or chosen as it was 
       pictures = pictures_on(volume.collation, sheet)
       if outcome is :chosen(image) {
         expect not set_aside.has(image)
+        expect volume.collation.images[image].file.starts_with("{sheet}/")
       } else if not pictures.is_empty() {
         expect outcome == :wanted(:ordered) and pictures.all(image => set_aside.has(image))
       }

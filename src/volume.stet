@@ -11,7 +11,7 @@ import ./doubts {
 }
 import ./guesses { has_no_guesses, stays_sure }
 import ./history {
-  Choice, Clearing, Doubt, Entry, Event, Loss, Order, PageNote, Scan, UnplacedDoubt,
+  Choice, Clearing, Doubt, Entry, Event, Loss, Order, PageNote, Scan, UnplacedDoubt, nearest,
 }
 import ./layout { Layout, Note, PageName, max_pages }
 import ./orders {
@@ -478,10 +478,11 @@ pub fn Volume.choose(edit self, choice: Choice, archivist: Str, now: Moment) {
     fail error.conflict("that image is the chosen one for another page", code: "image_in_use")
   }
 
+  among = nearest(@collation.images_on(page), image)
   spec was = @collation
   @collation.choose(page, image)
   proof stays_sure(was, @collation, @history, was.images.size)
-  @record(:choice(choice), archivist, now)
+  @record(:choice(Choice { ..choice, among }), archivist, now)
 }
 
 pub fn Volume.note_loss(edit self, loss: PageNote, archivist: Str, now: Moment) {
