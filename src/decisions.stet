@@ -49,7 +49,10 @@ pub spec fn has_loss(history: [Entry], page: PageName, spot: Spot, note: Note) -
 
 spec fn has_choice(history: [Entry], page: PageName, image: Size, file: Str) -> Bool {
   last = history.last() else return false
-  (last.event is :choice(choice) and choice.file == file and (choice.page == page or (choice.among is some(among) and any other in among { other != image })))
+  (last.event is :choice(choice)
+      and choice.file == file
+      and (choice.page == page
+        or (choice.among is some(among) and any other in among { other != image })))
     or has_choice(history[..history.size - 1], page, image, file)
 }
 

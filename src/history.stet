@@ -62,7 +62,8 @@ pub data Choice {
 pub Choice is Json { skip among }
 pub Choice is store.Row
 
-// A page may have thousands of images, so a choice records those that were reported nearest its own.
+// A page may have thousands of images, so a choice records those that were reported nearest its
+// own.
 pub fn nearest(images: [Size], chosen: Size) -> List<Size> {
   at = images.partition_point(image => image < chosen)
   images[..at].last_items(5) + images[at..].first_items(6)

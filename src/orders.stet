@@ -109,7 +109,9 @@ spec fn SetAside.is_of(self, history: [Entry]) -> Bool {
   (every file: Text { @chosen_at.has(file) == is_ever_chosen(history, file) })
     and every page: PageName? {
       every image: Size {
-        every file: Text { @has(page, image, file) == is_set_aside(history, page, image, file) }
+        every file: Text {
+          @has(page, image, file) == is_set_aside(history, page, image, file)
+        }
       }
     }
 }
@@ -127,6 +129,13 @@ pub fn SetAside.holds(self, collation: Collation, image: Size) -> Bool {
     and @has(collation.pages[place.page].name, image, collation.images[image].file)
 }
 
+pub fn has_revived_image(collation: Collation, history: [Entry]) -> Bool {
+  claim result == not revives_no_image(collation, history)
+
+  set_aside = SetAside(history)
+  collation.outcomes.any(outcome => outcome is :chosen(image) and set_aside.holds(collation, image))
+}
+
 // The images on a page that aren't yet set aside for every page.
 pub fn still_standing(collation: Collation, page: Size, history: [Entry]) -> List<Size> {
   claim every image: Size {
@@ -137,9 +146,8 @@ pub fn still_standing(collation: Collation, page: Size, history: [Entry]) -> Lis
   }
 
   set_aside = SetAside(history)
-  collation.images_on(page).filter(image => {
-    not set_aside.has(none, image, collation.images[image].file)
-  })
+  collation.images_on(page)
+    .filter(image => { not set_aside.has(none, image, collation.images[image].file) })
 }
 
 // Whether a page has an image that an archivist chose, for whatever page, and that isn't set aside.

@@ -6,7 +6,7 @@ import server/store
 import ./access
 import ./collation { keeps_images }
 import ./layout { PageName }
-import ./volume { Card, Volume }
+import ./volume { Card, Volume, caught_up }
 
 pub data CardIndexes {
   shelf_mark: store.Index<Text>,
@@ -38,7 +38,11 @@ pub State is store.Tables
 
 pub const database = saved_state.Database<State>.new()
 
-pub fn State.volume(self, id: Str) -> Volume { error.found(@volumes.get(id)) }
+pub fn State.new() -> State { State {} }
+
+pub fn State.volume(self, id: Str) -> Volume { up_to_date(error.found(@volumes.get(id))) }
+
+fn up_to_date(take saved: Volume) -> Volume { caught_up(saved) else saved }
 
 pub fn State.save(edit self, id: Str, volume: Volume) {
   card = volume.card()
@@ -82,7 +86,10 @@ pub State is saved_state.Stored {
     tx.guard_rule("a volume is never removed, and changes only as its rules allow", is_allowed)
 
     cards_match = volumes.all_changes(before.volumes, (id, _, now) => cards.get(id) == now?.card())
-      and cards.all_changes(before.cards, (id, _, now) => now == volumes.get(id)?.card())
+      and cards.all_changes(
+        before.cards,
+        (id, _, now) => now == volumes.get(id).map(it => up_to_date(it).card()),
+      )
     tx.guard_rule("a volume's card is up to date", cards_match)
 
     // No route can save a volume that isn't sound, however it came by it.
@@ -103,7 +110,7 @@ pub proof fn new_state_is_sound() { claim State {}.has_sound_volumes() }
 // The routes refuse all of these themselves. This is for the day that one of them has a bug.
 fn may_change(tx: Tx, earlier: Volume?, now: Volume) -> Bool {
   is_archivist = access.is_archivist(tx)
-  was = earlier else return is_archivist
+  was = up_to_date(earlier else return is_archivist)
 
   is_fair_move = match (was.holder, now.holder) {
     (none, none) => true

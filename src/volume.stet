@@ -9,14 +9,15 @@ import ./doubts {
   after_clearing, after_rejection, after_report, are_all_open, ends_just, is_cleared,
   keeps_image_doubts, open_doubts,
 }
+import ./earlier { completed, is_complete }
 import ./guesses { has_no_guesses, stays_sure }
 import ./history {
   Choice, Clearing, Doubt, Entry, Event, Loss, Order, PageNote, Scan, UnplacedDoubt, nearest,
 }
 import ./layout { Layout, Note, PageName, max_pages }
 import ./orders {
-  follows_orders, has_standing_choice, image_count, is_ever_chosen, lies_aside, sets_aside_just,
-  still_standing,
+  follows_orders, has_revived_image, has_standing_choice, image_count, is_ever_chosen, lies_aside,
+  sets_aside_just, still_standing,
 }
 import ./replay { replay }
 import ./rescans { Rescans, is_plan }
@@ -115,6 +116,11 @@ pub type Volume {
     if (old self).collation.has_true_lacks() { @collation.has_true_lacks() }
   }
 
+  // Each choice records the images that it was made among.
+  claim every pub method {
+    if is_complete((old self).history) { is_complete(@history) }
+  }
+
 pub Volume is store.Row
 
 // Every expected page has its one chosen image, or a note of loss.
@@ -164,12 +170,35 @@ pub spec fn Volume.is_sound(self) -> Bool {
     and decisions_are_recorded(@collation, @history)
     and follows_orders(@collation, @history)
     and @collation.has_true_lacks()
+    and is_complete(@history)
 }
 
 pub fn Volume.new(description: Description, now: Moment) -> Volume {
   claim if succeeds { result.description == description and result.is_sound() }
 
   Volume { description, collation: Collation(description.layout.pages()), moved_at: now }
+}
+
+// Brings an open volume that an earlier release saved up to date, or returns none if it is. One of
+// its corrections may have brought back a picture that was set aside.
+pub fn caught_up(volume: Volume) -> Volume? {
+  claim if volume.is_sound() or volume.stage is :closed { result is none }
+
+  if volume.stage is :closed { return none }
+  history = completed(volume.history, volume.collation)
+  if history is none and not has_revived_image(volume.collation, volume.history) { return none }
+
+  var now = Volume { ..volume, history: history else volume.history }
+  if has_revived_image(now.collation, now.history) {
+    now.collation = replay(
+      now.description.layout.pages() catch _ { panic("its layout was accepted") },
+      now.history,
+      now.collation.images,
+    )
+    now.rescans.update(now.collation.outcomes)
+  }
+
+  now
 }
 
 // A volume that closed before there were doubts has none either.

@@ -1,5 +1,8 @@
+import server/saved_state
+import ./access { Role }
 import ./layout { Gap, Insert, Page, PageNumber, Run }
 import ./samples { Sketch, plain_layout, scan }
+import ./state { State }
 
 const today = Moment.epoch()
 
@@ -304,6 +307,100 @@ test "a volume that closed before there were doubts has none" {
   volume.report_scan(Report { images: scan("s", "1 9") }, "bo", today)
   volume.stage = :closed
   expect volume.doubts() == [] and volume.status() is :closed
+}
+
+// Takes out what an earlier release didn't record.
+fn as_saved_earlier(take volume: Volume) -> Volume {
+  var listed = Set<(PageName, Size)>()
+  for edit entry in volume.history {
+    match edit entry.event {
+      :choice(choice) => choice.among = none
+      :rescan_order(order) | :rejection(order) => if edit order.set_aside is some(images) {
+        page = copy order.page
+        images.retain(image => not listed.has((page, image)))
+        for image in images { listed.add((page, image)) }
+      }
+      else => {}
+    }
+  }
+
+  volume
+}
+
+fn reopened(volume: Volume) -> Volume {
+  saved = as_saved_earlier(volume)
+  caught_up(saved) else saved
+}
+
+fn renamed(take volume: Volume, last: PageNumber) -> Volume {
+  layout = Layout { runs: [Run { name: "b", first: 1, last }] }
+  volume.correct(Description { ..volume.description, layout }, "ann", today)
+  volume
+}
+
+fn scanned(last: PageNumber, text: Str) -> Volume {
+  var volume = claimed(plain_layout(last))
+  volume.report_scan(Report { images: scan("s", text) }, "bo", today)
+  volume
+}
+
+test "a choice that was saved without its page's images outlasts a rename" {
+  var volume = scanned(2, "1 1 1 2")
+  if each(false, true) {
+    volume.choose(Choice { page: name(1), file: "s2" }, "ann", today)
+  }
+
+  volume.choose(Choice { page: name(1), file: "s1" }, "ann", today)
+  expect renamed(reopened(volume), 2).collation.chosen_file(0) == "s1"
+}
+
+test "so does a saved order that didn't list a picture for the second time" {
+  var volume = scanned(1, "1")
+  volume.take_step(:order(1))
+  volume.choose(Choice { page: name(1), file: "s1" }, "ann", today)
+  volume.take_step(:order(1))
+  expect renamed(reopened(volume), 1).collation.outcomes == [:wanted(:ordered)]
+}
+
+test "a picture that an earlier release brought back is set aside again, unless it has closed" {
+  var volume = scanned(2, "1 2")
+  spoiled = renamed(volume, 2).collation
+  volume.take_step(:reject(2))
+  volume = renamed(volume, 2)
+  volume.collation = spoiled
+  volume.rescans.withdraw_all()
+
+  now = reopened(volume)
+  expect now.collation.outcomes == [:chosen(0), :wanted(:ordered)] and now.rescans.open.size == 1
+  expect caught_up(now) is none
+
+  // The store doesn't take that for the clerk's doing.
+  var before = State()
+  before.save("v", volume)
+  var after = copy before, tx = saved_state.fake_tx("bo", today, Role.clerk.rank)
+  report = Report { images: scan("r", "2") }
+  _ = after.change("v", it => it.report_rescan(now.rescans.open[0].number, report, "bo", today))
+  saved_state.run_rules(before, after, edit tx)
+  expect tx.broken_rule is none and after.volume("v").collation.chosen_file(1) == "r1"
+
+  volume.close("ann", today)
+  expect caught_up(volume) is none
+}
+
+test "filling in a saved history changes no page, even when it's worked through again" (
+  booklet: Booklet,
+  acts: List<Act>,
+) {
+  var volume = begun(booklet)
+  for act in acts {
+    if act is not :correct(_) {
+      volume.act(act) catch _ {}
+    }
+  }
+
+  now = reopened(volume)
+  expect now.collation == volume.collation
+  expect replay(booklet.layout().pages(), now.history, now.collation.images) == volume.collation
 }
 
 // ## Limits
