@@ -1142,6 +1142,55 @@ test "an archivist's choice between a page's pictures outlasts a rename" with sc
   })
 }
 
+// ## Pages that a clerk came back to
+
+fn repeated_doubt(number: Int, file: Str) -> Text {
+  `{"kind":"repeated","page":` + main_page(number) + `,"file":` + json.quote(file) + `}`
+}
+
+test "a second month with the same numbers is doubted, until it's registered" with scenarios {
+  with_server(() => {
+    (head, path) = begun(main_run(4), tifs("", "1 2 3 4 1 2 3 4"))
+    found = head.get("{path}/findings")
+    expect found.text_at("status") == "needs_archivist"
+    expect_doubts(found, List.filled_by(4, at => repeated_doubt(at + 1, "{at + 5}.tif")))
+    expect refusal(head.post("{path}/close", "")) == "409 doubts_open"
+    expect refusal(head.post("{path}/rejections", thumb_on(1))) == "409 doubts_open"
+
+    expect head.put(path, description("1", runs([("jan", 1, 4), ("feb", 1, 4)]))).status() == 200
+    expect listed(head.post("{path}/close", ""))
+      == "1.tif 2.tif 3.tif 4.tif 5.tif 6.tif 7.tif 8.tif"
+  })
+}
+
+test "an immediate retake isn't doubted, nor one of a picture that was illegible" with scenarios {
+  with_server(() => {
+    is_immediate = each(true, false)
+    scan = if is_immediate { "1 1 2 2 3 3 4 4" } else { "1 2 3? 2 3 4" }
+    (head, path) = begun(main_run(4), tifs("", scan))
+    found = head.get("{path}/findings")
+    expect_doubts(found, if is_immediate { [] } else { [repeated_doubt(2, "4.tif")] })
+    expect (found.text_at("status") == "complete") == is_immediate
+  })
+}
+
+test "an archivist clears one page that a clerk turned back to, and chooses for another"
+    with scenarios {
+  with_server(() => {
+    (head, path) = begun(main_run(4), tifs("", "1 2 3 2 3 4"))
+    doubts = [repeated_doubt(2, "4.tif"), repeated_doubt(3, "5.tif")]
+    expect_doubts(head.get("{path}/findings"), doubts)
+    misnamed = head.post("{path}/clearings", clearing([number_doubt(2, "4.tif")]))
+    expect refusal(misnamed) == "409 no_such_doubt"
+    expect_doubts(head.post("{path}/clearings", clearing(doubts[..1])), doubts[1..])
+
+    kill()
+    start([])
+    expect_doubts(head.post("{path}/choices", main_choice(3, "3.tif")), [])
+    expect listed(head.post("{path}/close", "")) == "1.tif 4.tif 3.tif 6.tif"
+  })
+}
+
 // ## Closing
 
 test "a volume closes once every page is accounted for, and gives its images in order"
