@@ -5,7 +5,9 @@
 part proofs/doubts
 
 import ./collation { Collation }
-import ./history { Clearing, Doubt, Entry, NotFoundDoubt, NumberDoubt, Scan, Spot, UnplacedDoubt }
+import ./history {
+  Clearing, Doubt, Entry, NotFoundDoubt, NumberDoubt, RepeatedDoubt, Scan, Spot, UnplacedDoubt,
+}
 import ./layout { Layout, PageName, PartName }
 import ./orders { image_count }
 import ./stretch { PageIndex }
@@ -262,6 +264,7 @@ spec fn is_open(
 ) -> Bool {
   match doubt {
     :number(it) => is_lone_number(index, collation, history, it) and not is_cleared(history, doubt)
+    :repeated(it) => is_repeated(collation, history, it) and not is_cleared(history, doubt)
     :unplaced(it) => is_unplaced(collation, it) and not is_cleared(history, doubt)
     :not_found(it) => is_not_found(parts, index, collation, history, it)
   }
@@ -329,6 +332,42 @@ spec fn is_lone_image(
     and collation.outcomes[place.page] is :chosen(chosen)
     and chosen == image
     and not (place.by_archivist or follows or precedes)
+}
+
+spec fn is_repeated(collation: Collation, history: [Entry], doubt: RepeatedDoubt) -> Bool {
+  any at, page in collation.pages {
+    page.name == doubt.page
+      and collation.outcomes[at] is :chosen(image)
+      and collation.images[image].file == doubt.file
+      and collation.places[image]?.by_archivist == false
+      and is_return(collation, history, image)
+  }
+}
+
+// The image's report had been on its page before, and had gone on to another.
+spec fn is_return(collation: Collation, history: [Entry], image: Int) -> Bool {
+  if history.is_empty() or image >= image_count(history) { return false }
+  earlier = history[..history.size - 1]
+  start = image_count(earlier)
+  if image < start { return is_return(collation, earlier, image) }
+  collation.places.get(image) is some(some(place)) and has_left(collation, start, image, place.page)
+}
+
+// Of the images `start..end`, a legible one is on this page, and a later one is on another.
+spec fn has_left(collation: Collation, start: Int, end: Int, page: Int) -> Bool {
+  any later in start..end {
+    collation.places.get(later) is some(some(place))
+      and place.page != page
+      and has_read(collation, start, later, page)
+  }
+}
+
+spec fn has_read(collation: Collation, start: Int, end: Int, page: Int) -> Bool {
+  any image in start..end {
+    collation.places.get(image) is some(some(place))
+      and place.page == page
+      and collation.images[image].legible
+  }
 }
 
 spec fn is_not_found(

@@ -36,10 +36,11 @@ fn with_insert(layout: Layout, name: Str, after: PageNumber) -> Layout {
   Layout { ..layout, inserts: layout.inserts + [Insert { name, after: a(after) }] }
 }
 
-// A volume's doubts, as in "a2=s3 s7 a4?torn".
+// A volume's doubts, as in "a2=s3 a3~s5 s7 a4?torn".
 fn shown(volume: Volume) -> Text {
   words = volume.doubts().map(doubt => match doubt {
     :number(it) => "{it.page.part}{it.page.number}={it.file}"
+    :repeated(it) => "{it.page.part}{it.page.number}~{it.file}"
     :unplaced(it) => "{it.file}"
     :not_found(it) => "{it.page.part}{it.page.number}?{it.remark else ""}"
   })
@@ -82,6 +83,26 @@ test "a rescan's ends are where its job's neighbors are now" {
   expect shown(volume) == ""
   expect shown(corrected(volume, plain_layout(6))) == "a3=r1"
   expect shown(corrected(volume, with_gap(plain_layout(6), 4))) == ""
+}
+
+// ## Pages that a clerk came back to
+
+type Month = Int where 2 <= it <= 6
+
+test "a book is never complete while a month that wasn't registered hides another" (
+  lengths: [Month; 3],
+  has_third: Bool,
+  is_retaken: [Bool; 6],
+) {
+  months = lengths[..if has_third { 3 } else { 2 }]
+  var text = ""
+  for length in months {
+    for at in 0..length {
+      text.add("{at + 1} ".repeat(if is_retaken[at] { 2 } else { 1 }))
+    }
+  }
+
+  expect scanned(plain_layout(months.max() else 0), scan("s", text)).status() is :needs_archivist
 }
 
 // ## Pages that weren't found
@@ -341,6 +362,16 @@ fn Model.is_borne_out(self, image: Int, page: Int) -> Bool {
   row[image - batch.start] == page - 1 or row[image - batch.start + 2] == page + 1
 }
 
+fn Model.is_repeated(self, image: Int, page: Int) -> Bool {
+  collation = @volume.collation
+  batch = @batches.first_where(it => it.start <= image < it.end) else panic("it was reported")
+  any earlier in batch.start..image {
+    collation.images[earlier].legible
+      and collation.places[earlier]?.page == page
+      and collation.places[earlier..image].any(place => place is some(it) and it.page != page)
+  }
+}
+
 fn Model.doubts(self) -> List<Doubt> {
   collation = @volume.collation
   var doubts = List<Doubt>()
@@ -350,6 +381,13 @@ fn Model.doubts(self) -> List<Doubt> {
     is_ours = collation.places[image]?.by_archivist == false
     if is_ours and number is not none and not @is_borne_out(image, at) {
       doubts.push(:number(NumberDoubt { page: page.name, file }))
+    }
+  }
+
+  for at, page in collation.pages {
+    :chosen(image) = collation.outcomes[at] else continue
+    if collation.places[image]?.by_archivist == false and @is_repeated(image, at) {
+      doubts.push(:repeated(RepeatedDoubt { page: page.name, file: collation.images[image].file }))
     }
   }
 

@@ -111,10 +111,16 @@ pub fn Order.spares(self, noted_at: Spot?) -> Bool {
 }
 
 // Something that an archivist has to look at before the volume closes.
-pub type Doubt = number(NumberDoubt) | unplaced(UnplacedDoubt) | not_found(NotFoundDoubt)
+pub type Doubt =
+  | number(NumberDoubt)
+  | unplaced(UnplacedDoubt)
+  | not_found(NotFoundDoubt)
+  | repeated(RepeatedDoubt)
+
 pub Doubt is Json { tag = :member("kind") }
 
 pub data NumberDoubt { page: PageName, file: FileName }
+pub data RepeatedDoubt { page: PageName, file: FileName }
 pub data UnplacedDoubt { file: FileName }
 pub data NotFoundDoubt { page: PageName, remark: Note? = none }
 
