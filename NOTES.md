@@ -19,7 +19,7 @@
 13. No report is accepted whose file could overwrite another of the volume's by a difference of case.
 14. No volume closes while it has a doubt.
 15. Only an archivist clears doubts. A clearing ends just those that it names, and changes no page, image or job.
-16. Nothing that a clerk does ends a `number` or an `unplaced` doubt.
+16. Nothing that a clerk does ends a `number`, `repeated` or `unplaced` doubt.
 17. Only the clerk who has a volume rejects its pictures, and never one that an archivist chose.
 18. A rejection deletes no image, and changes no other page's image or note of loss.
 19. When a correction moves the pictures that a job lay between, its rescan stays between them or is unplaced.
@@ -33,7 +33,7 @@ Aligning
 - An unnumbered image isn't placed if the nearest numbered image on either side is unplaced. The ends of the volume, or a rescan job's neighbors, count as placed.
 - Of one report's legible images of a page, the last is chosen, and one that shows its number is preferred. If a correction gives a page legible images from several reports, the latest report's is chosen, unless an archivist chose another.
 - Until the first scan, the findings list every page as missed.
-- A page is `repeated` if it has more than one legible image. That doesn't hold up closing.
+- The findings list a page as `repeated` if it has more than one legible image. Only a `repeated` doubt holds up closing.
 - A gap's pages aren't expected, so they need no note of loss and aren't in the final list.
 
 Claims and rescans
@@ -48,7 +48,7 @@ Claims and rescans
 Rejections
 - A body that's malformed gets 400 before the volume is looked at, as on every route. The other errors come in the order of README.md's table.
 - An archivist who has the volume rejects as any clerk does.
-- A picture whose `number` doubt was cleared may be rejected, and so may the rescan of a page whose chosen image or note of loss an archivist has since set aside.
+- A picture whose doubts were cleared may be rejected, and so may the rescan of a page whose chosen image or note of loss an archivist has since set aside.
 - If a correction leaves a page with the service's choice and also an image that an archivist chose, for whatever page, and that hasn't been set aside since, rejecting it gets `archivist_decided`.
 - A correction repeats a rejection as it does an order, except over an archivist's choice or note of loss that it brings back. Such a note holds again, unless a legible picture that was rejected is still on its page.
 
@@ -78,7 +78,8 @@ Doubts
 - An insert's page is `not_found` only while the insert's `after` is what it was when the clerk looked. For a rescan that was saved before there were doubts, a job's page in a run that has since been dropped is taken for an insert's.
 - If that insert is moved and later moved back, its doubt returns, unless something was reported, rejected, decided or cleared for the page meanwhile. Another empty rescan at the other spot doesn't count. So a clerk may be sent to look a second time.
 - A rescan that was saved before the service recorded its job's pages counts for whatever now lies between its neighbors.
-- Clearing a `number` doubt doesn't count as the last thing cleared for a page that's `not_found`.
+- A picture may have both a `number` and a `repeated` doubt, and each is cleared by itself. For a `repeated` one, the earlier picture counts even if it's set aside, and the one between even if it's illegible, but not if it's unplaced.
+- Clearing a `number` or a `repeated` doubt doesn't count as the last thing cleared for a page that's `not_found`.
 - A clearing that gives a `remark` other than the open doubt's gets 409 `no_such_doubt`, since the archivist hasn't read what the clerk last said.
 - A clearing may name a doubt twice. On a closed volume it gets 409 `closed`.
 - A volume that was saved before there were doubts may keep its old status in lists until it next changes. `POST /claims` passes over one that now needs an archivist.

@@ -21,7 +21,9 @@ pub fn open_doubts(layout: Layout, collation: Collation, history: [Entry]) -> Li
 
   index = PageIndex(collation.pages)
   cleared = cleared_doubts(history)
-  of_images = number_doubts(index, collation, history) + unplaced_doubts(collation)
+  of_images = number_doubts(index, collation, history)
+    + repeated_doubts(collation, history)
+    + unplaced_doubts(collation)
   of_images.filter(doubt => not cleared.has(doubt))
     + not_found_doubts(layout, index, collation, history)
 }
@@ -112,6 +114,73 @@ fn is_borne_out(
 
   (first_page, end_page) = index.stretch(scan, collation.images[start..end]) else return false
   (is_first and page == first_page) or (is_last and page == end_page - 1)
+}
+
+// ## Pages that a clerk came back to
+//
+// Numbers can't tell a clerk who turned back from a second run that nobody registered.
+
+fn repeated_doubts(collation: Collation, history: [Entry]) -> List<Doubt> {
+  claim every doubt: Doubt {
+    result.has(doubt) == (doubt is :repeated(it) and is_repeated(collation, history, it))
+  }
+
+  are_returns = returns(collation, history)
+  var doubts = List<Doubt>()
+  for at, outcome in collation.outcomes {
+    if outcome is :chosen(image) and are_returns[image] and not collation.is_decided(at) {
+      (page, file) = (collation.pages[at].name, collation.images[image].file)
+      doubts.push(:repeated(RepeatedDoubt { page, file }))
+    }
+  }
+
+  doubts
+}
+
+fn returns(collation: Collation, history: [Entry]) -> List<Bool> {
+  claim result.size == image_count(history)
+  claim every image in 0..result.size { result[image] == is_return(collation, history, image) }
+
+  var found = List<Bool>()
+  for at, entry in history {
+    invariant found.size == image_count(history[..at])
+    invariant every image in 0..found.size {
+      found[image] == is_return(collation, history[..at], image)
+    }
+
+    :scan(scan) = entry.event else continue
+    found.append(returns_among(collation, found.size, found.size + scan.images))
+  }
+
+  found
+}
+
+// For each image of the report `start..end`, whether it's on a page that the report had left.
+fn returns_among(collation: Collation, start: Size, end: Size) -> List<Bool> {
+  require start <= end
+  claim result.size == end - start
+  claim every image in start..end {
+    result[image - start]
+      == (collation.places[image] is some(place) and has_left(collation, start, image, place.page))
+  }
+
+  // A page that has had a legible image is the one that's `open`, until it's `left`.
+  var found = List<Bool>(), left = Set<Size>(), open: Size? = none
+  for image in start..end {
+    invariant found.size == image - start
+    invariant every page: Size {
+      left.has(page) == has_left(collation, start, image, page)
+        and (left.has(page) or open == page) == has_read(collation, start, image, page)
+    }
+
+    on = collation.places[image]?.page
+    found.push(on is some(page) and left.has(page))
+    if on is none { continue }
+    if open is some(page) and open != on { left.add(page) }
+    if collation.images[image].legible { open = on }
+  }
+
+  found
 }
 
 // ## Images that are on no page

@@ -87,6 +87,23 @@ test "a rescan's ends are where its job's neighbors are now" {
 
 // ## Pages that a clerk came back to
 
+test "a picture on no page doesn't part a retake from its first try, and an illegible one does" {
+  expect shown(scanned(plain_layout(3), scan("s", "1 2 9 2 3"))) == "s3"
+  expect shown(scanned(plain_layout(3), scan("s", "1 2 3? 2 3"))) == "a2~s4"
+  expect shown(scanned(plain_layout(3), scan("s", "1 2 1 1? 1 2 3"))) == "a1~s5 a2~s6"
+}
+
+test "repeats come after numbers, and are found within one report" {
+  var volume = scanned(plain_layout(5), scan("s", "4 5 4 9 5"))
+  expect shown(volume) == "a4=s3 a4~s3 a5~s5 s4"
+  rescan(edit volume, scan("r", "1 2 1 2 3"))
+  expect shown(volume) == "a4=s3 a1~r3 a2~r4 a4~s3 a5~s5 s4"
+
+  volume.order_rescan(PageNote { page: a(4), note: "skewed" }, "ann", today)
+  rescan(edit volume, scan("t", "4"))
+  expect shown(volume) == "a1~r3 a2~r4 a5~s5 s4"
+}
+
 type Month = Int where 2 <= it <= 6
 
 test "a book is never complete while a month that wasn't registered hides another" (

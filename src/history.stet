@@ -128,6 +128,11 @@ pub fn Doubt.without_remark(self) -> Doubt {
   if self is :not_found(it) { :not_found(NotFoundDoubt { page: it.page }) } else { self }
 }
 
+// Whether it's about the picture that this page has.
+pub fn Doubt.is_of_picture(self, page: PageName) -> Bool {
+  (self is :number(number) and number.page == page) or (self is :repeated(it) and it.page == page)
+}
+
 type Doubts = List<Doubt> where 1 <= it.size <= 1_000
 
 // An archivist has looked at these doubts, and wants nothing changed.

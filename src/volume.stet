@@ -278,7 +278,7 @@ pub fn Volume.report_scan(edit self, report: Report, clerk: Str, now: Moment) {
     old @holder == clerk and @collation.images == old @collation.images + report.images
   }
 
-  // It ends no doubt about a number or an unplaced image.
+  // It ends no doubt about a number, a repeat or an unplaced image.
   claim if (old self).is_sound()
       and (old self).doubts() returns before
       and @doubts() returns after {
@@ -314,7 +314,7 @@ pub fn Volume.report_rescan(edit self, number: Int, report: Report, clerk: Str, 
     }
   }
 
-  // It ends no doubt about a number or an unplaced image.
+  // It ends no doubt about a number, a repeat or an unplaced image.
   claim if (old self).is_sound()
       and (old self).doubts() returns before
       and @doubts() returns after {
@@ -450,7 +450,7 @@ pub fn Volume.reject(edit self, rejection: PageNote, clerk: Str, now: Moment) {
     }
   }
 
-  // It ends no doubt about a number or an unplaced image.
+  // It ends no doubt about a number, a repeat or an unplaced image.
   claim if (old self).is_sound()
       and (old self).doubts() returns before
       and @doubts() returns after {
@@ -466,8 +466,8 @@ pub fn Volume.reject(edit self, rejection: PageNote, clerk: Str, now: Moment) {
     fail error.conflict("an archivist has settled that page", code: "archivist_decided")
   }
 
-  // Setting a picture aside would end a doubt about its number, which is for an archivist to do.
-  if @doubts().any(doubt => doubt is :number(it) and it.page == rejection.page) {
+  // Setting a picture aside would end a doubt about it, which is for an archivist to do.
+  if @doubts().any(doubt => doubt.is_of_picture(rejection.page)) {
     fail error.conflict("an archivist has yet to check that picture's number", code: "doubts_open")
   }
 
