@@ -1191,6 +1191,36 @@ test "an archivist clears one page that a clerk turned back to, and chooses for 
   })
 }
 
+// ## An unnumbered picture whose neighbor is moved
+
+test "an unnumbered picture is doubted when the number that placed it proves wrong" with scenarios {
+  with_server(() => {
+    (head, path) = begun(main_run(5), tifs("", "1 - 3 5"))
+    expect_doubts(head.get("{path}/findings"), [])
+    expect head.post("{path}/rescans", thumb_on(3)).status() == 200
+    found = head.post("{path}/choices", main_choice(4, "3.tif"))
+    doubts = [number_doubt(2, "2.tif")]
+    expect_doubts(found, doubts)
+    expect listed(head.get("{path}/pages")) == "1.tif 2.tif ordered 3.tif 4.tif"
+
+    job = found.int_at("rescans.0.job")
+    expect_doubts(head.post("{path}/rescans/{job}", tifs("r", "3")), doubts)
+    expect refusal(head.post("{path}/close", "")) == "409 doubts_open"
+    expect refusal(head.post("{path}/rejections", thumb_on(2))) == "409 doubts_open"
+
+    file = each("r2.tif", "2.tif")
+    if file == "2.tif" {
+      expect head.post("{path}/clearings", clearing(doubts)).status() == 200
+    } else {
+      next = head.post("{path}/rescans", thumb_on(2)).int_at("rescans.0.job")
+      rescan = tifs("r", "2").replace("r1", "r2")
+      expect head.post("{path}/rescans/{next}", rescan).status() == 200
+    }
+
+    expect listed(head.post("{path}/close", "")) == "1.tif {file} r1.tif 3.tif 4.tif"
+  })
+}
+
 // ## Closing
 
 test "a volume closes once every page is accounted for, and gives its images in order"
