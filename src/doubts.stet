@@ -363,8 +363,8 @@ spec fn is_lone_number(
   }
 }
 
-// The service chose this numbered image, and nothing on either side of it in its report bears it
-// out.
+// The service chose this image. If it's numbered, nothing on either side of it in its report bears
+// it out. If it isn't, an image beside it in its report isn't on the page beside its own.
 spec fn is_lone_image(
   index: PageIndex,
   collation: Collation,
@@ -397,10 +397,15 @@ spec fn is_lone_image(
     collation.places.get(image + 1) is some(some(right)) and right.page == place.page + 1
   }
 
-  collation.images[image].number is not none
-    and collation.outcomes[place.page] is :chosen(chosen)
+  is_sure = if collation.images[image].number is none {
+    (image == start or follows) and (image == end - 1 or precedes)
+  } else {
+    follows or precedes
+  }
+
+  collation.outcomes[place.page] is :chosen(chosen)
     and chosen == image
-    and not (place.by_archivist or follows or precedes)
+    and not (place.by_archivist or is_sure)
 }
 
 spec fn is_repeated(collation: Collation, history: [Entry], doubt: RepeatedDoubt) -> Bool {

@@ -85,6 +85,32 @@ test "a rescan's ends are where its job's neighbors are now" {
   expect shown(corrected(volume, with_gap(plain_layout(6), 4))) == ""
 }
 
+type Page6 = Int where 1 <= it <= 6
+
+test "wherever an archivist moves pictures, no unnumbered one goes unseen beside them" (
+  is_hidden: [Bool; 6],
+  moves: List<(Page6, Page6)>,
+) {
+  words = List.filled_by(6, at => if is_hidden[at] { "-" } else { "{at + 1}" })
+  var volume = scanned(plain_layout(6), scan("s", words.join(" ")))
+  for (from, to) in moves.first_items(4) {
+    volume.order_rescan(PageNote { page: a(from), note: "misread" }, "ann", today) catch _ {}
+    volume.choose(Choice { page: a(to), file: "s{from}" }, "ann", today) catch _ {}
+  }
+
+  // The service vouches for such a picture only if it would still place it there.
+  places = volume.collation.places
+  for image, place in places {
+    is_vouched_for = is_hidden[image]
+      and place?.by_archivist == false
+      and volume.collation.page_that_chose(image) is not none
+      and not shown(volume).contains("=s{image + 1}")
+    if is_vouched_for {
+      expect every at in max(image - 1, 0)..min(image + 2, 6) { places[at]?.page == at }
+    }
+  }
+}
+
 // ## Pages that a clerk came back to
 
 test "a picture on no page doesn't part a retake from its first try, and an illegible one does" {
@@ -376,7 +402,10 @@ fn Model.is_borne_out(self, image: Int, page: Int) -> Bool {
   var row: List<Int?> = [ends.map(it => it.0 - 1)]
   for place in collation.places[batch.start..batch.end] { row.push(place.map(it => Int(it.page))) }
   row.push(ends.map(it => it.1))
-  row[image - batch.start] == page - 1 or row[image - batch.start + 2] == page + 1
+  (follows, precedes) =
+    (row[image - batch.start] == page - 1, row[image - batch.start + 2] == page + 1)
+  if collation.images[image].number is not none { return follows or precedes }
+  (follows or image == batch.start) and (precedes or image == batch.end - 1)
 }
 
 fn Model.is_repeated(self, image: Int, page: Int) -> Bool {
@@ -394,9 +423,9 @@ fn Model.doubts(self) -> List<Doubt> {
   var doubts = List<Doubt>()
   for at, page in collation.pages {
     :chosen(image) = collation.outcomes[at] else continue
-    Image { file, number, .. } = collation.images[image]
+    file = collation.images[image].file
     is_ours = collation.places[image]?.by_archivist == false
-    if is_ours and number is not none and not @is_borne_out(image, at) {
+    if is_ours and not @is_borne_out(image, at) {
       doubts.push(:number(NumberDoubt { page: page.name, file }))
     }
   }
