@@ -53,7 +53,7 @@ Rejections
 - A correction repeats a rejection as it does an order, except over an archivist's choice or note of loss that it brings back. Such a note holds again, unless a legible picture that was rejected is still on its page.
 
 Archivists
-- Decisions wait for the first scan. An archivist may choose any image that no other page has chosen, even an illegible one. That doesn't move or unsettle its neighbors, even unnumbered ones that were placed by where it was.
+- Decisions wait for the first scan. An archivist may choose any image that no other page has chosen, even an illegible one. That doesn't move its neighbors, though an unnumbered one that was placed by where it was gets a `number` doubt.
 - A page with a chosen image can't be noted as lost until a rescan has been ordered for it.
 - A correction that changes the expected pages withdraws the open jobs, aligns each report again, and repeats each decision whose page is still expected. Pages are known by name, so renaming a run sets aside its rescans, its notes of loss and most choices until the name is put back.
 - A choice between one page's pictures goes with them, if a correction puts the chosen one on a page with another of them. If the page that it named is still expected, it goes along only if the picture was already on that page, and then also if the others were rescans that have lost their place. A choice of such a rescan for the page that it was on lapses.

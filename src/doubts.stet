@@ -59,7 +59,7 @@ fn number_doubts(index: PageIndex, collation: Collation, history: [Entry]) -> Li
   doubts
 }
 
-// For each image, whether the service chose it by a number that nothing bears out.
+// For each image, whether the service chose it for a page that its report doesn't bear out.
 fn doubted_images(index: PageIndex, collation: Collation, history: [Entry]) -> List<Bool> {
   claim result.size == image_count(history)
   claim every image in 0..result.size {
@@ -79,7 +79,7 @@ fn doubted_images(index: PageIndex, collation: Collation, history: [Entry]) -> L
       invariant is_doubted.size == image
 
       is_doubted.push(
-        chosen_by_number(collation, image) is some(page)
+        chosen_by_service(collation, image) is some(page)
           and not is_borne_out(index, collation, scan, start, image, page)
       )
     }
@@ -88,12 +88,9 @@ fn doubted_images(index: PageIndex, collation: Collation, history: [Entry]) -> L
   is_doubted
 }
 
-// The page for which the service chose this image, if it shows a number.
-fn chosen_by_number(collation: Collation, image: Size) -> Size? {
-  if collation.images[image].number is none or collation.places[image]?.by_archivist == true {
-    return none
-  }
-
+// The page for which the service chose this image.
+fn chosen_by_service(collation: Collation, image: Size) -> Size? {
+  if collation.places[image]?.by_archivist == true { return none }
   collation.page_that_chose(image)
 }
 
@@ -108,8 +105,15 @@ fn is_borne_out(
 ) -> Bool {
   end = start + scan.images
   (is_first, is_last) = (image == start, image == end - 1)
-  if not is_first and collation.places[image - 1]?.page == page - 1 { return true }
-  if not is_last and collation.places[image + 1]?.page == page + 1 { return true }
+  follows = not is_first and collation.places[image - 1]?.page == page - 1
+  precedes = not is_last and collation.places[image + 1]?.page == page + 1
+
+  // It took both neighbors to place an unnumbered image, and an archivist may have moved either.
+  if collation.images[image].number is none {
+    return (is_first or follows) and (is_last or precedes)
+  }
+
+  if follows or precedes { return true }
   if not (is_first or is_last) { return false }
 
   (first_page, end_page) = index.stretch(scan, collation.images[start..end]) else return false
