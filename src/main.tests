@@ -141,6 +141,22 @@ test "a shelf mark is registered once, however it's typed" with scenarios {
   })
 }
 
+test "a circled or raised number makes another shelf mark" with scenarios {
+  with_server(() => {
+    head = log_in("head")
+    for mark in ["1964-11", "1964-1①", "12", "1²", "一", "㊀", "1965-A"] {
+      _ = register(head, mark, one_run(1))
+    }
+
+    kill()
+    start([])
+    for mark in ["1964-1①", "１９６４－１１", " 1965-a "] {
+      again = head.post("/volumes", description(mark, one_run(1)))
+      expect refusal(again) == "409 shelf_mark_taken"
+    }
+  })
+}
+
 // ## Claiming
 
 test "a volume stays with its clerk until they or an archivist return it" with scenarios {
