@@ -17,8 +17,7 @@ pub data CardIndexes {
 
 pub CardIndexes is store.Indexes<Text, Card> {
   fn add_keys(edit self, _id: Text, card: Card) {
-    // A Chinese keyboard may type full-width letters and digits, which NFKC makes ordinary.
-    @shelf_mark.add_unique(unicode.name_key(unicode.nfkc(card.shelf_mark)))
+    @shelf_mark.add_unique(shelf_key(card.shelf_mark))
     @status.add(card.status.name)
     if card.holder is some(holder) {
       @holder.add(holder)
@@ -27,6 +26,9 @@ pub CardIndexes is store.Indexes<Text, Card> {
     }
   }
 }
+
+// Two shelf marks are the same if they have the same key.
+fn shelf_key(mark: Str) -> Text { unicode.name_key(unicode.nfkc(mark)) }
 
 // Volumes are large and are never removed, so they're kept on disk. Both tables are by volume id.
 pub type State {

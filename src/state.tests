@@ -143,3 +143,19 @@ test "a volume that now needs an archivist doesn't hold up those that wait for a
   saved_state.run_rules(before, after, edit tx)
   expect tx.broken_rule is none
 }
+
+// ## Shelf marks
+
+test "inside a shelf mark, only a full-width form stands for another character, case aside" {
+  var narrow = Map.of_pairs(List.filled_by(94, at => (0xff01 + at, 0x21 + at)))
+  narrow_signs = " ⦅⦆¢£¬¯¦¥₩".char_list()
+  for at, wide in "\u{3000}｟｠￠￡￢￣￤￥￦".char_list() {
+    narrow[Int(wide)] = Int(narrow_signs[at])
+  }
+
+  for code in 0..0x30000 {
+    typed = Char.of(u32(code)) else continue
+    meant = Char.of(u32(narrow.get(code) else code)) else panic("it's a character")
+    expect shelf_key("1{typed}1") == unicode.name_key("1{meant}1")
+  }
+}
