@@ -68,7 +68,7 @@ Archivists
 - A choice that an earlier release saved counts as made among the earlier pictures that are on its page now. One that a rename had already undone holds again when the name is put back.
 - A rescan that was saved before the service recorded its job's pages outlasts a neighbor that becomes a gap, but not one that was a dropped or moved insert. Its images are then unplaced, and an archivist can choose them.
 - The history records who corrected a volume and when, but not the earlier layout, so taking a correction back needs a copy of it. Of two archivists who correct at once, the later wins.
-- A shelf mark is registered once, ignoring case, outer spaces and full-width forms.
+- A shelf mark is registered once, ignoring only case, outer spaces and full-width forms. Case is as Unicode folds it, so ß is ss, and an accented letter is the same whether it's typed as one character or two.
 - Nobody signs up by themselves, and nobody can give a role above their own. A forgotten password takes a new account.
 
 Doubts

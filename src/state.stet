@@ -28,7 +28,19 @@ pub CardIndexes is store.Indexes<Text, Card> {
 }
 
 // Two shelf marks are the same if they have the same key.
-fn shelf_key(mark: Str) -> Text { unicode.name_key(unicode.nfkc(mark)) }
+fn shelf_key(mark: Str) -> Text {
+  unicode.name_key(mark.char_list().map(c => narrowed(c)).join(""))
+}
+
+// A Chinese keyboard may type full-width letters and digits. NFKC makes those ordinary, but it
+// can't be given the whole mark, since it also turns ① into 1.
+fn narrowed(c: Char) -> Text {
+  match c {
+    '￣' => "¯"  // NFKC would go on to take this apart.
+    '\u{3000}' | '！'..='｠' | '￠'..='￦' => unicode.nfkc("{c}")
+    else => "{c}"
+  }
+}
 
 // Volumes are large and are never removed, so they're kept on disk. Both tables are by volume id.
 pub type State {
