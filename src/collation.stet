@@ -153,6 +153,10 @@ pub fn Collation.splice(edit self, scanned: [Image], first: Size, end: Size) {
 // Where the images from a scan of the pages `first..end` go.
 pub fn places_among(pages: [Page], scanned: [Image], first: Size, end: Size) -> List<Place?> {
   require first <= end <= pages.size
+  claim result.size == scanned.size
+  claim every place in result {
+    if place is some(it) { first <= it.page < end }
+  }
 
   printed = pages[first..end].map(page => printed_label(page))
   found = align(printed, scanned.map(image => seen_label(image)))
@@ -340,6 +344,8 @@ pub fn Collation.chosen_image(self, page: Int) -> Size? {
 
 // A page's chosen image, or else the first that's on it.
 pub fn Collation.picture_of(self, page: Int) -> Size? {
+  claim if result is some(image) { image < @images.size and @places[image]?.page == page }
+
   @chosen_image(page) else @places.find_where(place => place?.page == page)
 }
 

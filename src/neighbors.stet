@@ -13,6 +13,11 @@ pub type Neighbors = steady | moved | adrift
 
 // `earlier` has what was found for each earlier image's report.
 pub fn neighbors_of(collation: Collation, scan: Scan, earlier: [Neighbors]) -> Neighbors {
+  claim if result is :steady {
+    not has_moved(collation, scan.after_image, scan.after)
+      and not has_moved(collation, scan.before_image, scan.before)
+  }
+
   pictures = [scan.after_image, scan.before_image].filter_map(it => it)
   is_moved = has_moved(collation, scan.after_image, scan.after)
     or has_moved(collation, scan.before_image, scan.before)
@@ -56,6 +61,15 @@ pub fn fits_between(
   first: Size,
   end: Size,
 ) -> Bool {
+  claim if result {
+    every place in places_among(collation.pages, scanned, first, end) {
+      if place is some(it) {
+        (page_of(collation, scan.after_image) else -1) < it.page
+          and it.page < (page_of(collation, scan.before_image) else collation.pages.size)
+      }
+    }
+  }
+
   low = page_of(collation, scan.after_image).map(page => page + 1) else first
   high = page_of(collation, scan.before_image) else end
   if low > high { return false }

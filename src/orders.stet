@@ -87,12 +87,27 @@ pub fn SetAside.new(history: [Entry]) -> SetAside {
   var found = SetAside {}, reported = 0
   for at, entry in history {
     invariant reported == image_count(history[..at]) and found.is_of(history[..at])
+    invariant every _, chosen in found.chosen_at { 0 <= chosen < at }
+    invariant every _, listed in found.listed_at { listed < at }
+    invariant every _, order in found.unlisted { order.at < at and order.reported <= reported }
 
+    spec was = found
     match entry.event {
       :scan(scan) => reported += scan.images
       :choice(choice) => found.chosen_at[choice.file] = at
       :rescan_order(order) | :rejection(order) => if order.set_aside is some(images) {
-        for image in images {
+        for done, image in images {
+          invariant identical(found.chosen_at, was.chosen_at)
+            and identical(found.unlisted, was.unlisted)
+          invariant every other: Size {
+            found.listed_at.get(other)
+              == if other < reported and images[..done].has(other) {
+                some(at)
+              } else {
+                was.listed_at.get(other)
+              }
+          }
+
           if image < reported { found.listed_at[image] = at }
         }
       } else {

@@ -4,7 +4,7 @@
 // image no longer has just one position.
 import ./collation { Collation, Image }
 import ./decisions { decisions_are_recorded, has_loss, spot_of }
-import ./guesses { has_no_guesses, stays_sure }
+import ./guesses { has_no_guesses, lies_between, stays_sure }
 import ./history { Choice, Entry, Order, Spot }
 import ./layout { Page }
 import ./neighbors { Neighbors, fits_between, is_stray, neighbors_of }
@@ -47,6 +47,11 @@ pub fn replay(pages: List<Page>, history: [Entry], images: [Image]) -> Collation
           or (found is :moved and fits_between(collation, scan, scanned, first, end))
         collation.splice(scanned, first, if is_kept { end } else { first })
         neighbors.grow_by(scan.images, found)
+        prove lies_between(pages, collation.places, scan, done, collation.images.size)
+        proof stays_sure(was, collation, history[..at], was.images.size)
+        prove has_no_guesses(collation, history[..at + 1])
+        prove decisions_are_recorded(collation, history[..at + 1])
+        prove revives_no_image(collation, history[..at + 1])
       }
       :choice(choice) => {
         image = image_at.get(choice.file) else panic("images are never deleted")
@@ -58,6 +63,9 @@ pub fn replay(pages: List<Page>, history: [Entry], images: [Image]) -> Collation
             settle_again(edit collation, other, history[..at + 1])
           }
         }
+
+        prove decisions_are_recorded(collation, history[..at + 1])
+        prove revives_no_image(collation, history[..at + 1])
       }
       :loss(loss) => if index.find(loss.page) is some(page)
           and loss.holds_at(spot_of(pages, page)) {
@@ -70,6 +78,8 @@ pub fn replay(pages: List<Page>, history: [Entry], images: [Image]) -> Collation
         }
 
         take_off_pages(edit collation, order, noted_at, history[..at + 1])
+        prove decisions_are_recorded(collation, history[..at + 1])
+        prove revives_no_image(collation, history[..at + 1])
       }
       :rejection(order) => {
         if index.find(order.page) is some(page) {
@@ -77,6 +87,8 @@ pub fn replay(pages: List<Page>, history: [Entry], images: [Image]) -> Collation
         }
 
         take_off_pages(edit collation, order, noted_at, history[..at + 1])
+        prove decisions_are_recorded(collation, history[..at + 1])
+        prove revives_no_image(collation, history[..at + 1])
       }
       :correction | :closing | :clearing(_) => {}
     }
@@ -99,6 +111,10 @@ fn page_of_choice(
   named: Size?,
   neighbors: [Neighbors],
 ) -> Size? {
+  claim result is none
+    or result == named
+    or (choice.among is some(among) and any other in among { other != image })
+
   among = choice.among else return named
   was_there = among.has(image)
   if was_there and is_stray(collation, image, neighbors) { return none }
@@ -127,15 +143,14 @@ fn repeat_order(edit collation: Collation, page: Size, order: Order, noted_at: S
   collation.order_rescan(page)
 }
 
-// The corrected pages may bring back a choice or a note of loss, which a clerk can't overrule. But
-// a note gave way to any legible picture that the clerk went on to reject.
+// The corrected pages may bring back a note of loss, which a clerk can't overrule. But a note gave
+// way to any legible picture that the clerk went on to reject.
 fn repeat_rejection(edit collation: Collation, page: Size, rejection: Order, noted_at: Spot?) {
-  gave_way = collation.outcomes[page] is :lost(_)
-    and rejection.set_aside is some(images)
+  gave_way = rejection.set_aside is some(images)
     and images.any(
       image => collation.images[image].legible and collation.places[image]?.page == page
     )
-  if gave_way or not collation.is_decided(page) {
+  if gave_way or collation.outcomes[page] is not :lost(_) {
     repeat_order(edit collation, page, rejection, noted_at)
   }
 }
@@ -143,11 +158,36 @@ fn repeat_rejection(edit collation: Collation, page: Size, rejection: Order, not
 // An order's images are set aside on whatever pages they're now on. A note of loss that gave way to
 // one of them holds again.
 fn take_off_pages(edit collation: Collation, order: Order, noted_at: [Spot?], history: [Entry]) {
+  claim collation.pages == old collation.pages and collation.images == old collation.images
+  claim collation.places == old collation.places
+  claim if (old collation).has_true_lacks() { collation.has_true_lacks() }
+  claim every page, outcome in collation.outcomes {
+    is_settled_by(history, collation, page)
+      or (outcome == (old collation.outcomes)[page]
+        and not (outcome is :chosen(image) and order.set_aside?.has(image) == true))
+  }
+
   images = order.set_aside else return
-  for image in images {
+  for at, image in images {
+    invariant every page, outcome in collation.outcomes {
+      is_settled_by(history, collation, page)
+        or (outcome == (old collation.outcomes)[page]
+          and not (outcome is :chosen(chosen) and images[..at].has(chosen)))
+    }
+
     page = collation.page_that_chose(image) else continue
     collation.order_rescan(page)
     if noted_at[page] is not none { settle_again(edit collation, page, history) }
+  }
+}
+
+// The page has no image that this history sets aside, and no note of loss that isn't in it.
+spec fn is_settled_by(history: [Entry], collation: Collation, page: Size) -> Bool {
+  match collation.outcomes[page] {
+    :chosen(image) => not lies_aside(collation, history, image)
+    :lost(note) =>
+      has_loss(history, collation.pages[page].name, spot_of(collation.pages, page), note)
+    :wanted(_) => true
   }
 }
 
@@ -200,11 +240,7 @@ fn settle_again(edit collation: Collation, page: Size, history: [Entry]) {
     other == page or collation.outcomes[other] == (old collation.outcomes)[other]
   }
 
-  claim if collation.outcomes[page] is :lost(note) {
-    has_loss(history, collation.pages[page].name, spot_of(collation.pages, page), note)
-  }
-
-  claim if collation.outcomes[page] is :chosen(image) { not lies_aside(collation, history, image) }
+  claim is_settled_by(history, collation, page)
 
   name = collation.pages[page].name
   spot = spot_of(collation.pages, page)
@@ -215,6 +251,12 @@ fn settle_again(edit collation: Collation, page: Size, history: [Entry]) {
 
   var noted_at: Spot? = none
   for entry in history {
+    invariant is_ordered or every image, place in collation.places {
+      not (place?.page == page
+        and collation.images[image].legible
+        and lies_aside(collation, history, image))
+    }
+
     match entry.event {
       :loss(loss) if loss.page == name and loss.holds_at(spot) => {
         collation.note_loss(page, loss.note)

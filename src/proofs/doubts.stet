@@ -96,6 +96,14 @@ proof fn stays_lone(
   }
 }
 
+proof fn stays_return(was: Collation, now: Collation, history: [Entry], image: Int) {
+  require keeps_places(was, now)
+
+  claim if is_return(was, history, image) { is_return(now, history, image) }
+
+  if history.size > 0 { stays_return(was, now, history[..history.size - 1], image) }
+}
+
 pub proof fn after_report(
   layout: Layout,
   was: Collation,
@@ -120,6 +128,12 @@ pub proof fn after_report(
     if is_lone_image(index, was, earlier, image) { is_lone_image(index, now, history, image) }
   } by {
     stays_lone(index, was, now, earlier, image)
+  }
+
+  prove every image in 0..was.images.size {
+    if is_return(was, earlier, image) { is_return(now, history, image) }
+  } by {
+    stays_return(was, now, earlier, image)
   }
 
   prove every doubt: Doubt {
@@ -162,6 +176,12 @@ pub proof fn after_rejection(
     }
   } by {
     stays_lone(index, was, now, earlier, image)
+  }
+
+  prove every image in 0..was.images.size {
+    if is_return(was, earlier, image) { is_return(now, history, image) }
+  } by {
+    stays_return(was, now, earlier, image)
   }
 
   prove every doubt: Doubt {
