@@ -125,6 +125,36 @@ fn reject_the_most_images(api: web.Client, id: Str) {
   _ = api.post_json<Findings>("/volumes/{id}/choices", json.encode(choice))
 }
 
+// All 5,000 pages are scanned twice over. Then the first gets 10,000 more images, which stay aside,
+// or chosen, as the run is renamed.
+fn rename_the_most_repeats(api: web.Client) {
+  _ = api.post_json<Volume>("/volumes", one_run("a"))
+  id = api.post_json<Volume>("/claims", "\{}").id
+  twice = List.filled_by(10_000, at => Image {
+    file: file_name("scan", at),
+    number: at % 5_000 + 1,
+    legible: at % 5_000 > 0,
+  })
+
+  _ = api.post_json<Findings>("/volumes/{id}/scan", json.encode(Images { images: twice }))
+  images = rescan().map(image => Image { ..image, run: none })
+  found = api.post_json<Findings>("/volumes/{id}/rescans/1", json.encode(Images { images }))
+  if found.doubts.count(doubt => doubt.kind == "repeated") != 4_999 { panic("repeats are doubted") }
+
+  order = PageNote { page: PageName { part: "a", number: 1 }, note: "指" }
+  _ = api.post_json<Findings>("/volumes/{id}/rescans", json.encode(order))
+  choice = Choice { page: PageName { part: "a", number: 2 }, file: file_name("scan", 1) }
+  _ = api.post_json<Findings>("/volumes/{id}/choices", json.encode(choice))
+  _ = api.request("/volumes/{id}", web.Request { method: "PUT", body: :json(one_run("b")) })
+  lines = api.get_json<PageList>("/volumes/{id}/pages").pages
+  if lines[0].file is not none or lines[1].file != choice.file { panic("a decision was undone") }
+}
+
+fn one_run(name: Str) -> Text {
+  layout = Layout { runs: [Run { name, first: 1, last: 5_000 }] }
+  json.encode(Description { shelf_mark: "3", title: "账", layout })
+}
+
 fn main() {
   url = settings.url("URL") else panic("URL isn't set")
   var api = web.Client { site: web.site(url) }, server = start()
@@ -162,6 +192,7 @@ fn main() {
   if api.get_json<PageList>("/volumes/{id}/final").pages != expected { panic("the list is wrong") }
 
   clear_the_most_doubts(api)
+  rename_the_most_repeats(api)
 
   // On Windows, :term is a kill.
   stopped = exec.stop(server, :term, 10s)
