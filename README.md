@@ -33,7 +33,7 @@ This takes one volume from registration to its final list. Page 3 is a known gap
 
 ### A spoiled picture
 
-The clerk who has a volume may reject a page's picture, as when they see a thumb on it. The images that are on the page are set aside, as by an archivist's order, and it gets a job with the reason `ordered`. They're kept, and an archivist may still choose one.
+The clerk who has a volume may reject a page's picture, as when they see a thumb on it. The images that are on the page are set aside, as by an archivist's order, and it gets a job with the reason `ordered`. They're kept, and stay aside on whatever page a correction puts them, until an archivist chooses one.
 
     id=$(post /volumes '{"shelf_mark": "1964-5", "title": "生产台账",
       "layout": {"runs": [{"name": "main", "first": 1, "last": 1}]}}' | field id)
@@ -47,8 +47,8 @@ The clerk who has a volume may reject a page's picture, as when they see a thumb
 | 409 `closed` | The volume is closed |
 | 403 `not_yours` | The caller doesn't have the volume, even if they're an archivist |
 | 409 `not_scanned`, 400 `unknown_page`, 409 `volume_full` or 409 `already_wanted` | An order would |
-| 409 `archivist_decided` | The page is noted as lost, or an archivist chose its image |
-| 409 `doubts_open` | Its image has an open `number` doubt, which only an archivist may end |
+| 409 `archivist_decided` | The page is noted as lost, or an archivist chose its image, even under another name |
+| 409 `doubts_open` | Its image has an open `number` or `repeated` doubt, which only an archivist may end |
 
 ### The archivist's round
 
@@ -78,13 +78,14 @@ Doubts are listed in the order of this table, and then by page, or for `unplaced
 
 | `kind` | It has | It means | Clearing it means |
 |-|-|-|-|
-| `number` | `page`, `file` | The service chose this numbered image, and neither neighbor in its report bears it out | This file is right for this page, through any correction |
+| `number` | `page`, `file` | The service chose this image. It's numbered, and neither neighbor in its report bears it out. Or it's unnumbered, and a neighbor in its report isn't on the page beside its own | This file is right for this page, through any correction |
+| `repeated` | `page`, `file` | The service chose this image, its report has an earlier legible one on the same page, and one between those two is on another page. The clerk turned back, or the book has a run that isn't registered | This file is right for this page, through any correction |
 | `unplaced` | `file` | The image is on no page, legible or not | It needs no page, through any correction. It's still listed as unplaced, and counts as usual if a correction places it |
 | `not_found` | `page`, and any `remark` | The page is wanted, and the last thing reported, rejected, decided or cleared for it was a rescan with no images. For an insert, that holds only where the clerk looked | Look again. The page still has its job, and another empty rescan raises the doubt anew |
 
 The previous image bears a number out if it's now on the page just before, and the next if it's on the page just after. So does being first in the report and on the first page, or last and on the last, where a rescan's pages are those between its job's neighbors.
 
-A volume with a doubt, and no wanted page except those not found, is `needs_archivist`. It can't be claimed, but a clerk who has it keeps it and may still answer its jobs. With any other wanted page it's `needs_rescans`, and with no wanted page and no doubt it's `complete`. A closed volume has no doubts. One that was open before there were doubts has them now, but lists may show its old status until it next changes.
+A volume with a doubt, and no wanted page except those not found, is `needs_archivist`. It can't be claimed, but a clerk who has it keeps it and may still answer its jobs. With any other wanted page it's `needs_rescans`, and with no wanted page and no doubt it's `complete`. A closed volume has no doubts. One that was open before there were doubts, or some kind of them, has them now, but lists may show its old status until it next changes.
 
 ## The API
 
@@ -95,6 +96,8 @@ An image is reported as `{file, number?, run?, legible}`. With a `run`, it's ali
 **Where runs share their numbers, give `run` with every number.** Without it the service goes by order alone, and can put pictures on another run's pages with no warning. That happens if a clerk skips a run and then turns back, as in 1, 2, 3, 2, 3, 4, or retakes a run's last page and misses the next run's first, which has the same number. A correction that adds a run with the same numbers can also unplace such images, perhaps the whole volume's, or move a rescan that was made out of order onto the new run.
 
 **A mistyped number that a neighbor bears out is still believed.** If a clerk types 12, 13, 13, 15 for pages 12 to 15, the later "13" is chosen but doubted. But if they miss page 13 and type 12, 13, 15 for pages 12, 14, 15, page 14's picture is taken for page 13, and nothing is doubted. Only an archivist who looks at the images can tell.
+
+**A rescan stays between the pictures that its job lay between.** If a correction puts either on another page, the rescan is kept only where those pictures and its pages' names agree, and is otherwise unplaced. That takes a picture to go by. A rescan still goes by its pages' names if its job's neighbors had no pictures, if the correction unplaces those pictures, or if an earlier release saved it. So do notes of loss, and choices that weren't between one page's pictures. If a correction hands such a page's name to another sheet, as by swapping inserts or relabeling runs, check the list of pages against the history.
 
 Within a volume, a report gets 409 `file_reused` if a file's name is another's, or differs from it only in upper and lower case, letter for letter and in any alphabet. Names are kept, shown and chosen as typed. Nothing else makes two names the same: `a.tif`, `./a.tif` and the full-width `ａ.tif` are three files, ß isn't ss, and two volumes may use the same name.
 
@@ -138,15 +141,15 @@ Closing
 - A volume closes exactly when it's open, it has no doubt, and every expected page has one chosen image or a note of loss. A closed volume never changes.
 - The final list has one line for each page of the layout, in order, with either the file of an image that's placed on that page or the note of loss. No image or file name is on two lines, and the list names every unplaced file.
 - When it's made, a decision settles the page that it names, and no other.
-- No scan or correction invents a note of loss or an archivist's choice, or moves one to another page. Each is in the history.
+- No scan or correction invents a note of loss or an archivist's choice. Each is in the history, and is on the page that it named, unless it's a choice that was made while that page had another picture.
 - An insert's page is lost only while it follows the numbered page that it followed when the note was made, or is still at the front.
 
 Images
 - The service places an unnumbered image only where it has one position, even after a rescan or a correction. The images just before and after it in its report are on the pages just before and after its own. If it begins or ends its report, it's at that end of the volume or of the rescanned stretch, which reaches to the job's neighbor, to the nearest numbered page outside the job, or to where such a page was dropped.
-- The exception is when an archivist chooses one of those two images for another page. The unnumbered image then stays where it was, though it may now fit more than one page.
+- The exception is when an archivist chooses one of those two images for another page. The unnumbered image then stays where it was, and is doubted if the service chose it (see Doubts).
 - No report or decision deletes or alters an image, and no file name is used twice in a volume. No report is accepted with a name that differs from another of the volume's only in case.
 - A page with a legible image placed on it is never lost or wanted, even after a correction, unless an order or a rejection set aside that very image.
-- An order for a rescan, or a rejection, sets aside just the images that are on its page when it's given. No scan or correction brings one back for that page, unless an archivist has at some time chosen it for that page. A correction may still use it for another page (see below).
+- An order for a rescan, or a rejection, sets aside just the images that are on its page when it's given. None of them is the chosen image of any page, or in the final list, unless an archivist has chosen it since.
 - When a report is aligned, a page that gets a legible image from it takes one of that report's over any older one, unless an archivist chose the older one.
 - Unless an archivist chose it, a chosen image is legible and doesn't show a number that its page lacks.
 - Unless an archivist put it there, an image that names its run is never on another run's page, or on an insert.
@@ -155,25 +158,25 @@ Rescans
 - Once a volume is scanned, each page that wants an image is in exactly one open job, of at most ten pages, and no other page is in any.
 - The findings show each open job with its own pages, the pages just before and after them, and those two pages' chosen files, if they have any. They list every unplaced file.
 - They list each wanted page as missed or illegible, unless its job gives the reason `ordered`. A missed page has no image, and an illegible page has an illegible one. That `ordered` is given only after an order or a rejection is only tested.
+- If the service has put either picture that a job lay between on another page, each image of its rescan that the service placed is between those pictures. That leaves out a picture that's unplaced, or that an archivist placed.
 - When it's reported, a rescan changes only those of its job's pages that wanted an image.
 - A claim never takes a volume from another clerk, and a report is accepted only from the clerk who has it.
 
 Rejections
-- A rejection is accepted only from the clerk who has the volume, and only for a page whose image the service chose. It sets aside no image that an archivist has put on that page. One that's refused changes nothing.
+- A rejection is accepted only from the clerk who has the volume, and only for a page whose image the service chose. It sets aside no image that an archivist has chosen, for any page, and that wasn't already set aside there. One that's refused changes nothing.
 - When it's made, it leaves its page wanted, deletes and moves no image, and changes no other page's image or note of loss.
 
 Doubts
-- An open volume's findings have just the `number` and `unplaced` doubts that "The archivist's round" describes, less those that were cleared. Finding the first and last page of a scan or a rescan, which may bear out a number, is only tested.
+- An open volume's findings have just the `number`, `repeated` and `unplaced` doubts that "The archivist's round" describes, less those that were cleared. Finding the first and last page of a scan or a rescan, which may bear out a number, is only tested.
 - No volume closes with a file on no page, unless a clearing names that file.
 - A page of an open volume is `not_found` exactly when it's wanted, an empty rescan looked for it, and nothing has been done about it since. That means no image reported for its job, no rejection or decision, and no clearing of that doubt. Which pages a rescan looked for, and where, is only tested.
 - A clearing is accepted exactly when the volume is open and so is every doubt that it names. It ends just those, raises none, and changes nothing but the history, which records it.
-- No report, rejection, claim or return ends a `number` or an `unplaced` doubt.
+- No report, rejection, claim or return ends a `number`, `repeated` or `unplaced` doubt.
 - A volume is `complete` exactly when it's scanned and open, with no wanted page and no doubt.
 
 ### Where the proofs stop
 
-- **Rejections, orders and decisions hold for a page's name, and don't follow the picture.** If a correction renames a run or an insert, or moves a picture to another page, a rejected picture can be chosen there and reach the final list with no doubt. Nor does an archivist's choice apply to a renamed page. So after a correction, check the list of pages against the history.
-- The rules on a volume's pages, file names, jobs, images and decisions are proved of whatever any route saves, starting from an empty store. Volumes that an earlier release saved aren't checked against them. An order that such a release saved sets aside every earlier image, and a note of loss holds wherever its insert is.
+- The rules on a volume's pages, file names, jobs, images and decisions are proved of whatever any route saves, starting from an empty store. Volumes that an earlier release saved aren't checked against them. An order that was saved without its images sets aside every earlier one, but only for its own page's name, and a note of loss that was saved without its spot holds wherever its insert is.
 - The rules on what one action does, such as closing or rejecting, are proved of the function that does it. That a route reads its request, calls that function for the right caller and volume, saves the result and writes the right JSON is only tested.
 - The proofs are about calls that return, and take Stet's store on trust. Closing, clearing and the final list are proved to succeed when they should. That any other valid request is accepted is only tested.
 - They believe the clerk. Nothing looks at the pictures.
@@ -187,11 +190,12 @@ Every change to the store is checked, so that only archivists register, decide, 
 - Which layouts are refused. That's compared with a slow model.
 - Whether a numbered image is placed at all, and on which of the pages that have its number. That's compared with a model that tries every reading, and tried on honest scans that go forward with any misses and retakes. A scan that names every run is compared with the same scan of runs that share no numbers.
 - Which of one report's images of a page is chosen, which one settles an ordered page after a correction, and which pages are listed as repeated.
-- That an image which an archivist chose, and then set aside, stays aside until it's chosen again.
-- That a correction keeps the earlier rescans and decisions, never puts a truthful rescan that was made in order on the wrong page, and can be taken back. These are tried on generated pairs of layouts. A rescan's image is still unplaced if the correction leaves it more than one position, or none, and NOTES.md says when a whole rescan is set aside.
-- That a rejection changes no other page after a correction, and doesn't overrule a choice or a note of loss that the correction brings back. That's tried on generated work and layouts. Which error a rejection gets is tried on examples.
+- That a choice between a page's pictures goes with them through a correction, that a page whose pictures are set aside has the reason `ordered`, and that no picture lands on another sheet's page. These are tried on generated work on one book, whose runs and inserts are renamed, swapped and resized.
+- That a correction keeps the earlier rescans and decisions, and can be taken back. And that, while each name stays with its sheet, it never puts a truthful rescan that was made in order on the wrong page. These are tried on generated pairs of layouts. A rescan's image is still unplaced if the correction leaves it more than one position, or none, and NOTES.md says when a whole rescan is set aside.
+- That after a correction a rejection changes only its own page and those that have its pictures, and doesn't overrule a choice or a note of loss that the correction brings back. That's tried on generated work and layouts. Which error a rejection gets is tried on examples.
 - That a note of loss holds again when its insert is moved back. That's compared with a model, through generated moves and orders.
 - The order of doubts, where an insert is `not_found`, and whether a volume is `needs_rescans` or `needs_archivist`. These are compared with a model, through generated reports, rejections, decisions, clearings and corrections.
-- That volumes which were saved before there were doubts get theirs, and don't hold up the clerks' queue.
+- That volumes which were saved before there were doubts get theirs, and don't hold up the clerks' queue. And that an earlier release's open volumes keep their choices and set-aside pictures through a rename.
+- Which shelf marks are the same. That's tried on each character up to U+2FFFF.
 - That a report is refused if it names a run that the volume lacks, and that names which differ by more than case are accepted.
 - The routes, their JSON and logging in, with simultaneous callers, crashes and a failing disk, and the largest volumes on the built server.
