@@ -21,7 +21,7 @@
 15. Only an archivist clears doubts. A clearing ends just those that it names, and changes no page, image or job.
 16. Nothing that a clerk does ends a `number`, `repeated` or `unplaced` doubt.
 17. Only the clerk who has a volume rejects its pictures, and never one that an archivist chose.
-18. A rejection deletes no image, and changes no other page's image or note of loss.
+18. A rejection deletes no image, and changes no other page's image or note of loss, unless a correction puts a rejected picture there.
 19. When a correction moves the pictures that a job lay between, its rescan stays between them or is unplaced.
 20. A picture that was set aside never reaches the final list, unless an archivist has since chosen it.
 
@@ -50,7 +50,7 @@ Rejections
 - An archivist who has the volume rejects as any clerk does.
 - A picture whose doubts were cleared may be rejected, and so may the rescan of a page whose chosen image or note of loss an archivist has since set aside.
 - If a correction leaves a page with the service's choice and also an image that an archivist chose, for whatever page, and that hasn't been set aside since, rejecting it gets `archivist_decided`.
-- A correction repeats a rejection as it does an order, except over an archivist's choice or note of loss that it brings back. Such a note holds again, unless a legible picture that was rejected is still on its page.
+- A correction repeats an order or a rejection on its page's name too, except over an archivist's choice that it didn't set aside. Nor does a rejection undo a note of loss that the correction brings back, unless a legible picture that was rejected is still on its page.
 
 Archivists
 - Decisions wait for the first scan. An archivist may choose any image that no other page has chosen, even an illegible one. That doesn't move its neighbors, though an unnumbered one that was placed by where it was gets a `number` doubt.

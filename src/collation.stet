@@ -345,6 +345,11 @@ pub fn Collation.chosen_image(self, page: Int) -> Size? {
 // A page's chosen image, or else the first that's on it.
 pub fn Collation.picture_of(self, page: Int) -> Size? {
   claim if result is some(image) { image < @images.size and @places[image]?.page == page }
+  claim if result is none {
+    every place in @places { place?.page != page }
+  }
+
+  claim if @outcomes.get(page) is some(:chosen(image)) { result == image }
 
   @chosen_image(page) else @places.find_where(place => place?.page == page)
 }

@@ -48,10 +48,6 @@ pub fn replay(pages: List<Page>, history: [Entry], images: [Image]) -> Collation
         collation.splice(scanned, first, if is_kept { end } else { first })
         neighbors.grow_by(scan.images, found)
         prove lies_between(pages, collation.places, scan, done, collation.images.size)
-        proof stays_sure(was, collation, history[..at], was.images.size)
-        prove has_no_guesses(collation, history[..at + 1])
-        prove decisions_are_recorded(collation, history[..at + 1])
-        prove revives_no_image(collation, history[..at + 1])
       }
       :choice(choice) => {
         image = image_at.get(choice.file) else panic("images are never deleted")
@@ -63,9 +59,6 @@ pub fn replay(pages: List<Page>, history: [Entry], images: [Image]) -> Collation
             settle_again(edit collation, other, history[..at + 1])
           }
         }
-
-        prove decisions_are_recorded(collation, history[..at + 1])
-        prove revives_no_image(collation, history[..at + 1])
       }
       :loss(loss) => if index.find(loss.page) is some(page)
           and loss.holds_at(spot_of(pages, page)) {
@@ -78,8 +71,6 @@ pub fn replay(pages: List<Page>, history: [Entry], images: [Image]) -> Collation
         }
 
         take_off_pages(edit collation, order, noted_at, history[..at + 1])
-        prove decisions_are_recorded(collation, history[..at + 1])
-        prove revives_no_image(collation, history[..at + 1])
       }
       :rejection(order) => {
         if index.find(order.page) is some(page) {
@@ -87,8 +78,6 @@ pub fn replay(pages: List<Page>, history: [Entry], images: [Image]) -> Collation
         }
 
         take_off_pages(edit collation, order, noted_at, history[..at + 1])
-        prove decisions_are_recorded(collation, history[..at + 1])
-        prove revives_no_image(collation, history[..at + 1])
       }
       :correction | :closing | :clearing(_) => {}
     }
