@@ -63,7 +63,7 @@ Archivists
 - A moved insert's rescan doesn't go with it, since the clerk was sent to the old place. It's left unplaced for an archivist to choose, and the insert gets a new job.
 - A rescan is aligned again with whatever now lies between its job's neighbors. If a neighbor is gone, or is an insert that has moved past a page of the job, the stretch ends where that neighbor would have been. If the neighbor's whole run is gone or has changed places, the rescan is set aside unless its image at that end shows a number and the job's numbered pages are still there, in order.
 - A job's pictures are its neighbors' chosen images when its rescan is reported, or for a neighbor that has none, the first image that's on it. If a correction puts either on another page, the rescan is kept only if aligning it between them gives its images the same pages. Otherwise all of it is unplaced.
-- A job's picture also counts as moved if it's unplaced by that rule, or is on an insert that now has another numbered page beyond it. A rescan with a moved picture, and none that's on a page, is unplaced.
+- A job's picture also counts as moved if it's unplaced by that rule, or is on an insert that now has another numbered page beyond it, unless it's there only by an archivist's choice. A rescan with a moved picture, and none that's on a page, is unplaced.
 - If an earlier release's correction brought back a picture that was set aside, and the volume is still open, it's aligned again as it's read. Lists may show its old status until it next changes.
 - A choice that an earlier release saved counts as made among the earlier pictures that are on its page now. One that a rename had already undone holds again when the name is put back.
 - A rescan that was saved before the service recorded its job's pages outlasts a neighbor that becomes a gap, but not one that was a dropped or moved insert. Its images are then unplaced, and an archivist can choose them.

@@ -11,8 +11,14 @@ import ./stretch { landmarks }
 // too. They're `adrift` if they've moved, and neither is on a page.
 pub type Neighbors = steady | moved | adrift
 
-// `earlier` has what was found for each earlier image's report.
-pub fn neighbors_of(collation: Collation, scan: Scan, earlier: [Neighbors]) -> Neighbors {
+// `earlier` has what was found for each earlier image's report, and `carried` has the images that a
+// choice has taken to a page where they didn't lie.
+pub fn neighbors_of(
+  collation: Collation,
+  scan: Scan,
+  earlier: [Neighbors],
+  carried: Set<Size>,
+) -> Neighbors {
   claim if result is :steady {
     not has_moved(collation, scan.after_image, scan.after)
       and not has_moved(collation, scan.before_image, scan.before)
@@ -21,7 +27,7 @@ pub fn neighbors_of(collation: Collation, scan: Scan, earlier: [Neighbors]) -> N
   pictures = [scan.after_image, scan.before_image].filter_map(it => it)
   is_moved = has_moved(collation, scan.after_image, scan.after)
     or has_moved(collation, scan.before_image, scan.before)
-    or has_other_landmarks(collation, scan)
+    or has_other_landmarks(collation, scan, carried)
     or pictures.any(image => is_stray(collation, image, earlier))
   if not is_moved { return :steady }
   if pictures.all(image => collation.places[image] is none) { :adrift } else { :moved }
@@ -37,16 +43,18 @@ fn has_moved(collation: Collation, picture: Size?, was_on: PageName?) -> Bool {
 }
 
 // An insert's page is another page, too, if a run's page of another name now lies beyond it.
-fn has_other_landmarks(collation: Collation, scan: Scan) -> Bool {
+fn has_other_landmarks(collation: Collation, scan: Scan, carried: Set<Size>) -> Bool {
   marks = scan.landmarks else return false
-  (around_insert(collation, scan.after_image) is some(left) and left.after != marks.after)
-    or (around_insert(collation, scan.before_image) is some(right) and right.before != marks.before)
+  (around_insert(collation, scan.after_image, carried) is some(left) and left.after != marks.after)
+    or (around_insert(collation, scan.before_image, carried) is some(right)
+      and right.before != marks.before)
 }
 
-// The landmarks of a picture's page, if the service put it on an insert.
-fn around_insert(collation: Collation, picture: Size?) -> Landmarks? {
-  place = try collation.places[try picture]
-  if place.by_archivist or not collation.pages[place.page].is_inserted { return none }
+// The landmarks of a picture's page, if it's on an insert and wasn't carried there.
+fn around_insert(collation: Collation, picture: Size?, carried: Set<Size>) -> Landmarks? {
+  image = try picture
+  place = try collation.places[image]
+  if carried.has(image) or not collation.pages[place.page].is_inserted { return none }
   landmarks(collation.pages, place.page, place.page + 1)
 }
 

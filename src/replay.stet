@@ -27,6 +27,7 @@ pub fn replay(pages: List<Page>, history: [Entry], images: [Image]) -> Collation
   var collation = Collation(pages)
   var noted_at: List<Spot?> = List.filled(pages.size, none)  // of each page's last note that holds
   var neighbors = List<Neighbors>()                          // of each image's report
+  var carried = Set<Size>()
   for at, entry in history {
     invariant collation.images == images[..collation.images.size]
     invariant collation.images.size == image_count(history[..at])
@@ -41,7 +42,7 @@ pub fn replay(pages: List<Page>, history: [Entry], images: [Image]) -> Collation
       :scan(scan) => {
         done = collation.images.size
         scanned = images[done..done + scan.images]
-        found = neighbors_of(collation, scan, neighbors)
+        found = neighbors_of(collation, scan, neighbors, carried)
         (first, end) = index.stretch(scan, scanned) else (0, 0)
         is_kept = found is :steady
           or (found is :moved and fits_between(collation, scan, scanned, first, end))
@@ -53,6 +54,7 @@ pub fn replay(pages: List<Page>, history: [Entry], images: [Image]) -> Collation
         image = image_at.get(choice.file) else panic("images are never deleted")
         named = index.find(choice.page)
         if page_of_choice(collation, choice, image, named, neighbors) is some(page) {
+          if collation.places[image]?.page != page { carried.add(image) }
           robbed = collation.page_that_chose(image)
           collation.choose(page, image)
           if robbed is some(other) and other != page {

@@ -178,6 +178,19 @@ test "so is a picture on an insert that keeps its name as the runs are relabeled
   expect files_under(volume, Layout { ..months("c", "a"), inserts }) == "s1 s2 s3 - - - - - -"
 }
 
+test "that holds if an archivist chose the picture where it lay, but not if a choice carries it" {
+  var volume = scanned(with_insert(months("a", "b"), 2), scan("s", "1 2 - 3? 4? 1? 2? 3? 4?"))
+  volume.choose(Choice { page: x1, file: "s3" }, "ann", today)
+  rescan(edit volume, scan("r", "3 4 1 2 3 4"))
+  inserts: List<Insert> = [Insert { name: "x", after: PageName { part: "c", number: 2 } }]
+  expect files_under(volume, Layout { ..months("c", "a"), inserts }) == "s1 s2 s3 - - - - - -"
+
+  volume = scanned(with_insert(plain_layout(4), 2), scan("s", "1 2 - 3? 4"))
+  volume.choose(Choice { page: x1, file: "s3" }, "ann", today)
+  rescan(edit volume, scan("r", "3"))
+  expect files_under(volume, with_insert(plain_layout(4), 4)) == "s1 s2 r1 s5 s3"
+}
+
 test "a rescan that lay between two others is unplaced with them" {
   var volume = scanned(months("b", "a"), scan("s", "1 2 3 4 1 2? 3? 4?"))
   rescan(edit volume, scan("r", "2 3? 4"))
