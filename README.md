@@ -2,6 +2,20 @@
 
 An HTTP service that gives archive volumes to scanning clerks, infers missed or repeated pages from their numbering, and splices rescans into place. It keeps each image's file name. The pictures stay wherever the scanner put them.
 
+The service and this page use these words.
+
+- A **volume** is one bound book. An archivist registers it with a **layout**, which says what pages to expect by listing its runs, gaps and inserts.
+- A **run** is a series of pages that are numbered one after another, such as 1 to 200. A volume may have several runs, as when each month begins again at 1.
+- A **gap** is a range of a run's numbers that's known to have no pages. It needs no image or note of loss, and isn't in the final list.
+- An **insert** is one or more unnumbered pages, such as a receipt that's pasted in after a numbered page.
+- An **image** is one file from the scanner. A clerk **reports** its name, the page number that they see on it, and whether it's legible. The service **places** it on a page if it can tell which, and **chooses** one image for each page.
+- A page is **wanted** until it has a chosen image, or an archivist notes it as lost.
+- A **job** asks the clerk to rescan up to ten wanted pages in a row, and says which pages they lie between. Whatever the rescan doesn't supply gets a new job. A clerk who can't find the pages reports no images, with a remark.
+- A **doubt** is something that an archivist has to look at before the volume closes, such as an image that's on no page.
+- A **correction** replaces a volume's layout, as when a clerk finds an insert that nobody knew of. The service then aligns the earlier reports again, so that they needn't be repeated.
+
+An archivist may do all that a clerk does, and a head all that an archivist does.
+
 ## Running it
 
     stet build
@@ -85,7 +99,7 @@ Doubts are listed in the order of this table, and then by page, or for `unplaced
 
 The previous image bears a number out if it's now on the page just before, and the next if it's on the page just after. So does being first in the report and on the first page, or last and on the last, where a rescan's pages are those between its job's neighbors.
 
-A volume with a doubt, and no wanted page except those not found, is `needs_archivist`. It can't be claimed, but a clerk who has it keeps it and may still answer its jobs. With any other wanted page it's `needs_rescans`, and with no wanted page and no doubt it's `complete`. A closed volume has no doubts. One that was open before there were doubts, or some kind of them, has them now, but lists may show its old status until it next changes.
+A volume with a doubt, and no wanted page except those not found, is `needs_archivist`. With any other wanted page it's `needs_rescans`, and with no wanted page and no doubt it's `complete`. A volume that's `needs_archivist` or `complete` can't be claimed, but a clerk who has it keeps it and may still answer its jobs. A closed volume has no doubts.
 
 ## The API
 
@@ -93,13 +107,7 @@ A page is named as `{"part": "main", "number": 6}`, where the part is a run or a
 
 An image is reported as `{file, number?, run?, legible}`. With a `run`, it's aligned as if no other run had its number, and it's kept but unplaced if that run has no such page, or a correction has left no run of that name. A `run` speaks for its own image alone, and an archivist may still choose the image for any page. A report gets 400 if a `run` has no `number`, or isn't one of the volume's.
 
-**Where runs share their numbers, give `run` with every number.** Without it the service goes by order alone, and can put pictures on another run's pages with no warning. That happens if a clerk skips a run and then turns back, as in 1, 2, 3, 2, 3, 4, or retakes a run's last page and misses the next run's first, which has the same number. A correction that adds a run with the same numbers can also unplace such images, perhaps the whole volume's, or move a rescan that was made out of order onto the new run.
-
-**A mistyped number that a neighbor bears out is still believed.** If a clerk types 12, 13, 13, 15 for pages 12 to 15, the later "13" is chosen but doubted. But if they miss page 13 and type 12, 13, 15 for pages 12, 14, 15, page 14's picture is taken for page 13, and nothing is doubted. Only an archivist who looks at the images can tell.
-
-**A rescan stays between the pictures that its job lay between.** If a correction puts either on another page, the rescan is kept only where those pictures and its pages' names agree, and is otherwise unplaced. That takes a picture to go by. A rescan still goes by its pages' names if its job's neighbors had no pictures, if the correction unplaces those pictures, or if an earlier release saved it. So do notes of loss, and choices that weren't between one page's pictures. If a correction hands such a page's name to another sheet, as by swapping inserts or relabeling runs, check the list of pages against the history.
-
-Within a volume, a report gets 409 `file_reused` if a file's name is another's, or differs from it only in upper and lower case, letter for letter and in any alphabet. Names are kept, shown and chosen as typed. Nothing else makes two names the same: `a.tif`, `./a.tif` and the full-width `ａ.tif` are three files, ß isn't ss, and two volumes may use the same name.
+Within a volume, a report gets 409 `file_reused` if a file's name is another's, or differs from it only in upper and lower case. Case is compared letter for letter, by Unicode's simple case folding, which doesn't pair the Turkish ı with I, or i with İ. Names are kept, shown and chosen as typed. Nothing else makes two names the same: `a.tif`, `./a.tif` and the full-width `ａ.tif` are three files, ß isn't ss, and two volumes may use the same name.
 
 | Route | Who | What it does |
 |-|-|-|
@@ -130,6 +138,33 @@ Within a volume, a report gets 409 `file_reused` if a file's name is another's, 
 | `DELETE /people/:id` | archivist | Disables the account of someone in a lower role |
 
 "Any" is anyone who has logged in. Reports, rejections, decisions and clearings return the findings. A list of volumes or people that has more to show has a `next`, which you pass back as `?from=`. An error is `{error, message}`. Send an `idempotency-key` header to make a write safe to retry. If the first reply was very large, the retry gets 409 `already_done` in its place.
+
+## Known limits
+
+### What could give a wrong list
+
+The service never looks at an image, so it believes what it's told. None of these raises a doubt.
+
+- **A mistyped number that a neighbor bears out is believed.** If a clerk misses page 13 and types 12, 13, 15 for pages 12, 14 and 15, page 14's image is taken for page 13. Only an archivist who looks at the images can tell, so check those beside a page that was missed.
+- **Where runs share their numbers, an image with no `run` can go on the wrong run.** That happens if a clerk skips a run and then turns back, as in 1, 2, 3, 2, 3, 4, or retakes a run's last page and misses the next run's first, which has the same number. A correction that adds a run with the same numbers can also unplace such images, perhaps the whole volume's, or move a rescan that was made out of order onto the new run. In such a volume, give `run` with every number.
+- **Retaking an insert's page and missing the next isn't noticed,** even if the first try was illegible. The retake is taken for the next page, as it is for any unnumbered pages in a row. Report just one image of each unnumbered page. If it has happened, order a rescan of the page that was missed.
+- **A mistaken choice of an unplaced image ends its doubt for good.** Once another image is chosen for that page, the first is neither in the list nor unplaced. Before closing, look in the volume's list of images for one that an archivist placed and that isn't chosen. If it shows a sheet that the layout lacks, correct the layout and choose the image for the new page.
+- **An image that was cleared as another book's is used if a correction places it.** After a correction that adds pages, look at their images, and order a rescan of any that's wrong.
+- **A note of loss, or a choice that wasn't between one page's images, goes by the page's name.** If an archivist confirms feb 3's only image, and then relabels the runs jan and feb as feb and mar, that image goes to the new feb 3 in place of the right one. A rescan goes by its pages' names too, if its job's neighbors had no images or the correction unplaces those images. After a correction that hands a page's name to another sheet, as by relabeling runs or swapping inserts, check the list of pages against the history. Then choose or order again where it's wrong.
+- **A correction from a stale copy undoes another's.** Each correction replaces the whole layout, even if it's only meant to mend the title, and the later one wins. The history says who corrected a volume and when, but not what the layout was. So read the volume just before you correct it, and keep that copy in case you need to take the correction back.
+- **Two names that the service accepts may be one file on your disk.** It accepts `./a.tif` beside `a.tif`, and `KAPI` beside `kapı`, so a rescan could overwrite an earlier image. Have the scanner give each image a new name, such as a serial number.
+
+### What could block your work
+
+- **A first scan is one report, and can't be undone.** If it's reported for the wrong volume, an archivist has to order a rescan of each page.
+- **A 5,000-page volume whose every page is ordered again gets `volume_full`.** Each order gets its own job, and the orders and rescans fill the history, which holds 10,000 entries. After that, wanted pages can still be noted as lost or given an image that's already there, doubts can be cleared and the volume can be closed, but nothing else can be added. To scan so large a book again, register it anew under another shelf mark.
+- **Renaming a run sets aside its rescans, its notes of loss and most choices,** since pages are known by name. Put the name back to restore them, or choose the unplaced images and note the losses again.
+- **A correction gets 422 if aligning again takes about a second,** as when thousands of rescans each come to lie across thousands of new pages. It changes nothing. If the layout has to change that much, register the book anew.
+- **A dismissed clerk keeps their volumes.** An archivist can find them with `?holder=`, and return them.
+- **A head's account can't be disabled,** even by another head. Give that role to few people. When a head leaves, have them change their password to one that the office keeps.
+- **A forgotten password can't be reset.** An archivist has to add a new account.
+- **An older release may refuse data that a newer one has saved.** Back up the data folder before you upgrade.
+- **Sizes are limited.** A volume has up to 5,000 pages, 50 runs, 500 gaps, 500 inserts and 20,000 images, and a report has up to 10,000 images. Register a larger book as several volumes. Page numbers go from 0 to 1,000,000. A shelf mark has up to 60 characters, the name of a run or an insert 40, and a title or a note 200. A file name has up to 255 bytes.
 
 ## What's proved
 
