@@ -1,6 +1,6 @@
 import ./samples { plain_layout, scan }
 
-fn scanned(pages: PageNumber, text: Str) -> Collation {
+fn collated(pages: PageNumber, text: Str) -> Collation {
   var collation = Collation(plain_layout(pages).pages())
   collation.splice(scan("s", text), 0, collation.pages.size)
   collation
@@ -17,20 +17,20 @@ fn Collation.summary(self) -> Text {
 }
 
 test "a page wants an image if it was missed or is illegible" {
-  expect scanned(5, "1 3? -? 5").summary() == "s1 missed illegible illegible s4"
+  expect collated(5, "1 3? -? 5").summary() == "s1 missed illegible illegible s4"
 }
 
 test "of a page's repeats, the last legible one is chosen" {
-  expect scanned(2, "1 1 1? 2? 2").summary() == "s2 s5"
+  expect collated(2, "1 1 1? 2? 2").summary() == "s2 s5"
 }
 
 test "an image that shows its number is preferred to a later one that doesn't" {
-  collation = scanned(3, "2 1 - 3")
+  collation = collated(3, "2 1 - 3")
   expect collation.places[2] == Place { page: 1 } and collation.summary() == "s2 s1 s4"
 }
 
 test "a rescan fills its own pages, and the earlier images stay" {
-  var collation = scanned(4, "1 2? 4")
+  var collation = collated(4, "1 2? 4")
   collation.splice(scan("r", "- 3"), 1, 3)
   expect collation.summary() == "s1 r1 r2 s3"
   expect collation.images == scan("s", "1 2? 4") + scan("r", "- 3")
@@ -38,20 +38,20 @@ test "a rescan fills its own pages, and the earlier images stay" {
 }
 
 test "a rescan doesn't replace an archivist's choice, or reach outside its pages" {
-  var collation = scanned(4, "1")
+  var collation = collated(4, "1")
   collation.choose(0, 0)
   collation.splice(scan("r", "1 2 3"), 0, 2)
   expect collation.summary() == "s1 r2 missed missed"
 }
 
 test "an image that an archivist moves no longer stands for its old page" {
-  var collation = scanned(2, "1")
+  var collation = collated(2, "1")
   collation.choose(1, 0)
   expect collation.summary() == "missed s1"
 }
 
 test "a page that an illegible image is moved from wants one for the reason that's left" {
-  var collation = scanned(2, "1")
+  var collation = collated(2, "1")
   collation.order_rescan(0)
   collation.splice(scan("r", "1? 1?"), 0, 1)
   collation.choose(1, 1)

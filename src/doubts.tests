@@ -1,40 +1,15 @@
 // Doubts are raised through a volume, so that its history is the real one.
 import error
+import ./actions {
+  choose, claimed, clear_doubts, corrected, find_nothing, lose, order, reject, rescan, scanned,
+  today,
+}
 import ./collation { Image }
 import ./findings
-import ./history { Choice, Clearing, PageNote }
-import ./layout { Gap, Insert, Layout, Note, Page, PageName, PageNumber, Run }
+import ./layout { Insert, Note, Page, Run }
 import ./rescans { Job }
-import ./samples { Sketch, plain_layout, scan }
+import ./samples { Sketch, a, plain_layout, scan, with_gap, with_insert, x1 }
 import ./volume { Description, Report, Status, Volume }
-
-const today = Moment.epoch()
-
-fn scanned(layout: Layout, images: List<Image>) -> Volume {
-  var volume = Volume(Description { shelf_mark: "1", title: "Ledger", layout }, today)
-  volume.lend("bo", today)
-  volume.report_scan(Report { images }, "bo", today)
-  volume
-}
-
-fn rescan(edit volume: Volume, images: List<Image>) {
-  volume.report_rescan(volume.rescans.open[0].number, Report { images }, "bo", today)
-}
-
-fn corrected(take volume: Volume, layout: Layout) -> Volume {
-  volume.correct(Description { ..volume.description, layout }, "ann", today)
-  volume
-}
-
-fn a(number: PageNumber) -> PageName { PageName { part: "a", number } }
-
-fn with_gap(layout: Layout, number: PageNumber) -> Layout {
-  Layout { ..layout, gaps: [Gap { run: "a", first: number, last: number, note: none }] }
-}
-
-fn with_insert(layout: Layout, name: Str, after: PageNumber) -> Layout {
-  Layout { ..layout, inserts: layout.inserts + [Insert { name, after: a(after) }] }
-}
 
 // A volume's doubts, as in "a2=s3 a3~s5 s7 a4?torn".
 fn shown(volume: Volume) -> Text {
@@ -54,7 +29,7 @@ test "an illegible or unnumbered neighbor bears an image out, but not across an 
   five = plain_layout(5)
   expect shown(scanned(five, scan("s", "2? 3"))) == ""
   expect shown(scanned(five, scan("s", "2 - 4"))) == ""
-  expect shown(scanned(with_insert(five, "x", 2), scan("s", "2 3"))) == "a2=s1 a3=s2"
+  expect shown(scanned(with_insert(five, 2), scan("s", "2 3"))) == "a2=s1 a3=s2"
 }
 
 test "the end of the pages only bears out the image at that end of the report" {
@@ -71,18 +46,18 @@ test "an image in another report is no neighbor" {
 test "a choice that moves a neighbor may raise a doubt, or end one" {
   var volume = scanned(plain_layout(6), scan("s", "2? 3 9 6 6?"))
   expect shown(volume) == "a6=s4 s3"
-  volume.choose(Choice { page: a(1), file: "s1" }, "ann", today)
+  choose(edit volume, a(1), "s1")
   expect shown(volume) == "a3=s2 a6=s4 s3"
-  volume.choose(Choice { page: a(5), file: "s3" }, "ann", today)
+  choose(edit volume, a(5), "s3")
   expect shown(volume) == "a3=s2"
 }
 
 test "a rescan's ends are where its job's neighbors are now" {
-  var volume = scanned(with_gap(plain_layout(6), 2), scan("s", "1 5 6"))
+  var volume = scanned(with_gap(plain_layout(6), 2, 2), scan("s", "1 5 6"))
   rescan(edit volume, scan("r", "3"))
   expect shown(volume) == ""
   expect shown(corrected(volume, plain_layout(6))) == "a3=r1"
-  expect shown(corrected(volume, with_gap(plain_layout(6), 4))) == ""
+  expect shown(corrected(volume, with_gap(plain_layout(6), 4, 4))) == ""
 }
 
 type Page6 = Int where 1 <= it <= 6
@@ -94,8 +69,8 @@ test "wherever an archivist moves pictures, no unnumbered one goes unseen beside
   words = List.filled_by(6, at => if is_hidden[at] { "-" } else { "{at + 1}" })
   var volume = scanned(plain_layout(6), scan("s", words.join(" ")))
   for (from, to) in moves.first_items(4) {
-    volume.order_rescan(PageNote { page: a(from), note: "misread" }, "ann", today) catch _ {}
-    volume.choose(Choice { page: a(to), file: "s{from}" }, "ann", today) catch _ {}
+    order(edit volume, a(from)) catch _ {}
+    choose(edit volume, a(to), "s{from}") catch _ {}
   }
 
   // The service vouches for such a picture only if it would still place it there.
@@ -125,7 +100,7 @@ test "repeats come after numbers, and are found within one report" {
   rescan(edit volume, scan("r", "1 2 1 2 3"))
   expect shown(volume) == "a4=s3 a1~r3 a2~r4 a4~s3 a5~s5 s4"
 
-  volume.order_rescan(PageNote { page: a(4), note: "skewed" }, "ann", today)
+  order(edit volume, a(4))
   rescan(edit volume, scan("t", "4"))
   expect shown(volume) == "a1~r3 a2~r4 a5~s5 s4"
 }
@@ -150,10 +125,6 @@ test "a book is never complete while a month that wasn't registered hides anothe
 
 // ## Pages that weren't found
 
-fn find_nothing(edit volume: Volume, remark: Note) {
-  volume.report_rescan(volume.rescans.open[0].number, Report { images: [], remark }, "bo", today)
-}
-
 test "the kinds come in order, and only an empty rescan leaves a page not found" {
   expect shown(scanned(plain_layout(2), [])) == ""
 
@@ -165,38 +136,38 @@ test "the kinds come in order, and only an empty rescan leaves a page not found"
 }
 
 test "a page that a correction adds to a job's stretch hasn't been looked for" {
-  var volume = scanned(with_gap(plain_layout(5), 3), scan("s", "1 5"))
+  var volume = scanned(with_gap(plain_layout(5), 3, 3), scan("s", "1 5"))
   find_nothing(edit volume, "torn")
   expect shown(corrected(volume, plain_layout(5))) == "a2?torn a4?torn"
 }
 
 test "a page is only not found while it's wanted" {
-  var volume = scanned(with_insert(plain_layout(3), "x", 1), scan("s", "1 - 3"))
+  var volume = scanned(with_insert(plain_layout(3), 1), scan("s", "1 - 3"))
   find_nothing(edit volume, "torn")
   expect shown(volume) == "s2 x1?torn a2?torn"
   expect shown(corrected(volume, plain_layout(3))) == ""
 }
 
 test "a rejected page hasn't been looked for, whatever came before its picture" {
-  var volume = scanned(with_insert(plain_layout(3), "x", 1), scan("s", "1 - 3"))
+  var volume = scanned(with_insert(plain_layout(3), 1), scan("s", "1 - 3"))
   find_nothing(edit volume, "torn")
   volume = corrected(volume, plain_layout(3))
-  volume.reject(PageNote { page: a(2), note: "thumb" }, "bo", today)
+  reject(edit volume, a(2))
   expect shown(volume) == "" and volume.status() is :needs_rescans
 }
 
 test "an insert is not found only after the page that it followed, even within one job" {
   four = plain_layout(4)
-  var volume = scanned(with_insert(with_insert(four, "w", 2), "x", 2), scan("s", "1 4"))
+  var volume = scanned(with_insert(with_insert(four, 2, name: "w"), 2), scan("s", "1 4"))
   find_nothing(edit volume, "torn")
-  expect shown(corrected(volume, with_insert(four, "x", 2))) == "a2?torn x1?torn a3?torn"
-  expect shown(corrected(volume, with_insert(four, "x", each(1, 3)))) == "a2?torn a3?torn"
-  expect shown(corrected(volume, with_insert(with_gap(four, 2), "x", 1))) == "a3?torn"
+  expect shown(corrected(volume, with_insert(four, 2))) == "a2?torn x1?torn a3?torn"
+  expect shown(corrected(volume, with_insert(four, each(1, 3)))) == "a2?torn a3?torn"
+  expect shown(corrected(volume, with_insert(with_gap(four, 2, 2), 1))) == "a3?torn"
 }
 
 test "an insert that's moved from a run that's dropped has to be looked for again" {
   run_b = Run { name: "b", first: 1, last: 1 }
-  var volume = scanned(with_insert(plain_layout(1), "x", 1), [])
+  var volume = scanned(with_insert(plain_layout(1), 1), [])
   find_nothing(edit volume, "torn")
   front = Layout { runs: [run_b], inserts: [Insert { name: "x", after: none }] }
   expect shown(corrected(volume, front)) == ""
@@ -204,10 +175,10 @@ test "an insert that's moved from a run that's dropped has to be looked for agai
 
 test "a rescan that was saved without saying which pages are inserts still has its spot" {
   four = plain_layout(4)
-  var volume = scanned(with_insert(with_insert(four, "w", 2), "x", 2), scan("s", "1 4"))
+  var volume = scanned(with_insert(with_insert(four, 2, name: "w"), 2), scan("s", "1 4"))
   find_nothing(edit volume, "torn")
   after = each(1, 2, 3)
-  volume = corrected(volume, with_insert(four, "x", after))
+  volume = corrected(volume, with_insert(four, after))
   var history = copy volume.history
   for edit entry in history {
     if edit entry.event is :scan(saved) {
@@ -220,14 +191,14 @@ test "a rescan that was saved without saying which pages are inserts still has i
 }
 
 test "an insert that's moved back is not found again, unless something was decided meanwhile" {
-  (here, there) = (with_insert(plain_layout(2), "x", 1), with_insert(plain_layout(2), "x", 2))
+  (here, there) = (with_insert(plain_layout(2), 1), with_insert(plain_layout(2), 2))
   var volume = scanned(here, scan("s", "1 2"))
   find_nothing(edit volume, "here")
   volume = corrected(volume, there)
   find_nothing(edit volume, "there")
   expect shown(volume) == "x1?there" and shown(corrected(volume, here)) == "x1?here"
 
-  volume.note_loss(PageNote { page: PageName { part: "x", number: 1 }, note: "torn" }, "ann", today)
+  lose(edit volume, x1)
   expect shown(corrected(volume, here)) == ""
 }
 
@@ -247,20 +218,16 @@ test "a rescan that was saved without its job's pages counts for those between i
 
 // ## Clearing
 
-fn clear_all(edit volume: Volume) {
-  volume.clear(Clearing { doubts: volume.doubts(), note: "looked" }, "ann", today)
-}
-
 test "a number stays cleared for its file on its page, and on no other" {
   var volume = scanned(plain_layout(3), scan("s", "2"))
-  clear_all(edit volume)
+  clear_doubts(edit volume)
   renamed = corrected(volume, Layout { runs: [Run { name: "b", first: 1, last: 3 }] })
   expect shown(renamed) == "b2=s1" and shown(corrected(renamed, plain_layout(3))) == ""
 }
 
 test "an unplaced file stays cleared, but counts as usual while a correction places it" {
   var volume = scanned(plain_layout(1), scan("s", "1 3"))
-  clear_all(edit volume)
+  clear_doubts(edit volume)
   longer = corrected(volume, plain_layout(4))
   expect shown(longer) == "a3=s2" and shown(corrected(longer, plain_layout(1))) == ""
 }
@@ -352,23 +319,23 @@ fn Model.take_step(edit self, step: Step) {
     :choose(which, image) => {
       page = pick(names, which) else return
       file = pick(@volume.collation.images, image)?.file else return
-      @volume.choose(Choice { page, file }, "ann", today)
+      choose(edit @volume, page, file)
       @forget(page)
     }
     :lose(which) => {
       page = pick(names, which) else return
-      @volume.note_loss(PageNote { page, note: "torn" }, "ann", today)
+      lose(edit @volume, page)
       @forget(page)
     }
     :order(which) => {
       page = pick(names, which) else return
-      @volume.order_rescan(PageNote { page, note: "skewed" }, "ann", today)
+      order(edit @volume, page)
       @forget(page)
     }
     :reject(which) => {
       page = pick(names, which) else return
       of_images = @doubts().filter(doubt => doubt is not :not_found(_))
-      @volume.reject(PageNote { page, note: "thumb" }, "bo", today)
+      reject(edit @volume, page)
       @forget(page)
       expect of_images.all(doubt => @doubts().has(doubt))
     }
@@ -466,9 +433,7 @@ test "the doubts and the status are the model's, after every step" (
   first_scan: Shots,
   steps: List<Step>,
 ) {
-  var volume = Volume(Description { shelf_mark: "1", title: "Ledger", layout: one.layout() }, today)
-  volume.lend("bo", today)
-  var model = Model { volume, other_layout: other.layout() }
+  var model = Model { volume: claimed(one.layout()), other_layout: other.layout() }
   model.report(none, first_scan)
   for step in steps {
     model.take_step(step) catch _ {}  // Some decisions are refused.

@@ -1,32 +1,10 @@
 // Corrections of a layout, made through a volume so that its history is the real one.
 import error
+import ./actions { choose, corrected, lose, order, reject, rescan, scanned, today }
 import ./collation { Lack, Outcome }
-import ./history { Choice, PageNote }
-import ./layout { Gap, Insert, Layout, Note, PageName, PageNumber, PartName, Run }
-import ./samples { Sketch, plain_layout, scan }
-import ./volume { Description, Report, Volume }
-
-const today = Moment.epoch()
-
-fn scanned(layout: Layout, images: List<Image>) -> Volume {
-  var volume = Volume(Description { shelf_mark: "1", title: "Ledger", layout }, today)
-  volume.lend("bo", today)
-  volume.report_scan(Report { images }, "bo", today)
-  volume
-}
-
-fn rescan(edit volume: Volume, images: List<Image>) {
-  volume.report_rescan(volume.rescans.open[0].number, Report { images }, "bo", today)
-}
-
-fn lose(edit volume: Volume, page: PageName) {
-  volume.note_loss(PageNote { page, note: "torn" }, "ann", today)
-}
-
-fn corrected(take volume: Volume, layout: Layout) -> Volume {
-  volume.correct(Description { ..volume.description, layout }, "ann", today)
-  volume
-}
+import ./layout { Insert, Layout, Note, PageName, PageNumber, PartName, Run }
+import ./samples { Sketch, a, plain_layout, scan, with_gap, with_insert, x1 }
+import ./volume { Report, Volume }
 
 // Each page's chosen file, or a dash.
 fn files(collation: Collation) -> Text {
@@ -35,16 +13,6 @@ fn files(collation: Collation) -> Text {
 
 fn files_under(volume: Volume, layout: Layout) -> Text {
   files(corrected(volume, layout).collation)
-}
-
-fn a(number: PageNumber) -> PageName { PageName { part: "a", number } }
-
-fn with_gap(layout: Layout, first: PageNumber, last: PageNumber) -> Layout {
-  Layout { ..layout, gaps: layout.gaps + [Gap { run: "a", first, last, note: none }] }
-}
-
-fn with_insert(layout: Layout, after: PageNumber, pages: PageNumber = 1) -> Layout {
-  Layout { ..layout, inserts: layout.inserts + [Insert { name: "x", after: a(after), pages }] }
 }
 
 // ## A neighbor that's gone
@@ -106,7 +74,7 @@ test "an insert that's moved leaves its own rescan unplaced" {
 
 test "an insert that's moved into a job doesn't settle where an unnumbered image goes" {
   var volume = scanned(with_insert(plain_layout(4), 1), scan("s", "1 4"))
-  lose(edit volume, PageName { part: "x", number: 1 })
+  lose(edit volume, x1)
   rescan(edit volume, scan("r", "-"))
   expect files_under(volume, with_insert(plain_layout(4), 2)) == "s1 - - - s2"
 }
@@ -114,7 +82,7 @@ test "an insert that's moved into a job doesn't settle where an unnumbered image
 test "a neighbor that's moved past an inserted page doesn't take its image along" {
   front: List<Insert> = [Insert { name: "x", after: none }, Insert { name: "y", after: none }]
   var volume = scanned(Layout { ..with_gap(plain_layout(2), 1, 1), inserts: front }, scan("s", "2"))
-  lose(edit volume, PageName { part: "x", number: 1 })
+  lose(edit volume, x1)
   rescan(edit volume, scan("r", "-"))
   moved = with_insert(Layout { ..plain_layout(2), inserts: [front[1]] }, 1, 2)
   expect files_under(volume, moved) == "- - - - s1"
@@ -124,7 +92,7 @@ test "nor does one that's moved as the runs change places" {
   (first, second) = (Run { name: "a", first: 1, last: 1 }, Run { name: "b", first: 2, last: 3 })
   (x, y) = (Insert { name: "x", after: a(1) }, Insert { name: "y", after: a(1) })
   var volume = scanned(Layout { runs: [first, second], inserts: [x, y] }, scan("s", "1 3"))
-  lose(edit volume, PageName { part: "x", number: 1 })
+  lose(edit volume, x1)
   rescan(edit volume, scan("r", "- 2"))
   swapped = Layout { runs: [second, first], inserts: [Insert { ..x, after: none, pages: 2 }, y] }
   expect files_under(volume, swapped) == "- - - s2 s1 -"
@@ -180,13 +148,13 @@ test "so is a picture on an insert that keeps its name as the runs are relabeled
 
 test "that holds if an archivist chose the picture where it lay, but not if a choice carries it" {
   var volume = scanned(with_insert(months("a", "b"), 2), scan("s", "1 2 - 3? 4? 1? 2? 3? 4?"))
-  volume.choose(Choice { page: x1, file: "s3" }, "ann", today)
+  choose(edit volume, x1, "s3")
   rescan(edit volume, scan("r", "3 4 1 2 3 4"))
   inserts: List<Insert> = [Insert { name: "x", after: PageName { part: "c", number: 2 } }]
   expect files_under(volume, Layout { ..months("c", "a"), inserts }) == "s1 s2 s3 - - - - - -"
 
   volume = scanned(with_insert(plain_layout(4), 2), scan("s", "1 2 - 3? 4"))
-  volume.choose(Choice { page: x1, file: "s3" }, "ann", today)
+  choose(edit volume, x1, "s3")
   rescan(edit volume, scan("r", "3"))
   expect files_under(volume, with_insert(plain_layout(4), 4)) == "s1 s2 r1 s5 s3"
 }
@@ -227,7 +195,7 @@ test "a rescan that names its run stays on it when a run with the same numbers i
 
 test "an insert that takes a run's name doesn't get its images, unless they were chosen" {
   var volume = scanned(plain_layout(2), scan("s", "a:1 a:2"))
-  volume.choose(Choice { page: a(2), file: "s2" }, "ann", today)
+  choose(edit volume, a(2), "s2")
   layout = Layout { runs: [], inserts: [Insert { name: "a", after: none, pages: 2 }] }
   expect files_under(volume, layout) == "- s2"
 }
@@ -243,7 +211,7 @@ test "a rescan isn't displaced by an image that was unplaced when it was made" {
 
 test "but it doesn't displace an archivist's choice" {
   var volume = scanned(with_insert(plain_layout(3), 1), scan("s", "1 -? 9"))
-  volume.choose(Choice { page: PageName { part: "x", number: 1 }, file: "s2" }, "ann", today)
+  choose(edit volume, x1, "s2")
   rescan(edit volume, scan("r", "2 - 3"))
   expect files_under(volume, with_insert(plain_layout(3), 2)) == "s1 r1 s2 r3"
 }
@@ -252,8 +220,8 @@ test "but it doesn't displace an archivist's choice" {
 
 test "a choice and an order for a rescan follow their pages to new positions" {
   var volume = scanned(plain_layout(4), scan("s", "1 2 2 3 4"))
-  volume.choose(Choice { page: a(2), file: "s2" }, "ann", today)
-  volume.order_rescan(PageNote { page: a(3), note: "skewed" }, "ann", today)
+  choose(edit volume, a(2), "s2")
+  order(edit volume, a(3))
   collation = corrected(volume, with_insert(plain_layout(4), 1, 2)).collation
   expect files(collation) == "s1 - - s2 - s5" and collation.outcomes[4] == :wanted(:ordered)
 }
@@ -262,10 +230,10 @@ const renamed_run = Layout { runs: [Run { name: "b", first: 1, last: 3 }] }
 
 test "the last choice between a page's pictures wins under any name, even if it's illegible" {
   var volume = scanned(plain_layout(3), scan("s", "1 2? 2 2 3"))
-  volume.choose(Choice { page: a(2), file: "s3" }, "ann", today)
+  choose(edit volume, a(2), "s3")
   volume = corrected(volume, renamed_run)
   expect files(volume.collation) == "s1 s3 s5"
-  volume.choose(Choice { page: PageName { part: "b", number: 2 }, file: "s2" }, "ann", today)
+  choose(edit volume, PageName { part: "b", number: 2 }, "s2")
   volume = corrected(volume, plain_layout(3))
   expect files(volume.collation) == "s1 s2 s5"
 
@@ -276,13 +244,13 @@ test "the last choice between a page's pictures wins under any name, even if it'
 test "it wins among more pictures than a choice records" {
   var volume = scanned(plain_layout(3), scan("s", "1 " + "2 ".repeat(30) + "3"))
   file = each("s2", "s15", "s30")
-  volume.choose(Choice { page: a(2), file }, "ann", today)
+  choose(edit volume, a(2), file)
   expect files_under(volume, renamed_run) == "s1 {file} s32"
 }
 
 test "a choice that moved a picture doesn't make it win on the page that it came from" {
   var volume = scanned(plain_layout(3), scan("s", "1 2 2 3"))
-  volume.choose(Choice { page: a(3), file: "s2" }, "ann", today)
+  choose(edit volume, a(3), "s2")
   expect files_under(volume, renamed_run) == "s1 s3 s4"
 }
 
@@ -290,7 +258,7 @@ test "a choice doesn't take a rescan, or the picture that was preferred to it, t
   var volume = scanned(months("b", "a"), scan("s", "1 2 3 4 1 2 3? 4"))
   rescan(edit volume, scan("r", "3"))
   (file, expected) = each(("r1", "-"), ("s7", "s7"))
-  volume.choose(Choice { page: a(3), file }, "ann", today)
+  choose(edit volume, a(3), file)
   expect files_under(volume, months("a", "c")) == "s1 s2 s3 s4 s5 s6 {expected} s8"
 }
 
@@ -298,17 +266,17 @@ test "a choice doesn't take a rescan, or the picture that was preferred to it, t
 test "a note of loss gives way to an image that a correction puts on its page" {
   (wrong, right) = (with_insert(plain_layout(4), 1), with_insert(plain_layout(4), 3))
   var early = scanned(wrong, scan("s", "1 2 3 - 4")), late = scanned(wrong, scan("s", "1 2"))
-  lose(edit early, PageName { part: "x", number: 1 })
+  lose(edit early, x1)
   expect files_under(early, right) == "s1 s2 s3 s4 s5"
 
-  lose(edit late, PageName { part: "x", number: 1 })
+  lose(edit late, x1)
   rescan(edit late, scan("r", "3 - 4"))
   expect files_under(late, right) == "s1 s2 r1 r2 r3"
 }
 
 test "but not to one that the archivist had set aside" {
   var volume = scanned(plain_layout(2), scan("s", "1 2"))
-  volume.order_rescan(PageNote { page: a(2), note: "from another book" }, "ann", today)
+  order(edit volume, a(2))
   lose(edit volume, a(2))
   expect corrected(volume, plain_layout(3)).collation.outcomes[1] == :lost("torn")
 }
@@ -316,28 +284,26 @@ test "but not to one that the archivist had set aside" {
 test "nor to one that the archivist went on to choose for another page" {
   var volume = scanned(with_insert(plain_layout(4), 2), scan("s", "1 2 - 4"))
   lose(edit volume, a(3))
-  volume.choose(Choice { page: PageName { part: "x", number: 1 }, file: "s3" }, "ann", today)
+  choose(edit volume, x1, "s3")
   expect corrected(volume, with_insert(plain_layout(4), 1)).collation.outcomes[3] == :lost("torn")
 }
 
 test "a page keeps its other image when a choice takes one away" {
   var volume = scanned(with_gap(plain_layout(4), 2, 2), scan("s", "1 2 2 4"))
-  volume.choose(Choice { page: a(3), file: "s3" }, "ann", today)
+  choose(edit volume, a(3), "s3")
   expect files_under(volume, plain_layout(4)) == "s1 s2 s3 s4"
 }
 
 test "unless the archivist had set that one aside" {
   var volume = scanned(plain_layout(3), scan("s", "1 2"))
-  volume.order_rescan(PageNote { page: a(2), note: "from another book" }, "ann", today)
+  order(edit volume, a(2))
   rescan(edit volume, scan("r", "2 -"))
   volume = corrected(volume, with_gap(plain_layout(3), 2, 2))
-  volume.choose(Choice { page: a(3), file: "r1" }, "ann", today)
+  choose(edit volume, a(3), "r1")
   expect files_under(volume, plain_layout(3)) == "s1 - r1"
 }
 
 // ## Notes of loss on an insert
-
-const x1 = PageName { part: "x", number: 1 }
 
 fn outcome_under(volume: Volume, layout: Layout) -> Outcome {
   collation = corrected(volume, layout).collation
@@ -358,7 +324,7 @@ test "a note of loss doesn't follow an insert from the front, or to a run of its
 test "nor does it when a choice takes the image that the moved insert got" {
   var volume = scanned(with_insert(plain_layout(3), 1), scan("s", "1 2 - 3"))
   lose(edit volume, x1)
-  volume.choose(Choice { page: a(3), file: "s3" }, "ann", today)
+  choose(edit volume, a(3), "s3")
   expect outcome_under(volume, with_insert(plain_layout(3), 2)) == :wanted(:missed)
 }
 
@@ -404,7 +370,7 @@ test "each page has the last note that was made with its insert's present `after
       (is_lost, is_ordered) = decisions[at]
       if is_lost {
         note = Note("note {volume.history.size}")
-        volume.note_loss(PageNote { page: page.name, note }, "ann", today)
+        lose(edit volume, page.name, note)
         notes[key] = note
       }
 
@@ -418,14 +384,10 @@ test "each page has the last note that was made with its insert's present `after
 
 // ## Orders
 
-fn order(edit volume: Volume, page: PageName) {
-  volume.order_rescan(PageNote { page, note: "look again" }, "ann", today)
-}
-
 // Page 2 is noted as lost and then ordered, while a wrong insert leaves its image unplaced.
 fn ordered_in_vain(text: Str) -> Volume {
   var volume = scanned(with_insert(plain_layout(3), 1), scan("s", text))
-  lose(edit volume, PageName { part: "x", number: 1 })
+  lose(edit volume, x1)
   lose(edit volume, a(2))
   order(edit volume, a(2))
   volume
@@ -454,7 +416,7 @@ test "an image stays set aside on another page, and when it's back on its own" {
 test "an image that's chosen again is set aside again by the next order, and listed just by that one" {
   var volume = scanned(plain_layout(1), scan("s", "1"))
   order(edit volume, a(1))
-  volume.choose(Choice { page: a(1), file: "s1" }, "ann", today)
+  choose(edit volume, a(1), "s1")
   expect files_under(volume, plain_layout(2)) == "s1 -"
   order(edit volume, a(1))
   expect files_under(volume, plain_layout(2)) == "- -"
@@ -470,7 +432,7 @@ test "of the images that weren't set aside, the usual one is chosen" {
   both = Layout { runs: plain_layout(1).runs + [Run { name: "b", first: 1, last: 1 }] }
   var volume = scanned(both, scan("s", "1"))
   rescan(edit volume, scan("r", "1 1 1"))
-  volume.choose(Choice { page: a(1), file: "r3" }, "ann", today)
+  choose(edit volume, a(1), "r3")
   order(edit volume, a(1))
   expect files_under(volume, plain_layout(1)) == "r2"
 
@@ -490,10 +452,6 @@ test "an order that was saved without its images sets aside all the earlier ones
 }
 
 // ## Rejections
-
-fn reject(edit volume: Volume, page: PageName) {
-  volume.reject(PageNote { page, note: "thumb" }, "bo", today)
-}
 
 test "a note of loss that gave way to a rejected picture holds again when that's off its page" {
   // The picture is placed by moving the insert, or by dropping it.
@@ -530,9 +488,9 @@ test "an illegible picture that was rejected with it doesn't keep the note from 
 // page 2. So when page 1 is back, the service gives it s3.
 fn robbed_of_a_choice(chosen: [Text]) -> Volume {
   var volume = scanned(plain_layout(2), scan("s", "1 1 1 2"))
-  for file in chosen { volume.choose(Choice { page: a(1), file }, "ann", today) }
+  for file in chosen { choose(edit volume, a(1), file) }
   volume = corrected(volume, with_gap(plain_layout(2), 1, 1))
-  volume.choose(Choice { page: a(2), file: chosen[chosen.size - 1] }, "ann", today)
+  choose(edit volume, a(2), chosen[chosen.size - 1])
   corrected(volume, plain_layout(2))
 }
 
@@ -552,7 +510,7 @@ test "nor one that's still on its page, beside the service's choice" {
 
 test "nor one that an archivist chose under another name" {
   var volume = scanned(plain_layout(1), scan("s", "1"))
-  volume.choose(Choice { page: a(1), file: "s1" }, "ann", today)
+  choose(edit volume, a(1), "s1")
   volume = corrected(volume, Layout { runs: [Run { name: "b", first: 1, last: 1 }] })
   expect reject(edit volume, PageName { part: "b", number: 1 }) fails error.Error {
     status: 409,
@@ -562,7 +520,7 @@ test "nor one that an archivist chose under another name" {
 
 test "a rescan may be rejected after an archivist has set aside their own choice" {
   var volume = scanned(plain_layout(1), scan("s", "1"))
-  volume.choose(Choice { page: a(1), file: "s1" }, "ann", today)
+  choose(edit volume, a(1), "s1")
   order(edit volume, a(1))
   rescan(edit volume, scan("r", "1"))
   reject(edit volume, a(1))
@@ -583,10 +541,10 @@ test "a picture that was rejected under another name doesn't stand in for one th
   var volume = scanned(plain_layout(2), scan("s", "1? 1 1 2"))
   reject(edit volume, a(1))
   volume = corrected(volume, renamed)
-  volume.choose(Choice { page: PageName { part: "b", number: 1 }, file: "s3" }, "ann", today)
+  choose(edit volume, PageName { part: "b", number: 1 }, "s3")
   moved = Layout { ..renamed, inserts: [Insert { name: "x", after: none }] }
   volume = corrected(volume, with_gap(Layout { ..moved, runs: plain_layout(2).runs }, 1, 1))
-  volume.choose(Choice { page: x1, file: "s3" }, "ann", today)
+  choose(edit volume, x1, "s3")
   collation = corrected(volume, moved).collation
   expect files(collation) == "s3 - s4" and collation.outcomes[1] == :wanted(:ordered)
 }
@@ -596,7 +554,7 @@ test "a rejected picture doesn't stand in when a choice takes the page's rescan"
   reject(edit volume, a(1))
   rescan(edit volume, scan("r", "1"))
   volume = corrected(volume, with_gap(plain_layout(2), 1, 1))
-  volume.choose(Choice { page: a(2), file: "r1" }, "ann", today)
+  choose(edit volume, a(2), "r1")
   expect files_under(volume, plain_layout(2)) == "- r1"
 }
 
@@ -835,8 +793,7 @@ test "whatever its sheets are called, a picture stays aside or chosen as it was 
         pictures = pictures_on(was, sheet)
         if pictures.size < 2 { continue }
         image = pictures[which % pictures.size]
-        choice = Choice { page: was.pages[sheet].name, file: was.images[image].file }
-        volume.choose(choice, "ann", today)
+        choose(edit volume, was.pages[sheet].name, was.images[image].file)
         _ = set_aside.swap_remove(image)
         chosen[sheet] = [image] + pictures
       }

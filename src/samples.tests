@@ -7,6 +7,27 @@ pub fn plain_layout(last: PageNumber) -> Layout {
   Layout { runs: [Run { name: "a", first: 1, last }] }
 }
 
+// A page of the run "a".
+pub fn a(number: PageNumber) -> PageName { PageName { part: "a", number } }
+
+// The first page of the insert "x".
+pub const x1 = PageName { part: "x", number: 1 }
+
+// Adds a gap to the run "a".
+pub fn with_gap(layout: Layout, first: PageNumber, last: PageNumber) -> Layout {
+  Layout { ..layout, gaps: layout.gaps + [Gap { run: "a", first, last, note: none }] }
+}
+
+// Adds an insert after a page of the run "a".
+pub fn with_insert(
+  layout: Layout,
+  after: PageNumber,
+  pages: PageNumber = 1,
+  name: Str = "x",
+) -> Layout {
+  Layout { ..layout, inserts: layout.inserts + [Insert { name, after: a(after), pages }] }
+}
+
 // Reads a scan such as "1 2? - jan:4", where a dash has no number, a question mark is illegible and
 // "jan" is the run that the clerk gave. The files are called "{batch}1", "{batch}2" and so on.
 pub fn scan(batch: Str, text: Str) -> List<Image> {

@@ -1,24 +1,13 @@
 // These tests break `State.rules` on purpose. The routes never do, so nothing else would notice if
 // a rule were weakened or removed.
 import ./access { Role }
+import ./actions { description, scanned, today }
 import ./history { Choice, Clearing, PageNote }
-import ./layout { PageName, PageNumber }
-import ./samples { plain_layout, scan }
+import ./samples { a, plain_layout, scan }
 import ./volume { Description, Report }
 
-const today = Moment.epoch()
-
-fn description(pages: PageNumber) -> Description {
-  Description { shelf_mark: "1", title: "Ledger", layout: plain_layout(pages) }
-}
-
 // A volume of two pages, which Bo has claimed and scanned.
-fn scanned(text: Str) -> Volume {
-  var volume = Volume(description(2), today)
-  volume.lend("bo", today)
-  volume.report_scan(Report { images: scan("s", text) }, "bo", today)
-  volume
-}
+fn ledger(text: Str) -> Volume { scanned(plain_layout(2), scan("s", text)) }
 
 // Whether the rules let this person make this edit, to a State that has the volume under "v". Ann
 // is an archivist, and the others are clerks.
@@ -42,45 +31,45 @@ fn who_may(volume: Volume, make_edit: fn(edit Volume) fails error.Error) -> Text
 }
 
 test "only an archivist registers, decides, corrects or closes" {
-  page = PageName { part: "a", number: 2 }
+  page = a(2)
   note = PageNote { page, note: "torn" }
-  expect who_may(scanned("1"), it => it.note_loss(note, "", today)) == "ann"
-  expect who_may(scanned("1 2"), it => it.order_rescan(note, "", today)) == "ann"
-  expect who_may(scanned("1 2?"), it => it.choose(Choice { page, file: "s2" }, "", today)) == "ann"
-  expect who_may(scanned("1"), it => it.correct(description(1), "", today)) == "ann"
-  expect who_may(scanned("1"), it => it.correct(description(2), "", today)) == "ann"
-  expect who_may(scanned("1 2"), it => it.close("", today)) == "ann"
+  expect who_may(ledger("1"), it => it.note_loss(note, "", today)) == "ann"
+  expect who_may(ledger("1 2"), it => it.order_rescan(note, "", today)) == "ann"
+  expect who_may(ledger("1 2?"), it => it.choose(Choice { page, file: "s2" }, "", today)) == "ann"
+  expect who_may(ledger("1"), it => it.correct(description(plain_layout(1)), "", today)) == "ann"
+  expect who_may(ledger("1"), it => it.correct(description(plain_layout(2)), "", today)) == "ann"
+  expect who_may(ledger("1 2"), it => it.close("", today)) == "ann"
 
-  another = Volume(Description { ..description(1), shelf_mark: "2" }, today)
-  expect is_allowed("ann", scanned("1"), state => state.save("w", another))
-  expect not is_allowed("bo", scanned("1"), state => state.save("w", another))
+  another = Volume(Description { ..description(plain_layout(1)), shelf_mark: "2" }, today)
+  expect is_allowed("ann", ledger("1"), state => state.save("w", another))
+  expect not is_allowed("bo", ledger("1"), state => state.save("w", another))
 }
 
 test "only an archivist clears a doubt" {
-  volume = scanned("1 2 9")
+  volume = ledger("1 2 9")
   clearing = Clearing { doubts: volume.doubts(), note: "a cover" }
   expect who_may(volume, it => it.clear(clearing, "", today)) == "ann"
 }
 
 test "only a volume's clerk adds images, and no other clerk takes it from them" {
   report = Report { images: scan("r", "2") }
-  expect who_may(scanned("1"), it => it.report_rescan(1, report, "bo", today)) == "bo"
-  expect who_may(scanned("1"), it => it.shelve(today)) == "ann bo"
-  expect who_may(scanned("1"), it => {
+  expect who_may(ledger("1"), it => it.report_rescan(1, report, "bo", today)) == "bo"
+  expect who_may(ledger("1"), it => it.shelve(today)) == "ann bo"
+  expect who_may(ledger("1"), it => {
     it.shelve(today)
     it.lend("cy", today)
   }) == ""
 }
 
 test "only a volume's clerk rejects a picture" {
-  note = PageNote { page: PageName { part: "a", number: 2 }, note: "thumb" }
-  expect who_may(scanned("1 2"), it => it.reject(note, "bo", today)) == "bo"
+  note = PageNote { page: a(2), note: "thumb" }
+  expect who_may(ledger("1 2"), it => it.reject(note, "bo", today)) == "bo"
 }
 
 test "a rejection doesn't undo an archivist's choice or note of loss" {
-  page = PageName { part: "a", number: 2 }
+  page = a(2)
   note = PageNote { page, note: "thumb" }
-  var decided = scanned("1 2?")
+  var decided = ledger("1 2?")
   if each(true, false) {
     decided.choose(Choice { page, file: "s2" }, "ann", today)
   } else {
@@ -100,33 +89,33 @@ test "a rejection doesn't undo an archivist's choice or note of loss" {
 }
 
 test "nobody deletes an image or a volume, or changes a closed one" {
-  expect not is_allowed("ann", scanned("1 2"), state => state.save("v", scanned("1 1")))
-  expect not is_allowed("ann", scanned("1"), state => {
+  expect not is_allowed("ann", ledger("1 2"), state => state.save("v", ledger("1 1")))
+  expect not is_allowed("ann", ledger("1"), state => {
     state.volumes.remove("v")
     state.cards.remove("v")
   })
 
-  var closed = scanned("1 2"), reopened = scanned("1 2")
+  var closed = ledger("1 2"), reopened = ledger("1 2")
   closed.close("ann", today)
   expect not is_allowed("ann", closed, state => state.save("v", reopened))
 }
 
 test "a volume isn't saved without its card" {
-  var volume = scanned("1")
+  var volume = ledger("1")
   volume.shelve(today)
-  expect not is_allowed("ann", scanned("1"), state => state.volumes.put("v", volume))
+  expect not is_allowed("ann", ledger("1"), state => state.volumes.put("v", volume))
 }
 
 test "a card isn't changed or removed without its volume" {
-  card = scanned("1 2").card()
-  expect not is_allowed("ann", scanned("1"), state => state.cards.put("v", card))
-  expect not is_allowed("ann", scanned("1"), state => state.cards.remove("v"))
+  card = ledger("1 2").card()
+  expect not is_allowed("ann", ledger("1"), state => state.cards.put("v", card))
+  expect not is_allowed("ann", ledger("1"), state => state.cards.remove("v"))
 }
 
 // ## Cards from an earlier release
 
 test "a volume that now needs an archivist doesn't hold up those that wait for a clerk" {
-  var stuck = scanned("1")
+  var stuck = ledger("1")
   stuck.report_rescan(1, Report { images: [] }, "bo", today)
   stuck.shelve(today)
 
@@ -136,7 +125,10 @@ test "a volume that now needs an archivist doesn't hold up those that wait for a
   var alone = copy before
   expect alone.longest_waiting() is none
 
-  before.save("w", Volume(Description { ..description(1), shelf_mark: "2" }, today + 1h))
+  before.save(
+    "w",
+    Volume(Description { ..description(plain_layout(1)), shelf_mark: "2" }, today + 1h),
+  )
   var after = copy before, tx = saved_state.fake_tx("cy", today, Role.clerk.rank)
   expect after.longest_waiting() == "w"
   expect after.cards.get("v")?.status == :needs_archivist
