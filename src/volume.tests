@@ -1,21 +1,11 @@
 import server/saved_state
 import ./access { Role }
+import ./actions {
+  choose, claimed, clear_doubts, corrected, description, lose, order, reject, scanned, today,
+}
 import ./layout { Gap, Insert, Page, PageNumber, Run }
-import ./samples { Sketch, plain_layout, scan }
+import ./samples { Sketch, a, plain_layout, scan }
 import ./state { State }
-
-const today = Moment.epoch()
-
-fn claimed(layout: Layout) -> Volume {
-  var volume = Volume(Description { shelf_mark: "1", title: "Ledger", layout }, today)
-  volume.lend("bo", today)
-  volume
-}
-
-fn Volume.clear_doubts(edit self) {
-  doubts = @doubts()
-  if not doubts.is_empty() { @clear(Clearing { doubts, note: "looked" }, "ann", today) }
-}
 
 // ## A careless clerk, who is honest about the numbers
 
@@ -69,7 +59,7 @@ test "after one round of good rescans, every page has a legible image that reall
     volume.report_rescan(job.number, Report { images }, "bo", today)
   }
 
-  volume.clear_doubts()
+  clear_doubts(edit volume)
   volume.close("ann", today)
   for at, page in pages {
     file = volume.collation.chosen_file(at) else panic("nothing was noted as lost")
@@ -82,13 +72,27 @@ test "after one round of good rescans, every page has a legible image that reall
 type Number = Int where 1 <= it <= 5
 type Shots = List<(Number?, Bool)> where it.size <= 6
 
+// Up to five numbered pages, and perhaps an insert, which is at the front if its spot is 0.
+type BookletSpot = Int where 0 <= it <= 5
+data Booklet { last: Number, spot: BookletSpot? = none }
+
+fn Booklet.layout(self) -> Layout {
+  spot = @spot else return plain_layout(@last)
+  after: PageName? = if spot == 0 { none } else { a(min(spot, @last)) }
+  Layout { ..plain_layout(@last), inserts: [Insert { name: "x", after }] }
+}
+
+// A step picks its page by position, so it has one under any layout.
 type Step =
   | report(Shots)
-  | choose(Number, u8)
-  | lose(Number)
-  | order(Number)
-  | reject(Number)
-  | resize(Number)
+  | choose(page: u8, image: u8)
+  | lose(page: u8)
+  | order(page: u8)
+  | reject(page: u8)
+  | correct(Booklet)
+
+fn Volume.picked(self, page: u8) -> Size { page % @collation.pages.size }
+fn Volume.picked_name(self, page: u8) -> PageName { @collation.pages[@picked(page)].name }
 
 fn Volume.take_step(edit self, step: Step) {
   match step {
@@ -105,107 +109,75 @@ fn Volume.take_step(edit self, step: Step) {
         @report_scan(Report { images }, "bo", today)
       }
     }
-    :choose(number, image) =>
-      @choose(Choice { page: name(number), file: "{image % 8}" }, "ann", today)
-    :lose(number) => @note_loss(note_on(number), "ann", today)
-    :order(number) => @order_rescan(note_on(number), "ann", today)
-    :reject(number) => @reject(note_on(number), "bo", today)
-    :resize(last) =>
-      @correct(Description { ..@description, layout: plain_layout(last) }, "ann", today)
+    :choose(page, image) => choose(edit self, @picked_name(page), "{image % 8}")
+    :lose(page) => lose(edit self, @picked_name(page), Note("note {@history.size}"))
+    :order(page) => order(edit self, @picked_name(page))
+    :reject(page) => reject(edit self, @picked_name(page))
+    :correct(booklet) => @correct(description(booklet.layout()), "ann", today)
   }
 }
 
-fn name(number: PageNumber) -> PageName { PageName { part: "a", number } }
-fn note_on(number: PageNumber) -> PageNote { PageNote { page: name(number), note: "torn" } }
-
-test "a mistaken correction can always be taken back" (steps: List<Step>, wrong: Number) {
-  var volume = claimed(plain_layout(5))
-
+fn after_steps(take volume: Volume, steps: [Step]) -> Volume {
   // Many steps are refused.
   for step in steps {
     volume.take_step(step) catch _ {}
   }
 
-  before = copy volume
-  volume.take_step(:resize(wrong))
-  volume.correct(before.description, "ann", today)
-  expect volume.collation == before.collation
+  volume
 }
 
-test "so can one that changes the runs, gaps and inserts" (
-  right: Sketch,
-  wrong: Sketch,
-  steps: List<Step>,
-) {
-  var volume = claimed(right.layout())
-  for step in steps {
-    volume.take_step(step) catch _ {}
-  }
-
-  before = copy volume
-  volume.correct(Description { ..before.description, layout: wrong.layout() }, "ann", today)
-  expect volume.collation.pages == wrong.layout().pages()
-  volume.correct(before.description, "ann", today)
-  expect volume.collation == before.collation
-}
-
-// ## Decisions among corrections
-
-// Up to three numbered pages, and perhaps an insert, which is at the front if its spot is 0.
-type Few = Int where 0 <= it <= 3
-data Booklet { last: Few, spot: Few? }
-
-fn Booklet.layout(self) -> Layout {
-  last = max(@last, 1)
-  spot = @spot else return plain_layout(last)
-  after: PageName? = if spot == 0 { none } else { name(min(spot, last)) }
-  Layout { ..plain_layout(last), inserts: [Insert { name: "x", after }] }
-}
-
-type Act = report(Shots) | choose(Few, u8) | lose(Few) | order(Few) | reject(Few) | correct(Booklet)
-
-// Page 0 is the insert's.
-fn booklet_page(number: Few) -> PageName {
-  if number == 0 { PageName { part: "x", number: 1 } } else { name(number) }
-}
-
-fn Volume.act(edit self, act: Act) {
-  note = Note("note {@history.size}")
-  match act {
-    :report(shots) => @take_step(:report(shots))
-    :choose(page, image) =>
-      @choose(Choice { page: booklet_page(page), file: "{image % 8}" }, "ann", today)
-    :lose(page) => @note_loss(PageNote { page: booklet_page(page), note }, "ann", today)
-    :order(page) => @order_rescan(PageNote { page: booklet_page(page), note }, "ann", today)
-    :reject(page) => @reject(PageNote { page: booklet_page(page), note }, "bo", today)
-    :correct(booklet) =>
-      @correct(Description { ..@description, layout: booklet.layout() }, "ann", today)
-  }
-}
-
+// A booklet whose first scan was 1, an image with no number, and 3.
 fn begun(booklet: Booklet) -> Volume {
   var volume = claimed(booklet.layout())
   volume.take_step(:report([(1, true), (none, true), (3, true)]))
   volume
 }
 
+fn expect_taken_back(volume: Volume, wrong: Layout) {
+  mistaken = corrected(volume, wrong)
+  expect mistaken.collation.pages == wrong.pages()
+  expect corrected(mistaken, volume.description.layout).collation == volume.collation
+}
+
+test "a mistaken correction of a run's length can be taken back" (
+  steps: List<Step>,
+  wrong: Number,
+) {
+  expect_taken_back(after_steps(claimed(plain_layout(5)), steps), plain_layout(wrong))
+}
+
+test "a mistaken correction of the runs, gaps and inserts can be taken back" (
+  right: Sketch,
+  wrong: Sketch,
+  steps: List<Step>,
+) {
+  expect_taken_back(after_steps(claimed(right.layout()), steps), wrong.layout())
+}
+
+test "after any decisions and corrections, one more correction can be taken back" (
+  booklet: Booklet,
+  steps: List<Step>,
+  wrong: Booklet,
+) {
+  expect_taken_back(after_steps(begun(booklet), steps), wrong.layout())
+}
+
 test "an order or a rejection sets aside just its page's images, until one is chosen again" (
   booklet: Booklet,
-  acts: List<Act>,
+  steps: List<Step>,
 ) {
   var volume = begun(booklet), set_aside = Set<Int>()
-  for act in acts {
-    volume.act(act) catch _ { continue }
+  for step in steps {
+    volume.take_step(step) catch _ { continue }
     collation = volume.collation
     for image, place in collation.places {
       page = place?.page else continue
-      on = collation.pages[page].name
       is_chosen = collation.outcomes[page] == :chosen(image)
-      if act is :order(number) | :reject(number) and booklet_page(number) == on {
+      if step is :order(which) | :reject(which) and volume.picked(which) == page {
         set_aside.add(image)
       }
 
-      if act is :choose(number, _) and booklet_page(number) == on and is_chosen {
+      if step is :choose(which, _) and volume.picked(which) == page and is_chosen {
         _ = set_aside.swap_remove(image)
       }
 
@@ -218,40 +190,22 @@ test "an order or a rejection sets aside just its page's images, until one is ch
   }
 }
 
-test "after any decisions and corrections, one more correction can be taken back" (
-  booklet: Booklet,
-  acts: List<Act>,
-  wrong: Booklet,
-) {
-  var volume = begun(booklet)
-  for act in acts {
-    volume.act(act) catch _ {}
-  }
-
-  before = copy volume
-  volume.act(:correct(wrong))
-  volume.correct(before.description, "ann", today)
-  expect volume.collation == before.collation
-}
-
 test "under any layout, a rejection spares other pictures' pages, and those an archivist settled" (
   booklet: Booklet,
-  acts: List<Act>,
+  steps: List<Step>,
   other: Booklet,
 ) {
   var volume = begun(booklet)
-  for act in acts {
-    volume.act(act) catch _ { continue }
-    :reject(number) = act else continue
+  for step in steps {
+    volume.take_step(step) catch _ { continue }
+    :reject(which) = step else continue
     (history, images) = (volume.history, volume.collation.images)
     before = replay(other.layout().pages(), history[..history.size - 1], images)
     after = replay(other.layout().pages(), history, images)
-    rejected = volume.collation.images_on(
-      volume.collation.find_page(booklet_page(number)) else panic("it was rejected")
-    )
+    rejected = volume.collation.images_on(volume.picked(which))
     for at, page in before.pages {
       has_picture = before.chosen_image(at) is some(image) and rejected.has(image)
-      if (page.name != booklet_page(number) and not has_picture) or before.is_decided(at) {
+      if (page.name != volume.picked_name(which) and not has_picture) or before.is_decided(at) {
         expect after.outcomes[at] == before.outcomes[at]
       }
     }
@@ -291,11 +245,11 @@ test "a volume that was saved with clashing names can be finished" {
   volume.report_scan(report_of(["a", "b"]), "bo", today)
   volume.collation = replay(volume.collation.pages, volume.history, report_of(["a", "A"]).images)
 
-  volume.choose(Choice { page: name(1), file: "A" }, "ann", today)
-  volume.choose(Choice { page: name(2), file: "a" }, "ann", today)
+  choose(edit volume, a(1), "A")
+  choose(edit volume, a(2), "a")
   volume.take_step(:report([(3, true)]))
-  volume.take_step(:resize(2))
-  volume.clear_doubts()
+  volume = corrected(volume, plain_layout(2))
+  clear_doubts(edit volume)
   volume.close("ann", today)
   expect volume.collation.chosen_file(0) == "A" and volume.collation.chosen_file(1) == "a"
 }
@@ -303,8 +257,7 @@ test "a volume that was saved with clashing names can be finished" {
 // ## Old volumes
 
 test "a volume that closed before there were doubts has none" {
-  var volume = claimed(plain_layout(1))
-  volume.report_scan(Report { images: scan("s", "1 9") }, "bo", today)
+  var volume = scanned(plain_layout(1), scan("s", "1 9"))
   volume.stage = :closed
   expect volume.doubts() == [] and volume.status() is :closed
 }
@@ -333,39 +286,29 @@ fn reopened(volume: Volume) -> Volume {
 }
 
 fn renamed(take volume: Volume, last: PageNumber) -> Volume {
-  layout = Layout { runs: [Run { name: "b", first: 1, last }] }
-  volume.correct(Description { ..volume.description, layout }, "ann", today)
-  volume
-}
-
-fn scanned(last: PageNumber, text: Str) -> Volume {
-  var volume = claimed(plain_layout(last))
-  volume.report_scan(Report { images: scan("s", text) }, "bo", today)
-  volume
+  corrected(volume, Layout { runs: [Run { name: "b", first: 1, last }] })
 }
 
 test "a choice that was saved without its page's images outlasts a rename" {
-  var volume = scanned(2, "1 1 1 2")
-  if each(false, true) {
-    volume.choose(Choice { page: name(1), file: "s2" }, "ann", today)
-  }
+  var volume = scanned(plain_layout(2), scan("s", "1 1 1 2"))
+  if each(false, true) { choose(edit volume, a(1), "s2") }
 
-  volume.choose(Choice { page: name(1), file: "s1" }, "ann", today)
+  choose(edit volume, a(1), "s1")
   expect renamed(reopened(volume), 2).collation.chosen_file(0) == "s1"
 }
 
 test "so does a saved order that didn't list a picture for the second time" {
-  var volume = scanned(1, "1")
-  volume.take_step(:order(1))
-  volume.choose(Choice { page: name(1), file: "s1" }, "ann", today)
-  volume.take_step(:order(1))
+  var volume = scanned(plain_layout(1), scan("s", "1"))
+  order(edit volume, a(1))
+  choose(edit volume, a(1), "s1")
+  order(edit volume, a(1))
   expect renamed(reopened(volume), 1).collation.outcomes == [:wanted(:ordered)]
 }
 
 test "a picture that an earlier release brought back is set aside again, unless it has closed" {
-  var volume = scanned(2, "1 2")
+  var volume = scanned(plain_layout(2), scan("s", "1 2"))
   spoiled = renamed(volume, 2).collation
-  volume.take_step(:reject(2))
+  reject(edit volume, a(2))
   volume = renamed(volume, 2)
   volume.collation = spoiled
   volume.rescans.withdraw_all()
@@ -389,15 +332,9 @@ test "a picture that an earlier release brought back is set aside again, unless 
 
 test "filling in a saved history changes no page, even when it's worked through again" (
   booklet: Booklet,
-  acts: List<Act>,
+  steps: List<Step>,
 ) {
-  var volume = begun(booklet)
-  for act in acts {
-    if act is not :correct(_) {
-      volume.act(act) catch _ {}
-    }
-  }
-
+  volume = after_steps(begun(booklet), steps.filter(step => step is not :correct(_)))
   now = reopened(volume)
   expect now.collation == volume.collation
   expect replay(booklet.layout().pages(), now.history, now.collation.images) == volume.collation
@@ -406,23 +343,21 @@ test "filling in a saved history changes no page, even when it's worked through 
 // ## Limits
 
 test "a volume whose history is full can still be settled, cleared and closed" {
-  var volume = claimed(plain_layout(2))
-  volume.report_scan(Report { images: scan("s", "1 9") }, "bo", today)
+  var volume = scanned(plain_layout(2), scan("s", "1 9"))
   while volume.history.size < 10_000 { volume.take_step(:report([])) }
 
-  for step in [Step.report([]), :order(1), :reject(1), :resize(3)] {
+  for step in [Step.report([]), :order(0), :reject(0), :correct(Booklet { last: 3 })] {
     expect volume.take_step(step) fails error.Error { status: 409, .. }
   }
 
-  volume.take_step(:lose(2))
+  lose(edit volume, a(2))
   expect volume.status() is :needs_archivist
-  volume.clear_doubts()
+  clear_doubts(edit volume)
   volume.close("ann", today)
 }
 
 test "a volume holds 20,000 images" {
-  var volume = claimed(plain_layout(1))
-  volume.report_scan(Report { images: scan("s", "1? ".repeat(10_000)) }, "bo", today)
+  var volume = scanned(plain_layout(1), scan("s", "1? ".repeat(10_000)))
   volume.report_rescan(1, Report { images: scan("r", "1? ".repeat(10_000)) }, "bo", today)
   one_more = Report { images: scan("t", "1") }
   expect volume.report_rescan(2, one_more, "bo", today) fails error.Error { status: 409, .. }
