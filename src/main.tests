@@ -1,66 +1,18 @@
 // These tests run the real server on a simulated network, disk and clock.
-import json
 import tasks
 import server/access_test { Customer }
 import server/request_search
 import server/scenarios { Reply, TestClient, anonymous, as_user, kill, start, wait }
-import ./collation { Image }
-import ./history
-import ./layout { Insert, Layout, PageName, PageNumber, Run }
-import ./page_list { PageList }
-import ./samples
-import ./volume
+import ./layout { PageNumber }
+import ./scenes/helpers {
+  choice, claimed, clear_the_doubt, clearing, description, expect_doubts, hire, id_of,
+  inserts_after, jobs, listed, listed_under, log_in, not_found_doubt, note_on, number_doubt,
+  one_run, page, person, receipt_after, refusal, register, repeated_doubt, report, runs, scanned,
+  try_login, unplaced_doubt, with_gaps,
+}
 
 fn with_server(scene: fn()) {
   scenarios.run(main, settings: ["HEAD_NAME=head", "HEAD_PASSWORD=head password"], scene)
-}
-
-fn try_login(name: Str, password: Str) -> Reply {
-  anonymous().post("/login", json.object().put("name", name).put("password", password).finish())
-}
-
-fn log_in(name: Str) -> TestClient { as_user(name).with_login(try_login(name, "{name} password")) }
-
-fn person(name: Str, role: Str) -> Text {
-  json.object().put("name", name).put("password", "{name} password").put("role", role).finish()
-}
-
-fn hire(name: Str, role: Str) -> TestClient {
-  expect log_in("head").post("/people", person(name, role)).status() == 201
-  log_in(name)
-}
-
-fn id_of(name: Str) -> Text { try_login(name, "{name} password").text_at("id") }
-
-fn description(shelf_mark: Str, layout: Str) -> Text {
-  `{"title":"生产台账","shelf_mark":` + json.quote(shelf_mark) + `,"layout":` + layout + `}`
-}
-
-fn one_run(last: Int) -> Text { `{"runs":[{"name":"a","first":1,"last":` + "{last}" + `}]}` }
-
-// Returns the volume's path.
-fn register(archivist: TestClient, shelf_mark: Str, layout: Str) -> Text {
-  reply = archivist.post("/volumes", description(shelf_mark, layout))
-  expect reply.status() == 201
-  "/volumes/{reply.text_at("id")}"
-}
-
-// The body of a report, from a scan that's written as `samples.scan` reads it.
-fn report(batch: Str, scan: Str) -> Text {
-  json.encode(volume.Report { images: samples.scan(batch, scan) })
-}
-
-// Registers a volume of one run, and has the clerk claim it and report its first scan.
-fn scanned(clerk: TestClient, shelf_mark: Str, pages: Int, scan: Str) -> Text {
-  path = register(log_in("head"), shelf_mark, one_run(pages))
-  expect clerk.post("{path}/claim", "").status() == 200
-  expect clerk.post("{path}/scan", report("s", scan)).status() == 200
-  path
-}
-
-// A page of the run "a", in JSON.
-fn page(number: Int) -> Text {
-  json.object().put("part", "a").put("number", number).finish()
 }
 
 // ## Accounts
@@ -120,13 +72,14 @@ test "an archivist registers a volume once for each idempotency key, even across
 test "a volume's layout gives its expected pages" with scenarios {
   with_server(() => {
     head = log_in("head")
-    layout = `{"runs":[{"name":"a","first":1,"last":9}],"gaps":[{"run":"a","first":2,"last":4}],`
-      + `"inserts":[{"name":"x","after":{"part":"a","number":5},"pages":2}]}`
+    layout =
+      `{"runs":[{"name":"main","first":1,"last":9}],"gaps":[{"run":"main","first":2,"last":4}],`
+        + `"inserts":[{"name":"x","after":{"part":"main","number":5},"pages":2}]}`
     shown = head.get(register(head, "1964-3", layout))
     expect shown.int_at("pages") == 8 and shown.json_at("layout") == layout
 
     refused = head.post("/volumes", description("1964-4", one_run(0)))
-    expect refused.status() == 400 and refused.text_at("error") == "bad_layout"
+    expect refusal(refused) == "400 bad_layout"
     expect refused.text_at("message") == "a run can't end before it begins"
     expect head.get("/volumes/nothing").status() == 404
   })
@@ -137,7 +90,7 @@ test "a shelf mark is registered once, however it's typed" with scenarios {
     head = log_in("head")
     _ = register(head, "A-3", one_run(9))
     again = head.post("/volumes", description(each("A-3", "a-3", " A-3", "Ａ－３"), one_run(9)))
-    expect again.status() == 409 and again.text_at("error") == "shelf_mark_taken"
+    expect refusal(again) == "409 shelf_mark_taken"
   })
 }
 
@@ -210,13 +163,13 @@ test "clerks who claim at the same time never get the same volume" with scenario
 test "a scan shows which pages were missed, repeated or illegible" with scenarios {
   with_server(() => {
     bo = hire("bo", "clerk")
-    path = scanned(bo, "1", 7, "1 - 3 3 5? 6 99")
+    path = scanned(bo, one_run(7), "1 - 3 3 5? 6 99")
     found = bo.get("{path}/findings")
     expect found.text_at("status") == "needs_rescans"
     expect found.json_at("missed") == "[{page(4)},{page(7)}]"
     expect found.json_at("repeated") == "[{page(3)}]"
     expect found.json_at("illegible") == "[{page(5)}]"
-    expect found.json_at("unplaced") == `["s7"]`
+    expect found.json_at("unplaced") == `["7.tif"]`
 
     images = bo.get("{path}/images")
     expect images.json_at("images.1.page") == page(2)
@@ -234,13 +187,13 @@ test "only a volume's clerk reports its first scan, once, with a new name for ea
   with_server(() => {
     (head, bo) = (log_in("head"), hire("bo", "clerk"))
     path = register(head, "1", one_run(2))
-    expect bo.post("{path}/scan", report("s", "1 2")).text_at("error") == "not_yours"
+    expect bo.post("{path}/scan", report("", "1 2")).text_at("error") == "not_yours"
     expect bo.post("{path}/claim", "").status() == 200
-    expect head.post("{path}/scan", report("s", "1 2")).text_at("error") == "not_yours"
+    expect head.post("{path}/scan", report("", "1 2")).text_at("error") == "not_yours"
 
-    twice = report("s", "1 2").replace("s2", "s1")
+    twice = report("", "1 2").replace("2.tif", "1.tif")
     expect bo.post("{path}/scan", twice).text_at("error") == "file_reused"
-    expect bo.post("{path}/scan", report("s", "1 2")).text_at("status") == "complete"
+    expect bo.post("{path}/scan", report("", "1 2")).text_at("status") == "complete"
     expect bo.post("{path}/scan", report("t", "1 2")).text_at("error") == "already_scanned"
 
     expect bo.delete("{path}/claim").status() == 204
@@ -254,17 +207,17 @@ test "only a volume's clerk reports its first scan, once, with a new name for ea
 test "a rescan job is described by its neighbors, and its images are spliced in" with scenarios {
   with_server(() => {
     bo = hire("bo", "clerk")
-    path = scanned(bo, "1", 5, "1 2? 4")
+    path = scanned(bo, one_run(5), "1 2? 4")
     found = bo.get("{path}/findings")
-    expect found.json_at("rescans.0.after") == `{"page":{"part":"a","number":1},"file":"s1"}`
-    expect found.json_at("rescans.0.before") == `{"page":{"part":"a","number":4},"file":"s3"}`
+    expect found.json_at("rescans.0.after") == `{"page":{"part":"main","number":1},"file":"1.tif"}`
+    expect found.json_at("rescans.0.before") == `{"page":{"part":"main","number":4},"file":"3.tif"}`
     expect found.text_at("rescans.0.pages.0.reason") == "illegible"
     expect found.json_at("rescans.0.pages.1.page") == page(3)
     expect not found.json_at("rescans.1").contains("before")
 
     expect bo.post("{path}/rescans/1", report("r", "- 3")).int_at("rescans.size") == 1
     expect bo.post("{path}/rescans/2", report("t", "-")).text_at("status") == "needs_archivist"
-    expect clear_the_doubt(path, "s3").text_at("status") == "complete"
+    expect clear_the_doubt(path, "3.tif").text_at("status") == "complete"
     images = bo.get("{path}/images")
     expect images.int_at("images.size") == 6
     expect images.json_at("images.1.page") == page(2)
@@ -275,25 +228,25 @@ test "a rescan job is described by its neighbors, and its images are spliced in"
 test "a job's neighbor may be an insert, a lost page or another job's page" with scenarios {
   with_server(() => {
     head = log_in("head")
-    path = scanned(head, "1", 14, "2 - 3")
-    layout = with_insert.replace(`"last":4`, `"last":14`)
-    expect head.put(path, description("1", layout)).status() == 200
+    path = scanned(head, one_run(14), "2 - 3")
+    expect head.put(path, description("1", receipt_after(2, last: 14))).status() == 200
     expect head.post("{path}/rescans", note_on(2)).status() == 200
     expect head.post("{path}/losses", note_on(2)).status() == 200
 
     found = head.post("{path}/rescans", note_on(3))
     expect not found.json_at("rescans.0").contains("after")
-    expect found.json_at("rescans.0.before") == `{"page":{"part":"a","number":2}}`
-    expect found.json_at("rescans.1.after") == `{"page":{"part":"x","number":1},"file":"s2"}`
-    expect found.json_at("rescans.1.before") == `{"page":{"part":"a","number":4}}`
-    expect found.json_at("rescans.3.after") == `{"page":{"part":"a","number":13}}`
+    expect found.json_at("rescans.0.before") == `{"page":{"part":"main","number":2}}`
+    expect found.json_at("rescans.1.after")
+      == `{"page":{"part":"receipt","number":1},"file":"2.tif"}`
+    expect found.json_at("rescans.1.before") == `{"page":{"part":"main","number":4}}`
+    expect found.json_at("rescans.3.after") == `{"page":{"part":"main","number":13}}`
   })
 }
 
 test "the pages that a rescan doesn't supply get a new job" with scenarios {
   with_server(() => {
     bo = hire("bo", "clerk")
-    path = scanned(bo, "1", 4, "1 4")
+    path = scanned(bo, one_run(4), "1 4")
     found = bo.post("{path}/rescans/1", report("r", "2 3?"))
     expect found.int_at("rescans.0.job") == 2 and found.int_at("rescans.0.pages.size") == 1
     expect bo.post("{path}/rescans/1", report("t", "3")).text_at("error") == "job_not_open"
@@ -307,8 +260,8 @@ test "the pages that a rescan doesn't supply get a new job" with scenarios {
 test "a rescan can't reuse a file name, or come from a clerk without the volume" with scenarios {
   with_server(() => {
     (bo, cy) = (hire("bo", "clerk"), hire("cy", "clerk"))
-    path = scanned(bo, "1", 1, "1?")
-    expect bo.post("{path}/rescans/1", report("s", "1")).text_at("error") == "file_reused"
+    path = scanned(bo, one_run(1), "1?")
+    expect bo.post("{path}/rescans/1", report("", "1")).text_at("error") == "file_reused"
     expect cy.post("{path}/rescans/1", report("r", "1")).text_at("error") == "not_yours"
 
     expect bo.delete("{path}/claim").status() == 204
@@ -319,22 +272,14 @@ test "a rescan can't reuse a file name, or come from a clerk without the volume"
 
 // ## An archivist's decisions
 
-fn choice(number: Int, file: Str) -> Text {
-  json.encode(history.Choice { page: PageName { part: "a", number }, file })
-}
-
-fn note_on(number: Int) -> Text {
-  json.encode(history.PageNote { page: PageName { part: "a", number }, note: "水渍" })
-}
-
 test "an archivist places an image that the service wouldn't, and notes a loss" with scenarios {
   with_server(() => {
     (head, bo) = (log_in("head"), hire("bo", "clerk"))
-    path = scanned(bo, "1", 4, "1 -? 4")
-    expect bo.post("{path}/choices", choice(3, "s2")).status() == 403
+    path = scanned(bo, one_run(4), "1 -? 4")
+    expect bo.post("{path}/choices", choice(3, "2.tif")).status() == 403
     expect bo.post("{path}/losses", note_on(2)).status() == 403
 
-    found = head.post("{path}/choices", choice(3, "s2"))
+    found = head.post("{path}/choices", choice(3, "2.tif"))
     expect found.json_at("missed") == "[{page(2)}]" and found.int_at("unplaced.size") == 0
     expect found.int_at("rescans.0.job") == 2
     expect head.get("{path}/images").text_at("images.1.placed_by") == "archivist"
@@ -348,8 +293,8 @@ test "an archivist places an image that the service wouldn't, and notes a loss" 
 test "a page whose only image turns out to be another page's is missed" with scenarios {
   with_server(() => {
     head = log_in("head")
-    path = scanned(head, "1", 4, "1 3? 4")
-    found = head.post("{path}/choices", choice(2, "s2"))
+    path = scanned(head, one_run(4), "1 3? 4")
+    found = head.post("{path}/choices", choice(2, "2.tif"))
     expect found.json_at("missed") == "[{page(3)}]" and found.int_at("illegible.size") == 0
     expect found.text_at("rescans.0.pages.0.reason") == "missed"
   })
@@ -358,13 +303,13 @@ test "a page whose only image turns out to be another page's is missed" with sce
 test "an archivist orders a rescan, and may go back to the earlier image" with scenarios {
   with_server(() => {
     (head, bo) = (log_in("head"), hire("bo", "clerk"))
-    path = scanned(bo, "1", 1, "1")
+    path = scanned(bo, one_run(1), "1")
     expect bo.post("{path}/rescans", note_on(1)).status() == 403
     expect head.post("{path}/rescans", note_on(1)).text_at("rescans.0.pages.0.reason") == "ordered"
     expect bo.post("{path}/rescans/1", report("r", "1")).text_at("status") == "complete"
     expect head.get("{path}/images").json_at("images.1.chosen") == "true"
 
-    expect head.post("{path}/choices", choice(1, "s1")).status() == 200
+    expect head.post("{path}/choices", choice(1, "1.tif")).status() == 200
     images = head.get("{path}/images")
     expect images.json_at("images.0.chosen") == "true"
     expect images.json_at("images.1.chosen") == "false"
@@ -374,9 +319,9 @@ test "an archivist orders a rescan, and may go back to the earlier image" with s
 test "a decision that looks like a slip is refused" with scenarios {
   with_server(() => {
     head = log_in("head")
-    path = scanned(head, "1", 2, "1")
-    expect head.post("{path}/choices", choice(2, "s1")).text_at("error") == "image_in_use"
-    expect head.post("{path}/choices", choice(2, "s9")).text_at("error") == "unknown_image"
+    path = scanned(head, one_run(2), "1")
+    expect head.post("{path}/choices", choice(2, "1.tif")).text_at("error") == "image_in_use"
+    expect head.post("{path}/choices", choice(2, "9.tif")).text_at("error") == "unknown_image"
     expect head.post("{path}/losses", note_on(3)).text_at("error") == "unknown_page"
     expect head.post("{path}/losses", note_on(1)).text_at("error") == "page_has_image"
     expect head.post("{path}/rescans", note_on(2)).text_at("error") == "already_wanted"
@@ -388,21 +333,17 @@ test "a decision that looks like a slip is refused" with scenarios {
 
 // ## Correcting a layout
 
-// Four pages, with an insert after the second.
-const with_insert = `{"runs":[{"name":"a","first":1,"last":4}],`
-  + `"inserts":[{"name":"x","after":{"part":"a","number":2}}]}`
-
 test "an insert that turns up in scanning gets its image, and earlier work stands" with scenarios {
   with_server(() => {
     (head, bo) = (log_in("head"), hire("bo", "clerk"))
-    path = scanned(bo, "1", 4, "1? 2 - 3")
-    expect bo.post("{path}/rescans/1", report("r", "-")).json_at("unplaced") == `["s3"]`
+    path = scanned(bo, one_run(4), "1? 2 - 3")
+    expect bo.post("{path}/rescans/1", report("r", "-")).json_at("unplaced") == `["3.tif"]`
     expect head.post("{path}/losses", note_on(4)).status() == 200
 
-    expect bo.put(path, description("1", with_insert)).status() == 403
-    expect head.put(path, description("1", with_insert)).text_at("status") == "complete"
+    expect bo.put(path, description("1", receipt_after(2))).status() == 403
+    expect head.put(path, description("1", receipt_after(2))).text_at("status") == "complete"
     list = head.post("{path}/close", "")
-    expect list.text_at("pages.0.file") == "r1" and list.text_at("pages.2.file") == "s3"
+    expect list.text_at("pages.0.file") == "r1.tif" and list.text_at("pages.2.file") == "3.tif"
     expect list.text_at("pages.4.lost") == "水渍" and list.int_at("unplaced.size") == 0
   })
 }
@@ -410,19 +351,18 @@ test "an insert that turns up in scanning gets its image, and earlier work stand
 test "an insert that's moved has its new place in the final list" with scenarios {
   with_server(() => {
     head = log_in("head")
-    path = scanned(head, "1", 4, "1 2 3 - 4")
-    expect head.put(path, description("1", with_insert)).text_at("status") == "needs_rescans"
-    moved = with_insert.replace(`"number":2`, `"number":3`)
-    expect head.put(path, description("1", moved)).text_at("status") == "complete"
+    path = scanned(head, one_run(4), "1 2 3 - 4")
+    expect head.put(path, description("1", receipt_after(2))).text_at("status") == "needs_rescans"
+    expect head.put(path, description("1", receipt_after(3))).text_at("status") == "complete"
     list = head.post("{path}/close", "")
-    expect list.json_at("pages.3") == `{"page":{"part":"x","number":1},"file":"s4"}`
+    expect list.json_at("pages.3") == `{"page":{"part":"receipt","number":1},"file":"4.tif"}`
   })
 }
 
 test "a rescan stays on its page when its lost neighbor turns out to be a gap" with scenarios {
   with_server(() => {
     head = log_in("head")
-    path = scanned(head, "1", 6, "1 2 5 6")
+    path = scanned(head, one_run(6), "1 2 5 6")
     expect head.post("{path}/losses", note_on(4)).int_at("rescans.0.job") == 2
     found = head.post("{path}/rescans/2", report("r", each("3", "-")))
     expect found.text_at("status") == "complete"
@@ -430,10 +370,9 @@ test "a rescan stays on its page when its lost neighbor turns out to be a gap" w
 
     kill()
     start([])
-    layout = `{"runs":[{"name":"a","first":1,"last":6}],"gaps":[{"run":"a","first":4,"last":4}]}`
-    expect head.put(path, description("1", layout)).text_at("status") == "complete"
+    expect head.put(path, description("1", with_gaps(6, [4]))).text_at("status") == "complete"
     list = head.post("{path}/close", "")
-    expect list.text_at("pages.2.file") == "r1" and list.int_at("unplaced.size") == 0
+    expect list.text_at("pages.2.file") == "r1.tif" and list.int_at("unplaced.size") == 0
   })
 }
 
@@ -441,9 +380,9 @@ test "a correction that gives an unnumbered image two positions takes it off its
     with scenarios {
   with_server(() => {
     head = log_in("head")
-    path = scanned(head, "1", 4, "1 2 - 4")
-    expect head.put(path, description("1", with_insert)).int_at("pages_wanted") == 2
-    expect head.get("{path}/findings").json_at("unplaced") == `["s3"]`
+    path = scanned(head, one_run(4), "1 2 - 4")
+    expect head.put(path, description("1", receipt_after(2))).int_at("pages_wanted") == 2
+    expect head.get("{path}/findings").json_at("unplaced") == `["3.tif"]`
     expect head.put(path, description("1", one_run(4))).text_at("status") == "complete"
   })
 }
@@ -452,7 +391,7 @@ test "correcting the pages withdraws the open jobs, and correcting a shelf mark 
     with scenarios {
   with_server(() => {
     head = log_in("head")
-    path = scanned(head, "1", 3, "2 3")
+    path = scanned(head, one_run(3), "2 3")
     expect head.put(path, description("2", one_run(3))).text_at("shelf_mark") == "2"
     expect head.get("{path}/findings").int_at("rescans.0.job") == 1
     expect head.put(path, description("2", one_run(4))).status() == 200
@@ -467,61 +406,11 @@ test "correcting the pages withdraws the open jobs, and correcting a shelf mark 
 
 // ## Images that name their run
 
-fn runs(spans: [(Str, PageNumber, PageNumber)]) -> Text {
-  json.encode(Layout { runs: spans.map(((name, first, last)) => Run { name, first, last }) })
-}
-
-// The run "main" has four pages, and a receipt follows one of them.
-fn receipt_after(number: PageNumber) -> Text {
-  json.encode(Layout {
-    runs: [Run { name: "main", first: 1, last: 4 }],
-    inserts: [Insert { name: "receipt", after: PageName { part: "main", number } }],
-  })
-}
-
-// Like `report`, but the files are called "{batch}1.tif", "{batch}2.tif" and so on.
-fn tifs(batch: Str, scan: Str) -> Text {
-  images = samples.scan(batch, scan).map(image => Image { ..image, file: "{image.file}.tif" })
-  json.encode(volume.Report { images })
-}
-
-// Has the head archivist register a volume, claim it and report its first scan.
-fn begun(layout: Str, first_scan: Str) -> (TestClient, Text) {
-  head = log_in("head")
-  path = register(head, "1", layout)
-  expect head.post("{path}/claim", "").status() == 200
-  expect head.post("{path}/scan", first_scan).status() == 200
-  (head, path)
-}
-
-// Each page's file, or why it has none.
-fn listed(list: Reply) -> Text {
-  words = json.decode<PageList>(list.body).pages.map(line => {
-    line.file else line.wanted.map(lack => "{lack.name}") else "lost"
-  })
-
-  words.join(" ")
-}
-
-// Each open job's pages, as in "a1 a2, a5".
-fn jobs(found: Reply) -> Text {
-  var shown = List<Text>()
-  for job in 0..found.int_at("rescans.size") {
-    names = List.filled_by(found.int_at("rescans.{job}.pages.size"), at => {
-      name = json.decode<PageName>(found.json_at("rescans.{job}.pages.{at}.page"))
-      "{name.part}{name.number}"
-    })
-
-    shown.push(names.join(" "))
-  }
-
-  shown.join(", ")
-}
-
 test "a clerk who skips a run and turns back puts no image on that run" with scenarios {
   with_server(() => {
     scan = "main:1 main:2 main:3 main:2 main:3 main:4 main:5 main:6 main:7 main:8"
-    (head, path) = begun(runs([("index", 1, 5), ("main", 1, 8)]), tifs("", scan))
+    head = log_in("head")
+    path = scanned(head, runs([("index", 1, 5), ("main", 1, 8)]), scan)
     expect listed(head.get("{path}/pages"))
       == "missed ".repeat(5) + "1.tif 4.tif 5.tif 6.tif 7.tif 8.tif 9.tif 10.tif"
 
@@ -535,7 +424,8 @@ test "a clerk who skips a run and turns back puts no image on that run" with sce
 test "a run keeps its images when another is added, and for as long as it has its name"
     with scenarios {
   with_server(() => {
-    (head, path) = begun(runs([("jan", 1, 6)]), tifs("", "jan:1 jan:2 jan:3 jan:4 jan:5 jan:6"))
+    head = log_in("head")
+    path = scanned(head, runs([("jan", 1, 6)]), "jan:1 jan:2 jan:3 jan:4 jan:5 jan:6")
     both = description("1", runs([("jan", 1, 6), ("feb", 1, 6)]))
     jan_alone = "1.tif 2.tif 3.tif 4.tif 5.tif 6.tif" + " missed".repeat(6)
     expect head.put(path, both).status() == 200
@@ -555,16 +445,17 @@ test "a run keeps its images when another is added, and for as long as it has it
 test "a retake doesn't pass for the next run's page, unless an archivist chooses it"
     with scenarios {
   with_server(() => {
-    scan = tifs("", "jan:1 jan:2 jan:3 jan:3 feb:4 feb:5")
-    (head, path) = begun(runs([("jan", 1, 3), ("feb", 3, 5)]), scan)
+    scan = "jan:1 jan:2 jan:3 jan:3 feb:4 feb:5"
+    head = log_in("head")
+    path = scanned(head, runs([("jan", 1, 3), ("feb", 3, 5)]), scan)
     expect listed(head.get("{path}/pages")) == "1.tif 2.tif 4.tif missed 5.tif 6.tif"
     expect head.get("{path}/findings").json_at("repeated") == `[{"part":"jan","number":3}]`
 
-    found = head.post("{path}/rescans/1", tifs("r", "jan:3"))
+    found = head.post("{path}/rescans/1", report("r", "jan:3"))
     expect found.json_at("unplaced") == `["r1.tif"]`
     expect jobs(found) == "feb3" and found.int_at("rescans.0.job") == 2
 
-    chosen = head.post("{path}/choices", `{"page":{"part":"feb","number":3},"file":"r1.tif"}`)
+    chosen = head.post("{path}/choices", choice(3, "r1.tif", "feb"))
     expect chosen.text_at("status") == "needs_archivist"
     expect clear_the_doubt(path, "4.tif").text_at("status") == "complete"
   })
@@ -573,15 +464,14 @@ test "a retake doesn't pass for the next run's page, unless an archivist chooses
 test "a report is refused whole if a run has no number, or isn't the volume's" with scenarios {
   with_server(() => {
     head = log_in("head")
-    path = register(head, "1", receipt_after(1))
-    expect head.post("{path}/claim", "").status() == 200
+    path = claimed(head, receipt_after(1))
     fault = each(`"number":1,"run":"mar"`, `"number":1,"run":"receipt"`, `"run":"main"`)
-    scan = tifs("", "2 1").replace(`"number":1`, fault)
+    scan = report("", "2 1").replace(`"number":1`, fault)
     expect head.post("{path}/scan", scan).status() == 400
     expect head.get(path).text_at("status") == "needs_scan"
     expect head.get("{path}/images").int_at("images.size") == 0
 
-    expect head.post("{path}/scan", tifs("", "1")).status() == 200
+    expect head.post("{path}/scan", report("", "1")).status() == 200
     expect head.post("{path}/rescans/1", scan.replace(".tif", "r.tif")).status() == 400
     expect head.get("{path}/images").int_at("images.size") == 1
   })
@@ -589,7 +479,8 @@ test "a report is refused whole if a run has no number, or isn't the volume's" w
 
 test "the list of images shows a run just where one was given" with scenarios {
   with_server(() => {
-    (head, path) = begun(receipt_after(1), tifs("", "1 main:9"))
+    head = log_in("head")
+    path = scanned(head, receipt_after(1), "1 main:9")
     images = head.get("{path}/images")
     expect not images.json_at("images.0").contains("run")
     expect images.json_at("images.1")
@@ -599,13 +490,13 @@ test "the list of images shows a run just where one was given" with scenarios {
 
 // ## Orders and notes of loss, through a correction
 
-const receipt_note = `{"page":{"part":"receipt","number":1},"note":"not in the book"}`
-
 test "an order doesn't set aside an image that a correction puts on its page later" with scenarios {
   with_server(() => {
-    (head, path) = begun(receipt_after(1), tifs("", "1 2 3 - 4"))
+    head = log_in("head")
+    path = scanned(head, receipt_after(1), "1 2 3 - 4")
     for decision in ["losses", "rescans", "losses"] {
-      expect head.post("{path}/{decision}", receipt_note).json_at("unplaced") == `["4.tif"]`
+      expect head.post("{path}/{decision}", note_on(1, "receipt")).json_at("unplaced")
+        == `["4.tif"]`
     }
 
     kill()
@@ -618,23 +509,25 @@ test "an order doesn't set aside an image that a correction puts on its page lat
 
 test "an image that an order set aside stays so through a correction" with scenarios {
   with_server(() => {
-    (head, path) = begun(runs([("main", 1, 4)]), tifs("", "1 2 3 4"))
-    order = `{"page":{"part":"main","number":2},"note":"skewed"}`
+    head = log_in("head")
+    path = scanned(head, one_run(4), "1 2 3 4")
+    order = note_on(2)
     expect head.post("{path}/rescans", order).status() == 200
     expect head.get("{path}/history").json_at("history.1.event")
       == `{"type":"rescan_order",` + order[1..]
 
     kill()
     start([])
-    expect head.put(path, description("1", runs([("main", 1, 5)]))).status() == 200
+    expect head.put(path, description("1", one_run(5))).status() == 200
     expect listed(head.get("{path}/pages")) == "1.tif ordered 3.tif 4.tif missed"
   })
 }
 
 test "a note of loss holds only while its insert is where it was looked for" with scenarios {
   with_server(() => {
-    (head, path) = begun(receipt_after(1), tifs("", "1 2 3 4"))
-    expect head.post("{path}/losses", receipt_note).text_at("status") == "complete"
+    head = log_in("head")
+    path = scanned(head, receipt_after(1), "1 2 3 4")
+    expect head.post("{path}/losses", note_on(1, "receipt")).text_at("status") == "complete"
     expect head.put(path, description("1", receipt_after(3))).status() == 200
     expect listed(head.get("{path}/pages")) == "1.tif 2.tif 3.tif missed 4.tif"
     expect head.post("{path}/close", "").status() == 409
@@ -644,12 +537,12 @@ test "a note of loss holds only while its insert is where it was looked for" wit
     expect found.json_at("rescans.0.after.page") == `{"part":"main","number":3}`
     expect found.json_at("rescans.0.before.page") == `{"part":"main","number":4}`
     expect head.get("{path}/history").json_at("history.1.event")
-      == `{"type":"loss",` + receipt_note[1..]
+      == `{"type":"loss",` + note_on(1, "receipt")[1..]
 
     kill()
     start([])
     expect head.put(path, description("1", receipt_after(1))).status() == 200
-    expect head.post("{path}/close", "").text_at("pages.1.lost") == "not in the book"
+    expect head.post("{path}/close", "").text_at("pages.1.lost") == "水渍"
   })
 }
 
@@ -657,13 +550,15 @@ test "a note of loss holds only while its insert is where it was looked for" wit
 
 test "a rescan can't overwrite a picture by a difference of case" with scenarios {
   with_server(() => {
-    (head, path) = begun(runs([("main", 1, 2)]), tifs("", "1").replace("1.tif", "a.tif"))
-    rescan = tifs("", "2")
+    head = log_in("head")
+    path = claimed(head, one_run(2))
+    expect head.post("{path}/scan", report("", "1").replace("1.tif", "a.tif")).status() == 200
+    rescan = report("", "2")
     refused = head.post("{path}/rescans/1", rescan.replace("1.tif", "A.TIF"))
-    expect refused.status() == 409 and refused.text_at("error") == "file_reused"
+    expect refusal(refused) == "409 file_reused"
     expect head.post("{path}/rescans/1", rescan.replace("1.tif", "B.TIF")).status() == 200
 
-    misspelled = `{"page":{"part":"main","number":2},"file":"b.tif"}`
+    misspelled = choice(2, "b.tif")
     expect head.post("{path}/choices", misspelled).text_at("error") == "unknown_image"
     expect listed(head.post("{path}/close", "")) == "a.tif B.TIF"
   })
@@ -671,40 +566,21 @@ test "a rescan can't overwrite a picture by a difference of case" with scenarios
 
 // ## Doubts
 
-fn main_run(last: PageNumber) -> Text { runs([("main", 1, last)]) }
-
-fn main_page(number: Int) -> Text {
-  json.object().put("part", "main").put("number", number).finish()
-}
-
-fn main_choice(number: PageNumber, file: Str) -> Text {
-  json.encode(history.Choice { page: PageName { part: "main", number }, file })
-}
-
-fn number_doubt(number: Int, file: Str) -> Text {
-  `{"kind":"number","page":` + main_page(number) + `,"file":` + json.quote(file) + `}`
-}
-
-fn unplaced_doubt(file: Str) -> Text { `{"kind":"unplaced","file":` + json.quote(file) + `}` }
-
-fn expect_doubts(found: Reply, doubts: [Text]) {
-  expect found.json_at("doubts") == "[{doubts.join(",")}]"
-}
-
 test "a mistyped number is doubted until an archivist chooses the page's image" with scenarios {
   with_server(() => {
-    (head, path) = begun(main_run(4), tifs("", "1 2 2 4"))
+    head = log_in("head")
+    path = scanned(head, one_run(4), "1 2 2 4")
     found = head.get("{path}/findings")
     expect found.text_at("status") == "needs_rescans"
     expect found.json_at("doubts")
       == `[{"kind":"number","page":{"part":"main","number":2},"file":"3.tif"}]`
 
-    expect_doubts(head.post("{path}/rescans/1", tifs("r", "3")), [number_doubt(2, "3.tif")])
+    expect_doubts(head.post("{path}/rescans/1", report("r", "3")), [number_doubt(2, "3.tif")])
     expect head.get("/volumes?status=needs_archivist").int_at("volumes.size") == 1
     refused = head.post("{path}/close", "")
-    expect refused.status() == 409 and refused.text_at("error") == "doubts_open"
+    expect refusal(refused) == "409 doubts_open"
 
-    chosen = head.post("{path}/choices", main_choice(2, "2.tif"))
+    chosen = head.post("{path}/choices", choice(2, "2.tif"))
     expect chosen.text_at("status") == "complete"
     expect listed(head.post("{path}/close", "")) == "1.tif 2.tif r1.tif 4.tif"
   })
@@ -713,7 +589,8 @@ test "a mistyped number is doubted until an archivist chooses the page's image" 
 test "a retake that a neighbor bears out isn't doubted" with scenarios {
   with_server(() => {
     (scan, status) = each(("1 2 2 3 4", "complete"), ("1 3 3 4", "needs_rescans"))
-    (head, path) = begun(main_run(4), tifs("", scan))
+    head = log_in("head")
+    path = scanned(head, one_run(4), scan)
     found = head.get("{path}/findings")
     expect_doubts(found, [])
     expect found.text_at("status") == status
@@ -722,52 +599,55 @@ test "a retake that a neighbor bears out isn't doubted" with scenarios {
 
 test "doubts come and go as the gaps are corrected" with scenarios {
   with_server(() => {
-    gaps = `"gaps":[{"run":"main","first":2,"last":2},{"run":"main","first":4,"last":4}]`
-    with_gaps = main_run(5).replace(`"gaps":[]`, gaps)
-    (head, path) = begun(with_gaps, tifs("", "1 3 5"))
+    head = log_in("head")
+    path = scanned(head, with_gaps(5, [2, 4]), "1 3 5")
     expect head.get(path).text_at("status") == "complete"
-    expect head.put(path, description("1", main_run(5))).status() == 200
+    expect head.put(path, description("1", one_run(5))).status() == 200
     expect_doubts(head.get("{path}/findings"), [number_doubt(3, "2.tif")])
-    expect head.put(path, description("1", with_gaps)).text_at("status") == "complete"
+    expect head.put(path, description("1", with_gaps(5, [2, 4]))).text_at("status") == "complete"
   })
 }
 
 test "an end of its job bears out a rescan's image" with scenarios {
   with_server(() => {
-    (head, path) = begun(main_run(5), tifs("", "1 5"))
-    expect_doubts(head.post("{path}/rescans/1", tifs("r", each("2", "4"))), [])
+    head = log_in("head")
+    path = scanned(head, one_run(5), "1 5")
+    expect_doubts(head.post("{path}/rescans/1", report("r", each("2", "4"))), [])
   })
 }
 
 test "a lone image in the middle of its job is doubted, until it's chosen" with scenarios {
   with_server(() => {
-    (head, path) = begun(main_run(5), tifs("", "1 5"))
-    expect_doubts(head.post("{path}/rescans/1", tifs("r", "3")), [number_doubt(3, "r1.tif")])
-    expect_doubts(head.post("{path}/choices", main_choice(3, "r1.tif")), [])
+    head = log_in("head")
+    path = scanned(head, one_run(5), "1 5")
+    expect_doubts(head.post("{path}/rescans/1", report("r", "3")), [number_doubt(3, "r1.tif")])
+    expect_doubts(head.post("{path}/choices", choice(3, "r1.tif")), [])
   })
 }
 
 test "an unplaced image is doubted, legible or not" with scenarios {
   with_server(() => {
-    (head, path) = begun(main_run(1), tifs("", "1 9? 8"))
+    head = log_in("head")
+    path = scanned(head, one_run(1), "1 9? 8")
     expect_doubts(head.get("{path}/findings"), [unplaced_doubt("2.tif"), unplaced_doubt("3.tif")])
   })
 }
 
-const receipt_not_found = `{"kind":"not_found","page":{"part":"receipt","number":1}}`
-
 test "an insert is not found only where the clerk looked" with scenarios {
   with_server(() => {
-    (head, path) = begun(receipt_after(1), tifs("", "1 2 3 4"))
-    expect_doubts(head.post("{path}/rescans/1", `{"images":[]}`), [receipt_not_found])
+    head = log_in("head")
+    path = scanned(head, receipt_after(1), "1 2 3 4")
+    expect_doubts(head.post("{path}/rescans/1", `{"images":[]}`), [
+      not_found_doubt(1, part: "receipt"),
+    ])
 
     expect head.put(path, description("1", receipt_after(3))).text_at("status") == "needs_rescans"
     expect_doubts(head.get("{path}/findings"), [])
     expect head.put(path, description("1", receipt_after(1))).status() == 200
-    expect_doubts(head.get("{path}/findings"), [receipt_not_found])
+    expect_doubts(head.get("{path}/findings"), [not_found_doubt(1, part: "receipt")])
 
-    expect head.post("{path}/losses", receipt_note).status() == 200
-    found = head.post("{path}/rescans", receipt_note)
+    expect head.post("{path}/losses", note_on(1, "receipt")).status() == 200
+    found = head.post("{path}/rescans", note_on(1, "receipt"))
     expect_doubts(found, [])
     expect found.text_at("status") == "needs_rescans"
   })
@@ -775,21 +655,10 @@ test "an insert is not found only where the clerk looked" with scenarios {
 
 // ## Clearing doubts
 
-fn clearing(doubts: [Text], note: Str = "looked") -> Text {
-  `{"doubts":[` + doubts.join(",") + `],"note":` + json.quote(note) + `}`
-}
-
-// Clears a volume's only doubt, which has to be about this file.
-fn clear_the_doubt(path: Str, file: Str) -> Reply {
-  head = log_in("head")
-  found = head.get("{path}/findings")
-  expect found.int_at("doubts.size") == 1 and found.text_at("doubts.0.file") == file
-  head.post("{path}/clearings", clearing([found.json_at("doubts.0")]))
-}
-
 test "one clearing ends both doubts about swapped pages, and changes no image" with scenarios {
   with_server(() => {
-    (head, path) = begun(main_run(4), tifs("", "1 3 2 4"))
+    head = log_in("head")
+    path = scanned(head, one_run(4), "1 3 2 4")
     doubts = [number_doubt(2, "3.tif"), number_doubt(3, "2.tif")]
     expect_doubts(head.get("{path}/findings"), doubts)
 
@@ -802,7 +671,8 @@ test "one clearing ends both doubts about swapped pages, and changes no image" w
 
 test "an archivist clears an unplaced image, which the final list still names" with scenarios {
   with_server(() => {
-    (head, path) = begun(main_run(6), tifs("", "1 2 3 4 5 6 7 8"))
+    head = log_in("head")
+    path = scanned(head, one_run(6), "1 2 3 4 5 6 7 8")
     (seventh, eighth) = (unplaced_doubt("7.tif"), unplaced_doubt("8.tif"))
     expect_doubts(head.get("{path}/findings"), [seventh, eighth])
 
@@ -812,10 +682,10 @@ test "an archivist clears an unplaced image, which the final list still names" w
     }
 
     refused = head.post("{path}/clearings", clearing([seventh, unplaced_doubt("6.tif")]))
-    expect refused.status() == 409 and refused.text_at("error") == "no_such_doubt"
+    expect refusal(refused) == "409 no_such_doubt"
     expect_doubts(head.get("{path}/findings"), [seventh, eighth])
 
-    expect head.put(path, description("1", main_run(7))).status() == 200
+    expect head.put(path, description("1", one_run(7))).status() == 200
     expect_doubts(head.get("{path}/findings"), [eighth])
     body = clearing([eighth], "the next book's cover")
     expect_doubts(head.post("{path}/clearings", body), [])
@@ -830,14 +700,14 @@ test "an archivist clears an unplaced image, which the final list still names" w
 
 test "a clearing outlasts a correction, but doesn't cover a page's next image" with scenarios {
   with_server(() => {
-    (head, path) = begun(main_run(5), tifs("", "1 2 2 4 5"))
+    head = log_in("head")
+    path = scanned(head, one_run(5), "1 2 2 4 5")
     expect_doubts(head.post("{path}/clearings", clearing([number_doubt(2, "3.tif")])), [])
-    expect head.put(path, description("1", main_run(6))).status() == 200
+    expect head.put(path, description("1", one_run(6))).status() == 200
     expect_doubts(head.get("{path}/findings"), [])
 
-    order = `{"page":` + main_page(2) + `,"note":"skewed"}`
-    job = head.post("{path}/rescans", order).int_at("rescans.0.job")
-    expect_doubts(head.post("{path}/rescans/{job}", tifs("r", "- 2 -")), [
+    job = head.post("{path}/rescans", note_on(2)).int_at("rescans.0.job")
+    expect_doubts(head.post("{path}/rescans/{job}", report("r", "- 2 -")), [
       number_doubt(2, "r2.tif"),
       unplaced_doubt("r1.tif"),
       unplaced_doubt("r3.tif"),
@@ -845,18 +715,13 @@ test "a clearing outlasts a correction, but doesn't cover a page's next image" w
   })
 }
 
-fn not_found_doubt(number: Int, remark: Str? = none) -> Text {
-  rest = remark.map(text => `,"remark":` + json.quote(text)) else ""
-  `{"kind":"not_found","page":` + main_page(number) + rest + `}`
-}
-
 test "a page that wasn't found waits for an archivist, who may have it looked for again"
     with scenarios {
   with_server(() => {
     (head, bo) = (log_in("head"), hire("bo", "clerk"))
-    path = register(head, "1", main_run(4))
+    path = register(head, "1", one_run(4))
     expect bo.post("/claims", "").status() == 200
-    expect bo.post("{path}/scan", tifs("", "1 4")).status() == 200
+    expect bo.post("{path}/scan", report("", "1 4")).status() == 200
     found = bo.post("{path}/rescans/1", `{"images":[],"remark":"torn out"}`)
     expect_doubts(found, [not_found_doubt(2, "torn out"), not_found_doubt(3, "torn out")])
     expect jobs(found) == "main2 main3" and found.int_at("rescans.0.job") == 2
@@ -868,7 +733,7 @@ test "a page that wasn't found waits for an archivist, who may have it looked fo
     expect bo.post("{path}/claim", "").text_at("error") == "nothing_to_scan"
     expect head.post("{path}/close", "").text_at("error") == "pages_wanted"
 
-    expect head.post("{path}/losses", `{"page":` + main_page(2) + `,"note":"torn"}`).status() == 200
+    expect head.post("{path}/losses", note_on(2)).status() == 200
     doubt = not_found_doubt(3, each(none, some("torn out")))
     cleared = head.post("{path}/clearings", clearing([doubt]))
     expect_doubts(cleared, [])
@@ -876,13 +741,14 @@ test "a page that wasn't found waits for an archivist, who may have it looked fo
     expect bo.post("/claims", "").status() == 200
 
     expect_doubts(bo.post("{path}/rescans/3", `{"images":[]}`), [not_found_doubt(3)])
-    expect bo.post("{path}/rescans/4", tifs("r", "3")).text_at("status") == "complete"
+    expect bo.post("{path}/rescans/4", report("r", "3")).text_at("status") == "complete"
   })
 }
 
 test "a clearing names at most 1,000 doubts" with scenarios {
   with_server(() => {
-    (head, path) = begun(main_run(1), tifs("", "9 ".repeat(1_001)))
+    head = log_in("head")
+    path = scanned(head, one_run(1), "9 ".repeat(1_001))
     doubts = List.filled_by(1_001, at => unplaced_doubt("{at + 1}.tif"))
     expect head.post("{path}/clearings", clearing(doubts)).status() == 400
     expect_doubts(head.post("{path}/clearings", clearing(doubts[1..])), doubts[..1])
@@ -892,7 +758,8 @@ test "a clearing names at most 1,000 doubts" with scenarios {
 test "when two archivists clear one doubt at once, only one of their clearings is made"
     with scenarios {
   with_server(() => {
-    (head, path) = begun(main_run(1), tifs("", "1 7 8 9"))
+    head = log_in("head")
+    path = scanned(head, one_run(1), "1 7 8 9")
     archivists = [head, hire("ann", "archivist")]
     (both, own) = (unplaced_doubt("2.tif"), [unplaced_doubt("3.tif"), unplaced_doubt("4.tif")])
     statuses = simulate(only: [], () => tasks.map_index(2, i => {
@@ -906,61 +773,47 @@ test "when two archivists clear one doubt at once, only one of their clearings i
 
 // ## Rejections
 
-// Registers a volume, and has the clerk Bo claim it.
-fn lent(layout: Str) -> (TestClient, TestClient, Text) {
-  (head, bo) = (log_in("head"), hire("bo", "clerk"))
-  path = register(head, "1", layout)
-  expect bo.post("{path}/claim", "").status() == 200
-  (head, bo, path)
-}
-
-fn thumb_on(number: Int) -> Text {
-  `{"page":` + main_page(number) + `,"note":"thumb on the total"}`
-}
-
-fn refusal(reply: Reply) -> Text { "{reply.status()} {reply.text_at("error")}" }
-
 test "a clerk rejects a spoiled picture, which is kept, and scans its page again" with scenarios {
   with_server(() => {
-    (head, bo, path) = lent(main_run(4))
-    expect bo.post("{path}/scan", tifs("", "1 2 3 4")).status() == 200
-    found = bo.post("{path}/rejections", thumb_on(3))
+    (head, bo) = (log_in("head"), hire("bo", "clerk"))
+    path = scanned(bo, one_run(4), "1 2 3 4")
+    found = bo.post("{path}/rejections", note_on(3))
     expect found.status() == 200 and found.text_at("status") == "needs_rescans"
     expect jobs(found) == "main3" and found.text_at("rescans.0.pages.0.reason") == "ordered"
-    expect found.json_at("rescans.0.after") == `{"page":` + main_page(2) + `,"file":"2.tif"}`
-    expect found.json_at("rescans.0.before") == `{"page":` + main_page(4) + `,"file":"4.tif"}`
+    expect found.json_at("rescans.0.after") == `{"page":` + page(2) + `,"file":"2.tif"}`
+    expect found.json_at("rescans.0.before") == `{"page":` + page(4) + `,"file":"4.tif"}`
     expect refusal(head.post("{path}/close", "")) == "409 pages_wanted"
 
-    expect bo.post("{path}/rescans/1", tifs("r", "3")).status() == 200
+    expect bo.post("{path}/rescans/1", report("r", "3")).status() == 200
     expect listed(head.post("{path}/close", "")) == "1.tif 2.tif r1.tif 4.tif"
     images = bo.get("{path}/images")
     expect images.text_at("images.2.file") == "3.tif"
-    expect images.json_at("images.2.page") == main_page(3)
+    expect images.json_at("images.2.page") == page(3)
     expect images.json_at("images.2.chosen") == "false"
 
     entries = bo.get("{path}/history")
     expect entries.text_at("history.1.by") == id_of("bo")
-    expect entries.json_at("history.1.event") == `{"type":"rejection",` + thumb_on(3)[1..]
+    expect entries.json_at("history.1.event") == `{"type":"rejection",` + note_on(3)[1..]
   })
 }
 
 test "only a volume's clerk rejects its pictures, and a refusal changes nothing" with scenarios {
   with_server(() => {
-    (head, bo, path) = lent(main_run(4))
-    expect bo.post("{path}/scan", tifs("", "1 2 3 4")).status() == 200
+    (head, bo) = (log_in("head"), hire("bo", "clerk"))
+    path = scanned(bo, one_run(4), "1 2 3 4")
     for other in [hire("cy", "clerk"), head] {
       for number in [3, 9] {
-        expect refusal(other.post("{path}/rejections", thumb_on(number))) == "403 not_yours"
+        expect refusal(other.post("{path}/rejections", note_on(number))) == "403 not_yours"
       }
     }
 
-    expect refusal(bo.post("{path}/rejections", thumb_on(9))) == "400 unknown_page"
-    expect bo.post("{path}/rejections", `{"page":` + main_page(3) + `}`).status() == 400
-    expect bo.post("{path}/rescans", thumb_on(3)).status() == 403
+    expect refusal(bo.post("{path}/rejections", note_on(9))) == "400 unknown_page"
+    expect bo.post("{path}/rejections", `{"page":` + page(3) + `}`).status() == 400
+    expect bo.post("{path}/rescans", note_on(3)).status() == 403
     expect bo.get(path).text_at("status") == "complete"
 
     expect bo.delete("{path}/claim").status() == 204
-    expect refusal(bo.post("{path}/rejections", thumb_on(3))) == "403 not_yours"
+    expect refusal(bo.post("{path}/rejections", note_on(3))) == "403 not_yours"
     expect bo.get(path).text_at("status") == "complete"
     expect bo.get("{path}/history").int_at("history.size") == 1
   })
@@ -969,48 +822,49 @@ test "only a volume's clerk rejects its pictures, and a refusal changes nothing"
 test "a clerk can't reject a page that has no picture, or that an archivist has settled"
     with scenarios {
   with_server(() => {
-    (head, bo, path) = lent(main_run(4))
-    expect refusal(bo.post("{path}/rejections", thumb_on(1))) == "409 not_scanned"
-    expect bo.post("{path}/scan", tifs("", "1 2 4")).status() == 200
-    expect refusal(bo.post("{path}/rejections", thumb_on(3))) == "409 already_wanted"
+    (head, bo) = (log_in("head"), hire("bo", "clerk"))
+    path = claimed(bo, one_run(4))
+    expect refusal(bo.post("{path}/rejections", note_on(1))) == "409 not_scanned"
+    expect bo.post("{path}/scan", report("", "1 2 4")).status() == 200
+    expect refusal(bo.post("{path}/rejections", note_on(3))) == "409 already_wanted"
 
-    expect head.post("{path}/losses", `{"page":` + main_page(3) + `,"note":"torn"}`).status() == 200
-    expect head.post("{path}/choices", main_choice(2, "2.tif")).status() == 200
+    expect head.post("{path}/losses", note_on(3)).status() == 200
+    expect head.post("{path}/choices", choice(2, "2.tif")).status() == 200
     for number in [2, 3] {
-      expect refusal(bo.post("{path}/rejections", thumb_on(number))) == "409 archivist_decided"
+      expect refusal(bo.post("{path}/rejections", note_on(number))) == "409 archivist_decided"
     }
 
     expect listed(head.post("{path}/close", "")) == "1.tif 2.tif lost 3.tif"
-    expect refusal(bo.post("{path}/rejections", thumb_on(1))) == "409 closed"
+    expect refusal(bo.post("{path}/rejections", note_on(1))) == "409 closed"
   })
 }
 
 test "rejected pictures stay aside through a correction, until an archivist chooses one"
     with scenarios {
   with_server(() => {
-    (head, bo, path) = lent(main_run(4))
-    expect bo.post("{path}/scan", tifs("", "1 2 2 3 4")).status() == 200
-    expect jobs(bo.post("{path}/rejections", thumb_on(2))) == "main2"
+    (head, bo) = (log_in("head"), hire("bo", "clerk"))
+    path = scanned(bo, one_run(4), "1 2 2 3 4")
+    expect jobs(bo.post("{path}/rejections", note_on(2))) == "main2"
 
     kill()
     start([])
-    expect head.put(path, description("1", main_run(5))).status() == 200
+    expect head.put(path, description("1", one_run(5))).status() == 200
     expect listed(head.get("{path}/pages")) == "1.tif ordered 4.tif 5.tif missed"
-    expect jobs(head.post("{path}/choices", main_choice(2, "2.tif"))) == "main5"
+    expect jobs(head.post("{path}/choices", choice(2, "2.tif"))) == "main5"
   })
 }
 
 test "an insert's picture is rejected, and so is its rescan" with scenarios {
   with_server(() => {
-    (_, bo, path) = lent(receipt_after(2))
-    expect bo.post("{path}/scan", tifs("", "1 2 - 3 4")).status() == 200
-    expect jobs(bo.post("{path}/rejections", receipt_note)) == "receipt1"
-    expect bo.post("{path}/rescans/1", tifs("r", "-")).text_at("status") == "complete"
+    bo = hire("bo", "clerk")
+    path = scanned(bo, receipt_after(2), "1 2 - 3 4")
+    expect jobs(bo.post("{path}/rejections", note_on(1, "receipt"))) == "receipt1"
+    expect bo.post("{path}/rescans/1", report("r", "-")).text_at("status") == "complete"
     expect listed(bo.get("{path}/pages")) == "1.tif 2.tif r1.tif 4.tif 5.tif"
 
-    expect jobs(bo.post("{path}/rejections", receipt_note)) == "receipt1"
+    expect jobs(bo.post("{path}/rejections", note_on(1, "receipt"))) == "receipt1"
     found = bo.post("{path}/rescans/2", `{"images":[]}`)
-    expect_doubts(found, [receipt_not_found])
+    expect_doubts(found, [not_found_doubt(1, part: "receipt")])
     expect found.text_at("status") == "needs_archivist"
   })
 }
@@ -1018,26 +872,27 @@ test "an insert's picture is rejected, and so is its rescan" with scenarios {
 test "a picture whose number is doubted can't be rejected until the doubt is cleared"
     with scenarios {
   with_server(() => {
-    (head, bo, path) = lent(main_run(4))
+    (head, bo) = (log_in("head"), hire("bo", "clerk"))
+    path = claimed(bo, one_run(4))
     doubts = [number_doubt(2, "4.tif"), unplaced_doubt("1.tif")]
-    expect_doubts(bo.post("{path}/scan", tifs("", "9 1 2 2 4")), doubts)
-    expect refusal(bo.post("{path}/rejections", thumb_on(2))) == "409 doubts_open"
-    expect_doubts(bo.post("{path}/rejections", thumb_on(1)), doubts)
+    expect_doubts(bo.post("{path}/scan", report("", "9 1 2 2 4")), doubts)
+    expect refusal(bo.post("{path}/rejections", note_on(2))) == "409 doubts_open"
+    expect_doubts(bo.post("{path}/rejections", note_on(1)), doubts)
 
     expect head.post("{path}/clearings", clearing(doubts[..1])).status() == 200
-    expect jobs(bo.post("{path}/rejections", thumb_on(2))) == "main1, main2, main3"
+    expect jobs(bo.post("{path}/rejections", note_on(2))) == "main1, main2, main3"
   })
 }
 
 test "when a clerk rejects a picture as an archivist chooses it, the choice stands" with scenarios {
   with_server(() => {
-    (head, bo, path) = lent(main_run(1))
-    expect bo.post("{path}/scan", tifs("", "1")).status() == 200
+    (head, bo) = (log_in("head"), hire("bo", "clerk"))
+    path = scanned(bo, one_run(1), "1")
     replies = simulate(only: [], () => tasks.map_index(2, i => {
       if i == 0 {
-        bo.post("{path}/rejections", thumb_on(1))
+        bo.post("{path}/rejections", note_on(1))
       } else {
-        head.post("{path}/choices", main_choice(1, "1.tif"))
+        head.post("{path}/choices", choice(1, "1.tif"))
       }
     }))
 
@@ -1055,22 +910,6 @@ test "when a clerk rejects a picture as an archivist chooses it, the choice stan
 
 // ## Corrections that hand a page's name to another sheet
 
-// The run "main", with these inserts after one of its pages.
-fn inserts_after(number: PageNumber, last: PageNumber, sizes: [(Str, PageNumber)]) -> Text {
-  after = PageName { part: "main", number }
-  json.encode(Layout {
-    runs: [Run { name: "main", first: 1, last }],
-    inserts: sizes.map(((name, pages)) => Insert { name, after, pages }),
-  })
-}
-
-// Corrects a volume's layout, and returns its list of pages and then its unplaced files.
-fn listed_under(archivist: TestClient, path: Str, layout: Str) -> Text {
-  expect archivist.put(path, description("1", layout)).status() == 200
-  list = archivist.get("{path}/pages")
-  ([listed(list)] + json.decode<PageList>(list.body).unplaced).join(", ")
-}
-
 test "a rescan doesn't go to another sheet when inserts are swapped or resized" with scenarios {
   with_server(() => {
     (scan, sizes, expected) = each(
@@ -1078,8 +917,9 @@ test "a rescan doesn't go to another sheet when inserts are swapped or resized" 
       ("1 - - -? - 2", [("a", 1), ("b", 3)], "1.tif 2.tif 3.tif illegible 5.tif 6.tif, r1.tif"),
     )
 
-    (head, path) = begun(inserts_after(1, 2, [("a", 2), ("b", 2)]), tifs("", scan))
-    expect head.post("{path}/rescans/1", tifs("r", "-")).text_at("status") == "complete"
+    head = log_in("head")
+    path = scanned(head, inserts_after(1, 2, [("a", 2), ("b", 2)]), scan)
+    expect head.post("{path}/rescans/1", report("r", "-")).text_at("status") == "complete"
     corrected = inserts_after(1, 2, sizes.map(((name, pages)) => (name, PageNumber(pages))))
     expect listed_under(head, path, corrected) == expected
   })
@@ -1087,8 +927,9 @@ test "a rescan doesn't go to another sheet when inserts are swapped or resized" 
 
 test "a rescan doesn't go to another month when runs are relabeled" with scenarios {
   with_server(() => {
-    (head, path) = begun(runs([("jan", 1, 4), ("feb", 1, 4)]), tifs("", "1 2 3 4 1 2 4"))
-    expect head.post("{path}/rescans/1", tifs("r", "3")).status() == 200
+    head = log_in("head")
+    path = scanned(head, runs([("jan", 1, 4), ("feb", 1, 4)]), "1 2 3 4 1 2 4")
+    expect head.post("{path}/rescans/1", report("r", "3")).status() == 200
     expect not head.get("{path}/history").contains("_image")
 
     kill()
@@ -1102,8 +943,9 @@ test "a rescan doesn't go to another month when runs are relabeled" with scenari
 
 test "a picture that's set aside stays so when its run is renamed or split" with scenarios {
   with_server(() => {
-    (head, path) = begun(main_run(4), tifs("", "1 2 3 4"))
-    expect head.post("{path}/{each("rejections", "rescans")}", thumb_on(3)).status() == 200
+    head = log_in("head")
+    path = scanned(head, one_run(4), "1 2 3 4")
+    expect head.post("{path}/{each("rejections", "rescans")}", note_on(3)).status() == 200
     for part, layout in Map.of_pairs([
       ("正文", runs([("正文", 1, 4)])),
       ("feb", runs([("main", 1, 2), ("feb", 3, 4)])),
@@ -1116,27 +958,29 @@ test "a picture that's set aside stays so when its run is renamed or split" with
       start([])
     }
 
-    chosen = head.post("{path}/choices", `{"page":{"part":"feb","number":3},"file":"3.tif"}`)
+    chosen = head.post("{path}/choices", choice(3, "3.tif", "feb"))
     expect chosen.text_at("status") == "complete"
-    expect listed_under(head, path, main_run(4)) == "1.tif 2.tif 3.tif 4.tif"
+    expect listed_under(head, path, one_run(4)) == "1.tif 2.tif 3.tif 4.tif"
   })
 }
 
 test "nor does it stand in for a rescan that a rename leaves unplaced" with scenarios {
   with_server(() => {
-    (head, path) = begun(main_run(4), tifs("", "1 2 3 4"))
-    expect head.post("{path}/{each("rejections", "rescans")}", thumb_on(3)).status() == 200
-    expect head.post("{path}/rescans/1", tifs("r", "3")).status() == 200
+    head = log_in("head")
+    path = scanned(head, one_run(4), "1 2 3 4")
+    expect head.post("{path}/{each("rejections", "rescans")}", note_on(3)).status() == 200
+    expect head.post("{path}/rescans/1", report("r", "3")).status() == 200
     expect listed_under(head, path, runs([("正文", 1, 4)])) == "1.tif 2.tif ordered 4.tif, r1.tif"
-    expect listed_under(head, path, main_run(4)) == "1.tif 2.tif r1.tif 4.tif"
+    expect listed_under(head, path, one_run(4)) == "1.tif 2.tif r1.tif 4.tif"
     expect head.get(path).text_at("status") == "complete"
   })
 }
 
 test "a rejected picture stays aside when two inserts are swapped" with scenarios {
   with_server(() => {
-    (head, path) = begun(inserts_after(2, 4, [("a", 1), ("b", 1)]), tifs("", "1 2 - - 3 4"))
-    expect head.post("{path}/rejections", note_on(1)).status() == 200
+    head = log_in("head")
+    path = scanned(head, inserts_after(2, 4, [("a", 1), ("b", 1)]), "1 2 - - 3 4")
+    expect head.post("{path}/rejections", note_on(1, "a")).status() == 200
     expect listed_under(head, path, inserts_after(2, 4, [("b", 1), ("a", 1)]))
       == "1.tif 2.tif ordered 4.tif 5.tif 6.tif"
   })
@@ -1144,12 +988,12 @@ test "a rejected picture stays aside when two inserts are swapped" with scenario
 
 test "an archivist's choice between a page's pictures outlasts a rename" with scenarios {
   with_server(() => {
-    (head, path) = begun(main_run(4), tifs("", "1 2 2 3 4"))
-    choice = main_choice(2, "2.tif")
-    expect head.post("{path}/choices", `{"among":[9],` + choice[1..]).status() == 400
-    expect head.post("{path}/choices", choice).status() == 200
-    expect head.get("{path}/history").json_at("history.1.event")
-      == `{"type":"choice",` + choice[1..]
+    head = log_in("head")
+    path = scanned(head, one_run(4), "1 2 2 3 4")
+    body = choice(2, "2.tif")
+    expect head.post("{path}/choices", `{"among":[9],` + body[1..]).status() == 400
+    expect head.post("{path}/choices", body).status() == 200
+    expect head.get("{path}/history").json_at("history.1.event") == `{"type":"choice",` + body[1..]
 
     kill()
     start([])
@@ -1160,18 +1004,15 @@ test "an archivist's choice between a page's pictures outlasts a rename" with sc
 
 // ## Pages that a clerk came back to
 
-fn repeated_doubt(number: Int, file: Str) -> Text {
-  `{"kind":"repeated","page":` + main_page(number) + `,"file":` + json.quote(file) + `}`
-}
-
 test "a second month with the same numbers is doubted, until it's registered" with scenarios {
   with_server(() => {
-    (head, path) = begun(main_run(4), tifs("", "1 2 3 4 1 2 3 4"))
+    head = log_in("head")
+    path = scanned(head, one_run(4), "1 2 3 4 1 2 3 4")
     found = head.get("{path}/findings")
     expect found.text_at("status") == "needs_archivist"
     expect_doubts(found, List.filled_by(4, at => repeated_doubt(at + 1, "{at + 5}.tif")))
     expect refusal(head.post("{path}/close", "")) == "409 doubts_open"
-    expect refusal(head.post("{path}/rejections", thumb_on(1))) == "409 doubts_open"
+    expect refusal(head.post("{path}/rejections", note_on(1))) == "409 doubts_open"
 
     expect head.put(path, description("1", runs([("jan", 1, 4), ("feb", 1, 4)]))).status() == 200
     expect listed(head.post("{path}/close", ""))
@@ -1183,7 +1024,8 @@ test "an immediate retake isn't doubted, nor one of a picture that was illegible
   with_server(() => {
     is_immediate = each(true, false)
     scan = if is_immediate { "1 1 2 2 3 3 4 4" } else { "1 2 3? 2 3 4" }
-    (head, path) = begun(main_run(4), tifs("", scan))
+    head = log_in("head")
+    path = scanned(head, one_run(4), scan)
     found = head.get("{path}/findings")
     expect_doubts(found, if is_immediate { [] } else { [repeated_doubt(2, "4.tif")] })
     expect (found.text_at("status") == "complete") == is_immediate
@@ -1193,7 +1035,8 @@ test "an immediate retake isn't doubted, nor one of a picture that was illegible
 test "an archivist clears one page that a clerk turned back to, and chooses for another"
     with scenarios {
   with_server(() => {
-    (head, path) = begun(main_run(4), tifs("", "1 2 3 2 3 4"))
+    head = log_in("head")
+    path = scanned(head, one_run(4), "1 2 3 2 3 4")
     doubts = [repeated_doubt(2, "4.tif"), repeated_doubt(3, "5.tif")]
     expect_doubts(head.get("{path}/findings"), doubts)
     misnamed = head.post("{path}/clearings", clearing([number_doubt(2, "4.tif")]))
@@ -1202,7 +1045,7 @@ test "an archivist clears one page that a clerk turned back to, and chooses for 
 
     kill()
     start([])
-    expect_doubts(head.post("{path}/choices", main_choice(3, "3.tif")), [])
+    expect_doubts(head.post("{path}/choices", choice(3, "3.tif")), [])
     expect listed(head.post("{path}/close", "")) == "1.tif 4.tif 3.tif 6.tif"
   })
 }
@@ -1211,25 +1054,26 @@ test "an archivist clears one page that a clerk turned back to, and chooses for 
 
 test "an unnumbered picture is doubted when the number that placed it proves wrong" with scenarios {
   with_server(() => {
-    (head, path) = begun(main_run(5), tifs("", "1 - 3 5"))
+    head = log_in("head")
+    path = scanned(head, one_run(5), "1 - 3 5")
     expect_doubts(head.get("{path}/findings"), [])
-    expect head.post("{path}/rescans", thumb_on(3)).status() == 200
-    found = head.post("{path}/choices", main_choice(4, "3.tif"))
+    expect head.post("{path}/rescans", note_on(3)).status() == 200
+    found = head.post("{path}/choices", choice(4, "3.tif"))
     doubts = [number_doubt(2, "2.tif")]
     expect_doubts(found, doubts)
     expect listed(head.get("{path}/pages")) == "1.tif 2.tif ordered 3.tif 4.tif"
 
     job = found.int_at("rescans.0.job")
-    expect_doubts(head.post("{path}/rescans/{job}", tifs("r", "3")), doubts)
+    expect_doubts(head.post("{path}/rescans/{job}", report("r", "3")), doubts)
     expect refusal(head.post("{path}/close", "")) == "409 doubts_open"
-    expect refusal(head.post("{path}/rejections", thumb_on(2))) == "409 doubts_open"
+    expect refusal(head.post("{path}/rejections", note_on(2))) == "409 doubts_open"
 
     file = each("r2.tif", "2.tif")
     if file == "2.tif" {
       expect head.post("{path}/clearings", clearing(doubts)).status() == 200
     } else {
-      next = head.post("{path}/rescans", thumb_on(2)).int_at("rescans.0.job")
-      rescan = tifs("r", "2").replace("r1", "r2")
+      next = head.post("{path}/rescans", note_on(2)).int_at("rescans.0.job")
+      rescan = report("r", "2").replace("r1", "r2")
       expect head.post("{path}/rescans/{next}", rescan).status() == 200
     }
 
@@ -1243,7 +1087,7 @@ test "a volume closes once every page is accounted for, and gives its images in 
     with scenarios {
   with_server(() => {
     (head, bo) = (log_in("head"), hire("bo", "clerk"))
-    path = scanned(bo, "1", 4, "1 2? 4 77")
+    path = scanned(bo, one_run(4), "1 2? 4 77")
     expect head.post("{path}/close", "").text_at("error") == "pages_wanted"
     expect bo.post("{path}/rescans/1", report("r", "2")).status() == 200
     expect head.post("{path}/close", "").text_at("error") == "pages_wanted"
@@ -1252,19 +1096,18 @@ test "a volume closes once every page is accounted for, and gives its images in 
     expect head.get("{path}/final").text_at("error") == "not_closed"
     expect bo.post("{path}/close", "").status() == 403
 
-    lone_number = `{"kind":"number","page":` + page(4) + `,"file":"s3"}`
-    for doubt in [lone_number, unplaced_doubt("s4")] {
+    for doubt in [number_doubt(4, "3.tif"), unplaced_doubt("4.tif")] {
       expect head.post("{path}/close", "").text_at("error") == "doubts_open"
       expect head.post("{path}/clearings", clearing([doubt])).status() == 200
     }
 
     closed = head.post("{path}/close", "")
     expect closed.json_at("pages")
-      == `[{"page":{"part":"a","number":1},"file":"s1"},`
-        + `{"page":{"part":"a","number":2},"file":"r1"},`
-        + `{"page":{"part":"a","number":3},"lost":"水渍"},`
-        + `{"page":{"part":"a","number":4},"file":"s3"}]`
-    expect closed.json_at("unplaced") == `["s4"]`
+      == `[{"page":{"part":"main","number":1},"file":"1.tif"},`
+        + `{"page":{"part":"main","number":2},"file":"r1.tif"},`
+        + `{"page":{"part":"main","number":3},"lost":"水渍"},`
+        + `{"page":{"part":"main","number":4},"file":"3.tif"}]`
+    expect closed.json_at("unplaced") == `["4.tif"]`
     expect bo.get("{path}/final").body == closed.body
     expect bo.get("{path}/images").int_at("images.size") == 5
     expect bo.get(path).json_at("holder") == "null"
@@ -1281,7 +1124,7 @@ test "a volume that was never scanned doesn't close" with scenarios {
 test "a closed volume refuses every change" with scenarios {
   with_server(() => {
     head = log_in("head")
-    path = scanned(head, "1", 1, "1 1")
+    path = scanned(head, one_run(1), "1 1")
     expect head.post("{path}/close", "").status() == 200
 
     replies = [
@@ -1289,24 +1132,22 @@ test "a closed volume refuses every change" with scenarios {
       head.delete("{path}/claim"),
       head.post("{path}/scan", report("t", "1")),
       head.post("{path}/rescans/1", report("t", "1")),
-      head.post("{path}/choices", choice(1, "s1")),
+      head.post("{path}/choices", choice(1, "1.tif")),
       head.post("{path}/losses", note_on(1)),
       head.post("{path}/rescans", note_on(1)),
       head.post("{path}/rejections", note_on(1)),
-      head.post("{path}/clearings", clearing([unplaced_doubt("s1")])),
+      head.post("{path}/clearings", clearing([unplaced_doubt("1.tif")])),
       head.put(path, description("1", one_run(2))),
       head.post("{path}/close", ""),
     ]
-    for reply in replies {
-      expect reply.status() == 409 and reply.text_at("error") == "closed"
-    }
+    for reply in replies { expect refusal(reply) == "409 closed" }
   })
 }
 
 test "when one archivist closes as another orders a rescan, only one succeeds" with scenarios {
   with_server(() => {
     (head, ann) = (log_in("head"), hire("ann", "archivist"))
-    path = scanned(ann, "1", 1, "1")
+    path = scanned(ann, one_run(1), "1")
     statuses = simulate(only: [], () => tasks.map_index(2, i => {
       if i == 0 {
         head.post("{path}/close", "").status()
@@ -1327,7 +1168,7 @@ test "whatever fails, an acknowledged rescan is kept, and a retry doesn't add it
     with scenarios {
   with_server(() => {
     bo = hire("bo", "clerk")
-    path = scanned(bo, "1", 3, "2")
+    path = scanned(bo, one_run(3), "2")
     replies = simulate(() => tasks.map_index(2, i => send_rescan(bo, path, i + 1)))
 
     // A call that was cut off has no status, so this matches on how it ended.
@@ -1339,7 +1180,7 @@ test "whatever fails, an acknowledged rescan is kept, and a retry doesn't add it
     for job in [1, 2] { expect send_rescan(bo, path, job).status() == 200 }
     expect bo.get("{path}/images").int_at("images.size") == 3
     expect bo.get("/volumes").text_at("volumes.0.status") == "needs_archivist"
-    expect clear_the_doubt(path, "s1").text_at("status") == "complete"
+    expect clear_the_doubt(path, "1.tif").text_at("status") == "complete"
   })
 }
 
@@ -1363,21 +1204,20 @@ const archivists_routes: List<Text> = [
 // Takes one volume through every step, and leaves others at each stage on the way.
 fn set_up_office(name: Str) -> Customer {
   (archivist, clerk) = (hire("{name}-archivist", "archivist"), hire("{name}-clerk", "clerk"))
-  path = scanned(clerk, "{name}-1", 4, "1 -? 4")
-  expect archivist.post("{path}/clearings", clearing([unplaced_doubt("s2")])).status() == 200
+  path = scanned(clerk, one_run(4), "1 -? 4", "{name}-1")
+  expect archivist.post("{path}/clearings", clearing([unplaced_doubt("2.tif")])).status() == 200
   _ = archivist.put(path, description("{name}-1", one_run(4)))
   _ = clerk.post("{path}/rescans/1", report("r", "2"))
-  _ = archivist.post("{path}/choices", choice(3, "s2"))
+  _ = archivist.post("{path}/choices", choice(3, "2.tif"))
   expect clerk.post("{path}/rejections", note_on(2)).status() == 200
-  expect archivist.post("{path}/choices", choice(2, "r1")).status() == 200
+  expect archivist.post("{path}/choices", choice(2, "r1.tif")).status() == 200
   _ = archivist.post("{path}/rescans", note_on(3))
   _ = archivist.post("{path}/losses", note_on(3))
   expect archivist.post("{path}/close", "").status() == 200
 
-  _ = scanned(clerk, "{name}-2", 4, "1 -? 4")
-  _ = register(archivist, "{name}-3", with_insert)
-  with_gap = `{"runs":[{"name":"a","first":1,"last":4}],"gaps":[{"run":"a","first":2,"last":2}]}`
-  _ = clerk.post("{register(archivist, "{name}-4", with_gap)}/claim", "")
+  _ = scanned(clerk, one_run(4), "1 -? 4", "{name}-2")
+  _ = register(archivist, "{name}-3", receipt_after(2))
+  _ = clerk.post("{register(archivist, "{name}-4", with_gaps(4, [2]))}/claim", "")
   _ = hire("{name}-head", "head")
   Customer { people: [archivist, clerk], refused: archivists_routes.map(route => (clerk, route)) }
 }
