@@ -42,7 +42,7 @@ test "a retake isn't read as a jump to the same number in another run" {
   expect placed("1 2 3 1 2 3 1 2 3", "1 1 1") == "- - -"
 }
 
-test "nor does it keep a page from being placed" {
+test "a retake doesn't keep a page from being placed when runs share their numbers" {
   expect placed("1 2 1 2", "1 1 2 2 1 1 2 2") == "1 1 2 2 3 3 4 4"
 }
 

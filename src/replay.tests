@@ -34,7 +34,7 @@ test "a rescan is kept when a neighbor becomes a gap, or its run is cut short" {
   expect files_under(volume, plain_layout(3)) == "s1 s2 r1"
 }
 
-test "so is one that was saved without landmarks" {
+test "a rescan that was saved without landmarks is kept when a neighbor becomes a gap" {
   volume = with_3_rescanned(each("3", "-"))
   var history = copy volume.history
   for edit entry in history {
@@ -79,7 +79,7 @@ test "an insert that's moved into a job doesn't settle where an unnumbered image
   expect files_under(volume, with_insert(plain_layout(4), 2)) == "s1 - - - s2"
 }
 
-test "a neighbor that's moved past an inserted page doesn't take its image along" {
+test "a neighbor that's moved past an inserted page doesn't take a rescan's image along" {
   front: List<Insert> = [Insert { name: "x", after: none }, Insert { name: "y", after: none }]
   var volume = scanned(Layout { ..with_gap(plain_layout(2), 1, 1), inserts: front }, scan("s", "2"))
   lose(edit volume, x1)
@@ -88,7 +88,7 @@ test "a neighbor that's moved past an inserted page doesn't take its image along
   expect files_under(volume, moved) == "- - - - s1"
 }
 
-test "nor does one that's moved as the runs change places" {
+test "a neighbor that's moved as the runs change places doesn't take a rescan's image along" {
   (first, second) = (Run { name: "a", first: 1, last: 1 }, Run { name: "b", first: 2, last: 3 })
   (x, y) = (Insert { name: "x", after: a(1) }, Insert { name: "y", after: a(1) })
   var volume = scanned(Layout { runs: [first, second], inserts: [x, y] }, scan("s", "1 3"))
@@ -132,21 +132,21 @@ test "one picture is enough to show that a rescan's page is another sheet now" {
   expect files_under(volume, months("a", "c")) == expected
 }
 
-test "so is one that's set aside, when both neighbors have jobs of their own" {
+test "a picture that's set aside still shows that a rescan's page is another sheet now" {
   var volume = scanned(months("b", "a"), scan("s", "1 2 3 4 1 2 3 4"))
   for number in [4, 3, 2] { order(edit volume, a(number)) }
   volume.report_rescan(2, Report { images: scan("r", "3") }, "bo", today)
   expect files_under(volume, months("a", "c")) == "s1 s2 s3 s4 s5 - - -"
 }
 
-test "so is a picture on an insert that keeps its name as the runs are relabeled" {
+test "a rescan is unplaced if the insert beside it keeps its name as the runs are relabeled" {
   var volume = scanned(with_insert(months("a", "b"), 2), scan("s", "1 2 - 3? 4? 1? 2? 3? 4?"))
   rescan(edit volume, scan("r", "3 4 1 2 3 4"))
   inserts: List<Insert> = [Insert { name: "x", after: PageName { part: "c", number: 2 } }]
   expect files_under(volume, Layout { ..months("c", "a"), inserts }) == "s1 s2 s3 - - - - - -"
 }
 
-test "that holds if an archivist chose the picture where it lay, but not if a choice carries it" {
+test "an insert's picture unplaces a rescan if it was chosen where it lay, but not if carried there" {
   var volume = scanned(with_insert(months("a", "b"), 2), scan("s", "1 2 - 3? 4? 1? 2? 3? 4?"))
   choose(edit volume, x1, "s3")
   rescan(edit volume, scan("r", "3 4 1 2 3 4"))
@@ -159,14 +159,14 @@ test "that holds if an archivist chose the picture where it lay, but not if a ch
   expect files_under(volume, with_insert(plain_layout(4), 4)) == "s1 s2 r1 s5 s3"
 }
 
-test "a rescan that lay between two others is unplaced with them" {
+test "a rescan whose job's pictures came with an unplaced rescan is unplaced too" {
   var volume = scanned(months("b", "a"), scan("s", "1 2 3 4 1 2? 3? 4?"))
   rescan(edit volume, scan("r", "2 3? 4"))
   rescan(edit volume, scan("t", "3"))
   expect files_under(volume, months("a", "c")) == "s1 s2 s3 s4 s5 - - -"
 }
 
-test "and so is one that lay between those" {
+test "a chain of rescans, each beside the last, is unplaced when the first is" {
   sized = [(1, 3), (2, 2)].map(((x, y)) => Layout {
     ..plain_layout(2),
     inserts: [
@@ -209,7 +209,7 @@ test "a rescan isn't displaced by an image that was unplaced when it was made" {
   expect files_under(volume, plain_layout(4)) == "s1 s2 r1 s4"
 }
 
-test "but it doesn't displace an archivist's choice" {
+test "a rescan that a correction places doesn't displace an archivist's choice" {
   var volume = scanned(with_insert(plain_layout(3), 1), scan("s", "1 -? 9"))
   choose(edit volume, x1, "s2")
   rescan(edit volume, scan("r", "2 - 3"))
@@ -241,7 +241,7 @@ test "the last choice between a page's pictures wins under any name, even if it'
   expect files_under(volume, renamed_run) == "s1 - s5"
 }
 
-test "it wins among more pictures than a choice records" {
+test "a choice outlasts a rename even if its page has more pictures than it records" {
   var volume = scanned(plain_layout(3), scan("s", "1 " + "2 ".repeat(30) + "3"))
   file = each("s2", "s15", "s30")
   choose(edit volume, a(2), file)
@@ -274,14 +274,14 @@ test "a note of loss gives way to an image that a correction puts on its page" {
   expect files_under(late, right) == "s1 s2 r1 r2 r3"
 }
 
-test "but not to one that the archivist had set aside" {
+test "a note of loss doesn't give way to an image that the archivist had set aside" {
   var volume = scanned(plain_layout(2), scan("s", "1 2"))
   order(edit volume, a(2))
   lose(edit volume, a(2))
   expect corrected(volume, plain_layout(3)).collation.outcomes[1] == :lost("torn")
 }
 
-test "nor to one that the archivist went on to choose for another page" {
+test "a note of loss doesn't give way to an image that was then chosen for another page" {
   var volume = scanned(with_insert(plain_layout(4), 2), scan("s", "1 2 - 4"))
   lose(edit volume, a(3))
   choose(edit volume, x1, "s3")
@@ -294,7 +294,7 @@ test "a page keeps its other image when a choice takes one away" {
   expect files_under(volume, plain_layout(4)) == "s1 s2 s3 s4"
 }
 
-test "unless the archivist had set that one aside" {
+test "a page whose image a choice takes away doesn't fall back on one that was set aside" {
   var volume = scanned(plain_layout(3), scan("s", "1 2"))
   order(edit volume, a(2))
   rescan(edit volume, scan("r", "2 -"))
@@ -321,7 +321,7 @@ test "a note of loss doesn't follow an insert from the front, or to a run of its
   expect outcome_under(volume, as_run) == :wanted(:missed)
 }
 
-test "nor does it when a choice takes the image that the moved insert got" {
+test "a note of loss doesn't follow a moved insert when a choice takes the image that it got" {
   var volume = scanned(with_insert(plain_layout(3), 1), scan("s", "1 2 - 3"))
   lose(edit volume, x1)
   choose(edit volume, a(3), "s3")
@@ -398,7 +398,7 @@ test "an ordered page that's still wanted takes a legible image that the order d
   expect files_under(ordered_in_vain("1 -? 3"), plain_layout(3)) == "s1 - s3"
 }
 
-test "but it keeps a legible rescan that answered the order" {
+test "an ordered page keeps a legible rescan that answered the order, over an older image" {
   var volume = ordered_in_vain("1 - 3")
   is_legible = each(true, false)
   rescan(edit volume, scan("r", if is_legible { "2" } else { "2?" }))
@@ -427,7 +427,7 @@ test "an image that's chosen again is set aside again by the next order, and lis
   expect volume.history.last()?.event is some(:rescan_order(third)) and third.set_aside == [1]
 }
 
-test "of the images that weren't set aside, the usual one is chosen" {
+test "of a page's images that an order didn't set aside, the usual one is chosen" {
   // Until the other run is dropped, no "1" can be placed.
   both = Layout { runs: plain_layout(1).runs + [Run { name: "b", first: 1, last: 1 }] }
   var volume = scanned(both, scan("s", "1"))
@@ -467,7 +467,7 @@ test "a note of loss that gave way to a rejected picture holds again when that's
   expect corrected(corrected(volume, wrong), right).collation == volume.collation
 }
 
-test "but while it's on its page, that page keeps its job" {
+test "a lost page keeps its job while the picture that was rejected for it is still on it" {
   var volume = ordered_in_vain("1 - 3")
   lose(edit volume, a(2))
   volume = corrected(volume, plain_layout(3))
@@ -475,7 +475,7 @@ test "but while it's on its page, that page keeps its job" {
   expect corrected(volume, plain_layout(4)).collation.outcomes[1] == :wanted(:ordered)
 }
 
-test "an illegible picture that was rejected with it doesn't keep the note from holding" {
+test "an illegible picture that was rejected doesn't keep a note of loss from holding again" {
   wrong = with_insert(plain_layout(3), 2)
   var volume = scanned(wrong, scan("s", "2? 1 - 3"))
   lose(edit volume, a(2))
@@ -502,13 +502,13 @@ test "a rejection doesn't set aside an archivist's choice that a correction brin
   expect files_under(volume, plain_layout(1)) == "s1"
 }
 
-test "nor one that's still on its page, beside the service's choice" {
+test "a page can't be rejected while an archivist's choice lies on it, beside the service's" {
   var volume = robbed_of_a_choice(["s1", "s2"])
   expect files(volume.collation) == "s3 s2"
   expect reject(edit volume, a(1)) fails error.Error { status: 409, .. }
 }
 
-test "nor one that an archivist chose under another name" {
+test "a picture that an archivist chose under another name can't be rejected" {
   var volume = scanned(plain_layout(1), scan("s", "1"))
   choose(edit volume, a(1), "s1")
   volume = corrected(volume, Layout { runs: [Run { name: "b", first: 1, last: 1 }] })

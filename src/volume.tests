@@ -218,7 +218,7 @@ fn report_of(files: [Str]) -> Report {
   Report { images: files.map(file => Image { file, number: none, legible: true }) }
 }
 
-test "names that differ only in case are refused, in any alphabet" {
+test "file names that differ only in case are refused, in other alphabets too" {
   (one, other) = each(("a.tif", "a.TIF"), ("é", "É"), ("ж", "Ж"), ("ς", "Σ"), ("账ａ", "账Ａ"))
   var volume = claimed(plain_layout(5))
   expect volume.report_scan(report_of([one, other]), "bo", today) fails error.Error {
@@ -233,7 +233,7 @@ test "names that differ only in case are refused, in any alphabet" {
   }
 }
 
-test "nothing else makes two names the same" {
+test "file names that differ by more than case are accepted" {
   files: List<Str> = ["a", "./a", "a ", "a.", "ａ", "á", "a\u{301}", "ss", "ß"]
   var volume = claimed(plain_layout(5))
   volume.report_scan(report_of(files), "bo", today)
@@ -297,7 +297,7 @@ test "a choice that was saved without its page's images outlasts a rename" {
   expect renamed(reopened(volume), 2).collation.chosen_file(0) == "s1"
 }
 
-test "so does a saved order that didn't list a picture for the second time" {
+test "a saved order that didn't list a picture for the second time outlasts a rename" {
   var volume = scanned(plain_layout(1), scan("s", "1"))
   order(edit volume, a(1))
   choose(edit volume, a(1), "s1")

@@ -171,7 +171,8 @@ test "a picture that's set aside stays so when its run is renamed or split" with
   })
 }
 
-test "nor does it stand in for a rescan that a rename leaves unplaced" with scenarios {
+test "a picture that's set aside doesn't stand in for a rescan that a rename unplaces"
+    with scenarios {
   with_server(() => {
     head = log_in("head")
     path = scanned(head, one_run(4), "1 2 3 4")
