@@ -1,7 +1,7 @@
 // Logging in, and the office's accounts.
 import server/scenarios { anonymous }
 import /src/main { with_server }
-import ./helpers { hire, id_of, person, try_login }
+import ./helpers { hire, id_of, log_in, person, refusal, try_login }
 
 test "only an archivist adds people, and not above their own role" with scenarios {
   with_server(() => {
@@ -33,5 +33,21 @@ test "a clerk replaces the password that they were given" with scenarios {
     expect bo.post("/password", change).status() == 200
     expect try_login("bo", "bo password").status() == 401
     expect try_login("bo", "only bo knows").status() == 200
+  })
+}
+
+test "logging out ends only the session that it's sent with" with scenarios {
+  with_server(() => {
+    (first, second) = (hire("bo", "clerk"), log_in("bo"))
+    expect second.post("/logout", "").status() == 204
+    expect second.get("/volumes").status() == 401
+    expect first.get("/volumes").status() == 200
+  })
+}
+
+test "a head can't disable another head's account" with scenarios {
+  with_server(() => {
+    _ = hire("di", "head")
+    expect refusal(log_in("head").delete("/people/{id_of("di")}")) == "403 outranked"
   })
 }

@@ -64,6 +64,17 @@ test "a circled or raised number makes another shelf mark" with scenarios {
   })
 }
 
+test "a list has 1 to 200 volumes at a time, by status or by holder but not by both"
+    with scenarios {
+  with_server(() => {
+    head = log_in("head")
+    expect head.get("/volumes?limit=200").status() == 200
+    for query in ["limit=0", "limit=201", "status=needs_scan&holder={id_of("head")}"] {
+      expect head.get("/volumes?{query}").status() == 400
+    }
+  })
+}
+
 // ## Claiming
 
 test "a volume stays with its clerk until they or an archivist return it" with scenarios {

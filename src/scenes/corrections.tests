@@ -3,8 +3,8 @@ import server/scenarios { kill, start }
 import /src/layout { PageNumber }
 import /src/main { with_server }
 import ./helpers {
-  choice, description, hire, inserts_after, jobs, listed, listed_under, log_in, note_on, one_run,
-  receipt_after, refusal, register, report, runs, scanned, with_gaps,
+  choice, description, expect_doubts, hire, inserts_after, jobs, listed, listed_under, log_in,
+  note_on, one_run, receipt_after, refusal, register, report, runs, scanned, with_gaps,
 }
 
 // ## Pages and jobs
@@ -232,5 +232,31 @@ test "an archivist's choice between a page's pictures outlasts a rename" with sc
     start([])
     expect listed_under(head, path, runs([("正文", 1, 4)])) == "1.tif 2.tif 4.tif 5.tif"
     expect head.get(path).text_at("status") == "complete"
+  })
+}
+
+test "a choice of a page's only picture goes by the page's name" with scenarios {
+  with_server(() => {
+    head = log_in("head")
+    registered = runs([("jan", 1, 4), ("feb", 1, 4)])
+    path = scanned(head, registered, "1 2 3 4 1 2 3 4")
+    expect head.post("{path}/choices", choice(3, "7.tif", "feb")).status() == 200
+    expect listed_under(head, path, runs([("feb", 1, 4), ("mar", 1, 4)]))
+      == "1.tif 2.tif 7.tif 4.tif 5.tif 6.tif missed 8.tif"
+    expect_doubts(head.get("{path}/findings"), [])
+
+    expect head.put(path, description("1", registered)).status() == 200
+    expect listed(head.post("{path}/close", ""))
+      == "1.tif 2.tif 3.tif 4.tif 5.tif 6.tif 7.tif 8.tif"
+  })
+}
+
+test "a note of loss goes by the page's name" with scenarios {
+  with_server(() => {
+    head = log_in("head")
+    path = scanned(head, runs([("jan", 1, 4), ("feb", 1, 4)]), "1 2 4 1 2 4")
+    expect head.post("{path}/losses", note_on(3, "feb")).status() == 200
+    expect listed_under(head, path, runs([("feb", 1, 4), ("mar", 1, 4)]))
+      == "1.tif 2.tif lost 3.tif 4.tif 5.tif missed 6.tif"
   })
 }

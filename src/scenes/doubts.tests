@@ -293,3 +293,37 @@ test "when two archivists clear one doubt at once, only one of their clearings i
     expect_doubts(head.get("{path}/findings"), [own[if statuses[0] == 200 { 1 } else { 0 }]])
   })
 }
+
+test "a picture with two doubts can't be rejected until each is cleared" with scenarios {
+  with_server(() => {
+    (head, bo) = (log_in("head"), hire("bo", "clerk"))
+    path = scanned(bo, one_run(5), "4 5 4 9 5")
+    doubts = [
+      number_doubt(4, "3.tif"),
+      repeated_doubt(4, "3.tif"),
+      repeated_doubt(5, "5.tif"),
+      unplaced_doubt("4.tif"),
+    ]
+    expect_doubts(head.get("{path}/findings"), doubts)
+    expect_doubts(head.post("{path}/clearings", clearing(doubts[..1])), doubts[1..])
+    expect refusal(bo.post("{path}/rejections", note_on(4))) == "409 doubts_open"
+
+    expect head.post("{path}/clearings", clearing(doubts[1..2])).status() == 200
+    expect_doubts(bo.post("{path}/rejections", note_on(4)), doubts[2..])
+    expect listed(head.get("{path}/pages")) == "missed missed missed ordered 5.tif"
+  })
+}
+
+test "a mistaken choice of an unplaced image ends its doubt for good" with scenarios {
+  with_server(() => {
+    head = log_in("head")
+    path = scanned(head, one_run(4), "1 2 - 3 4")
+    expect_doubts(head.get("{path}/findings"), [unplaced_doubt("3.tif")])
+    for file in ["3.tif", "4.tif"] {
+      expect_doubts(head.post("{path}/choices", choice(3, file)), [])
+    }
+
+    list = head.post("{path}/close", "")
+    expect listed(list) == "1.tif 2.tif 4.tif 5.tif" and list.int_at("unplaced.size") == 0
+  })
+}

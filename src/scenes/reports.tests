@@ -219,3 +219,13 @@ test "a rescan can't overwrite a picture by a difference of case" with scenarios
     expect listed(head.post("{path}/close", "")) == "a.tif B.TIF"
   })
 }
+
+test "the dotless ı and the capital I make different file names" with scenarios {
+  with_server(() => {
+    head = log_in("head")
+    path = claimed(head, one_run(2))
+    scan = report("", "1 2").replace("1.tif", "kapı").replace("2.tif", "KAPI")
+    expect head.post("{path}/scan", scan).status() == 200
+    expect listed(head.post("{path}/close", "")) == "kapı KAPI"
+  })
+}
