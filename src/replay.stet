@@ -7,7 +7,7 @@ import ./decisions { decisions_are_recorded, has_loss, spot_of }
 import ./guesses { has_no_guesses, lies_between, stays_sure }
 import ./history { Choice, Entry, Order, Spot }
 import ./layout { Page }
-import ./neighbors { Neighbors, fits_between, is_stray, neighbors_of }
+import ./drift { DriftLog, fits_between }
 import ./orders {
   SetAside, follows_orders, hides_no_image, image_count, is_not_hidden, lies_aside,
   revives_no_image,
@@ -26,8 +26,7 @@ pub fn replay(pages: List<Page>, history: [Entry], images: [Image]) -> Collation
   image_at = Map.of_pairs(List.filled_by(images.size, at => (images[at].file, Size(at))))
   var collation = Collation(pages)
   var noted_at: List<Spot?> = List.filled(pages.size, none)  // of each page's last note that holds
-  var neighbors = List<Neighbors>()                          // of each image's report
-  var carried = Set<Size>()
+  var drift_log = DriftLog()
   for at, entry in history {
     invariant collation.images == images[..collation.images.size]
     invariant collation.images.size == image_count(history[..at])
@@ -42,19 +41,19 @@ pub fn replay(pages: List<Page>, history: [Entry], images: [Image]) -> Collation
       :scan(scan) => {
         done = collation.images.size
         scanned = images[done..done + scan.images]
-        found = neighbors_of(collation, scan, neighbors, carried)
+        drift = drift_log.drift_of(collation, scan)
         (first, end) = index.stretch(scan, scanned) else (0, 0)
-        is_kept = found is :steady
-          or (found is :moved and fits_between(collation, scan, scanned, first, end))
+        is_kept = drift is :steady
+          or (drift is :moved and fits_between(collation, scan, scanned, first, end))
         collation.splice(scanned, first, if is_kept { end } else { first })
-        neighbors.grow_by(scan.images, found)
+        drift_log.add_report(scan, drift)
         prove lies_between(pages, collation.places, scan, done, collation.images.size)
       }
       :choice(choice) => {
         image = image_at.get(choice.file) else panic("images are never deleted")
         named = index.find(choice.page)
-        if page_of_choice(collation, choice, image, named, neighbors) is some(page) {
-          if collation.places[image]?.page != page { carried.add(image) }
+        if page_of_choice(collation, choice, image, named, drift_log) is some(page) {
+          if collation.places[image]?.page != page { drift_log.add_carried(image) }
           robbed = collation.page_that_chose(image)
           collation.choose(page, image)
           if robbed is some(other) and other != page {
@@ -100,7 +99,7 @@ fn page_of_choice(
   choice: Choice,
   image: Size,
   named: Size?,
-  neighbors: [Neighbors],
+  drift_log: DriftLog,
 ) -> Size? {
   claim result is none
     or result == named
@@ -108,7 +107,7 @@ fn page_of_choice(
 
   among = choice.among else return named
   was_there = among.has(image)
-  if was_there and is_stray(collation, image, neighbors) { return none }
+  if was_there and drift_log.is_stray(collation, image) { return none }
 
   page = collation.places[image]?.page else return named
   rivals = among.filter(other => other != image)
@@ -116,7 +115,7 @@ fn page_of_choice(
   goes_along = if named is none {
     are_together
   } else {
-    was_there and (are_together or rivals.any(rival => is_stray(collation, rival, neighbors)))
+    was_there and (are_together or rivals.any(rival => drift_log.is_stray(collation, rival)))
   }
 
   if goes_along { page } else { named }

@@ -7,18 +7,33 @@ import ./history { Landmarks, Scan }
 import ./layout { PageName }
 import ./stretch { landmarks }
 
-// What a correction has done to the pictures that a job lay between. A stray one counts as moved
-// too. They're `adrift` if they've moved, and neither is on a page.
-pub type Neighbors = steady | moved | adrift
+// What a correction has done to the pictures that a job lay between.
+pub type Drift =
+  | steady
+  | moved   // at least one has moved, and at least one is on a page
+  | adrift  // at least one has moved, and neither is on a page
 
-// `earlier` has what was found for each earlier image's report, and `carried` has the images that a
-// choice has taken to a page where they didn't lie.
-pub fn neighbors_of(
-  collation: Collation,
-  scan: Scan,
-  earlier: [Neighbors],
-  carried: Set<Size>,
-) -> Neighbors {
+// What a replay has found so far about the pictures that later jobs may lie between.
+pub type DriftLog {
+  drifts: List<Drift> = [],    // one for each image, which is that of its report
+  carried: Set<Size> = Set(),  // the images that a choice has taken to a page where they didn't lie
+}
+
+pub fn DriftLog.new() -> DriftLog { DriftLog {} }
+
+pub fn DriftLog.add_report(edit self, scan: Scan, drift: Drift) {
+  @drifts.grow_by(scan.images, drift)
+}
+
+pub fn DriftLog.add_carried(edit self, image: Size) { @carried.add(image) }
+
+// A stray image is unplaced, and came with a rescan whose job's pictures have moved.
+pub fn DriftLog.is_stray(self, collation: Collation, image: Size) -> Bool {
+  collation.places[image] is none and @drifts[image] is not :steady
+}
+
+// A stray picture counts as moved too.
+pub fn DriftLog.drift_of(self, collation: Collation, scan: Scan) -> Drift {
   claim if result is :steady {
     not has_moved(collation, scan.after_image, scan.after)
       and not has_moved(collation, scan.before_image, scan.before)
@@ -27,15 +42,10 @@ pub fn neighbors_of(
   pictures = [scan.after_image, scan.before_image].filter_map(it => it)
   is_moved = has_moved(collation, scan.after_image, scan.after)
     or has_moved(collation, scan.before_image, scan.before)
-    or has_other_landmarks(collation, scan, carried)
-    or pictures.any(image => is_stray(collation, image, earlier))
+    or has_other_landmarks(collation, scan, @carried)
+    or pictures.any(image => @is_stray(collation, image))
   if not is_moved { return :steady }
   if pictures.all(image => collation.places[image] is none) { :adrift } else { :moved }
-}
-
-// It's unplaced, and came with a rescan whose pictures have moved.
-pub fn is_stray(collation: Collation, image: Size, neighbors: [Neighbors]) -> Bool {
-  collation.places[image] is none and neighbors[image] is not :steady
 }
 
 fn has_moved(collation: Collation, picture: Size?, was_on: PageName?) -> Bool {
