@@ -2,10 +2,10 @@
 //
 // Carrying the old places over wouldn't do: with one more page between its neighbors, an unnumbered
 // image no longer has just one position.
-import ./collation { Collation, Image }
+import ./collation { Collation, FileName, Image }
 import ./decisions { decisions_are_recorded, has_loss, spot_of }
 import ./guesses { has_no_guesses, lies_between, stays_sure }
-import ./history { Choice, Entry, Order, Spot }
+import ./history { Choice, Entry, Loss, Order, Scan, Spot }
 import ./layout { Page }
 import ./drift { DriftLog, fits_between }
 import ./orders {
@@ -22,132 +22,174 @@ pub fn replay(pages: List<Page>, history: [Entry], images: [Image]) -> Collation
   claim has_no_guesses(result, history) and decisions_are_recorded(result, history)
   claim follows_orders(result, history) and result.has_true_lacks()
 
-  index = PageIndex(pages)
-  image_at = Map.of_pairs(List.filled_by(images.size, at => (images[at].file, Size(at))))
-  var collation = Collation(pages)
-  var noted_at: List<Spot?> = List.filled(pages.size, none)  // of each page's last note that holds
-  var drift_log = DriftLog()
+  var work = Replay(pages, images)
   for at, entry in history {
-    invariant collation.images == images[..collation.images.size]
-    invariant collation.images.size == image_count(history[..at])
+    invariant work.collation.pages == pages
+    invariant work.collation.images == images[..work.collation.images.size]
+    invariant is_replay_of(work.collation, history[..at])
 
-    // The collation so far is that of a volume whose history ended here.
-    invariant has_no_guesses(collation, history[..at])
-      and decisions_are_recorded(collation, history[..at])
-    invariant revives_no_image(collation, history[..at]) and collation.has_true_lacks()
-
-    spec was = collation
+    so_far = history[..at + 1]
+    spec was = work.collation
     match entry.event {
       :scan(scan) => {
-        done = collation.images.size
-        scanned = images[done..done + scan.images]
-        drift = drift_log.drift_of(collation, scan)
-        (first, end) = index.stretch(scan, scanned) else (0, 0)
-        is_kept = drift is :steady
-          or (drift is :moved and fits_between(collation, scan, scanned, first, end))
-        collation.splice(scanned, first, if is_kept { end } else { first })
-        drift_log.add_report(scan, drift)
-        prove lies_between(pages, collation.places, scan, done, collation.images.size)
+        done = work.collation.images.size
+        work.repeat_scan(scan, images[done..done + scan.images])
       }
-      :choice(choice) => {
-        image = image_at.get(choice.file) else panic("images are never deleted")
-        named = index.find(choice.page)
-        if page_of_choice(collation, choice, image, named, drift_log) is some(page) {
-          if collation.places[image]?.page != page { drift_log.add_carried(image) }
-          robbed = collation.page_that_chose(image)
-          collation.choose(page, image)
-          if robbed is some(other) and other != page {
-            settle_again(edit collation, other, history[..at + 1])
-          }
-        }
-      }
-      :loss(loss) => if index.find(loss.page) is some(page)
-          and loss.holds_at(spot_of(pages, page)) {
-        if collation.outcomes[page] is not :chosen(_) { collation.note_loss(page, loss.note) }
-        noted_at[page] = loss.spot
-      }
-      :rescan_order(order) => {
-        if index.find(order.page) is some(page) {
-          repeat_order(edit collation, page, order, noted_at[page])
-        }
-
-        take_off_pages(edit collation, order, noted_at, history[..at + 1])
-      }
-      :rejection(order) => {
-        if index.find(order.page) is some(page) {
-          repeat_rejection(edit collation, page, order, noted_at[page])
-        }
-
-        take_off_pages(edit collation, order, noted_at, history[..at + 1])
-      }
+      :choice(choice) => work.repeat_choice(choice, so_far)
+      :loss(loss) => work.repeat_loss(loss)
+      :rescan_order(order) | :rejection(order) =>
+        work.repeat_order(order, is_rejection: entry.event is :rejection(_), history: so_far)
       :correction | :closing | :clearing(_) => {}
     }
 
-    proof stays_sure(was, collation, history[..at], was.images.size)
+    proof stays_sure(was, work.collation, history[..at], was.images.size)
   }
 
+  var collation = take work.collation
   if collation.images.size != images.size { panic("every image came with a scan") }
-  settle_the_rest(edit collation, history)
+  choose_leftovers(edit collation, history)
   collation
 }
 
-// A choice is for the page that it `named`. But one between a page's images goes with them, since
-// that name may be gone, or be another sheet's. Nor does it bring a rescan that has lost its place
-// back to the name that it had.
-fn page_of_choice(
+// The collation is that of a volume whose history ends here, except that a page may still lack an
+// image that `choose_leftovers` will give it.
+spec fn is_replay_of(collation: Collation, history: [Entry]) -> Bool {
+  collation.images.size == image_count(history)
+    and has_no_guesses(collation, history)
+    and decisions_are_recorded(collation, history)
+    and revives_no_image(collation, history)
+    and collation.has_true_lacks()
+}
+
+// The work so far. A method that takes a `history` is given it up to and including its own entry.
+type Replay {
   collation: Collation,
-  choice: Choice,
-  image: Size,
-  named: Size?,
-  drift_log: DriftLog,
-) -> Size? {
+  index: PageIndex,
+  image_at: Map<FileName, Size>,
+  noted_at: List<Spot?>,  // for each page, the spot of its last note of loss that holds
+  drift_log: DriftLog = DriftLog(),
+}
+  claim @index.pages == @collation.pages
+
+fn Replay.new(pages: List<Page>, images: [Image]) -> Replay {
+  Replay {
+    collation: Collation(pages),
+    index: PageIndex(pages),
+    image_at: Map.of_pairs(List.filled_by(images.size, at => (images[at].file, Size(at)))),
+    noted_at: List.filled(pages.size, none),
+  }
+}
+
+// ## Reports
+
+// A rescan that has lost its place is aligned with no pages, which leaves all of it unplaced.
+fn Replay.repeat_scan(edit self, scan: Scan, scanned: [Image]) {
+  drift = @drift_log.drift_of(@collation, scan)
+  (first, end) = @index.stretch(scan, scanned) else (0, 0)
+  keeps_its_place = match drift {
+    :steady => true
+    :moved => fits_between(@collation, scan, scanned, first, end)
+    :adrift => false
+  }
+
+  spec done = @collation.images.size
+  @collation.splice(scanned, first, if keeps_its_place { end } else { first })
+  @drift_log.add_report(scan, drift)
+  prove lies_between(@collation.pages, @collation.places, scan, done, @collation.images.size)
+}
+
+// ## Choices
+
+fn Replay.repeat_choice(edit self, choice: Choice, history: [Entry]) {
+  image = @image_at.get(choice.file) else panic("images are never deleted")
+  page = @page_of_choice(choice, image) else return
+  if @collation.places[image]?.page != page { @drift_log.add_carried(image) }
+  robbed = @collation.page_that_chose(image)
+  @collation.choose(page, image)
+  if robbed is some(other) and other != page { redecide_page(edit @collation, other, history) }
+}
+
+// A choice is for the page that it named. But one between a page's images goes with them, since
+// that name may be gone, or be another sheet's. Returns none if the choice lapses.
+fn Replay.page_of_choice(self, choice: Choice, image: Size) -> Size? {
   claim result is none
-    or result == named
+    or result == @index.find(choice.page)
     or (choice.among is some(among) and any other in among { other != image })
 
+  named = @index.find(choice.page)
   among = choice.among else return named
-  was_there = among.has(image)
-  if was_there and drift_log.is_stray(collation, image) { return none }
+  was_on_its_page = among.has(image)
 
-  page = collation.places[image]?.page else return named
+  // It doesn't bring a rescan that has lost its place back to the name that it had.
+  if was_on_its_page and @drift_log.is_stray(@collation, image) { return none }
+
+  // An archivist who moved the image meant the page that they named, while there is one.
+  if not was_on_its_page and named is not none { return named }
+
+  // It goes along if another of those images is still on a page with the chosen one.
+  page = @collation.places[image]?.page else return named
   rivals = among.filter(other => other != image)
-  are_together = rivals.any(rival => collation.places[rival]?.page == page)
-  goes_along = if named is none {
-    are_together
-  } else {
-    was_there and (are_together or rivals.any(rival => drift_log.is_stray(collation, rival)))
+  if rivals.any(rival => @collation.places[rival]?.page == page) { return page }
+
+  // A rival that has lost its place shows that the name has gone to another sheet.
+  if named is not none and rivals.any(rival => @drift_log.is_stray(@collation, rival)) {
+    return page
   }
 
-  if goes_along { page } else { named }
+  named
 }
 
-// It doesn't undo a note of loss or a choice that wasn't on its page when it was given.
-fn repeat_order(edit collation: Collation, page: Size, order: Order, noted_at: Spot?) {
-  if collation.outcomes[page] is :lost(_) and order.spares(noted_at) { return }
-  if collation.chosen_image(page) is some(image)
-      and collation.is_decided(page)
-      and order.set_aside?.has(image) == false {
-    return
+// ## Notes of loss
+
+fn Replay.repeat_loss(edit self, loss: Loss) {
+  page = @index.find(loss.page) else return
+  if not loss.holds_at(spot_of(@collation.pages, page)) { return }
+  if @collation.outcomes[page] is not :chosen(_) { @collation.note_loss(page, loss.note) }
+  @noted_at[page] = loss.spot
+}
+
+// ## Orders and rejections
+
+// An order applies to the page that has its page's name now, and to its images, wherever they are.
+fn Replay.repeat_order(edit self, order: Order, is_rejection: Bool, history: [Entry]) {
+  if @index.find(order.page) is some(page) {
+    order_page(edit @collation, page, order, is_rejection, @noted_at[page])
   }
 
-  collation.order_rescan(page)
+  set_images_aside(edit @collation, order, @noted_at, history)
 }
 
-// The corrected pages may bring back a note of loss, which a clerk can't overrule. But a note gave
-// way to any legible picture that the clerk went on to reject.
-fn repeat_rejection(edit collation: Collation, page: Size, rejection: Order, noted_at: Spot?) {
-  gave_way = rejection.set_aside is some(images)
-    and images.any(
-      image => collation.images[image].legible and collation.places[image]?.page == page
-    )
-  if gave_way or collation.outcomes[page] is not :lost(_) {
-    repeat_order(edit collation, page, rejection, noted_at)
+// Makes the page wanted, unless it has a decision that the order spares. `noted_at` is the spot of
+// its note of loss, if it has one.
+fn order_page(
+  edit collation: Collation,
+  page: Size,
+  order: Order,
+  is_rejection: Bool,
+  noted_at: Spot?,
+) {
+  is_spared = match collation.outcomes[page] {
+    // The order didn't mean a choice that wasn't on its page when it was given.
+    :chosen(image) => collation.is_decided(page) and order.set_aside?.has(image) == false
+
+    // Nor did it mean such a note of loss. And a clerk can't overrule a note, though it gave way to
+    // any legible picture that they went on to reject.
+    :lost(_) =>
+      order.spares(noted_at) or (is_rejection and not lists_legible_image(order, collation, page))
+    :wanted(_) => false
   }
+
+  if not is_spared { collation.order_rescan(page) }
 }
 
-// An order's images are set aside on whatever pages they're now on. A note of loss that gave way to
-// one of them holds again.
-fn take_off_pages(edit collation: Collation, order: Order, noted_at: [Spot?], history: [Entry]) {
+// Whether a legible image that the order set aside is on this page.
+fn lists_legible_image(order: Order, collation: Collation, page: Size) -> Bool {
+  images = order.set_aside else return false
+  images.any(image => collation.images[image].legible and collation.places[image]?.page == page)
+}
+
+// No page keeps one of the order's images. A note of loss that gave way to one of them holds again.
+fn set_images_aside(edit collation: Collation, order: Order, noted_at: [Spot?], history: [Entry]) {
   claim collation.pages == old collation.pages and collation.images == old collation.images
   claim collation.places == old collation.places
   claim if (old collation).has_true_lacks() { collation.has_true_lacks() }
@@ -167,8 +209,55 @@ fn take_off_pages(edit collation: Collation, order: Order, noted_at: [Spot?], hi
 
     page = collation.page_that_chose(image) else continue
     collation.order_rescan(page)
-    if noted_at[page] is not none { settle_again(edit collation, page, history) }
+    if noted_at[page] is not none { redecide_page(edit collation, page, history) }
   }
+}
+
+// ## A page that a decision has left without its image
+
+// Repeats just this page's notes of loss and orders, since the image that they gave way to is gone.
+// The page then takes another of its images, if it has one. But if a rescan of it was ordered, or
+// it has an image that's set aside, that waits for `choose_leftovers`.
+fn redecide_page(edit collation: Collation, page: Size, history: [Entry]) {
+  proved require page < collation.pages.size and collation.outcomes[page] is :wanted(_)
+  claim collation.pages == old collation.pages and collation.images == old collation.images
+  claim collation.places == old collation.places
+  claim if (old collation).has_true_lacks() { collation.has_true_lacks() }
+  claim every other in 0..collation.pages.size {
+    other == page or collation.outcomes[other] == (old collation.outcomes)[other]
+  }
+
+  claim is_settled_by(history, collation, page)
+
+  name = collation.pages[page].name
+  spot = spot_of(collation.pages, page)
+  set_aside = SetAside(history)
+  var is_ordered = collation.images_on(page)
+    .any(image => collation.images[image].legible and set_aside.holds(collation, image))
+  if is_ordered { collation.order_rescan(page) }
+
+  var noted_at: Spot? = none
+  for entry in history {
+    invariant is_ordered or every image, place in collation.places {
+      not (place?.page == page
+        and collation.images[image].legible
+        and lies_aside(collation, history, image))
+    }
+
+    match entry.event {
+      :loss(loss) if loss.page == name and loss.holds_at(spot) => {
+        collation.note_loss(page, loss.note)
+        noted_at = loss.spot
+      }
+      :rescan_order(order) | :rejection(order) if order.page == name => {
+        order_page(edit collation, page, order, entry.event is :rejection(_), noted_at)
+        is_ordered = true
+      }
+      else => {}
+    }
+  }
+
+  if not is_ordered { collation.offer_another(page) }
 }
 
 // The page has no image that this history sets aside, and no note of loss that isn't in it.
@@ -181,9 +270,11 @@ spec fn is_settled_by(history: [Entry], collation: Collation, page: Size) -> Boo
   }
 }
 
+// ## After the last entry
+
 // Gives each page that's still wanted or lost its best legible image that no order set aside. This
 // comes last, so that such an image never stands in the way of the rescan that was ordered.
-fn settle_the_rest(edit collation: Collation, history: [Entry]) {
+fn choose_leftovers(edit collation: Collation, history: [Entry]) {
   claim collation.pages == old collation.pages and collation.images == old collation.images
   claim collation.places == old collation.places
   claim if (old collation).has_true_lacks() { collation.has_true_lacks() }
@@ -216,53 +307,4 @@ fn best_first(images: [Image], history: [Entry]) -> List<Size> {
   List
     .filled_by(images.size, image => Size(image))
     .sorted_by(image => (-reports[image], images[image].number is none, -image))
-}
-
-// A decision has taken the image that the corrected pages gave to this one. So any note of loss
-// holds after all, unless the page has another image. If a rescan of it was ordered, or it has an
-// image that's set aside, `settle_the_rest` looks for one that isn't.
-fn settle_again(edit collation: Collation, page: Size, history: [Entry]) {
-  proved require page < collation.pages.size and collation.outcomes[page] is :wanted(_)
-  claim collation.pages == old collation.pages and collation.images == old collation.images
-  claim collation.places == old collation.places
-  claim if (old collation).has_true_lacks() { collation.has_true_lacks() }
-  claim every other in 0..collation.pages.size {
-    other == page or collation.outcomes[other] == (old collation.outcomes)[other]
-  }
-
-  claim is_settled_by(history, collation, page)
-
-  name = collation.pages[page].name
-  spot = spot_of(collation.pages, page)
-  set_aside = SetAside(history)
-  var is_ordered = collation.images_on(page)
-    .any(image => collation.images[image].legible and set_aside.holds(collation, image))
-  if is_ordered { collation.order_rescan(page) }
-
-  var noted_at: Spot? = none
-  for entry in history {
-    invariant is_ordered or every image, place in collation.places {
-      not (place?.page == page
-        and collation.images[image].legible
-        and lies_aside(collation, history, image))
-    }
-
-    match entry.event {
-      :loss(loss) if loss.page == name and loss.holds_at(spot) => {
-        collation.note_loss(page, loss.note)
-        noted_at = loss.spot
-      }
-      :rescan_order(order) if order.page == name => {
-        repeat_order(edit collation, page, order, noted_at)
-        is_ordered = true
-      }
-      :rejection(order) if order.page == name => {
-        repeat_rejection(edit collation, page, order, noted_at)
-        is_ordered = true
-      }
-      else => {}
-    }
-  }
-
-  if not is_ordered { collation.offer_another(page) }
 }
