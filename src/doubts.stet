@@ -7,9 +7,9 @@ part proofs/doubts
 import ./collation { Collation }
 import ./history {
   Clearing, Doubt, Entry, NotFoundDoubt, NumberDoubt, RepeatedDoubt, Scan, Spot, UnplacedDoubt,
+  image_count,
 }
 import ./layout { Layout, PageName, PartName }
-import ./orders { image_count }
 import ./stretch { PageIndex }
 
 pub fn open_doubts(layout: Layout, collation: Collation, history: [Entry]) -> List<Doubt> {

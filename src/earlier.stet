@@ -1,6 +1,7 @@
 // Fills in what an earlier release left out of a history, when pictures were known by their pages.
+import ./choices
 import ./collation { Collation }
-import ./history { Entry, nearest }
+import ./history { Entry }
 import ./layout { PageName }
 
 pub spec fn is_complete(history: [Entry]) -> Bool {
@@ -34,7 +35,7 @@ pub fn completed(history: [Entry], collation: Collation) -> List<Entry>? {
         unlisted.get_or_insert(choice.page, []).push(image)
         if on_page.get(choice.page) is some(images) and page_name(collation, image) == choice.page {
           earlier = images[..images.partition_point(other => other < reported)]
-          choice.among = chosen_among(collation, nearest(earlier, image), image)
+          choice.among = chosen_among(collation, choices.to_record(earlier, image), image)
         }
       }
       :rescan_order(order) | :rejection(order) => {

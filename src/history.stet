@@ -18,6 +18,15 @@ pub type Event =
 
 pub Event is Json { tag = :member("type") }
 
+// How many images the reports in this history brought.
+pub spec fn image_count(history: [Entry]) -> Int {
+  history.sum(entry => if entry.event is :scan(scan) { scan.images } else { 0 })
+}
+
+pub spec fn is_ever_chosen(history: [Entry], file: Str) -> Bool {
+  any entry in history { entry.event is :choice(choice) and choice.file == file }
+}
+
 // A clerk's report, which added `images` images to the end of the volume's. A rescan has its job's
 // number, and the pages that it lay between, of which it has none at an end of the volume.
 pub data Scan {
@@ -61,13 +70,6 @@ pub data Choice {
 
 pub Choice is Json { skip among }
 pub Choice is store.Row
-
-// A page may have thousands of images, so a choice records those that were reported nearest its
-// own.
-pub fn nearest(images: [Size], chosen: Size) -> List<Size> {
-  at = images.partition_point(image => image < chosen)
-  images[..at].last_items(5) + images[at..].first_items(6)
-}
 
 pub data PageNote is Json { page: PageName, note: Note }
 

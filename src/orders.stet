@@ -1,6 +1,6 @@
 // Which images the orders for rescans have set aside. A clerk's rejection counts as an order here.
 import ./collation { Collation }
-import ./history { Entry }
+import ./history { Entry, image_count, is_ever_chosen }
 import ./layout { PageName }
 
 // An image that an order lists is set aside on every page, until an archivist chooses its file. An
@@ -40,10 +40,6 @@ pub spec fn sets_aside_just(
   }
 }
 
-pub spec fn image_count(history: [Entry]) -> Int {
-  history.sum(entry => if entry.event is :scan(scan) { scan.images } else { 0 })
-}
-
 // A page that has a legible image is never lost or wanting, unless an order set aside that very
 // image. Such an image would be in neither the list of pages nor that of unplaced files.
 pub spec fn hides_no_image(collation: Collation, history: [Entry]) -> Bool {
@@ -75,7 +71,7 @@ pub spec fn follows_orders(collation: Collation, history: [Entry]) -> Bool {
 // each image, chose each file, or ordered each page with no list.
 pub type SetAside {
   listed_at: Map<Size, Int> = Map(),
-  chosen_at: Map<Text, Int> = Map(),
+  pub readonly chosen_at: Map<Text, Int> = Map(),
   unlisted: Map<PageName, Unlisted> = Map(),
 }
 
@@ -163,22 +159,4 @@ pub fn still_standing(collation: Collation, page: Size, history: [Entry]) -> Lis
   set_aside = SetAside(history)
   collation.images_on(page)
     .filter(image => { not set_aside.has(none, image, collation.images[image].file) })
-}
-
-// Whether a page has an image that an archivist chose, for whatever page, and that isn't set aside.
-pub fn has_standing_choice(collation: Collation, page: Size, history: [Entry]) -> Bool {
-  claim result == any image, place in collation.places {
-    place?.page == page
-      and is_ever_chosen(history, collation.images[image].file)
-      and not lies_aside(collation, history, image)
-  }
-
-  set_aside = SetAside(history)
-  collation.images_on(page).any(image => {
-    set_aside.chosen_at.has(collation.images[image].file) and not set_aside.holds(collation, image)
-  })
-}
-
-pub spec fn is_ever_chosen(history: [Entry], file: Str) -> Bool {
-  any entry in history { entry.event is :choice(choice) and choice.file == file }
 }

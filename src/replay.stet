@@ -5,12 +5,11 @@
 import ./collation { Collation, FileName, Image }
 import ./decisions { decisions_are_recorded, has_loss, spot_of }
 import ./guesses { has_no_guesses, lies_between, stays_sure }
-import ./history { Choice, Entry, Loss, Order, Scan, Spot }
+import ./history { Choice, Entry, Loss, Order, Scan, Spot, image_count }
 import ./layout { Page }
 import ./drift { DriftLog, fits_between }
 import ./orders {
-  SetAside, follows_orders, hides_no_image, image_count, is_not_hidden, lies_aside,
-  revives_no_image,
+  SetAside, follows_orders, hides_no_image, is_not_hidden, lies_aside, revives_no_image,
 }
 import ./stretch { PageIndex }
 

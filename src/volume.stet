@@ -3,6 +3,7 @@ import error
 import json { Json }
 import unicode
 import server/store
+import ./choices { has_standing_choice }
 import ./collation { Collation, Image, keeps_images }
 import ./decisions { changes_only, decisions_are_recorded, outcome_of, settles_only, spot_of }
 import ./doubts {
@@ -12,13 +13,11 @@ import ./doubts {
 import ./earlier { completed, is_complete }
 import ./guesses { has_no_guesses, stays_sure }
 import ./history {
-  Choice, Clearing, Doubt, Entry, Event, Loss, Order, PageNote, Scan, UnplacedDoubt, nearest,
+  Choice, Clearing, Doubt, Entry, Event, Loss, Order, PageNote, Scan, UnplacedDoubt, image_count,
+  is_ever_chosen,
 }
 import ./layout { Layout, Note, PageName, max_pages }
-import ./orders {
-  follows_orders, has_revived_image, has_standing_choice, image_count, is_ever_chosen, lies_aside,
-  sets_aside_just, still_standing,
-}
+import ./orders { follows_orders, has_revived_image, lies_aside, sets_aside_just, still_standing }
 import ./replay { replay }
 import ./rescans { Rescans, is_plan }
 import ./stretch { are_landmarks, landmarks }
@@ -507,7 +506,7 @@ pub fn Volume.choose(edit self, choice: Choice, archivist: Str, now: Moment) {
     fail error.conflict("that image is the chosen one for another page", code: "image_in_use")
   }
 
-  among = nearest(@collation.images_on(page), image)
+  among = choices.to_record(@collation.images_on(page), image)
   spec was = @collation
   @collation.choose(page, image)
   proof stays_sure(was, @collation, @history, was.images.size)
