@@ -1,6 +1,6 @@
 // What ties an archivist's decisions in a volume's history to its pages.
 import ./collation { Collation, Outcome }
-import ./guesses { are_inserted }
+import ./placements { are_inserted }
 import ./history { Entry, Spot }
 import ./layout { Note, Page, PageName }
 

@@ -10,17 +10,17 @@ import server/members
 import server/saved_state
 import server/saved_state_disk
 import ./access { Role }
-import ./accounts
-import ./catalog
-import ./deciding
-import ./scanning
+import ./routes/accounts
+import ./routes/catalog
+import ./routes/settling
+import ./routes/scanning
 import ./state { database }
 
 fn add_routes(edit router: http.Router<Text>) {
   accounts.add_routes(edit router)
   catalog.add_routes(edit router)
   scanning.add_routes(edit router)
-  deciding.add_routes(edit router)
+  settling.add_routes(edit router)
   router.health("/healthz", () => true)
 }
 

@@ -4,7 +4,7 @@
 // image no longer has just one position.
 import ./collation { Collation, FileName, Image }
 import ./decisions { decisions_are_recorded, has_loss, spot_of }
-import ./guesses { has_no_guesses, lies_between, stays_sure }
+import ./placements { placements_are_sure, lies_between, stays_sure }
 import ./history { Choice, Entry, Loss, Order, Scan, Spot, image_count }
 import ./layout { Page }
 import ./drift { DriftLog, fits_between }
@@ -18,7 +18,7 @@ import ./stretch { PageIndex }
 pub fn replay(pages: List<Page>, history: [Entry], images: [Image]) -> Collation {
   proved require pages.all_distinct(page => page.name)
   claim result.images == images and result.pages == pages
-  claim has_no_guesses(result, history) and decisions_are_recorded(result, history)
+  claim placements_are_sure(result, history) and decisions_are_recorded(result, history)
   claim follows_orders(result, history) and result.has_true_lacks()
 
   var work = Replay(pages, images)
@@ -54,7 +54,7 @@ pub fn replay(pages: List<Page>, history: [Entry], images: [Image]) -> Collation
 // image that `choose_leftovers` will give it.
 spec fn is_replay_of(collation: Collation, history: [Entry]) -> Bool {
   collation.images.size == image_count(history)
-    and has_no_guesses(collation, history)
+    and placements_are_sure(collation, history)
     and decisions_are_recorded(collation, history)
     and revives_no_image(collation, history)
     and collation.has_true_lacks()

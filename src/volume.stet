@@ -11,7 +11,7 @@ import ./doubts {
   keeps_image_doubts, open_doubts,
 }
 import ./earlier { completed, is_complete }
-import ./guesses { has_no_guesses, stays_sure }
+import ./placements { placements_are_sure, stays_sure }
 import ./history {
   Choice, Clearing, Doubt, Entry, Event, Loss, Order, PageNote, Scan, UnplacedDoubt, image_count,
   is_ever_chosen,
@@ -89,8 +89,8 @@ pub type Volume {
   // No unnumbered image is on a page that was guessed, whatever has been rescanned or corrected.
   // Nor has a rescan been left behind by the pictures that its job lay between.
   claim every pub method {
-    if has_no_guesses((old self).collation, (old self).history) {
-      has_no_guesses(@collation, @history)
+    if placements_are_sure((old self).collation, (old self).history) {
+      placements_are_sure(@collation, @history)
     }
   }
 
@@ -165,7 +165,7 @@ pub spec fn Volume.is_sound(self) -> Bool {
     and overwrites_nothing(@collation.images, 0)
     and @has_right_stage()
     and @has_right_jobs()
-    and has_no_guesses(@collation, @history)
+    and placements_are_sure(@collation, @history)
     and decisions_are_recorded(@collation, @history)
     and follows_orders(@collation, @history)
     and @collation.has_true_lacks()
@@ -335,8 +335,8 @@ fn Volume.splice(
   clerk: Str,
   now: Moment,
 ) {
-  claim if has_no_guesses((old self).collation, (old self).history) {
-    has_no_guesses(@collation, @history)
+  claim if placements_are_sure((old self).collation, (old self).history) {
+    placements_are_sure(@collation, @history)
   }
 
   claim if decisions_are_recorded((old self).collation, (old self).history) {

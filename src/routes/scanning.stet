@@ -2,11 +2,11 @@
 import json { Json }
 import server/http { Request, Response }
 import server/verbs { Verbs }
-import ./access { Clerk }
-import ./findings { Findings, ImageView }
-import ./history { Entry, PageNote }
-import ./state { database }
-import ./volume { Report }
+import ../access { Clerk }
+import ../findings { Findings, ImageView }
+import ../history { Entry, PageNote }
+import ../state { database }
+import ../volume { Report }
 
 pub fn add_routes(edit router: http.Router<Text>) {
   router.read("GET /volumes/:id/findings", show_findings)

@@ -1,11 +1,11 @@
 // The routes by which an archivist settles what the scans couldn't, and closes a volume.
 import server/http { Request, Response }
 import server/verbs { Verbs }
-import ./access { Archivist, Clerk }
-import ./findings
-import ./history { Choice, Clearing, PageNote }
-import ./page_list { PageList }
-import ./state { database }
+import ../access { Archivist, Clerk }
+import ../findings
+import ../history { Choice, Clearing, PageNote }
+import ../page_list { PageList }
+import ../state { database }
 
 pub fn add_routes(edit router: http.Router<Text>) {
   router.write("POST /volumes/:id/choices", choose)

@@ -5,8 +5,8 @@ import server/account { Password }
 import server/http { Anyone, Created, NoLimit, Reply, Request, Response }
 import server/members
 import server/verbs { Verbs }
-import ./access { Archivist, Clerk, Role }
-import ./state { database }
+import ../access { Archivist, Clerk, Role }
+import ../state { database }
 
 pub fn add_routes(edit router: http.Router<Text>) {
   router.write("POST /logout", log_out)

@@ -1,11 +1,11 @@
-// The rules on unnumbered images and rescans, stated of a whole volume and its history.
+// The two rules on where the service may place an image, stated of a whole volume and its history.
+// `has_no_guesses` is the one on unnumbered images, and `lies_between` is the one on rescans.
 import ./collation { Collation, Image, Place }
 import ./history { Entry, Scan }
 import ./layout { Page, PageName }
 
-// Every image came with a report, and no report has an unnumbered image on a page that was guessed.
-// Nor is a rescan outside the pictures that its job lay between, if either is now on another page.
-pub spec fn has_no_guesses(collation: Collation, history: [Entry]) -> Bool {
+// Every image came with a report, and every report keeps both rules.
+pub spec fn placements_are_sure(collation: Collation, history: [Entry]) -> Bool {
   reports_are_sure(
     collation.pages, collation.images, collation.places, history, collation.images.size,
   )
@@ -22,14 +22,14 @@ spec fn reports_are_sure(
   last = history.last() else return end == 0
   earlier = history[..history.size - 1]
   :scan(scan) = last.event else return reports_are_sure(pages, images, places, earlier, end)
-  report_is_sure(pages, images, places, scan, end - scan.images, end)
+  has_no_guesses(pages, images, places, scan, end - scan.images, end)
     and lies_between(pages, places, scan, end - scan.images, end)
     and reports_are_sure(pages, images, places, earlier, end - scan.images)
 }
 
 // An unnumbered image that the service placed has one possible position. On each side of it, the
 // report's next image is on the next page, or else the report and its stretch of pages both end.
-spec fn report_is_sure(
+spec fn has_no_guesses(
   pages: [Page],
   images: [Image],
   places: [Place?],
@@ -58,6 +58,7 @@ spec fn is_on(place: Place?, page: Int) -> Bool {
   place is some(it) and (it.page == page or it.by_archivist)
 }
 
+// If either picture that a job lay between is now on another page, its rescan is between them.
 // This leaves out any picture that an archivist placed, since that moves no other.
 pub spec fn lies_between(
   pages: [Page],

@@ -5,10 +5,10 @@ import json { Json }
 import server/http { Created, Reply, Request, Response }
 import server/saved_state { Tx }
 import server/verbs { Verbs }
-import ./access { Archivist, Clerk }
-import ./layout { Layout }
-import ./state { database, State }
-import ./volume { Card, Description, Status, Volume }
+import ../access { Archivist, Clerk }
+import ../layout { Layout }
+import ../state { database, State }
+import ../volume { Card, Description, Status, Volume }
 
 pub fn add_routes(edit router: http.Router<Text>) {
   router.read("GET /volumes", list)
