@@ -1,6 +1,6 @@
 // Short ways to work on a volume in tests. Bo is its clerk, and Ann is an archivist.
 import ./collation { Image }
-import ./history { Choice, Clearing, PageNote }
+import ./history { Clearing, PageFile, PageNote }
 import ./layout { Layout, Note, PageName }
 import ./volume { Description, Report, Volume }
 
@@ -37,7 +37,7 @@ pub fn reject(edit volume: Volume, page: PageName) {
 }
 
 pub fn choose(edit volume: Volume, page: PageName, file: Str) {
-  volume.choose(Choice { page, file }, "ann", today)
+  volume.choose(PageFile { page, file }, "ann", today)
 }
 
 pub fn lose(edit volume: Volume, page: PageName, note: Note = "torn") {

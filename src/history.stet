@@ -63,15 +63,13 @@ pub data Choice {
   page: PageName,
   file: FileName,
 
-  // The images that were on the page, with the chosen one if it was there already. It's none in a
-  // request, or if an early release saved it.
+  // The images that were on the page, with the chosen one if it was there already. It's none if an
+  // early release saved it.
   among: List<Size>? = none,
 }
 
 pub Choice is Json { skip among }
 pub Choice is store.Row
-
-pub data PageNote is Json { page: PageName, note: Note }
 
 // Where a page is looked for. An insert's page is after a numbered page, or with none, at the
 // front.
@@ -139,3 +137,13 @@ type Doubts = List<Doubt> where 1 <= it.size <= 1_000
 
 // An archivist has looked at these doubts, and wants nothing changed.
 pub data Clearing is Json { doubts: Doubts, note: Note }
+
+// ## Requests
+//
+// A decision's entry has more than its request does, which the volume fills in.
+
+// Asks for a choice.
+pub data PageFile is Json { page: PageName, file: FileName }
+
+// Asks for a note of loss, an order or a rejection.
+pub data PageNote is Json { page: PageName, note: Note }

@@ -12,8 +12,8 @@ import server/saved_state_disk
 import ./access { Role }
 import ./routes/accounts
 import ./routes/catalog
-import ./routes/settling
 import ./routes/scanning
+import ./routes/settling
 import ./state { database }
 
 fn add_routes(edit router: http.Router<Text>) {

@@ -1,7 +1,8 @@
 // Which images the orders for rescans have set aside. A clerk's rejection counts as an order here.
 import ./collation { Collation }
-import ./history { Entry, image_count, is_ever_chosen }
-import ./layout { PageName }
+import ./decisions { spot_of }
+import ./history { Entry, Order, image_count, is_ever_chosen }
+import ./layout { Note, PageName }
 
 // An image that an order lists is set aside on every page, until an archivist chooses its file. An
 // order that has no list sets aside all that were reported before it, but only for its own `page`.
@@ -147,8 +148,18 @@ pub fn has_revived_image(collation: Collation, history: [Entry]) -> Bool {
   collation.outcomes.any(outcome => outcome is :chosen(image) and set_aside.holds(collation, image))
 }
 
+// What an order for a rescan of this page records, whether an archivist or the clerk gives it.
+pub fn order_for(collation: Collation, page: Size, note: Note, history: [Entry]) -> Order {
+  Order {
+    page: collation.pages[page].name,
+    note,
+    set_aside: still_standing(collation, page, history),
+    spot: spot_of(collation.pages, page),
+  }
+}
+
 // The images on a page that aren't yet set aside for every page.
-pub fn still_standing(collation: Collation, page: Size, history: [Entry]) -> List<Size> {
+fn still_standing(collation: Collation, page: Size, history: [Entry]) -> List<Size> {
   claim every image: Size {
     result.has(image)
       == (image < collation.images.size

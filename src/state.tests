@@ -2,7 +2,7 @@
 // a rule were weakened or removed.
 import ./access { Role }
 import ./actions { description, scanned, today }
-import ./history { Choice, Clearing, PageNote }
+import ./history { Clearing, PageFile, PageNote }
 import ./samples { a, plain_layout, scan }
 import ./volume { Description, Report }
 
@@ -35,7 +35,7 @@ test "only an archivist registers, decides, corrects or closes" {
   note = PageNote { page, note: "torn" }
   expect who_may(ledger("1"), it => it.note_loss(note, "", today)) == "ann"
   expect who_may(ledger("1 2"), it => it.order_rescan(note, "", today)) == "ann"
-  expect who_may(ledger("1 2?"), it => it.choose(Choice { page, file: "s2" }, "", today)) == "ann"
+  expect who_may(ledger("1 2?"), it => it.choose(PageFile { page, file: "s2" }, "", today)) == "ann"
   expect who_may(ledger("1"), it => it.correct(description(plain_layout(1)), "", today)) == "ann"
   expect who_may(ledger("1"), it => it.correct(description(plain_layout(2)), "", today)) == "ann"
   expect who_may(ledger("1 2"), it => it.close("", today)) == "ann"
@@ -71,7 +71,7 @@ test "a rejection doesn't undo an archivist's choice or note of loss" {
   note = PageNote { page, note: "thumb" }
   var decided = ledger("1 2?")
   if each(true, false) {
-    decided.choose(Choice { page, file: "s2" }, "ann", today)
+    decided.choose(PageFile { page, file: "s2" }, "ann", today)
   } else {
     decided.note_loss(note, "ann", today)
   }

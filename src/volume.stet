@@ -13,11 +13,11 @@ import ./doubts {
 import ./earlier { completed, is_complete }
 import ./placements { placements_are_sure, stays_sure }
 import ./history {
-  Choice, Clearing, Doubt, Entry, Event, Loss, Order, PageNote, Scan, UnplacedDoubt, image_count,
+  Choice, Clearing, Doubt, Entry, Event, Loss, PageFile, PageNote, Scan, UnplacedDoubt, image_count,
   is_ever_chosen,
 }
 import ./layout { Layout, Note, PageName, max_pages }
-import ./orders { follows_orders, has_revived_image, lies_aside, sets_aside_just, still_standing }
+import ./orders { follows_orders, has_revived_image, lies_aside, order_for, sets_aside_just }
 import ./replay { replay }
 import ./rescans { Rescans, is_plan }
 import ./stretch { are_landmarks, landmarks }
@@ -205,6 +205,13 @@ pub fn Volume.doubts(self) -> List<Doubt> {
   if @stage is :closed { [] } else { open_doubts(@description.layout, @collation, @history) }
 }
 
+// Going from `was` to `now` ends no doubt about a number, a repeat or an unplaced image.
+spec fn ends_no_image_doubt(was: Volume, now: Volume) -> Bool {
+  if was.doubts() returns before and now.doubts() returns after {
+    keeps_image_doubts(before, after)
+  }
+}
+
 pub type Status = needs_scan | needs_rescans | complete | closed | needs_archivist
 
 pub fn Status.needs_clerk(self) -> Bool { self is :needs_scan | :needs_rescans }
@@ -277,12 +284,7 @@ pub fn Volume.report_scan(edit self, report: Report, clerk: Str, now: Moment) {
     old @holder == clerk and @collation.images == old @collation.images + report.images
   }
 
-  // It ends no doubt about a number, a repeat or an unplaced image.
-  claim if (old self).is_sound()
-      and (old self).doubts() returns before
-      and @doubts() returns after {
-    keeps_image_doubts(before, after)
-  }
+  claim if (old self).is_sound() { ends_no_image_doubt(old self, self) }
 
   @check_report(report, clerk)
   if @stage is not :registered {
@@ -313,12 +315,7 @@ pub fn Volume.report_rescan(edit self, number: Int, report: Report, clerk: Str, 
     }
   }
 
-  // It ends no doubt about a number, a repeat or an unplaced image.
-  claim if (old self).is_sound()
-      and (old self).doubts() returns before
-      and @doubts() returns after {
-    keeps_image_doubts(before, after)
-  }
+  claim if (old self).is_sound() { ends_no_image_doubt(old self, self) }
 
   @check_report(report, clerk)
   job = @rescans.finish(number)
@@ -353,9 +350,7 @@ fn Volume.splice(
       and every page in first..min(end, (old @collation.outcomes).size) {
         (old @collation.outcomes)[page] is not :chosen(_)
       } {
-    if (old self).doubts() returns before and @doubts() returns after {
-      keeps_image_doubts(before, after)
-    }
+    ends_no_image_doubt(old self, self)
   }
 
   // The history has the neighbors and the landmarks by which a correction finds these pages again.
@@ -449,12 +444,7 @@ pub fn Volume.reject(edit self, rejection: PageNote, clerk: Str, now: Moment) {
     }
   }
 
-  // It ends no doubt about a number, a repeat or an unplaced image.
-  claim if (old self).is_sound()
-      and (old self).doubts() returns before
-      and @doubts() returns after {
-    keeps_image_doubts(before, after)
-  }
+  claim if (old self).is_sound() { ends_no_image_doubt(old self, self) }
 
   @check_open()
   @check_holder(clerk)
@@ -470,15 +460,9 @@ pub fn Volume.reject(edit self, rejection: PageNote, clerk: Str, now: Moment) {
     fail error.conflict("an archivist has yet to check that picture's number", code: "doubts_open")
   }
 
-  set_aside = still_standing(@collation, page, @history)
-  spot = spot_of(@collation.pages, page)
+  order = order_for(@collation, page, rejection.note, @history)
   @collation.order_rescan(page)
-  @record(
-    :rejection(Order { page: rejection.page, note: rejection.note, set_aside, spot }),
-    clerk,
-    now,
-  )
-
+  @record(:rejection(order), clerk, now)
   proof after_rejection(
     @description.layout,
     old @collation,
@@ -492,7 +476,7 @@ pub fn Volume.reject(edit self, rejection: PageNote, clerk: Str, now: Moment) {
 // ## An archivist's decisions
 
 // Any of the volume's images may be chosen, even an illegible one that's the best there can be.
-pub fn Volume.choose(edit self, choice: Choice, archivist: Str, now: Moment) {
+pub fn Volume.choose(edit self, choice: PageFile, archivist: Str, now: Moment) {
   claim if succeeds {
     settles_only(old @collation, @collation, choice.page)
       and outcome_of(@collation, choice.page) is some(:chosen(chosen))
@@ -510,7 +494,7 @@ pub fn Volume.choose(edit self, choice: Choice, archivist: Str, now: Moment) {
   spec was = @collation
   @collation.choose(page, image)
   proof stays_sure(was, @collation, @history, was.images.size)
-  @record(:choice(Choice { ..choice, among }), archivist, now)
+  @record(:choice(Choice { page: choice.page, file: choice.file, among }), archivist, now)
 }
 
 pub fn Volume.note_loss(edit self, loss: PageNote, archivist: Str, now: Moment) {
@@ -535,25 +519,20 @@ pub fn Volume.note_loss(edit self, loss: PageNote, archivist: Str, now: Moment) 
 }
 
 // Sets aside a page's chosen image or its note of loss, so that it gets a rescan job.
-pub fn Volume.order_rescan(edit self, order: PageNote, archivist: Str, now: Moment) {
+pub fn Volume.order_rescan(edit self, request: PageNote, archivist: Str, now: Moment) {
   claim if succeeds {
-    changes_only(old @collation, @collation, order.page)
-      and outcome_of(@collation, order.page) == :wanted(:ordered)
+    changes_only(old @collation, @collation, request.page)
+      and outcome_of(@collation, request.page) == :wanted(:ordered)
   }
 
   claim if succeeds and (old self).is_sound() {
-    sets_aside_just(order.page, @collation, old @history, @history)
+    sets_aside_just(request.page, @collation, old @history, @history)
   }
 
-  page = @page_to_rescan(order.page)
-  set_aside = still_standing(@collation, page, @history)
-  spot = spot_of(@collation.pages, page)
+  page = @page_to_rescan(request.page)
+  order = order_for(@collation, page, request.note, @history)
   @collation.order_rescan(page)
-  @record(
-    :rescan_order(Order { page: order.page, note: order.note, set_aside, spot }),
-    archivist,
-    now,
-  )
+  @record(:rescan_order(order), archivist, now)
 }
 
 fn Volume.page_to_rescan(self, name: PageName) -> Size {

@@ -3,7 +3,7 @@ import server/http { Request, Response }
 import server/verbs { Verbs }
 import ../access { Archivist, Clerk }
 import ../findings
-import ../history { Choice, Clearing, PageNote }
+import ../history { Clearing, PageFile, PageNote }
 import ../page_list { PageList }
 import ../state { database }
 
@@ -19,7 +19,7 @@ pub fn add_routes(edit router: http.Router<Text>) {
   })
 }
 
-fn choose(caller: Archivist, request: Request, id: Str, choice: Choice) -> Response {
+fn choose(caller: Archivist, request: Request, id: Str, choice: PageFile) -> Response {
   database.write(request, caller, (state, tx) => {
     volume = state.change(id, it => it.choose(choice, tx.user_id, tx.now))
     http.json_of(200, findings.findings(volume))
