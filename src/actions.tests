@@ -2,7 +2,8 @@
 import ./collation { Image }
 import ./history { Clearing, PageFile, PageNote }
 import ./layout { Layout, Note, PageName }
-import ./volume { Description, Report, Volume }
+import ./reports { Report }
+import ./volume { Description, Volume }
 
 pub const today = Moment.epoch()
 

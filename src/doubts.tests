@@ -7,9 +7,10 @@ import ./actions {
 import ./collation { Image }
 import ./findings
 import ./layout { Insert, Note, Page, Run }
+import ./reports { Report }
 import ./rescans { Job }
 import ./samples { Sketch, a, plain_layout, scan, with_gap, with_insert, x1 }
-import ./volume { Description, Report, Status, Volume }
+import ./volume { Description, Status, Volume }
 
 // A volume's doubts, as in "a2=s3 a3~s5 s7 a4?torn".
 fn shown(volume: Volume) -> Text {

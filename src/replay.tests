@@ -3,8 +3,9 @@ import error
 import ./actions { choose, corrected, lose, order, reject, rescan, scanned, today }
 import ./collation { Lack, Outcome }
 import ./layout { Insert, Layout, Note, PageName, PageNumber, PartName, Run }
+import ./reports { Report }
 import ./samples { Sketch, a, plain_layout, scan, with_gap, with_insert, x1 }
-import ./volume { Report, Volume }
+import ./volume { Volume }
 
 // Each page's chosen file, or a dash.
 fn files(collation: Collation) -> Text {

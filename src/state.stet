@@ -4,9 +4,10 @@ import unicode
 import server/saved_state { Tx }
 import server/store
 import ./access
+import ./card { Card }
 import ./collation { keeps_images }
 import ./layout { PageName }
-import ./volume { Card, Volume, caught_up }
+import ./volume { Volume, caught_up }
 
 pub data CardIndexes {
   shelf_mark: store.Index<Text>,
@@ -59,7 +60,7 @@ pub fn State.volume(self, id: Str) -> Volume { up_to_date(error.found(@volumes.g
 fn up_to_date(take saved: Volume) -> Volume { caught_up(saved) else saved }
 
 pub fn State.save(edit self, id: Str, volume: Volume) {
-  card = volume.card()
+  card = Card(volume)
   if @cards.has_conflict(id, card) {
     fail error.conflict("another volume has that shelf mark", code: "shelf_mark_taken")
   }
@@ -81,7 +82,7 @@ pub fn State.change<E>(edit self, id: Str, make_edit: fn(edit Volume) fails E) -
 pub fn State.longest_waiting(edit self) -> Text? {
   loop {
     id = try @cards.all_by(it => it.waiting_since).limit(1).keys().first()
-    card = @volume(id).card()
+    card = Card(@volume(id))
     if card.status.needs_clerk() { return id }
     @cards.put(id, card)
   }
@@ -99,10 +100,13 @@ pub State is saved_state.Stored {
 
     tx.guard_rule("a volume is never removed, and changes only as its rules allow", is_allowed)
 
-    cards_match = volumes.all_changes(before.volumes, (id, _, now) => cards.get(id) == now?.card())
+    cards_match = volumes.all_changes(
+      before.volumes,
+      (id, _, now) => cards.get(id) == now.map(it => Card(it)),
+    )
       and cards.all_changes(
         before.cards,
-        (id, _, now) => now == volumes.get(id).map(it => up_to_date(it).card()),
+        (id, _, now) => now == volumes.get(id).map(it => Card(up_to_date(it))),
       )
     tx.guard_rule("a volume's card is up to date", cards_match)
 

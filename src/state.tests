@@ -3,8 +3,9 @@
 import ./access { Role }
 import ./actions { description, scanned, today }
 import ./history { Clearing, PageFile, PageNote }
+import ./reports { Report }
 import ./samples { a, plain_layout, scan }
-import ./volume { Description, Report }
+import ./volume { Description }
 
 // A volume of two pages, which Bo has claimed and scanned.
 fn ledger(text: Str) -> Volume { scanned(plain_layout(2), scan("s", text)) }
@@ -107,7 +108,7 @@ test "a volume isn't saved without its card" {
 }
 
 test "a card isn't changed or removed without its volume" {
-  card = ledger("1 2").card()
+  card = Card(ledger("1 2"))
   expect not is_allowed("ann", ledger("1"), state => state.cards.put("v", card))
   expect not is_allowed("ann", ledger("1"), state => state.cards.remove("v"))
 }
@@ -121,7 +122,7 @@ test "a volume that now needs an archivist doesn't hold up those that wait for a
 
   var before = State {}
   before.save("v", stuck)
-  before.cards.put("v", Card { ..stuck.card(), status: :needs_rescans })
+  before.cards.put("v", Card { ..Card(stuck), status: :needs_rescans })
   var alone = copy before
   expect alone.longest_waiting() is none
 

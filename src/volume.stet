@@ -1,10 +1,9 @@
 // A bound volume, from its registration until it's closed.
 import error
 import json { Json }
-import unicode
 import server/store
 import ./choices { has_standing_choice }
-import ./collation { Collation, Image, keeps_images }
+import ./collation { Collation, keeps_images }
 import ./decisions { changes_only, decisions_are_recorded, outcome_of, settles_only, spot_of }
 import ./doubts {
   after_clearing, after_rejection, after_report, are_all_open, ends_just, is_cleared,
@@ -19,6 +18,7 @@ import ./history {
 import ./layout { Layout, Note, PageName, max_pages }
 import ./orders { follows_orders, has_revived_image, lies_aside, order_for, sets_aside_just }
 import ./replay { replay }
+import ./reports { Report, overwrites_nothing }
 import ./rescans { Rescans, is_plan }
 import ./stretch { are_landmarks, landmarks }
 
@@ -149,15 +149,6 @@ pub spec fn Volume.has_distinct_files(self) -> Bool {
   @collation.images.all_distinct(image => image.file)
 }
 
-// Each image from `start` on has a name that differs from every earlier one by more than its case.
-spec fn overwrites_nothing(images: [Image], start: Int) -> Bool {
-  every at in max(start, 0)..images.size {
-    every earlier in 0..at {
-      unicode.folded(images[earlier].file) != unicode.folded(images[at].file)
-    }
-  }
-}
-
 // All that a new volume has and every method keeps. `State.rules` claims it of each stored volume.
 pub spec fn Volume.is_sound(self) -> Bool {
   @has_registered_pages()
@@ -274,11 +265,6 @@ pub fn Volume.check_holder(self, clerk: Str) {
 
 // ## Scanning
 
-type Images = List<Image> where it.size <= 2 * max_pages
-
-// The images are in the order that they were scanned.
-pub data Report is Json { images: Images, remark: Note? = none }
-
 pub fn Volume.report_scan(edit self, report: Report, clerk: Str, now: Moment) {
   claim if succeeds {
     old @holder == clerk and @collation.images == old @collation.images + report.images
@@ -394,27 +380,8 @@ fn Volume.check_report(self, report: Report, clerk: Str) {
   @check_open()
   @check_holder(clerk)
   if @collation.images.size + report.images.size > max_images or @is_full() { fail volume_full() }
-  @check_runs(report)
-
-  // A scanner that saves under an earlier image's name would overwrite that image, and many disks
-  // ignore case.
-  var files = Set.of(@collation.images.map(image => unicode.fold_simple(image.file)))
-  for at, image in report.images {
-    invariant every earlier in @collation.images { files.has(unicode.folded(earlier.file)) }
-    invariant every done in 0..at { files.has(unicode.folded(report.images[done].file)) }
-
-    if not files.add(unicode.fold_simple(image.file)) {
-      fail error.conflict("images[{at}] has the file name of an earlier image", code: "file_reused")
-    }
-  }
-}
-
-fn Volume.check_runs(self, report: Report) {
-  for at, image in report.images {
-    if image.run is some(name) and not @description.layout.runs.any(run => run.name == name) {
-      fail error.bad_request("images[{at}] names no run of this volume", code: "unknown_run")
-    }
-  }
+  report.check_runs(@description.layout)
+  report.check_files(@collation.images)
 }
 
 // The volume's clerk may order a rescan too, unless an archivist has settled the page.
@@ -657,31 +624,4 @@ fn Volume.is_full(self) -> Bool { @history.size >= max_history }
 
 fn volume_full() -> error.Error {
   error.conflict("this volume's record has no room for that", code: "volume_full")
-}
-
-// ## The catalog card
-
-// What lists show of a volume, so that they needn't read its pages.
-pub data Card {
-  shelf_mark: Text,
-  title: Text,
-  status: Status,
-  holder: Text?,
-  moved_at: Moment,
-  pages: Int,
-  pages_wanted: Int,
-}
-
-pub Card is Json { writes_null = true }
-
-pub fn Volume.card(self) -> Card {
-  Card {
-    shelf_mark: @description.shelf_mark,
-    title: @description.title,
-    status: @status(),
-    holder: @holder,
-    moved_at: @moved_at,
-    pages: @collation.pages.size,
-    pages_wanted: @collation.wanted_count(),
-  }
 }

@@ -3,6 +3,7 @@ import ./access { Role }
 import ./actions {
   choose, claimed, clear_doubts, corrected, description, lose, order, reject, scanned, today,
 }
+import ./collation { Image }
 import ./layout { Gap, Insert, Page, PageNumber, Run }
 import ./samples { Sketch, a, plain_layout, scan }
 import ./state { State }

@@ -6,9 +6,10 @@ import server/http { Created, Reply, Request, Response }
 import server/saved_state { Tx }
 import server/verbs { Verbs }
 import ../access { Archivist, Clerk }
+import ../card { Card }
 import ../layout { Layout }
 import ../state { database, State }
-import ../volume { Card, Description, Status, Volume }
+import ../volume { Description, Status, Volume }
 
 pub fn add_routes(edit router: http.Router<Text>) {
   router.read("GET /volumes", list)
@@ -25,7 +26,7 @@ pub fn add_routes(edit router: http.Router<Text>) {
 data VolumeView is Json { id: Text, card: format.Flat<Card>, layout: Layout? = none }
 
 fn view(id: Str, volume: Volume) -> VolumeView {
-  VolumeView { id, card: format.Flat { value: volume.card() }, layout: volume.description.layout }
+  VolumeView { id, card: format.Flat { value: Card(volume) }, layout: volume.description.layout }
 }
 
 fn register(caller: Archivist, request: Request, description: Description) -> Response {

@@ -5,8 +5,8 @@ import server/verbs { Verbs }
 import ../access { Clerk }
 import ../findings { Findings, ImageView }
 import ../history { Entry, PageNote }
+import ../reports { Report }
 import ../state { database }
-import ../volume { Report }
 
 pub fn add_routes(edit router: http.Router<Text>) {
   router.read("GET /volumes/:id/findings", show_findings)

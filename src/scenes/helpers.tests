@@ -6,8 +6,8 @@ import server/scenarios { Reply, TestClient, anonymous, as_user }
 import /src/collation { Image }
 import /src/layout { Gap, Insert, Layout, PageName, PageNumber, Run }
 import /src/page_list { PageList }
+import /src/reports { Report }
 import /src/samples
-import /src/volume { Report }
 
 // ## People
 
