@@ -14,6 +14,12 @@ pub fn to_record(images: [Size], chosen: Size) -> List<Size> {
   images[..at].last_items(rivals_per_side) + images[at..].first_items(1 + rivals_per_side)
 }
 
+pub spec fn choices_record_images(history: [Entry]) -> Bool {
+  every entry in history {
+    not (entry.event is :choice(choice) and choice.among is none)
+  }
+}
+
 // Whether a page has an image that an archivist chose, for whatever page, and that isn't set aside.
 pub fn has_standing_choice(collation: Collation, page: Size, history: [Entry]) -> Bool {
   claim result == any image, place in collation.places {

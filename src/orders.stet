@@ -141,13 +141,6 @@ pub fn SetAside.holds(self, collation: Collation, image: Size) -> Bool {
     and @has(collation.pages[place.page].name, image, collation.images[image].file)
 }
 
-pub fn has_revived_image(collation: Collation, history: [Entry]) -> Bool {
-  claim result == not revives_no_image(collation, history)
-
-  set_aside = SetAside(history)
-  collation.outcomes.any(outcome => outcome is :chosen(image) and set_aside.holds(collation, image))
-}
-
 // What an order for a rescan of this page records, whether an archivist or the clerk gives it.
 pub fn order_for(collation: Collation, page: Size, note: Note, history: [Entry]) -> Order {
   Order {

@@ -7,7 +7,7 @@ import ./access
 import ./card { Card }
 import ./collation { keeps_images }
 import ./layout { PageName }
-import ./volume { Volume, caught_up }
+import ./volume { Volume, upgraded }
 
 pub data CardIndexes {
   shelf_mark: store.Index<Text>,
@@ -55,9 +55,7 @@ pub const database = saved_state.Database<State>.new()
 
 pub fn State.new() -> State { State {} }
 
-pub fn State.volume(self, id: Str) -> Volume { up_to_date(error.found(@volumes.get(id))) }
-
-fn up_to_date(take saved: Volume) -> Volume { caught_up(saved) else saved }
+pub fn State.volume(self, id: Str) -> Volume { upgraded(error.found(@volumes.get(id))) }
 
 pub fn State.save(edit self, id: Str, volume: Volume) {
   card = Card(volume)
@@ -106,7 +104,7 @@ pub State is saved_state.Stored {
     )
       and cards.all_changes(
         before.cards,
-        (id, _, now) => now == volumes.get(id).map(it => Card(up_to_date(it))),
+        (id, _, now) => now == volumes.get(id).map(it => Card(upgraded(it))),
       )
     tx.guard_rule("a volume's card is up to date", cards_match)
 
@@ -128,7 +126,7 @@ pub proof fn new_state_is_sound() { claim State {}.has_sound_volumes() }
 // The routes refuse all of these themselves. This is for the day that one of them has a bug.
 fn may_change(tx: Tx, earlier: Volume?, now: Volume) -> Bool {
   is_archivist = access.is_archivist(tx)
-  was = up_to_date(earlier else return is_archivist)
+  was = upgraded(earlier else return is_archivist)
 
   is_fair_move = match (was.holder, now.holder) {
     (none, none) => true

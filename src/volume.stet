@@ -1,22 +1,25 @@
 // A bound volume, from its registration until it's closed.
+part upgrade
+
 import error
 import json { Json }
 import server/store
-import ./choices { has_standing_choice }
+import ./choices { choices_record_images, has_standing_choice }
 import ./collation { Collation, keeps_images }
 import ./decisions { changes_only, decisions_are_recorded, outcome_of, settles_only, spot_of }
 import ./doubts {
   after_clearing, after_rejection, after_report, are_all_open, ends_just, is_cleared,
   keeps_image_doubts, open_doubts,
 }
-import ./earlier { completed, is_complete }
 import ./placements { placements_are_sure, stays_sure }
 import ./history {
   Choice, Clearing, Doubt, Entry, Event, Loss, PageFile, PageNote, Scan, UnplacedDoubt, image_count,
   is_ever_chosen,
 }
 import ./layout { Layout, Note, PageName, max_pages }
-import ./orders { follows_orders, has_revived_image, lies_aside, order_for, sets_aside_just }
+import ./orders {
+  SetAside, follows_orders, lies_aside, order_for, revives_no_image, sets_aside_just,
+}
 import ./replay { replay }
 import ./reports { Report, overwrites_nothing }
 import ./rescans { Rescans, is_plan }
@@ -117,7 +120,7 @@ pub type Volume {
 
   // Each choice records the images that it was made among.
   claim every pub method {
-    if is_complete((old self).history) { is_complete(@history) }
+    if choices_record_images((old self).history) { choices_record_images(@history) }
   }
 
 pub Volume is store.Row
@@ -160,35 +163,13 @@ pub spec fn Volume.is_sound(self) -> Bool {
     and decisions_are_recorded(@collation, @history)
     and follows_orders(@collation, @history)
     and @collation.has_true_lacks()
-    and is_complete(@history)
+    and choices_record_images(@history)
 }
 
 pub fn Volume.new(description: Description, now: Moment) -> Volume {
   claim if succeeds { result.description == description and result.is_sound() }
 
   Volume { description, collation: Collation(description.layout.pages()), moved_at: now }
-}
-
-// Brings an open volume that an earlier release saved up to date, or returns none if it is. One of
-// its corrections may have brought back a picture that was set aside.
-pub fn caught_up(volume: Volume) -> Volume? {
-  claim if volume.is_sound() or volume.stage is :closed { result is none }
-
-  if volume.stage is :closed { return none }
-  history = completed(volume.history, volume.collation)
-  if history is none and not has_revived_image(volume.collation, volume.history) { return none }
-
-  var now = Volume { ..volume, history: history else volume.history }
-  if has_revived_image(now.collation, now.history) {
-    now.collation = replay(
-      now.description.layout.pages() catch _ { panic("its layout was accepted") },
-      now.history,
-      now.collation.images,
-    )
-    now.rescans.update(now.collation.outcomes)
-  }
-
-  now
 }
 
 // A volume that closed before there were doubts has none either.

@@ -255,7 +255,7 @@ test "a volume that was saved with clashing names can be finished" {
   expect volume.collation.chosen_file(0) == "A" and volume.collation.chosen_file(1) == "a"
 }
 
-// ## Old volumes
+// ## Old data
 
 test "a volume that closed before there were doubts has none" {
   var volume = scanned(plain_layout(1), scan("s", "1 9"))
@@ -263,7 +263,7 @@ test "a volume that closed before there were doubts has none" {
   expect volume.doubts() == [] and volume.status() is :closed
 }
 
-// Takes out what an earlier release didn't record.
+// Takes out what the releases before saved/0011 didn't record.
 fn as_saved_earlier(take volume: Volume) -> Volume {
   var listed = Set<(PageName, Size)>()
   for edit entry in volume.history {
@@ -281,10 +281,7 @@ fn as_saved_earlier(take volume: Volume) -> Volume {
   volume
 }
 
-fn reopened(volume: Volume) -> Volume {
-  saved = as_saved_earlier(volume)
-  caught_up(saved) else saved
-}
+fn reopened(volume: Volume) -> Volume { upgraded(as_saved_earlier(volume)) }
 
 fn renamed(take volume: Volume, last: PageNumber) -> Volume {
   corrected(volume, Layout { runs: [Run { name: "b", first: 1, last }] })
@@ -306,7 +303,7 @@ test "a saved order that didn't list a picture for the second time outlasts a re
   expect renamed(reopened(volume), 1).collation.outcomes == [:wanted(:ordered)]
 }
 
-test "a picture that an earlier release brought back is set aside again, unless it has closed" {
+test "a picture that an old correction brought back is set aside again, unless it has closed" {
   var volume = scanned(plain_layout(2), scan("s", "1 2"))
   spoiled = renamed(volume, 2).collation
   reject(edit volume, a(2))
@@ -316,7 +313,7 @@ test "a picture that an earlier release brought back is set aside again, unless 
 
   now = reopened(volume)
   expect now.collation.outcomes == [:chosen(0), :wanted(:ordered)] and now.rescans.open.size == 1
-  expect caught_up(now) is none
+  expect upgraded(now) == now
 
   // The store doesn't take that for the clerk's doing.
   var before = State()
@@ -328,7 +325,7 @@ test "a picture that an earlier release brought back is set aside again, unless 
   expect tx.broken_rule is none and after.volume("v").collation.chosen_file(1) == "r1"
 
   volume.close("ann", today)
-  expect caught_up(volume) is none
+  expect upgraded(volume) == volume
 }
 
 test "filling in a saved history changes no page, even when it's worked through again" (
