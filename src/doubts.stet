@@ -1,7 +1,7 @@
 // What an archivist has to look at before a volume closes.
 //
 // Doubts aren't stored. They're worked out from the pages and the history, so they follow every
-// decision and correction, and a volume that an early release saved has them too.
+// decision and correction, and a volume that was saved before there were doubts has them too.
 part proofs/doubts
 
 import ./collation { Collation }
@@ -10,6 +10,7 @@ import ./history {
   image_count,
 }
 import ./layout { Layout, PageName, PartName }
+import ./old_data
 import ./stretch { PageIndex }
 
 pub fn open_doubts(layout: Layout, collation: Collation, history: [Entry]) -> List<Doubt> {
@@ -287,13 +288,11 @@ fn vain_searches(
   searches
 }
 
-// A first scan has no job. An early release didn't record a job's pages, so they're taken to be
-// those that now lie between its neighbors.
+// A first scan has no job.
 fn job_pages(index: PageIndex, scan: Scan) -> List<PageName> {
   if scan.job is none { return [] }
-  if scan.landmarks is some(marks) { return marks.pages }
-  (first, end) = index.stretch(scan, []) else return []
-  index.pages[first..end].map(page => page.name)
+  marks = scan.landmarks else return old_data.assumed_job_pages(index, scan)
+  marks.pages
 }
 
 // A layout's runs, and each insert's `after`.
@@ -311,13 +310,14 @@ fn Parts.spot(self, part: PartName) -> Spot {
 }
 
 // A job's pages, without those of an insert that has been moved since. The clerk looked for an
-// insert after the last numbered page that came before it, in the job or else outside it. If
-// the job doesn't say which of its pages were numbered, the present runs have to.
+// insert after the last numbered page that came before it, in the job or else outside it.
 fn still_in_place(parts: Parts, index: PageIndex, scan: Scan) -> List<PageName> {
-  marks = scan.landmarks else return job_pages(index, scan)
+  if scan.job is none { return [] }
+  marks = scan.landmarks else return old_data.assumed_job_pages(index, scan)
   var pages = List<PageName>(), last_numbered = marks.after
   for at, page in marks.pages {
-    was_inserted = marks.are_inserted.map(all => all[at]) else (not parts.runs.has(page.part))
+    was_inserted =
+      marks.are_inserted.map(all => all[at]) else old_data.is_assumed_inserted(page, parts.runs)
     looked_at: Spot = if was_inserted { :after(last_numbered) } else { :in_run }
     if looked_at == parts.spot(page.part) { pages.push(page) }
     if not was_inserted { last_numbered = page }

@@ -1,4 +1,6 @@
 // The record of what was done to a volume, by whom and when.
+//
+// old_data.stet says what's assumed of a field that's missing in old data.
 import json { Json }
 import server/store
 import ./collation { FileName }
@@ -35,9 +37,9 @@ pub data Scan {
   before: PageName?,
   images: Size,
   remark: Note?,
-  landmarks: Landmarks? = none,  // none for a first scan, or a rescan saved by an early release
+  landmarks: Landmarks? = none,  // none for a first scan, and in old data
 
-  // The pictures of `after` and `before`, if they had any. An early release saved neither.
+  // The pictures of `after` and `before`, if they had any. Old data has neither.
   after_image: Size? = none,
   before_image: Size? = none,
 }
@@ -56,15 +58,15 @@ pub data Landmarks {
   after: PageName?,
   pages: List<PageName>,
   before: PageName?,
-  are_inserted: List<Bool>? = none,  // one for each page, or none if an early release saved it
+  are_inserted: List<Bool>? = none,  // one for each page, or none in old data
 }
 
 pub data Choice {
   page: PageName,
   file: FileName,
 
-  // The images that were on the page, with the chosen one if it was there already. It's none if an
-  // early release saved it.
+  // The images that were on the page, with the chosen one if it was there already. It's none in old
+  // data.
   among: List<Size>? = none,
 }
 
@@ -78,13 +80,11 @@ pub type Spot = in_run | after(PageName?)
 pub data Loss {
   page: PageName,
   note: Note,
-  spot: Spot? = none,  // none if it was saved by an early release
+  spot: Spot? = none,  // none in old data
 }
 
 pub Loss is Json { skip spot }
 pub Loss is store.Row
-
-pub fn Loss.holds_at(self, spot: Spot) -> Bool { @spot is none or @spot == spot }
 
 // An order for a rescan sets aside the images that are on its page. It doesn't list again those
 // that are still set aside, so ordering a page many times takes little room.
@@ -93,7 +93,7 @@ pub data Order {
   page: PageName,
   note: Note,
 
-  // These are none if it was saved by an early release.
+  // These are none in old data.
   set_aside: List<Size>? = none,
   spot: Spot? = none,
 }
@@ -104,11 +104,6 @@ pub Order is Json {
 }
 
 pub Order is store.Row
-
-// An order doesn't set aside a note of loss that was made at another spot, and so didn't hold then.
-pub fn Order.spares(self, noted_at: Spot?) -> Bool {
-  @spot is not none and noted_at is not none and @spot != noted_at
-}
 
 // Something that an archivist has to look at before the volume closes.
 pub type Doubt =

@@ -3,9 +3,11 @@ import ./collation { Collation }
 import ./decisions { spot_of }
 import ./history { Entry, Order, image_count, is_ever_chosen }
 import ./layout { Note, PageName }
+import ./old_data
 
-// An image that an order lists is set aside on every page, until an archivist chooses its file. An
-// order that has no list sets aside all that were reported before it, but only for its own `page`.
+// An image that an order lists is set aside on every page, until an archivist chooses its file. So
+// `page` only matters for an `old_data.BlanketOrder`, which sets aside all the images that were
+// reported before it, but only for its own page.
 pub spec fn is_set_aside(history: [Entry], page: PageName?, image: Size, file: Str) -> Bool {
   claim if result { image < image_count(history) }
 
@@ -16,6 +18,11 @@ pub spec fn is_set_aside(history: [Entry], page: PageName?, image: Size, file: S
     or (last.event is :rescan_order(order) | :rejection(order)
       and image < image_count(earlier)
       and (order.set_aside?.has(image) else (order.page == page)))
+}
+
+// An order that lists it has set it aside. No blanket order counts, since none is for no page.
+spec fn is_set_aside_everywhere(history: [Entry], image: Size, file: Str) -> Bool {
+  is_set_aside(history, none, image, file)
 }
 
 // It's set aside for the page that it's on.
@@ -69,14 +76,12 @@ pub spec fn follows_orders(collation: Collation, history: [Entry]) -> Bool {
 }
 
 // What a history's orders have set aside. This has the position in it of the last entry that listed
-// each image, chose each file, or ordered each page with no list.
+// each image, chose each file, or gave a blanket order for each page.
 pub type SetAside {
   listed_at: Map<Size, Int> = Map(),
   pub readonly chosen_at: Map<Text, Int> = Map(),
-  unlisted: Map<PageName, Unlisted> = Map(),
+  blanket_orders: Map<PageName, old_data.BlanketOrder> = Map(),
 }
-
-data Unlisted { at: Int, reported: Int }
 
 pub fn SetAside.new(history: [Entry]) -> SetAside {
   claim result.is_of(history)
@@ -86,7 +91,9 @@ pub fn SetAside.new(history: [Entry]) -> SetAside {
     invariant reported == image_count(history[..at]) and found.is_of(history[..at])
     invariant every _, chosen in found.chosen_at { 0 <= chosen < at }
     invariant every _, listed in found.listed_at { listed < at }
-    invariant every _, order in found.unlisted { order.at < at and order.reported <= reported }
+    invariant every _, order in found.blanket_orders {
+      order.at < at and order.reported <= reported
+    }
 
     spec was = found
     match entry.event {
@@ -95,7 +102,7 @@ pub fn SetAside.new(history: [Entry]) -> SetAside {
       :rescan_order(order) | :rejection(order) => if order.set_aside is some(images) {
         for done, image in images {
           invariant identical(found.chosen_at, was.chosen_at)
-            and identical(found.unlisted, was.unlisted)
+            and identical(found.blanket_orders, was.blanket_orders)
           invariant every other: Size {
             found.listed_at.get(other)
               == if other < reported and images[..done].has(other) {
@@ -108,7 +115,7 @@ pub fn SetAside.new(history: [Entry]) -> SetAside {
           if image < reported { found.listed_at[image] = at }
         }
       } else {
-        found.unlisted[order.page] = Unlisted { at, reported }
+        found.blanket_orders[order.page] = old_data.BlanketOrder { at, reported }
       }
       else => {}
     }
@@ -119,21 +126,26 @@ pub fn SetAside.new(history: [Entry]) -> SetAside {
 
 spec fn SetAside.is_of(self, history: [Entry]) -> Bool {
   (every file: Text { @chosen_at.has(file) == is_ever_chosen(history, file) })
-    and every page: PageName? {
-      every image: Size {
-        every file: Text {
-          @has(page, image, file) == is_set_aside(history, page, image, file)
-        }
+    and every image: Size {
+      every file: Text {
+        @has_everywhere(image, file) == is_set_aside_everywhere(history, image, file)
+          and every page: PageName {
+            @has(page, image, file) == is_set_aside(history, page, image, file)
+          }
       }
     }
 }
 
-fn SetAside.has(self, page: PageName?, image: Size, file: Str) -> Bool {
-  chosen_at = @chosen_at.get(file) else -1
-  if @listed_at.get(image) is some(at) and at > chosen_at { return true }
-  order = @unlisted.get(page else return false) else return false
-  order.at > chosen_at and image < order.reported
+fn SetAside.has_everywhere(self, image: Size, file: Str) -> Bool {
+  @listed_at.get(image) is some(at) and at > @last_chosen(file)
 }
+
+fn SetAside.has(self, page: PageName, image: Size, file: Str) -> Bool {
+  @has_everywhere(image, file)
+    or (@blanket_orders.get(page) is some(order) and order.covers(image, @last_chosen(file)))
+}
+
+fn SetAside.last_chosen(self, file: Str) -> Int { @chosen_at.get(file) else -1 }
 
 // Whether an image is set aside for the page that it's on.
 pub fn SetAside.holds(self, collation: Collation, image: Size) -> Bool {
@@ -151,16 +163,17 @@ pub fn order_for(collation: Collation, page: Size, note: Note, history: [Entry])
   }
 }
 
-// The images on a page that aren't yet set aside for every page.
+// The images on a page that aren't yet set aside for every page. One that only a blanket order set
+// aside is among them, so that the new order takes it off other pages too.
 fn still_standing(collation: Collation, page: Size, history: [Entry]) -> List<Size> {
   claim every image: Size {
     result.has(image)
       == (image < collation.images.size
         and collation.places[image]?.page == page
-        and not is_set_aside(history, none, image, collation.images[image].file))
+        and not is_set_aside_everywhere(history, image, collation.images[image].file))
   }
 
   set_aside = SetAside(history)
   collation.images_on(page)
-    .filter(image => { not set_aside.has(none, image, collation.images[image].file) })
+    .filter(image => not set_aside.has_everywhere(image, collation.images[image].file))
 }

@@ -8,6 +8,7 @@ import ./placements { placements_are_sure, lies_between, stays_sure }
 import ./history { Choice, Entry, Loss, Order, Scan, Spot, image_count }
 import ./layout { Page }
 import ./drift { DriftLog, fits_between }
+import ./old_data
 import ./orders {
   SetAside, follows_orders, hides_no_image, is_not_hidden, lies_aside, revives_no_image,
 }
@@ -116,7 +117,7 @@ fn Replay.page_of_choice(self, choice: Choice, image: Size) -> Size? {
     or (choice.among is some(among) and any other in among { other != image })
 
   named = @index.find(choice.page)
-  among = choice.among else return named
+  among = choice.among else return named  // see old_data.stet
   was_on_its_page = among.has(image)
 
   // It doesn't bring a rescan that has lost its place back to the name that it had.
@@ -142,10 +143,12 @@ fn Replay.page_of_choice(self, choice: Choice, image: Size) -> Size? {
 
 fn Replay.repeat_loss(edit self, loss: Loss) {
   page = @index.find(loss.page) else return
-  if not loss.holds_at(spot_of(@collation.pages, page)) { return }
+  if not holds_at(loss, spot_of(@collation.pages, page)) { return }
   if @collation.outcomes[page] is not :chosen(_) { @collation.note_loss(page, loss.note) }
   @noted_at[page] = loss.spot
 }
+
+fn holds_at(loss: Loss, spot: Spot) -> Bool { loss.spot == spot or old_data.holds_anywhere(loss) }
 
 // ## Orders and rejections
 
@@ -168,17 +171,23 @@ fn order_page(
   noted_at: Spot?,
 ) {
   is_spared = match collation.outcomes[page] {
-    // The order didn't mean a choice that wasn't on its page when it was given.
+    // The order didn't mean a choice that wasn't on its page when it was given. An
+    // `old_data.BlanketOrder` meant any.
     :chosen(image) => collation.is_decided(page) and order.set_aside?.has(image) == false
 
     // Nor did it mean such a note of loss. And a clerk can't overrule a note, though it gave way to
     // any legible picture that they went on to reject.
-    :lost(_) =>
-      order.spares(noted_at) or (is_rejection and not lists_legible_image(order, collation, page))
+    :lost(_) => spares_note(order, noted_at)
+      or (is_rejection and not lists_legible_image(order, collation, page))
     :wanted(_) => false
   }
 
   if not is_spared { collation.order_rescan(page) }
+}
+
+// A note that was made at another spot didn't hold when the order was given.
+fn spares_note(order: Order, noted_at: Spot?) -> Bool {
+  old_data.can_compare_spots(order, noted_at) and order.spot != noted_at
 }
 
 // Whether a legible image that the order set aside is on this page.
@@ -198,7 +207,7 @@ fn set_images_aside(edit collation: Collation, order: Order, noted_at: [Spot?], 
         and not (outcome is :chosen(image) and order.set_aside?.has(image) == true))
   }
 
-  images = order.set_aside else return
+  images = order.set_aside else return  // An `old_data.BlanketOrder` has none of its own.
   for at, image in images {
     invariant every page, outcome in collation.outcomes {
       is_settled_by(history, collation, page)
@@ -244,7 +253,7 @@ fn redecide_page(edit collation: Collation, page: Size, history: [Entry]) {
     }
 
     match entry.event {
-      :loss(loss) if loss.page == name and loss.holds_at(spot) => {
+      :loss(loss) if loss.page == name and holds_at(loss, spot) => {
         collation.note_loss(page, loss.note)
         noted_at = loss.spot
       }

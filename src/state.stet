@@ -76,7 +76,8 @@ pub fn State.change<E>(edit self, id: Str, make_edit: fn(edit Volume) fails E) -
 }
 
 // A card that was saved before there were doubts may show a volume as waiting for a clerk when it
-// needs an archivist. This brings such cards up to date, so that they don't hold up the queue.
+// needs an archivist (see old_data.stet). This brings such cards up to date, so that they don't
+// hold up the queue.
 pub fn State.longest_waiting(edit self) -> Text? {
   loop {
     id = try @cards.all_by(it => it.waiting_since).limit(1).keys().first()

@@ -113,7 +113,7 @@ test "a card isn't changed or removed without its volume" {
   expect not is_allowed("ann", ledger("1"), state => state.cards.remove("v"))
 }
 
-// ## Cards from an earlier release
+// ## Cards from before there were doubts
 
 test "a volume that now needs an archivist doesn't hold up those that wait for a clerk" {
   var stuck = ledger("1")

@@ -104,6 +104,7 @@ pub fn PageIndex.stretch(self, scan: Scan, images: [Image]) -> (Size, Size)? {
     }
   }
 
+  // A first scan has only its neighbors to go by, and so may a rescan (see old_data.stet).
   marks = scan.landmarks else Landmarks { after: scan.after, pages: [], before: scan.before }
   numbered = marks.pages.filter_map(name => @find(name)).filter(at => not @pages[at].is_inserted)
   if not numbered.is_sorted() { return none }

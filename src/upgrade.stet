@@ -1,4 +1,4 @@
-// Brings a volume up to date as it's read.
+// Brings a volume up to date as it's read. old_data.stet lists all the allowances for old data.
 //
 // This is a part of volume.stet because it sets a volume's history and its collation.
 part of volume

@@ -56,7 +56,7 @@ pub type Volume {
   }
 
   // No volume closes while it has a doubt. This isn't claimed of every closed volume, since some
-  // closed before there were doubts.
+  // closed before there were doubts (see old_data.stet).
   claim every pub method {
     if @stage is :closed { (old self).doubts().is_empty() }
   }
@@ -84,7 +84,7 @@ pub type Volume {
     if (old self).has_distinct_files() { @has_distinct_files() }
   }
 
-  // No new file could overwrite another, even if an early release let the old ones clash.
+  // No new file could overwrite another, even if the earlier ones clash (see old_data.stet).
   claim every pub method {
     overwrites_nothing(@collation.images, (old self).collation.images.size)
   }
@@ -172,7 +172,7 @@ pub fn Volume.new(description: Description, now: Moment) -> Volume {
   Volume { description, collation: Collation(description.layout.pages()), moved_at: now }
 }
 
-// A volume that closed before there were doubts has none either.
+// A volume that closed before there were doubts has none either (see old_data.stet).
 pub fn Volume.doubts(self) -> List<Doubt> {
   if @stage is :closed { [] } else { open_doubts(@description.layout, @collation, @history) }
 }
@@ -451,7 +451,7 @@ pub fn Volume.note_loss(edit self, loss: PageNote, archivist: Str, now: Moment) 
       and outcome_of(@collation, loss.page) == :lost(loss.note)
   }
 
-  // Only a note from an early release holds wherever its page is.
+  // No new note is one that `old_data.holds_anywhere`.
   claim if succeeds {
     @history.last()?.event is some(:loss(saved)) and saved.spot is not none
   }
