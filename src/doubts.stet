@@ -4,7 +4,7 @@
 // decision and correction, and a volume that was saved before there were doubts has them too.
 part proofs/doubts
 
-import ./collation { Collation }
+import ./collation { Collation, FileName }
 import ./history {
   Clearing, Doubt, Entry, NotFoundDoubt, NumberDoubt, RepeatedDoubt, Scan, Spot, UnplacedDoubt,
   image_count,
@@ -41,37 +41,53 @@ fn cleared_doubts(history: [Entry]) -> Set<Doubt> {
   cleared
 }
 
-// ## Numbers that nothing bears out
+// ## The images that the service chose
 
-fn number_doubts(index: PageIndex, collation: Collation, history: [Entry]) -> List<Doubt> {
-  claim every doubt: Doubt {
-    result.has(doubt) == (doubt is :number(it) and is_lone_number(index, collation, history, it))
-  }
+// The page for which the service chose this image.
+fn chosen_by_service(collation: Collation, image: Size) -> Size? {
+  if collation.places[image]?.by_archivist == true { return none }
+  collation.page_that_chose(image)
+}
 
-  is_doubted = doubted_images(index, collation, history)
+// Makes a doubt for each page whose chosen image `is_doubted`, in the order of the pages.
+fn doubts_by_page(
+  collation: Collation,
+  is_doubted: [Bool],
+  make_doubt: fn(PageName, FileName) -> Doubt,
+) -> List<Doubt> {
   var doubts = List<Doubt>()
   for at, outcome in collation.outcomes {
     if outcome is :chosen(image) and is_doubted[image] {
-      (page, file) = (collation.pages[at].name, collation.images[image].file)
-      doubts.push(:number(NumberDoubt { page, file }))
+      doubts.push(make_doubt(collation.pages[at].name, collation.images[image].file))
     }
   }
 
   doubts
 }
 
+// ## Images that their report doesn't bear out
+
+fn number_doubts(index: PageIndex, collation: Collation, history: [Entry]) -> List<Doubt> {
+  claim every doubt: Doubt {
+    result.has(doubt) == (doubt is :number(it) and is_number_doubt(index, collation, history, it))
+  }
+
+  is_doubted = unconfirmed_images(index, collation, history)
+  doubts_by_page(collation, is_doubted, (page, file) => :number(NumberDoubt { page, file }))
+}
+
 // For each image, whether the service chose it for a page that its report doesn't bear out.
-fn doubted_images(index: PageIndex, collation: Collation, history: [Entry]) -> List<Bool> {
+fn unconfirmed_images(index: PageIndex, collation: Collation, history: [Entry]) -> List<Bool> {
   claim result.size == image_count(history)
   claim every image in 0..result.size {
-    result[image] == is_lone_image(index, collation, history, image)
+    result[image] == is_unconfirmed(index, collation, history, image)
   }
 
   var is_doubted = List<Bool>()
   for at, entry in history {
     invariant is_doubted.size == image_count(history[..at])
     invariant every image in 0..is_doubted.size {
-      is_doubted[image] == is_lone_image(index, collation, history[..at], image)
+      is_doubted[image] == is_unconfirmed(index, collation, history[..at], image)
     }
 
     :scan(scan) = entry.event else continue
@@ -87,12 +103,6 @@ fn doubted_images(index: PageIndex, collation: Collation, history: [Entry]) -> L
   }
 
   is_doubted
-}
-
-// The page for which the service chose this image.
-fn chosen_by_service(collation: Collation, image: Size) -> Size? {
-  if collation.places[image]?.by_archivist == true { return none }
-  collation.page_that_chose(image)
 }
 
 // The image is on `page`, and came with `scan`, whose images begin at `start`.
@@ -127,46 +137,45 @@ fn is_borne_out(
 
 fn repeated_doubts(collation: Collation, history: [Entry]) -> List<Doubt> {
   claim every doubt: Doubt {
-    result.has(doubt) == (doubt is :repeated(it) and is_repeated(collation, history, it))
+    result.has(doubt) == (doubt is :repeated(it) and is_repeated_doubt(collation, history, it))
   }
 
-  are_returns = returns(collation, history)
-  var doubts = List<Doubt>()
-  for at, outcome in collation.outcomes {
-    if outcome is :chosen(image) and are_returns[image] and not collation.is_decided(at) {
-      (page, file) = (collation.pages[at].name, collation.images[image].file)
-      doubts.push(:repeated(RepeatedDoubt { page, file }))
-    }
-  }
-
-  doubts
+  is_doubted = revisits(collation, history)
+  doubts_by_page(collation, is_doubted, (page, file) => :repeated(RepeatedDoubt { page, file }))
 }
 
-fn returns(collation: Collation, history: [Entry]) -> List<Bool> {
+// For each image, whether the service chose it for a page that its report had left.
+fn revisits(collation: Collation, history: [Entry]) -> List<Bool> {
   claim result.size == image_count(history)
-  claim every image in 0..result.size { result[image] == is_return(collation, history, image) }
+  claim every image in 0..result.size {
+    result[image]
+      == (is_services_choice(collation, image) and is_revisit(collation, history, image))
+  }
 
   var found = List<Bool>()
   for at, entry in history {
     invariant found.size == image_count(history[..at])
     invariant every image in 0..found.size {
-      found[image] == is_return(collation, history[..at], image)
+      found[image]
+        == (is_services_choice(collation, image) and is_revisit(collation, history[..at], image))
     }
 
     :scan(scan) = entry.event else continue
-    found.append(returns_among(collation, found.size, found.size + scan.images))
+    found.append(revisits_among(collation, found.size, found.size + scan.images))
   }
 
   found
 }
 
-// For each image of the report `start..end`, whether it's on a page that the report had left.
-fn returns_among(collation: Collation, start: Size, end: Size) -> List<Bool> {
+// The same, for the images `start..end` of one report.
+fn revisits_among(collation: Collation, start: Size, end: Size) -> List<Bool> {
   require start <= end
   claim result.size == end - start
   claim every image in start..end {
     result[image - start]
-      == (collation.places[image] is some(place) and has_left(collation, start, image, place.page))
+      == (is_services_choice(collation, image)
+        and collation.places[image] is some(place)
+        and has_left(collation, start, image, place.page))
   }
 
   // A page that has had a legible image is the one that's `open`, until it's `left`.
@@ -178,8 +187,8 @@ fn returns_among(collation: Collation, start: Size, end: Size) -> List<Bool> {
         and (left.has(page) or open == page) == has_read(collation, start, image, page)
     }
 
+    found.push(chosen_by_service(collation, image) is some(page) and left.has(page))
     on = collation.places[image]?.page
-    found.push(on is some(page) and left.has(page))
     if on is none { continue }
     if open is some(page) and open != on { left.add(page) }
     if collation.images[image].legible { open = on }
@@ -336,8 +345,8 @@ spec fn is_open(
   doubt: Doubt,
 ) -> Bool {
   match doubt {
-    :number(it) => is_lone_number(index, collation, history, it) and not is_cleared(history, doubt)
-    :repeated(it) => is_repeated(collation, history, it) and not is_cleared(history, doubt)
+    :number(it) => is_number_doubt(index, collation, history, it) and not is_cleared(history, doubt)
+    :repeated(it) => is_repeated_doubt(collation, history, it) and not is_cleared(history, doubt)
     :unplaced(it) => is_unplaced(collation, it) and not is_cleared(history, doubt)
     :not_found(it) => is_not_found(parts, index, collation, history, it)
   }
@@ -353,7 +362,7 @@ spec fn is_unplaced(collation: Collation, doubt: UnplacedDoubt) -> Bool {
   any at, image in collation.images { image.file == doubt.file and collation.places[at] is none }
 }
 
-spec fn is_lone_number(
+spec fn is_number_doubt(
   index: PageIndex,
   collation: Collation,
   history: [Entry],
@@ -363,13 +372,13 @@ spec fn is_lone_number(
     page.name == doubt.page
       and collation.outcomes[at] is :chosen(image)
       and collation.images[image].file == doubt.file
-      and is_lone_image(index, collation, history, image)
+      and is_unconfirmed(index, collation, history, image)
   }
 }
 
 // The service chose this image. If it's numbered, nothing on either side of it in its report bears
 // it out. If it isn't, an image beside it in its report isn't on the page beside its own.
-spec fn is_lone_image(
+spec fn is_unconfirmed(
   index: PageIndex,
   collation: Collation,
   history: [Entry],
@@ -378,7 +387,7 @@ spec fn is_lone_image(
   last = history.last() else return false
   earlier = history[..history.size - 1]
   (start, end) = (image_count(earlier), image_count(history))
-  if image < start { return is_lone_image(index, collation, earlier, image) }
+  if image < start { return is_unconfirmed(index, collation, earlier, image) }
 
   :scan(scan) = last.event else return false
   if not (0 <= start <= image < end and image < collation.images.size) { return false }
@@ -407,27 +416,32 @@ spec fn is_lone_image(
     follows or precedes
   }
 
-  collation.outcomes[place.page] is :chosen(chosen)
-    and chosen == image
-    and not (place.by_archivist or is_sure)
+  is_services_choice(collation, image) and not is_sure
 }
 
-spec fn is_repeated(collation: Collation, history: [Entry], doubt: RepeatedDoubt) -> Bool {
+spec fn is_services_choice(collation: Collation, image: Int) -> Bool {
+  collation.places.get(image) is some(some(place))
+    and not place.by_archivist
+    and collation.outcomes[place.page] is :chosen(chosen)
+    and chosen == image
+}
+
+spec fn is_repeated_doubt(collation: Collation, history: [Entry], doubt: RepeatedDoubt) -> Bool {
   any at, page in collation.pages {
     page.name == doubt.page
       and collation.outcomes[at] is :chosen(image)
       and collation.images[image].file == doubt.file
-      and collation.places[image]?.by_archivist == false
-      and is_return(collation, history, image)
+      and is_services_choice(collation, image)
+      and is_revisit(collation, history, image)
   }
 }
 
 // The image's report had been on its page before, and had gone on to another.
-spec fn is_return(collation: Collation, history: [Entry], image: Int) -> Bool {
+spec fn is_revisit(collation: Collation, history: [Entry], image: Int) -> Bool {
   if history.is_empty() or image >= image_count(history) { return false }
   earlier = history[..history.size - 1]
   start = image_count(earlier)
-  if image < start { return is_return(collation, earlier, image) }
+  if image < start { return is_revisit(collation, earlier, image) }
   collation.places.get(image) is some(some(place)) and has_left(collation, start, image, place.page)
 }
 

@@ -17,9 +17,10 @@
 // And data from before these releases may break a rule that they added.
 //
 //   0005  File names may differ only in case. `Report.check_files` checks only the new ones.
-//   0007  A volume may have closed with doubts, which `Volume.doubts` leaves out.
 //   0011  A picture that was set aside may be chosen, which upgrade.stet mends.
-//   0012  A card may not show a volume's doubts. `State.longest_waiting` mends one in its way.
+//   0012  Some kinds of doubt were unknown, and before 0007 all were. So a volume may have closed
+//         with doubts, which `Volume.doubts` leaves out. And a card may not show them, which
+//         `State.longest_waiting` mends if that card is in its way.
 import ./history { Loss, Order, Scan, Spot }
 import ./layout { PageName, PartName }
 import ./stretch { PageIndex }

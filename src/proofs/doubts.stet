@@ -74,7 +74,7 @@ spec fn only_fills_in(was: Collation, now: Collation) -> Bool {
   }
 }
 
-proof fn stays_lone(
+proof fn stays_unconfirmed(
   index: PageIndex,
   was: Collation,
   now: Collation,
@@ -83,25 +83,25 @@ proof fn stays_lone(
 ) {
   require keeps_places(was, now) and image_count(history) <= was.images.size
 
-  claim if is_lone_image(index, was, history, image) {
+  claim if is_unconfirmed(index, was, history, image) {
     was.places.get(image) is some(some(place))
       and was.outcomes[place.page] is :chosen(_)
       and (now.outcomes[place.page] != was.outcomes[place.page]
-        or is_lone_image(index, now, history, image))
+        or is_unconfirmed(index, now, history, image))
   }
 
   if history.size > 0 {
     earlier = history[..history.size - 1]
-    stays_lone(index, was, now, earlier, image)
+    stays_unconfirmed(index, was, now, earlier, image)
   }
 }
 
-proof fn stays_return(was: Collation, now: Collation, history: [Entry], image: Int) {
+proof fn stays_revisit(was: Collation, now: Collation, history: [Entry], image: Int) {
   require keeps_places(was, now)
 
-  claim if is_return(was, history, image) { is_return(now, history, image) }
+  claim if is_revisit(was, history, image) { is_revisit(now, history, image) }
 
-  if history.size > 0 { stays_return(was, now, history[..history.size - 1], image) }
+  if history.size > 0 { stays_revisit(was, now, history[..history.size - 1], image) }
 }
 
 pub proof fn after_report(
@@ -125,15 +125,15 @@ pub proof fn after_report(
   if not (Parts.new(layout) returns _ and PageIndex.new(was.pages) returns _) { return }
   (parts, index) = (Parts(layout), PageIndex(was.pages))
   prove every image in 0..was.images.size {
-    if is_lone_image(index, was, earlier, image) { is_lone_image(index, now, history, image) }
+    if is_unconfirmed(index, was, earlier, image) { is_unconfirmed(index, now, history, image) }
   } by {
-    stays_lone(index, was, now, earlier, image)
+    stays_unconfirmed(index, was, now, earlier, image)
   }
 
   prove every image in 0..was.images.size {
-    if is_return(was, earlier, image) { is_return(now, history, image) }
+    if is_revisit(was, earlier, image) { is_revisit(now, history, image) }
   } by {
-    stays_return(was, now, earlier, image)
+    stays_revisit(was, now, earlier, image)
   }
 
   prove every doubt: Doubt {
@@ -171,17 +171,17 @@ pub proof fn after_rejection(
   if not (Parts.new(layout) returns _ and PageIndex.new(was.pages) returns _) { return }
   (parts, index) = (Parts(layout), PageIndex(was.pages))
   prove every image in 0..was.images.size {
-    if is_lone_image(index, was, earlier, image) and was.places[image]?.page != page {
-      is_lone_image(index, now, history, image)
+    if is_unconfirmed(index, was, earlier, image) and was.places[image]?.page != page {
+      is_unconfirmed(index, now, history, image)
     }
   } by {
-    stays_lone(index, was, now, earlier, image)
+    stays_unconfirmed(index, was, now, earlier, image)
   }
 
   prove every image in 0..was.images.size {
-    if is_return(was, earlier, image) { is_return(now, history, image) }
+    if is_revisit(was, earlier, image) { is_revisit(now, history, image) }
   } by {
-    stays_return(was, now, earlier, image)
+    stays_revisit(was, now, earlier, image)
   }
 
   prove every doubt: Doubt {
