@@ -5,7 +5,7 @@ import server/store
 import ./align { Label, align }
 import ./layout { Note, Page, PageName, PageNumber, PartName }
 
-// The service keeps each image's name, and the picture itself stays wherever the scanner put it.
+// The service keeps each image's name, and the file itself stays wherever the scanner put it.
 pub type FileName = Text where not it.is_blank() and it.size <= 255
 
 // What a clerk reports of one image. They may say which run its number is in.
@@ -342,8 +342,8 @@ pub fn Collation.chosen_image(self, page: Int) -> Size? {
   if @outcomes.get(page) is some(:chosen(image)) { image } else { none }
 }
 
-// A page's chosen image, or else the first that's on it.
-pub fn Collation.picture_of(self, page: Int) -> Size? {
+// What a job records of a neighboring page: its chosen image, or else the first that's on it.
+pub fn Collation.image_to_go_by(self, page: Int) -> Size? {
   claim if result is some(image) { image < @images.size and @places[image]?.page == page }
   claim if result is none {
     every place in @places { place?.page != page }

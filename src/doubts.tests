@@ -63,7 +63,7 @@ test "a rescan's ends are where its job's neighbors are now" {
 
 type Page6 = Int where 1 <= it <= 6
 
-test "wherever an archivist moves pictures, no unnumbered one goes unseen beside them" (
+test "wherever an archivist moves images, no unnumbered one goes unseen beside them" (
   is_hidden: [Bool; 6],
   moves: List<(Page6, Page6)>,
 ) {
@@ -74,7 +74,7 @@ test "wherever an archivist moves pictures, no unnumbered one goes unseen beside
     choose(edit volume, a(to), "s{from}") catch _ {}
   }
 
-  // The service vouches for such a picture only if it would still place it there.
+  // The service vouches for such an image only if it would still place it there.
   places = volume.collation.places
   for image, place in places {
     is_vouched_for = is_hidden[image]
@@ -89,7 +89,7 @@ test "wherever an archivist moves pictures, no unnumbered one goes unseen beside
 
 // ## Pages that a clerk came back to
 
-test "a picture on no page doesn't part a retake from its first try, and an illegible one does" {
+test "an image on no page doesn't part a retake from its first try, and an illegible one does" {
   expect shown(scanned(plain_layout(3), scan("s", "1 2 9 2 3"))) == "s3"
   expect shown(scanned(plain_layout(3), scan("s", "1 2 3? 2 3"))) == "a2~s4"
   expect shown(scanned(plain_layout(3), scan("s", "1 2 1 1? 1 2 3"))) == "a1~s5 a2~s6"
@@ -149,7 +149,7 @@ test "a page is only not found while it's wanted" {
   expect shown(corrected(volume, plain_layout(3))) == ""
 }
 
-test "a rejected page hasn't been looked for, whatever came before its picture" {
+test "a rejected page hasn't been looked for, whatever came before its image" {
   var volume = scanned(with_insert(plain_layout(3), 1), scan("s", "1 - 3"))
   find_nothing(edit volume, "torn")
   volume = corrected(volume, plain_layout(3))

@@ -1,19 +1,19 @@
-// Checks a rescan against the pictures that its job lay between, after a correction.
+// Checks a rescan against the images that its job lay between, after a correction.
 //
 // A rescan finds its pages again by their names. But a correction may hand those names to other
-// sheets, as when it swaps two inserts, and then the pictures beside the job have moved.
+// sheets, as when it swaps two inserts, and then the images beside the job have moved.
 import ./collation { Collation, Image, places_among }
 import ./history { Landmarks, Scan }
 import ./layout { PageName }
 import ./stretch { landmarks }
 
-// What a correction has done to the pictures that a job lay between.
+// What a correction has done to the images that a job lay between.
 pub type Drift =
   | steady
   | moved   // at least one has moved, and at least one is on a page
   | adrift  // at least one has moved, and neither is on a page
 
-// What a replay has found so far about the pictures that later jobs may lie between.
+// What a replay has found so far about the images that later jobs may lie between.
 pub type DriftLog {
   drifts: List<Drift> = [],    // one for each image, which is that of its report
   carried: Set<Size> = Set(),  // the images that a choice has taken to a page where they didn't lie
@@ -27,29 +27,29 @@ pub fn DriftLog.add_report(edit self, scan: Scan, drift: Drift) {
 
 pub fn DriftLog.add_carried(edit self, image: Size) { @carried.add(image) }
 
-// A stray image is unplaced, and came with a rescan whose job's pictures have moved.
+// A stray image is unplaced, and came with a rescan whose job's images have moved.
 pub fn DriftLog.is_stray(self, collation: Collation, image: Size) -> Bool {
   collation.places[image] is none and @drifts[image] is not :steady
 }
 
-// A stray picture counts as moved too.
+// A stray image counts as moved too.
 pub fn DriftLog.drift_of(self, collation: Collation, scan: Scan) -> Drift {
   claim if result is :steady {
     not has_moved(collation, scan.after_image, scan.after)
       and not has_moved(collation, scan.before_image, scan.before)
   }
 
-  pictures = [scan.after_image, scan.before_image].filter_map(it => it)
+  images = [scan.after_image, scan.before_image].filter_map(it => it)
   is_moved = has_moved(collation, scan.after_image, scan.after)
     or has_moved(collation, scan.before_image, scan.before)
     or has_other_landmarks(collation, scan, @carried)
-    or pictures.any(image => @is_stray(collation, image))
+    or images.any(image => @is_stray(collation, image))
   if not is_moved { return :steady }
-  if pictures.all(image => collation.places[image] is none) { :adrift } else { :moved }
+  if images.all(image => collation.places[image] is none) { :adrift } else { :moved }
 }
 
-fn has_moved(collation: Collation, picture: Size?, was_on: PageName?) -> Bool {
-  page_of(collation, picture) is some(page) and collation.name_at(page) != was_on
+fn has_moved(collation: Collation, beside: Size?, was_on: PageName?) -> Bool {
+  page_of(collation, beside) is some(page) and collation.name_at(page) != was_on
 }
 
 // An insert's page is another page, too, if a run's page of another name now lies beyond it.
@@ -60,18 +60,18 @@ fn has_other_landmarks(collation: Collation, scan: Scan, carried: Set<Size>) -> 
       and right.before != marks.before)
 }
 
-// The landmarks of a picture's page, if it's on an insert and wasn't carried there.
-fn around_insert(collation: Collation, picture: Size?, carried: Set<Size>) -> Landmarks? {
-  image = try picture
+// The landmarks of an image's page, if it's on an insert and wasn't carried there.
+fn around_insert(collation: Collation, beside: Size?, carried: Set<Size>) -> Landmarks? {
+  image = try beside
   place = try collation.places[image]
   if carried.has(image) or not collation.pages[place.page].is_inserted { return none }
   landmarks(collation.pages, place.page, place.page + 1)
 }
 
-fn page_of(collation: Collation, picture: Size?) -> Size? { collation.places[try picture]?.page }
+fn page_of(collation: Collation, beside: Size?) -> Size? { collation.places[try beside]?.page }
 
 // Whether each image that gets a page among `first..end` gets the same one between the job's
-// pictures. A side whose picture is on no page is left as it is.
+// images. A side whose image is on no page is left as it is.
 pub fn fits_between(
   collation: Collation,
   scan: Scan,

@@ -39,7 +39,7 @@ pub data Scan {
   remark: Note?,
   landmarks: Landmarks? = none,  // none for a first scan, and in old data
 
-  // The pictures of `after` and `before`, if they had any. Old data has neither.
+  // The images of `after` and `before`, if they had any. Old data has neither.
   after_image: Size? = none,
   before_image: Size? = none,
 }
@@ -123,8 +123,8 @@ pub fn Doubt.without_remark(self) -> Doubt {
   if self is :not_found(it) { :not_found(NotFoundDoubt { page: it.page }) } else { self }
 }
 
-// Whether it's about the picture that this page has.
-pub fn Doubt.is_of_picture(self, page: PageName) -> Bool {
+// Whether it's about the image that this page has.
+pub fn Doubt.is_about_image_of(self, page: PageName) -> Bool {
   (self is :number(number) and number.page == page) or (self is :repeated(it) and it.page == page)
 }
 

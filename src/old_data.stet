@@ -11,13 +11,13 @@
 //   0005  Order.spot              `can_compare_spots`
 //   0008  Landmarks.are_inserted  `is_assumed_inserted`
 //   0010  Scan.after_image, Scan.before_image
-//                                 need no code, since a job's neighbors may have no pictures
+//                                 need no code, since a job's neighbors may have no images
 //   0011  Choice.among            upgrade.stet fills it in, or else the choice goes by its name
 //
 // And data from before these releases may break a rule that they added.
 //
 //   0005  File names may differ only in case. `Report.check_files` checks only the new ones.
-//   0011  A picture that was set aside may be chosen, which upgrade.stet mends.
+//   0011  An image that was set aside may be chosen, which upgrade.stet mends.
 //   0012  Some kinds of doubt were unknown, and before 0007 all were. So a volume may have closed
 //         with doubts, which `Volume.doubts` leaves out. And a card may not show them, which
 //         `State.longest_waiting` mends if that card is in its way.

@@ -58,8 +58,8 @@ spec fn is_on(place: Place?, page: Int) -> Bool {
   place is some(it) and (it.page == page or it.by_archivist)
 }
 
-// If either picture that a job lay between is now on another page, its rescan is between them.
-// This leaves out any picture that an archivist placed, since that moves no other.
+// If either image that a job lay between is now on another page, its rescan is between them.
+// This leaves out any image that an archivist placed, since that moves no other.
 pub spec fn lies_between(
   pages: [Page],
   places: [Place?],

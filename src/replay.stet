@@ -176,7 +176,7 @@ fn order_page(
     :chosen(image) => collation.is_decided(page) and order.set_aside?.has(image) == false
 
     // Nor did it mean such a note of loss. And a clerk can't overrule a note, though it gave way to
-    // any legible picture that they went on to reject.
+    // any legible image that they went on to reject.
     :lost(_) => spares_note(order, noted_at)
       or (is_rejection and not lists_legible_image(order, collation, page))
     :wanted(_) => false

@@ -108,9 +108,9 @@ test "when a neighbor's whole run is gone, only a number keeps the image beside 
   expect files_under(volume, renamed) == if text == "2" { "s1 r1 s2" } else { "s1 - s2" }
 }
 
-// ## A neighbor's picture that's on another page
+// ## A neighbor's image that's on another page
 
-test "a rescan is kept if its job's pictures leave it the same page as the names do" {
+test "a rescan is kept if its job's images leave it the same page as the names do" {
   four = plain_layout(4)
   var volume = scanned(with_insert(four, 2), scan("s", "1 2 - 3? 4"))
   rescan(edit volume, scan("r", "3"))
@@ -123,7 +123,7 @@ fn months(first: PartName, second: PartName) -> Layout {
   Layout { runs: [Run { name: first, first: 1, last: 4 }, Run { name: second, first: 1, last: 4 }] }
 }
 
-test "one picture is enough to show that a rescan's page is another sheet now" {
+test "one image is enough to show that a rescan's page is another sheet now" {
   (text, lost, expected) =
     each(("1 2 3 4 1 2", 4, "s1 s2 s3 s4 s5 s6 - -"), ("1 2 3 4 1 4", 2, "s1 s2 s3 s4 s5 - - s6"))
 
@@ -133,7 +133,7 @@ test "one picture is enough to show that a rescan's page is another sheet now" {
   expect files_under(volume, months("a", "c")) == expected
 }
 
-test "a picture that's set aside still shows that a rescan's page is another sheet now" {
+test "an image that's set aside still shows that a rescan's page is another sheet now" {
   var volume = scanned(months("b", "a"), scan("s", "1 2 3 4 1 2 3 4"))
   for number in [4, 3, 2] { order(edit volume, a(number)) }
   volume.report_rescan(2, Report { images: scan("r", "3") }, "bo", today)
@@ -147,7 +147,7 @@ test "a rescan is unplaced if the insert beside it keeps its name as the runs ar
   expect files_under(volume, Layout { ..months("c", "a"), inserts }) == "s1 s2 s3 - - - - - -"
 }
 
-test "an insert's picture unplaces a rescan if it was chosen where it lay, but not if carried there" {
+test "an insert's image unplaces a rescan if it was chosen where it lay, but not if carried there" {
   var volume = scanned(with_insert(months("a", "b"), 2), scan("s", "1 2 - 3? 4? 1? 2? 3? 4?"))
   choose(edit volume, x1, "s3")
   rescan(edit volume, scan("r", "3 4 1 2 3 4"))
@@ -160,7 +160,7 @@ test "an insert's picture unplaces a rescan if it was chosen where it lay, but n
   expect files_under(volume, with_insert(plain_layout(4), 4)) == "s1 s2 r1 s5 s3"
 }
 
-test "a rescan whose job's pictures came with an unplaced rescan is unplaced too" {
+test "a rescan whose job's images came with an unplaced rescan is unplaced too" {
   var volume = scanned(months("b", "a"), scan("s", "1 2 3 4 1 2? 3? 4?"))
   rescan(edit volume, scan("r", "2 3? 4"))
   rescan(edit volume, scan("t", "3"))
@@ -229,7 +229,7 @@ test "a choice and an order for a rescan follow their pages to new positions" {
 
 const renamed_run = Layout { runs: [Run { name: "b", first: 1, last: 3 }] }
 
-test "the last choice between a page's pictures wins under any name, even if it's illegible" {
+test "the last choice between a page's images wins under any name, even if it's illegible" {
   var volume = scanned(plain_layout(3), scan("s", "1 2? 2 2 3"))
   choose(edit volume, a(2), "s3")
   volume = corrected(volume, renamed_run)
@@ -242,20 +242,20 @@ test "the last choice between a page's pictures wins under any name, even if it'
   expect files_under(volume, renamed_run) == "s1 - s5"
 }
 
-test "a choice outlasts a rename even if its page has more pictures than it records" {
+test "a choice outlasts a rename even if its page has more images than it records" {
   var volume = scanned(plain_layout(3), scan("s", "1 " + "2 ".repeat(30) + "3"))
   file = each("s2", "s15", "s30")
   choose(edit volume, a(2), file)
   expect files_under(volume, renamed_run) == "s1 {file} s32"
 }
 
-test "a choice that moved a picture doesn't make it win on the page that it came from" {
+test "a choice that moved an image doesn't make it win on the page that it came from" {
   var volume = scanned(plain_layout(3), scan("s", "1 2 2 3"))
   choose(edit volume, a(3), "s2")
   expect files_under(volume, renamed_run) == "s1 s3 s4"
 }
 
-test "a choice doesn't take a rescan, or the picture that was preferred to it, to another sheet" {
+test "a choice doesn't take a rescan, or the image that was preferred to it, to another sheet" {
   var volume = scanned(months("b", "a"), scan("s", "1 2 3 4 1 2 3? 4"))
   rescan(edit volume, scan("r", "3"))
   (file, expected) = each(("r1", "-"), ("s7", "s7"))
@@ -454,8 +454,8 @@ test "an order that was saved without its images sets aside all the earlier ones
 
 // ## Rejections
 
-test "a note of loss that gave way to a rejected picture holds again when that's off its page" {
-  // The picture is placed by moving the insert, or by dropping it.
+test "a note of loss that gave way to a rejected image holds again when that's off its page" {
+  // The image is placed by moving the insert, or by dropping it.
   wrong = with_insert(plain_layout(3), 1)
   (text, page, right) =
     each(("1 2 - 3", x1, with_insert(plain_layout(3), 2)), ("1 - 3", a(2), plain_layout(3)))
@@ -468,7 +468,7 @@ test "a note of loss that gave way to a rejected picture holds again when that's
   expect corrected(corrected(volume, wrong), right).collation == volume.collation
 }
 
-test "a lost page keeps its job while the picture that was rejected for it is still on it" {
+test "a lost page keeps its job while the image that was rejected for it is still on it" {
   var volume = ordered_in_vain("1 - 3")
   lose(edit volume, a(2))
   volume = corrected(volume, plain_layout(3))
@@ -476,7 +476,7 @@ test "a lost page keeps its job while the picture that was rejected for it is st
   expect corrected(volume, plain_layout(4)).collation.outcomes[1] == :wanted(:ordered)
 }
 
-test "an illegible picture that was rejected doesn't keep a note of loss from holding again" {
+test "an illegible image that was rejected doesn't keep a note of loss from holding again" {
   wrong = with_insert(plain_layout(3), 2)
   var volume = scanned(wrong, scan("s", "2? 1 - 3"))
   lose(edit volume, a(2))
@@ -509,7 +509,7 @@ test "a page can't be rejected while an archivist's choice lies on it, beside th
   expect reject(edit volume, a(1)) fails error.Error { status: 409, .. }
 }
 
-test "a picture that an archivist chose under another name can't be rejected" {
+test "an image that an archivist chose under another name can't be rejected" {
   var volume = scanned(plain_layout(1), scan("s", "1"))
   choose(edit volume, a(1), "s1")
   volume = corrected(volume, Layout { runs: [Run { name: "b", first: 1, last: 1 }] })
@@ -528,7 +528,7 @@ test "a rescan may be rejected after an archivist has set aside their own choice
   expect files_under(volume, plain_layout(2)) == "- -"
 }
 
-test "a note of loss holds on a page that gets a picture which was rejected on another" {
+test "a note of loss holds on a page that gets an image which was rejected on another" {
   var volume = scanned(months("b", "a"), scan("s", "1 2 3 4 1 2 4"))
   is_noted_first = each(true, false)
   if is_noted_first { lose(edit volume, a(3)) }
@@ -537,7 +537,7 @@ test "a note of loss holds on a page that gets a picture which was rejected on a
   expect corrected(volume, months("a", "c")).collation.outcomes[2] == :lost("torn")
 }
 
-test "a picture that was rejected under another name doesn't stand in for one that's moved" {
+test "an image that was rejected under another name doesn't stand in for one that's moved" {
   renamed = Layout { runs: [Run { name: "b", first: 1, last: 2 }] }
   var volume = scanned(plain_layout(2), scan("s", "1? 1 1 2"))
   reject(edit volume, a(1))
@@ -550,7 +550,7 @@ test "a picture that was rejected under another name doesn't stand in for one th
   expect files(collation) == "s3 - s4" and collation.outcomes[1] == :wanted(:ordered)
 }
 
-test "a rejected picture doesn't stand in when a choice takes the page's rescan" {
+test "a rejected image doesn't stand in when a choice takes the page's rescan" {
   var volume = scanned(plain_layout(2), scan("s", "1 2"))
   reject(edit volume, a(1))
   rescan(edit volume, scan("r", "1"))
@@ -562,7 +562,7 @@ test "a rejected picture doesn't stand in when a choice takes the page's rescan"
 // ## Any correction
 
 // The file is named for the page that it shows.
-fn picture(page: Page) -> Image {
+fn image_of(page: Page) -> Image {
   number: PageNumber? = if page.is_inserted { none } else { page.name.number }
   Image { file: "{page.name.part}/{page.name.number}", number, legible: true }
 }
@@ -578,7 +578,7 @@ fn rescanned(layout: Layout, is_lost: [Bool], is_number_hidden: [Bool]) -> Volum
   for job in copy volume.rescans.open {
     var images = List<Image>()
     for at in job.first..job.end {
-      image = picture(pages[at])
+      image = image_of(pages[at])
       images.push(if is_number_hidden[at] { Image { ..image, number: none } } else { image })
     }
 
@@ -622,17 +622,17 @@ test "whatever becomes of the gaps and inserts, numbered rescans and true notes 
   for at, page in volume.collation.pages {
     now_at = collation.find_page(page.name) else continue
     if is_lost[at] {
-      // The picture of an insert that's dropped or moved may now fit only the lost page.
+      // The image of an insert that's dropped or moved may now fit only the lost page.
       has_image = collation.places.any(place => place?.page == now_at)
       expect has_image or collation.outcomes[now_at] == after_loss(page, registered, real)
     } else if not page.is_inserted {
       file = collation.chosen_file(now_at)
-      expect file == picture(page).file or (file is none and lost_its_place(volume, real, at))
+      expect file == image_of(page).file or (file is none and lost_its_place(volume, real, at))
     }
   }
 }
 
-// Whether this correction puts the picture that a page's job came after on another page, or on an
+// Whether this correction puts the image that a page's job came after on another page, or on an
 // insert that has been moved.
 fn lost_its_place(volume: Volume, layout: Layout, page: Size) -> Bool {
   (was, now) = (volume.collation, corrected(volume, layout).collation)
@@ -668,7 +668,7 @@ test "no correction puts a rescan on a page that it doesn't show, or drops a tru
 
   collation = corrected(rescanned(before, is_lost, is_number_hidden), after).collation
   for at, image in collation.images {
-    if collation.places[at] is some(place) { expect image.file == picture(real[place.page]).file }
+    if collation.places[at] is some(place) { expect image.file == image_of(real[place.page]).file }
   }
 
   for at, page in registered {
@@ -716,7 +716,7 @@ fn Naming.layout(self, inserted_after: Third) -> Layout {
 
 // The file's name begins with the sheet that it really shows.
 fn shot(pages: [Page], sheet: Int, attempt: Int) -> Image {
-  Image { ..picture(pages[sheet]), file: "{sheet}/{attempt}" }
+  Image { ..image_of(pages[sheet]), file: "{sheet}/{attempt}" }
 }
 
 fn answer_jobs(edit volume: Volume) {
@@ -729,13 +729,13 @@ fn answer_jobs(edit volume: Volume) {
   }
 }
 
-test "whatever its sheets are called, no picture is put on another sheet's page" (
+test "whatever its sheets are called, no image is put on another sheet's page" (
   was: Naming,
   spot: Third,
   is_blurred: [Bool; 10],
   rounds: List<(Sheet, Naming)>,
 ) {
-  // A job that had no picture beside it can only go by its pages' names.
+  // A job that had no image beside it can only go by its pages' names.
   if is_blurred.all(it => it) { return }
 
   pages = was.layout(spot).pages()
@@ -754,13 +754,13 @@ test "whatever its sheets are called, no picture is put on another sheet's page"
 
 type Work = order(Sheet) | reject(Sheet) | choose(Sheet, u8) | answer | rename(Naming)
 
-fn pictures_on(collation: Collation, page: Int) -> List<Int> {
+fn images_on(collation: Collation, page: Int) -> List<Int> {
   List
     .filled_by(collation.images.size, at => Int(at))
     .filter(image => collation.places[image]?.page == page)
 }
 
-test "whatever its sheets are called, a picture stays aside or chosen as it was last left" (
+test "whatever its sheets are called, an image stays aside or chosen as it was last left" (
   naming: Naming,
   spot: Third,
   is_retaken: [Bool; 10],
@@ -788,30 +788,30 @@ test "whatever its sheets are called, a picture stays aside or chosen as it was 
           continue
         }
 
-        set_aside.extend(pictures_on(was, sheet))
+        set_aside.extend(images_on(was, sheet))
       }
       :choose(sheet, which) => {
-        pictures = pictures_on(was, sheet)
-        if pictures.size < 2 { continue }
-        image = pictures[which % pictures.size]
+        on_page = images_on(was, sheet)
+        if on_page.size < 2 { continue }
+        image = on_page[which % on_page.size]
         choose(edit volume, was.pages[sheet].name, was.images[image].file)
         _ = set_aside.swap_remove(image)
-        chosen[sheet] = [image] + pictures
+        chosen[sheet] = [image] + on_page
       }
       :answer => answer_jobs(edit volume)
       :rename(other) => volume = corrected(volume, other.layout(spot))
     }
 
     for sheet, outcome in volume.collation.outcomes {
-      pictures = pictures_on(volume.collation, sheet)
+      on_page = images_on(volume.collation, sheet)
       if outcome is :chosen(image) {
         expect not set_aside.has(image)
         expect volume.collation.images[image].file.starts_with("{sheet}/")
-      } else if not pictures.is_empty() {
-        expect outcome == :wanted(:ordered) and pictures.all(image => set_aside.has(image))
+      } else if not on_page.is_empty() {
+        expect outcome == :wanted(:ordered) and on_page.all(image => set_aside.has(image))
       }
 
-      if chosen.get(sheet) is some(rivals) and rivals.all(image => pictures.has(image)) {
+      if chosen.get(sheet) is some(rivals) and rivals.all(image => on_page.has(image)) {
         expect outcome == :chosen(rivals[0]) or set_aside.has(rivals[0])
       }
     }

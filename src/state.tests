@@ -62,7 +62,7 @@ test "only a volume's clerk adds images, and no other clerk takes it from them" 
   }) == ""
 }
 
-test "only a volume's clerk rejects a picture" {
+test "only a volume's clerk rejects an image" {
   note = PageNote { page: a(2), note: "thumb" }
   expect who_may(ledger("1 2"), it => it.reject(note, "bo", today)) == "bo"
 }

@@ -23,9 +23,9 @@ pub fn upgraded(take volume: Volume) -> Volume {
   volume
 }
 
-// ## Before saved/0011, a picture was set aside or chosen only under its page's name
+// ## Before saved/0011, an image was set aside or chosen only under its page's name
 
-// So a correction could make a picture that was set aside the chosen one of another page.
+// So a correction could make an image that was set aside the chosen one of another page.
 fn has_revived_image(collation: Collation, history: [Entry]) -> Bool {
   claim result == not revives_no_image(collation, history)
 

@@ -90,7 +90,7 @@ pub type Volume {
   }
 
   // No unnumbered image is on a page that was guessed, whatever has been rescanned or corrected.
-  // Nor has a rescan been left behind by the pictures that its job lay between.
+  // Nor has a rescan been left behind by the images that its job lay between.
   claim every pub method {
     if placements_are_sure((old self).collation, (old self).history) {
       placements_are_sure(@collation, @history)
@@ -324,8 +324,8 @@ fn Volume.splice(
   claim @history.last()?.event is some(:scan(saved))
     and saved.after == @collation.pages.get(first - 1)?.name
     and saved.before == @collation.pages.get(end)?.name
-    and saved.after_image == (old @collation).picture_of(first - 1)
-    and saved.before_image == (old @collation).picture_of(end)
+    and saved.after_image == (old @collation).image_to_go_by(first - 1)
+    and saved.before_image == (old @collation).image_to_go_by(end)
     and (job is none
       or (saved.landmarks is some(marks) and are_landmarks(marks, @collation.pages, first, end)))
 
@@ -336,8 +336,8 @@ fn Volume.splice(
     images: report.images.size,
     remark: report.remark,
     landmarks: if job is none { none } else { landmarks(@collation.pages, first, end) },
-    after_image: @collation.picture_of(first - 1),
-    before_image: @collation.picture_of(end),
+    after_image: @collation.image_to_go_by(first - 1),
+    before_image: @collation.image_to_go_by(end),
   }
 
   spec was = @collation
@@ -386,8 +386,8 @@ pub fn Volume.reject(edit self, rejection: PageNote, clerk: Str, now: Moment) {
   }
 
   // Nor does it set aside an image that an archivist chose earlier, for any page.
-  claim every image, picture in @collation.images {
-    if is_ever_chosen(old @history, picture.file) and lies_aside(@collation, @history, image) {
+  claim every image, seen in @collation.images {
+    if is_ever_chosen(old @history, seen.file) and lies_aside(@collation, @history, image) {
       lies_aside(@collation, old @history, image)
     }
   }
@@ -398,13 +398,13 @@ pub fn Volume.reject(edit self, rejection: PageNote, clerk: Str, now: Moment) {
   @check_holder(clerk)
   page = @page_to_rescan(rejection.page)
 
-  // A correction can leave a picture here that an archivist chose, perhaps under another name.
+  // A correction can leave an image here that an archivist chose, perhaps under another name.
   if has_standing_choice(@collation, page, @history) or @collation.is_decided(page) {
     fail error.conflict("an archivist has settled that page", code: "archivist_decided")
   }
 
-  // Setting a picture aside would end a doubt about it, which is for an archivist to do.
-  if @doubts().any(doubt => doubt.is_of_picture(rejection.page)) {
+  // Setting an image aside would end a doubt about it, which is for an archivist to do.
+  if @doubts().any(doubt => doubt.is_about_image_of(rejection.page)) {
     fail error.conflict("an archivist has yet to check that picture's number", code: "doubts_open")
   }
 
@@ -562,7 +562,7 @@ pub fn Volume.close(edit self, archivist: Str, now: Moment) {
       and (old self).doubts().is_empty())
   claim if succeeds { @stage is :closed and @collation == old @collation }
 
-  // No picture is left off every page unless a clearing names it.
+  // No image is left off every page unless a clearing names it.
   claim if succeeds {
     every at, image in @collation.images {
       @collation.places[at] is not none

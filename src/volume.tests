@@ -23,7 +23,7 @@ fn book(restarts: Bool) -> Layout {
 }
 
 // The file's name begins with the page that it really shows.
-fn picture(page: Page, attempt: Str) -> Image {
+fn image_of(page: Page, attempt: Str) -> Image {
   number: PageNumber? = if page.is_inserted { none } else { page.name.number }
   Image { file: "{page.name.part}{page.name.number}/{attempt}", number, legible: true }
 }
@@ -32,13 +32,13 @@ fn picture(page: Page, attempt: Str) -> Image {
 fn careless_scan(pages: [Page], slips: [Slip]) -> List<Image> {
   var images = List<Image>()
   for at, page in pages {
-    image = picture(page, "first")
+    image = image_of(page, "first")
     match slips[at] {
       :fine => images.push(image)
       :missed => {}
       :repeated => {
         images.push(image)
-        if not page.is_inserted { images.push(picture(page, "again")) }
+        if not page.is_inserted { images.push(image_of(page, "again")) }
       }
       :blurred => images.push(Image { ..image, file: "blur {at}", legible: false })
       :number_hidden => images.push(Image { ..image, number: none })
@@ -56,7 +56,7 @@ test "after one round of good rescans, every page has a legible image that reall
   pages = copy volume.collation.pages
   volume.report_scan(Report { images: careless_scan(pages, slips) }, "bo", today)
   for job in copy volume.rescans.open {
-    images = pages[job.first..job.end].map(page => picture(page, "rescan"))
+    images = pages[job.first..job.end].map(page => image_of(page, "rescan"))
     volume.report_rescan(job.number, Report { images }, "bo", today)
   }
 
@@ -191,7 +191,7 @@ test "an order or a rejection sets aside just its page's images, until one is ch
   }
 }
 
-test "under any layout, a rejection spares other pictures' pages, and those an archivist settled" (
+test "under any layout, a rejection spares other images' pages, and those an archivist settled" (
   booklet: Booklet,
   steps: List<Step>,
   other: Booklet,
@@ -205,8 +205,8 @@ test "under any layout, a rejection spares other pictures' pages, and those an a
     after = replay(other.layout().pages(), history, images)
     rejected = volume.collation.images_on(volume.picked(which))
     for at, page in before.pages {
-      has_picture = before.chosen_image(at) is some(image) and rejected.has(image)
-      if (page.name != volume.picked_name(which) and not has_picture) or before.is_decided(at) {
+      has_image = before.chosen_image(at) is some(image) and rejected.has(image)
+      if (page.name != volume.picked_name(which) and not has_image) or before.is_decided(at) {
         expect after.outcomes[at] == before.outcomes[at]
       }
     }
@@ -295,7 +295,7 @@ test "a choice that was saved without its page's images outlasts a rename" {
   expect renamed(reopened(volume), 2).collation.chosen_file(0) == "s1"
 }
 
-test "a saved order that didn't list a picture for the second time outlasts a rename" {
+test "a saved order that didn't list an image for the second time outlasts a rename" {
   var volume = scanned(plain_layout(1), scan("s", "1"))
   order(edit volume, a(1))
   choose(edit volume, a(1), "s1")
@@ -303,7 +303,7 @@ test "a saved order that didn't list a picture for the second time outlasts a re
   expect renamed(reopened(volume), 1).collation.outcomes == [:wanted(:ordered)]
 }
 
-test "a picture that an old correction brought back is set aside again, unless it has closed" {
+test "an image that an old correction brought back is set aside again, unless it has closed" {
   var volume = scanned(plain_layout(2), scan("s", "1 2"))
   spoiled = renamed(volume, 2).collation
   reject(edit volume, a(2))

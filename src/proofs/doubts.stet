@@ -163,7 +163,7 @@ pub proof fn after_rejection(
   claim if image_count(earlier) == was.images.size
       and open_doubts(layout, was, earlier) returns before
       and open_doubts(layout, now, history) returns after
-      and not before.any(doubt => doubt.is_of_picture(was.pages[page].name)) {
+      and not before.any(doubt => doubt.is_about_image_of(was.pages[page].name)) {
     keeps_image_doubts(before, after)
   }
 
@@ -186,7 +186,7 @@ pub proof fn after_rejection(
 
   prove every doubt: Doubt {
     if doubt is not :not_found(_)
-        and not doubt.is_of_picture(was.pages[page].name)
+        and not doubt.is_about_image_of(was.pages[page].name)
         and is_open(parts, index, was, earlier, doubt) {
       is_open(parts, index, now, history, doubt)
     }

@@ -1,4 +1,4 @@
-// The routes by which clerks report scans and reject pictures, and anyone sees what came of them.
+// The routes by which clerks report scans and reject images, and anyone sees what came of them.
 import json { Json }
 import server/http { Request, Response }
 import server/verbs { Verbs }

@@ -148,7 +148,7 @@ test "an image that an order set aside stays so through a correction" with scena
   })
 }
 
-test "a picture that's set aside stays so when its run is renamed or split" with scenarios {
+test "an image that's set aside stays so when its run is renamed or split" with scenarios {
   with_server(() => {
     head = log_in("head")
     path = scanned(head, one_run(4), "1 2 3 4")
@@ -171,7 +171,7 @@ test "a picture that's set aside stays so when its run is renamed or split" with
   })
 }
 
-test "a picture that's set aside doesn't stand in for a rescan that a rename unplaces"
+test "an image that's set aside doesn't stand in for a rescan that a rename unplaces"
     with scenarios {
   with_server(() => {
     head = log_in("head")
@@ -184,7 +184,7 @@ test "a picture that's set aside doesn't stand in for a rescan that a rename unp
   })
 }
 
-test "a rejected picture stays aside when two inserts are swapped" with scenarios {
+test "a rejected image stays aside when two inserts are swapped" with scenarios {
   with_server(() => {
     head = log_in("head")
     path = scanned(head, inserts_after(2, 4, [("a", 1), ("b", 1)]), "1 2 - - 3 4")
@@ -219,7 +219,7 @@ test "a note of loss holds only while its insert is where it was looked for" wit
   })
 }
 
-test "an archivist's choice between a page's pictures outlasts a rename" with scenarios {
+test "an archivist's choice between a page's images outlasts a rename" with scenarios {
   with_server(() => {
     head = log_in("head")
     path = scanned(head, one_run(4), "1 2 2 3 4")
@@ -235,7 +235,7 @@ test "an archivist's choice between a page's pictures outlasts a rename" with sc
   })
 }
 
-test "a choice of a page's only picture goes by the page's name" with scenarios {
+test "a choice of a page's only image goes by the page's name" with scenarios {
   with_server(() => {
     head = log_in("head")
     registered = runs([("jan", 1, 4), ("feb", 1, 4)])

@@ -115,7 +115,7 @@ test "a second month with the same numbers is doubted, until it's registered" wi
   })
 }
 
-test "an immediate retake isn't doubted, nor one of a picture that was illegible" with scenarios {
+test "an immediate retake isn't doubted, nor one of an image that was illegible" with scenarios {
   with_server(() => {
     is_immediate = each(true, false)
     scan = if is_immediate { "1 1 2 2 3 3 4 4" } else { "1 2 3? 2 3 4" }
@@ -145,9 +145,9 @@ test "an archivist clears one page that a clerk turned back to, and chooses for 
   })
 }
 
-// ## An unnumbered picture whose neighbor is moved
+// ## An unnumbered image whose neighbor is moved
 
-test "an unnumbered picture is doubted when the number that placed it proves wrong" with scenarios {
+test "an unnumbered image is doubted when the number that placed it proves wrong" with scenarios {
   with_server(() => {
     head = log_in("head")
     path = scanned(head, one_run(5), "1 - 3 5")
@@ -294,7 +294,7 @@ test "when two archivists clear one doubt at once, only one of their clearings i
   })
 }
 
-test "a picture with two doubts can't be rejected until each is cleared" with scenarios {
+test "an image with two doubts can't be rejected until each is cleared" with scenarios {
   with_server(() => {
     (head, bo) = (log_in("head"), hire("bo", "clerk"))
     path = scanned(bo, one_run(5), "4 5 4 9 5")

@@ -1,4 +1,4 @@
-// A clerk's rejection of a spoiled picture.
+// A clerk's rejection of a spoiled image.
 import tasks
 import server/scenarios { kill, start }
 import /src/main { with_server }
@@ -8,7 +8,7 @@ import ./helpers {
   unplaced_doubt,
 }
 
-test "a clerk rejects a spoiled picture, which is kept, and scans its page again" with scenarios {
+test "a clerk rejects a spoiled image, which is kept, and scans its page again" with scenarios {
   with_server(() => {
     (head, bo) = (log_in("head"), hire("bo", "clerk"))
     path = scanned(bo, one_run(4), "1 2 3 4")
@@ -32,7 +32,7 @@ test "a clerk rejects a spoiled picture, which is kept, and scans its page again
   })
 }
 
-test "only a volume's clerk rejects its pictures, and a refusal changes nothing" with scenarios {
+test "only a volume's clerk rejects its images, and a refusal changes nothing" with scenarios {
   with_server(() => {
     (head, bo) = (log_in("head"), hire("bo", "clerk"))
     path = scanned(bo, one_run(4), "1 2 3 4")
@@ -54,7 +54,7 @@ test "only a volume's clerk rejects its pictures, and a refusal changes nothing"
   })
 }
 
-test "a clerk can't reject a page that has no picture, or that an archivist has settled"
+test "a clerk can't reject a page that has no image, or that an archivist has settled"
     with scenarios {
   with_server(() => {
     (head, bo) = (log_in("head"), hire("bo", "clerk"))
@@ -74,7 +74,7 @@ test "a clerk can't reject a page that has no picture, or that an archivist has 
   })
 }
 
-test "rejected pictures stay aside through a correction, until an archivist chooses one"
+test "rejected images stay aside through a correction, until an archivist chooses one"
     with scenarios {
   with_server(() => {
     (head, bo) = (log_in("head"), hire("bo", "clerk"))
@@ -89,7 +89,7 @@ test "rejected pictures stay aside through a correction, until an archivist choo
   })
 }
 
-test "an insert's picture is rejected, and so is its rescan" with scenarios {
+test "an insert's image is rejected, and so is its rescan" with scenarios {
   with_server(() => {
     bo = hire("bo", "clerk")
     path = scanned(bo, receipt_after(2), "1 2 - 3 4")
@@ -104,7 +104,7 @@ test "an insert's picture is rejected, and so is its rescan" with scenarios {
   })
 }
 
-test "a picture whose number is doubted can't be rejected until the doubt is cleared"
+test "an image whose number is doubted can't be rejected until the doubt is cleared"
     with scenarios {
   with_server(() => {
     (head, bo) = (log_in("head"), hire("bo", "clerk"))
@@ -119,7 +119,7 @@ test "a picture whose number is doubted can't be rejected until the doubt is cle
   })
 }
 
-test "when a clerk rejects a picture as an archivist chooses it, the choice stands" with scenarios {
+test "when a clerk rejects an image as an archivist chooses it, the choice stands" with scenarios {
   with_server(() => {
     (head, bo) = (log_in("head"), hire("bo", "clerk"))
     path = scanned(bo, one_run(1), "1")

@@ -204,7 +204,7 @@ test "the list of images shows a run just where one was given" with scenarios {
 
 // ## File names
 
-test "a rescan can't overwrite a picture by a difference of case" with scenarios {
+test "a rescan can't overwrite an image by a difference of case" with scenarios {
   with_server(() => {
     head = log_in("head")
     path = claimed(head, one_run(2))
