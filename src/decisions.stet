@@ -1,8 +1,8 @@
 // What ties an archivist's decisions in a volume's history to its pages.
 import ./collation { Collation, Outcome }
-import ./placements { are_inserted }
 import ./history { Entry, Spot }
 import ./layout { Note, Page, PageName }
+import ./placements { are_inserted }
 
 // Where a page is. For an insert's page, that's the insert's `after`.
 pub fn spot_of(pages: [Page], at: Size) -> Spot {

@@ -93,6 +93,6 @@ pub fn fits_between(
   if low > high { return false }
 
   by_name = places_among(collation.pages, scanned, first, end)
-  by_picture = places_among(collation.pages, scanned, low, high)
-  every at, place in by_name { place is none or place == by_picture[at] }
+  by_image = places_among(collation.pages, scanned, low, high)
+  every at, place in by_name { place is none or place == by_image[at] }
 }

@@ -7,7 +7,7 @@
 //
 //   0002  Scan.landmarks          `assumed_job_pages`, and `PageIndex.stretch` uses the neighbors
 //   0003  Order.set_aside         `BlanketOrder`
-//   0004  Loss.spot               `holds_anywhere`
+//   0004  Loss.spot               `holds_anywhere`, and `set_images_aside` doesn't bring it back
 //   0005  Order.spot              `can_compare_spots`
 //   0008  Landmarks.are_inserted  `is_assumed_inserted`
 //   0010  Scan.after_image, Scan.before_image

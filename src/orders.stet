@@ -20,7 +20,8 @@ pub spec fn is_set_aside(history: [Entry], page: PageName?, image: Size, file: S
       and (order.set_aside?.has(image) else (order.page == page)))
 }
 
-// An order that lists it has set it aside. No blanket order counts, since none is for no page.
+// An order that lists it has set it aside. Asking about no page leaves out the blanket orders, each
+// of which is for one page.
 spec fn is_set_aside_everywhere(history: [Entry], image: Size, file: Str) -> Bool {
   is_set_aside(history, none, image, file)
 }

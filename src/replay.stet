@@ -4,14 +4,14 @@
 // image no longer has just one position.
 import ./collation { Collation, FileName, Image }
 import ./decisions { decisions_are_recorded, has_loss, spot_of }
-import ./placements { placements_are_sure, lies_between, stays_sure }
+import ./drift { DriftLog, fits_between }
 import ./history { Choice, Entry, Loss, Order, Scan, Spot, image_count }
 import ./layout { Page }
-import ./drift { DriftLog, fits_between }
 import ./old_data
 import ./orders {
   SetAside, follows_orders, hides_no_image, is_not_hidden, lies_aside, revives_no_image,
 }
+import ./placements { placements_are_sure, lies_between, stays_sure }
 import ./stretch { PageIndex }
 
 // An archivist's decision stands if its page is still expected, but a page that turns out to have
@@ -217,6 +217,8 @@ fn set_images_aside(edit collation: Collation, order: Order, noted_at: [Spot?], 
 
     page = collation.page_that_chose(image) else continue
     collation.order_rescan(page)
+
+    // A note that has no spot stays set aside (see old_data.stet).
     if noted_at[page] is not none { redecide_page(edit collation, page, history) }
   }
 }

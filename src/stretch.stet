@@ -3,9 +3,9 @@
 // It's the pages between the scan's neighbors. But a correction may drop a neighbor, or move one
 // that's an insert, and the scan is no less right for that. So a rescan also has landmarks.
 import ./collation { Image }
-import ./placements { are_inserted, begins_at, ends_at, is_just_after, is_just_before }
 import ./history { Landmarks, Scan }
 import ./layout { Page, PageName, PartName }
+import ./placements { are_inserted, begins_at, ends_at, is_just_after, is_just_before }
 
 // The landmarks of a rescan of the pages `first..end`.
 pub fn landmarks(pages: [Page], first: Size, end: Size) -> Landmarks {

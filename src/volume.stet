@@ -11,7 +11,6 @@ import ./doubts {
   after_clearing, after_rejection, after_report, are_all_open, ends_just, is_cleared,
   keeps_image_doubts, open_doubts,
 }
-import ./placements { placements_are_sure, stays_sure }
 import ./history {
   Choice, Clearing, Doubt, Entry, Event, Loss, PageFile, PageNote, Scan, UnplacedDoubt, image_count,
   is_ever_chosen,
@@ -20,6 +19,7 @@ import ./layout { Layout, Note, PageName, max_pages }
 import ./orders {
   SetAside, follows_orders, lies_aside, order_for, revives_no_image, sets_aside_just,
 }
+import ./placements { placements_are_sure, stays_sure }
 import ./replay { replay }
 import ./reports { Report, overwrites_nothing }
 import ./rescans { Rescans, is_plan }
